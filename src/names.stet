@@ -1,0 +1,153 @@
+// A product's name as a list of words, and the ways in which a text can spell it.
+import unicode
+import ./words { Span }
+
+// `letters` has no case. `gap_before` is what the maker typed between this word and the last one.
+pub data Word { typed: Text, letters: List<Char>, gap_before: Text }
+
+pub type Name { pub readonly words: List<Word> } where words.size > 0
+
+pub fn fold(char: Char) -> Char {
+  if Int(char) < 128 { char.lower_ascii() } else { unicode.fold_char(char) }
+}
+
+// Reads a name in any spelling. Returns none if it has no letter or digit.
+pub fn parse(typed: Str) -> Name? {
+  var found = List<Word>(), last_end: Size? = none
+  for span in words.split(typed) {
+    word = typed[span.start..span.end]
+    gap_before = typed[(last_end else span.start)..span.start]
+    found.push(Word { typed: word, letters: word.char_list().map(fold), gap_before })
+    last_end = span.end
+  }
+
+  if found.is_empty() { none } else { Name { words: found } }
+}
+
+// Returns true if the maker typed this word in capitals and the rest not, as VCO is in Dual VCO.
+pub fn Name.is_acronym(self, word: Word) -> Bool {
+  word.typed == unicode.upper(word.typed)
+    and @words.any(other => other.typed != unicode.upper(other.typed))
+}
+
+// How well the separators in a text suit the name, from best to worst.
+pub type Fit =
+  | exact     // wave_folder
+  | likely    // wave.folder, or wave-folder for a name that was given as one word
+  | doubtful  // wave/folder, or "a node" for Anode
+
+fn worse(a: Fit, b: Fit) -> Fit {
+  if Int(a) < Int(b) { b } else { a }
+}
+
+// One word of a spelling, and the separator to put before a word that takes its place.
+pub data Piece { text: Text, separator: Text, is_acronym: Bool }
+
+pub data Spelling { span: Span, fit: Fit, pieces: List<Piece> }
+
+// Longer ones come first. The escaped ones are from URLs, shell lines and Markdown.
+const separators: List<Text> = [
+  "%20",
+  "\\ ",
+  "\\_",
+  "__",
+  "_",
+  "-",
+  " ",
+  "\u{a0}",
+  "\u{2010}",
+  "\u{2011}",
+  "\u{2013}",
+]
+
+// What may come between two words in a path, an expression or a comment that wraps.
+const loose_gap = ascii_set(" \t\r\n-_./\\:+*#>")
+
+pub fn separator_end(text: [u8], at: Size) -> Size {
+  claim at <= result
+
+  if words.kind_at(text, at) is not :gap { return at }
+  at + (separators.first_where(separator => text[at..].starts_with(separator))?.size else 0)
+}
+
+// Returns where the character at `at` ends, if it's `letter` in either case.
+pub fn letter_end(text: [u8], at: Size, letter: Char) -> Size? {
+  (char, size) = try text.decode_char(at)
+  if fold(char) == letter { at + size } else { none }
+}
+
+data Gap { end: Size, fit: Fit, separator: Str }
+
+fn gap_between_words(text: [u8], at: Size, next: Word) -> Gap {
+  plain_end = separator_end(text, at)
+  typed_end = if text[at..].starts_with(next.gap_before) { at + next.gap_before.size } else { at }
+  end = max(text.skip(at, loose_gap), max(plain_end, typed_end))
+  separator = text[at..end].utf8() else panic("a gap is made of whole characters")
+  if end == plain_end { return Gap { end, fit: :exact, separator } }
+  if separator == "." {
+    return Gap { end, fit: if end == typed_end { :exact } else { :likely }, separator }
+  }
+
+  if end != typed_end { return Gap { end, fit: :doubtful, separator } }
+
+  // The & of Sample & Hold belongs to the name, and isn't a style for the new one to follow.
+  Gap { end, fit: :exact, separator: if separator.has(' ') { " " } else { "" } }
+}
+
+// A word may have been given run together, but shorter parts than this meet by chance.
+const shortest_part = 3
+
+fn gap_inside_word(text: [u8], at: Size, word: Word, index: Size) -> Gap {
+  require 0 < index < word.letters.size
+
+  end = separator_end(text, at)
+  separator = text[at..end].utf8() else panic("a separator is made of whole characters")
+  is_plausible = word.letters[index - 1].is_digit() != word.letters[index].is_digit()
+    or shortest_part <= index <= word.letters.size - shortest_part
+
+  Gap {
+    end,
+    fit: if end == at { :exact } else if is_plausible { :likely } else { :doubtful },
+    separator,
+  }
+}
+
+// Returns the spelling of this name that starts at `start`, whether or not it's a whole word.
+pub fn Name.spelling_at(self, text: [u8], start: Size) -> Spelling? {
+  var pieces = List<Piece>(), fit = Fit.exact, at = start
+  for word_index, word in @words {
+    var piece_start = at, separator = ""
+    for index, letter in word.letters {
+      if word_index > 0 or index > 0 {
+        gap = if index == 0 {
+          gap_between_words(text, at, word)
+        } else {
+          gap_inside_word(text, at, word, index)
+        }
+
+        if letter_end(text, gap.end, letter) is none { return none }
+        if index == 0 or gap.end > at {
+          pieces.append(pieces_of(text[piece_start..at], separator, @is_acronym(word)))
+          (piece_start, separator) = (gap.end, gap.separator)
+        }
+
+        (at, fit) = (gap.end, worse(fit, gap.fit))
+      }
+
+      at = try letter_end(text, at, letter)
+    }
+
+    pieces.append(pieces_of(text[piece_start..at], separator, @is_acronym(word)))
+  }
+
+  Spelling { span: Span { start, end: at }, fit, pieces }
+}
+
+// Capitals can divide what the maker gave as one word, as in WaveFolder for wavefolder.
+fn pieces_of(run: [u8], separator: Str, is_acronym: Bool) -> List<Piece> {
+  words.split(run).map(span => Piece {
+    text: span.of(run).utf8_lossy(),
+    separator: if span.start == 0 { separator } else { "" },
+    is_acronym,
+  })
+}
