@@ -1,0 +1,25 @@
+// What was decided about each place where the old name appears, and the text that results.
+import ./words { Span }
+
+pub table Verdict | is_replaced: Bool | is_uncertain: Bool | reason: Str {
+  certain         | true              | false              | "the name"
+  odd_separator   | true              | true               | "its separator is unusual"
+  buried          | false             | true               | "inside a longer word"
+  scattered       | false             | true               | "its words may only meet by chance"
+}
+
+pub data Match { span: Span, verdict: Verdict, replacement: Text }
+
+// The matches are in order, and those that are replaced don't overlap.
+pub fn apply(text: [u8], matches: [Match]) -> List<u8> {
+  var output = List<u8>(), done: Size = 0
+  for found in matches {
+    if not found.verdict.is_replaced { continue }
+    output.extend(text[done..found.span.start])
+    output.extend(found.replacement)
+    done = found.span.end
+  }
+
+  output.extend(text[done..])
+  output
+}

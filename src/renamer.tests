@@ -1,0 +1,81 @@
+fn name(typed: Str) -> Name { names.parse(typed) else panic("a test's name has a letter") }
+
+fn renamer(from: Str = "Wave Folder", to: Str = "Ring Mod") -> Renamer {
+  Renamer(name(from), name(to))
+}
+
+fn Renamer.renamed(self, text: Str) -> Text { matches.apply(text, @find(text)).utf8_lossy() }
+
+fn Renamer.verdicts(self, text: Str) -> List<Verdict> { @find(text).map(found => found.verdict) }
+
+test "whole words are replaced, even inside an identifier" {
+  expect renamer().renamed("modelWaveFolder = WaveFolderWidget(WAVE_FOLDER_H, \"wave-folder.svg\")")
+    == "modelRingMod = RingModWidget(RING_MOD_H, \"ring-mod.svg\")"
+  expect renamer().verdicts("Wave Folder's wavefolder") == [:certain, :certain]
+}
+
+test "a match inside a longer word is left alone and listed" {
+  text = each("wavefolders", "microwave folder", "libwavefolder.a", "WaveFolder2", "éwavefolder")
+  expect renamer().renamed(text) == text
+  expect renamer().verdicts(text) == [:buried]
+}
+
+test "an unusual separator makes a match uncertain" {
+  expect renamer().renamed("wave.folder wave/folder") == "ring.mod wave/folder"
+  expect renamer().verdicts("wave.folder wave/folder") == [:odd_separator, :scattered]
+  expect renamer("Rings").verdicts("during summer") == []
+}
+
+test "a buried match doesn't hide a real one that overlaps it" {
+  expect renamer("Tom Tom").renamed("atom tom tom") == "atom ring mod"
+}
+
+test "a replacement isn't replaced again" {
+  expect renamer("Fold", "Fold Fold").renamed("fold fold") == "foldfold foldfold"
+}
+
+// A model of the spec: a text is a row of these, each of which has one right translation.
+table Token | before: Str        | after: Str         | buried_count: Int {
+  kebab     | "wave-folder"      | "ring-mod"         | 0
+  pascal    | "WaveFolder"       | "RingMod"          | 0
+  constant  | "MY_WAVE_FOLDER_H" | "MY_RING_MOD_H"    | 0
+  compound  | "newWaveFolderUI"  | "newRingModUI"     | 0
+  title     | "Wave Folder"      | "Ring Mod"         | 0
+  plural    | "wavefolders"      | "wavefolders"      | 1
+  prefixed  | "microwave_folder" | "microwave_folder" | 1
+  half      | "wave"             | "wave"             | 0
+  accented  | "wé"               | "wé"               | 0
+}
+
+table Divider | text: Str {
+  space       | " "
+  line        | "\r\n"
+  slash       | "/"
+  quote       | "”"
+}
+
+test "a text is renamed as a model says" (row: List<(Token, Divider)>) {
+  before = row.map(((token, divider)) => "{token.before}{divider.text}").join("")
+  after = row.map(((token, divider)) => "{token.after}{divider.text}").join("")
+  expect renamer().renamed(before) == after
+  expect renamer().verdicts(before).filter(verdict => verdict.is_uncertain)
+    == List.filled(row.sum(((token, _)) => token.buried_count), Verdict.buried)
+}
+
+test "bytes around the name stay as they are, whatever they are" (
+  before: List<u8>,
+  after: List<u8>,
+) {
+  text = concat([before, " WaveFolder ", after])
+  found = renamer().find(text)
+  if found.size == 1 {
+    expect matches.apply(text, found) == concat([before, " RingMod ", after])
+  }
+}
+
+test "any name finds itself" (typed: Text, noise: List<u8>) {
+  old_name = names.parse(typed) else return
+  finder = Renamer(old_name, name("Ring Mod"))
+  expect finder.verdicts(typed).has(:certain)
+  _ = matches.apply(noise, finder.find(noise))
+}
