@@ -4,8 +4,6 @@ import ./names { Name, Piece, Word }
 
 type Case = lower | upper | capitalized
 
-fn has_upper(text: Str) -> Bool { text.char_list().any(unicode.is_upper) }
-
 fn has_lower(text: Str) -> Bool { text.char_list().any(unicode.is_lower) }
 
 // Returns none for a piece with no case, such as a number.

@@ -1,0 +1,24 @@
+// Tells text from binary data.
+import io
+
+// Text has no control characters but bell, backspace, white space, DOS's end mark and escape.
+fn is_binary_byte(byte: u8) -> Bool { byte is 0..=6 | 14..=25 | 28..=31 }
+
+// A PDF may look like text, but it has a table of offsets that a longer name would spoil.
+fn is_pdf(start: [u8]) -> Bool { start.starts_with("%PDF-") }
+
+// Returns the whole of a text file. For a binary file, it stops reading and returns none.
+pub fn read_if_text(file: io.File) -> List<u8>? {
+  claim if succeeds and result is some(text) {
+    every byte in text { byte != 0 }
+  }
+
+  var text = List<u8>(), at: Size = 0
+  while file.next_at(edit at) is some(chunk) {
+    if chunk.any(is_binary_byte) { return none }
+    text.extend(chunk)
+    if is_pdf(text) { return none }
+  }
+
+  text
+}

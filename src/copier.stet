@@ -1,0 +1,98 @@
+// Makes the copy, which appears whole or not at all.
+import file_details
+import file_trees
+import io
+import system { EntryMetadata, TreeOptions, UnpackStep }
+import ./contents
+import ./matches
+import ./plan { Move }
+import ./renamer { Renamer }
+
+pub data Job { project: io.Folder, renamer: Renamer, moves: List<Move> }
+
+// What has still to be written of the current file.
+type Pending = nothing | text(List<u8>) | binary(Stream)
+
+type Stream { file: io.File, opened: io.Stat, at: Size = 0 }
+
+type Copier { moves_done: Size = 0, pending: Pending = :nothing }
+
+fn fail_if_changed(file: io.File, opened: io.Stat) {
+  if file.stat() != opened { fail file.error(:changed) }
+}
+
+// Only a file whose bytes stay the same keeps its time, so that make rebuilds what has changed.
+fn Copier.begin_file(edit self, job: Job, move: Move) -> UnpackStep {
+  file = job.project.open(move.entry.path)
+  opened = file.stat()
+  var modified: Int? = opened.modified.seconds
+  if contents.read_if_text(file) is some(text) {
+    fail_if_changed(file, opened)
+    renamed = matches.apply(text, job.renamer.find(text))
+    if renamed != text { modified = none }
+    @pending = :text(renamed)
+  } else {
+    @pending = :binary(Stream { file, opened })
+  }
+
+  :file(move.new_path, EntryMetadata { mode: move.entry.mode, modified })
+}
+
+fn Copier.begin(edit self, job: Job, move: Move) -> UnpackStep {
+  match move.entry.kind {
+    :folder => :folder(move.new_path, EntryMetadata { mode: move.entry.mode })
+    :file => @begin_file(job, move)
+    :omitted(_) => :ignored
+  }
+}
+
+// Returns the next step of building the copy, and adds any bytes of the current file to `output`.
+fn Copier.next(edit self, job: Job, edit output: List<u8>) -> UnpackStep {
+  match replace(edit @pending, :nothing) {
+    :text(text) => output.extend(text)
+    :binary(rest) => {
+      var stream = rest
+      if stream.file.next_at(edit stream.at) is some(chunk) {
+        output.extend(chunk)
+        @pending = :binary(stream)
+      } else {
+        fail_if_changed(stream.file, stream.opened)
+      }
+    }
+    :nothing => {
+      move = job.moves.get(@moves_done) else return :done
+      @moves_done += 1
+      return @begin(job, move)
+    }
+  }
+
+  :bytes
+}
+
+// The library's limits are for archives from strangers. A maker's own project has none.
+fn tree_options(project_mode: Int) -> TreeOptions {
+  TreeOptions {
+    max_total_bytes: Size.largest(),
+    max_entries: Size.largest(),
+    max_name_bytes: Size.largest(),
+    max_depth: Size.largest(),
+    allow_control_chars: true,
+    allow_executable: true,
+    mode: 0o600 | (project_mode & 0o066),  // for the top folder, since the rest have their own
+  }
+}
+
+pub fn save(job: Job, to: Path) {
+  var copier = Copier {}
+  options = tree_options(file_details.metadata_of(job.project).mode)
+  keep = file_trees.Preserve { times: true, modes: true }
+
+  // This returns the files whose times the disk wouldn't set. Those are merely newer.
+  _ = file_trees.save_tree_preserving(
+    to,
+    options,
+    keep,
+    none,
+    (_, edit output) => copier.next(job, edit output),
+  )
+}

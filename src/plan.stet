@@ -1,0 +1,74 @@
+// What the project holds, and the path that each entry gets in the copy.
+import file_details
+import io
+import system
+import ./matches { Match }
+import ./renamer { Renamer }
+
+pub table Omission | reason: Str {
+  history          | "the old product's history"
+  special          | "not a file, a folder or a link"
+}
+
+pub type Kind = folder | file | omitted(Omission)
+
+// `path` is relative to the project's top.
+pub data Entry { path: Text, kind: Kind, mode: Int }
+
+const history_names: List<Text> = [".git", ".hg", ".svn"]
+
+// Returns a path's folder and its last name.
+pub fn split(path: Str) -> (Str, Str) {
+  (before, after) = path.cut_last('/')
+  if after is some(name) { (before, name) } else { ("", before) }
+}
+
+fn is_history(path: Str) -> Bool { history_names.has(split(path).1) }
+
+fn entry_at(project: io.Folder, path: Str) -> Entry {
+  metadata = file_details.metadata_in(project, path) else fail project.error(path, :changed)
+  kind: Kind = match metadata.kind {
+    _ if is_history(path) => :omitted(:history)
+    :folder => :folder
+    :file => :file
+    else => :omitted(:special)
+  }
+
+  // Set-user-ID and set-group-ID aren't passed on, since the copy may have another owner.
+  Entry { path, kind, mode: metadata.mode & 0o1777 }
+}
+
+// Lists the whole project, with each folder before what's in it.
+pub fn list(project: io.Folder) -> List<Entry> {
+  project.walk(enter: path => not is_history(path)).map(found => entry_at(project, found.name))
+}
+
+// Each name is renamed by itself, so that a folder has one new name in every path and link.
+pub fn new_path(renamer: Renamer, path: Str) -> Text {
+  path.split('/')
+    .map(name => {
+      bytes = system.raw_name_bytes(name)
+      system.decode_file_name(matches.apply(bytes, renamer.find(bytes)))
+    })
+    .join("/")
+}
+
+pub data Move { entry: Entry, new_path: Text }
+
+pub data Collision { first: Text, second: Text, new_path: Text }
+
+// Fails if two entries would get the same path.
+pub fn moves(entries: [Entry], renamer: Renamer) -> List<Move> {
+  var planned = List<Move>(), old_paths = Map<Text, Text>()
+  for entry in entries {
+    path = new_path(renamer, entry.path)
+    if old_paths.get(path) is some(first) {
+      fail Collision { first, second: entry.path, new_path: path }
+    }
+
+    old_paths[path] = entry.path
+    planned.push(Move { entry, new_path: path })
+  }
+
+  planned
+}
