@@ -7,6 +7,7 @@ import ./contents
 import ./matches
 import ./plan { Move }
 import ./renamer { Renamer }
+import ./report { Report }
 
 pub data Job { project: io.Folder, renamer: Renamer, moves: List<Move> }
 
@@ -15,7 +16,7 @@ type Pending = nothing | text(List<u8>) | binary(Stream)
 
 type Stream { file: io.File, opened: io.Stat, at: Size = 0 }
 
-type Copier { moves_done: Size = 0, pending: Pending = :nothing }
+type Copier { report: Report, moves_done: Size = 0, pending: Pending = :nothing }
 
 fn fail_if_changed(file: io.File, opened: io.Stat) {
   if file.stat() != opened { fail file.error(:changed) }
@@ -28,7 +29,9 @@ fn Copier.begin_file(edit self, job: Job, move: Move) -> UnpackStep {
   var modified: Int? = opened.modified.seconds
   if contents.read_if_text(file) is some(text) {
     fail_if_changed(file, opened)
-    renamed = matches.apply(text, job.renamer.find(text))
+    found = job.renamer.find(text)
+    @report.add_text(move.new_path, text, found)
+    renamed = matches.apply(text, found)
     if renamed != text { modified = none }
     @pending = :text(renamed)
   } else {
@@ -39,10 +42,15 @@ fn Copier.begin_file(edit self, job: Job, move: Move) -> UnpackStep {
 }
 
 fn Copier.begin(edit self, job: Job, move: Move) -> UnpackStep {
+  name = system.raw_name_bytes(plan.split(move.entry.path).1)
+  @report.add_part(move.new_path, "name", name, job.renamer.find(name))
   match move.entry.kind {
     :folder => :folder(move.new_path, EntryMetadata { mode: move.entry.mode })
     :file => @begin_file(job, move)
-    :omitted(_) => :ignored
+    :omitted(why) => {
+      @report.note(move.new_path, "not copied: {why.reason}")
+      :ignored
+    }
   }
 }
 
@@ -82,8 +90,15 @@ fn tree_options(project_mode: Int) -> TreeOptions {
   }
 }
 
-pub fn save(job: Job, to: Path) {
-  var copier = Copier {}
+// Reads all that `save` would, and returns the same report.
+pub fn rehearse(job: Job, take report: Report) -> Report {
+  var copier = Copier { report }, discarded = List<u8>()
+  while copier.next(job, edit discarded) is not :done { discarded.clear() }
+  copier.report
+}
+
+pub fn save(job: Job, to: Path, take report: Report) -> Report {
+  var copier = Copier { report }
   options = tree_options(file_details.metadata_of(job.project).mode)
   keep = file_trees.Preserve { times: true, modes: true }
 
@@ -95,4 +110,6 @@ pub fn save(job: Job, to: Path) {
     none,
     (_, edit output) => copier.next(job, edit output),
   )
+
+  copier.report
 }

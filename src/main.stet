@@ -7,17 +7,24 @@ import ./copier
 import ./names { Name }
 import ./plan
 import ./renamer { Renamer }
+import ./report { Report }
 
 // Copies a project folder under a new name.
 data Options {
   project: cli.File,
   new_folder: cli.File,
-  from: Text,  // the old name, such as "Wave Folder"
-  to: Text,    // the new name, such as "Ring Mod"
+  from: Text,     // the old name, such as "Wave Folder"
+  to: Text,       // the new name, such as "Ring Mod"
+  dry_run: Bool,  // print the list, and copy nothing
+  all: Bool,      // list the certain matches too
 }
 
 Options is cli.Cli {
-  project as "PROJECT", new_folder as "COPY", from as "--from OLD", to as "--to NEW"
+  project as "PROJECT",
+  new_folder as "COPY",
+  from as "--from OLD",
+  to as "--to NEW",
+  dry_run as "-n --dry-run"
 }
 
 // The command line asks for something that can't be done.
@@ -42,7 +49,10 @@ fn read_new_name(typed: Str) -> Name {
 
 const name_separators = ascii_set(" -_.")
 
-fn run(options: Options) {
+fn run(options: Options) -> Report {
+  claim if options.dry_run { copier.save never called }
+  claim never uses files except [files.read, copier.save]
+
   renamer = Renamer(read_name(options.from), read_new_name(options.to))
   (from, to) = (options.project.path(), options.new_folder.path())
   project = io.Folder.open_to_read(from)
@@ -53,24 +63,31 @@ fn run(options: Options) {
 
   moves = plan.moves(plan.list(project), renamer)
   job = copier.Job { project, renamer, moves }
-  copier.save(job, to)
+  report = Report(lists_all: options.all)
+  if options.dry_run { copier.rehearse(job, report) } else { copier.save(job, to, report) }
 }
 
-fn complain(exit_code: u8, message: Str) -> u8 {
+fn say(exit_code: u8, message: Str) -> u8 {
   io.report(exit_code, "reclone: {system.unquoted_line(message)}")
 }
 
 fn main() -> u8 {
   options = cli.read<Options>("reclone") catch e { return cli.report(e) }
-  run(options) catch e {
+  report = run(options) catch e {
     return match e {
-      Refusal(refusal) => complain(2, refusal.message)
+      Refusal(refusal) => say(2, refusal.message)
       plan.Collision(both) =>
-        complain(1, "{both.first} and {both.second} would both become {both.new_path}")
-      io.Error(failure) => complain(1, failure.unquoted())
-      error.Error(failure) => complain(1, "can't save the copy: {failure.operator_message()}")
+        say(1, "{both.first} and {both.second} would both become {both.new_path}")
+      io.Error(failure) => say(1, failure.unquoted())
+      error.Error(failure) => say(1, "can't save the copy: {failure.operator_message()}")
     }
   }
 
-  0
+  outcome = if options.dry_run { "would make" } else { "made" }
+  summary = "{outcome} {options.new_folder.text()}: {report.summary()}"
+  io.write_stdout(report.lines.map(line => "{line}\n").join("")) catch e {
+    return say(3, "{summary}, but the list was lost: {e.unquoted()}")
+  }
+
+  say(0, summary)
 }

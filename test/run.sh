@@ -25,3 +25,10 @@ same "$(stat -c %Y new/ringmod.bin)" 1000000000
 [ "$(stat -c %Y new/build.sh)" -gt 1000000000 ]
 [ -d new/empty ]
 [ ! -e new/pipe ]
+grep -qx 'pipe: not copied: not a file, a folder or a link' list
+
+# The exit code tells a lost list from a lost copy.
+code=0
+"$PROGRAM" old again --from 'Wave Folder' --to 'Ring Mod' > /dev/full || code=$?
+same $code 3
+[ -f again/build.sh ]

@@ -1,0 +1,79 @@
+// The list of uncertain matches. Each line starts with a place in the copy, as a compiler's does.
+import printf
+import ./matches { Match }
+import ./words { Span }
+
+pub type Report {
+  lists_all: Bool,
+  pub readonly lines: List<Text> = [],
+  replaced_count: Int = 0,
+  uncertain_count: Int = 0,
+}
+
+pub fn Report.new(lists_all: Bool) -> Report { Report { lists_all } }
+
+// Names and text come from files, so they mustn't start a line or move the cursor.
+fn Report.add_line(edit self, line: Str) {
+  @lines.push(
+    printf.replace_control_chars(line.replace("\r", "\\r").replace("\n", "\\n").replace("\t", " "))
+  )
+}
+
+// Lists something about a whole entry.
+pub fn Report.note(edit self, path: Str, message: Str) {
+  @uncertain_count += 1
+  @add_line("{path}: {message}")
+}
+
+const context_bytes = 24
+
+fn is_context(byte: u8) -> Bool {
+  byte.is_letter() or byte.is_digit() or byte is '_' | '-' | '/' or byte >= 0x80
+}
+
+// Returns the start of the identifier or path that a match is in, and its end.
+fn context(text: [u8], span: Span) -> (Text, Text) {
+  before = text[..span.start].last_items(context_bytes)
+  after = text[span.end..].first_items(context_bytes)
+  start = (before.find_last_where(byte => not is_context(byte)) else -1) + 1
+  end = after.find_where(byte => not is_context(byte)) else after.size
+  (before[start..].utf8_lossy(), after[..end].utf8_lossy())
+}
+
+fn describe(text: [u8], found: Match) -> Text {
+  (before, after) = context(text, found.span)
+  was = "\"{before}{found.span.of(text).utf8_lossy()}{after}\""
+  if not found.verdict.is_replaced { return "left {was}: {found.verdict.reason}" }
+  "changed {was} to \"{before}{found.replacement}{after}\": {found.verdict.reason}"
+}
+
+// `part` says where in the entry the match is.
+fn Report.add_match(edit self, path: Str, part: Str, text: [u8], found: Match) {
+  claim if found.verdict.is_uncertain { @lines.size == old @lines.size + 1 }
+
+  if found.verdict.is_replaced { @replaced_count += 1 }
+  if found.verdict.is_uncertain { @uncertain_count += 1 }
+  if found.verdict.is_uncertain or @lists_all {
+    @add_line("{path}:{part}: {describe(text, found)}")
+  }
+}
+
+// Adds the matches in a short text, such as the entry's name.
+pub fn Report.add_part(edit self, path: Str, part: Str, text: [u8], found: [Match]) {
+  for each_match in found { @add_match(path, part, text, each_match) }
+}
+
+// Adds the matches in a file. No replacement has a line break, so its lines keep their numbers.
+pub fn Report.add_text(edit self, path: Str, text: [u8], found: [Match]) {
+  var line = 1, counted: Size = 0
+  for each_match in found {
+    start = each_match.span.start
+    line += text[counted..start].count(byte => byte == '\n')
+    counted = start
+    @add_match(path, "{line}", text, each_match)
+  }
+}
+
+pub fn Report.summary(self) -> Text {
+  "{@replaced_count.with_noun("replacement", "replacements")}, {@uncertain_count} to check"
+}
