@@ -2,6 +2,7 @@
 import cli
 import error
 import io
+import sockets
 import system
 import ./copier
 import ./names { Name }
@@ -71,8 +72,7 @@ fn say(exit_code: u8, message: Str) -> u8 {
   io.report(exit_code, "reclone: {system.unquoted_line(message)}")
 }
 
-fn main() -> u8 {
-  options = cli.read<Options>("reclone") catch e { return cli.report(e) }
+fn run_and_print(options: Options) -> u8 {
   report = run(options) catch e {
     return match e {
       Refusal(refusal) => say(2, refusal.message)
@@ -90,4 +90,14 @@ fn main() -> u8 {
   }
 
   say(0, summary)
+}
+
+fn main() -> u8 {
+  options = cli.read<Options>("reclone") catch e { return cli.report(e) }
+
+  // A signal cancels the save, which then removes its unfinished folder.
+  (exit_code, received) =
+    sockets.until_signal([:int, :term, :hup], 30s, () => run_and_print(options))
+  if received is some(signal) { Signals.exit_with_signal(signal) }
+  exit_code
 }

@@ -126,3 +126,15 @@ test "a file's name can't forge a line of the list" with scenarios {
     expect listed.lines().size == 1 and not listed.contains("\u{1b}")
   })
 }
+
+test "whatever fails, there's a whole copy or none" with scenarios {
+  with_project(() => {
+    write_file("old/wavefolder.bin", "\u{0}data")
+    check_all_or_nothing(clone)
+  })
+}
+
+test "two runs at once act as if one ran after the other" with scenarios {
+  other = each("old new --from wave-folder --to orb", "old other --from wave-folder --to orb")
+  with_project(() => check_concurrent(clone, other, busy: ["busy"]))
+}
