@@ -4,12 +4,27 @@ import file_trees
 import io
 import system { EntryMetadata, TreeOptions, UnpackStep }
 import ./contents
-import ./matches
-import ./plan { Move }
+import ./links { Layout }
+import ./matches { Match }
+import ./places { Place, Trail }
+import ./plan { Entry, Move }
 import ./renamer { Renamer }
 import ./report { Report }
 
-pub data Job { project: io.Folder, renamer: Renamer, moves: List<Move> }
+pub type Job {
+  project: io.Folder,
+  layout: Layout,
+  renamer: Renamer,
+  moves: List<Move>,
+  omitted: List<Place>,
+}
+
+pub fn Job.new(take project: io.Folder, layout: Layout, renamer: Renamer, entries: [Entry]) -> Job {
+  omitted = entries
+    .filter(entry => entry.kind is :omitted(_))
+    .map(entry => places.below(layout.project, entry.path))
+  Job { project, layout, renamer, moves: plan.moves(entries, renamer), omitted }
+}
 
 // What has still to be written of the current file.
 type Pending = nothing | text(List<u8>) | binary(Stream)
@@ -41,12 +56,37 @@ fn Copier.begin_file(edit self, job: Job, move: Move) -> UnpackStep {
   :file(move.new_path, EntryMetadata { mode: move.entry.mode, modified })
 }
 
+fn Job.leads_to_omission(self, trail: Trail) -> Bool {
+  @omitted.any(place => places.is_within(trail.end, place))
+}
+
+fn Copier.begin_link(edit self, job: Job, move: Move, trail: Trail) -> UnpackStep {
+  for step in job.layout.kept_steps(trail) {
+    name = system.raw_name_bytes(step.name)
+    var found = job.renamer.find(name)
+    if not job.layout.is_own(step.from) {
+      for edit one in found { one.verdict = :shared_part }
+    }
+
+    @report.add_part(move.new_path, "target", name, found)
+  }
+
+  if not trail.arrives {
+    @report.note(move.new_path, "this link couldn't be followed in the project either")
+  } else if job.leads_to_omission(trail) {
+    @report.note(move.new_path, "this link leads to something that isn't copied")
+  }
+
+  :link(move.new_path, job.layout.retarget(job.renamer, trail), EntryMetadata {})
+}
+
 fn Copier.begin(edit self, job: Job, move: Move) -> UnpackStep {
   name = system.raw_name_bytes(plan.split(move.entry.path).1)
   @report.add_part(move.new_path, "name", name, job.renamer.find(name))
   match move.entry.kind {
     :folder => :folder(move.new_path, EntryMetadata { mode: move.entry.mode })
     :file => @begin_file(job, move)
+    :link(trail) => @begin_link(job, move, trail)
     :omitted(why) => {
       @report.note(move.new_path, "not copied: {why.reason}")
       :ignored
@@ -77,17 +117,19 @@ fn Copier.next(edit self, job: Job, edit output: List<u8>) -> UnpackStep {
   :bytes
 }
 
-// The library's limits are for archives from strangers. A maker's own project has none.
+// The library's limits are for archives from strangers. A maker's own project has none, and its
+// links may lead anywhere.
 fn tree_options(project_mode: Int) -> TreeOptions {
   TreeOptions {
     max_total_bytes: Size.largest(),
     max_entries: Size.largest(),
     max_name_bytes: Size.largest(),
     max_depth: Size.largest(),
+    special_files: :inside_links_or_reject,
     allow_control_chars: true,
     allow_executable: true,
     mode: 0o600 | (project_mode & 0o066),  // for the top folder, since the rest have their own
-  }
+  }.any_links()
 }
 
 // Reads all that `save` would, and returns the same report.

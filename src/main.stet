@@ -5,7 +5,9 @@ import io
 import sockets
 import system
 import ./copier
+import ./links { Layout }
 import ./names { Name }
+import ./places
 import ./plan
 import ./renamer { Renamer }
 import ./report { Report }
@@ -58,12 +60,13 @@ fn run(options: Options) -> Report {
   (from, to) = (options.project.path(), options.new_folder.path())
   project = io.Folder.open_to_read(from)
   if io.exists(to) { fail io.error(to, :exists) }
-  if io.is_within(to, from) {
+  layout = Layout { project: places.of(from), new_folder: places.of_new(options.new_folder.text()) }
+  if layout.is_own(layout.new_folder) {
     fail Refusal { message: "the copy can't be inside the project" }
   }
 
-  moves = plan.moves(plan.list(project), renamer)
-  job = copier.Job { project, renamer, moves }
+  entries = plan.list(project, layout.project)
+  job = copier.Job(project, layout, renamer, entries)
   report = Report(lists_all: options.all)
   if options.dry_run { copier.rehearse(job, report) } else { copier.save(job, to, report) }
 }

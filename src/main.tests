@@ -75,6 +75,7 @@ test "a command that can't be done changes nothing" with scenarios {
   with_project(() => {
     expect run_command("none new --from a --to b") == failure(1, "none: no such file or folder")
     expect run_command("old old --from a --to b") == failure(1, "old: it already exists")
+    expect run_command("old a/b --from a --to b") == failure(1, "a/: no such file or folder")
     expect run_command("old old/new --from a --to b")
       == failure(2, "the copy can't be inside the project")
     expect run_command("old new --from _ --to b")

@@ -6,6 +6,7 @@ pub table Verdict | is_replaced: Bool | is_uncertain: Bool | reason: Str {
   odd_separator   | true              | true               | "its separator is unusual"
   buried          | false             | true               | "inside a longer word"
   scattered       | false             | true               | "its words may only meet by chance"
+  shared_part     | false             | true               | "it names a shared part"
 }
 
 pub data Match { span: Span, verdict: Verdict, replacement: Text }

@@ -2,7 +2,7 @@
 import file_details
 import io
 import system
-import ./matches { Match }
+import ./places { Place, Trail }
 import ./renamer { Renamer }
 
 pub table Omission | reason: Str {
@@ -10,7 +10,7 @@ pub table Omission | reason: Str {
   special          | "not a file, a folder or a link"
 }
 
-pub type Kind = folder | file | omitted(Omission)
+pub type Kind = folder | file | link(Trail) | omitted(Omission)
 
 // `path` is relative to the project's top.
 pub data Entry { path: Text, kind: Kind, mode: Int }
@@ -25,12 +25,16 @@ pub fn split(path: Str) -> (Str, Str) {
 
 fn is_history(path: Str) -> Bool { history_names.has(split(path).1) }
 
-fn entry_at(project: io.Folder, path: Str) -> Entry {
+fn entry_at(project: io.Folder, top: Place, path: Str) -> Entry {
   metadata = file_details.metadata_in(project, path) else fail project.error(path, :changed)
   kind: Kind = match metadata.kind {
     _ if is_history(path) => :omitted(:history)
     :folder => :folder
     :file => :file
+    :link => {
+      target = system.decode_file_name(file_details.link_target_in(project, path))
+      :link(places.follow(places.below(top, split(path).0), target))
+    }
     else => :omitted(:special)
   }
 
@@ -39,18 +43,8 @@ fn entry_at(project: io.Folder, path: Str) -> Entry {
 }
 
 // Lists the whole project, with each folder before what's in it.
-pub fn list(project: io.Folder) -> List<Entry> {
-  project.walk(enter: path => not is_history(path)).map(found => entry_at(project, found.name))
-}
-
-// Each name is renamed by itself, so that a folder has one new name in every path and link.
-pub fn new_path(renamer: Renamer, path: Str) -> Text {
-  path.split('/')
-    .map(name => {
-      bytes = system.raw_name_bytes(name)
-      system.decode_file_name(matches.apply(bytes, renamer.find(bytes)))
-    })
-    .join("/")
+pub fn list(project: io.Folder, top: Place) -> List<Entry> {
+  project.walk(enter: path => not is_history(path)).map(found => entry_at(project, top, found.name))
 }
 
 pub data Move { entry: Entry, new_path: Text }
@@ -61,7 +55,7 @@ pub data Collision { first: Text, second: Text, new_path: Text }
 pub fn moves(entries: [Entry], renamer: Renamer) -> List<Move> {
   var planned = List<Move>(), old_paths = Map<Text, Text>()
   for entry in entries {
-    path = new_path(renamer, entry.path)
+    path = entry.path.split('/').map(name => renamer.rename_file(name)).join("/")
     if old_paths.get(path) is some(first) {
       fail Collision { first, second: entry.path, new_path: path }
     }

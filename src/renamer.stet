@@ -1,4 +1,5 @@
 // Finds the old name in a text, and decides which matches are real.
+import system
 import ./matches { Match, Verdict }
 import ./names { Name, Spelling }
 import ./styles
@@ -51,4 +52,10 @@ pub fn Renamer.find(self, text: [u8]) -> List<Match> {
   }
 
   found
+}
+
+// A file's name is renamed by itself, so that it comes out the same in every path and link.
+pub fn Renamer.rename_file(self, name: Str) -> Text {
+  bytes = system.raw_name_bytes(name)
+  system.decode_file_name(matches.apply(bytes, @find(bytes)))
 }

@@ -32,3 +32,28 @@ code=0
 "$PROGRAM" old again --from 'Wave Folder' --to 'Ring Mod' > /dev/full || code=$?
 same $code 3
 [ -f again/build.sh ]
+
+# Links keep their form where they can, and those that can't work are listed.
+mkdir -p modules/wavefolder/.git shared far/away
+touch shared/wavefolder.h modules/wavefolder/wavefolder.c
+(
+  cd modules/wavefolder
+  ln -s ../../shared/wavefolder.h common.h
+  ln -s ./wavefolder.c main.c
+  ln -s ../wavefolder/wavefolder.c around.c
+  ln -s build/wavefolder.hex firmware
+  ln -s loop loop
+  ln -s .git history
+)
+"$PROGRAM" modules/wavefolder modules/ringmod --from 'Wave Folder' --to 'Ring Mod' > list
+same "$(cd modules/ringmod && readlink common.h main.c around.c firmware loop | xargs)" \
+  '../../shared/wavefolder.h ./ringmod.c ringmod.c build/ringmod.hex loop'
+diff - list <<'END'
+.git: not copied: the old product's history
+common.h:target: left "wavefolder": it names a shared part
+firmware: this link couldn't be followed in the project either
+history: this link leads to something that isn't copied
+loop: this link couldn't be followed in the project either
+END
+"$PROGRAM" modules/wavefolder far/away/ringmod --from 'Wave Folder' --to 'Ring Mod' > list
+same "$(readlink far/away/ringmod/common.h)" ../../../shared/wavefolder.h

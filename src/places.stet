@@ -1,0 +1,62 @@
+// Where paths really lead. A link can name any place, and this is the one module that looks there.
+import io
+import system
+
+// The names from the root down to something, with no link and no `..` among them.
+pub type Place = List<Text>
+
+fn parse(real_path: Str) -> Place {
+  real_path.split('/').filter(name => not name.is_empty()).map(name => Text(name))
+}
+
+pub fn path_text(place: [Text]) -> Text { "/{place.join("/")}" }
+
+pub fn is_within(place: [Text], folder: [Text]) -> Bool {
+  folder.size <= place.size and place[..folder.size] == folder
+}
+
+// Returns the place that's at the relative `path` below `folder`.
+pub fn below(folder: [Text], path: Str) -> Place { folder + parse(path) }
+
+pub fn of(path: Path) -> Place { parse(io.real_path(path)) }
+
+// Returns the place that something made at `path` will have. Its folder has to exist.
+pub fn of_new(path: Str) -> Place {
+  var trimmed = path
+  while trimmed.strip_suffix("/") is some(shorter) { trimmed = shorter }
+  (folder, some(name)) = trimmed.cut_last('/') else return below(of("."), trimmed)
+  below(of(system.any_path("{folder}/")), name)
+}
+
+// One name of a path, the folder that it's looked up in, and where it leads.
+pub data Step { name: Text, from: Place, to: Place }
+
+// Past a name that leads nowhere, the steps go where they would if it were a folder.
+pub data Trail { is_absolute: Bool, steps: List<Step>, end: Place, arrives: Bool }
+
+fn look_up(place: [Text]) -> Place? {
+  of(system.any_path(path_text(place))) catch e {
+    if e.reason is :missing | :not_folder | :denied | :invalid { none } else { fail e }
+  }
+}
+
+// Follows a path from the folder `start` as the kernel does, so a `..` after a link goes up from
+// where the link led.
+pub fn follow(start: [Text], path: Str) -> Trail {
+  is_absolute = path.starts_with("/")
+  var at: Place = if is_absolute { [] } else { start }
+  var steps = List<Step>(), arrives = true
+  for name in path.trim_prefix("/").split('/') {
+    from = copy at
+    if name == ".." {
+      _ = at.pop()
+    } else if name != "." and name != "" {
+      at.push(name)
+      if look_up(at) is some(real) { at = real } else { arrives = false }
+    }
+
+    steps.push(Step { name, from, to: at })
+  }
+
+  Trail { is_absolute, steps, end: at, arrives }
+}

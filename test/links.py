@@ -1,0 +1,63 @@
+#!/usr/bin/env python3
+# Has the kernel judge the links: in random tangles of them, each link of the copy has to reach the
+# same shared part as before, or the copy's version of the project's own file.
+import os
+import random
+import subprocess
+
+OWN = ["src", "src/wave_folder", "wave_folder"]
+SHARED = ["shared", "shared/wave_folder"]
+
+
+def wander(rng, start, top):
+    """Returns a target that leads somewhere, by a random walk that stays below top."""
+    at = top if rng.random() < 0.25 else start
+    names = [top] if at == top else []
+    for _ in range(rng.randint(1, 7)):
+        if not os.path.isdir(at):
+            break
+        extra = ["."] + ([".."] * 3 if at != top else []) + ([""] if names else [])
+        names.append(rng.choice(sorted(os.listdir(at)) + extra))
+        at = os.path.realpath(os.path.join(at, names[-1]))
+    return "/".join(names)
+
+
+def check(seed):
+    rng = random.Random(seed)
+    top = os.path.realpath(str(seed))
+    project = f"{top}/modules/wave_folder"
+    folders = [project] + [f"{project}/{f}" for f in OWN] + [f"{top}/{f}" for f in SHARED]
+    for folder in folders:
+        os.makedirs(folder)
+        open(f"{folder}/wave_folder.h", "w").close()
+    links = []
+    for number in range(25):
+        folder = rng.choice(folders)
+        link = f"{folder}/{rng.choice(['link', 'wave_folder.link'])}{number}"
+        target = wander(rng, folder, top)
+        os.symlink(target, link)
+        if not os.path.exists(link):  # The kernel gives up after 40 links.
+            os.remove(link)
+        elif link.startswith(project):
+            links.append(link)
+
+    copy = f"{top}/{rng.choice(['modules/ring_mod', 'ring_mod', 'shared/wave_folder/deep'])}"
+    names = ["--from", "wave_folder", "--to", "ring_mod"]
+    subprocess.run([os.environ["PROGRAM"], project, copy] + names, check=True, capture_output=True)
+
+    def counterpart(path):
+        if path != project and not path.startswith(project + "/"):
+            return path
+        return copy + path[len(project):].replace("wave_folder", "ring_mod")
+
+    for link in links:
+        new_link = counterpart(link)
+        old_target, new_target = os.readlink(link), os.readlink(new_link)
+        problem = f"seed {seed}: {link} -> {old_target} became {new_link} -> {new_target}"
+        assert os.path.exists(new_link), problem
+        assert os.path.realpath(new_link) == counterpart(os.path.realpath(link)), problem
+        assert os.path.isabs(new_target) == os.path.isabs(old_target), problem
+
+
+for seed in range(150):
+    check(seed)
