@@ -9,17 +9,18 @@ import ./links { Layout }
 import ./names { Name }
 import ./places
 import ./plan
-import ./renamer { Renamer }
+import ./renamer { Pair, Renamer }
 import ./report { Report }
 
 // Copies a project folder under a new name.
 data Options {
   project: cli.File,
   new_folder: cli.File,
-  from: Text,     // the old name, such as "Wave Folder"
-  to: Text,       // the new name, such as "Ring Mod"
-  dry_run: Bool,  // print the list, and copy nothing
-  all: Bool,      // list the certain matches too
+  from: Text,                // the old name, such as "Wave Folder"
+  to: Text,                  // the new name, such as "Ring Mod"
+  also: List<(Text, Text)>,  // an abbreviation and what it becomes, such as wfold=rmod
+  dry_run: Bool,             // print the list, and copy nothing
+  all: Bool,                 // list the certain matches too
 }
 
 Options is cli.Cli {
@@ -27,6 +28,7 @@ Options is cli.Cli {
   new_folder as "COPY",
   from as "--from OLD",
   to as "--to NEW",
+  also as "--also OLD=NEW",
   dry_run as "-n --dry-run"
 }
 
@@ -52,11 +54,18 @@ fn read_new_name(typed: Str) -> Name {
 
 const name_separators = ascii_set(" -_.")
 
+fn read_pair(from: Str, to: Str) -> Pair {
+  Pair { old_name: read_name(from), new_name: read_new_name(to) }
+}
+
 fn run(options: Options) -> Report {
   claim if options.dry_run { copier.save never called }
   claim never uses files except [files.read, copier.save]
 
-  renamer = Renamer(read_name(options.from), read_new_name(options.to))
+  renamer = Renamer(
+    read_pair(options.from, options.to),
+    options.also.map(((short, new_short)) => read_pair(short, new_short)),
+  )
   (from, to) = (options.project.path(), options.new_folder.path())
   project = io.Folder.open_to_read(from)
   if io.exists(to) { fail io.error(to, :exists) }

@@ -139,3 +139,16 @@ test "two runs at once act as if one ran after the other" with scenarios {
   other = each("old new --from wave-folder --to orb", "old other --from wave-folder --to orb")
   with_project(() => check_concurrent(clone, other, busy: ["busy"]))
 }
+
+test "--also settles an abbreviation" with scenarios {
+  with_project(() => {
+    write_file("old/wfold.c", "wf")
+    expect run_command("{clone} -n").stdout == """
+      wfold.c:name: left "wfold": it may be short for the name
+      wfold.c:1: left "wf": it may be the name's initials
+
+      """
+    expect run_command("{clone} --also wfold=rmod --also WF=RG").stdout == ""
+    expect read_file("new/rmod.c") == "rg"
+  })
+}

@@ -6,6 +6,9 @@ pub table Verdict | is_replaced: Bool | is_uncertain: Bool | reason: Str {
   odd_separator   | true              | true               | "its separator is unusual"
   buried          | false             | true               | "inside a longer word"
   scattered       | false             | true               | "its words may only meet by chance"
+  initials        | true              | true               | "taken for the name's initials"
+  lone_initials   | false             | true               | "it may be the name's initials"
+  clipped         | false             | true               | "it may be short for the name"
   shared_part     | false             | true               | "it names a shared part"
 }
 

@@ -24,6 +24,9 @@ pub fn parse(typed: Str) -> Name? {
   if found.is_empty() { none } else { Name { words: found } }
 }
 
+// Returns the letters that every spelling of this name has.
+pub fn Name.key(self) -> List<Char> { @words.flat_map(word => word.letters) }
+
 // Returns true if the maker typed this word in capitals and the rest not, as VCO is in Dual VCO.
 pub fn Name.is_acronym(self, word: Word) -> Bool {
   word.typed == unicode.upper(word.typed)

@@ -1,23 +1,35 @@
 // Finds the old name in a text, and decides which matches are real.
 import system
+import ./abbreviations
 import ./matches { Match, Verdict }
 import ./names { Name, Spelling }
 import ./styles
 
+// A form of the old name, and what it becomes.
+pub data Pair { old_name: Name, new_name: Name }
+
 pub type Renamer {
-  old_name: Name,
-  new_name: Name,
+  full: Pair,
+  others: List<Pair>,  // the abbreviations that the maker gave
+  initials: Pair?,
   can_start: [Bool; 256],  // by a match's first byte, so that most of a text is passed over quickly
 }
 
-pub fn Renamer.new(old_name: Name, new_name: Name) -> Renamer {
+fn initials_of(full: Pair) -> Pair? {
+  old_name = try abbreviations.initials(full.old_name)
+  new_name = abbreviations.initials(full.new_name) else full.new_name
+  if old_name.key() == new_name.key() { none } else { Pair { old_name, new_name } }
+}
+
+pub fn Renamer.new(full: Pair, others: List<Pair> = []) -> Renamer {
+  first_letters = ([full] + others).map(pair => pair.old_name.words[0].letters[0])
   var can_start = [false; 256]
   for byte in 0..128 {
-    can_start[byte] = names.fold(Char(u8(byte))) == old_name.words[0].letters[0]
+    can_start[byte] = first_letters.has(names.fold(Char(u8(byte))))
   }
 
   for byte in 0xc2..256 { can_start[byte] = true }
-  Renamer { old_name, new_name, can_start }
+  Renamer { full, others, initials: initials_of(full), can_start }
 }
 
 // Returns none if the letters are no match at all, as "ring s" in "during summer" isn't for Rings.
@@ -33,10 +45,26 @@ fn judge(text: [u8], spelling: Spelling) -> Verdict? {
   }
 }
 
-fn Renamer.match_at(self, text: [u8], at: Size) -> Match? {
+fn Pair.match_at(self, text: [u8], at: Size, judge_by: fn([u8], Spelling) -> Verdict?) -> Match? {
   spelling = try @old_name.spelling_at(text, at)
-  verdict = try judge(text, spelling)
+  verdict = try judge_by(text, spelling)
   Match { span: spelling.span, verdict, replacement: styles.respell(spelling.pieces, @new_name) }
+}
+
+// The first wins a tie.
+fn longer(take first: Match?, take second: Match?) -> Match? {
+  if (second?.span.end else 0) > (first?.span.end else 0) { second } else { first }
+}
+
+fn Renamer.match_at(self, text: [u8], at: Size) -> Match? {
+  var best = @full.match_at(text, at, judge)
+  for pair in @others { best = longer(best, pair.match_at(text, at, judge)) }
+  if @initials is some(pair) {
+    best = longer(best, pair.match_at(text, at, abbreviations.judge_initials))
+  }
+
+  clipping = abbreviations.clipping_at(@full.old_name, text, at)
+  longer(best, clipping.map(span => Match { span, verdict: :clipped, replacement: "" }))
 }
 
 // Returns the matches in order. One that's left alone may overlap the next, so it can't hide it.

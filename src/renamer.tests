@@ -1,8 +1,8 @@
 fn name(typed: Str) -> Name { names.parse(typed) else panic("a test's name has a letter") }
 
-fn renamer(from: Str = "Wave Folder", to: Str = "Ring Mod") -> Renamer {
-  Renamer(name(from), name(to))
-}
+fn pair(from: Str, to: Str) -> Pair { Pair { old_name: name(from), new_name: name(to) } }
+
+fn renamer(from: Str = "Wave Folder", to: Str = "Ring Mod") -> Renamer { Renamer(pair(from, to)) }
 
 fn Renamer.renamed(self, text: Str) -> Text { matches.apply(text, @find(text)).utf8_lossy() }
 
@@ -32,6 +32,33 @@ test "a buried match doesn't hide a real one that overlaps it" {
 
 test "a replacement isn't replaced again" {
   expect renamer("Fold", "Fold Fold").renamed("fold fold") == "foldfold foldfold"
+}
+
+test "initials are replaced where they look like a name, and listed" {
+  expect renamer().renamed("WF_PIN wf_init WfState useWF wf-panel (WF)")
+    == "RM_PIN rm_init RmState useRM rm-panel (RM)"
+  expect renamer().verdicts("WF_PIN WF2") == [:initials, :buried]
+  expect renamer(to: "Orb").renamed("WF_PIN") == "ORB_PIN"
+  expect renamer("Juno 60", "Juno 106").renamed("J60_PIN") == "J106_PIN"
+  expect renamer(to: "Wide Filter").verdicts("WF_PIN") == []
+}
+
+test "initials that turn up by chance are left alone" {
+  expect renamer("Ring Mod", "Orb").verdicts("rm -f firmware; docker run --rm")
+    == [:lone_initials, :lone_initials]
+  expect renamer("Low Filter").verdicts("LFOs and a shelf") == []
+  expect renamer("Envelope Follower").renamed("EF_GAIN = 0xEF; EF BB") == "RM_GAIN = 0xEF; EF BB"
+}
+
+test "a clipped name is listed" {
+  expect renamer().verdicts(each("wavfold", "WFolder", "wave_fold", "wvfldr")) == [:clipped]
+  expect renamer().verdicts("wave, wafer, waffle, folder") == []
+}
+
+test "an abbreviation that the maker gives is treated as the name is" {
+  told = Renamer(pair("Wave Folder", "Ring Mod"), [pair("wf", "rg"), pair("w-fold", "r-mod")])
+  expect told.renamed("wf WFold wfold_init awful") == "rg RMod rmod_init awful"
+  expect told.verdicts("wf WFold awful") == [:certain, :certain, :buried]
 }
 
 // A model of the spec: a text is a row of these, each of which has one right translation.
@@ -75,7 +102,7 @@ test "bytes around the name stay as they are, whatever they are" (
 
 test "any name finds itself" (typed: Text, noise: List<u8>) {
   old_name = names.parse(typed) else return
-  finder = Renamer(old_name, name("Ring Mod"))
+  finder = Renamer(Pair { old_name, new_name: name("Ring Mod") })
   expect finder.verdicts(typed).has(:certain)
   _ = matches.apply(noise, finder.find(noise))
 }

@@ -12,6 +12,7 @@ test "separators and capitals divide words" {
 
 test "digits and plurals continue a word" {
   expect divided("plaits2 TB303Voice v2wave") == "plaits2|TB303|Voice|v2wave"
+  expect divided("0xEF \\xAD") == "0xEF|xAD"
   expect divided("LFOs LFOscillator") == "LFOs|LF|Oscillator"
 }
 
