@@ -9,6 +9,7 @@ pub table Verdict | is_replaced: Bool | is_uncertain: Bool | reason: Str {
   initials        | true              | true               | "taken for the name's initials"
   lone_initials   | false             | true               | "it may be the name's initials"
   clipped         | false             | true               | "it may be short for the name"
+  encoded         | false             | true               | "inside what looks like base64"
   shared_part     | false             | true               | "it names a shared part"
 }
 

@@ -1,6 +1,7 @@
 // Finds the old name in a text, and decides which matches are real.
 import system
 import ./abbreviations
+import ./encoded
 import ./matches { Match, Verdict }
 import ./names { Name, Spelling }
 import ./styles
@@ -47,7 +48,8 @@ fn judge(text: [u8], spelling: Spelling) -> Verdict? {
 
 fn Pair.match_at(self, text: [u8], at: Size, judge_by: fn([u8], Spelling) -> Verdict?) -> Match? {
   spelling = try @old_name.spelling_at(text, at)
-  verdict = try judge_by(text, spelling)
+  var verdict = try judge_by(text, spelling)
+  if verdict.is_replaced and encoded.is_chance_match(text, spelling.span) { verdict = :encoded }
   Match { span: spelling.span, verdict, replacement: styles.respell(spelling.pieces, @new_name) }
 }
 

@@ -1,3 +1,6 @@
+import codec
+import random
+
 fn name(typed: Str) -> Name { names.parse(typed) else panic("a test's name has a letter") }
 
 fn pair(from: Str, to: Str) -> Pair { Pair { old_name: name(from), new_name: name(to) } }
@@ -59,6 +62,24 @@ test "an abbreviation that the maker gives is treated as the name is" {
   told = Renamer(pair("Wave Folder", "Ring Mod"), [pair("wf", "rg"), pair("w-fold", "r-mod")])
   expect told.renamed("wf WFold wfold_init awful") == "rg RMod rmod_init awful"
   expect told.verdicts("wf WFold awful") == [:certain, :certain, :buried]
+}
+
+test "a picture in base64 isn't damaged" {
+  var rng = random.new(1)
+  picture = codec.base64(List.filled_by(57 * 5000, _ => u8(rng.below(256))))
+  line_break = each("", "\n", " ", "&#10;")
+  wrapped = picture.bytes.chunks(76).map(line => line.utf8_lossy()).join(line_break)
+  text = "<image href=\"data:image/png;base64,{wrapped}{line_break}aWFx+Orb==\"/>"
+  finder = renamer(each("Wave Folder", "Orb"))
+  expect finder.verdicts(text).has(:encoded)
+  expect finder.renamed(text) == text
+}
+
+test "a checksum or a long path doesn't pass for base64" {
+  checksum = "e3b0c442".repeat(8)
+  expect renamer("Orb").renamed("{checksum}  orb.bin") == "{checksum}  ringmod.bin"
+  path = "src/main/java/com/example/synth/modules/wavefolder/WaveFolderModule"
+  expect renamer().verdicts(path) == [:certain, :certain]
 }
 
 // A model of the spec: a text is a row of these, each of which has one right translation.
