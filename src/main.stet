@@ -11,6 +11,7 @@ import ./places
 import ./plan
 import ./renamer { Pair, Renamer }
 import ./report { Report }
+import ./surroundings
 
 // Copies a project folder under a new name.
 data Options {
@@ -19,6 +20,7 @@ data Options {
   from: Text,                // the old name, such as "Wave Folder"
   to: Text,                  // the new name, such as "Ring Mod"
   also: List<(Text, Text)>,  // an abbreviation and what it becomes, such as wfold=rmod
+  keep: List<Text>,          // a name to leave alone, such as "Wave Folder Pro"
   dry_run: Bool,             // print the list, and copy nothing
   all: Bool,                 // list the certain matches too
 }
@@ -29,6 +31,7 @@ Options is cli.Cli {
   from as "--from OLD",
   to as "--to NEW",
   also as "--also OLD=NEW",
+  keep as "--keep NAME",
   dry_run as "-n --dry-run"
 }
 
@@ -62,10 +65,12 @@ fn run(options: Options) -> Report {
   claim if options.dry_run { copier.save never called }
   claim never uses files except [files.read, copier.save]
 
-  renamer = Renamer(
+  var renamer = Renamer(
     read_pair(options.from, options.to),
     options.also.map(((short, new_short)) => read_pair(short, new_short)),
   )
+  for kept in options.keep { renamer.keep(read_name(kept)) }
+
   (from, to) = (options.project.path(), options.new_folder.path())
   project = io.Folder.open_to_read(from)
   if io.exists(to) { fail io.error(to, :exists) }
@@ -75,8 +80,16 @@ fn run(options: Options) -> Report {
   }
 
   entries = plan.list(project, layout.project)
+  around = surroundings.survey(layout.project, entries)
+  for name in around.neighbors { renamer.learn(name, :longer_name) }
+  for name in around.shared_names { renamer.learn(surroundings.stem(name), :shared_part) }
+
+  var report = Report(lists_all: options.all)
+  for path in around.unreadable {
+    report.note(path, "can't be read, so its names weren't learned")
+  }
+
   job = copier.Job(project, layout, renamer, entries)
-  report = Report(lists_all: options.all)
   if options.dry_run { copier.rehearse(job, report) } else { copier.save(job, to, report) }
 }
 

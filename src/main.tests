@@ -152,3 +152,14 @@ test "--also settles an abbreviation" with scenarios {
     expect read_file("new/rmod.c") == "rg"
   })
 }
+
+test "the name of a folder beside the project is left alone, as is a kept one" with scenarios {
+  with_project(() => {
+    write_file("wave-folder-pro/notes", "")
+    write_file("wave-folder-manual.txt", "")
+    write_file("old/notes", "Wave Folder manual\nWave Folder Pro\nWave Folder Lite")
+    expect run_command("{clone} --keep wave-folder-lite").stdout
+      == "notes:2: left \"Wave Folder Pro\": a longer name, which a folder beside the project has\n"
+    expect read_file("new/notes") == "Ring Mod manual\nWave Folder Pro\nWave Folder Lite"
+  })
+}

@@ -10,6 +10,9 @@ pub table Verdict | is_replaced: Bool | is_uncertain: Bool | reason: Str {
   lone_initials   | false             | true               | "it may be the name's initials"
   clipped         | false             | true               | "it may be short for the name"
   encoded         | false             | true               | "inside what looks like base64"
+  longer_name     | false             | true               | "a longer name, which a folder beside the project has"
+  already_new     | false             | true               | "it's the new name already"
+  kept            | false             | false              | "given to --keep"
   shared_part     | false             | true               | "it names a shared part"
 }
 

@@ -60,3 +60,36 @@ pub fn follow(start: [Text], path: Str) -> Trail {
 
   Trail { is_absolute, steps, end: at, arrives }
 }
+
+// Returns the names of the folders in a folder, and of the links, which may lead to folders. If it
+// may not be read, its path is added to `unreadable`.
+pub fn folders_in(folder: [Text], edit unreadable: List<Text>) -> List<Text> {
+  entries = io.list(system.any_path(path_text(folder))) catch io.Error { reason: :denied, .. } {
+    unreadable.push(path_text(folder))
+    return []
+  }
+
+  entries.filter(entry => entry.stat.kind is :folder | :link).map(entry => entry.name)
+}
+
+fn last_name(path: Str) -> Str { path.cut_last('/').1 else path }
+
+// Returns the names of all that's below a place, apart from what's in hidden folders.
+pub fn names_below(place: [Text], edit unreadable: List<Text>) -> List<Text> {
+  top = system.any_path(path_text(place))
+  if io.stat(top)?.kind != :folder { return [] }
+  entries = io.walk(
+    top,
+    enter: path => not last_name(path).starts_with("."),
+    on_failure: (path, e) => if e.reason is :denied {
+      unreadable.push(path_text(below(place, path)))
+    } else {
+      fail e
+    },
+  ) catch io.Error { reason: :denied, .. } {
+    unreadable.push(path_text(place))
+    return []
+  }
+
+  entries.map(entry => Text(last_name(entry.name)))
+}

@@ -2,9 +2,11 @@
 import system
 import ./abbreviations
 import ./encoded
+import ./longer_names { LongerNames }
 import ./matches { Match, Verdict }
 import ./names { Name, Spelling }
 import ./styles
+import ./words { Span }
 
 // A form of the old name, and what it becomes.
 pub data Pair { old_name: Name, new_name: Name }
@@ -13,6 +15,7 @@ pub type Renamer {
   full: Pair,
   others: List<Pair>,  // the abbreviations that the maker gave
   initials: Pair?,
+  longer_names: LongerNames,
   can_start: [Bool; 256],  // by a match's first byte, so that most of a text is passed over quickly
 }
 
@@ -30,7 +33,28 @@ pub fn Renamer.new(full: Pair, others: List<Pair> = []) -> Renamer {
   }
 
   for byte in 0xc2..256 { can_start[byte] = true }
-  Renamer { full, others, initials: initials_of(full), can_start }
+  var renamer = Renamer {
+    full,
+    others,
+    initials: initials_of(full),
+    longer_names: LongerNames(),
+    can_start,
+  }
+
+  renamer.learn(full.new_name.words.map(word => word.typed).join(" "), :already_new)
+  renamer
+}
+
+// Leaves every spelling of this name alone.
+pub fn Renamer.keep(edit self, name: Name) { @longer_names.add(name, :kept) }
+
+// Leaves every spelling of something else's name alone, if it's the old name with more words.
+pub fn Renamer.learn(edit self, other: Str, verdict: Verdict) {
+  has_old_name = words.split(other)
+    .any(word => @full.match_at(other, word.start, judge)?.verdict.is_replaced == true)
+  if has_old_name and names.parse(other) is some(name) and name.key() != @full.old_name.key() {
+    @longer_names.add(name, verdict)
+  }
 }
 
 // Returns none if the letters are no match at all, as "ring s" in "during summer" isn't for Rings.
@@ -58,7 +82,7 @@ fn longer(take first: Match?, take second: Match?) -> Match? {
   if (second?.span.end else 0) > (first?.span.end else 0) { second } else { first }
 }
 
-fn Renamer.match_at(self, text: [u8], at: Size) -> Match? {
+fn Renamer.longest_at(self, text: [u8], at: Size) -> Match? {
   var best = @full.match_at(text, at, judge)
   for pair in @others { best = longer(best, pair.match_at(text, at, judge)) }
   if @initials is some(pair) {
@@ -67,6 +91,12 @@ fn Renamer.match_at(self, text: [u8], at: Size) -> Match? {
 
   clipping = abbreviations.clipping_at(@full.old_name, text, at)
   longer(best, clipping.map(span => Match { span, verdict: :clipped, replacement: "" }))
+}
+
+fn Renamer.match_at(self, text: [u8], at: Size) -> Match? {
+  found = try @longest_at(text, at)
+  cover = @longer_names.covering(text, found.span) else return found
+  Match { span: Span { start: at, end: cover.end }, verdict: cover.verdict, replacement: "" }
 }
 
 // Returns the matches in order. One that's left alone may overlap the next, so it can't hide it.

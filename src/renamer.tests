@@ -34,7 +34,7 @@ test "a buried match doesn't hide a real one that overlaps it" {
 }
 
 test "a replacement isn't replaced again" {
-  expect renamer("Fold", "Fold Fold").renamed("fold fold") == "foldfold foldfold"
+  expect renamer("Fold", "Fold Fold").renamed("fold, fold") == "foldfold, foldfold"
 }
 
 test "initials are replaced where they look like a name, and listed" {
@@ -80,6 +80,40 @@ test "a checksum or a long path doesn't pass for base64" {
   expect renamer("Orb").renamed("{checksum}  orb.bin") == "{checksum}  ringmod.bin"
   path = "src/main/java/com/example/synth/modules/wavefolder/WaveFolderModule"
   expect renamer().verdicts(path) == [:certain, :certain]
+}
+
+test "a longer name is left alone in every spelling" {
+  var finder = renamer()
+  finder.learn("wave-folder-pro", :longer_name)
+  finder.learn("DualWaveFolder", :longer_name)
+  text = each(
+    "Wave Folder Pro",
+    "WAVEFOLDER_PRO_H",
+    "wavefolder.pro",
+    "myDualWaveFolder",
+    "dual wave folder",
+  )
+  expect finder.verdicts(text) == [:longer_name]
+  expect finder.renamed("Wave Folder Project, residual wavefolder")
+    == "Ring Mod Project, residual ringmod"
+}
+
+test "only the old name with more words is a longer name" {
+  var finder = renamer()
+  finder.learn(each("wave_folder", "wf-panel", "wavefolders", "folder", ""), :longer_name)
+  expect finder.renamed("wave_folder wf-panel") == "ring_mod rm-panel"
+}
+
+test "a new name that contains the old one isn't doubled" {
+  expect renamer(to: "Wave Folder Pro").renamed("WaveFolder, WaveFolderPro")
+    == "WaveFolderPro, WaveFolderPro"
+}
+
+test "a kept name can be initials, or a longer word" {
+  var finder = renamer("Chord Voicer")
+  finder.keep(name("CV"))
+  finder.keep(name("libchordvoicer"))
+  expect finder.verdicts("CV_IN libchordvoicer chord_voicer") == [:kept, :kept, :certain]
 }
 
 // A model of the spec: a text is a row of these, each of which has one right translation.

@@ -1,0 +1,53 @@
+// Names that contain the old one but belong to something else, such as Wave Folder Pro.
+import ./matches { Verdict }
+import ./names { Name }
+import ./words { Span }
+
+// Each name is held as its bare letters, so that it's found in any spelling.
+pub type LongerNames { verdicts: Map<List<Char>, Verdict> = Map(), most_letters: Size = 0 }
+
+pub fn LongerNames.new() -> LongerNames { LongerNames {} }
+
+pub fn LongerNames.add(edit self, name: Name, verdict: Verdict) {
+  require not verdict.is_replaced
+
+  key = name.key()
+  @most_letters = max(@most_letters, key.size)
+  _ = @verdicts.get_or_insert(key, verdict)
+}
+
+pub data Cover { end: Size, verdict: Verdict }
+
+// Returns the shortest of these names that begins at `start` and reaches at least to `reach`.
+fn LongerNames.starting_at(self, text: [u8], start: Size, reach: Size) -> Cover? {
+  var key = List<Char>(), at = start
+  while key.size < @most_letters {
+    if at > start {
+      at = if text.get(at) == '.' { at + 1 } else { names.separator_end(text, at) }
+    }
+
+    if words.kind_at(text, at) is :gap { return none }
+    (char, size) = try text.decode_char(at)
+    key.push(names.fold(char))
+    at += size
+    if at >= reach and @verdicts.get(key) is some(verdict) and words.is_boundary(text, at) {
+      return Cover { end: at, verdict }
+    }
+  }
+
+  none
+}
+
+// A letter and the separator before it take at most this much.
+const most_bytes_per_letter = 7
+
+// Returns a longer name, in whole words, that the span is part of.
+pub fn LongerNames.covering(self, text: [u8], span: Span) -> Cover? {
+  for start in reverse max(span.start - @most_letters * most_bytes_per_letter, 0)..span.start + 1 {
+    if words.is_boundary(text, start) and @starting_at(text, start, span.end) is some(cover) {
+      return cover
+    }
+  }
+
+  none
+}

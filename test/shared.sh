@@ -1,0 +1,28 @@
+#!/bin/sh
+# A module that uses shared parts still builds and runs after it's cloned.
+set -eu
+
+mkdir -p shared/dsp modules/wave-folder/src
+echo 'wavefolder_table_size() { echo 256; }' > shared/dsp/wavefolder_table.sh
+touch shared/dsp/wave_folder_panel.png
+
+cd modules/wave-folder
+ln -s ../../shared/dsp lib
+echo 'WAVE_FOLDER_PANEL=8hp' > src/wave_folder_panel.sh
+cat > build.sh <<'END'
+set -eu
+. lib/wavefolder_table.sh
+. src/wave_folder_panel.sh
+echo "Wave Folder: $(wavefolder_table_size) $WAVE_FOLDER_PANEL"
+END
+
+cd ..
+"$PROGRAM" wave-folder ring-mod --from 'Wave Folder' --to 'Ring Mod' > ../list
+rm -r wave-folder
+cd ring-mod
+[ "$(sh build.sh)" = 'Ring Mod: 256 8hp' ]
+[ -f src/ring_mod_panel.sh ]
+diff - ../../list <<'END'
+build.sh:2: left "lib/wavefolder_table": it names a shared part
+build.sh:4: left "wavefolder_table_size": it names a shared part
+END
