@@ -6,6 +6,7 @@ import system { EntryMetadata, TreeOptions, UnpackStep }
 import ./contents
 import ./links { Layout }
 import ./matches { Match }
+import ./mentions
 import ./places { Place, Trail }
 import ./plan { Entry, Move }
 import ./renamer { Renamer }
@@ -17,13 +18,20 @@ pub type Job {
   renamer: Renamer,
   moves: List<Move>,
   omitted: List<Place>,
+  shared_names: Set<Text>,
 }
 
-pub fn Job.new(take project: io.Folder, layout: Layout, renamer: Renamer, entries: [Entry]) -> Job {
+pub fn Job.new(
+  take project: io.Folder,
+  layout: Layout,
+  renamer: Renamer,
+  entries: [Entry],
+  shared_names: Set<Text>,
+) -> Job {
   omitted = entries
     .filter(entry => entry.kind is :omitted(_))
     .map(entry => places.below(layout.project, entry.path))
-  Job { project, layout, renamer, moves: plan.moves(entries, renamer), omitted }
+  Job { project, layout, renamer, moves: plan.moves(entries, renamer), omitted, shared_names }
 }
 
 // What has still to be written of the current file.
@@ -37,6 +45,17 @@ fn fail_if_changed(file: io.File, opened: io.Stat) {
   if file.stat() != opened { fail file.error(:changed) }
 }
 
+fn Job.find_in_file(self, path: Str, text: [u8]) -> List<Match> {
+  folder = places.below(@layout.project, plan.split(path).0)
+  var found = @renamer.find(text)
+  for edit one in found {
+    if not one.verdict.is_replaced { continue }
+    one.verdict = mentions.judge(@layout, @shared_names, folder, text, one.span) else one.verdict
+  }
+
+  found
+}
+
 // Only a file whose bytes stay the same keeps its time, so that make rebuilds what has changed.
 fn Copier.begin_file(edit self, job: Job, move: Move) -> UnpackStep {
   file = job.project.open(move.entry.path)
@@ -44,7 +63,7 @@ fn Copier.begin_file(edit self, job: Job, move: Move) -> UnpackStep {
   var modified: Int? = opened.modified.seconds
   if contents.read_if_text(file) is some(text) {
     fail_if_changed(file, opened)
-    found = job.renamer.find(text)
+    found = job.find_in_file(move.entry.path, text)
     @report.add_text(move.new_path, text, found)
     renamed = matches.apply(text, found)
     if renamed != text { modified = none }

@@ -82,14 +82,14 @@ fn run(options: Options) -> Report {
   entries = plan.list(project, layout.project)
   around = surroundings.survey(layout.project, entries)
   for name in around.neighbors { renamer.learn(name, :longer_name) }
-  for name in around.shared_names { renamer.learn(surroundings.stem(name), :shared_part) }
+  for name in around.shared_stems { renamer.learn(name, :shared_part) }
 
   var report = Report(lists_all: options.all)
   for path in around.unreadable {
     report.note(path, "can't be read, so its names weren't learned")
   }
 
-  job = copier.Job(project, layout, renamer, entries)
+  job = copier.Job(project, layout, renamer, entries, around.shared_names)
   if options.dry_run { copier.rehearse(job, report) } else { copier.save(job, to, report) }
 }
 

@@ -163,3 +163,35 @@ test "the name of a folder beside the project is left alone, as is a kept one" w
     expect read_file("new/notes") == "Ring Mod manual\nWave Folder Pro\nWave Folder Lite"
   })
 }
+
+test "a path in a text keeps the name of the shared part that it leads to" with scenarios {
+  line = each(
+    `#include "../../shared/wavefolder/table.h"`,
+    "CFLAGS = -I../shared/wavefolder",
+    `(uri "${KIPRJMOD}/../shared/wavefolder")`,
+    "See $HERE/../shared/wavefolder.",
+    "/here/shared/wavefolder/table.h",
+  )
+
+  with_project(() => {
+    write_file("shared/wavefolder/table.h", "")
+    write_file("old/src/user", line)
+    expect run_command(clone).stdout.ends_with(": it names a shared part\n")
+    expect read_file("new/src/user") == line
+  })
+}
+
+test "any other path in a text is renamed" with scenarios {
+  with_project(() => {
+    write_file("/wavefolder/notes", "")
+    write_file("wavefolder/wavefolder.h", "")
+    write_file(
+      "wavefolder/paths",
+      "../wavefolder/wavefolder.h </wavefolder> out/wavefolder.hex\n../wavefolder.hex",
+    )
+    expect run_command("wavefolder ringmod --from wave-folder --to ring-mod").stdout
+      == "paths:2: changed \"/wavefolder\" to \"/ringmod\": a path outside the project, where nothing has that name\n"
+    expect read_file("ringmod/paths")
+      == "../ringmod/ringmod.h </ringmod> out/ringmod.hex\n../ringmod.hex"
+  })
+}

@@ -13,6 +13,7 @@ pub table Verdict | is_replaced: Bool | is_uncertain: Bool | reason: Str {
   longer_name     | false             | true               | "a longer name, which a folder beside the project has"
   already_new     | false             | true               | "it's the new name already"
   kept            | false             | false              | "given to --keep"
+  outside         | true              | true               | "a path outside the project, where nothing has that name"
   shared_part     | false             | true               | "it names a shared part"
 }
 

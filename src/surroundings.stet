@@ -5,15 +5,16 @@ import ./plan { Entry }
 
 pub data Surroundings {
   neighbors: List<Text>,
-  shared_names: Set<Text>,  // of files and folders, but for names that the project has too
-  unreadable: List<Text>,   // the paths of folders whose names couldn't be learned
+  shared_names: Set<Text>,   // of files and folders, but for names that the project has too
+  shared_stems: List<Text>,  // the same with no extensions
+  unreadable: List<Text>,    // the paths of folders whose names couldn't be learned
 }
 
 // Returns a file's name without its extension.
-pub fn stem(name: Str) -> Str { name.cut_last('.').0 }
+fn stem(name: Str) -> Str { name.cut_last('.').0 }
 
 pub fn survey(project: [Text], entries: [Entry]) -> Surroundings {
-  var found = Surroundings { neighbors: [], shared_names: Set(), unreadable: [] }
+  var found = Surroundings { neighbors: [], shared_names: Set(), shared_stems: [], unreadable: [] }
   if project.size > 0 {
     parent = project[..project.size - 1]
     found.neighbors =
@@ -34,11 +35,13 @@ pub fn survey(project: [Text], entries: [Entry]) -> Surroundings {
     found.shared_names.extend(places.names_below(place, edit found.unreadable))
   }
 
-  own_stems = Set.of(
-    entries
-      .filter(entry => entry.kind is :file | :folder)
-      .map(entry => Text(stem(plan.split(entry.path).1)))
-  )
-  found.shared_names.retain(name => not own_stems.has(stem(name)))
+  // A link is left out here, since it's usually named after the shared part that it leads to.
+  own_names =
+    entries.filter(entry => entry.kind is :file | :folder).map(entry => plan.split(entry.path).1)
+  own_stems = Set.of(own_names.map(name => Text(stem(name))))
+  found.shared_stems =
+    found.shared_names.map(name => Text(stem(name))).filter(other => not own_stems.has(other))
+  found.shared_names =
+    found.shared_names.difference(Set.of(entries.map(entry => Text(plan.split(entry.path).1))))
   found
 }

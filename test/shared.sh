@@ -4,6 +4,8 @@ set -eu
 
 mkdir -p shared/dsp modules/wave-folder/src
 echo 'wavefolder_table_size() { echo 256; }' > shared/dsp/wavefolder_table.sh
+echo 'GAIN=2' > shared/dsp/wavefolder.sh
+echo 'BIAS=1' > shared/dsp/WaveFolder.conf
 touch shared/dsp/wave_folder_panel.png
 
 cd modules/wave-folder
@@ -14,15 +16,20 @@ set -eu
 . lib/wavefolder_table.sh
 . src/wave_folder_panel.sh
 echo "Wave Folder: $(wavefolder_table_size) $WAVE_FOLDER_PANEL"
+. lib/wavefolder.sh
+PATH=lib . WaveFolder.conf
+echo "$GAIN $BIAS"
 END
 
 cd ..
 "$PROGRAM" wave-folder ring-mod --from 'Wave Folder' --to 'Ring Mod' > ../list
 rm -r wave-folder
 cd ring-mod
-[ "$(sh build.sh)" = 'Ring Mod: 256 8hp' ]
+[ "$(sh build.sh | xargs)" = 'Ring Mod: 256 8hp 2 1' ]
 [ -f src/ring_mod_panel.sh ]
 diff - ../../list <<'END'
 build.sh:2: left "lib/wavefolder_table": it names a shared part
 build.sh:4: left "wavefolder_table_size": it names a shared part
+build.sh:5: left "lib/wavefolder": it names a shared part
+build.sh:6: left "WaveFolder": it names a shared part
 END
