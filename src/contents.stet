@@ -1,5 +1,6 @@
 // Tells text from binary data.
 import io
+import ./renamer { Renamer }
 
 // Text has no control characters but bell, backspace, white space, DOS's end mark and escape.
 fn is_binary_byte(byte: u8) -> Bool { byte is 0..=6 | 14..=25 | 28..=31 }
@@ -21,4 +22,18 @@ pub fn read_if_text(file: io.File) -> List<u8>? {
   }
 
   text
+}
+
+// Looks for the old name in a binary file as its chunks go by, so that the maker can be told.
+pub type Search { pub readonly has_found: Bool = false, recent: List<u8> = [] }
+
+pub fn Search.new() -> Search { Search {} }
+
+pub fn Search.add(edit self, renamer: Renamer, chunk: [u8]) {
+  if @has_found { return }
+
+  // Without its zeros, a name in UTF-16 looks like any other.
+  @recent.append(chunk.filter(byte => byte != 0))
+  @has_found = renamer.appears_in(@recent)
+  @recent = copy @recent.last_items(renamer.longest_spelling())
 }

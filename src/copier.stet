@@ -37,7 +37,13 @@ pub fn Job.new(
 // What has still to be written of the current file.
 type Pending = nothing | text(List<u8>) | binary(Stream)
 
-type Stream { file: io.File, opened: io.Stat, at: Size = 0 }
+type Stream {
+  new_path: Text,
+  file: io.File,
+  opened: io.Stat,
+  search: contents.Search,
+  at: Size = 0,
+}
 
 type Copier { report: Report, moves_done: Size = 0, pending: Pending = :nothing }
 
@@ -69,7 +75,7 @@ fn Copier.begin_file(edit self, job: Job, move: Move) -> UnpackStep {
     if renamed != text { modified = none }
     @pending = :text(renamed)
   } else {
-    @pending = :binary(Stream { file, opened })
+    @pending = :binary(Stream { new_path: move.new_path, file, opened, search: contents.Search() })
   }
 
   :file(move.new_path, EntryMetadata { mode: move.entry.mode, modified })
@@ -113,19 +119,25 @@ fn Copier.begin(edit self, job: Job, move: Move) -> UnpackStep {
   }
 }
 
+fn Copier.continue_binary(edit self, job: Job, take stream: Stream, edit output: List<u8>) {
+  if stream.file.next_at(edit stream.at) is some(chunk) {
+    output.extend(chunk)
+    stream.search.add(job.renamer, chunk)
+    @pending = :binary(stream)
+    return
+  }
+
+  fail_if_changed(stream.file, stream.opened)
+  if stream.search.has_found {
+    @report.note(stream.new_path, "a binary file that still has the old name in it")
+  }
+}
+
 // Returns the next step of building the copy, and adds any bytes of the current file to `output`.
 fn Copier.next(edit self, job: Job, edit output: List<u8>) -> UnpackStep {
   match replace(edit @pending, :nothing) {
     :text(text) => output.extend(text)
-    :binary(rest) => {
-      var stream = rest
-      if stream.file.next_at(edit stream.at) is some(chunk) {
-        output.extend(chunk)
-        @pending = :binary(stream)
-      } else {
-        fail_if_changed(stream.file, stream.opened)
-      }
-    }
+    :binary(stream) => @continue_binary(job, stream, edit output)
     :nothing => {
       move = job.moves.get(@moves_done) else return :done
       @moves_done += 1

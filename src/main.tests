@@ -195,3 +195,16 @@ test "any other path in a text is renamed" with scenarios {
       == "../ringmod/ringmod.h </ringmod> out/ringmod.hex\n../ringmod.hex"
   })
 }
+
+test "a binary file that has the old name in it is listed" with scenarios {
+  with_project(() => {
+    write_file("old/firmware", "\u{0}WAVE FOLDER\u{0}wavefolder")
+    write_file("old/sample", "\u{0}WF_PIN wave")
+    write_file("old/utf16", "Wave Folder".bytes.flat_map(byte => [byte, 0]))
+    expect run_command(clone).stdout == """
+      firmware: a binary file that still has the old name in it
+      utf16: a binary file that still has the old name in it
+
+      """
+  })
+}
