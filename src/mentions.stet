@@ -49,17 +49,14 @@ pub fn judge(
   // With nothing before its slash, it's more likely to be </wavefolder> or //wavefolder.
   if mention.folder is some(folder) and not folder.trim_chars("/").is_empty() {
     for start in [file_folder, layout.project[..]] {
-      parent = places.follow(start, folder)
-      if not parent.arrives { continue }
-      if layout.is_own(parent.end) {
-        if places.follow(parent.end, mention.name).arrives { return none }
-      } else if parent.end + [mention.name] == layout.project {
-        return none
-      } else if places.follow(parent.end, mention.name).arrives {
-        return :shared_part
-      } else {
-        verdict = :outside
+      parent = places.reach(start, folder) else continue
+      if parent + [mention.name] == layout.project { return none }
+      is_there = places.reach(parent, mention.name) is not none
+      if is_there {
+        return if layout.is_own(parent) { none } else { :shared_part }
       }
+
+      if not layout.is_own(parent) { verdict = :outside }
     }
   }
 

@@ -34,8 +34,11 @@ pub data Step { name: Text, from: Place, to: Place }
 // Past a name that leads nowhere, the steps go where they would if it were a folder.
 pub data Trail { is_absolute: Bool, steps: List<Step>, end: Place, arrives: Bool }
 
-fn look_up(place: [Text]) -> Place? {
-  of(system.any_path(path_text(place))) catch e {
+// Returns where a path leads from the folder `start`, or none if it can't be followed.
+pub fn reach(start: [Text], path: Str) -> Place? {
+  of(
+    system.any_path(if path.starts_with("/") { path } else { path_text(start + [Text(path)]) })
+  ) catch e {
     if e.reason is :missing | :not_folder | :denied | :invalid { none } else { fail e }
   }
 }
@@ -51,8 +54,12 @@ pub fn follow(start: [Text], path: Str) -> Trail {
     if name == ".." {
       _ = at.pop()
     } else if name != "." and name != "" {
-      at.push(name)
-      if look_up(at) is some(real) { at = real } else { arrives = false }
+      if reach(at, name) is some(real) {
+        at = real
+      } else {
+        at.push(name)
+        arrives = false
+      }
     }
 
     steps.push(Step { name, from, to: at })

@@ -26,13 +26,17 @@ fn initials_of(full: Pair) -> Pair? {
 }
 
 pub fn Renamer.new(full: Pair, others: List<Pair> = []) -> Renamer {
-  first_letters = ([full] + others).map(pair => pair.old_name.words[0].letters[0])
+  first_words = ([full] + others).map(pair => pair.old_name.words[0])
+  first_letters = first_words.map(word => word.letters[0])
   var can_start = [false; 256]
   for byte in 0..128 {
     can_start[byte] = first_letters.has(names.fold(Char(u8(byte))))
   }
 
-  for byte in 0xc2..256 { can_start[byte] = true }
+  if first_words.any(word => not word.typed.is_ascii()) {
+    for byte in 0xc2..256 { can_start[byte] = true }
+  }
+
   var renamer = Renamer {
     full,
     others,

@@ -75,5 +75,5 @@ pub fn Report.add_text(edit self, path: Str, text: [u8], found: [Match]) {
 }
 
 pub fn Report.summary(self) -> Text {
-  "{@replaced_count.with_noun("replacement", "replacements")}, {@uncertain_count} to check"
+  "{@replaced_count.with_noun("replacement", "replacements")}, {@uncertain_count.with_commas()} to check"
 }

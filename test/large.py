@@ -1,0 +1,35 @@
+#!/usr/bin/env python3
+# Clones a project with many files, large files, and lines made to slow the search down.
+import filecmp
+import os
+import random
+import subprocess
+
+
+def write(path, contents):
+    os.makedirs(os.path.dirname(path), exist_ok=True)
+    with open(path, "wb") as file:
+        file.write(contents)
+
+
+def fill(top, flat, pascal):
+    for number in range(5000):
+        write(f"{top}/{flat}_{number % 50}/{pascal}_{number}.h", f"class {pascal};".encode())
+    write(f"{top}/{flat}.wav", random.Random(1).randbytes(50_000_000))
+    write(f"{top}/board.step", f"{'a wide wave of words ' * 20}{pascal}\n".encode() * 100_000)
+    write(f"{top}/runs", (f"{flat}/" * 2000 + f"{flat}_" * 20_000).encode())
+    write(f"{top}/gaps", b"wave" + b" " * 5_000_000 + b"w" * 1_000_000)
+    write(f"{top}/{'/'.join([flat] * 150)}/deep", flat.encode())
+
+
+def paths(top):
+    return sorted(os.path.relpath(f"{at}/{n}", top) for at, _, names in os.walk(top) for n in names)
+
+
+fill("old", "wavefolder", "WaveFolder")
+fill("expected", "ringmod", "RingMod")
+names = ["--from", "Wave Folder", "--to", "Ring Mod"]
+subprocess.run([os.environ["PROGRAM"], "old", "new"] + names, check=True)
+assert paths("new") == paths("expected")
+for path in paths("new"):
+    assert filecmp.cmp(f"new/{path}", f"expected/{path}", shallow=False), path
