@@ -52,6 +52,10 @@ fn fail_if_changed(file: io.File, opened: io.Stat) {
 }
 
 fn Job.find_in_file(self, path: Str, text: [u8]) -> List<Match> {
+  claim if succeeds {
+    every one in result { matches.spares_longer_words(text, one) }
+  }
+
   folder = places.below(@layout.project, plan.split(path).0)
   var found = @renamer.find(text)
   for edit one in found {

@@ -3,20 +3,20 @@ import ./matches { Verdict }
 import ./names { Name }
 import ./words { Span }
 
+pub type ReasonToLeave = Verdict where not it.is_replaced
+
 // Each name is held as its bare letters, so that it's found in any spelling.
-pub type LongerNames { verdicts: Map<List<Char>, Verdict> = Map(), most_letters: Size = 0 }
+pub type LongerNames { verdicts: Map<List<Char>, ReasonToLeave> = Map(), most_letters: Size = 0 }
 
 pub fn LongerNames.new() -> LongerNames { LongerNames {} }
 
-pub fn LongerNames.add(edit self, name: Name, verdict: Verdict) {
-  require not verdict.is_replaced
-
+pub fn LongerNames.add(edit self, name: Name, verdict: ReasonToLeave) {
   key = name.key()
   @most_letters = max(@most_letters, key.size)
   _ = @verdicts.get_or_insert(key, verdict)
 }
 
-pub data Cover { end: Size, verdict: Verdict }
+pub data Cover { end: Size, verdict: ReasonToLeave }
 
 // Returns the shortest of these names that begins at `start` and reaches at least to `reach`.
 fn LongerNames.starting_at(self, text: [u8], start: Size, reach: Size) -> Cover? {

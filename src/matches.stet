@@ -17,12 +17,40 @@ pub table Verdict | is_replaced: Bool | is_uncertain: Bool | reason: Str {
   shared_part     | false             | true               | "it names a shared part"
 }
 
+// Nothing is passed over in silence, unless the maker asked for that.
+claim every verdict: Verdict {
+  verdict.is_replaced or verdict.is_uncertain or verdict is :kept
+}
+
 pub data Match { span: Span, verdict: Verdict, replacement: Text }
+
+pub spec fn spares_longer_words(text: [u8], found: Match) -> Bool {
+  not found.verdict.is_replaced or (found.span.end <= text.size and found.span.is_whole(text))
+}
+
+// The text up to `end`, with each replaced match swapped for its replacement.
+spec fn spliced(text: [u8], matches: [Match], end: Int) -> [u8] {
+  last = matches.last() else return part(text, 0, end)
+  earlier = matches[..matches.size - 1]
+  if not last.verdict.is_replaced { return spliced(text, earlier, end) }
+  spliced(text, earlier, last.span.start) + last.replacement.bytes + part(text, last.span.end, end)
+}
+
+spec fn part(text: [u8], start: Int, end: Int) -> [u8] {
+  if 0 <= start <= end <= text.size { text[start..end] } else { [] }
+}
 
 // The matches are in order, and those that are replaced don't overlap.
 pub fn apply(text: [u8], matches: [Match]) -> List<u8> {
+  claim result == spliced(text, matches, text.size)
+  claim if matches.all(found => not found.verdict.is_replaced) { result == text }
+
   var output = List<u8>(), done: Size = 0
-  for found in matches {
+  for at, found in matches {
+    invariant every end: Int {
+      spliced(text, matches[..at], end) == output + part(text, done, end)
+    }
+
     if not found.verdict.is_replaced { continue }
     output.extend(text[done..found.span.start])
     output.extend(found.replacement)

@@ -117,6 +117,9 @@ fn gap_inside_word(text: [u8], at: Size, word: Word, index: Size) -> Gap {
 
 // Returns the spelling of this name that starts at `start`, whether or not it's a whole word.
 pub fn Name.spelling_at(self, text: [u8], start: Size) -> Spelling? {
+  require start <= text.size
+  claim if result is some(spelling) { spelling.span.end <= text.size }
+
   var pieces = List<Piece>(), fit = Fit.exact, at = start
   for word_index, word in @words {
     var piece_start = at, separator = ""

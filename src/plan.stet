@@ -53,6 +53,16 @@ pub data Collision { first: Text, second: Text, new_path: Text }
 
 // Fails if two entries would get the same path.
 pub fn moves(entries: [Entry], renamer: Renamer) -> List<Move> {
+  claim if succeeds {
+    result.size == entries.size and every i in 0..entries.size { result[i].entry == entries[i] }
+  }
+
+  claim if succeeds {
+    every i in 0..result.size {
+      every j in 0..i { result[i].new_path != result[j].new_path }
+    }
+  }
+
   var planned = List<Move>(), old_paths = Map<Text, Text>()
   for entry in entries {
     path = entry.path.split('/').map(name => renamer.rename_file(name)).join("/")

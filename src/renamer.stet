@@ -2,7 +2,7 @@
 import system
 import ./abbreviations
 import ./encoded
-import ./longer_names { LongerNames }
+import ./longer_names { LongerNames, ReasonToLeave }
 import ./matches { Match, Verdict }
 import ./names { Name, Spelling }
 import ./styles
@@ -53,7 +53,7 @@ pub fn Renamer.new(full: Pair, others: List<Pair> = []) -> Renamer {
 pub fn Renamer.keep(edit self, name: Name) { @longer_names.add(name, :kept) }
 
 // Leaves every spelling of something else's name alone, if it's the old name with more words.
-pub fn Renamer.learn(edit self, other: Str, verdict: Verdict) {
+pub fn Renamer.learn(edit self, other: Str, verdict: ReasonToLeave) {
   has_old_name = words.split(other)
     .any(word => @full.match_at(other, word.start, judge)?.verdict.is_replaced == true)
   if has_old_name and names.parse(other) is some(name) and name.key() != @full.old_name.key() {
@@ -87,6 +87,8 @@ fn longer(take first: Match?, take second: Match?) -> Match? {
 }
 
 fn Renamer.longest_at(self, text: [u8], at: Size) -> Match? {
+  claim if result is some(one) { matches.spares_longer_words(text, one) }
+
   var best = @full.match_at(text, at, judge)
   for pair in @others { best = longer(best, pair.match_at(text, at, judge)) }
   if @initials is some(pair) {
@@ -98,6 +100,8 @@ fn Renamer.longest_at(self, text: [u8], at: Size) -> Match? {
 }
 
 fn Renamer.match_at(self, text: [u8], at: Size) -> Match? {
+  claim if result is some(one) { matches.spares_longer_words(text, one) }
+
   found = try @longest_at(text, at)
   cover = @longer_names.covering(text, found.span) else return found
   Match { span: Span { start: at, end: cover.end }, verdict: cover.verdict, replacement: "" }
@@ -105,6 +109,8 @@ fn Renamer.match_at(self, text: [u8], at: Size) -> Match? {
 
 // Returns the matches in order. One that's left alone may overlap the next, so it can't hide it.
 pub fn Renamer.find(self, text: [u8]) -> List<Match> {
+  claim every one in result { matches.spares_longer_words(text, one) }
+
   var found = List<Match>(), at: Size = 0
   while at < text.size {
     if @can_start[text[at]] and @match_at(text, at) is some(next) {
