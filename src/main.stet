@@ -4,6 +4,7 @@ import error
 import io
 import sockets
 import system
+import unicode
 import ./copier
 import ./links { Layout }
 import ./names { Name }
@@ -61,16 +62,24 @@ fn read_pair(from: Str, to: Str) -> Pair {
   Pair { old_name: read_name(from), new_name: read_new_name(to) }
 }
 
+fn read_renamer(options: Options) -> Renamer {
+  full = read_pair(unicode.nfc(options.from), unicode.nfc(options.to))
+  var others = options.also.map(((short, new_short)) => read_pair(short, new_short))
+
+  // Files from a Mac often store an accent apart from its letter.
+  decomposed = read_pair(unicode.nfd(options.from), unicode.nfd(options.to))
+  if decomposed.old_name.key() != full.old_name.key() { others.push(decomposed) }
+
+  var renamer = Renamer(full, others)
+  for kept in options.keep { renamer.keep(read_name(kept)) }
+  renamer
+}
+
 fn run(options: Options) -> Report {
   claim if options.dry_run { copier.save never called }
   claim never uses files except [files.read, copier.save]
 
-  var renamer = Renamer(
-    read_pair(options.from, options.to),
-    options.also.map(((short, new_short)) => read_pair(short, new_short)),
-  )
-  for kept in options.keep { renamer.keep(read_name(kept)) }
-
+  var renamer = read_renamer(options)
   (from, to) = (options.project.path(), options.new_folder.path())
   project = io.Folder.open_to_read(from)
   if io.exists(to) { fail io.error(to, :exists) }

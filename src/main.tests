@@ -208,3 +208,11 @@ test "a binary file that has the old name in it is listed" with scenarios {
       """
   })
 }
+
+test "an accent is found whether or not it's stored apart from its letter" with scenarios {
+  with_project(() => {
+    write_file("old/E\u{301}cho", "\u{e9}cho")
+    expect run_command("old new --from \u{e9}cho --to \u{fc}ber").stdout == ""
+    expect read_file("new/U\u{308}ber") == "\u{fc}ber"
+  })
+}
