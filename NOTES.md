@@ -15,3 +15,48 @@
 4. A match buried inside a longer word is left alone, and I'm told about it.
 5. Each replacement has the capitalization and separators of the text that it replaces.
 6. Links to shared parts still reach them, and links to the module's own files reach the copy's.
+
+## Other rules
+Matching
+- Words end at anything but a letter or a digit, and at a capital that starts a word. A digit
+  continues a word, so `WaveFolder2` is left and listed, as are `libwavefolder` and `-DWAVE_FOLDER`.
+- Between a name's words may come nothing, a space, a hyphen, `_`, `__`, `%20`, `\ ` or `\_`. With a
+  dot, it's replaced and listed. With anything else, such as a slash or a line break, it's left and
+  listed.
+- A name given as one word is also found with a separator in it. That's replaced and listed if
+  three letters are on each side or a number starts or ends there, and otherwise left and listed.
+- Initials are replaced if they're in capitals or part of an identifier. Those that could be a hex
+  number need an underscore beside them. Inside a longer word they're no match, and aren't listed.
+- A word of four letters or more that is the name with vowels or endings dropped is left and listed.
+- A match of up to five bytes in what looks like base64 is left and listed.
+
+Style
+- If the names have different numbers of words, the first new word follows the first old one, and
+  the rest follow the last. One word shows no separator, so `Plaits` becomes `RingMod`.
+- A word typed in capitals in a name that isn't, as in `Dual VCO`, is an acronym. It stays in
+  capitals where another word would be capitalized.
+- The old name may have any punctuation. The new one may have only spaces, `-`, `_` and `.`.
+
+Longer names and shared parts
+- A shared part is whatever is outside the project. Only links and paths in text show which it uses.
+- A name that is the old one with more words is left and listed if it's the new name, a folder or
+  link beside the project, or, less its extension, something in a linked shared folder that the
+  project has no file of its own for. Hidden folders and those above the project aren't searched.
+- A path in a text is tried from the file's folder and then from the project's top. If it leads to a
+  shared part, its name is left and listed, as is the bare name of a file in a linked shared folder.
+- The `..` of a path in a text isn't adjusted for a copy at another depth. That of a link is.
+- An absolute link stays absolute. A link that leads nowhere is copied and listed.
+
+Files
+- A file is binary if it's a PDF or has a control character that text doesn't use, so UTF-16 is
+  binary. One that has the full old name in it is listed.
+- Any other file is text, whatever its encoding. The new name is written in UTF-8. A text file is
+  held in memory, one at a time.
+- `.git`, `.hg`, `.svn`, pipes, sockets and devices are left out and listed.
+- Modes are kept, but for set-user-ID and set-group-ID. A folder's owner can always write to it, and
+  the top folder follows the umask too. Owners and attributes aren't kept, and hard links become
+  separate files.
+- A file whose bytes are unchanged keeps its time, to the second. Everything else is new.
+- Nothing is copied if two entries would get one name, or if a file can't be read or changes while
+  it's read.
+- A run that's killed leaves a hidden `.partial-tree-of-` folder, which the next run removes.
