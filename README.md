@@ -40,7 +40,7 @@ line, and 3 if the copy was made but the list couldn't be printed.
   byte. Reading and writing the file is only tested.
 - A match is only replaced if both its ends are word boundaries. Where those are is only tested.
 - If the plan for a copy is accepted, it has every entry that was found, each at a path of its own.
-- A file with a zero byte in what was read of it is never taken for text.
+- What's renamed as text has no zero byte in it. The rest of telling text from binary is only tested.
 - A dry run writes no file, and a real run writes only by saving the copy.
 - The way up and down from one folder to another, with which a link is mended, ends at that folder.
   Choosing the two folders is only tested.
