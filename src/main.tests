@@ -216,3 +216,66 @@ test "an accent is found whether or not it's stored apart from its letter" with 
     expect read_file("new/U\u{308}ber") == "\u{fc}ber"
   })
 }
+
+fn shared_line(place: Str, spelling: Str) -> Text {
+  "{place}: left \"{spelling}\": it names a shared part\n"
+}
+
+test "a quoted path with spaces keeps a shared part's name" with scenarios {
+  text = """
+    #include "../Shared Parts/wavefolder.h"
+    PARTS = '../shared/Wave Folder parts.lib'
+    (lib "$\{KIPRJMOD}/../shared/Wave Folder parts.lib")
+    """
+
+  with_project(() => {
+    write_file("Shared Parts/wavefolder.h", "")
+    write_file("shared/Wave Folder parts.lib", "")
+    write_file("old/uses.txt", text)
+    expect run_command(clone).stdout
+      == shared_line("uses.txt:1", "Parts/wavefolder")
+        + shared_line("uses.txt:2", "/shared/Wave Folder")
+        + shared_line("uses.txt:3", "/shared/Wave Folder")
+    expect read_file("new/uses.txt") == text
+  })
+}
+
+test "a path with escaped spaces keeps a shared part's name" with scenarios {
+  text = """
+    cc -I../Shared\\ Parts/wavefolder main.c
+    cp ../shared/Wave\\ Folder.svg out
+    ![panel](../shared/Wave%20Folder.svg)
+    """
+
+  with_project(() => {
+    write_file("Shared Parts/wavefolder/table.h", "")
+    write_file("shared/Wave Folder.svg", "")
+    write_file("old/uses.txt", text)
+    expect run_command(clone).stdout
+      == shared_line("uses.txt:1", "Parts/wavefolder")
+        + shared_line("uses.txt:2", `/shared/Wave\ Folder`)
+        + shared_line("uses.txt:3", "/shared/Wave%20Folder")
+    expect read_file("new/uses.txt") == text
+  })
+}
+
+test "quotes hide neither the project's own file nor a path in a sentence" with scenarios {
+  scenarios.run(main, autostart: false, () => {
+    write_file("shared/wavefolder.h", "")
+    write_file("old/doc/Wave Folder manual.txt", "")
+    write_file(
+      "old/uses.txt",
+      """
+        open "doc/Wave Folder manual.txt"
+        echo "The Wave Folder needs ../shared/wavefolder.h to build"
+        """,
+    )
+    expect run_command("{clone} --all").stdout == """
+      doc/Ring Mod manual.txt:name: changed "Wave Folder" to "Ring Mod": the name
+      uses.txt:1: changed "doc/Wave Folder" to "doc/Ring Mod": the name
+      uses.txt:2: changed "Wave Folder" to "Ring Mod": the name
+      uses.txt:2: left "/shared/wavefolder": it names a shared part
+
+      """
+  })
+}
