@@ -279,3 +279,83 @@ test "quotes hide neither the project's own file nor a path in a sentence" with 
       """
   })
 }
+
+// The parts of a path that a maker might write, for the test below.
+table PathWord | text: Str {
+  plain        | "Parts"
+  small        | "old"
+  version      | "v1.2"
+  bracketed    | "(A)"
+  joined       | "R&D"
+  accented     | "Pièces"
+}
+
+table Lead | text: Str {
+  nothing  | ""
+  flag     | "-I"
+  option   | "--include="
+  variable | "$HERE/"
+  braces   | "$\{KIPRJMOD}/"
+  brackets | "$(ROOT)/"
+  both     | "-L$\{ROOT}/"
+}
+
+type PathWords = List<PathWord> where it.size <= 2
+type Quoting = double | single | backslashes | percents
+
+data DrawnPath {
+  lead: Lead,
+  quoting: Quoting,
+  folder_words: PathWords,
+  words_before: PathWords,
+  words_after: PathWords,
+  is_in_folder_name: Bool,
+}
+
+fn spaced(before: [PathWord], middle: Str, after: [PathWord]) -> Text {
+  (before.map(word => word.text) + [middle] + after.map(word => word.text)).join(" ")
+}
+
+fn DrawnPath.file(self, top: Str, name: Str) -> Text {
+  ending = if @is_in_folder_name { "/table.h" } else { ".h" }
+  "{spaced([], top, @folder_words)}/{spaced(@words_before, name, @words_after)}{ending}"
+}
+
+fn DrawnPath.line(self, path: Str) -> Text {
+  escaped =
+    path.char_list().map(char => if char is ' ' | '(' | ')' | '&' { "\\{char}" } else { "{char}" })
+  written = match @quoting {
+    :double => "\"{@lead.text}{path}\""
+    :single => "'{@lead.text}{path}'"
+    :backslashes => "{@lead.text}{escaped.join("")}"
+    :percents => "{@lead.text}{path.split('/').map(name => name.percent_encode()).join("/")}"
+  }
+
+  "it's \"a\" {written} 'b'\n"
+}
+
+test "however a path to a shared part is written, it stays and is listed" (
+  drawn: DrawnPath,
+  is_small: Bool,
+) with scenarios {
+  file = drawn.file("shared", if is_small { "wavefolder" } else { "Wave Folder" })
+  with_project(() => {
+    write_file(file, "")
+    write_file("old/src/user", drawn.line("../{file}"))
+    listed = run_command(clone).stdout
+    expect read_file("new/src/user") == drawn.line("../{file}")
+    expect listed.lines().size == 1 and listed.ends_with(": it names a shared part\n")
+  })
+}
+
+test "however a path to the project's own file is written, it reaches the copy's" (drawn: DrawnPath)
+    with scenarios {
+  (file, new_file) = (drawn.file("doc", "Wave Folder"), drawn.file("doc", "Ring Mod"))
+  with_project(() => {
+    write_file("old/{file}", "")
+    write_file("old/src/user", drawn.line("../{file}"))
+    expect run_command(clone).stdout == ""
+    expect read_file("new/src/user") == drawn.line("../{new_file}")
+    expect read_file("new/{new_file}") == ""
+  })
+}
