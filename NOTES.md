@@ -1,6 +1,9 @@
 # Notes
 
 ## Open questions
+- **Should `%20` end a word?** Its digits continue one, so the match in `doc/my%20wavefolder.md` is
+  buried. By rule 4 it's left and listed, though the project's own file is renamed. In a path to a
+  shared part it's listed as that. `doc/my%20WaveFolder.md` is renamed, since a capital starts a word.
 - **Which abbreviations are the old name?** The spec doesn't say, and `rm` may be Ring Mod or a
   command. Initials are replaced where they look like a name, and each one is listed. Other
   abbreviations are only listed, until the maker says what they become.
@@ -15,6 +18,8 @@
 4. A match buried inside a longer word is left alone, and I'm told about it.
 5. Each replacement has the capitalization and separators of the text that it replaces.
 6. Links to shared parts still reach them, and links to the module's own files reach the copy's.
+7. A path in my text that reached a shared part keeps that part's name in the copy, and I'm told,
+   if its spaces are written in one of the ways that README.md gives.
 
 ## Other rules
 Matching
@@ -44,6 +49,9 @@ Longer names and shared parts
   project has no file of its own for. Hidden folders and those above the project aren't searched.
 - A path in a text is tried from the file's folder and then from the project's top. If it leads to a
   shared part, its name is left and listed, as is the bare name of a file in a linked shared folder.
+- A path is read in the widest way that leads to something: as all that's in its quotes, then with
+  its backslashes and `%` escapes, and then as far as the nearest space or punctuation. It may begin
+  with `-I`, `-L` or an option's `=`, and with a variable, which stands for those same folders.
 - The `..` of a path in a text isn't adjusted for a copy at another depth. That of a link is.
 - An absolute link stays absolute. A link that leads nowhere is copied and listed.
 

@@ -32,6 +32,11 @@ uncertain match by its place in the copy:
 The copy mustn't exist yet, and appears whole or not at all. Binary files are copied byte for byte.
 Links to shared parts still reach them, wherever you put the copy. NOTES.md has the finer rules.
 
+A path in a text that leads to a shared part keeps its name, and is listed. It may have spaces if it
+fills a pair of double or single quotes on one line, or if each is written as `\ ` or `%20`. Any
+other space ends a path, unless it's within the old name itself, since nothing shows where the path
+stops. So an unquoted `../Shared Parts/wavefolder.h` is renamed.
+
 The exit code is 0 if the copy was made, whatever is listed, 1 if it failed, 2 for a wrong command
 line, and 3 if the copy was made but the list couldn't be printed.
 

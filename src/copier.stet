@@ -6,7 +6,7 @@ import system { EntryMetadata, TreeOptions, UnpackStep }
 import ./contents
 import ./links { Layout }
 import ./matches { Match }
-import ./mentions
+import ./mentions { KnownNames }
 import ./places { Place, Trail }
 import ./plan { Entry, Move }
 import ./renamer { Renamer }
@@ -18,7 +18,7 @@ pub type Job {
   renamer: Renamer,
   moves: List<Move>,
   omitted: List<Place>,
-  shared_names: Set<Text>,
+  known_names: KnownNames,
 }
 
 pub fn Job.new(
@@ -26,12 +26,12 @@ pub fn Job.new(
   layout: Layout,
   renamer: Renamer,
   entries: [Entry],
-  shared_names: Set<Text>,
+  known_names: KnownNames,
 ) -> Job {
   omitted = entries
     .filter(entry => entry.kind is :omitted(_))
     .map(entry => places.below(layout.project, entry.path))
-  Job { project, layout, renamer, moves: plan.moves(entries, renamer), omitted, shared_names }
+  Job { project, layout, renamer, moves: plan.moves(entries, renamer), omitted, known_names }
 }
 
 // What has still to be written of the current file.
@@ -59,8 +59,13 @@ fn Job.find_in_file(self, path: Str, text: [u8]) -> List<Match> {
   folder = places.below(@layout.project, plan.split(path).0)
   var found = @renamer.find(text)
   for edit one in found {
-    if not one.verdict.is_replaced { continue }
-    one.verdict = mentions.judge(@layout, @shared_names, folder, text, one.span) else one.verdict
+    if one.verdict.is_replaced {
+      one.verdict = mentions.judge(@layout, @known_names, folder, text, one.span) else one.verdict
+    } else if one.verdict is :buried
+        and mentions.follows_encoded_space(text, one.span)
+        and mentions.judge(@layout, @known_names, folder, text, one.span) == :shared_part {
+      one.verdict = :shared_part
+    }
   }
 
   found

@@ -98,7 +98,7 @@ fn run(options: Options) -> Report {
     report.note(path, "can't be read, so its names weren't learned")
   }
 
-  job = copier.Job(project, layout, renamer, entries, around.shared_names)
+  job = copier.Job(project, layout, renamer, entries, around.known_names)
   if options.dry_run { copier.rehearse(job, report) } else { copier.save(job, to, report) }
 }
 

@@ -359,3 +359,62 @@ test "however a path to the project's own file is written, it reaches the copy's
     expect read_file("new/{new_file}") == ""
   })
 }
+
+// Returns what the list says of the last match in a line, in a project that has namesakes.
+fn last_reason(line: Str) -> Text {
+  for path in [
+    "shared/wavefolder.h",
+    "shared/my%20Wave%20Folder.svg",
+    "shared/notes",
+    "old parts/wavefolder.h",
+    "old/shared/wavefolder.h",
+    "old/my wavefolder.h",
+  ] {
+    write_file(path, "")
+  }
+
+  write_file("old/z", line)
+  listed = run_command("{clone} --all -n").stdout.trim_end()
+  listed.cut_last(':').1?.trim() else panic("a line of the list has a reason")
+}
+
+test "a path is read in the widest way that leads somewhere" with scenarios {
+  line = each(
+    `"$CC ../shared/wavefolder.h"`,
+    `"$(CC) ../shared/wavefolder.h"`,
+    `"$PATH:../shared/wavefolder.h"`,
+    `"../shared/wavefolder.h is needed"`,
+    `"${A}/${B}/../old parts/wavefolder.h"`,
+    `"$(dirname "$0")/../old parts/wavefolder.h"`,
+    `-I$HERE/../old\ parts/wavefolder.h`,
+    `see\ ../shared/wavefolder.h`,
+    `../shared/my%20Wave%20Folder.svg`,
+  )
+
+  with_project(() => { expect last_reason(line) == "it names a shared part" })
+}
+
+test "a path with spaces that leads nowhere is listed as any other is" with scenarios {
+  line =
+    each(`"../old parts/wavefolder.hex"`, `'../shared/a wavefolder'`, `../shared/%00_wavefolder`)
+  with_project(() => {
+    expect last_reason(line) == "a path outside the project, where nothing has that name"
+  })
+}
+
+test "a bare space ends a path, unless the path fills quotes on one line" with scenarios {
+  line = each(
+    "../old parts/wavefolder.h",
+    `"see ../old parts/wavefolder.h"`,
+    "\"../old parts/wavefolder.h\n\"",
+    `"../shared/notes describes the Wave Folder"`,
+  )
+
+  with_project(() => { expect last_reason(line) == "the name" })
+}
+
+test "a match that the digits of %20 bury is left, even in the project's own path" with scenarios {
+  with_project(() => {
+    expect last_reason("./my%20wavefolder.h") == "inside a longer word"
+  })
+}

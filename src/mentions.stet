@@ -5,61 +5,163 @@ import ./matches { Verdict }
 import ./places
 import ./words { Span }
 
-// The path that a match is in, as far as the name that holds the match.
-data Mention { folder: Text?, name: Text }
+// The path that a match is in, as far as the name that holds the match. `first_word` is what that
+// name starts with, if the match is in a later word.
+data Mention { folder: Text?, name: Text, first_word: Text? }
 
 // Linux takes no longer path.
 const longest_path = 4096
 
 const path_ends = ascii_set(" \t\r\n\"'`<>()[]\{};,:=|&*?!")
 
-fn mention_around(text: [u8], span: Span) -> Mention {
+// Returns the part of a match's line that a path could take up.
+fn line_around(text: [u8], span: Span) -> Span {
   before = text[..span.start].last_items(longest_path)
   after = text[span.end..].first_items(longest_path)
-  start =
-    span.start - before.size + (before.find_last_where(byte => path_ends.has(byte)) else -1) + 1
-  end = span.end + (after.find_where(byte => path_ends.has(byte) or byte == '/') else after.size)
+  Span {
+    start: span.start - before.size + (before.find_last('\n') else -1) + 1,
+    end: span.end + after.find_or_end('\n'),
+  }
+}
+
+// Returns where an unquoted path lies, if `ends_path` says which places it can't include.
+fn unquoted_extent(text: [u8], line: Span, span: Span, ends_path: fn(Size) -> Bool) -> Span {
+  var start = span.start, end = span.end
+  while start > line.start and not ends_path(start - 1) { start -= 1 }
+  while end < line.end and not ends_path(end) and text[end] != '/' { end += 1 }
 
   // A full stop is more likely to end the sentence than the name.
-  path = system.decode_file_name(text[start..end].strip_suffix(".") else text[start..end])
-  (folder, some(name)) = path.cut_last('/') else return Mention { folder: none, name: path }
-  is_after_variable = text.get(start - 1) is some(')' | '}')
-  Mention { folder: without_lead(folder, is_after_variable), name }
+  Span { start, end: if text[end - 1] == '.' { end - 1 } else { end } }
 }
 
-// Drops a compiler's flag, or a variable that is taken to stand for the project, as in -I../lib,
-// $HERE/../lib and ${KIPRJMOD}/../lib.
-fn without_lead(folder: Str, is_after_variable: Bool) -> Str {
-  if is_after_variable or folder.starts_with("$") { return folder.cut('/').1 else "." }
-  folder.strip_prefix("-I") else folder.strip_prefix("-L") else folder
+// Returns where a path that fills the nearest quotes may lie. Punctuation may be part of a name, or
+// end a flag or a variable, as in "--include=../R&D Parts" and "${TOP}/${SUB}/../Shared Parts".
+fn quoted_extents(text: [u8], line: Span, span: Span, quote: u8) -> List<Span> {
+  (_, some(before)) = text[line.start..span.start].cut_last(quote) else return []
+  (after, some(_)) = text[span.end..line.end].cut(quote) else return []
+  lead_sizes = [0, punctuation_end(before.cut('/').0), punctuation_end(before)]
+  lead_sizes.map(size => Span {
+    start: span.start - before.size + size,
+    end: span.end + after.find_or_end('/'),
+  })
 }
+
+fn punctuation_end(part: [u8]) -> Size {
+  (part.find_last_where(byte => byte != ' ' and path_ends.has(byte)) else -1) + 1
+}
+
+// Removes the backslashes with which a shell line keeps spaces and punctuation in a path.
+fn without_backslashes(written: [u8]) -> List<u8> {
+  var path = List<u8>()
+  for byte in written {
+    if path_ends.has(byte) and path.last() == '\\' { _ = path.pop() }
+    path.push(byte)
+  }
+
+  path
+}
+
+// A text doesn't say whether its quotes hold a path or a sentence, or whether %20 is a space. So
+// this returns each way to read the path around a match, with the widest first.
+fn mentions_around(text: [u8], span: Span) -> List<Mention> {
+  line = line_around(text, span)
+  var extents = quoted_extents(text, line, span, '"') + quoted_extents(text, line, span, '\'')
+  extents.push(
+    unquoted_extent(text, line, span, at => path_ends.has(text[at]) and text.get(at - 1) != '\\')
+  )
+  extents.push(unquoted_extent(text, line, span, at => path_ends.has(text[at])))
+  extents.dedup()
+
+  var mentions = List<Mention>()
+  for extent in extents {
+    written = extent.of(text)
+    mentions.push_unique(read_mention(text, extent.start, span, written))
+    if written.has('\\') or written.has('%') {
+      unescaped = without_backslashes(written)
+      for path in [unescaped, unescaped.percent_decode_lenient()] {
+        mentions.push_unique(read_mention(text, extent.start, span, path))
+      }
+    }
+  }
+
+  mentions
+}
+
+// `bytes` is what the path that starts at `start` is taken to say.
+fn read_mention(text: [u8], start: Size, span: Span, bytes: [u8]) -> Mention {
+  path = system.decode_file_name(bytes)
+  (folder, some(name)) = path.cut_last('/')
+    else return Mention { folder: none, name: path, first_word: none }
+  (word, more) = (text[start..span.start].cut_last('/').1 else []).cut_in(path_ends)
+  is_after_variable = text.get(start - 1) is some(')' | '}')
+  Mention {
+    folder: without_lead(folder, is_after_variable),
+    name,
+    first_word: more.map(_ => system.decode_file_name(word)),
+  }
+}
+
+// Drops a compiler's flag, and a variable that is taken to stand for the project, as in -I../lib,
+// $HERE/../lib and ${KIPRJMOD}/../lib. The variable in "$CC ../lib" is no part of the path.
+fn without_lead(folder: Str, is_after_variable: Bool) -> Str {
+  path = folder.strip_prefix("-I") else folder.strip_prefix("-L") else folder
+  (first, rest) = path.cut('/')
+  is_variable = (is_after_variable or first.starts_with("$")) and first.find_in(path_ends) is none
+  if is_variable { rest else "." } else { path }
+}
+
+// The names of the project's entries, and the names that only shared parts have.
+pub data KnownNames { own: Set<Text>, shared: Set<Text> }
+
+// Returns false for what isn't worth looking for on the disk.
+fn KnownNames.may_be_folder(self, folder: Str) -> Bool {
+  // With nothing before its slash, it's more likely to be </wavefolder> or //wavefolder.
+  if folder.trim_chars("/").is_empty() { return false }
+
+  // Most of what's between two quotes is prose or code.
+  first = folder.cut('/').0
+  first.find_in(path_ends) is none or @own.has(first)
+}
+
+fn holds(folder: [Text], name: Str) -> Bool { places.reach(folder, name) is not none }
 
 // Returns a verdict for a match that names a shared part, or may. `file_folder` is where the text
-// is, and `shared_names` has the names that only shared parts have.
+// is.
 pub fn judge(
   layout: Layout,
-  shared_names: Set<Text>,
+  known: KnownNames,
   file_folder: [Text],
   text: [u8],
   span: Span,
 ) -> Verdict? {
-  mention = mention_around(text, span)
+  mentions = mentions_around(text, span)
   var verdict: Verdict? = none
-
-  // With nothing before its slash, it's more likely to be </wavefolder> or //wavefolder.
-  if mention.folder is some(folder) and not folder.trim_chars("/").is_empty() {
+  for mention in mentions {
+    folder = mention.folder else continue
+    if not known.may_be_folder(folder) { continue }
     for start in [file_folder, layout.project[..]] {
       parent = places.reach(start, folder) else continue
       if parent + [mention.name] == layout.project { return none }
-      is_there = places.reach(parent, mention.name) is not none
-      if is_there {
+      if holds(parent, mention.name) {
         return if layout.is_own(parent) { none } else { :shared_part }
       }
 
-      if not layout.is_own(parent) { verdict = :outside }
+      // In "../shared/notes describes the Wave Folder", the path ends before the match.
+      is_sentence = mention.first_word is some(word) and holds(parent, word)
+      if not layout.is_own(parent) and not is_sentence { verdict = :outside }
     }
   }
 
   // A compiler may find a shared header by its name alone.
-  if mention.name.has('.') and shared_names.has(mention.name) { :shared_part } else { verdict }
+  for mention in mentions {
+    if known.own.has(mention.name) { break }
+    if mention.name.has('.') and known.shared.has(mention.name) { return :shared_part }
+  }
+
+  verdict
+}
+
+// The digits of %20 continue a word, so the match in my%20wavefolder looks buried.
+pub fn follows_encoded_space(text: [u8], span: Span) -> Bool {
+  text[..span.start].ends_with("%20") and words.is_boundary(text, span.end)
 }
