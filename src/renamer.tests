@@ -1,5 +1,6 @@
 import codec
 import random
+import unicode
 
 fn name(typed: Str) -> Name { names.parse(typed) else panic("a test's name has a letter") }
 
@@ -160,4 +161,100 @@ test "any name finds itself" (typed: Text, noise: List<u8>) {
   finder = Renamer(Pair { old_name, new_name: name("Ring Mod") })
   expect finder.verdicts(typed).has(:certain)
   _ = matches.apply(noise, finder.find(noise))
+}
+
+// What a text may have between two words. Some of these only mean something together.
+table Filler | text: Str {
+  space      | " "
+  comma      | ","
+  dash       | "—"
+  heart      | "❤\u{fe0f}"
+  line       | "\n"
+  backslash  | `\`
+  escape     | `\n`
+  tab        | `\t`
+  named      | "&nbsp;"
+  decimal    | "&#10;"
+  hex        | "&#xA0;"
+  ampersand  | "&"
+  semicolon  | ";"
+  tag        | "<br>"
+  long_tag   | "</tspan><tspan\n x=\"0\">"
+  less       | "<"
+  greater    | ">"
+}
+
+type Fillers = List<Filler> where it.size <= 4
+type Stray = none_here | other_word | first_word | last_word
+
+// A model of what may part a name's words: returns where each such thing that starts at `at` ends.
+fn filler_ends(text: Str, at: Size) -> List<Size> {
+  rest = text[at..]
+  (char, size) = rest.bytes.decode_char(0) else return []
+  var ends = List<Size>()
+  if not unicode.is_letter(char) and not unicode.is_digit(char) { ends.push(at + size) }
+  if [`\n`, `\r`, `\t`].any(escape => rest.starts_with(escape)) { ends.push(at + 2) }
+  if char == '<' and rest.find('>') is some(close) { ends.push(at + close + 1) }
+  if char == '&' and rest.find(';') is some(close) {
+    body = rest[1..close].trim_prefix("#")
+    if body != "" and body.bytes.all(byte => byte.is_letter() or byte.is_digit()) {
+      ends.push(at + close + 1)
+    }
+  }
+
+  ends
+}
+
+// Returns each place where the words may end, if they start at `start` with only fillers between.
+fn model_ends(text: Str, start: Size, name_words: [Text]) -> List<Size> {
+  var ends: List<Size> = [start]
+  for index, word in name_words {
+    var done = 0
+    while index > 0 and done < ends.size {
+      for end in filler_ends(text, ends[done]) { ends.push_unique(end) }
+      done += 1
+    }
+
+    ends = ends.filter(end => text.bytes[end..].starts_with(word)).map(end => Size(end + word.size))
+  }
+
+  ends
+}
+
+test "wherever only fillers part the name's words, it's replaced or else listed once" (
+  row: List<(Fillers, Stray)>,
+  has_three_words: Bool,
+) {
+  name_words: List<Text> = if has_three_words {
+    ["Big", "Wave", "Folder"]
+  } else {
+    ["Wave", "Folder"]
+  }
+
+  var text = ""
+  for index, (fillers, stray) in row {
+    text.add(name_words[index % name_words.size])
+    text.add(fillers.map(filler => filler.text).join(""))
+    text.add(match stray {
+      :none_here => ""
+      :other_word => "And"
+      :first_word => "<{name_words[0]}>"
+      :last_word => "<Folder>"
+    })
+  }
+
+  found = renamer(name_words.join(" ")).find(text)
+  var starts = List<Size>()
+  for start in 0..text.size {
+    if not model_ends(text, start, name_words).is_empty() { starts.push(start) }
+  }
+
+  expect found.map(one => one.span.start) == starts
+  for one in found {
+    expect model_ends(text, one.span.start, name_words).has(one.span.end)
+    spelling = one.span.of(text)
+    is_usual =
+      spelling.replace(" ", "") == name_words.join("").bytes and not spelling.contains("  ")
+    expect one.verdict == if is_usual { Verdict.certain } else { :scattered }
+  }
 }
