@@ -4,12 +4,6 @@
 - **Should `%20` end a word?** Its digits continue one, so the match in `doc/my%20wavefolder.md` is
   buried. By rule 4 it's left and listed, though the project's own file is renamed. In a path to a
   shared part it's listed as that. `doc/my%20WaveFolder.md` is renamed, since a capital starts a word.
-- **Which abbreviations are the old name?** The spec doesn't say, and `rm` may be Ring Mod or a
-  command. Initials are replaced where they look like a name, and each one is listed. Other
-  abbreviations are only listed, until the maker says what they become.
-- **How is a longer name told from a compound?** `WaveFolderWidget` and `WaveFolderPro` have the
-  same word boundaries. Both are renamed, unless a folder beside the project, a shared part or the
-  maker gives that longer name.
 
 ## Rules that must always hold
 1. My old module, my shared parts and anything else that I already have are never changed.
@@ -20,19 +14,28 @@
 6. Links to shared parts still reach them, and links to the module's own files reach the copy's.
 7. A path in my text that reached a shared part keeps that part's name in the copy, and I'm told,
    if its spaces are written in one of the ways that README.md gives.
+8. Where the whole old name stays in the copy's text, with only punctuation, escapes or markup
+   between its words, it's on the list, unless I asked to keep it.
+9. Listing such a match changes no byte, and hides no other match.
 
 ## Other rules
 Matching
 - Words end at anything but a letter or a digit, and at a capital that starts a word. A digit
   continues a word, so `WaveFolder2` is left and listed, as are `libwavefolder` and `-DWAVE_FOLDER`.
 - Between a name's words may come nothing, a space, a hyphen, `_`, `__`, `%20`, `\ ` or `\_`. With a
-  dot, it's replaced and listed. With anything else, such as a slash or a line break, it's left and
-  listed.
+  dot, it's replaced and listed. With any other run of what README.md gives, or of `%20`, it's left
+  and listed once, at the line where it starts. So is an `--also` abbreviation of several words.
+- In such a run, `<` and `&` may also be mere punctuation, so `Wave<Folder>` is listed. A byte that
+  isn't UTF-8 is punctuation there if it's below 0xC0. A match inside one of its tags is judged by
+  itself.
+- `--keep` takes such a match off the list, unless only white space and `-_./\:+*#>` part its words.
 - A name given as one word is also found with a separator in it. That's replaced and listed if
   three letters are on each side or a number starts or ends there, and otherwise left and listed.
-- Initials are replaced if they're in capitals or part of an identifier. Those that could be a hex
-  number need an underscore beside them. Inside a longer word they're no match, and aren't listed.
-- A word of four letters or more that is the name with vowels or endings dropped is left and listed.
+- Initials are replaced if they're in capitals or part of an identifier, and listed either way.
+  Those that could be a hex number need an underscore beside them. Inside a longer word they're no
+  match, and aren't listed.
+- A word of four letters or more that is the name with vowels or endings dropped is left and listed,
+  until the maker says what it becomes.
 - A match of up to five bytes in what looks like base64 is left and listed.
 
 Style
@@ -47,6 +50,7 @@ Longer names and shared parts
 - A name that is the old one with more words is left and listed if it's the new name, a folder or
   link beside the project, or, less its extension, something in a linked shared folder that the
   project has no file of its own for. Hidden folders and those above the project aren't searched.
+- Any other compound is renamed, be it `WaveFolderWidget` or `WaveFolderPro`, unless it's kept.
 - A path in a text is tried from the file's folder and then from the project's top. If it leads to a
   shared part, its name is left and listed, as is the bare name of a file in a linked shared folder.
 - A path is read in the widest way that leads to something: as all that's in its quotes, then with

@@ -37,6 +37,11 @@ fills a pair of double or single quotes on one line, or if each is written as `\
 other space ends a path, unless it's within the old name itself, since nothing shows where the path
 stops. So an unquoted `../Shared Parts/wavefolder.h` is renamed.
 
+An old name of two or more words is left and listed where they're parted by characters that are
+neither letters nor digits, by `\n`, `\r` or `\t`, by references such as `&nbsp;`, or by tags, as in
+`Wave<br>Folder`. It has to begin and end at word boundaries, and any other word between its words
+means no match. So `microwave, folder` and `wave and folder` aren't listed.
+
 The exit code is 0 if the copy was made, whatever is listed, 1 if it failed, 2 for a wrong command
 line, and 3 if the copy was made but the list couldn't be printed.
 
@@ -54,7 +59,8 @@ The runtime checks on every file operation that nothing is written but the copy.
 
 ## What's only tested
 Finding the matches, their style, abbreviations, longer names, paths in text and the printed list
-are tested on examples, and the matching against a small model. That binary files come out the same
+are tested on examples, the matching against small models, and paths in text on generated ones too.
+That binary files come out the same
 is tested up to 50 MB. Links are tested by having the kernel follow random tangles of them. That the
 copy is whole or absent is tested with simulated kills, power cuts, failing disks and two runs at
 once.

@@ -18,19 +18,25 @@ pub fn LongerNames.add(edit self, name: Name, verdict: ReasonToLeave) {
 
 pub data Cover { end: Size, verdict: ReasonToLeave }
 
-// Returns the shortest of these names that begins at `start` and reaches at least to `reach`.
-fn LongerNames.starting_at(self, text: [u8], start: Size, reach: Size) -> Cover? {
+// Returns the shortest of these names that begins at `start` and reaches to the span's end.
+fn LongerNames.starting_at(self, text: [u8], start: Size, span: Span, letters: [Char]) -> Cover? {
   var key = List<Char>(), at = start
   while key.size < @most_letters {
     if at > start {
       at = if text.get(at) == '.' { at + 1 } else { names.separator_end(text, at) }
     }
 
-    if words.kind_at(text, at) is :gap { return none }
-    (char, size) = try text.decode_char(at)
-    key.push(names.fold(char))
-    at += size
-    if at >= reach and @verdicts.get(key) is some(verdict) and words.is_boundary(text, at) {
+    if at == span.start and not letters.is_empty() {
+      key.extend(letters)
+      at = span.end
+    } else {
+      if words.kind_at(text, at) is :gap { return none }
+      (char, size) = try text.decode_char(at)
+      key.push(names.fold(char))
+      at += size
+    }
+
+    if at >= span.end and @verdicts.get(key) is some(verdict) and words.is_boundary(text, at) {
       return Cover { end: at, verdict }
     }
   }
@@ -41,10 +47,11 @@ fn LongerNames.starting_at(self, text: [u8], start: Size, reach: Size) -> Cover?
 // A letter and the separator before it take at most this much.
 const most_bytes_per_letter = 7
 
-// Returns a longer name, in whole words, that the span is part of.
-pub fn LongerNames.covering(self, text: [u8], span: Span) -> Cover? {
+// Returns a longer name, in whole words, that the span is part of. If `letters` are given, the span
+// stands for them, whatever else it has in it.
+pub fn LongerNames.covering(self, text: [u8], span: Span, letters: [Char] = []) -> Cover? {
   for start in reverse max(span.start - @most_letters * most_bytes_per_letter, 0)..span.start + 1 {
-    if words.is_boundary(text, start) and @starting_at(text, start, span.end) is some(cover) {
+    if words.is_boundary(text, start) and @starting_at(text, start, span, letters) is some(cover) {
       return cover
     }
   }

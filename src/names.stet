@@ -79,6 +79,16 @@ pub fn letter_end(text: [u8], at: Size, letter: Char) -> Size? {
   if fold(char) == letter { at + size } else { none }
 }
 
+// Returns where this word ends, if it starts at `start`. It may have separators in it.
+pub fn Word.end_at(self, text: [u8], start: Size) -> Size? {
+  var at = start
+  for index, letter in @letters {
+    at = try letter_end(text, if index == 0 { at } else { separator_end(text, at) }, letter)
+  }
+
+  at
+}
+
 data Gap { end: Size, fit: Fit, separator: Str }
 
 fn gap_between_words(text: [u8], at: Size, next: Word) -> Gap {

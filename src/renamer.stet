@@ -5,6 +5,7 @@ import ./encoded
 import ./longer_names { LongerNames, ReasonToLeave }
 import ./matches { Match, Verdict }
 import ./names { Name, Spelling }
+import ./parted
 import ./styles
 import ./words { Span }
 
@@ -15,6 +16,7 @@ pub type Renamer {
   full: Pair,
   others: List<Pair>,  // the abbreviations that the maker gave
   initials: Pair?,
+  phrases: List<Name>,  // the old names and abbreviations that have several words
   longer_names: LongerNames,
   can_start: [Bool; 256],  // by a match's first byte, so that most of a text is passed over quickly
 }
@@ -26,7 +28,8 @@ fn initials_of(full: Pair) -> Pair? {
 }
 
 pub fn Renamer.new(full: Pair, others: List<Pair> = []) -> Renamer {
-  first_words = ([full] + others).map(pair => pair.old_name.words[0])
+  old_names = ([full] + others).map(pair => pair.old_name)
+  first_words = old_names.map(name => name.words[0])
   first_letters = first_words.map(word => word.letters[0])
   var can_start = [false; 256]
   for byte in 0..128 {
@@ -41,6 +44,7 @@ pub fn Renamer.new(full: Pair, others: List<Pair> = []) -> Renamer {
     full,
     others,
     initials: initials_of(full),
+    phrases: old_names.filter(name => name.words.size > 1),
     longer_names: LongerNames(),
     can_start,
   }
@@ -107,17 +111,46 @@ fn Renamer.match_at(self, text: [u8], at: Size) -> Match? {
   Match { span: Span { start: at, end: cover.end }, verdict: cover.verdict, replacement: "" }
 }
 
+// Returns a match for a name whose words are parted in a way that no spelling allows for.
+fn Renamer.parted_at(self, edit search: parted.Search, text: [u8], at: Size) -> Match? {
+  claim if result is some(one) { not one.verdict.is_replaced }
+
+  span = try search.span_at(text, at)
+  if search.name.spelling_at(text, at)?.span.is_whole(text) == true { return none }
+  if @longer_names.covering(text, span, search.name.key()) is some(cover)
+      and cover.verdict is :kept {
+    return Match { span: Span { start: at, end: cover.end }, verdict: :kept, replacement: "" }
+  }
+
+  Match { span, verdict: :scattered, replacement: "" }
+}
+
 // Returns the matches in order. One that's left alone may overlap the next, so it can't hide it.
 pub fn Renamer.find(self, text: [u8]) -> List<Match> {
   claim every one in result { matches.spares_longer_words(text, one) }
 
+  var searches = @phrases.map(name => parted.Search(name))
   var found = List<Match>(), at: Size = 0
   while at < text.size {
-    if @can_start[text[at]] and @match_at(text, at) is some(next) {
-      at = if next.verdict.is_replaced { next.span.end } else { at + 1 }
-      found.push(next)
-    } else {
+    if not @can_start[text[at]] {
       at += 1
+      continue
+    }
+
+    // A parted name doesn't compete with a shorter match at its start. Both are returned.
+    spelled = @match_at(text, at)
+    var reach = spelled?.span.end else at
+    for edit search in searches {
+      if @parted_at(edit search, text, at) is some(one) and one.span.end > reach {
+        reach = one.span.end
+        found.push(one)
+      }
+    }
+
+    at += 1
+    if take spelled is some(next) {
+      if next.verdict.is_replaced { at = next.span.end }
+      found.push(next)
     }
   }
 

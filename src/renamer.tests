@@ -258,3 +258,56 @@ test "wherever only fillers part the name's words, it's replaced or else listed 
     expect one.verdict == if is_usual { Verdict.certain } else { :scattered }
   }
 }
+
+// Returns the text of each match that's listed because its words are parted.
+fn Renamer.scattered(self, text: [u8]) -> List<Text> {
+  @find(text).filter(one => one.verdict is :scattered).map(one => one.span.of(text).utf8_lossy())
+}
+
+test "a parted name is found in any case, and with a usual separator elsewhere" {
+  text =
+    each("big%20wave<br>folder", `BIGWAVE\rFOLDER`, "Big、Wave・Fol-der", "Big%20-%20Wave_Folder")
+  expect renamer("Big Wave Folder").scattered(text) == [text]
+  expect renamer().scattered(concat(["Wave", [0xa0], "Folder"])).size == 1
+}
+
+test "another word, or a longer one, means that there's no parted name" {
+  text = each(
+    "microwave, folder",
+    "wave, folders",
+    "wave<b>and</b>folder",
+    "wave, 2, folder",
+    "wave 和 folder",
+    "wave\u{301}, folder",
+    "wave <br folder",
+    "wave &amp folder",
+    "wave &#z; folder",
+    `wave\xfolder`,
+  )
+  expect renamer().verdicts(text) == []
+  expect renamer().scattered(concat(["wave ", [0xe0], " folder"])) == []
+}
+
+test "initials and a name of one word aren't looked for in parts" {
+  expect renamer("wavefolder").scattered("wave, folder<br>wave<br>folder") == []
+  expect renamer().verdicts("W, F") == []
+}
+
+test "a word of the name may look like markup" {
+  expect renamer("Filter Amp").scattered("Filter &amp; Amp") == ["Filter &amp; Amp"]
+  expect renamer("Wave Table").scattered(`Wave</table>Table, wave,\table`)
+    == ["Wave</table>Table", `wave,\table`]
+  expect renamer().scattered("Wave<Folder> x = wave&folder;") == ["Wave<Folder", "wave&folder"]
+}
+
+test "a parted name doesn't hide an abbreviation, and may be one" {
+  told = Renamer(pair("Wave Folder", "Ring Mod"), [pair("wave", "ring"), pair("w-fold", "r-mod")])
+  expect told.renamed("Wave, Folder; W<br>Fold") == "Ring, Folder; W<br>Fold"
+  expect told.verdicts("Wave, Folder; W<br>Fold") == [:scattered, :certain, :scattered]
+}
+
+test "a kept name stays off the list when the old name in it is parted" {
+  var finder = renamer()
+  finder.keep(name("Dual Wave Folder Pro"))
+  expect finder.verdicts("Dual Wave<br>Folder Pro, Wave<br>Folder Pro") == [:kept, :scattered]
+}

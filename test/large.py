@@ -19,6 +19,9 @@ def fill(top, flat, pascal):
     write(f"{top}/board.step", f"{'a wide wave of words ' * 20}{pascal}\n".encode() * 100_000)
     write(f"{top}/runs", (f"{flat}/" * 2000 + f"{flat}_" * 20_000).encode())
     write(f"{top}/gaps", b"wave" + b" " * 5_000_000 + b"w" * 1_000_000)
+    write(f"{top}/tags.svg", b'<path class="wave"/><g id="x"/>\n' * 200_000)
+    write(f"{top}/open_tags", b"wave<" * 500_000 + b">" + b" " * 1_000_000 + b"wave<" * 500_000)
+    write(f"{top}/bundle.js", (f"var a={pascal}.x(1,2)/3;" * 100 + "'x';").encode() * 200)
     write(f"{top}/{'/'.join([flat] * 150)}/deep", flat.encode())
 
 

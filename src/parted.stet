@@ -1,0 +1,127 @@
+// Finds a name whose words are parted by punctuation, escapes or markup, as in Wave<br>Folder.
+import ./names { Name }
+import ./words { Span }
+
+// A place between two of the name's words. It's in a tag if a < has come, and no > since.
+data Cursor { at: Size, is_in_tag: Bool }
+
+// A byte that isn't UTF-8 is taken for Latin-1, which has its letters from 0xc0 up.
+fn is_letter_or_digit(text: [u8], at: Size) -> Bool {
+  (char, _) = text.decode_char(at) else return text[at] >= 0xc0
+  words.kind_of(char) is not :gap | :attached
+}
+
+fn next_word(text: [u8], from: Cursor) -> Cursor {
+  var at = from.at, is_in_tag = from.is_in_tag
+  while at < text.size and not is_letter_or_digit(text, at) {
+    if text[at] is '<' | '>' { is_in_tag = text[at] == '<' }
+    at = words.char_end(text, at)
+  }
+
+  Cursor { at, is_in_tag }
+}
+
+const digits = ascii_set("0123456789")
+const hex_digits = ascii_set("0123456789abcdefABCDEF")
+const letters_and_digits = ascii_set_where(byte => byte.is_letter() or byte.is_digit())
+
+// Returns where the word at `at` ends, if it's the body of an escape or a character reference.
+fn escape_end(text: [u8], at: Size) -> Size? {
+  (before, first) = (text[..at], try text.get(at))
+  if before.ends_with(`\`) and first is 'n' | 'r' | 't' { return at + 1 }
+  if before.ends_with("%") and text[at..].starts_with("20") { return at + 2 }
+  end = if before.ends_with("&#") {
+    if first is 'x' | 'X' { text.skip(at + 1, hex_digits) } else { text.skip(at, digits) }
+  } else if before.ends_with("&") and first.is_letter() {
+    text.skip(at, letters_and_digits)
+  } else {
+    return none
+  }
+
+  if text.get(end) == ';' { end + 1 } else { none }
+}
+
+// A search for one name in one text. In a drawing, thousands of matches may begin in one run of
+// tags, so it remembers what it has read.
+pub type Search {
+  pub readonly name: read Name,
+  endings: Map<(Size, Cursor), Ending?> = Map(),  // by the index of the word that's wanted next
+  before_close: Span? = none,                     // a stretch with no >, up to one or to the end
+}
+
+// Where a match ends. It's tentative if it takes a word of an escape or a tag for the name's.
+data Ending { end: Size, is_tentative: Bool }
+
+pub fn Search.new(name: read Name) -> Search { Search { name } }
+
+fn Search.tag_end(edit self, text: [u8], at: Size) -> Size? {
+  stretch = if @before_close is some(known) and known.start <= at <= known.end {
+    known
+  } else {
+    Span { start: at, end: at + text[at..].find_or_end('>') }
+  }
+
+  @before_close = stretch
+  if stretch.end < text.size { stretch.end + 1 } else { none }
+}
+
+// Returns the place after the escape or the tag that a word is part of.
+fn Search.skip_markup(edit self, text: [u8], word: Cursor) -> Cursor? {
+  if escape_end(text, word.at) is some(at) { return Cursor { ..word, at } }
+  if not word.is_in_tag { return none }
+  Cursor { at: try @tag_end(text, word.at), is_in_tag: false }
+}
+
+// Returns where the name ends, if its word number `index` starts at `at` and the rest follow.
+fn Search.end_from(edit self, text: [u8], at: Size, index: Size) -> Size? {
+  end = try @name.words[index].end_at(text, at)
+  if index + 1 == @name.words.size {
+    return if words.is_boundary(text, end) { end } else { none }
+  }
+
+  // An accent makes it another word.
+  if text.decode_char(end) is some((char, _)) and words.kind_of(char) is :attached { return none }
+  @ending_after_gap(text, end, index + 1)?.end
+}
+
+// The word after the whole gap is preferred, as in "Filter &amp; Amp". Failing that, it may be the
+// first that only looked like markup, as in Wave<Folder> or wave&folder;.
+fn Search.ending_after_gap(edit self, text: [u8], start: Size, index: Size) -> Ending? {
+  var passed = List<(Cursor, Size)>(), from = Cursor { at: start, is_in_tag: false }
+  var ending: Ending? = none
+  loop {
+    if @endings.get((index, from)) is some(known) {
+      ending = known
+      break
+    }
+
+    word = next_word(text, from)
+    next = @skip_markup(text, word) else {
+      ending = @end_from(text, word.at, index).map(end => Ending { end, is_tentative: false })
+      if not passed.is_empty() { @endings[(index, from)] = ending }
+      break
+    }
+
+    passed.push((from, word.at))
+    from = next
+  }
+
+  for (cursor, word_start) in reverse passed {
+    if ending?.is_tentative != false and @end_from(text, word_start, index) is some(end) {
+      ending = Ending { end, is_tentative: true }
+    }
+
+    @endings[(index, cursor)] = ending
+  }
+
+  ending
+}
+
+// Returns the name's words that begin at `start`, if both their ends are word boundaries.
+pub fn Search.span_at(edit self, text: [u8], start: Size) -> Span? {
+  if @name.words[0].end_at(text, start) is none or not words.is_boundary(text, start) {
+    return none
+  }
+
+  Span { start, end: try @end_from(text, start, 0) }
+}
