@@ -3,7 +3,7 @@
 ## Open questions
 - **Should `%20` end a word?** Its digits continue one, so the match in `doc/my%20wavefolder.md` is
   buried. By rule 4 it's left and listed, though the project's own file is renamed. In a path to a
-  shared part it's listed as that. `doc/my%20WaveFolder.md` is renamed, since a capital starts a word.
+  shared part it's listed as that. `doc/my%20WaveFolder.md` is renamed, as a capital starts a word.
 
 ## Rules that must always hold
 1. My old module, my shared parts and anything else that I already have are never changed.

@@ -60,7 +60,6 @@ The runtime checks on every file operation that nothing is written but the copy.
 ## What's only tested
 Finding the matches, their style, abbreviations, longer names, paths in text and the printed list
 are tested on examples, the matching against small models, and paths in text on generated ones too.
-That binary files come out the same
-is tested up to 50 MB. Links are tested by having the kernel follow random tangles of them. That the
-copy is whole or absent is tested with simulated kills, power cuts, failing disks and two runs at
-once.
+That binary files come out the same is tested up to 50 MB. Links are tested by having the kernel
+follow random tangles of them. That the copy is whole or absent is tested with simulated kills,
+power cuts, failing disks and two runs at once.

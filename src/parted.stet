@@ -119,9 +119,6 @@ fn Search.ending_after_gap(edit self, text: [u8], start: Size, index: Size) -> E
 
 // Returns the name's words that begin at `start`, if both their ends are word boundaries.
 pub fn Search.span_at(edit self, text: [u8], start: Size) -> Span? {
-  if @name.words[0].end_at(text, start) is none or not words.is_boundary(text, start) {
-    return none
-  }
-
-  Span { start, end: try @end_from(text, start, 0) }
+  end = try @end_from(text, start, 0)
+  if words.is_boundary(text, start) { Span { start, end } } else { none }
 }
