@@ -252,7 +252,7 @@ test "wherever only fillers part the name's words, it's replaced or else listed 
   expect found.map(one => one.span.start) == starts
   for one in found {
     expect model_ends(text, one.span.start, name_words).has(one.span.end)
-    spelling = one.span.of(text)
+    spelling = one.span.of(text).replace(`\ `, " ")
     is_usual =
       spelling.replace(" ", "") == name_words.join("").bytes and not spelling.contains("  ")
     expect one.verdict == if is_usual { Verdict.certain } else { :scattered }
@@ -263,6 +263,8 @@ test "wherever only fillers part the name's words, it's replaced or else listed 
 fn Renamer.scattered(self, text: [u8]) -> List<Text> {
   @find(text).filter(one => one.verdict is :scattered).map(one => one.span.of(text).utf8_lossy())
 }
+
+expect renamer().verdicts(`Wave\ Folder`) == [:certain]
 
 test "a parted name is found in any case, and with a usual separator elsewhere" {
   text =
