@@ -300,11 +300,21 @@ table Lead | text: Str {
   both     | "-L$\{ROOT}/"
 }
 
+table Tail | text: Str {
+  nothing  | ""
+  fragment | "#top"
+  query    | "?raw=1"
+  line     | `\n`
+  place    | ":12"
+  dash     | "—see"
+}
+
 type PathWords = List<PathWord> where it.size <= 2
-type Quoting = double | single | backslashes | percents
+type Quoting = double | single | escaped_double | backslashes | percents
 
 data DrawnPath {
   lead: Lead,
+  tail: Tail,
   quoting: Quoting,
   folder_words: PathWords,
   words_before: PathWords,
@@ -324,11 +334,13 @@ fn DrawnPath.file(self, top: Str, name: Str) -> Text {
 fn DrawnPath.line(self, path: Str) -> Text {
   escaped =
     path.char_list().map(char => if char is ' ' | '(' | ')' | '&' { "\\{char}" } else { "{char}" })
+  (lead, tail) = (@lead.text, @tail.text)
   written = match @quoting {
-    :double => "\"{@lead.text}{path}\""
-    :single => "'{@lead.text}{path}'"
-    :backslashes => "{@lead.text}{escaped.join("")}"
-    :percents => "{@lead.text}{path.split('/').map(name => name.percent_encode()).join("/")}"
+    :double => "\"{lead}{path}{tail}\""
+    :single => "'{lead}{path}{tail}'"
+    :escaped_double => "\"cc \\\"{lead}{path}{tail}\\\"\""
+    :backslashes => "{lead}{escaped.join("")}{tail}"
+    :percents => "{lead}{path.split('/').map(name => name.percent_encode()).join("/")}{tail}"
   }
 
   "it's \"a\" {written} 'b'\n"
@@ -392,6 +404,34 @@ test "a path is read in the widest way that leads somewhere" with scenarios {
   )
 
   with_project(() => { expect last_reason(line) == "it names a shared part" })
+}
+
+// Expects a line that names one of these shared files to stay as it is, and to be listed for that.
+fn expect_shared(line: Str) {
+  with_project(() => {
+    for path in ["shared/wavefolder.h", "Shared Parts/wavefolder.h", "R&D/wavefolder/table.h"] {
+      write_file(path, "")
+    }
+
+    write_file("old/user", line)
+    listed = run_command(clone).stdout
+    expect read_file("new/user") == line
+    expect listed.lines().size == 1 and listed.ends_with(": it names a shared part\n")
+  })
+}
+
+test "what follows a shared part's name doesn't hide it" with scenarios {
+  expect_shared(
+    each(
+      `\"../shared/wavefolder.h\"`,
+      `-DTABLE=\\\"../Shared Parts/wavefolder.h\\\"`,
+      `../Shared%20Parts/wavefolder.h#top`,
+      `<a href="../Shared Parts/wavefolder.h#a/b">`,
+      "HEADERS = ../shared/wavefolder.h\\\n",
+      "See ../shared/wavefolder.h...",
+      "../shared/wavefolder.h。",
+    )
+  )
 }
 
 test "a path with spaces that leads nowhere is listed as any other is" with scenarios {

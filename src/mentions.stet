@@ -9,10 +9,12 @@ import ./words { Span }
 // name starts with, if the match is in a later word.
 data Mention { folder: Text?, name: Text, first_word: Text? }
 
-// Linux takes no longer path.
+// Linux takes no longer path, and no longer name in one.
 const longest_path = 4096
+const longest_name = 255
 
 const path_ends = ascii_set(" \t\r\n\"'`<>()[]\{};,:=|&*?!")
+const name_joiners = ascii_set(" .-_%")
 
 // Returns the part of a match's line that a path could take up.
 fn line_around(text: [u8], span: Span) -> Span {
@@ -29,9 +31,12 @@ fn unquoted_extent(text: [u8], line: Span, span: Span, ends_path: fn(Size) -> Bo
   var start = span.start, end = span.end
   while start > line.start and not ends_path(start - 1) { start -= 1 }
   while end < line.end and not ends_path(end) and text[end] != '/' { end += 1 }
+  Span { start, end: without_full_stop(text, end) }
+}
 
-  // A full stop is more likely to end the sentence than the name.
-  Span { start, end: if text[end - 1] == '.' { end - 1 } else { end } }
+// A full stop is more likely to end the sentence than the name.
+fn without_full_stop(text: [u8], end: Size) -> Size {
+  if text[end - 1] == '.' { end - 1 } else { end }
 }
 
 // Returns where a path that fills the nearest quotes may lie. Punctuation may be part of a name, or
@@ -48,6 +53,19 @@ fn quoted_extents(text: [u8], line: Span, span: Span, quote: u8) -> List<Span> {
 
 fn punctuation_end(part: [u8]) -> Size {
   (part.find_last_where(byte => byte != ' ' and path_ends.has(byte)) else -1) + 1
+}
+
+// Returns a path without what may only follow its last name: a link's #top, the backslash of \" or
+// \n, or a sentence's punctuation. A name may have punctuation too, so each place is tried.
+fn without_tails(text: [u8], span: Span, extent: Span) -> List<Span> {
+  var shorter = List<Span>()
+  for at in span.end..min(extent.end, span.start + longest_name) {
+    is_tail = text[at..].starts_with("..")
+      or (words.kind_at(text, at) is :gap and not name_joiners.has(text[at]))
+    if is_tail { shorter.push(Span { ..extent, end: without_full_stop(text, at) }) }
+  }
+
+  shorter
 }
 
 // Removes the backslashes with which a shell line keeps spaces and punctuation in a path.
@@ -71,6 +89,7 @@ fn mentions_around(text: [u8], span: Span) -> List<Mention> {
   )
   extents.push(unquoted_extent(text, line, span, at => path_ends.has(text[at])))
   extents.dedup()
+  extents.append(extents.flat_map(extent => without_tails(text, span, extent)))
 
   var mentions = List<Mention>()
   for extent in extents {
