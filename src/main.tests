@@ -298,6 +298,8 @@ table Lead | text: Str {
   braces   | "$\{KIPRJMOD}/"
   brackets | "$(ROOT)/"
   both     | "-L$\{ROOT}/"
+  quoted   | `"$HERE"/`
+  command  | `-I"$(dirname "$0")"/`
 }
 
 table Tail | text: Str {
@@ -310,7 +312,7 @@ table Tail | text: Str {
 }
 
 type PathWords = List<PathWord> where it.size <= 2
-type Quoting = double | single | escaped_double | backslashes | percents
+type Quoting = double | single | escaped_double | each_name | only_folder | backslashes | percents
 
 data DrawnPath {
   lead: Lead,
@@ -331,16 +333,24 @@ fn DrawnPath.file(self, top: Str, name: Str) -> Text {
   "{spaced([], top, @folder_words)}/{spaced(@words_before, name, @words_after)}{ending}"
 }
 
+fn with_backslashes(path: Str) -> Text {
+  path.char_list()
+    .map(char => if char is ' ' | '(' | ')' | '&' { "\\{char}" } else { "{char}" })
+    .join("")
+}
+
 fn DrawnPath.line(self, path: Str) -> Text {
-  escaped =
-    path.char_list().map(char => if char is ' ' | '(' | ')' | '&' { "\\{char}" } else { "{char}" })
   (lead, tail) = (@lead.text, @tail.text)
+  (outer, inner) = if lead.has('"') { (lead, "") } else { ("", lead) }
+  (folder, some(name)) = path.cut_last('/') else panic("a drawn path has a folder")
   written = match @quoting {
-    :double => "\"{lead}{path}{tail}\""
-    :single => "'{lead}{path}{tail}'"
-    :escaped_double => "\"cc \\\"{lead}{path}{tail}\\\"\""
-    :backslashes => "{lead}{escaped.join("")}{tail}"
-    :percents => "{lead}{path.split('/').map(name => name.percent_encode()).join("/")}{tail}"
+    :double => "{outer}\"{inner}{path}{tail}\""
+    :single => "{outer}'{inner}{path}{tail}'"
+    :escaped_double => "\"cc {outer.replace(`"`, `\"`)}\\\"{inner}{path}{tail}\\\"\""
+    :each_name => "{lead}{path.split('/').map(part => "'{part}'").join("/")}{tail}"
+    :only_folder => "{outer}\"{inner}{folder}\"/{with_backslashes(name)}{tail}"
+    :backslashes => "{lead}{with_backslashes(path)}{tail}"
+    :percents => "{lead}{path.split('/').map(part => part.percent_encode()).join("/")}{tail}"
   }
 
   "it's \"a\" {written} 'b'\n"
@@ -432,6 +442,23 @@ test "what follows a shared part's name doesn't hide it" with scenarios {
       "../shared/wavefolder.h。",
     )
   )
+}
+
+test "quotes may hold just a part of a path" with scenarios {
+  expect_shared(
+    each(
+      `. "$HERE"/../shared/wavefolder.h`,
+      `"$(cd "$(dirname "$0")" && pwd)"/../shared/wavefolder.h`,
+      `"$HERE/../Shared Parts/"wavefolder.h`,
+      `../'Shared Parts'/wavefolder.h`,
+      `../shared/"wavefolder".h`,
+    )
+  )
+}
+
+test "the quoted word before a path is no part of it" with scenarios {
+  line = each(`cp "../shared/" "wavefolder.h"`, `["../shared/x","wavefolder.h"]`)
+  with_project(() => { expect last_reason(line) == "the name" })
 }
 
 test "a path with spaces that leads nowhere is listed as any other is" with scenarios {

@@ -14,6 +14,7 @@ const longest_path = 4096
 const longest_name = 255
 
 const path_ends = ascii_set(" \t\r\n\"'`<>()[]\{};,:=|&*?!")
+const escapes_and_quotes = ascii_set("\\%\"'")
 const name_joiners = ascii_set(" .-_%")
 
 // Returns the part of a match's line that a path could take up.
@@ -39,20 +40,61 @@ fn without_full_stop(text: [u8], end: Size) -> Size {
   if text[end - 1] == '.' { end - 1 } else { end }
 }
 
+fn escaped_extent(text: [u8], line: Span, span: Span) -> Span {
+  unquoted_extent(text, line, span, at => path_ends.has(text[at]) and text.get(at - 1) != '\\')
+}
+
 // Returns where a path that fills the nearest quotes may lie. Punctuation may be part of a name, or
 // end a flag or a variable, as in "--include=../R&D Parts" and "${TOP}/${SUB}/../Shared Parts".
 fn quoted_extents(text: [u8], line: Span, span: Span, quote: u8) -> List<Span> {
   (_, some(before)) = text[line.start..span.start].cut_last(quote) else return []
   (after, some(_)) = text[span.end..line.end].cut(quote) else return []
   lead_sizes = [0, punctuation_end(before.cut('/').0), punctuation_end(before)]
-  lead_sizes.map(size => Span {
+  filling = lead_sizes.map(size => Span {
     start: span.start - before.size + size,
     end: span.end + after.find_or_end('/'),
   })
+
+  piece = Span { start: span.start - before.size - 1, end: span.end + after.size + 1 }
+  pieced = pieced_extent(text, line, span, piece)
+  if pieced.start < piece.start or pieced.end > piece.end { [pieced] + filling } else { filling }
 }
 
 fn punctuation_end(part: [u8]) -> Size {
   (part.find_last_where(byte => byte != ' ' and path_ends.has(byte)) else -1) + 1
+}
+
+// A shell lets quotes hold just a part of a path, as in "$HERE"/../lib and ../'Shared Parts'/lib.
+// Returns where the whole path lies, given the piece that has the match, with any quotes around it.
+fn pieced_extent(text: [u8], line: Span, span: Span, piece: Span) -> Span {
+  around = escaped_extent(text, line, piece)
+  var start = if piece == span or is_joined_quote(text, piece.start) { around.start } else { piece.start }
+  while start > line.start and is_joined_quote(text, start - 1) {
+    opening = text[line.start..start - 1].find_last(text[start - 1]) else break
+    start = escaped_extent(text, line, Span { ..span, start: line.start + opening }).start
+  }
+
+  Span { start, end: span.end + text[span.end..around.end].find_or_end('/') }
+}
+
+// Only a slash shows that a quote is in the middle of a path, and not between two of them.
+fn is_joined_quote(text: [u8], at: Int) -> Bool {
+  text.get(at) is some('"' | '\'') and (text.get(at - 1) == '/' or text.get(at + 1) == '/')
+}
+
+fn without_quotes(written: [u8]) -> List<u8> {
+  var path = List<u8>(), open: u8? = none
+  for byte in written {
+    if open == byte {
+      open = none
+    } else if open is none and byte is '"' | '\'' {
+      open = byte
+    } else {
+      path.push(byte)
+    }
+  }
+
+  path
 }
 
 // Returns a path without what may only follow its last name: a link's #top, the backslash of \" or
@@ -84,35 +126,45 @@ fn without_backslashes(written: [u8]) -> List<u8> {
 fn mentions_around(text: [u8], span: Span) -> List<Mention> {
   line = line_around(text, span)
   var extents = quoted_extents(text, line, span, '"') + quoted_extents(text, line, span, '\'')
-  extents.push(
-    unquoted_extent(text, line, span, at => path_ends.has(text[at]) and text.get(at - 1) != '\\')
-  )
+  extents.push(pieced_extent(text, line, span, span))
+  extents.push(escaped_extent(text, line, span))
   extents.push(unquoted_extent(text, line, span, at => path_ends.has(text[at])))
   extents.dedup()
   extents.append(extents.flat_map(extent => without_tails(text, span, extent)))
 
   var mentions = List<Mention>()
   for extent in extents {
+    (lead, before) = (text[..extent.start], text[extent.start..span.start])
     written = extent.of(text)
-    mentions.push_unique(read_mention(text, extent.start, span, written))
-    if written.has('\\') or written.has('%') {
-      unescaped = without_backslashes(written)
-      for path in [unescaped, unescaped.percent_decode_lenient()] {
-        mentions.push_unique(read_mention(text, extent.start, span, path))
-      }
+    mentions.push_unique(read_mention(lead, before, written))
+    if written.find_in(escapes_and_quotes) is none { continue }
+
+    unescaped = without_backslashes(written)
+    add_decoded(edit mentions, lead, before, unescaped)
+    unquoted = without_quotes(unescaped)
+    if unquoted != unescaped {
+      lead_size = punctuation_end(unquoted.cut('/').0)
+      add_decoded(edit mentions, lead, before, unquoted)
+      add_decoded(edit mentions, unquoted[..lead_size], before, unquoted[lead_size..])
     }
   }
 
   mentions
 }
 
-// `bytes` is what the path that starts at `start` is taken to say.
-fn read_mention(text: [u8], start: Size, span: Span, bytes: [u8]) -> Mention {
+fn add_decoded(edit mentions: List<Mention>, lead: [u8], before: [u8], path: [u8]) {
+  mentions.push_unique(read_mention(lead, before, path))
+  if path.has('%') { mentions.push_unique(read_mention(lead, before, path.percent_decode_lenient())) }
+}
+
+// `bytes` is what a path is taken to say, and `lead` is what comes before it. `before` is its text
+// up to the match.
+fn read_mention(lead: [u8], before: [u8], bytes: [u8]) -> Mention {
   path = system.decode_file_name(bytes)
   (folder, some(name)) = path.cut_last('/')
     else return Mention { folder: none, name: path, first_word: none }
-  (word, more) = (text[start..span.start].cut_last('/').1 else []).cut_in(path_ends)
-  is_after_variable = text.get(start - 1) is some(')' | '}')
+  (word, more) = (before.cut_last('/').1 else []).cut_in(path_ends)
+  is_after_variable = lead.last() is some(')' | '}')
   Mention {
     folder: without_lead(folder, is_after_variable),
     name,
