@@ -298,6 +298,9 @@ table Lead | text: Str {
   braces   | "$\{KIPRJMOD}/"
   brackets | "$(ROOT)/"
   both     | "-L$\{ROOT}/"
+  script   | "-T"
+  response | "@"
+  template | "@srcdir@/"
   quoted   | `"$HERE"/`
   command  | `-I"$(dirname "$0")"/`
 }
@@ -454,6 +457,30 @@ test "quotes may hold just a part of a path" with scenarios {
       `../shared/"wavefolder".h`,
     )
   )
+}
+
+test "what's joined to the front of a path doesn't hide it" with scenarios {
+  expect_shared(
+    each(
+      "-isystem../R\\&D/wavefolder",
+      "-T/here/shared/wavefolder.h",
+      "“../shared/wavefolder.h”",
+      "%HERE%/../shared/wavefolder.h",
+      "`pwd`/../shared/wavefolder.h",
+      `open(here + "/../Shared Parts/wavefolder.h")`,
+      `"$(cd "$(dirname "$0")/" && pwd)"/../shared/wavefolder.h`,
+    )
+  )
+}
+
+test "a path may have the escapes of JSON or XML" with scenarios {
+  expect_shared(each(`"..\/Shared Parts\/wavefolder.h"`, `href="../R&amp;D/wavefolder/table.h"`))
+}
+
+test "a folder of the project's isn't taken for something joined to a path" with scenarios {
+  with_project(() => {
+    expect last_reason("build/../shared/wavefolder.h") == "the name"
+  })
 }
 
 test "the quoted word before a path is no part of it" with scenarios {

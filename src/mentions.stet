@@ -2,19 +2,19 @@
 import system
 import ./links { Layout }
 import ./matches { Verdict }
-import ./places
+import ./places { Place }
 import ./words { Span }
 
 // The path that a match is in, as far as the name that holds the match. `first_word` is what that
 // name starts with, if the match is in a later word.
-data Mention { folder: Text?, name: Text, first_word: Text? }
+data Mention { folders: List<Text>, name: Text, first_word: Text? }
 
 // Linux takes no longer path, and no longer name in one.
 const longest_path = 4096
 const longest_name = 255
 
 const path_ends = ascii_set(" \t\r\n\"'`<>()[]\{};,:=|&*?!")
-const escapes_and_quotes = ascii_set("\\%\"'")
+const escapes_and_quotes = ascii_set("\\%&\"'")
 const name_joiners = ascii_set(" .-_%")
 
 // Returns the part of a match's line that a path could take up.
@@ -68,7 +68,12 @@ fn punctuation_end(part: [u8]) -> Size {
 // Returns where the whole path lies, given the piece that has the match, with any quotes around it.
 fn pieced_extent(text: [u8], line: Span, span: Span, piece: Span) -> Span {
   around = escaped_extent(text, line, piece)
-  var start = if piece == span or is_joined_quote(text, piece.start) { around.start } else { piece.start }
+  var start = if piece == span or is_joined_quote(text, piece.start) {
+    around.start
+  } else {
+    piece.start
+  }
+
   while start > line.start and is_joined_quote(text, start - 1) {
     opening = text[line.start..start - 1].find_last(text[start - 1]) else break
     start = escaped_extent(text, line, Span { ..span, start: line.start + opening }).start
@@ -104,17 +109,20 @@ fn without_tails(text: [u8], span: Span, extent: Span) -> List<Span> {
   for at in span.end..min(extent.end, span.start + longest_name) {
     is_tail = text[at..].starts_with("..")
       or (words.kind_at(text, at) is :gap and not name_joiners.has(text[at]))
-    if is_tail { shorter.push(Span { ..extent, end: without_full_stop(text, at) }) }
+    if is_tail {
+      shorter.push(Span { ..extent, end: without_full_stop(text, at) })
+    }
   }
 
   shorter
 }
 
-// Removes the backslashes with which a shell line keeps spaces and punctuation in a path.
+// Removes the backslashes with which a shell line keeps spaces and punctuation in a path, and those
+// that JSON may put before a slash.
 fn without_backslashes(written: [u8]) -> List<u8> {
   var path = List<u8>()
   for byte in written {
-    if path_ends.has(byte) and path.last() == '\\' { _ = path.pop() }
+    if (path_ends.has(byte) or byte == '/') and path.last() == '\\' { _ = path.pop() }
     path.push(byte)
   }
 
@@ -139,7 +147,7 @@ fn mentions_around(text: [u8], span: Span) -> List<Mention> {
     mentions.push_unique(read_mention(lead, before, written))
     if written.find_in(escapes_and_quotes) is none { continue }
 
-    unescaped = without_backslashes(written)
+    unescaped = without_backslashes(written).replace("&amp;", "&")
     add_decoded(edit mentions, lead, before, unescaped)
     unquoted = without_quotes(unescaped)
     if unquoted != unescaped {
@@ -154,7 +162,9 @@ fn mentions_around(text: [u8], span: Span) -> List<Mention> {
 
 fn add_decoded(edit mentions: List<Mention>, lead: [u8], before: [u8], path: [u8]) {
   mentions.push_unique(read_mention(lead, before, path))
-  if path.has('%') { mentions.push_unique(read_mention(lead, before, path.percent_decode_lenient())) }
+  if path.has('%') {
+    mentions.push_unique(read_mention(lead, before, path.percent_decode_lenient()))
+  }
 }
 
 // `bytes` is what a path is taken to say, and `lead` is what comes before it. `before` is its text
@@ -162,14 +172,21 @@ fn add_decoded(edit mentions: List<Mention>, lead: [u8], before: [u8], path: [u8
 fn read_mention(lead: [u8], before: [u8], bytes: [u8]) -> Mention {
   path = system.decode_file_name(bytes)
   (folder, some(name)) = path.cut_last('/')
-    else return Mention { folder: none, name: path, first_word: none }
+    else return Mention { folders: [], name: path, first_word: none }
   (word, more) = (before.cut_last('/').1 else []).cut_in(path_ends)
-  is_after_variable = lead.last() is some(')' | '}')
   Mention {
-    folder: without_lead(folder, is_after_variable),
+    folders: read_folder(lead, folder),
     name,
     first_word: more.map(_ => system.decode_file_name(word)),
   }
+}
+
+// Returns the ways to read the folder of a path, given the text that comes before it.
+fn read_folder(lead: [u8], written: Str) -> List<Text> {
+  folder = without_lead(written, is_after_variable: lead.last() is some(')' | '}'))
+  var folders: List<Text> = [folder]
+  if without_mark(folder) is some(unmarked) { folders.push(unmarked) }
+  folders
 }
 
 // Drops a compiler's flag, and a variable that is taken to stand for the project, as in -I../lib,
@@ -179,6 +196,20 @@ fn without_lead(folder: Str, is_after_variable: Bool) -> Str {
   (first, rest) = path.cut('/')
   is_variable = (is_after_variable or first.starts_with("$")) and first.find_in(path_ends) is none
   if is_variable { rest else "." } else { path }
+}
+
+// Any other flag or mark shows by the path after it, as in -T../lib, -T/lib and %HERE%/../lib.
+fn without_mark(folder: Str) -> Str? {
+  (first, rest) = folder.cut('/')
+  if first.find_in(path_ends) is not none or first == ".." { return none }
+  if first.ends_with("..") and not first.ends_with("...") { return folder[first.size - 2..] }
+  next = try rest
+  if next.starts_with("..") and not may_be_plain_name(first) { return next }
+  if first.starts_with("-") { folder[first.size..] } else { none }
+}
+
+fn may_be_plain_name(name: Str) -> Bool {
+  name.starts_with(".") or name.starts_with("_") or words.kind_at(name, 0) is not :gap
 }
 
 // The names of the project's entries, and the names that only shared parts have.
@@ -196,6 +227,24 @@ fn KnownNames.may_be_folder(self, folder: Str) -> Bool {
 
 fn holds(folder: [Text], name: Str) -> Bool { places.reach(folder, name) is not none }
 
+// Returns the folders that a path's last name may be in, with the likeliest first.
+fn parents(
+  layout: Layout,
+  known: KnownNames,
+  file_folder: [Text],
+  mention: Mention,
+) -> List<Place> {
+  var found = List<Place>()
+  for folder in mention.folders {
+    if not known.may_be_folder(folder) { continue }
+    for start in [file_folder, layout.project[..]] {
+      if places.reach(start, folder) is some(parent) { found.push_unique(parent) }
+    }
+  }
+
+  found
+}
+
 // Returns a verdict for a match that names a shared part, or may. `file_folder` is where the text
 // is.
 pub fn judge(
@@ -208,10 +257,7 @@ pub fn judge(
   mentions = mentions_around(text, span)
   var verdict: Verdict? = none
   for mention in mentions {
-    folder = mention.folder else continue
-    if not known.may_be_folder(folder) { continue }
-    for start in [file_folder, layout.project[..]] {
-      parent = places.reach(start, folder) else continue
+    for parent in parents(layout, known, file_folder, mention) {
       if parent + [mention.name] == layout.project { return none }
       if holds(parent, mention.name) {
         return if layout.is_own(parent) { none } else { :shared_part }
