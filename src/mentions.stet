@@ -1,216 +1,9 @@
 // Paths that a text mentions. One that leads to a shared part has to keep that part's name.
-import system
 import ./links { Layout }
 import ./matches { Verdict }
 import ./places { Place }
 import ./words { Span }
-
-// The path that a match is in, as far as the name that holds the match. `first_word` is what that
-// name starts with, if the match is in a later word.
-data Mention { folders: List<Text>, name: Text, first_word: Text? }
-
-// Linux takes no longer path, and no longer name in one.
-const longest_path = 4096
-const longest_name = 255
-
-const path_ends = ascii_set(" \t\r\n\"'`<>()[]\{};,:=|&*?!")
-const escapes_and_quotes = ascii_set("\\%&\"'")
-const name_joiners = ascii_set(" .-_%")
-
-// Returns the part of a match's line that a path could take up.
-fn line_around(text: [u8], span: Span) -> Span {
-  before = text[..span.start].last_items(longest_path)
-  after = text[span.end..].first_items(longest_path)
-  Span {
-    start: span.start - before.size + (before.find_last('\n') else -1) + 1,
-    end: span.end + after.find_or_end('\n'),
-  }
-}
-
-// Returns where an unquoted path lies, if `ends_path` says which places it can't include.
-fn unquoted_extent(text: [u8], line: Span, span: Span, ends_path: fn(Size) -> Bool) -> Span {
-  var start = span.start, end = span.end
-  while start > line.start and not ends_path(start - 1) { start -= 1 }
-  while end < line.end and not ends_path(end) and text[end] != '/' { end += 1 }
-  Span { start, end: without_full_stop(text, end) }
-}
-
-// A full stop is more likely to end the sentence than the name.
-fn without_full_stop(text: [u8], end: Size) -> Size {
-  if text[end - 1] == '.' { end - 1 } else { end }
-}
-
-fn escaped_extent(text: [u8], line: Span, span: Span) -> Span {
-  unquoted_extent(text, line, span, at => path_ends.has(text[at]) and text.get(at - 1) != '\\')
-}
-
-// Returns where a path that fills the nearest quotes may lie. Punctuation may be part of a name, or
-// end a flag or a variable, as in "--include=../R&D Parts" and "${TOP}/${SUB}/../Shared Parts".
-fn quoted_extents(text: [u8], line: Span, span: Span, quote: u8) -> List<Span> {
-  (_, some(before)) = text[line.start..span.start].cut_last(quote) else return []
-  (after, some(_)) = text[span.end..line.end].cut(quote) else return []
-  lead_sizes = [0, punctuation_end(before.cut('/').0), punctuation_end(before)]
-  filling = lead_sizes.map(size => Span {
-    start: span.start - before.size + size,
-    end: span.end + after.find_or_end('/'),
-  })
-
-  piece = Span { start: span.start - before.size - 1, end: span.end + after.size + 1 }
-  pieced = pieced_extent(text, line, span, piece)
-  if pieced.start < piece.start or pieced.end > piece.end { [pieced] + filling } else { filling }
-}
-
-fn punctuation_end(part: [u8]) -> Size {
-  (part.find_last_where(byte => byte != ' ' and path_ends.has(byte)) else -1) + 1
-}
-
-// A shell lets quotes hold just a part of a path, as in "$HERE"/../lib and ../'Shared Parts'/lib.
-// Returns where the whole path lies, given the piece that has the match, with any quotes around it.
-fn pieced_extent(text: [u8], line: Span, span: Span, piece: Span) -> Span {
-  around = escaped_extent(text, line, piece)
-  var start = if piece == span or is_joined_quote(text, piece.start) {
-    around.start
-  } else {
-    piece.start
-  }
-
-  while start > line.start and is_joined_quote(text, start - 1) {
-    opening = text[line.start..start - 1].find_last(text[start - 1]) else break
-    start = escaped_extent(text, line, Span { ..span, start: line.start + opening }).start
-  }
-
-  Span { start, end: span.end + text[span.end..around.end].find_or_end('/') }
-}
-
-// Only a slash shows that a quote is in the middle of a path, and not between two of them.
-fn is_joined_quote(text: [u8], at: Int) -> Bool {
-  text.get(at) is some('"' | '\'') and (text.get(at - 1) == '/' or text.get(at + 1) == '/')
-}
-
-fn without_quotes(written: [u8]) -> List<u8> {
-  var path = List<u8>(), open: u8? = none
-  for byte in written {
-    if open == byte {
-      open = none
-    } else if open is none and byte is '"' | '\'' {
-      open = byte
-    } else {
-      path.push(byte)
-    }
-  }
-
-  path
-}
-
-// Returns a path without what may only follow its last name: a link's #top, the backslash of \" or
-// \n, or a sentence's punctuation. A name may have punctuation too, so each place is tried.
-fn without_tails(text: [u8], span: Span, extent: Span) -> List<Span> {
-  var shorter = List<Span>()
-  for at in span.end..min(extent.end, span.start + longest_name) {
-    is_tail = text[at..].starts_with("..")
-      or (words.kind_at(text, at) is :gap and not name_joiners.has(text[at]))
-    if is_tail {
-      shorter.push(Span { ..extent, end: without_full_stop(text, at) })
-    }
-  }
-
-  shorter
-}
-
-// Removes the backslashes with which a shell line keeps spaces and punctuation in a path, and those
-// that JSON may put before a slash.
-fn without_backslashes(written: [u8]) -> List<u8> {
-  var path = List<u8>()
-  for byte in written {
-    if (path_ends.has(byte) or byte == '/') and path.last() == '\\' { _ = path.pop() }
-    path.push(byte)
-  }
-
-  path
-}
-
-// A text doesn't say whether its quotes hold a path or a sentence, or whether %20 is a space. So
-// this returns each way to read the path around a match, with the widest first.
-fn mentions_around(text: [u8], span: Span) -> List<Mention> {
-  line = line_around(text, span)
-  var extents = quoted_extents(text, line, span, '"') + quoted_extents(text, line, span, '\'')
-  extents.push(pieced_extent(text, line, span, span))
-  extents.push(escaped_extent(text, line, span))
-  extents.push(unquoted_extent(text, line, span, at => path_ends.has(text[at])))
-  extents.dedup()
-  extents.append(extents.flat_map(extent => without_tails(text, span, extent)))
-
-  var mentions = List<Mention>()
-  for extent in extents {
-    (lead, before) = (text[..extent.start], text[extent.start..span.start])
-    written = extent.of(text)
-    mentions.push_unique(read_mention(lead, before, written))
-    if written.find_in(escapes_and_quotes) is none { continue }
-
-    unescaped = without_backslashes(written).replace("&amp;", "&")
-    add_decoded(edit mentions, lead, before, unescaped)
-    unquoted = without_quotes(unescaped)
-    if unquoted != unescaped {
-      lead_size = punctuation_end(unquoted.cut('/').0)
-      add_decoded(edit mentions, lead, before, unquoted)
-      add_decoded(edit mentions, unquoted[..lead_size], before, unquoted[lead_size..])
-    }
-  }
-
-  mentions
-}
-
-fn add_decoded(edit mentions: List<Mention>, lead: [u8], before: [u8], path: [u8]) {
-  mentions.push_unique(read_mention(lead, before, path))
-  if path.has('%') {
-    mentions.push_unique(read_mention(lead, before, path.percent_decode_lenient()))
-  }
-}
-
-// `bytes` is what a path is taken to say, and `lead` is what comes before it. `before` is its text
-// up to the match.
-fn read_mention(lead: [u8], before: [u8], bytes: [u8]) -> Mention {
-  path = system.decode_file_name(bytes)
-  (folder, some(name)) = path.cut_last('/')
-    else return Mention { folders: [], name: path, first_word: none }
-  (word, more) = (before.cut_last('/').1 else []).cut_in(path_ends)
-  Mention {
-    folders: read_folder(lead, folder),
-    name,
-    first_word: more.map(_ => system.decode_file_name(word)),
-  }
-}
-
-// Returns the ways to read the folder of a path, given the text that comes before it.
-fn read_folder(lead: [u8], written: Str) -> List<Text> {
-  folder = without_lead(written, is_after_variable: lead.last() is some(')' | '}'))
-  var folders: List<Text> = [folder]
-  if without_mark(folder) is some(unmarked) { folders.push(unmarked) }
-  folders
-}
-
-// Drops a compiler's flag, and a variable that is taken to stand for the project, as in -I../lib,
-// $HERE/../lib and ${KIPRJMOD}/../lib. The variable in "$CC ../lib" is no part of the path.
-fn without_lead(folder: Str, is_after_variable: Bool) -> Str {
-  path = folder.strip_prefix("-I") else folder.strip_prefix("-L") else folder
-  (first, rest) = path.cut('/')
-  is_variable = (is_after_variable or first.starts_with("$")) and first.find_in(path_ends) is none
-  if is_variable { rest else "." } else { path }
-}
-
-// Any other flag or mark shows by the path after it, as in -T../lib, -T/lib and %HERE%/../lib.
-fn without_mark(folder: Str) -> Str? {
-  (first, rest) = folder.cut('/')
-  if first.find_in(path_ends) is not none or first == ".." { return none }
-  if first.ends_with("..") and not first.ends_with("...") { return folder[first.size - 2..] }
-  next = try rest
-  if next.starts_with("..") and not may_be_plain_name(first) { return next }
-  if first.starts_with("-") { folder[first.size..] } else { none }
-}
-
-fn may_be_plain_name(name: Str) -> Bool {
-  name.starts_with(".") or name.starts_with("_") or words.kind_at(name, 0) is not :gap
-}
+import ./readings
 
 // The names of the project's entries, and the names that only shared parts have.
 pub data KnownNames { own: Set<Text>, shared: Set<Text> }
@@ -222,7 +15,7 @@ fn KnownNames.may_be_folder(self, folder: Str) -> Bool {
 
   // Most of what's between two quotes is prose or code.
   first = folder.cut('/').0
-  first.find_in(path_ends) is none or @own.has(first)
+  first.find_in(readings.path_ends) is none or @own.has(first)
 }
 
 fn holds(folder: [Text], name: Str) -> Bool { places.reach(folder, name) is not none }
@@ -232,7 +25,7 @@ fn parents(
   layout: Layout,
   known: KnownNames,
   file_folder: [Text],
-  mention: Mention,
+  mention: readings.Mention,
 ) -> List<Place> {
   var found = List<Place>()
   for folder in mention.folders {
@@ -254,7 +47,7 @@ pub fn judge(
   text: [u8],
   span: Span,
 ) -> Verdict? {
-  mentions = mentions_around(text, span)
+  mentions = readings.mentions_around(text, span)
   var verdict: Verdict? = none
   for mention in mentions {
     for parent in parents(layout, known, file_folder, mention) {
