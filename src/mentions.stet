@@ -3,7 +3,7 @@ import ./links { Layout }
 import ./matches { Verdict }
 import ./places { Place }
 import ./words { Span }
-import ./readings
+import ./readings { Mention }
 
 // The names of the project's entries, and the names that only shared parts have.
 pub data KnownNames { own: Set<Text>, shared: Set<Text> }
@@ -18,14 +18,38 @@ fn KnownNames.may_be_folder(self, folder: Str) -> Bool {
   first.find_in(readings.path_ends) is none or @own.has(first)
 }
 
+// A compiler may find a shared header by its name alone.
+fn KnownNames.has_shared_file(self, mentions: [Mention]) -> Bool {
+  if @shared.is_empty() { return false }
+  whole_names = mentions.map(mention => mention.name[..])
+  for name in whole_names + mentions.flat_map(mention => mention.shorter_names()) {
+    if @own.has(name) { return false }
+    if name.has('.') and @shared.has(name) { return true }
+  }
+
+  false
+}
+
 fn holds(folder: [Text], name: Str) -> Bool { places.reach(folder, name) is not none }
+
+// Whose a name is, and what that means for a match in it.
+table Owner | verdict: Verdict? {
+  project   | none
+  shared    | :shared_part
+}
+
+fn look_up(layout: Layout, parent: Place, name: Str) -> Owner? {
+  if parent + [Text(name)] == layout.project { return :project }
+  if not holds(parent, name) { return none }
+  if layout.is_own(parent) { :project } else { :shared }
+}
 
 // Returns the folders that a path's last name may be in, with the likeliest first.
 fn parents(
   layout: Layout,
   known: KnownNames,
   file_folder: [Text],
-  mention: readings.Mention,
+  mention: Mention,
 ) -> List<Place> {
   var found = List<Place>()
   for folder in mention.folders {
@@ -48,27 +72,25 @@ pub fn judge(
   span: Span,
 ) -> Verdict? {
   mentions = readings.mentions_around(text, span)
-  var verdict: Verdict? = none
-  for mention in mentions {
+  var verdict: Verdict? = none, missed = List<(Size, Place)>()
+  for index, mention in mentions {
     for parent in parents(layout, known, file_folder, mention) {
-      if parent + [mention.name] == layout.project { return none }
-      if holds(parent, mention.name) {
-        return if layout.is_own(parent) { none } else { :shared_part }
-      }
+      if look_up(layout, parent, mention.name) is some(owner) { return owner.verdict }
 
       // In "../shared/notes describes the Wave Folder", the path ends before the match.
       is_sentence = mention.first_word is some(word) and holds(parent, word)
       if not layout.is_own(parent) and not is_sentence { verdict = :outside }
+      missed.push((index, parent))
     }
   }
 
-  // A compiler may find a shared header by its name alone.
-  for mention in mentions {
-    if known.own.has(mention.name) { break }
-    if mention.name.has('.') and known.shared.has(mention.name) { return :shared_part }
+  for (index, parent) in missed {
+    for name in mentions[index].shorter_names() {
+      if look_up(layout, parent, name) is some(owner) { return owner.verdict }
+    }
   }
 
-  verdict
+  if known.has_shared_file(mentions) { :shared_part } else { verdict }
 }
 
 // The digits of %20 continue a word, so the match in my%20wavefolder looks buried.

@@ -1,10 +1,10 @@
 // The ways to read the path around a match, since a text doesn't say how it's quoted or escaped.
 import system
-import ./words
+import ./words { Span }
 
 // The path that a match is in, as far as the name that holds the match. `first_word` is what that
-// name starts with, if the match is in a later word.
-pub data Mention { folders: List<Text>, name: Text, first_word: Text? }
+// name starts with, if the match is in a later word. At most `tail_size` bytes follow the match.
+pub data Mention { folders: List<Text>, name: Text, first_word: Text?, tail_size: Size }
 
 // Linux takes no longer path, and no longer name in one.
 const longest_path = 4096
@@ -15,26 +15,21 @@ const escapes_and_quotes = ascii_set("\\%&\"'")
 const name_joiners = ascii_set(" .-_%")
 
 // Returns the part of a match's line that a path could take up.
-fn line_around(text: [u8], span: words.Span) -> words.Span {
+fn line_around(text: [u8], span: Span) -> Span {
   before = text[..span.start].last_items(longest_path)
   after = text[span.end..].first_items(longest_path)
-  words.Span {
+  Span {
     start: span.start - before.size + (before.find_last('\n') else -1) + 1,
     end: span.end + after.find_or_end('\n'),
   }
 }
 
 // Returns where an unquoted path lies, if `ends_path` says which places it can't include.
-fn unquoted_extent(
-  text: [u8],
-  line: words.Span,
-  span: words.Span,
-  ends_path: fn(Size) -> Bool,
-) -> words.Span {
+fn unquoted_extent(text: [u8], line: Span, span: Span, ends_path: fn(Size) -> Bool) -> Span {
   var start = span.start, end = span.end
   while start > line.start and not ends_path(start - 1) { start -= 1 }
   while end < line.end and not ends_path(end) and text[end] != '/' { end += 1 }
-  words.Span { start, end: without_full_stop(text, end) }
+  Span { start, end: without_full_stop(text, end) }
 }
 
 // A full stop is more likely to end the sentence than the name.
@@ -42,24 +37,23 @@ fn without_full_stop(text: [u8], end: Size) -> Size {
   if text[end - 1] == '.' { end - 1 } else { end }
 }
 
-fn escaped_extent(text: [u8], line: words.Span, span: words.Span) -> words.Span {
+fn escaped_extent(text: [u8], line: Span, span: Span) -> Span {
   unquoted_extent(text, line, span, at => path_ends.has(text[at]) and text.get(at - 1) != '\\')
 }
 
 // Returns where a path that fills the nearest quotes may lie. Punctuation may be part of a name, or
 // end a flag or a variable, as in "--include=../R&D Parts" and "${TOP}/${SUB}/../Shared Parts".
-fn quoted_extents(text: [u8], line: words.Span, span: words.Span, quote: u8) -> List<words.Span> {
+fn quoted_extents(text: [u8], line: Span, span: Span, quote: u8) -> List<Span> {
   (_, some(before)) = text[line.start..span.start].cut_last(quote) else return []
   (after, some(_)) = text[span.end..line.end].cut(quote) else return []
   lead_sizes = [0, punctuation_end(before.cut('/').0), punctuation_end(before)]
-  filling = lead_sizes.map(size => words.Span {
+  filling = lead_sizes.map(size => Span {
     start: span.start - before.size + size,
     end: span.end + after.find_or_end('/'),
   })
 
-  piece = words.Span { start: span.start - before.size - 1, end: span.end + after.size + 1 }
-  pieced = pieced_extent(text, line, span, piece)
-  if pieced.start < piece.start or pieced.end > piece.end { [pieced] + filling } else { filling }
+  quotes = Span { start: span.start - before.size - 1, end: span.end + after.size + 1 }
+  if pieced_extent(text, line, span, quotes) is some(pieced) { [pieced] + filling } else { filling }
 }
 
 fn punctuation_end(part: [u8]) -> Size {
@@ -67,21 +61,26 @@ fn punctuation_end(part: [u8]) -> Size {
 }
 
 // A shell lets quotes hold just a part of a path, as in "$HERE"/../lib and ../'Shared Parts'/lib.
-// Returns where the whole path lies, given the piece that has the match, with any quotes around it.
-fn pieced_extent(text: [u8], line: words.Span, span: words.Span, piece: words.Span) -> words.Span {
-  around = escaped_extent(text, line, piece)
-  var start = if piece == span or is_joined_quote(text, piece.start) {
-    around.start
-  } else {
-    piece.start
-  }
-
+// This widens an extent to take in such parts before it.
+fn with_earlier_pieces(text: [u8], line: Span, extent: Span) -> Span {
+  var start = extent.start
   while start > line.start and is_joined_quote(text, start - 1) {
     opening = text[line.start..start - 1].find_last(text[start - 1]) else break
-    start = escaped_extent(text, line, words.Span { ..span, start: line.start + opening }).start
+    start = escaped_extent(text, line, Span { start: line.start + opening, end: start }).start
   }
 
-  words.Span { start, end: span.end + text[span.end..around.end].find_or_end('/') }
+  Span { ..extent, start }
+}
+
+// Returns where a path lies, if the quotes around its match hold just a part of it.
+fn pieced_extent(text: [u8], line: Span, span: Span, quotes: Span) -> Span? {
+  around = escaped_extent(text, line, quotes)
+  extent = with_earlier_pieces(text, line, Span {
+    start: if is_joined_quote(text, quotes.start) { around.start } else { quotes.start },
+    end: span.end + text[span.end..around.end].find_or_end('/'),
+  })
+
+  if extent.start < quotes.start or extent.end > quotes.end { extent } else { none }
 }
 
 // Only a slash shows that a quote is in the middle of a path, and not between two of them.
@@ -104,21 +103,6 @@ fn without_quotes(written: [u8]) -> List<u8> {
   path
 }
 
-// Returns a path without what may only follow its last name: a link's #top, the backslash of \" or
-// \n, or a sentence's punctuation. A name may have punctuation too, so each place is tried.
-fn without_tails(text: [u8], span: words.Span, extent: words.Span) -> List<words.Span> {
-  var shorter = List<words.Span>()
-  for at in span.end..min(extent.end, span.start + longest_name) {
-    is_tail = text[at..].starts_with("..")
-      or (words.kind_at(text, at) is :gap and not name_joiners.has(text[at]))
-    if is_tail {
-      shorter.push(words.Span { ..extent, end: without_full_stop(text, at) })
-    }
-  }
-
-  shorter
-}
-
 // Removes the backslashes with which a shell line keeps spaces and punctuation in a path, and those
 // that JSON may put before a slash.
 fn without_backslashes(written: [u8]) -> List<u8> {
@@ -133,54 +117,78 @@ fn without_backslashes(written: [u8]) -> List<u8> {
 
 // A text doesn't say whether its quotes hold a path or a sentence, or whether %20 is a space. So
 // this returns each way to read the path around a match, with the widest first.
-pub fn mentions_around(text: [u8], span: words.Span) -> List<Mention> {
+pub fn mentions_around(text: [u8], span: Span) -> List<Mention> {
   line = line_around(text, span)
   var extents = quoted_extents(text, line, span, '"') + quoted_extents(text, line, span, '\'')
-  extents.push(pieced_extent(text, line, span, span))
-  extents.push(escaped_extent(text, line, span))
+  escaped = escaped_extent(text, line, span)
+  extents.extend([with_earlier_pieces(text, line, escaped), escaped])
   extents.push(unquoted_extent(text, line, span, at => path_ends.has(text[at])))
   extents.dedup()
-  extents.append(extents.flat_map(extent => without_tails(text, span, extent)))
 
   var mentions = List<Mention>()
   for extent in extents {
-    (lead, before) = (text[..extent.start], text[extent.start..span.start])
     written = extent.of(text)
-    mentions.push_unique(read_mention(lead, before, written))
+    context = Context {
+      lead: text[..extent.start],
+      before: text[extent.start..span.start],
+      tail_size: extent.end - span.end,
+    }
+
+    mentions.push_unique(context.mention(written))
     if written.find_in(escapes_and_quotes) is none { continue }
 
     unescaped = without_backslashes(written).replace("&amp;", "&")
-    add_decoded(edit mentions, lead, before, unescaped)
+    add_decoded(edit mentions, context, unescaped)
     unquoted = without_quotes(unescaped)
     if unquoted != unescaped {
       lead_size = punctuation_end(unquoted.cut('/').0)
-      add_decoded(edit mentions, lead, before, unquoted)
-      add_decoded(edit mentions, unquoted[..lead_size], before, unquoted[lead_size..])
+      add_decoded(edit mentions, context, unquoted)
+      add_decoded(
+        edit mentions,
+        Context { ..context, lead: unquoted[..lead_size] },
+        unquoted[lead_size..],
+      )
     }
   }
 
   mentions
 }
 
-fn add_decoded(edit mentions: List<Mention>, lead: [u8], before: [u8], path: [u8]) {
-  mentions.push_unique(read_mention(lead, before, path))
+fn add_decoded(edit mentions: List<Mention>, context: Context, path: [u8]) {
+  mentions.push_unique(context.mention(path))
   if path.has('%') {
-    mentions.push_unique(read_mention(lead, before, path.percent_decode_lenient()))
+    mentions.push_unique(context.mention(path.percent_decode_lenient()))
   }
 }
 
-// `bytes` is what a path is taken to say, and `lead` is what comes before it. `before` is its text
-// up to the match.
-fn read_mention(lead: [u8], before: [u8], bytes: [u8]) -> Mention {
+// The text that leads up to a path, the path's own up to the match, and how much of it comes after.
+data Context { lead: [u8], before: [u8], tail_size: Size }
+
+// `bytes` is what the path is taken to say.
+fn Context.mention(self, bytes: [u8]) -> Mention {
   path = system.decode_file_name(bytes)
   (folder, some(name)) = path.cut_last('/')
-    else return Mention { folders: [], name: path, first_word: none }
-  (word, more) = (before.cut_last('/').1 else []).cut_in(path_ends)
+    else return Mention { folders: [], name: path, first_word: none, tail_size: @tail_size }
+  (word, more) = (@before.cut_last('/').1 else []).cut_in(path_ends)
   Mention {
-    folders: read_folder(lead, folder),
+    folders: read_folder(@lead, folder),
     name,
     first_word: more.map(_ => system.decode_file_name(word)),
+    tail_size: @tail_size,
   }
+}
+
+// Returns the name without what may only follow it: a link's #top, the backslash of \" or \n, or a
+// sentence's punctuation. A name may have punctuation too, so each place is tried, from the last.
+pub fn Mention.shorter_names(self) -> List<Str> {
+  var shorter = List<Str>()
+  for at in reverse max(@name.size - @tail_size, 1)..min(@name.size, longest_name + 1) {
+    is_tail = @name.bytes[at..].starts_with("..")
+      or (words.kind_at(@name, at) is :gap and not name_joiners.has(@name[at]))
+    if is_tail { shorter.push(@name[..without_full_stop(@name, at)]) }
+  }
+
+  shorter.filter(name => name is not "" | "." | "..")
 }
 
 // Returns the ways to read the folder of a path, given the text that comes before it.

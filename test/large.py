@@ -22,6 +22,7 @@ def fill(top, flat, pascal):
     write(f"{top}/tags.svg", b'<path class="wave"/><g id="x"/>\n' * 200_000)
     write(f"{top}/open_tags", b"wave<" * 500_000 + b">" + b" " * 1_000_000 + b"wave<" * 500_000)
     write(f"{top}/bundle.js", (f"var a={pascal}.x(1,2)/3;" * 100 + "'x';").encode() * 200)
+    write(f"{top}/table.js", (f"'a/b',[{pascal}{',[1]' * 80}]," * 20 + "'x'\n").encode() * 500)
     write(f"{top}/{'/'.join([flat] * 150)}/deep", flat.encode())
 
 
