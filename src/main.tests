@@ -427,7 +427,7 @@ fn expect_shared(line: Str) {
     }
 
     write_file("old/user", line)
-    listed = run_command(clone).stdout
+    listed = run_command("HOME=/here {clone}").stdout
     expect read_file("new/user") == line
     expect listed.lines().size == 1 and listed.ends_with(": it names a shared part\n")
   })
@@ -511,6 +511,10 @@ test "a match that the digits of %20 bury is left, even in the project's own pat
   with_project(() => {
     expect last_reason("./my%20wavefolder.h") == "inside a longer word"
   })
+}
+
+test "a path from the home folder keeps a shared part's name" with scenarios {
+  expect_shared("{each("~", "$HOME", "$\{HOME}", `-I"$HOME"`, "$(HOME)")}/shared/wavefolder.h")
 }
 
 fn parted_line(place: Str, spelling: Str) -> Text {

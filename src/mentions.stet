@@ -44,6 +44,11 @@ fn look_up(layout: Layout, parent: Place, name: Str) -> Owner? {
   if layout.is_own(parent) { :project } else { :shared }
 }
 
+fn with_home(folder: Str) -> Text {
+  (first, rest) = folder.cut('/')
+  if first == "~" and Env.get("HOME") is some(home) { "{home}/{rest else ""}" } else { folder }
+}
+
 // Returns the folders that a path's last name may be in, with the likeliest first.
 fn parents(
   layout: Layout,
@@ -55,7 +60,7 @@ fn parents(
   for folder in mention.folders {
     if not known.may_be_folder(folder) { continue }
     for start in [file_folder, layout.project[..]] {
-      if places.reach(start, folder) is some(parent) { found.push_unique(parent) }
+      if places.reach(start, with_home(folder)) is some(parent) { found.push_unique(parent) }
     }
   }
 

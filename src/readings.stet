@@ -195,8 +195,17 @@ pub fn Mention.shorter_names(self) -> List<Str> {
 fn read_folder(lead: [u8], written: Str) -> List<Text> {
   folder = without_lead(written, is_after_variable: lead.last() is some(')' | '}'))
   var folders: List<Text> = [folder]
+  if from_home(lead, written) is some(path) { folders.insert(0, path) }
   if without_mark(folder) is some(unmarked) { folders.push(unmarked) }
   folders
+}
+
+// Returns a path that starts with $HOME as one that starts with ~.
+fn from_home(lead: [u8], folder: Str) -> Text? {
+  (first, rest) = folder.cut('/')
+  is_home = first.ends_with("$HOME")
+    or (first.is_empty() and (lead.ends_with("$\{HOME}") or lead.ends_with("$(HOME)")))
+  if is_home { "~/{rest else ""}" } else { none }
 }
 
 // Drops a compiler's flag, and a variable that is taken to stand for the project, as in -I../lib,
