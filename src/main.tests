@@ -1,4 +1,5 @@
 // These tests run the real main on a simulated machine.
+import file_details
 import server/scenarios {
   CommandResult, check_all_or_nothing, check_concurrent, main_host, read_file, read_file_bytes,
   run_command, write_file,
@@ -515,6 +516,89 @@ test "a match that the digits of %20 bury is left, even in the project's own pat
 
 test "a path from the home folder keeps a shared part's name" with scenarios {
   expect_shared("{each("~", "$HOME", "$\{HOME}", `-I"$HOME"`, "$(HOME)")}/shared/wavefolder.h")
+}
+
+// Makes a shared folder with the given mode, for a project that has this text.
+fn with_locked_folder(mode: Int, text: Str, scene: fn()) {
+  with_project(() => {
+    write_file("shared/dsp/wavefolder.h", "")
+    write_file("old/user", text)
+    file_details.chmod("shared", mode)
+    scene()
+  })
+}
+
+test "a path into a folder that can't be read keeps its name, and is listed" with scenarios {
+  text = "../shared/dsp/wavefolder.h\n../shared/wavefolder.h#top\nWave Folder"
+  with_locked_folder(each(0o000, 0o444), text, () => {
+    expect run_command(clone) == CommandResult {
+      stdout: """
+        user:1: left "/shared/dsp/wavefolder": a path into a folder that can't be read
+        user:2: left "/shared/wavefolder": a path into a folder that can't be read
+
+        """,
+      stderr: "reclone: made new: 4 replacements, 2 to check\n",
+    }
+
+    expect read_file("new/user") == text.replace("Wave Folder", "Ring Mod")
+  })
+}
+
+test "a path is followed through a folder that only can't be listed" with scenarios {
+  with_locked_folder(0o111, "../shared/dsp/wavefolder.h", () => {
+    expect run_command(clone).stdout == shared_line("user:1", "/shared/dsp/wavefolder")
+  })
+}
+
+test "a linked folder that can't be read is listed, and its link still reaches it" with scenarios {
+  with_locked_folder(each(0o000, 0o111, 0o444), "", () => {
+    file_details.make_symlink("../shared", "old/lib")
+    expect run_command(clone).stdout
+      == "/here/shared: can't be read, so its names weren't learned\n"
+    expect file_details.link_target("new/lib") == "../shared".bytes
+  })
+}
+
+test "a link into a folder that can't be read keeps its target" with scenarios {
+  with_locked_folder(each(0o000, 0o444), "", () => {
+    file_details.make_symlink("../shared/dsp/wavefolder.h", "old/common.h")
+    expect run_command(clone).stdout
+      == shared_line("common.h:target", "wavefolder")
+        + "common.h: this link couldn't be followed in the project either\n"
+    expect file_details.link_target("new/common.h") == "../shared/dsp/wavefolder.h".bytes
+  })
+}
+
+test "the rest of a linked folder is learned if a part of it can't be read" with scenarios {
+  with_locked_folder(0o755, "WaveFolder.conf#top wave_folder_table WaveFolder", () => {
+    write_file("shared/WaveFolder.conf", "")
+    write_file("shared/more/wavefolder_table.h", "")
+    file_details.chmod("shared/dsp", 0o000)
+    file_details.make_symlink("../shared", "old/lib")
+    expect run_command(clone).stdout
+      == "/here/shared/dsp: can't be read, so its names weren't learned\n"
+        + shared_line("user:1", "WaveFolder")
+        + shared_line("user:1", "wave_folder_table")
+    expect read_file("new/user") == "WaveFolder.conf#top wave_folder_table RingMod"
+  })
+}
+
+test "the folder around the project is listed if it can't be read" with scenarios {
+  with_project(() => {
+    write_file("modules/old/notes", "")
+    file_details.chmod("modules", 0o311)
+    expect run_command("modules/{clone}").stdout
+      == "/here/modules: can't be read, so its names weren't learned\n"
+  })
+}
+
+test "nothing is copied if a part of the project can't be read" with scenarios {
+  path = each("wave_folder", "wave_folder/WaveFolder.h")
+  with_project(() => {
+    file_details.chmod(system.any_path("old/{path}"), 0o000)
+    expect run_command(clone) == failure(1, "old/{path}: access is denied")
+    expect files_below("") == ["old/wave_folder/WaveFolder.h"]
+  })
 }
 
 fn parted_line(place: Str, spelling: Str) -> Text {

@@ -15,6 +15,7 @@ pub table Verdict | is_replaced: Bool | is_uncertain: Bool | reason: Str {
   kept            | false             | false              | "given to --keep"
   outside         | true              | true               | "a path outside the project, where nothing has that name"
   shared_part     | false             | true               | "it names a shared part"
+  unreadable      | false             | true               | "a path into a folder that can't be read"
 }
 
 // Nothing is passed over in silence, unless the maker asked for that.

@@ -30,18 +30,29 @@ fn KnownNames.has_shared_file(self, mentions: [Mention]) -> Bool {
   false
 }
 
-fn holds(folder: [Text], name: Str) -> Bool { places.reach(folder, name) is not none }
-
 // Whose a name is, and what that means for a match in it.
 table Owner | verdict: Verdict? {
   project   | none
   shared    | :shared_part
 }
 
-fn look_up(layout: Layout, parent: Place, name: Str) -> Owner? {
-  if parent + [Text(name)] == layout.project { return :project }
-  if not holds(parent, name) { return none }
-  if layout.is_own(parent) { :project } else { :shared }
+// The paths that were tried for one match.
+type Search { layout: read Layout, was_denied: Bool = false }
+
+fn Search.reach(edit self, start: [Text], path: Str) -> Place? {
+  match places.reach(start, path) {
+    :place(place) => return place
+    :nowhere => {}
+    :denied => @was_denied = true
+  }
+
+  none
+}
+
+fn Search.owner(edit self, parent: Place, name: Str) -> Owner? {
+  if parent + [Text(name)] == @layout.project { return :project }
+  if @reach(parent, name) is none { return none }
+  if @layout.is_own(parent) { :project } else { :shared }
 }
 
 fn with_home(folder: Str) -> Text {
@@ -50,8 +61,8 @@ fn with_home(folder: Str) -> Text {
 }
 
 // Returns the folders that a path's last name may be in, with the likeliest first.
-fn parents(
-  layout: Layout,
+fn Search.parents(
+  edit self,
   known: KnownNames,
   file_folder: [Text],
   mention: Mention,
@@ -59,8 +70,8 @@ fn parents(
   var found = List<Place>()
   for folder in mention.folders {
     if not known.may_be_folder(folder) { continue }
-    for start in [file_folder, layout.project[..]] {
-      if places.reach(start, with_home(folder)) is some(parent) { found.push_unique(parent) }
+    for start in [file_folder, @layout.project[..]] {
+      if @reach(start, with_home(folder)) is some(parent) { found.push_unique(parent) }
     }
   }
 
@@ -77,13 +88,13 @@ pub fn judge(
   span: Span,
 ) -> Verdict? {
   mentions = readings.mentions_around(text, span)
-  var verdict: Verdict? = none, missed = List<(Size, Place)>()
+  var search = Search { layout }, verdict: Verdict? = none, missed = List<(Size, Place)>()
   for index, mention in mentions {
-    for parent in parents(layout, known, file_folder, mention) {
-      if look_up(layout, parent, mention.name) is some(owner) { return owner.verdict }
+    for parent in search.parents(known, file_folder, mention) {
+      if search.owner(parent, mention.name) is some(owner) { return owner.verdict }
 
       // In "../shared/notes describes the Wave Folder", the path ends before the match.
-      is_sentence = mention.first_word is some(word) and holds(parent, word)
+      is_sentence = mention.first_word is some(word) and search.reach(parent, word) is not none
       if not layout.is_own(parent) and not is_sentence { verdict = :outside }
       missed.push((index, parent))
     }
@@ -91,11 +102,12 @@ pub fn judge(
 
   for (index, parent) in missed {
     for name in mentions[index].shorter_names() {
-      if look_up(layout, parent, name) is some(owner) { return owner.verdict }
+      if search.owner(parent, name) is some(owner) { return owner.verdict }
     }
   }
 
-  if known.has_shared_file(mentions) { :shared_part } else { verdict }
+  if known.has_shared_file(mentions) { return :shared_part }
+  if search.was_denied { :unreadable } else { verdict }
 }
 
 // The digits of %20 continue a word, so the match in my%20wavefolder looks buried.

@@ -34,13 +34,19 @@ pub data Step { name: Text, from: Place, to: Place }
 // Past a name that leads nowhere, the steps go where they would if it were a folder.
 pub data Trail { is_absolute: Bool, steps: List<Step>, end: Place, arrives: Bool }
 
-// Returns where a path leads from the folder `start`, or none if it can't be followed.
-pub fn reach(start: [Text], path: Str) -> Place? {
-  of(
-    system.any_path(if path.starts_with("/") { path } else { path_text(start + [Text(path)]) })
-  ) catch e {
-    if e.reason is :missing | :not_folder | :denied | :invalid { none } else { fail e }
+// A folder that can't be searched doesn't show whether a path through it leads anywhere.
+pub type Reach = place(Place) | nowhere | denied
+
+// Returns where a path leads from the folder `start`.
+pub fn reach(start: [Text], path: Str) -> Reach {
+  whole_path = if path.starts_with("/") { Text(path) } else { path_text(start + [Text(path)]) }
+  real = of(system.any_path(whole_path)) catch e {
+    if e.reason is :denied { return :denied }
+    if e.reason is :missing | :not_folder | :invalid { return :nowhere }
+    fail e
   }
+
+  :place(real)
 }
 
 // Follows a path from the folder `start` as the kernel does, so a `..` after a link goes up from
@@ -54,7 +60,7 @@ pub fn follow(start: [Text], path: Str) -> Trail {
     if name == ".." {
       _ = at.pop()
     } else if name != "." and name != "" {
-      if reach(at, name) is some(real) {
+      if reach(at, name) is :place(real) {
         at = real
       } else {
         at.push(name)
