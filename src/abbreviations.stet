@@ -50,6 +50,8 @@ const shortest_clipping = 4
 // Finds whole words such as wavfold, WFolder and wvfldr, in which each word of the name may have
 // lost its vowels and its end.
 pub fn clipping_at(name: Name, text: [u8], start: Size) -> Span? {
+  claim if result is some(span) { start == span.start < span.end <= text.size }
+
   var at = start, letter_count = 0
   for word_index, word in name.words {
     if word_index > 0 { at = names.separator_end(text, at) }

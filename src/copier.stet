@@ -56,6 +56,8 @@ fn Job.find_in_file(self, path: Str, text: [u8]) -> List<Match> {
     every one in result { matches.spares_longer_words(text, one) }
   }
 
+  claim if succeeds { matches.are_in_order(text, result) }
+
   folder = places.below(@layout.project, plan.split(path).0)
   var found = @renamer.find(text)
   for edit one in found {

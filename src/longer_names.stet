@@ -20,6 +20,8 @@ pub data Cover { end: Size, verdict: ReasonToLeave }
 
 // Returns the shortest of these names that begins at `start` and reaches to the span's end.
 fn LongerNames.starting_at(self, text: [u8], start: Size, span: Span, letters: [Char]) -> Cover? {
+  claim if result is some(cover) { span.end <= cover.end <= text.size }
+
   var key = List<Char>(), at = start
   while key.size < @most_letters {
     if at > start {
@@ -50,6 +52,8 @@ const most_bytes_per_letter = 7
 // Returns a longer name, in whole words, that the span is part of. If `letters` are given, the span
 // stands for them, whatever else it has in it.
 pub fn LongerNames.covering(self, text: [u8], span: Span, letters: [Char] = []) -> Cover? {
+  claim if result is some(cover) { span.end <= cover.end <= text.size }
+
   for start in reverse max(span.start - @most_letters * most_bytes_per_letter, 0)..span.start + 1 {
     if words.is_boundary(text, start) and @starting_at(text, start, span, letters) is some(cover) {
       return cover

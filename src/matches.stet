@@ -29,6 +29,18 @@ pub spec fn spares_longer_words(text: [u8], found: Match) -> Bool {
   not found.verdict.is_replaced or (found.span.end <= text.size and found.span.is_whole(text))
 }
 
+// Each match is in the text, and starts after any earlier one that's replaced has ended.
+pub spec fn are_in_order(text: [u8], matches: [Match]) -> Bool {
+  every i, found in matches {
+    found.span.end <= text.size
+      and every earlier in matches[..i] { comes_before(earlier, found.span.start) }
+  }
+}
+
+pub spec fn comes_before(found: Match, at: Int) -> Bool {
+  if found.verdict.is_replaced { found.span.end <= at } else { found.span.start <= at }
+}
+
 // The text up to `end`, with each replaced match swapped for its replacement.
 spec fn spliced(text: [u8], matches: [Match], end: Int) -> [u8] {
   last = matches.last() else return part(text, 0, end)
@@ -41,8 +53,8 @@ spec fn part(text: [u8], start: Int, end: Int) -> [u8] {
   if 0 <= start <= end <= text.size { text[start..end] } else { [] }
 }
 
-// The matches are in order, and those that are replaced don't overlap.
 pub fn apply(text: [u8], matches: [Match]) -> List<u8> {
+  proved require are_in_order(text, matches)
   claim result == spliced(text, matches, text.size)
   claim if matches.all(found => not found.verdict.is_replaced) { result == text }
 

@@ -3,7 +3,7 @@ import unicode
 import ./words { Span }
 
 // `letters` has no case. `gap_before` is what the maker typed between this word and the last one.
-pub data Word { typed: Text, letters: List<Char>, gap_before: Text }
+pub data Word { typed: Text, letters: List<Char>, gap_before: Text } where letters.size > 0
 
 pub type Name { pub readonly words: List<Word> } where words.size > 0
 
@@ -81,6 +81,8 @@ pub fn letter_end(text: [u8], at: Size, letter: Char) -> Size? {
 
 // Returns where this word ends, if it starts at `start`. It may have separators in it.
 pub fn Word.end_at(self, text: [u8], start: Size) -> Size? {
+  claim if result is some(end) { start < end <= text.size }
+
   var at = start
   for index, letter in @letters {
     at = try letter_end(text, if index == 0 { at } else { separator_end(text, at) }, letter)
@@ -128,12 +130,18 @@ fn gap_inside_word(text: [u8], at: Size, word: Word, index: Size) -> Gap {
 // Returns the spelling of this name that starts at `start`, whether or not it's a whole word.
 pub fn Name.spelling_at(self, text: [u8], start: Size) -> Spelling? {
   require start <= text.size
-  claim if result is some(spelling) { spelling.span.end <= text.size }
+  claim if result is some(spelling) {
+    start == spelling.span.start < spelling.span.end <= text.size
+  }
 
   var pieces = List<Piece>(), fit = Fit.exact, at = start
   for word_index, word in @words {
+    invariant start <= at and (word_index == 0 or start < at)
+
     var piece_start = at, separator = ""
     for index, letter in word.letters {
+      invariant start <= at and (word_index + index == 0 or start < at)
+
       if word_index > 0 or index > 0 {
         gap = if index == 0 {
           gap_between_words(text, at, word)

@@ -12,6 +12,8 @@ fn is_letter_or_digit(text: [u8], at: Size) -> Bool {
 }
 
 fn next_word(text: [u8], from: Cursor) -> Cursor {
+  claim from.at <= result.at
+
   var at = from.at, is_in_tag = from.is_in_tag
   while at < text.size and not is_letter_or_digit(text, at) {
     if text[at] is '<' | '>' { is_in_tag = text[at] == '<' }
@@ -45,59 +47,75 @@ fn escape_end(text: [u8], at: Size) -> Size? {
 // tags, so it remembers what it has read.
 pub type Search {
   pub readonly name: read Name,
+  pub readonly text: [u8],
   endings: Map<(Size, Cursor), Ending?> = Map(),  // by the index of the word that's wanted next
   before_close: Span? = none,                     // a stretch with no >, up to one or to the end
 }
+  claim every key, ending in @endings {
+    if ending is some(found) { key.1.at < found.end <= @text.size }
+  }
 
 // Where a match ends. It's tentative if it takes a word of an escape or a tag for the name's.
 data Ending { end: Size, is_tentative: Bool }
 
-pub fn Search.new(name: read Name) -> Search { Search { name } }
+pub fn Search.new(name: read Name, text: [u8]) -> Search { Search { name, text } }
 
-fn Search.tag_end(edit self, text: [u8], at: Size) -> Size? {
+fn Search.tag_end(edit self, at: Size) -> Size? {
   stretch = if @before_close is some(known) and known.start <= at <= known.end {
     known
   } else {
-    Span { start: at, end: at + text[at..].find_or_end('>') }
+    Span { start: at, end: at + @text[at..].find_or_end('>') }
   }
 
   @before_close = stretch
-  if stretch.end < text.size { stretch.end + 1 } else { none }
+  if stretch.end < @text.size { stretch.end + 1 } else { none }
 }
 
 // Returns the place after the escape or the tag that a word is part of.
-fn Search.skip_markup(edit self, text: [u8], word: Cursor) -> Cursor? {
-  if escape_end(text, word.at) is some(at) { return Cursor { ..word, at } }
+fn Search.skip_markup(edit self, word: Cursor) -> Cursor? {
+  if escape_end(@text, word.at) is some(at) { return Cursor { ..word, at } }
   if not word.is_in_tag { return none }
-  Cursor { at: try @tag_end(text, word.at), is_in_tag: false }
+  Cursor { at: try @tag_end(word.at), is_in_tag: false }
 }
 
 // Returns where the name ends, if its word number `index` starts at `at` and the rest follow.
-fn Search.end_from(edit self, text: [u8], at: Size, index: Size) -> Size? {
-  end = try @name.words[index].end_at(text, at)
+fn Search.end_from(edit self, at: Size, index: Size) -> Size? {
+  claim @text == old @text and identical(@name, old @name)
+  claim if result is some(end) { at < end <= @text.size }
+
+  end = try @name.words[index].end_at(@text, at)
   if index + 1 == @name.words.size {
-    return if words.is_boundary(text, end) { end } else { none }
+    return if words.is_boundary(@text, end) { end } else { none }
   }
 
   // An accent makes it another word.
-  if text.decode_char(end) is some((char, _)) and words.kind_of(char) is :attached { return none }
-  @ending_after_gap(text, end, index + 1)?.end
+  if @text.decode_char(end) is some((char, _)) and words.kind_of(char) is :attached { return none }
+  @ending_after_gap(end, index + 1)?.end
 }
 
 // The word after the whole gap is preferred, as in "Filter &amp; Amp". Failing that, it may be the
 // first that only looked like markup, as in Wave<Folder> or wave&folder;.
-fn Search.ending_after_gap(edit self, text: [u8], start: Size, index: Size) -> Ending? {
+fn Search.ending_after_gap(edit self, start: Size, index: Size) -> Ending? {
+  claim @text == old @text and identical(@name, old @name)
+  claim if result is some(found) { start < found.end <= @text.size }
+
   var passed = List<(Cursor, Size)>(), from = Cursor { at: start, is_in_tag: false }
   var ending: Ending? = none
   loop {
+    invariant start <= from.at
+    invariant every step in passed { start <= step.0.at <= step.1 <= from.at }
+    invariant every i, step in passed {
+      every earlier in passed[..i] { earlier.0.at <= step.0.at }
+    }
+
     if @endings.get((index, from)) is some(known) {
       ending = known
       break
     }
 
-    word = next_word(text, from)
-    next = @skip_markup(text, word) else {
-      ending = @end_from(text, word.at, index).map(end => Ending { end, is_tentative: false })
+    word = next_word(@text, from)
+    next = @skip_markup(word) else {
+      ending = @end_from(word.at, index).map(end => Ending { end, is_tentative: false })
       if not passed.is_empty() { @endings[(index, from)] = ending }
       break
     }
@@ -106,8 +124,12 @@ fn Search.ending_after_gap(edit self, text: [u8], start: Size, index: Size) -> E
     from = next
   }
 
-  for (cursor, word_start) in reverse passed {
-    if ending?.is_tentative != false and @end_from(text, word_start, index) is some(end) {
+  for done, (cursor, word_start) in reverse passed {
+    invariant if ending is some(found) {
+      start < found.end <= @text.size and every step in passed[..done] { step.0.at < found.end }
+    }
+
+    if ending?.is_tentative != false and @end_from(word_start, index) is some(end) {
       ending = Ending { end, is_tentative: true }
     }
 
@@ -118,7 +140,7 @@ fn Search.ending_after_gap(edit self, text: [u8], start: Size, index: Size) -> E
 }
 
 // Returns the name's words that begin at `start`, if both their ends are word boundaries.
-pub fn Search.span_at(edit self, text: [u8], start: Size) -> Span? {
-  end = try @end_from(text, start, 0)
-  if words.is_boundary(text, start) { Span { start, end } } else { none }
+pub fn Search.span_at(edit self, start: Size) -> Span? {
+  end = try @end_from(start, 0)
+  if words.is_boundary(@text, start) { Span { start, end } } else { none }
 }

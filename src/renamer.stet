@@ -90,8 +90,14 @@ fn longer(take first: Match?, take second: Match?) -> Match? {
   if (second?.span.end else 0) > (first?.span.end else 0) { second } else { first }
 }
 
+spec fn starts_at(text: [u8], at: Int, found: Match) -> Bool {
+  at == found.span.start < found.span.end <= text.size
+}
+
 fn Renamer.longest_at(self, text: [u8], at: Size) -> Match? {
-  claim if result is some(one) { matches.spares_longer_words(text, one) }
+  claim if result is some(one) {
+    matches.spares_longer_words(text, one) and starts_at(text, at, one)
+  }
 
   var best = @full.match_at(text, at, judge)
   for pair in @others { best = longer(best, pair.match_at(text, at, judge)) }
@@ -104,7 +110,9 @@ fn Renamer.longest_at(self, text: [u8], at: Size) -> Match? {
 }
 
 fn Renamer.match_at(self, text: [u8], at: Size) -> Match? {
-  claim if result is some(one) { matches.spares_longer_words(text, one) }
+  claim if result is some(one) {
+    matches.spares_longer_words(text, one) and starts_at(text, at, one)
+  }
 
   found = try @longest_at(text, at)
   cover = @longer_names.covering(text, found.span) else return found
@@ -113,9 +121,11 @@ fn Renamer.match_at(self, text: [u8], at: Size) -> Match? {
 
 // Returns a match for a name whose words are parted in a way that no spelling allows for.
 fn Renamer.parted_at(self, edit search: parted.Search, text: [u8], at: Size) -> Match? {
-  claim if result is some(one) { not one.verdict.is_replaced }
+  proved require search.text == text
+  claim search.text == text
+  claim if result is some(one) { not one.verdict.is_replaced and starts_at(text, at, one) }
 
-  span = try search.span_at(text, at)
+  span = try search.span_at(at)
   if search.name.spelling_at(text, at)?.span.is_whole(text) == true { return none }
   if @longer_names.covering(text, span, search.name.key()) is some(cover)
       and cover.verdict is :kept {
@@ -128,10 +138,14 @@ fn Renamer.parted_at(self, edit search: parted.Search, text: [u8], at: Size) -> 
 // Returns the matches in order. One that's left alone may overlap the next, so it can't hide it.
 pub fn Renamer.find(self, text: [u8]) -> List<Match> {
   claim every one in result { matches.spares_longer_words(text, one) }
+  claim matches.are_in_order(text, result)
 
-  var searches = @phrases.map(name => parted.Search(name))
+  var searches = @phrases.map(name => parted.Search(name, text))
   var found = List<Match>(), at: Size = 0
   while at < text.size {
+    invariant matches.are_in_order(text, found)
+    invariant every one in found { matches.comes_before(one, at) }
+
     if not @can_start[text[at]] {
       at += 1
       continue
@@ -141,6 +155,9 @@ pub fn Renamer.find(self, text: [u8]) -> List<Match> {
     spelled = @match_at(text, at)
     var reach = spelled?.span.end else at
     for edit search in searches {
+      invariant matches.are_in_order(text, found)
+      invariant every one in found { matches.comes_before(one, at) }
+
       if @parted_at(edit search, text, at) is some(one) and one.span.end > reach {
         reach = one.span.end
         found.push(one)

@@ -65,6 +65,8 @@ pub fn Report.add_part(edit self, path: Str, part: Str, text: [u8], found: [Matc
 
 // Adds the matches in a file. No replacement has a line break, so its lines keep their numbers.
 pub fn Report.add_text(edit self, path: Str, text: [u8], found: [Match]) {
+  proved require matches.are_in_order(text, found)
+
   var line = 1, counted: Size = 0
   for each_match in found {
     start = each_match.span.start
