@@ -1,5 +1,6 @@
 // A product's name as a list of words, and the ways in which a text can spell it.
 import unicode
+import ./occurrences { letters_end, spelling_end, usual_gap_end }
 import ./words { Span }
 
 // `letters` has no case. `gap_before` is what the maker typed between this word and the last one.
@@ -8,6 +9,9 @@ pub data Word { typed: Text, letters: List<Char>, gap_before: Text } where lette
 pub type Name { pub readonly words: List<Word> } where words.size > 0
 
 pub fn fold(char: Char) -> Char {
+  claim never panics
+  claim terminates
+
   if Int(char) < 128 { char.lower_ascii() } else { unicode.fold_char(char) }
 }
 
@@ -66,8 +70,15 @@ const separators: List<Text> = [
 // What may come between two words in a path, an expression or a comment that wraps.
 const loose_gap = ascii_set(" \t\r\n-_./\\:+*#>")
 
+spec fn is_letter_at(text: [u8], at: Int) -> Bool {
+  0 <= at < text.size <= 1 << 48
+    and text.decode_char(at) is some((char, _))
+    and words.kind_of(char) is not :gap
+}
+
 pub fn separator_end(text: [u8], at: Size) -> Size {
   claim at <= result
+  claim if is_letter_at(text, usual_gap_end(text, at)) { result == usual_gap_end(text, at) }
 
   if words.kind_at(text, at) is not :gap { return at }
   at + (separators.first_where(separator => text[at..].starts_with(separator))?.size else 0)
@@ -82,9 +93,14 @@ pub fn letter_end(text: [u8], at: Size, letter: Char) -> Size? {
 // Returns where this word ends, if it starts at `start`. It may have separators in it.
 pub fn Word.end_at(self, text: [u8], start: Size) -> Size? {
   claim if result is some(end) { start < end <= text.size }
+  claim if letters_end(text, start, @letters, 0) is some(end) { result == end }
 
   var at = start
   for index, letter in @letters {
+    invariant if letters_end(text, start, @letters, 0) is some(end) {
+      letters_end(text, at, @letters, index) == end
+    }
+
     at = try letter_end(text, if index == 0 { at } else { separator_end(text, at) }, letter)
   }
 
@@ -94,9 +110,14 @@ pub fn Word.end_at(self, text: [u8], start: Size) -> Size? {
 data Gap { end: Size, fit: Fit, separator: Str }
 
 fn gap_between_words(text: [u8], at: Size, next: Word) -> Gap {
+  claim if is_letter_at(text, usual_gap_end(text, at)) {
+    result.end == usual_gap_end(text, at) and result.fit is :exact
+  }
+
   plain_end = separator_end(text, at)
   typed_end = if text[at..].starts_with(next.gap_before) { at + next.gap_before.size } else { at }
-  end = max(text.skip(at, loose_gap), max(plain_end, typed_end))
+  is_plain = words.kind_at(text, plain_end) is not :gap
+  end = if is_plain { plain_end } else { max(text.skip(at, loose_gap), max(plain_end, typed_end)) }
   separator = text[at..end].utf8() else panic("a gap is made of whole characters")
   if end == plain_end { return Gap { end, fit: :exact, separator } }
   if separator == "." {
@@ -114,6 +135,7 @@ const shortest_part = 3
 
 fn gap_inside_word(text: [u8], at: Size, word: Word, index: Size) -> Gap {
   require 0 < index < word.letters.size
+  claim if is_letter_at(text, at) { result.end == at and result.fit is :exact }
 
   end = separator_end(text, at)
   separator = text[at..end].utf8() else panic("a separator is made of whole characters")
@@ -134,13 +156,27 @@ pub fn Name.spelling_at(self, text: [u8], start: Size) -> Spelling? {
     start == spelling.span.start < spelling.span.end <= text.size
   }
 
+  claim if spelling_end(text, start, @words, 0) is some(end) {
+    result is some(spelling) and spelling.span.end == end and spelling.fit is :exact
+  }
+
+  spec wanted = spelling_end(text, start, @words, 0)
   var pieces = List<Piece>(), fit = Fit.exact, at = start
   for word_index, word in @words {
     invariant start <= at and (word_index == 0 or start < at)
+    invariant wanted is none
+      or (fit is :exact and spelling_end(text, at, @words, word_index) == wanted)
 
+    spec word_start = if word_index == 0 { at } else { usual_gap_end(text, at) }
+    spec gap_start = at
+    spec word_end = letters_end(text, word_start, word.letters, 0)
     var piece_start = at, separator = ""
     for index, letter in word.letters {
       invariant start <= at and (word_index + index == 0 or start < at)
+      invariant index > 0 or at == gap_start
+      invariant wanted is none
+        or (fit is :exact
+          and (index == 0 or letters_end(text, at, word.letters, index) == word_end))
 
       if word_index > 0 or index > 0 {
         gap = if index == 0 {

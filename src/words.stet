@@ -10,6 +10,9 @@ pub type Kind =
   | gap       // anything else, and the two ends of the text
 
 pub fn kind_of(char: Char) -> Kind {
+  claim never panics
+  claim terminates
+
   if char is 'a'..='z' { return :lower }
   if char is 'A'..='Z' { return :upper }
   if char is '0'..='9' { return :digit }
