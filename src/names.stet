@@ -8,11 +8,20 @@ pub data Word { typed: Text, letters: List<Char>, gap_before: Text } where lette
 
 pub type Name { pub readonly words: List<Word> } where words.size > 0
 
+const long_s: Char = '\u{17f}'
+const kelvin_sign: Char = '\u{212a}'
+
 pub fn fold(char: Char) -> Char {
   claim never panics
   claim terminates
 
-  if Int(char) < 128 { char.lower_ascii() } else { unicode.fold_char(char) }
+  if Int(char) < 128 { return char.lower_ascii() }
+  if char == long_s { return 's' }
+  if char == kelvin_sign { return 'k' }
+
+  // Unicode folds no other character into ASCII, but a proof can't read its tables.
+  folded = unicode.fold_char(char)
+  if Int(folded) < 128 { char } else { folded }
 }
 
 // Reads a name in any spelling. Returns none if it has no letter or digit.
@@ -84,9 +93,22 @@ pub fn separator_end(text: [u8], at: Size) -> Size {
   at + (separators.first_where(separator => text[at..].starts_with(separator))?.size else 0)
 }
 
+// Returns false if no form of `letter` starts with this byte.
+pub fn may_start(letter: Char, byte: u8) -> Bool {
+  if byte < 128 { return fold(Char(byte)) == letter }
+  if letter == fold(long_s) { return byte == 0xc5 }
+  if letter == fold(kelvin_sign) { return byte == 0xe2 }
+  Int(letter) >= 128 and byte >= 0xc2
+}
+
 // Returns where the character at `at` ends, if it's `letter` in either case.
 pub fn letter_end(text: [u8], at: Size, letter: Char) -> Size? {
+  claim if result is not none { may_start(letter, text[at]) }
+
   (char, size) = try text.decode_char(at)
+  prove if text[at] < 128 { char == Char(text[at]) } else { Int(char) >= 128 and text[at] >= 0xc2 }
+  prove if char == long_s { text[at] == 0xc5 }
+  prove if char == kelvin_sign { text[at] == 0xe2 }
   if fold(char) == letter { at + size } else { none }
 }
 

@@ -34,3 +34,9 @@ test "a spelling is cut at the name's words, at separators and at capitals" {
   spelling = name("big wavefolder").spelling_at("a big_WaveFolder", 2) else panic("it's there")
   expect spelling.pieces.map(piece => "{piece.separator}{piece.text}") == ["big", "_Wave", "Folder"]
 }
+
+test "every character folds as Unicode says" {
+  for code in 0..0x11_0000 {
+    if Char.of(u32(code)) is some(char) { expect fold(char) == unicode.fold_char(char) }
+  }
+}

@@ -29,15 +29,9 @@ fn initials_of(full: Pair) -> Pair? {
 
 pub fn Renamer.new(full: Pair, others: List<Pair> = []) -> Renamer {
   old_names = ([full] + others).map(pair => pair.old_name)
-  first_words = old_names.map(name => name.words[0])
-  first_letters = first_words.map(word => word.letters[0])
   var can_start = [false; 256]
-  for byte in 0..128 {
-    can_start[byte] = first_letters.has(names.fold(Char(u8(byte))))
-  }
-
-  if first_words.any(word => not word.typed.is_ascii()) {
-    for byte in 0xc2..256 { can_start[byte] = true }
+  for byte in 0..256 {
+    can_start[byte] = old_names.any(name => names.may_start(name.words[0].letters[0], u8(byte)))
   }
 
   var renamer = Renamer {

@@ -38,6 +38,11 @@ test "a replacement isn't replaced again" {
   expect renamer("Fold", "Fold Fold").renamed("fold, fold") == "foldfold, foldfold"
 }
 
+test "a name is found where its first letter has a form outside ASCII" {
+  expect renamer("Slew Kit").verdicts("ſlew kit, aſlew kit") == [:certain, :buried]
+  expect renamer("Kick").verdicts("\u{212a}ick") == [:certain]
+}
+
 test "initials are replaced where they look like a name, and listed" {
   expect renamer().renamed("WF_PIN wf_init WfState useWF wf-panel (WF)")
     == "RM_PIN rm_init RmState useRM rm-panel (RM)"
