@@ -41,6 +41,16 @@ pub spec fn comes_before(found: Match, at: Int) -> Bool {
   if found.verdict.is_replaced { found.span.end <= at } else { found.span.start <= at }
 }
 
+// A match starts at `start` and reaches to `end`, or else an earlier one is replaced and takes that
+// first byte with it.
+pub spec fn deals_with(found: Match, start: Int, end: Int) -> Bool {
+  (found.span.start == start and end <= found.span.end) or replaces(found, start)
+}
+
+pub spec fn replaces(found: Match, at: Int) -> Bool {
+  found.verdict.is_replaced and found.span.start < at < found.span.end
+}
+
 // The text up to `end`, with each replaced match swapped for its replacement.
 spec fn spliced(text: [u8], matches: [Match], end: Int) -> [u8] {
   last = matches.last() else return part(text, 0, end)

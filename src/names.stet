@@ -101,14 +101,26 @@ pub fn may_start(letter: Char, byte: u8) -> Bool {
   Int(letter) >= 128 and byte >= 0xc2
 }
 
+pub proof fn first_byte_may_start(text: [u8], at: Int, word: Word) {
+  claim if letters_end(text, at, word.letters, 0) is not none {
+    may_start(word.letters[0], text[at])
+  }
+
+  if 0 <= at < text.size <= 1 << 48 and text.decode_char(at) is some((char, _)) {
+    prove if text[at] < 128 {
+      char == Char(text[at])
+    } else {
+      Int(char) >= 128 and text[at] >= 0xc2
+    }
+
+    prove if char == long_s { text[at] == 0xc5 }
+    prove if char == kelvin_sign { text[at] == 0xe2 }
+  }
+}
+
 // Returns where the character at `at` ends, if it's `letter` in either case.
 pub fn letter_end(text: [u8], at: Size, letter: Char) -> Size? {
-  claim if result is not none { may_start(letter, text[at]) }
-
   (char, size) = try text.decode_char(at)
-  prove if text[at] < 128 { char == Char(text[at]) } else { Int(char) >= 128 and text[at] >= 0xc2 }
-  prove if char == long_s { text[at] == 0xc5 }
-  prove if char == kelvin_sign { text[at] == 0xe2 }
   if fold(char) == letter { at + size } else { none }
 }
 

@@ -5,6 +5,7 @@ import ./encoded
 import ./longer_names { LongerNames, ReasonToLeave }
 import ./matches { Match, Verdict }
 import ./names { Name, Spelling }
+import ./occurrences { spelling_end }
 import ./parted
 import ./styles
 import ./words { Span }
@@ -20,6 +21,25 @@ pub type Renamer {
   longer_names: LongerNames,
   can_start: [Bool; 256],  // by a match's first byte, so that most of a text is passed over quickly
 }
+  claim every pair in [@full] + @others {
+    every byte: u8 {
+      if names.may_start(pair.old_name.words[0].letters[0], byte) { @can_start[byte] }
+    }
+  }
+
+// The name and the abbreviations that the maker gave.
+pub spec fn Renamer.pairs(self) -> [Pair] { [@full] + @others }
+
+// No spelling of an old name that starts before `limit` is missed, even inside a longer word.
+pub spec fn Renamer.misses_no_spelling(self, text: [u8], found: [Match], limit: Int) -> Bool {
+  every pair in @pairs() {
+    every start in 0..limit {
+      if spelling_end(text, start, pair.old_name.words, 0) is some(end) {
+        any one in found { matches.deals_with(one, start, end) }
+      }
+    }
+  }
+}
 
 fn initials_of(full: Pair) -> Pair? {
   old_name = try abbreviations.initials(full.old_name)
@@ -28,9 +48,17 @@ fn initials_of(full: Pair) -> Pair? {
 }
 
 pub fn Renamer.new(full: Pair, others: List<Pair> = []) -> Renamer {
+  claim result.pairs() == [full] + others
+
   old_names = ([full] + others).map(pair => pair.old_name)
   var can_start = [false; 256]
   for byte in 0..256 {
+    invariant every done in 0..byte {
+      every name in old_names {
+        if names.may_start(name.words[0].letters[0], u8(done)) { can_start[done] }
+      }
+    }
+
     can_start[byte] = old_names.any(name => names.may_start(name.words[0].letters[0], u8(byte)))
   }
 
@@ -88,13 +116,29 @@ spec fn starts_at(text: [u8], at: Int, found: Match) -> Bool {
   at == found.span.start < found.span.end <= text.size
 }
 
+spec fn Pair.is_covered(self, text: [u8], at: Int, found: Match?) -> Bool {
+  if spelling_end(text, at, @old_name.words, 0) is some(end) {
+    found is some(one) and end <= one.span.end
+  } else {
+    true
+  }
+}
+
 fn Renamer.longest_at(self, text: [u8], at: Size) -> Match? {
   claim if result is some(one) {
     matches.spares_longer_words(text, one) and starts_at(text, at, one)
   }
 
+  claim every pair in @pairs() { pair.is_covered(text, at, result) }
+
   var best = @full.match_at(text, at, judge)
-  for pair in @others { best = longer(best, pair.match_at(text, at, judge)) }
+  for done, pair in @others {
+    invariant @full.is_covered(text, at, best)
+    invariant every earlier in @others[..done] { earlier.is_covered(text, at, best) }
+
+    best = longer(best, pair.match_at(text, at, judge))
+  }
+
   if @initials is some(pair) {
     best = longer(best, pair.match_at(text, at, abbreviations.judge_initials))
   }
@@ -107,6 +151,8 @@ fn Renamer.match_at(self, text: [u8], at: Size) -> Match? {
   claim if result is some(one) {
     matches.spares_longer_words(text, one) and starts_at(text, at, one)
   }
+
+  claim every pair in @pairs() { pair.is_covered(text, at, result) }
 
   found = try @longest_at(text, at)
   cover = @longer_names.covering(text, found.span) else return found
@@ -133,14 +179,20 @@ fn Renamer.parted_at(self, edit search: parted.Search, text: [u8], at: Size) -> 
 pub fn Renamer.find(self, text: [u8]) -> List<Match> {
   claim every one in result { matches.spares_longer_words(text, one) }
   claim matches.are_in_order(text, result)
+  claim @misses_no_spelling(text, result, text.size)
 
   var searches = @phrases.map(name => parted.Search(name, text))
   var found = List<Match>(), at: Size = 0
   while at < text.size {
     invariant matches.are_in_order(text, found)
     invariant every one in found { matches.comes_before(one, at) }
+    invariant at <= text.size and @misses_no_spelling(text, found, at)
 
     if not @can_start[text[at]] {
+      prove every pair in @pairs() { spelling_end(text, at, pair.old_name.words, 0) is none } by {
+        names.first_byte_may_start(text, at, pair.old_name.words[0])
+      }
+
       at += 1
       continue
     }
@@ -151,6 +203,7 @@ pub fn Renamer.find(self, text: [u8]) -> List<Match> {
     for edit search in searches {
       invariant matches.are_in_order(text, found)
       invariant every one in found { matches.comes_before(one, at) }
+      invariant @misses_no_spelling(text, found, at)
 
       if @parted_at(edit search, text, at) is some(one) and one.span.end > reach {
         reach = one.span.end
