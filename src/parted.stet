@@ -1,5 +1,6 @@
 // Finds a name whose words are parted by punctuation, escapes or markup, as in Wave<br>Folder.
-import ./names { Name }
+import ./names { Name, Word }
+import ./occurrences { words_follow, words_start_at }
 import ./words { Span }
 
 // A place between two of the name's words. It's in a tag if a < has come, and no > since.
@@ -11,11 +12,40 @@ fn is_letter_or_digit(text: [u8], at: Size) -> Bool {
   words.kind_of(char) is not :gap | :attached
 }
 
+// The escape that `at` is the body of, or the # before that body, ends here.
+spec fn open_escape_end(text: [u8], at: Int) -> Int? {
+  is_numeric = text.get(at - 2) == '&' and text.get(at - 1) == '#'
+  occurrences.escape_end(text, if is_numeric { at - 2 } else { at - 1 })
+}
+
+// The words from `index` on follow this place, or the escape or the tag that it's in.
+spec fn Cursor.leads_to(self, text: [u8], name: [Word], index: Int) -> Bool {
+  words_follow(text, @at, name, index)
+    or (open_escape_end(text, @at) is some(end) and words_follow(text, end, name, index))
+    or (@is_in_tag
+      and occurrences.tag_end(text, @at) is some(after)
+      and words_follow(text, after, name, index))
+}
+
 fn next_word(text: [u8], from: Cursor) -> Cursor {
   claim from.at <= result.at
+  claim occurrences.punctuation_size(text, result.at) is none
+  claim every name: Name {
+    every index: Size {
+      if from.leads_to(text, name.words, index) { result.leads_to(text, name.words, index) }
+    }
+  }
 
   var at = from.at, is_in_tag = from.is_in_tag
   while at < text.size and not is_letter_or_digit(text, at) {
+    invariant every name: Name {
+      every index: Size {
+        if from.leads_to(text, name.words, index) {
+          Cursor { at, is_in_tag }.leads_to(text, name.words, index)
+        }
+      }
+    }
+
     if text[at] is '<' | '>' { is_in_tag = text[at] == '<' }
     at = words.char_end(text, at)
   }
@@ -29,6 +59,12 @@ const letters_and_digits = ascii_set_where(byte => byte.is_letter() or byte.is_d
 
 // Returns where the word at `at` ends, if it's the body of an escape or a character reference.
 fn escape_end(text: [u8], at: Size) -> Size? {
+  claim if result is some(end) {
+    at < end <= text.size and every i in at..end { text[i] != '>' }
+  }
+
+  claim if open_escape_end(text, at) is some(end) and text[at] != '#' { result == end }
+
   (before, first) = (text[..at], try text.get(at))
   if before.ends_with(`\`) and first is 'n' | 'r' | 't' { return at + 1 }
   if before.ends_with("%") and text[at..].starts_with("20") { return at + 2 }
@@ -55,12 +91,25 @@ pub type Search {
     if ending is some(found) { key.1.at < found.end <= @text.size }
   }
 
+  // It never remembers that there's no match where there is one.
+  claim every key, ending in @endings {
+    if key.1.leads_to(@text, @name.words, key.0) { ending is not none }
+  }
+
+  claim if @before_close is some(known) {
+    known.end <= @text.size
+      and (known.end == @text.size or @text[known.end] == '>')
+      and every i in known.start..known.end { @text[i] != '>' }
+  }
+
 // Where a match ends. It's tentative if it takes a word of an escape or a tag for the name's.
 data Ending { end: Size, is_tentative: Bool }
 
 pub fn Search.new(name: read Name, text: [u8]) -> Search { Search { name, text } }
 
 fn Search.tag_end(edit self, at: Size) -> Size? {
+  claim result == occurrences.tag_end(@text, at)
+
   stretch = if @before_close is some(known) and known.start <= at <= known.end {
     known
   } else {
@@ -73,6 +122,14 @@ fn Search.tag_end(edit self, at: Size) -> Size? {
 
 // Returns the place after the escape or the tag that a word is part of.
 fn Search.skip_markup(edit self, word: Cursor) -> Cursor? {
+  proved require occurrences.punctuation_size(@text, word.at) is none
+  claim every index: Size {
+    if word.leads_to(@text, @name.words, index) {
+      words_start_at(@text, word.at, @name.words, index)
+        or (result is some(next) and next.leads_to(@text, @name.words, index))
+    }
+  }
+
   if escape_end(@text, word.at) is some(at) { return Cursor { ..word, at } }
   if not word.is_in_tag { return none }
   Cursor { at: try @tag_end(word.at), is_in_tag: false }
@@ -82,6 +139,7 @@ fn Search.skip_markup(edit self, word: Cursor) -> Cursor? {
 fn Search.end_from(edit self, at: Size, index: Size) -> Size? {
   claim @text == old @text and identical(@name, old @name)
   claim if result is some(end) { at < end <= @text.size }
+  claim if words_start_at(@text, at, @name.words, index) { result is not none }
 
   end = try @name.words[index].end_at(@text, at)
   if index + 1 == @name.words.size {
@@ -93,16 +151,29 @@ fn Search.end_from(edit self, at: Size, index: Size) -> Size? {
   @ending_after_gap(end, index + 1)?.end
 }
 
+spec fn cursor_at(passed: [(Cursor, Size)], last: Cursor, index: Int) -> Cursor {
+  passed.get(index)?.0 else last
+}
+
 // The word after the whole gap is preferred, as in "Filter &amp; Amp". Failing that, it may be the
 // first that only looked like markup, as in Wave<Folder> or wave&folder;.
 fn Search.ending_after_gap(edit self, start: Size, index: Size) -> Ending? {
   claim @text == old @text and identical(@name, old @name)
   claim if result is some(found) { start < found.end <= @text.size }
+  claim if words_follow(@text, start, @name.words, index) { result is not none }
 
   var passed = List<(Cursor, Size)>(), from = Cursor { at: start, is_in_tag: false }
   var ending: Ending? = none
   loop {
-    invariant start <= from.at
+    invariant start <= from.at and ending is none
+    invariant cursor_at(passed, from, 0) == Cursor { at: start, is_in_tag: false }
+    invariant every i, step in passed {
+      if step.0.leads_to(@text, @name.words, index) {
+        words_start_at(@text, step.1, @name.words, index)
+          or cursor_at(passed, from, i + 1).leads_to(@text, @name.words, index)
+      }
+    }
+
     invariant every step in passed { start <= step.0.at <= step.1 <= from.at }
     invariant every i, step in passed {
       every earlier in passed[..i] { earlier.0.at <= step.0.at }
@@ -125,6 +196,10 @@ fn Search.ending_after_gap(edit self, start: Size, index: Size) -> Ending? {
   }
 
   for done, (cursor, word_start) in reverse passed {
+    invariant if cursor_at(passed, from, done).leads_to(@text, @name.words, index) {
+      ending is not none
+    }
+
     invariant if ending is some(found) {
       start < found.end <= @text.size and every step in passed[..done] { step.0.at < found.end }
     }
@@ -141,6 +216,8 @@ fn Search.ending_after_gap(edit self, start: Size, index: Size) -> Ending? {
 
 // Returns the name's words that begin at `start`, if both their ends are word boundaries.
 pub fn Search.span_at(edit self, start: Size) -> Span? {
+  claim if occurrences.is_parted_at(@text, start, @name.words) { result is not none }
+
   end = try @end_from(start, 0)
   if words.is_boundary(@text, start) { Span { start, end } } else { none }
 }

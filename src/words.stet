@@ -71,6 +71,10 @@ fn has_lower_tail(text: [u8], at: Size) -> Bool {
 
 // Returns true unless `at` is in the middle of a word.
 pub fn is_boundary(text: [u8], at: Size) -> Bool {
+  require at <= text.size
+  claim never panics
+  claim terminates
+
   is_after_hex_prefix = text[..at].ends_with("0x") or text[..at].ends_with("\\x")
   if is_after_hex_prefix and text.get(at) is some('A'..='F') { return false }
   divides(kind_before(text, at), kind_at(text, at), has_lower_tail(text, at))
