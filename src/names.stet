@@ -237,6 +237,10 @@ pub fn Name.spelling_at(self, text: [u8], start: Size) -> Spelling? {
   Spelling { span: Span { start, end: at }, fit, pieces }
 }
 
+pub fn Name.is_spelled_whole(self, text: [u8], start: Size) -> Bool {
+  @spelling_at(text, start)?.span.is_whole(text) == true
+}
+
 // Capitals can divide what the maker gave as one word, as in WaveFolder for wavefolder.
 fn pieces_of(run: [u8], separator: Str, is_acronym: Bool) -> List<Piece> {
   words.split(run).map(span => Piece {

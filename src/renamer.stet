@@ -5,7 +5,7 @@ import ./encoded
 import ./longer_names { LongerNames, ReasonToLeave }
 import ./matches { Match, Verdict }
 import ./names { Name, Spelling }
-import ./occurrences { spelling_end }
+import ./occurrences { is_parted_at, spelling_end }
 import ./parted
 import ./styles
 import ./words { Span }
@@ -27,6 +27,13 @@ pub type Renamer {
     }
   }
 
+  claim every pair in [@full] + @others {
+    pair.old_name.words.size == 1 or @phrases.has(pair.old_name)
+  }
+  claim every name in @phrases {
+    any pair in [@full] + @others { pair.old_name == name }
+  }
+
 // The name and the abbreviations that the maker gave.
 pub spec fn Renamer.pairs(self) -> [Pair] { [@full] + @others }
 
@@ -36,6 +43,17 @@ pub spec fn Renamer.misses_no_spelling(self, text: [u8], found: [Match], limit: 
     every start in 0..limit {
       if spelling_end(text, start, pair.old_name.words, 0) is some(end) {
         any one in found { matches.deals_with(one, start, end) }
+      }
+    }
+  }
+}
+
+// Nor is an old name whose words are parted by punctuation, escapes or tags.
+pub spec fn Renamer.misses_no_parted_name(self, text: [u8], found: [Match], limit: Int) -> Bool {
+  every pair in @pairs() {
+    every start in 0..limit {
+      if pair.old_name.words.size > 1 and is_parted_at(text, start, pair.old_name.words) {
+        any one in found { matches.deals_with(one, start, start + 1) }
       }
     }
   }
@@ -130,11 +148,17 @@ fn Renamer.longest_at(self, text: [u8], at: Size) -> Match? {
   }
 
   claim every pair in @pairs() { pair.is_covered(text, at, result) }
+  claim every pair in @pairs() {
+    if pair.old_name.is_spelled_whole(text, at) { result is not none }
+  }
 
   var best = @full.match_at(text, at, judge)
   for done, pair in @others {
     invariant @full.is_covered(text, at, best)
     invariant every earlier in @others[..done] { earlier.is_covered(text, at, best) }
+    invariant every earlier in [@full] + @others[..done] {
+      if earlier.old_name.is_spelled_whole(text, at) { best is not none }
+    }
 
     best = longer(best, pair.match_at(text, at, judge))
   }
@@ -153,6 +177,9 @@ fn Renamer.match_at(self, text: [u8], at: Size) -> Match? {
   }
 
   claim every pair in @pairs() { pair.is_covered(text, at, result) }
+  claim every pair in @pairs() {
+    if pair.old_name.is_spelled_whole(text, at) { result is not none }
+  }
 
   found = try @longest_at(text, at)
   cover = @longer_names.covering(text, found.span) else return found
@@ -162,11 +189,15 @@ fn Renamer.match_at(self, text: [u8], at: Size) -> Match? {
 // Returns a match for a name whose words are parted in a way that no spelling allows for.
 fn Renamer.parted_at(self, edit search: parted.Search, text: [u8], at: Size) -> Match? {
   proved require search.text == text
-  claim search.text == text
+  claim search.text == text and identical(search.name, old search.name)
+  claim if is_parted_at(text, at, search.name.words) {
+    result is not none or search.name.is_spelled_whole(text, at)
+  }
+
   claim if result is some(one) { not one.verdict.is_replaced and starts_at(text, at, one) }
 
   span = try search.span_at(at)
-  if search.name.spelling_at(text, at)?.span.is_whole(text) == true { return none }
+  if search.name.is_spelled_whole(text, at) { return none }
   if @longer_names.covering(text, span, search.name.key()) is some(cover)
       and cover.verdict is :kept {
     return Match { span: Span { start: at, end: cover.end }, verdict: :kept, replacement: "" }
@@ -180,6 +211,7 @@ pub fn Renamer.find(self, text: [u8]) -> List<Match> {
   claim every one in result { matches.spares_longer_words(text, one) }
   claim matches.are_in_order(text, result)
   claim @misses_no_spelling(text, result, text.size)
+  claim @misses_no_parted_name(text, result, text.size)
 
   var searches = @phrases.map(name => parted.Search(name, text))
   var found = List<Match>(), at: Size = 0
@@ -187,9 +219,16 @@ pub fn Renamer.find(self, text: [u8]) -> List<Match> {
     invariant matches.are_in_order(text, found)
     invariant every one in found { matches.comes_before(one, at) }
     invariant at <= text.size and @misses_no_spelling(text, found, at)
+    invariant @misses_no_parted_name(text, found, at)
+    invariant searches.size == @phrases.size
+      and every i, search in searches { search.name == @phrases[i] and search.text == text }
 
     if not @can_start[text[at]] {
       prove every pair in @pairs() { spelling_end(text, at, pair.old_name.words, 0) is none } by {
+        names.first_byte_may_start(text, at, pair.old_name.words[0])
+      }
+
+      prove every pair in @pairs() { not is_parted_at(text, at, pair.old_name.words) } by {
         names.first_byte_may_start(text, at, pair.old_name.words[0])
       }
 
@@ -200,7 +239,18 @@ pub fn Renamer.find(self, text: [u8]) -> List<Match> {
     // A parted name doesn't compete with a shorter match at its start. Both are returned.
     spelled = @match_at(text, at)
     var reach = spelled?.span.end else at
-    for edit search in searches {
+    for done, edit search in searches {
+      invariant @misses_no_parted_name(text, found, at)
+      invariant searches.size == @phrases.size
+        and every i, other in searches { other.name == @phrases[i] and other.text == text }
+      invariant every name in @phrases[..done] {
+        if is_parted_at(text, at, name.words) { reach > at }
+      }
+
+      invariant reach == at
+        or spelled is not none
+        or any one in found { matches.deals_with(one, at, at + 1) }
+      invariant reach >= (spelled?.span.end else at)
       invariant matches.are_in_order(text, found)
       invariant every one in found { matches.comes_before(one, at) }
       invariant @misses_no_spelling(text, found, at)
