@@ -213,6 +213,18 @@ pub fn Renamer.find(self, text: [u8]) -> List<Match> {
   claim @misses_no_spelling(text, result, text.size)
   claim @misses_no_parted_name(text, result, text.size)
 
+  // What's replaced is what `match_at` chose, and only a replacement hides another of its matches.
+  // It knows nothing of parted names, so listing one changes no byte and hides nothing.
+  claim every one in result {
+    if one.verdict.is_replaced { @match_at(text, one.span.start) == one }
+  }
+
+  claim every start in 0..text.size {
+    if @can_start[text[start]] and @match_at(text, start) is some(one) {
+      any other in result { other == one or matches.replaces(other, start) }
+    }
+  }
+
   var searches = @phrases.map(name => parted.Search(name, text))
   var found = List<Match>(), at: Size = 0
   while at < text.size {
@@ -220,6 +232,16 @@ pub fn Renamer.find(self, text: [u8]) -> List<Match> {
     invariant every one in found { matches.comes_before(one, at) }
     invariant at <= text.size and @misses_no_spelling(text, found, at)
     invariant @misses_no_parted_name(text, found, at)
+    invariant every one in found {
+      if one.verdict.is_replaced { @match_at(text, one.span.start) == one }
+    }
+
+    invariant every start in 0..at {
+      if @can_start[text[start]] and @match_at(text, start) is some(one) {
+        any other in found { other == one or matches.replaces(other, start) }
+      }
+    }
+
     invariant searches.size == @phrases.size
       and every i, search in searches { search.name == @phrases[i] and search.text == text }
 
