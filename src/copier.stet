@@ -58,6 +58,15 @@ fn Job.find_in_file(self, path: Str, text: [u8]) -> List<Match> {
 
   claim if succeeds { matches.are_in_order(text, result) }
 
+  // Following paths loses no match, and the maker is told of each verdict that it changes.
+  spec found_by_name = @renamer.find(text)
+  claim if succeeds {
+    result.size == found_by_name.size and every i, one in result {
+      one == found_by_name[i]
+        or (one.verdict.is_uncertain and one == Match { ..found_by_name[i], verdict: one.verdict })
+    }
+  }
+
   folder = places.below(@layout.project, plan.split(path).0)
   var found = @renamer.find(text)
   for edit one in found {
@@ -75,6 +84,10 @@ fn Job.find_in_file(self, path: Str, text: [u8]) -> List<Match> {
 
 // Only a file whose bytes stay the same keeps its time, so that make rebuilds what has changed.
 fn Copier.begin_file(edit self, job: Job, move: Move) -> UnpackStep {
+  claim before matches.apply(text, found) {
+    Report.add_text(_, move.new_path, text, found) returned _
+  }
+
   file = job.project.open(move.entry.path)
   opened = file.stat()
   var modified: Int? = opened.modified.seconds

@@ -87,6 +87,8 @@ pub fn judge(
   text: [u8],
   span: Span,
 ) -> Verdict? {
+  claim if succeeds and result is some(verdict) { verdict.is_uncertain }
+
   mentions = readings.mentions_around(text, span)
   var search = Search { layout }, verdict: Verdict? = none, missed = List<(Size, Place)>()
   for index, mention in mentions {

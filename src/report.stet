@@ -9,20 +9,20 @@ pub type Report {
   replaced_count: Int = 0,
   uncertain_count: Int = 0,
 }
+  // Nothing is ever taken off the list.
+  claim every method { (old @lines).is_prefix_of(@lines) }
 
 pub fn Report.new(lists_all: Bool) -> Report { Report { lists_all } }
 
 // Names and text come from files, so they mustn't start a line or move the cursor.
-fn Report.add_line(edit self, line: Str) {
-  @lines.push(
-    printf.replace_control_chars(line.replace("\r", "\\r").replace("\n", "\\n").replace("\t", " "))
-  )
+fn printable(line: Str) -> Text {
+  printf.replace_control_chars(line.replace("\r", "\\r").replace("\n", "\\n").replace("\t", " "))
 }
 
 // Lists something about a whole entry.
 pub fn Report.note(edit self, path: Str, message: Str) {
   @uncertain_count += 1
-  @add_line("{path}: {message}")
+  @lines.push(printable("{path}: {message}"))
 }
 
 const context_bytes = 24
@@ -48,27 +48,56 @@ fn describe(text: [u8], found: Match) -> Text {
 }
 
 // `part` says where in the entry the match is.
+fn line_for(path: Str, part: Str, text: [u8], found: Match) -> Text {
+  printable("{path}:{part}: {describe(text, found)}")
+}
+
 fn Report.add_match(edit self, path: Str, part: Str, text: [u8], found: Match) {
-  claim if found.verdict.is_uncertain { @lines.size == old @lines.size + 1 }
+  claim if found.verdict.is_uncertain { @lines == old @lines + [line_for(path, part, text, found)] }
 
   if found.verdict.is_replaced { @replaced_count += 1 }
   if found.verdict.is_uncertain { @uncertain_count += 1 }
-  if found.verdict.is_uncertain or @lists_all {
-    @add_line("{path}:{part}: {describe(text, found)}")
-  }
+  if found.verdict.is_uncertain or @lists_all { @lines.push(line_for(path, part, text, found)) }
 }
 
 // Adds the matches in a short text, such as the entry's name.
 pub fn Report.add_part(edit self, path: Str, part: Str, text: [u8], found: [Match]) {
-  for each_match in found { @add_match(path, part, text, each_match) }
+  claim every one in found {
+    if one.verdict.is_uncertain { @lines.has(line_for(path, part, text, one)) }
+  }
+
+  for done, each_match in found {
+    invariant every one in found[..done] {
+      if one.verdict.is_uncertain { @lines.has(line_for(path, part, text, one)) }
+    }
+
+    @add_match(path, part, text, each_match)
+  }
+}
+
+// Only claims call this, since it reads the text from its start.
+fn line_number(text: [u8], found: Match) -> Text {
+  "{1 + text[..found.span.start].count(byte => byte == '\n')}"
 }
 
 // Adds the matches in a file. No replacement has a line break, so its lines keep their numbers.
 pub fn Report.add_text(edit self, path: Str, text: [u8], found: [Match]) {
   proved require matches.are_in_order(text, found)
+  claim every one in found {
+    if one.verdict.is_uncertain {
+      @lines.has(line_for(path, line_number(text, one), text, one))
+    }
+  }
 
   var line = 1, counted: Size = 0
-  for each_match in found {
+  for done, each_match in found {
+    invariant counted <= text.size and line == 1 + text[..counted].count(byte => byte == '\n')
+    invariant every one in found[..done] {
+      if one.verdict.is_uncertain {
+        @lines.has(line_for(path, line_number(text, one), text, one))
+      }
+    }
+
     start = each_match.span.start
     line += text[counted..start].count(byte => byte == '\n')
     counted = start
