@@ -9,6 +9,8 @@ echo 'BIAS=1' > shared/dsp/WaveFolder.conf
 touch shared/dsp/wave_folder_panel.png
 echo 'KNOBS=3' > 'Shared Parts/wavefolder knobs'
 echo 'JACKS=4' > 'Shared Parts/Wave Folder jacks'
+echo 'PINS=6' > 'Shared Parts/wavefolder_pins'
+echo 'WIDTH=7' > 'Shared Parts/wavefolder_width'
 
 cd modules/wave-folder
 ln -s ../../shared/dsp lib
@@ -24,14 +26,17 @@ PATH=lib . WaveFolder.conf
 . '../../Shared Parts/wavefolder knobs'
 . ../../Shared\ Parts/Wave\ Folder\ jacks
 PATH=. . "my wavefolder.sh"
-echo "$GAIN $BIAS $KNOBS $JACKS $LEDS"
+HERE=$PWD
+. "$HERE"/../../'Shared Parts'/wavefolder_pins
+eval ". \"../../Shared Parts/wavefolder_width\""
+echo "$GAIN $BIAS $KNOBS $JACKS $LEDS $PINS $WIDTH"
 END
 
 cd ..
 "$PROGRAM" wave-folder ring-mod --from 'Wave Folder' --to 'Ring Mod' > ../list
 rm -r wave-folder
 cd ring-mod
-[ "$(sh build.sh | xargs)" = 'Ring Mod: 256 8hp 2 1 3 4 5' ]
+[ "$(sh build.sh | xargs)" = 'Ring Mod: 256 8hp 2 1 3 4 5 6 7' ]
 [ -f src/ring_mod_panel.sh ]
 diff - ../../list <<'END'
 build.sh:2: left "lib/wavefolder_table": it names a shared part
@@ -40,4 +45,6 @@ build.sh:5: left "lib/wavefolder": it names a shared part
 build.sh:6: left "WaveFolder": it names a shared part
 build.sh:7: left "Parts/wavefolder": it names a shared part
 build.sh:8: left "Parts/Wave\ Folder": it names a shared part
+build.sh:11: left "/wavefolder_pins": it names a shared part
+build.sh:12: left "Parts/wavefolder_width": it names a shared part
 END
