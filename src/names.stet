@@ -105,17 +105,6 @@ pub proof fn first_byte_may_start(text: [u8], at: Int, word: Word) {
   claim if letters_end(text, at, word.letters, 0) is not none {
     may_start(word.letters[0], text[at])
   }
-
-  if 0 <= at < text.size <= 1 << 48 and text.decode_char(at) is some((char, _)) {
-    prove if text[at] < 128 {
-      char == Char(text[at])
-    } else {
-      Int(char) >= 128 and text[at] >= 0xc2
-    }
-
-    prove if char == long_s { text[at] == 0xc5 }
-    prove if char == kelvin_sign { text[at] == 0xe2 }
-  }
 }
 
 // Returns where the character at `at` ends, if it's `letter` in either case.

@@ -229,9 +229,7 @@ pub fn Renamer.find(self, text: [u8]) -> List<Match> {
   var found = List<Match>(), at: Size = 0
   while at < text.size {
     invariant matches.are_in_order(text, found)
-    invariant every one in found { matches.comes_before(one, at) }
     invariant at <= text.size and @misses_no_spelling(text, found, at)
-    invariant @misses_no_parted_name(text, found, at)
     invariant every one in found {
       if one.verdict.is_replaced { @match_at(text, one.span.start) == one }
     }
@@ -242,17 +240,12 @@ pub fn Renamer.find(self, text: [u8]) -> List<Match> {
       }
     }
 
-    invariant searches.size == @phrases.size
-      and every i, search in searches { search.name == @phrases[i] and search.text == text }
-
     if not @can_start[text[at]] {
       prove every pair in @pairs() { spelling_end(text, at, pair.old_name.words, 0) is none } by {
         names.first_byte_may_start(text, at, pair.old_name.words[0])
       }
 
-      prove every pair in @pairs() { not is_parted_at(text, at, pair.old_name.words) } by {
-        names.first_byte_may_start(text, at, pair.old_name.words[0])
-      }
+      prove every pair in @pairs() { not is_parted_at(text, at, pair.old_name.words) }
 
       at += 1
       continue
@@ -263,8 +256,6 @@ pub fn Renamer.find(self, text: [u8]) -> List<Match> {
     var reach = spelled?.span.end else at
     for done, edit search in searches {
       invariant @misses_no_parted_name(text, found, at)
-      invariant searches.size == @phrases.size
-        and every i, other in searches { other.name == @phrases[i] and other.text == text }
       invariant every name in @phrases[..done] {
         if is_parted_at(text, at, name.words) { reach > at }
       }
@@ -273,7 +264,6 @@ pub fn Renamer.find(self, text: [u8]) -> List<Match> {
         or spelled is not none
         or any one in found { matches.deals_with(one, at, at + 1) }
       invariant reach >= (spelled?.span.end else at)
-      invariant matches.are_in_order(text, found)
       invariant every one in found { matches.comes_before(one, at) }
       invariant @misses_no_spelling(text, found, at)
 

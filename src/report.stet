@@ -66,13 +66,7 @@ pub fn Report.add_part(edit self, path: Str, part: Str, text: [u8], found: [Matc
     if one.verdict.is_uncertain { @lines.has(line_for(path, part, text, one)) }
   }
 
-  for done, each_match in found {
-    invariant every one in found[..done] {
-      if one.verdict.is_uncertain { @lines.has(line_for(path, part, text, one)) }
-    }
-
-    @add_match(path, part, text, each_match)
-  }
+  for each_match in found { @add_match(path, part, text, each_match) }
 }
 
 // Only claims call this, since it reads the text from its start.
