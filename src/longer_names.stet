@@ -16,11 +16,16 @@ pub fn LongerNames.add(edit self, name: Name, verdict: ReasonToLeave) {
   _ = @verdicts.get_or_insert(key, verdict)
 }
 
+pub spec fn LongerNames.has_kept_name(self) -> Bool {
+  any _, verdict in @verdicts { verdict is :kept }
+}
+
 pub data Cover { end: Size, verdict: ReasonToLeave }
 
 // Returns the shortest of these names that begins at `start` and reaches to the span's end.
 fn LongerNames.starting_at(self, text: [u8], start: Size, span: Span, letters: [Char]) -> Cover? {
   claim if result is some(cover) { span.end <= cover.end <= text.size }
+  claim if result?.verdict == :kept { @has_kept_name() }
 
   var key = List<Char>(), at = start
   while key.size < @most_letters {
@@ -53,6 +58,7 @@ const most_bytes_per_letter = 7
 // stands for them, whatever else it has in it.
 pub fn LongerNames.covering(self, text: [u8], span: Span, letters: [Char] = []) -> Cover? {
   claim if result is some(cover) { span.end <= cover.end <= text.size }
+  claim if result?.verdict == :kept { @has_kept_name() }
 
   for start in reverse max(span.start - @most_letters * most_bytes_per_letter, 0)..span.start + 1 {
     if words.is_boundary(text, start) and @starting_at(text, start, span, letters) is some(cover) {

@@ -30,12 +30,15 @@ pub type Renamer {
   claim every pair in [@full] + @others {
     pair.old_name.words.size == 1 or @phrases.has(pair.old_name)
   }
+
   claim every name in @phrases {
     any pair in [@full] + @others { pair.old_name == name }
   }
 
 // The name and the abbreviations that the maker gave.
 pub spec fn Renamer.pairs(self) -> [Pair] { [@full] + @others }
+
+pub spec fn Renamer.keeps_a_name(self) -> Bool { @longer_names.has_kept_name() }
 
 // No spelling of an old name that starts before `limit` is missed, even inside a longer word.
 pub spec fn Renamer.misses_no_spelling(self, text: [u8], found: [Match], limit: Int) -> Bool {
@@ -66,7 +69,7 @@ fn initials_of(full: Pair) -> Pair? {
 }
 
 pub fn Renamer.new(full: Pair, others: List<Pair> = []) -> Renamer {
-  claim result.pairs() == [full] + others
+  claim result.pairs() == [full] + others and not result.keeps_a_name()
 
   old_names = ([full] + others).map(pair => pair.old_name)
   var can_start = [false; 256]
@@ -98,6 +101,9 @@ pub fn Renamer.keep(edit self, name: Name) { @longer_names.add(name, :kept) }
 
 // Leaves every spelling of something else's name alone, if it's the old name with more words.
 pub fn Renamer.learn(edit self, other: Str, verdict: ReasonToLeave) {
+  claim @pairs() == (old self).pairs()
+  claim if verdict is not :kept { @keeps_a_name() == (old self).keeps_a_name() }
+
   has_old_name = words.split(other)
     .any(word => @full.match_at(other, word.start, judge)?.verdict.is_replaced == true)
   if has_old_name and names.parse(other) is some(name) and name.key() != @full.old_name.key() {
@@ -119,6 +125,12 @@ fn judge(text: [u8], spelling: Spelling) -> Verdict? {
 }
 
 fn Pair.match_at(self, text: [u8], at: Size, judge_by: fn([u8], Spelling) -> Verdict?) -> Match? {
+  claim if result is some(one) {
+    @old_name.spelling_at(text, at) is some(spelling)
+      and one.span == spelling.span
+      and one.replacement == styles.respell(spelling.pieces, @new_name)
+  }
+
   spelling = try @old_name.spelling_at(text, at)
   var verdict = try judge_by(text, spelling)
   if verdict.is_replaced and encoded.is_chance_match(text, spelling.span) { verdict = :encoded }
@@ -152,6 +164,8 @@ fn Renamer.longest_at(self, text: [u8], at: Size) -> Match? {
     if pair.old_name.is_spelled_whole(text, at) { result is not none }
   }
 
+  claim result?.verdict != :kept
+
   var best = @full.match_at(text, at, judge)
   for done, pair in @others {
     invariant @full.is_covered(text, at, best)
@@ -181,6 +195,8 @@ fn Renamer.match_at(self, text: [u8], at: Size) -> Match? {
     if pair.old_name.is_spelled_whole(text, at) { result is not none }
   }
 
+  claim if result?.verdict == :kept { @keeps_a_name() }
+
   found = try @longest_at(text, at)
   cover = @longer_names.covering(text, found.span) else return found
   Match { span: Span { start: at, end: cover.end }, verdict: cover.verdict, replacement: "" }
@@ -195,6 +211,7 @@ fn Renamer.parted_at(self, edit search: parted.Search, text: [u8], at: Size) -> 
   }
 
   claim if result is some(one) { not one.verdict.is_replaced and starts_at(text, at, one) }
+  claim if result?.verdict == :kept { @keeps_a_name() }
 
   span = try search.span_at(at)
   if search.name.is_spelled_whole(text, at) { return none }
@@ -212,6 +229,9 @@ pub fn Renamer.find(self, text: [u8]) -> List<Match> {
   claim matches.are_in_order(text, result)
   claim @misses_no_spelling(text, result, text.size)
   claim @misses_no_parted_name(text, result, text.size)
+  claim every one in result {
+    one.verdict.is_replaced or one.verdict.is_uncertain or @keeps_a_name()
+  }
 
   // What's replaced is what `match_at` chose, and only a replacement hides another of its matches.
   // It knows nothing of parted names, so listing one changes no byte and hides nothing.
