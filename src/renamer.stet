@@ -124,12 +124,21 @@ fn judge(text: [u8], spelling: Spelling) -> Verdict? {
   }
 }
 
+// The replacement is the new name, in the style of the old one's spelling at that place.
+spec fn Pair.has_styled(self, text: [u8], found: Match) -> Bool {
+  @old_name.spelling_at(text, found.span.start) is some(spelling)
+    and found.span == spelling.span
+    and spelling.pieces.size > 0
+    and found.replacement == styles.respell(spelling.pieces, @new_name)
+}
+
+spec fn Renamer.has_styled(self, text: [u8], found: Match) -> Bool {
+  @initials?.has_styled(text, found) == true
+    or any pair in @pairs() { pair.has_styled(text, found) }
+}
+
 fn Pair.match_at(self, text: [u8], at: Size, judge_by: fn([u8], Spelling) -> Verdict?) -> Match? {
-  claim if result is some(one) {
-    @old_name.spelling_at(text, at) is some(spelling)
-      and one.span == spelling.span
-      and one.replacement == styles.respell(spelling.pieces, @new_name)
-  }
+  claim if result is some(one) { @has_styled(text, one) }
 
   spelling = try @old_name.spelling_at(text, at)
   var verdict = try judge_by(text, spelling)
@@ -165,9 +174,11 @@ fn Renamer.longest_at(self, text: [u8], at: Size) -> Match? {
   }
 
   claim result?.verdict != :kept
+  claim if result is some(one) and one.verdict.is_replaced { @has_styled(text, one) }
 
   var best = @full.match_at(text, at, judge)
   for done, pair in @others {
+    invariant if best is some(one) { @has_styled(text, one) }
     invariant @full.is_covered(text, at, best)
     invariant every earlier in @others[..done] { earlier.is_covered(text, at, best) }
     invariant every earlier in [@full] + @others[..done] {
@@ -196,6 +207,7 @@ fn Renamer.match_at(self, text: [u8], at: Size) -> Match? {
   }
 
   claim if result?.verdict == :kept { @keeps_a_name() }
+  claim if result is some(one) and one.verdict.is_replaced { @has_styled(text, one) }
 
   found = try @longest_at(text, at)
   cover = @longer_names.covering(text, found.span) else return found
