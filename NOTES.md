@@ -4,6 +4,11 @@
 - **Should `%20` end a word?** Its digits continue one, so the match in `doc/my%20wavefolder.md` is
   buried. By rule 4 it's left and listed, though the project's own file is renamed. In a path to a
   shared part it's listed as that. `doc/my%20WaveFolder.md` is renamed, as a capital starts a word.
+- **How far does rule 7 go for a path that's worked out when a script runs?** A variable at a path's
+  start is taken for the file's folder or the project's top, or `$HOME` for the home folder. If it
+  stands for another place, as in `$PARTS/wavefolder.h`, or the path is joined from several strings,
+  the name is renamed, and may not be listed. A link to the shared folder prevents that, unless the
+  project has a file of the same name.
 
 ## Rules that must always hold
 1. My old module, my shared parts and anything else that I already have are never changed.
@@ -54,8 +59,14 @@ Longer names and shared parts
 - A path in a text is tried from the file's folder and then from the project's top. If it leads to a
   shared part, its name is left and listed, as is the bare name of a file in a linked shared folder.
 - A path is read in the widest way that leads to something: as all that's in its quotes, then with
-  its backslashes and `%` escapes, and then as far as the nearest space or punctuation. It may begin
-  with `-I`, `-L` or an option's `=`, and with a variable, which stands for those same folders.
+  its backslashes, `%` escapes and `&amp;`, and then as far as the nearest space or punctuation.
+  Last, its name is cut at punctuation after the match, as in `wavefolder.h#top` or `wavefolder.h\"`.
+- A path may begin with `-I`, `-L` or an option's `=`, and with a variable, which stands for those
+  same folders. `~` and `$HOME` are tried as the home folder. Any other flag may come before `..` or
+  `/`, and a mark such as `@` or `%HERE%/` before `..`.
+- A quote beside a slash may be in the middle of a path, as in `"$HERE"/../'Shared Parts'/x`.
+- A path that leads nowhere else, and into a folder that can't be searched, is left and listed. A
+  linked shared folder that can't be read is listed, as is the folder around the project.
 - The `..` of a path in a text isn't adjusted for a copy at another depth. That of a link is.
 - An absolute link stays absolute. A link that leads nowhere is copied and listed.
 

@@ -32,8 +32,9 @@ uncertain match by its place in the copy:
 The copy mustn't exist yet, and appears whole or not at all. Binary files are copied byte for byte.
 Links to shared parts still reach them, wherever you put the copy. NOTES.md has the finer rules.
 
-A path in a text that leads to a shared part keeps its name, and is listed. It may have spaces if it
-fills a pair of double or single quotes on one line, or if each is written as `\ ` or `%20`. Any
+A path in a text that leads to a shared part keeps its name, and is listed. So does one into a
+folder that can't be read. It may have spaces if it fills a pair of double or single quotes on one
+line, if a name is quoted as in `../'Shared Parts'/x`, or if each is written as `\ ` or `%20`. Any
 other space ends a path, unless it's within the old name itself, since nothing shows where the path
 stops. So an unquoted `../Shared Parts/wavefolder.h` is renamed.
 
@@ -46,11 +47,43 @@ The exit code is 0 if the copy was made, whatever is listed, 1 if it failed, 2 f
 line, and 3 if the copy was made but the list couldn't be printed.
 
 ## What's proved
-- Renaming a text swaps the matches that were chosen for their replacements, and changes no other
-  byte. Reading and writing the file is only tested.
-- A match is only replaced if both its ends are word boundaries. Where those are is only tested.
+The proofs are about calls that return. They don't rule out a crash.
+
+Finding the name (src/occurrences.stet says what counts as the name)
+- The search misses no place where the old name or an `--also` abbreviation is written, in any case,
+  with nothing, a space, `-`, `_`, `__`, `%20`, `\ ` or `\_` between its words, even inside a longer
+  word. A match covers it, unless it starts inside an earlier match that's chosen for replacing.
+- In the same way, a match starts wherever such a name is in whole words that are parted by
+  punctuation, escapes, references or tags. Where that match ends is only tested.
+- Listing a parted name changes no byte. Of the matches that the search for spellings offers, only
+  one that's chosen for replacing can hide another.
+- Each match is replaced or marked for the list, unless `--keep` was given. Which matches `--keep`
+  covers is only tested, and so is the choice between replacing a whole word and leaving it.
+- A match is only replaced if both its ends are word boundaries.
+- These take for granted what a letter is, which letters differ only in case, where word boundaries
+  are, and how a typed name divides into words. Those are only tested.
+
+The list
+- Following a text's paths loses no match, and marks for the list each one whose fate it changes.
+- A text's matches go to the list before it's renamed. Each marked one gets a line, with the number
+  of the line where it starts, and no line is taken off. The wording and the printing are only
+  tested, as is that the matches in names and link targets are handed to the list.
+
+Style
+- A replacement is made from its own match, and is the new name's words in order. Each is in small
+  letters, in capitals or capitalized if the piece of the old spelling that it follows plainly is.
+  How a word is capitalized is only tested if it's an acronym or has letters outside ASCII.
+- With as many words as pieces, each separator is the old one. Otherwise none is made up, and if all
+  the old pieces were apart, so are the new words.
+- Cutting a spelling into those pieces is only tested. So is the case that a number, a lone capital
+  or an acronym gives in a spelling of mixed case.
+
+The copy
+- A text's matches are in order and inside it, and no two that are replaced overlap. Renaming it
+  swaps those for their replacements, and changes no other byte. Reading and writing the file is
+  only tested.
 - If the plan for a copy is accepted, it has every entry that was found, each at a path of its own.
-- What's renamed as text has no zero byte in it. The rest of telling text from binary is only tested.
+- What's renamed as text has no zero byte. The rest of telling text from binary is only tested.
 - A dry run writes no file, and a real run writes only by saving the copy.
 - The way up and down from one folder to another, with which a link is mended, ends at that folder.
   Choosing the two folders is only tested.
@@ -58,8 +91,14 @@ line, and 3 if the copy was made but the list couldn't be printed.
 The runtime checks on every file operation that nothing is written but the copy.
 
 ## What's only tested
-Finding the matches, their style, abbreviations, longer names, paths in text and the printed list
-are tested on examples, the matching against small models, and paths in text on generated ones too.
+The copy's text and the printed list are compared with a model, for drawn names in drawn styles,
+whole, buried and parted. That nothing else is taken for the name is tested against small models.
+Initials, clipped names, longer names and base64 are tested on examples.
+
+Nothing is proved about which paths in a text reach a shared part. That's tested on examples, on
+drawn ways of writing a path, and by having a shell run a copied script. Folders that can't be read
+are tested on a simulated disk.
+
 That binary files come out the same is tested up to 50 MB. Links are tested by having the kernel
 follow random tangles of them. That the copy is whole or absent is tested with simulated kills,
-power cuts, failing disks and two runs at once.
+power cuts, failing disks and two runs at once. No test changes a file while it's being read.
