@@ -60,7 +60,7 @@ Longer names and shared parts
   shared part, its name is left and listed, as is the bare name of a file in a linked shared folder.
 - A path is read in the widest way that leads to something: as all that's in its quotes, then with
   its backslashes, `%` escapes and `&amp;`, and then as far as the nearest space or punctuation.
-  Last, its name is cut at punctuation after the match, as in `wavefolder.h#top` or `wavefolder.h\"`.
+  Last, its name is cut at punctuation after the match, as in `wavefolder.h#top`.
 - A path may begin with `-I`, `-L` or an option's `=`, and with a variable, which stands for those
   same folders. `~` and `$HOME` are tried as the home folder. Any other flag may come before `..` or
   `/`, and a mark such as `@` or `%HERE%/` before `..`.
