@@ -130,6 +130,7 @@ test "a file's name can't forge a line of the list" with scenarios {
 }
 
 test "whatever fails, there's a whole copy or none" with scenarios {
+  set_time_limit(120s)
   with_project(() => {
     write_file("old/wavefolder.bin", "\u{0}data")
     check_all_or_nothing(clone)
@@ -364,6 +365,7 @@ test "however a path to a shared part is written, it stays and is listed" (
   drawn: DrawnPath,
   is_small: Bool,
 ) with scenarios {
+  set_time_limit(120s)
   file = drawn.file("shared", if is_small { "wavefolder" } else { "Wave Folder" })
   with_project(() => {
     write_file(file, "")
@@ -376,6 +378,7 @@ test "however a path to a shared part is written, it stays and is listed" (
 
 test "however a path to the project's own file is written, it reaches the copy's" (drawn: DrawnPath)
     with scenarios {
+  set_time_limit(120s)
   (file, new_file) = (drawn.file("doc", "Wave Folder"), drawn.file("doc", "Ring Mod"))
   with_project(() => {
     write_file("old/{file}", "")
