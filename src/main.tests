@@ -166,6 +166,25 @@ test "the name of a folder beside the project is left alone, as is a kept one" w
   })
 }
 
+test "a longer name is left alone if it has punctuation in it" with scenarios {
+  with_project(() => {
+    write_file("Sample & Hold - Lite/notes", "")
+    write_file("old/notes", "Sample & Hold Pro\nSample & Hold (v2)\nSample & Hold - Lite")
+    kept = "--keep 'Sample & Hold Pro' --keep 'Sample & Hold (v2)'"
+    expect run_command("old new --from 'Sample & Hold' --to orb {kept}").stdout
+      == "notes:3: left \"Sample & Hold - Lite\": a longer name, which a folder beside the project has\n"
+    expect read_file("new/notes") == read_file("old/notes")
+  })
+}
+
+test "a kept name that wraps to the next line isn't changed in silence" with scenarios {
+  with_project(() => {
+    write_file("old/notes", "// See the Wave Folder\n// Pro manual.")
+    expect run_command("{clone} --keep 'Wave Folder Pro'").stdout
+      == "notes:1: changed \"Wave Folder\" to \"Ring Mod\": it may be part of a longer name\n"
+  })
+}
+
 test "a path in a text keeps the name of the shared part that it leads to" with scenarios {
   line = each(
     `#include "../../shared/wavefolder/table.h"`,
