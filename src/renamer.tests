@@ -318,3 +318,60 @@ test "a kept name stays off the list when the old name in it is parted" {
   finder.keep(name("Dual Wave Folder Pro"))
   expect finder.verdicts("Dual Wave<br>Folder Pro, Wave<br>Folder Pro") == [:kept, :scattered]
 }
+
+// What may come between two words of a longer name, as it's typed or as a text has it.
+table Joint  | text: Str {
+  space      | " "
+  underscore | "_"
+  dot        | "."
+  dash       | " - "
+  ampersand  | " & "
+  bracket    | " ("
+  angle      | " <"
+  apostrophe | "’"
+  line       | "\n  // "
+}
+
+table Markup | text: Str {
+  escape     | `\n`
+  reference  | " &amp; "
+  tag        | " <b>"
+  url        | "%20-%20"
+}
+
+// A longer name is Dual Wave Folder Pro, less its first word, its last or neither.
+data DrawnLongerName { extra: ExtraWords, joints: [Joint; 3] }
+type ExtraWords = first | last | both
+
+fn DrawnLongerName.written(self, before: Str, inside: Str, after: Str) -> Text {
+  (first, last) = ("Dual{before}", "{after}Pro")
+  "{if @extra is :last { "" } else { first }}Wave{inside}Folder{if @extra is :first { "" } else { last }}"
+}
+
+// Returns a renamer that knows this name, and the name as it was typed.
+fn DrawnLongerName.taught(self, is_kept: Bool) -> (Renamer, Text) {
+  typed = @written(@joints[0].text, @joints[1].text, @joints[2].text)
+  var finder = renamer("Wave{@joints[1].text}Folder")
+  if is_kept { finder.keep(name(typed)) } else { finder.learn(typed, :longer_name) }
+  (finder, typed)
+}
+
+test "a longer name is left alone as it was typed, whatever is between its words" (
+  drawn: DrawnLongerName,
+  is_kept: Bool,
+) {
+  (finder, typed) = drawn.taught(is_kept)
+  expect finder.verdicts("a {typed} z") == [if is_kept { Verdict.kept } else { :longer_name }]
+}
+
+test "however a longer name's words are parted, it's kept or else listed" (
+  drawn: DrawnLongerName,
+  is_kept: Bool,
+  joint: Joint,
+  markup: Markup?,
+) {
+  (finder, _) = drawn.taught(is_kept)
+  gap = markup?.text else joint.text
+  [verdict] = finder.verdicts(drawn.written(gap, " ", gap)) else panic("there's one match")
+  expect verdict is :kept or verdict.is_uncertain
+}
