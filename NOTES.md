@@ -33,7 +33,7 @@ Matching
 - In such a run, `<` and `&` may also be mere punctuation, so `Wave<Folder>` is listed. A byte that
   isn't UTF-8 is punctuation there if it's below 0xC0. A match inside one of its tags is judged by
   itself.
-- `--keep` takes such a match off the list, unless only white space and `-_./\:+*#>` part its words.
+- `--keep` takes such a match off the list.
 - A name given as one word is also found with a separator in it. That's replaced and listed if
   three letters are on each side or a number starts or ends there, and otherwise left and listed.
 - Initials are replaced if they're in capitals or part of an identifier, and listed either way.
@@ -55,6 +55,9 @@ Longer names and shared parts
 - A name that is the old one with more words is left and listed if it's the new name, a folder or
   link beside the project, or, less its extension, something in a linked shared folder that the
   project has no file of its own for. Hidden folders and those above the project aren't searched.
+- Such a name, or a kept one, may have the usual separators, a dot, or the punctuation that it was
+  given with. If a line break, other punctuation or a short run of markup comes before or after the
+  old name in it, the match is renamed and listed.
 - Any other compound is renamed, be it `WaveFolderWidget` or `WaveFolderPro`, unless it's kept.
 - A path in a text is tried from the file's folder and then from the project's top. If it leads to a
   shared part, its name is left and listed, as is the bare name of a file in a linked shared folder.

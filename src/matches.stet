@@ -11,6 +11,7 @@ pub table Verdict | is_replaced: Bool | is_uncertain: Bool | reason: Str {
   clipped         | false             | true               | "it may be short for the name"
   encoded         | false             | true               | "inside what looks like base64"
   longer_name     | false             | true               | "a longer name, which a folder beside the project has"
+  maybe_longer    | true              | true               | "it may be part of a longer name"
   already_new     | false             | true               | "it's the new name already"
   kept            | false             | false              | "given to --keep"
   outside         | true              | true               | "a path outside the project, where nothing has that name"

@@ -79,6 +79,21 @@ fn escape_end(text: [u8], at: Size) -> Size? {
   if text.get(end) == ';' { end + 1 } else { none }
 }
 
+// Returns where the next word starts that's no part of an escape or a tag.
+pub fn gap_end(text: [u8], start: Size) -> Size {
+  var from = Cursor { at: start, is_in_tag: false }
+  loop {
+    word = next_word(text, from)
+    if escape_end(text, word.at) is some(at) {
+      from = Cursor { ..word, at }
+    } else if word.is_in_tag and text[word.at..].find('>') is some(close) {
+      from = Cursor { at: word.at + close + 1, is_in_tag: false }
+    } else {
+      return word.at
+    }
+  }
+}
+
 // A search for one name in one text. In a drawing, thousands of matches may begin in one run of
 // tags, so it remembers what it has read.
 pub type Search {

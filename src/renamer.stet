@@ -210,8 +210,16 @@ fn Renamer.match_at(self, text: [u8], at: Size) -> Match? {
   claim if result is some(one) and one.verdict.is_replaced { @has_styled(text, one) }
 
   found = try @longest_at(text, at)
-  cover = @longer_names.covering(text, found.span) else return found
-  Match { span: Span { start: at, end: cover.end }, verdict: cover.verdict, replacement: "" }
+  if @longer_names.covering(text, found.span) is some(cover) {
+    return Match {
+      span: Span { start: at, end: cover.end },
+      verdict: cover.verdict,
+      replacement: "",
+    }
+  }
+
+  is_in_doubt = found.verdict is :certain and @longer_names.may_cover(text, found.span)
+  if is_in_doubt { Match { ..found, verdict: :maybe_longer } } else { found }
 }
 
 // Returns a match for a name whose words are parted in a way that no spelling allows for.
