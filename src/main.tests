@@ -238,6 +238,14 @@ test "an accent is found whether or not it's stored apart from its letter" with 
   })
 }
 
+test "a kept name is left alone if its accent is stored apart from its letter" with scenarios {
+  with_project(() => {
+    write_file("old/notes", "E\u{301}cho Pro")
+    expect run_command("old new --from \u{e9}cho --to orb --keep '\u{e9}cho pro'").stdout == ""
+    expect read_file("new/notes") == "E\u{301}cho Pro"
+  })
+}
+
 fn shared_line(place: Str, spelling: Str) -> Text {
   "{place}: left \"{spelling}\": it names a shared part\n"
 }
