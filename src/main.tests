@@ -1,5 +1,6 @@
 // These tests run the real main on a simulated machine.
 import file_details
+import unicode
 import server/scenarios {
   CommandResult, check_all_or_nothing, check_concurrent, main_host, read_file, read_file_bytes,
   run_command, write_file,
@@ -243,6 +244,24 @@ test "a kept name is left alone if its accent is stored apart from its letter" w
     write_file("old/notes", "E\u{301}cho Pro")
     expect run_command("old new --from \u{e9}cho --to orb --keep '\u{e9}cho pro'").stdout == ""
     expect read_file("new/notes") == "E\u{301}cho Pro"
+  })
+}
+
+fn in_form(text: Str, is_apart: Bool) -> Text {
+  if is_apart { unicode.nfd(text) } else { unicode.nfc(text) }
+}
+
+test "every name is found in either form of its accents, whichever it was given in" with scenarios {
+  (is_given_apart, is_written_apart) = (each(false, true), each(false, true))
+  options = "--from écho --to écho-été --keep écho-pro --also ék=orb"
+  with_project(() => {
+    write_file(in_form("écho-lite/notes", is_given_apart), "")
+    write_file(in_form("shared/écho_table.h", is_given_apart), "")
+    file_details.make_symlink("../shared", "old/lib")
+    unchanged = "écho pro, écho lite, écho table, écho été"
+    write_file("old/notes", in_form("{unchanged}, ék, écho", is_written_apart))
+    expect run_command(in_form("old new {options}", is_given_apart)).stdout.lines().size == 3
+    expect read_file("new/notes") == in_form("{unchanged}, orb, échoété", is_written_apart)
   })
 }
 
