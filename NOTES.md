@@ -41,6 +41,7 @@ Matching
   match, and aren't listed.
 - A word of four letters or more that is the name with vowels or endings dropped is left and listed,
   until the maker says what it becomes.
+- Every name is found whether or not its accents are stored apart from their letters.
 - A match of up to five bytes in what looks like base64 is left and listed.
 
 Style

@@ -17,6 +17,14 @@ pub type LongerNames { by_key: Map<List<Char>, LongerName> = Map(), most_letters
 pub fn LongerNames.new() -> LongerNames { LongerNames {} }
 
 pub fn LongerNames.add(edit self, name: Name, verdict: ReasonToLeave) {
+  claim if verdict is not :kept { @has_kept_name() == (old self).has_kept_name() }
+
+  for form in name.forms() { @add_form(form, verdict) }
+}
+
+fn LongerNames.add_form(edit self, name: Name, verdict: ReasonToLeave) {
+  claim if verdict is not :kept { @has_kept_name() == (old self).has_kept_name() }
+
   key = name.key()
   @most_letters = max(@most_letters, key.size)
   edit known = @by_key.get_or_insert(key, LongerName { verdict })

@@ -62,15 +62,19 @@ fn read_pair(from: Str, to: Str) -> Pair {
   Pair { old_name: read_name(from), new_name: read_new_name(to) }
 }
 
+// Returns the pair with its accents joined to their letters, and then with them apart if it has
+// any.
+fn read_forms(from: Str, to: Str) -> List<Pair> {
+  joined = read_pair(unicode.nfc(from), unicode.nfc(to))
+  apart = read_pair(unicode.nfd(from), unicode.nfd(to))
+  if apart.old_name.key() == joined.old_name.key() { [joined] } else { [joined, apart] }
+}
+
 fn read_renamer(options: Options) -> Renamer {
-  full = read_pair(unicode.nfc(options.from), unicode.nfc(options.to))
-  var others = options.also.map(((short, new_short)) => read_pair(short, new_short))
-
-  // Files from a Mac often store an accent apart from its letter.
-  decomposed = read_pair(unicode.nfd(options.from), unicode.nfd(options.to))
-  if decomposed.old_name.key() != full.old_name.key() { others.push(decomposed) }
-
-  var renamer = Renamer(full, others)
+  full = read_forms(options.from, options.to)
+  var others = List<Pair>()
+  for (short, new_short) in options.also { others.append(read_forms(short, new_short)) }
+  var renamer = Renamer(full[0], others + full[1..])
   for kept in options.keep { renamer.keep(read_name(kept)) }
   renamer
 }

@@ -37,6 +37,13 @@ pub fn parse(typed: Str) -> Name? {
   if found.is_empty() { none } else { Name { words: found } }
 }
 
+// Files from a Mac often store an accent apart from its letter, so this returns the name with its
+// accents joined, and with them apart.
+pub fn Name.forms(self) -> List<Name> {
+  typed = @words.map(word => word.gap_before + word.typed).join("")
+  [unicode.nfc(typed), unicode.nfd(typed)].filter_map(form => parse(form))
+}
+
 // Returns the letters that every spelling of this name has.
 pub fn Name.key(self) -> List<Char> { @words.flat_map(word => word.letters) }
 

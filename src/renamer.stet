@@ -1,5 +1,6 @@
 // Finds the old name in a text, and decides which matches are real.
 import system
+import unicode
 import ./abbreviations
 import ./encoded
 import ./longer_names { LongerNames, ReasonToLeave }
@@ -104,9 +105,10 @@ pub fn Renamer.learn(edit self, other: Str, verdict: ReasonToLeave) {
   claim @pairs() == (old self).pairs()
   claim if verdict is not :kept { @keeps_a_name() == (old self).keeps_a_name() }
 
-  has_old_name = words.split(other)
-    .any(word => @full.match_at(other, word.start, judge)?.verdict.is_replaced == true)
-  if has_old_name and names.parse(other) is some(name) and name.key() != @full.old_name.key() {
+  joined = unicode.nfc(other)  // as the full name's accents are
+  has_old_name = words.split(joined)
+    .any(word => @full.match_at(joined, word.start, judge)?.verdict.is_replaced == true)
+  if has_old_name and names.parse(joined) is some(name) and name.key() != @full.old_name.key() {
     @longer_names.add(name, verdict)
   }
 }
