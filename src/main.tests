@@ -523,6 +523,21 @@ test "what's joined to the front of a path doesn't hide it" with scenarios {
   )
 }
 
+test "a variable may end in its own slash, as make's $(dir) does" with scenarios {
+  expect_shared("{each("$(HERE)", "$\{HERE}", "$HERE", "$(dir $(ME))")}../shared/wavefolder.h")
+}
+
+test "a path through a link keeps its name where the project has a namesake" with scenarios {
+  line = "{each("$(HERE)", "@PROJECT_SOURCE_DIR@/", "-isystem", "“")}lib/WaveFolder.h"
+  with_project(() => {
+    write_file("shared/WaveFolder.h", "")
+    file_details.make_symlink("../shared", "old/lib")
+    write_file("old/user", line)
+    expect run_command(clone).stdout.ends_with(": it names a shared part\n")
+    expect read_file("new/user") == line
+  })
+}
+
 test "a path may have the escapes of JSON or XML" with scenarios {
   expect_shared(each(`"..\/Shared Parts\/wavefolder.h"`, `href="../R&amp;D/wavefolder/table.h"`))
 }
