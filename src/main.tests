@@ -351,6 +351,10 @@ table Lead | text: Str {
   template | "@srcdir@/"
   quoted   | `"$HERE"/`
   command  | `-I"$(dirname "$0")"/`
+  make_dir | "$(HERE)"
+  prefix   | "-I$\{HERE}"
+  batch    | "%HERE%/"
+  comment  | "//"
 }
 
 table Tail | text: Str {
@@ -418,6 +422,23 @@ test "however a path to a shared part is written, it stays and is listed" (
     write_file("old/src/user", drawn.line("../{file}"))
     listed = run_command(clone).stdout
     expect read_file("new/src/user") == drawn.line("../{file}")
+    expect listed.lines().size == 1 and listed.ends_with(": it names a shared part\n")
+  })
+}
+
+test "however a path through a link is written, a namesake doesn't hide the shared part" (
+  drawn: DrawnPath,
+) with scenarios {
+  set_time_limit(120s)
+  file = drawn.file("dsp", "wavefolder")
+  line = drawn.line("lib/{file}")
+  with_project(() => {
+    write_file("shared/{file}", "")
+    write_file("old/doc/{file}", "")
+    file_details.make_symlink("../shared", "old/lib")
+    write_file("old/user", line)
+    listed = run_command(clone).stdout
+    expect read_file("new/user") == line
     expect listed.lines().size == 1 and listed.ends_with(": it names a shared part\n")
   })
 }
