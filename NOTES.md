@@ -66,8 +66,9 @@ Longer names and shared parts
   its backslashes, `%` escapes and `&amp;`, and then as far as the nearest space or punctuation.
   Last, its name is cut at punctuation after the match, as in `wavefolder.h#top`.
 - A path may begin with `-I`, `-L` or an option's `=`, and with a variable, which stands for those
-  same folders. `~` and `$HOME` are tried as the home folder. Any other flag may come before `..` or
-  `/`, and a mark such as `@` or `%HERE%/` before `..`.
+  same folders. It's written with `$`, or as `@HERE@` or `%HERE%`, and `$(HERE)` may end in its own
+  slash. `~` and `$HOME` are tried as the home folder. Any other flag, or a mark such as `@` or `//`,
+  may come before `..` or a name that the project has, and a flag before `/` too.
 - A quote beside a slash may be in the middle of a path, as in `"$HERE"/../'Shared Parts'/x`.
 - A path that leads nowhere else, and into a folder that can't be searched, is left and listed. A
   linked shared folder that can't be read is listed, as is the folder around the project.

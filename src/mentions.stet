@@ -1,4 +1,5 @@
 // Paths that a text mentions. One that leads to a shared part has to keep that part's name.
+import unicode
 import ./links { Layout }
 import ./matches { Verdict }
 import ./places { Place }
@@ -16,6 +17,22 @@ fn KnownNames.may_be_folder(self, folder: Str) -> Bool {
   // Most of what's between two quotes is prose or code.
   first = folder.cut('/').0
   first.find_in(readings.path_ends) is none or @own.has(first)
+}
+
+// Returns the folder, and the project's own folders that it may be with a flag or a mark joined to
+// its front, as in -Tlib and #lib.
+fn KnownNames.with_unmarked(self, folder: Str) -> List<Str> {
+  var folders: List<Str> = [folder]
+  first = folder.cut('/').0
+  if readings.may_be_plain_name(first) or first.find_in(readings.path_ends) is not none {
+    return folders
+  }
+
+  for (at, _) in unicode.char_indices(first) {
+    if at > 0 and @own.has(first[at..]) { folders.push(folder[at..]) }
+  }
+
+  folders
 }
 
 // A compiler may find a shared header by its name alone.
@@ -68,7 +85,7 @@ fn Search.parents(
   mention: Mention,
 ) -> List<Place> {
   var found = List<Place>()
-  for folder in mention.folders {
+  for folder in mention.folders.flat_map(written => known.with_unmarked(written)) {
     if not known.may_be_folder(folder) { continue }
     for start in [file_folder, @layout.project[..]] {
       if @reach(start, with_home(folder)) is some(parent) { found.push_unique(parent) }

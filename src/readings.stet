@@ -193,11 +193,20 @@ pub fn Mention.shorter_names(self) -> List<Str> {
 
 // Returns the ways to read the folder of a path, given the text that comes before it.
 fn read_folder(lead: [u8], written: Str) -> List<Text> {
-  folder = without_lead(written, is_after_variable: lead.last() is some(')' | '}'))
+  is_after_variable = lead.last() is some(')' | '}')
+  folder = without_lead(written, is_after_variable)
   var folders: List<Text> = [folder]
+  if joined_to_variable(written, is_after_variable) is some(path) { folders.insert(0, path) }
   if from_home(lead, written) is some(path) { folders.insert(0, path) }
   if without_mark(folder) is some(unmarked) { folders.push(unmarked) }
   folders
+}
+
+// A variable may end in its own slash, as in $(HERE)lib and $HERE../lib.
+fn joined_to_variable(folder: Str, is_after_variable: Bool) -> Str? {
+  first = folder.cut('/').0
+  if first.has('$') and first.ends_with("..") { return folder[first.size - 2..] }
+  if is_after_variable and not first.is_empty() { folder } else { none }
 }
 
 // Returns a path that starts with $HOME as one that starts with ~.
@@ -209,16 +218,19 @@ fn from_home(lead: [u8], folder: Str) -> Text? {
 }
 
 // Drops a compiler's flag, and a variable that is taken to stand for the project, as in -I../lib,
-// $HERE/../lib and ${KIPRJMOD}/../lib. The variable in "$CC ../lib" is no part of the path.
+// $HERE/lib, ${KIPRJMOD}/lib and @srcdir@/lib. The variable in "$CC ../lib" is no part of the path.
 fn without_lead(folder: Str, is_after_variable: Bool) -> Str {
   path = folder.strip_prefix("-I") else folder.strip_prefix("-L") else folder
   (first, rest) = path.cut('/')
-  is_variable = (is_after_variable or first.starts_with("$")) and first.find_in(path_ends) is none
+  is_template = first.size > 2 and first[0] is '@' | '%' and first[first.size - 1] == first[0]
+  is_variable = (is_after_variable or first.starts_with("$") or is_template)
+    and first.find_in(path_ends) is none
   if is_variable { rest else "." } else { path }
 }
 
-// Any other flag or mark shows by the path after it, as in -T../lib, -T/lib and %HERE%/../lib.
+// Any other flag or mark shows by the path after it, as in -T../lib, -T/lib and //../lib.
 fn without_mark(folder: Str) -> Str? {
+  if folder.strip_prefix("//") is some(commented) { return commented }
   (first, rest) = folder.cut('/')
   if first.find_in(path_ends) is not none or first == ".." { return none }
   if first.ends_with("..") and not first.ends_with("...") { return folder[first.size - 2..] }
@@ -227,6 +239,6 @@ fn without_mark(folder: Str) -> Str? {
   if first.starts_with("-") { folder[first.size..] } else { none }
 }
 
-fn may_be_plain_name(name: Str) -> Bool {
+pub fn may_be_plain_name(name: Str) -> Bool {
   name.starts_with(".") or name.starts_with("_") or words.kind_at(name, 0) is not :gap
 }
