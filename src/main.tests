@@ -218,6 +218,15 @@ test "any other path in a text is renamed" with scenarios {
   })
 }
 
+const astray = "a path through the old module's folder, which won't reach the copy"
+
+test "a path through the project's own folder is listed if it won't reach the copy" with scenarios {
+  with_project(() => {
+    write_file("old/build.sh", "cc {each("/here", "..")}/old/wave_folder")
+    expect run_command(clone).stdout.ends_with("/old/ring_mod\": {astray}\n")
+  })
+}
+
 test "a binary file that has the old name in it is listed" with scenarios {
   with_project(() => {
     write_file("old/firmware", "\u{0}WAVE FOLDER\u{0}wavefolder")
