@@ -227,6 +227,23 @@ test "a path through the project's own folder is listed if it won't reach the co
   })
 }
 
+// The disk says whether the path in the copy's text leads to the copy's file.
+test "a path to the project's own file is listed just if it won't reach the copy's" with scenarios {
+  set_time_limit(120s)
+  (top, new_top) = (each("wave-folder", "m12"), each("ring-mod", "RingMod", "far/ring-mod"))
+  way = each("src/..", "../{top}", "/here/{top}", "../../here/{top}", "../current", "lib/../{top}")
+  scenarios.run(main, autostart: false, () => {
+    for path in ["{top}/src/a", "{top}/wavefolder.c", "shared/a", "far/a"] { write_file(path, "") }
+    write_file("{top}/user", "{way}/wavefolder.c")
+    file_details.make_symlink(system.any_path(top), "current")
+    file_details.make_symlink("../shared", "./{top}/lib")
+    listed = run_command("{top} {new_top} --from wave-folder --to ring-mod").stdout
+    path = read_file("{new_top}/user") else panic("the text is copied")
+    reached = places.reach(places.below(["here"], new_top), path)
+    expect listed.is_empty() == (reached == :place(places.below(["here"], "{new_top}/ringmod.c")))
+  })
+}
+
 test "a binary file that has the old name in it is listed" with scenarios {
   with_project(() => {
     write_file("old/firmware", "\u{0}WAVE FOLDER\u{0}wavefolder")
