@@ -72,6 +72,8 @@ Longer names and shared parts
 - A quote beside a slash may be in the middle of a path, as in `"$HERE"/../'Shared Parts'/x`.
 - A path that leads nowhere else, and into a folder that can't be searched, is left and listed. A
   linked shared folder that can't be read is listed, as is the folder around the project.
+- A path that comes into the project from outside, as `/work/m12/wavefolder.c` does, is renamed. It's
+  listed if it then won't lead to the copy, as far as its folder exists.
 - The `..` of a path in a text isn't adjusted for a copy at another depth. That of a link is.
 - An absolute link stays absolute. A link that leads nowhere is copied and listed.
 

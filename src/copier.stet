@@ -16,6 +16,7 @@ pub type Job {
   project: io.Folder,
   layout: Layout,
   renamer: Renamer,
+  renamed_top: Text,  // what the name of the project's folder becomes in a text
   moves: List<Move>,
   omitted: List<Place>,
   known_names: KnownNames,
@@ -31,7 +32,16 @@ pub fn Job.new(
   omitted = entries
     .filter(entry => entry.kind is :omitted(_))
     .map(entry => places.below(layout.project, entry.path))
-  Job { project, layout, renamer, moves: plan.moves(entries, renamer), omitted, known_names }
+  top = layout.project.last() else panic("the copy is outside the project, so that isn't the root")
+  Job {
+    project,
+    layout,
+    renamer,
+    renamed_top: renamer.rename_file(top),
+    moves: plan.moves(entries, renamer),
+    omitted,
+    known_names,
+  }
 }
 
 // What has still to be written of the current file.
@@ -71,10 +81,12 @@ fn Job.find_in_file(self, path: Str, text: [u8]) -> List<Match> {
   var found = @renamer.find(text)
   for edit one in found {
     if one.verdict.is_replaced {
-      one.verdict = mentions.judge(@layout, @known_names, folder, text, one.span) else one.verdict
+      one.verdict =
+        mentions.judge(@layout, @renamed_top, @known_names, folder, text, one.span) else one.verdict
     } else if one.verdict is :buried
         and mentions.follows_encoded_space(text, one.span)
-        and mentions.judge(@layout, @known_names, folder, text, one.span) == :shared_part {
+        and mentions.judge(@layout, @renamed_top, @known_names, folder, text, one.span)
+          == :shared_part {
       one.verdict = :shared_part
     }
   }

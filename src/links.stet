@@ -25,10 +25,12 @@ fn route(from: [Text], to: [Text]) -> Route {
   Route { levels_up: from.size - common, down: to[common..] }
 }
 
+fn Layout.enters(self, step: Step) -> Bool { not @is_own(step.from) and @is_own(step.to) }
+
 // A step that stays on one side of the project's edge works in the copy too. So does a step through
 // one of the project's own links, since that link is mended in its turn.
 fn Layout.crosses_edge(self, step: Step) -> Bool {
-  if @is_own(step.from) { step.name == ".." and not @is_own(step.to) } else { @is_own(step.to) }
+  @enters(step) or (@is_own(step.from) and step.name == ".." and not @is_own(step.to))
 }
 
 // Returns how many of the first steps can't be taken from the copy. The dots that come next count
@@ -65,4 +67,29 @@ pub fn Layout.retarget(self, renamer: Renamer, trail: Trail) -> Text {
   } else {
     parts.join("/")
   }
+}
+
+// Returns where a place would be for the copy, if nothing in the project were renamed.
+fn Layout.moved(self, place: [Text]) -> Place {
+  if @is_own(place) { @new_folder + place[@project.size..] } else { place }
+}
+
+// A path in a text isn't mended as a link is, so the project's folder just becomes `renamed_top` in
+// it. Returns true if one that comes into the project from outside then misses the copy.
+pub fn Layout.goes_astray(self, renamed_top: Str, trail: Trail) -> Bool {
+  if not trail.steps.any(step => @enters(step)) { return false }
+  var at: Place = if trail.is_absolute { [] } else { @moved(trail.steps[0].from) }
+  for step in trail.steps {
+    if not @crosses_edge(step) and at == @moved(step.from) {
+      at = @moved(step.to)
+    } else if step.name == ".." {
+      _ = at.pop()
+    } else if step.from + [step.name] == @project {
+      at.push(renamed_top)
+    } else if step.name is not "" | "." {
+      at.push(step.name)
+    }
+  }
+
+  at != @moved(trail.end)
 }

@@ -48,13 +48,17 @@ fn KnownNames.has_shared_file(self, mentions: [Mention]) -> Bool {
 }
 
 // Whose a name is, and what that means for a match in it.
-table Owner | verdict: Verdict? {
-  project   | none
-  shared    | :shared_part
+table Owner   | verdict: Verdict? {
+  project     | none
+  old_project | :astray  // It's the project's, but the copy's path won't lead to the copy.
+  shared      | :shared_part
 }
 
+// A folder that a path's last name may be in, and the way there.
+data Parent { start: Place, path: Text, place: Place }
+
 // The paths that were tried for one match.
-type Search { layout: read Layout, was_denied: Bool = false }
+type Search { layout: read Layout, renamed_top: Str, was_denied: Bool = false }
 
 fn Search.reach(edit self, start: [Text], path: Str) -> Place? {
   match places.reach(start, path) {
@@ -66,10 +70,17 @@ fn Search.reach(edit self, start: [Text], path: Str) -> Place? {
   none
 }
 
-fn Search.owner(edit self, parent: Place, name: Str) -> Owner? {
-  if parent + [Text(name)] == @layout.project { return :project }
-  if @reach(parent, name) is none { return none }
-  if @layout.is_own(parent) { :project } else { :shared }
+fn Search.goes_astray(self, parent: Parent, name: Str) -> Bool {
+  @layout.goes_astray(@renamed_top, places.follow(parent.start, "{parent.path}/{name}"))
+}
+
+fn Search.owner(edit self, parent: Parent, name: Str) -> Owner? {
+  if parent.place + [Text(name)] != @layout.project {
+    if @reach(parent.place, name) is none { return none }
+    if not @layout.is_own(parent.place) { return :shared }
+  }
+
+  if @goes_astray(parent, name) { :old_project } else { :project }
 }
 
 fn with_home(folder: Str) -> Text {
@@ -83,22 +94,26 @@ fn Search.parents(
   known: KnownNames,
   file_folder: [Text],
   mention: Mention,
-) -> List<Place> {
-  var found = List<Place>()
+) -> List<Parent> {
+  var found = List<Parent>()
   for folder in mention.folders.flat_map(written => known.with_unmarked(written)) {
     if not known.may_be_folder(folder) { continue }
+    path = with_home(folder)
     for start in [file_folder, @layout.project[..]] {
-      if @reach(start, with_home(folder)) is some(parent) { found.push_unique(parent) }
+      if @reach(start, path) is some(place) and not found.any(parent => parent.place == place) {
+        found.push(Parent { start, path, place })
+      }
     }
   }
 
   found
 }
 
-// Returns a verdict for a match that names a shared part, or may. `file_folder` is where the text
-// is.
+// Returns a verdict for a match that names a shared part, or may, or whose path won't reach the
+// copy. `file_folder` is where the text is.
 pub fn judge(
   layout: Layout,
+  renamed_top: Str,
   known: KnownNames,
   file_folder: [Text],
   text: [u8],
@@ -107,15 +122,23 @@ pub fn judge(
   claim if succeeds and result is some(verdict) { verdict.is_uncertain }
 
   mentions = readings.mentions_around(text, span)
-  var search = Search { layout }, verdict: Verdict? = none, missed = List<(Size, Place)>()
+  var search = Search { layout, renamed_top }
+  var verdict: Verdict? = none
+  var missed = List<(Size, Parent)>()
   for index, mention in mentions {
     for parent in search.parents(known, file_folder, mention) {
       if search.owner(parent, mention.name) is some(owner) { return owner.verdict }
 
       // In "../shared/notes describes the Wave Folder", the path ends before the match.
-      is_sentence = mention.first_word is some(word) and search.reach(parent, word) is not none
-      if not layout.is_own(parent) and not is_sentence { verdict = :outside }
+      is_sentence =
+        mention.first_word is some(word) and search.reach(parent.place, word) is not none
       missed.push((index, parent))
+      if is_sentence { continue }
+      if not layout.is_own(parent.place) {
+        verdict = :outside
+      } else if search.goes_astray(parent, mention.name) {
+        verdict = :astray
+      }
     }
   }
 
