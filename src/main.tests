@@ -769,6 +769,14 @@ test "a match in a tag between the name's words is still replaced" with scenario
   })
 }
 
+test "the list shows only the ends of a long run of tags" with scenarios {
+  text = "Wave{`<path d="M 0,0 L 10,10"/>`.repeat(1000)}Folder"
+  with_project(() => {
+    (listed, _) = clone_file("panel.svg", text)
+    expect listed == parted_line("panel.svg:1", "{text.first_bytes(80)}…{text.last_bytes(80)}")
+  })
+}
+
 test "a name's own punctuation is listed where it's written as a reference" with scenarios {
   with_project(() => {
     (listed, copied) =
