@@ -1,0 +1,16 @@
+import ./matches { Verdict }
+
+type Repeats = Int where 0 <= it <= 2000
+
+test "a match's line is short, however long the match is" (
+  piece: List<u8>,
+  repeats: Repeats,
+  verdict: Verdict,
+) {
+  text = concat(["Wave", List.filled(repeats, piece).join([]), "Folder"])
+  found = Match { span: Span { start: 0, end: text.size }, verdict, replacement: "RingMod" }
+  var report = Report(lists_all: true)
+  report.add_text("panel.svg", text, [found])
+  expect report.lines[0].char_count() < 1000
+  expect report.lines[0].contains(`"Wave`) and report.lines[0].contains(`Folder"`)
+}
