@@ -33,7 +33,7 @@ Matching
 - In such a run, `<` and `&` may also be mere punctuation, so `Wave<Folder>` is listed. A byte that
   isn't UTF-8 is punctuation there if it's below 0xC0. A match inside one of its tags is judged by
   itself.
-- `--keep` takes such a match off the list.
+- `--keep` takes such a match off the list. The list shows only the ends of one over 160 bytes.
 - A name given as one word is also found with a separator in it. That's replaced and listed if
   three letters are on each side or a number starts or ends there, and otherwise left and listed.
 - Initials are replaced if they're in capitals or part of an identifier, and listed either way.

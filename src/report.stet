@@ -40,9 +40,19 @@ fn context(text: [u8], span: Span) -> (Text, Text) {
   (before[start..].utf8_lossy(), after[..end].utf8_lossy())
 }
 
+const shown_end_bytes = 80
+
+// A name's words may be parted by a whole drawing, which thousands of other matches span too.
+fn excerpt(matched: [u8]) -> Text {
+  if matched.size <= 2 * shown_end_bytes { return matched.utf8_lossy() }
+  start = matched.first_items(shown_end_bytes).trim_partial_char().utf8_lossy()
+  end = matched.last_items(2 * shown_end_bytes).utf8_lossy()
+  "{start}…{end.last_bytes(shown_end_bytes)}"
+}
+
 fn describe(text: [u8], found: Match) -> Text {
   (before, after) = context(text, found.span)
-  was = "\"{before}{found.span.of(text).utf8_lossy()}{after}\""
+  was = "\"{before}{excerpt(found.span.of(text))}{after}\""
   if not found.verdict.is_replaced { return "left {was}: {found.verdict.reason}" }
   "changed {was} to \"{before}{found.replacement}{after}\": {found.verdict.reason}"
 }

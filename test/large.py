@@ -20,6 +20,7 @@ def fill(top, flat, pascal):
     write(f"{top}/runs", (f"{flat}/" * 2000 + f"{flat}_" * 20_000).encode())
     write(f"{top}/gaps", b"wave" + b" " * 5_000_000 + b"w" * 1_000_000)
     write(f"{top}/tags.svg", b'<path class="wave"/><g id="x"/>\n' * 200_000)
+    write(f"{top}/panel.svg", b'<path class="wave"/>\n' * 100_000 + b"<text>Folder</text>")
     write(f"{top}/open_tags", b"wave<" * 500_000 + b">" + b" " * 1_000_000 + b"wave<" * 500_000)
     write(f"{top}/bundle.js", (f"var a={pascal}.x(1,2)/3;" * 100 + "'x';").encode() * 200)
     write(f"{top}/table.js", (f"'a/b',[{pascal}{',[1]' * 80}]," * 20 + "'x'\n").encode() * 500)
@@ -33,7 +34,8 @@ def paths(top):
 fill("old", "wavefolder", "WaveFolder")
 fill("expected", "ringmod", "RingMod")
 names = ["--from", "Wave Folder", "--to", "Ring Mod"]
-subprocess.run([os.environ["PROGRAM"], "old", "new"] + names, check=True)
+listed = subprocess.check_output([os.environ["PROGRAM"], "old", "new"] + names)
+assert len(listed.splitlines()) == 100_000 and len(listed) < 30_000_000
 assert paths("new") == paths("expected")
 for path in paths("new"):
     assert filecmp.cmp(f"new/{path}", f"expected/{path}", shallow=False), path
