@@ -257,6 +257,20 @@ test "a binary file that has the old name in it is listed" with scenarios {
   })
 }
 
+test "a file is listed if it has an accented name in UTF-16 or Latin-1" with scenarios {
+  latin_1 = concat([[0xc9], "cho\n"])
+  with_project(() => {
+    write_file("old/latin1", latin_1)
+    write_file("old/utf16", latin_1.flat_map(byte => [byte, 0]))
+    expect run_command("old new --from écho --to orb").stdout == """
+      latin1: a text that still has the old name in it, in another encoding than UTF-8
+      utf16: a binary file that still has the old name in it
+
+      """
+    expect read_file_bytes("new/latin1") == latin_1
+  })
+}
+
 test "an accent is found whether or not it's stored apart from its letter" with scenarios {
   with_project(() => {
     write_file("old/E\u{301}cho", "\u{e9}cho")
