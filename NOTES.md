@@ -80,8 +80,9 @@ Longer names and shared parts
 Files
 - A file is binary if it's a PDF or has a control character that text doesn't use, so UTF-16 is
   binary. One that has the full old name in it is listed.
-- Any other file is text, whatever its encoding. The new name is written in UTF-8. A text file is
-  held in memory, one at a time.
+- Any other file is text, whatever its encoding. The new name is written in UTF-8. An old name with
+  letters outside ASCII is only renamed in UTF-8. A file that has it in Latin-1 or UTF-16 is listed.
+- A text file is held in memory, one at a time.
 - `.git`, `.hg`, `.svn`, pipes, sockets and devices are left out and listed.
 - Modes are kept, but for set-user-ID and set-group-ID. A folder's owner can always write to it, and
   the top folder follows the umask too. Owners and attributes aren't kept, and hard links become

@@ -1,5 +1,6 @@
 // Tells text from binary data.
 import io
+import ./encodings
 import ./renamer { Renamer }
 
 // Text has no control characters but bell, backspace, white space, DOS's end mark and escape.
@@ -25,15 +26,24 @@ pub fn read_if_text(file: io.File) -> List<u8>? {
 }
 
 // Looks for the old name in a binary file as its chunks go by, so that the maker can be told.
-pub type Search { pub readonly has_found: Bool = false, recent: List<u8> = [] }
+pub type Search {
+  pub readonly has_found: Bool = false,
+  recent: List<u8> = [],
+  recent_without_zeros: List<u8> = [],
+}
 
 pub fn Search.new() -> Search { Search {} }
 
 pub fn Search.add(edit self, renamer: Renamer, chunk: [u8]) {
   if @has_found { return }
+  @recent.extend(chunk)
 
-  // Without its zeros, a name in UTF-16 looks like any other.
-  @recent.append(chunk.filter(byte => byte != 0))
-  @has_found = renamer.appears_in(@recent)
-  @recent = copy @recent.last_items(renamer.longest_spelling())
+  // Without its zeros, an ASCII name in UTF-16 looks like any other.
+  @recent_without_zeros.append(chunk.filter(byte => byte != 0))
+  @has_found =
+    renamer.appears_in(@recent_without_zeros) or encodings.has_name(renamer.old_name(), @recent)
+
+  longest = renamer.old_name().longest_spelling()
+  @recent = copy @recent.last_items(2 * longest)
+  @recent_without_zeros = copy @recent_without_zeros.last_items(longest)
 }

@@ -4,6 +4,7 @@ import file_trees
 import io
 import system { EntryMetadata, TreeOptions, UnpackStep }
 import ./contents
+import ./encodings
 import ./links { Layout }
 import ./matches { Match }
 import ./mentions { KnownNames }
@@ -107,6 +108,13 @@ fn Copier.begin_file(edit self, job: Job, move: Move) -> UnpackStep {
     fail_if_changed(file, opened)
     found = job.find_in_file(move.entry.path, text)
     @report.add_text(move.new_path, text, found)
+    if text.utf8() is none and encodings.has_name(job.renamer.old_name(), text) {
+      @report.note(
+        move.new_path,
+        "a text that still has the old name in it, in another encoding than UTF-8",
+      )
+    }
+
     renamed = matches.apply(text, found)
     if renamed != text { modified = none }
     @pending = :text(renamed)

@@ -38,10 +38,18 @@ pub fn parse(typed: Str) -> Name? {
 }
 
 // Files from a Mac often store an accent apart from its letter, so this returns the name with its
-// accents joined, and with them apart.
+// accents joined, and with them apart if it has any.
 pub fn Name.forms(self) -> List<Name> {
   typed = @words.map(word => word.gap_before + word.typed).join("")
-  [unicode.nfc(typed), unicode.nfd(typed)].filter_map(form => parse(form))
+  var texts: List<Text> = [unicode.nfc(typed)]
+  texts.push_unique(unicode.nfd(typed))
+  texts.filter_map(text => parse(text))
+}
+
+// No spelling in UTF-8 takes more bytes than this, in either form, unless its separators are
+// unusual.
+pub fn Name.longest_spelling(self) -> Size {
+  @words.sum(word => unicode.nfd(word.typed).char_count() * 4 + max(word.gap_before.size, 3))
 }
 
 // Returns the letters that every spelling of this name has.

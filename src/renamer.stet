@@ -331,16 +331,19 @@ pub fn Renamer.rename_file(self, name: Str) -> Text {
   system.decode_file_name(matches.apply(bytes, @find(bytes)))
 }
 
+pub fn Renamer.old_name(self) -> read Name { @full.old_name }
+
 // Returns true if the full name is anywhere in some data, where word boundaries mean nothing.
 pub fn Renamer.appears_in(self, data: [u8]) -> Bool {
-  for at, byte in data {
-    if @can_start[byte] and @full.old_name.spelling_at(data, at)?.fit == :exact { return true }
+  for form in @full.old_name.forms() {
+    for at, byte in data {
+      if @can_start[byte]
+          and names.may_start(form.words[0].letters[0], byte)
+          and form.spelling_at(data, at)?.fit == :exact {
+        return true
+      }
+    }
   }
 
   false
-}
-
-// No spelling of the full name takes more bytes than this, unless its separators are unusual.
-pub fn Renamer.longest_spelling(self) -> Size {
-  @full.old_name.words.sum(word => word.letters.size * 4 + max(word.gap_before.size, 3))
 }
