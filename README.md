@@ -101,4 +101,4 @@ are tested on a simulated disk.
 
 That binary files come out the same is tested up to 50 MB. Links are tested by having the kernel
 follow random tangles of them. That the copy is whole or absent is tested with simulated kills,
-power cuts, failing disks and two runs at once. No test changes a file while it's being read.
+power cuts, failing disks and two runs at once. A script cuts a binary file short as it's read.
