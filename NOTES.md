@@ -4,11 +4,19 @@
 - **Should `%20` end a word?** Its digits continue one, so the match in `doc/my%20wavefolder.md` is
   buried. By rule 4 it's left and listed, though the project's own file is renamed. In a path to a
   shared part it's listed as that. `doc/my%20WaveFolder.md` is renamed, as a capital starts a word.
-- **How far does rule 7 go for a path that's worked out when a script runs?** A variable at a path's
-  start is taken for the file's folder or the project's top, or `$HOME` for the home folder. If it
-  stands for another place, as in `$PARTS/wavefolder.h`, or the path is joined from several strings,
-  the name is renamed, and may not be listed. A link to the shared folder prevents that, unless the
-  project has a file of the same name.
+- **Should a path that can't be followed be listed?** These are renamed and not listed, though each
+  may name a shared part: `$PARTS/wavefolder.h`, `../shared/$(ARCH)/wavefolder.h`, a `*` or `{a,b}`
+  in a path, `..\shared\wavefolder.h`, a path joined from several strings, an unquoted one with a
+  space or `&` in it, `<wavefolder.h>` found by `-I`, and another project's URL. A link to the
+  shared folder protects its files' names, unless the project has a namesake. Listing all that looks
+  like a path and leads nowhere would catch most, but also each build output, such as
+  `out/wavefolder.hex`.
+- **Should a path that doesn't have the old name in it be checked?** None is. In a copy at another
+  depth, `../shared/knobs.h` leads nowhere, and `rm -r /work/m12/build` still acts on the old
+  module. Neither is listed, since the list is of matches.
+- **Should a name whose own letters are escaped be listed?** For Écho, `%C3%89cho.svg`,
+  `&Eacute;cho` and `\u00c9cho` aren't found, though the file Écho.svg is renamed. Nor is such a
+  name in an older encoding than UTF-8, other than Latin-1.
 
 ## Rules that must always hold
 1. My old module, my shared parts and anything else that I already have are never changed.
@@ -18,7 +26,7 @@
 5. Each replacement has the capitalization and separators of the text that it replaces.
 6. Links to shared parts still reach them, and links to the module's own files reach the copy's.
 7. A path in my text that reached a shared part keeps that part's name in the copy, and I'm told,
-   if its spaces are written in one of the ways that README.md gives.
+   if it's written in one of the ways that README.md and the lines below give.
 8. Where the whole old name stays in the copy's text, with only punctuation, escapes or markup
    between its words, it's on the list, unless I asked to keep it.
 9. Listing such a match changes no byte, and hides no other match.
@@ -67,13 +75,13 @@ Longer names and shared parts
   Last, its name is cut at punctuation after the match, as in `wavefolder.h#top`.
 - A path may begin with `-I`, `-L` or an option's `=`, and with a variable, which stands for those
   same folders. It's written with `$`, or as `@HERE@` or `%HERE%`, and `$(HERE)` may end in its own
-  slash. `~` and `$HOME` are tried as the home folder. Any other flag, or a mark such as `@` or `//`,
-  may come before `..` or a name that the project has, and a flag before `/` too.
+  slash. `~` and `$HOME` are tried as the home folder. Any other flag, or a mark such as `@` or
+  `//`, may come before `..` or a name that the project has, and a flag before `/` too.
 - A quote beside a slash may be in the middle of a path, as in `"$HERE"/../'Shared Parts'/x`.
 - A path that leads nowhere else, and into a folder that can't be searched, is left and listed. A
   linked shared folder that can't be read is listed, as is the folder around the project.
-- A path that comes into the project from outside, as `/work/m12/wavefolder.c` does, is renamed. It's
-  listed if it then won't lead to the copy, as far as its folder exists.
+- A path that comes into the project from outside, as `/work/m12/wavefolder.c` does, is renamed.
+  It's listed if it then won't lead to the copy, as far as its folder exists.
 - The `..` of a path in a text isn't adjusted for a copy at another depth. That of a link is.
 - An absolute link stays absolute. A link that leads nowhere is copied and listed.
 

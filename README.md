@@ -36,7 +36,12 @@ A path in a text that leads to a shared part keeps its name, and is listed. So d
 folder that can't be read. It may have spaces if it fills a pair of double or single quotes on one
 line, if a name is quoted as in `../'Shared Parts'/x`, or if each is written as `\ ` or `%20`. Any
 other space ends a path, unless it's within the old name itself, since nothing shows where the path
-stops. So an unquoted `../Shared Parts/wavefolder.h` is renamed.
+stops. So an unquoted `../Shared Parts/wavefolder.h` is renamed, and isn't listed. The same goes for
+a path that's only worked out when a script runs, such as `$PARTS/wavefolder.h`.
+
+Nothing but the name changes in a text. A path through the old module's own folder, such as
+`/work/m12/wavefolder.c`, is listed if it won't reach the copy. A path without the old name in it
+isn't looked at, so check those yourself if the copy isn't beside the project, or they're absolute.
 
 An old name of two or more words is left and listed where they're parted by characters that are
 neither letters nor digits, by `\n`, `\r` or `\t`, by references such as `&nbsp;`, or by tags, as in
@@ -50,9 +55,10 @@ line, and 3 if the copy was made but the list couldn't be printed.
 The proofs are about calls that return. They don't rule out a crash.
 
 Finding the name (src/occurrences.stet says what counts as the name)
-- The search misses no place where the old name or an `--also` abbreviation is written, in any case,
-  with nothing, a space, `-`, `_`, `__`, `%20`, `\ ` or `\_` between its words, even inside a longer
-  word. A match covers it, unless it starts inside an earlier match that's chosen for replacing.
+- The search misses no place where the old name or an `--also` abbreviation is written in UTF-8,
+  in any case, with nothing, a space, `-`, `_`, `__`, `%20`, `\ ` or `\_` between its words, even
+  inside a longer word. A match covers it, unless it starts inside an earlier match that's chosen
+  for replacing.
 - In the same way, a match starts wherever such a name is in whole words that are parted by
   punctuation, escapes, references or tags. Where that match ends is only tested.
 - Listing a parted name changes no byte. Of the matches that the search for spellings offers, only
@@ -61,7 +67,7 @@ Finding the name (src/occurrences.stet says what counts as the name)
   covers is only tested, and so is the choice between replacing a whole word and leaving it.
 - A match is only replaced if both its ends are word boundaries.
 - These take for granted what a letter is, which letters differ only in case, where word boundaries
-  are, and how a typed name divides into words. Those are only tested.
+  are, and how the typed names are read and divided into words. Those are only tested.
 
 The list
 - Following a text's paths loses no match, and marks for the list each one whose fate it changes.
@@ -93,11 +99,12 @@ The runtime checks on every file operation that nothing is written but the copy.
 ## What's only tested
 The copy's text and the printed list are compared with a model, for drawn names in drawn styles,
 whole, buried and parted. That nothing else is taken for the name is tested against small models.
-Initials, clipped names, longer names and base64 are tested on examples.
+Kept and longer names are tested with drawn punctuation. Initials, clipped names, base64, and the
+name in binary files and other encodings are tested on examples.
 
-Nothing is proved about which paths in a text reach a shared part. That's tested on examples, on
-drawn ways of writing a path, and by having a shell run a copied script. Folders that can't be read
-are tested on a simulated disk.
+Nothing is proved about which paths in a text reach a shared part, or miss the copy. That's tested
+on examples, on drawn ways of writing a path, and by having a shell run a copied script. Folders
+that can't be read are tested on a simulated disk.
 
 That binary files come out the same is tested up to 50 MB. Links are tested by having the kernel
 follow random tangles of them. That the copy is whole or absent is tested with simulated kills,
