@@ -1,23 +1,5 @@
 # Notes
 
-## Open questions
-- **Should `%20` end a word?** Its digits continue one, so the match in `doc/my%20wavefolder.md` is
-  buried. By rule 4 it's left and listed, though the project's own file is renamed. In a path to a
-  shared part it's listed as that. `doc/my%20WaveFolder.md` is renamed, as a capital starts a word.
-- **Should a path that can't be followed be listed?** These are renamed and not listed, though each
-  may name a shared part: `$PARTS/wavefolder.h`, `../shared/$(ARCH)/wavefolder.h`, a `*` or `{a,b}`
-  in a path, `..\shared\wavefolder.h`, a path joined from several strings, an unquoted one with a
-  space or `&` in it, `<wavefolder.h>` found by `-I`, and another project's URL. A link to the
-  shared folder protects its files' names, unless the project has a namesake. Listing all that looks
-  like a path and leads nowhere would catch most, but also each build output, such as
-  `out/wavefolder.hex`.
-- **Should a path that doesn't have the old name in it be checked?** None is. In a copy at another
-  depth, `../shared/knobs.h` leads nowhere, and `rm -r /work/m12/build` still acts on the old
-  module. Neither is listed, since the list is of matches.
-- **Should a name whose own letters are escaped be listed?** For Écho, `%C3%89cho.svg`,
-  `&Eacute;cho` and `\u00c9cho` aren't found, though the file Écho.svg is renamed. Nor is such a
-  name in an older encoding than UTF-8, other than Latin-1.
-
 ## Rules that must always hold
 1. My old module, my shared parts and anything else that I already have are never changed.
 2. I get the whole copy or none of it, and no file is lost because two get the same name.
@@ -30,11 +12,18 @@
 8. Where the whole old name stays in the copy's text, with only punctuation, escapes or markup
    between its words, it's on the list, unless I asked to keep it.
 9. Listing such a match changes no byte, and hides no other match.
+10. If a path in my text, written in a way that README.md gives, worked in the project and won't in
+    the copy, I'm told.
+11. Listing a path changes no byte, and hides no match.
+12. A dry run lists what the real run would, and refuses the names that it would.
 
 ## Other rules
 Matching
-- Words end at anything but a letter or a digit, and at a capital that starts a word. A digit
-  continues a word, so `WaveFolder2` is left and listed, as are `libwavefolder` and `-DWAVE_FOLDER`.
+- Words end at anything but a letter or a digit, at `%20`, and at a capital that starts a word. A
+  digit continues a word, so `WaveFolder2` is left and listed, as are `libwavefolder` and
+  `-DWAVE_FOLDER`.
+- `\n`, `\r` and `\t` don't end a word, so `\twavefolder` is left and listed as buried. A parted name
+  may begin straight after one.
 - Between a name's words may come nothing, a space, a hyphen, `_`, `__`, `%20`, `\ ` or `\_`. With a
   dot, it's replaced and listed. With any other run of what README.md gives, or of `%20`, it's left
   and listed once, at the line where it starts. So is an `--also` abbreviation of several words.
@@ -82,6 +71,12 @@ Longer names and shared parts
   linked shared folder that can't be read is listed, as is the folder around the project.
 - A path that comes into the project from outside, as `/work/m12/wavefolder.c` does, is renamed.
   It's listed if it then won't lead to the copy, as far as its folder exists.
+- Where a path leads nowhere in those ways, `\` and `\\` are also read as `/`.
+- Where a path leads to nothing, and before the match it has `://` or a folder with a variable or
+  `*` in it, the match is renamed and listed, unless it's listed for another reason.
+- A path that begins with `../`, `/` or `~/` is checked, with or without the old name, if it leads to
+  something or into a folder that exists. It's listed if it won't reach the same shared part, or the
+  copy's version of the project's own entry, unless one of its matches is listed as changed.
 - The `..` of a path in a text isn't adjusted for a copy at another depth. That of a link is.
 - An absolute link stays absolute. A link that leads nowhere is copied and listed.
 
@@ -98,4 +93,5 @@ Files
 - A file whose bytes are unchanged keeps its time, to the second. Everything else is new.
 - Nothing is copied if two entries would get one name, or if a file can't be read or changes while
   it's read.
+- Nothing is copied if a new name would pass 255 bytes.
 - A run that's killed leaves a hidden `.partial-tree-of-` folder, which the next run removes.
