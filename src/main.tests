@@ -73,6 +73,25 @@ test "nothing is copied if two files would get one name" with scenarios {
   })
 }
 
+test "nothing is copied if a new name would be too long" with scenarios {
+  stem = "x".repeat(242)
+  with_project(() => {
+    write_file("old/{stem}-Plaits", "plaitsy")
+    expect run_command("old new --from Plaits --to 'Ring Modulator' {each("-n", "")}")
+      == failure(1, "the name {stem}-RingModulator is too long")
+    expect files_below("new") == []
+  })
+}
+
+test "a name of 255 bytes is copied" with scenarios {
+  stem = "x".repeat(241)
+  with_project(() => {
+    write_file("old/{stem}-Plaits", "plaitsy")
+    expect run_command("old new --from Plaits --to 'Ring Modulator'").stdout
+      == "{stem}-RingModulator:1: left \"plaitsy\": inside a longer word\n"
+  })
+}
+
 test "a command that can't be done changes nothing" with scenarios {
   with_project(() => {
     expect run_command("none new --from a --to b") == failure(1, "none: no such file or folder")
