@@ -93,5 +93,6 @@ Files
 - A file whose bytes are unchanged keeps its time, to the second. Everything else is new.
 - Nothing is copied if two entries would get one name, or if a file can't be read or changes while
   it's read.
-- Nothing is copied if a new name would pass 255 bytes.
+- Nothing is copied if a new name would pass 255 bytes or a link's target 4,095, or if a name begins
+  with `.partial-tree-of-`.
 - A run that's killed leaves a hidden `.partial-tree-of-` folder, which the next run removes.

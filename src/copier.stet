@@ -146,7 +146,9 @@ fn Copier.begin_link(edit self, job: Job, move: Move, trail: Trail) -> UnpackSte
     @report.note(move.new_path, "this link leads to something that isn't copied")
   }
 
-  :link(move.new_path, job.layout.retarget(job.renamer, trail), EntryMetadata {})
+  target = job.layout.retarget(job.renamer, trail)
+  plan.check_target(move.new_path, target)
+  :link(move.new_path, target, EntryMetadata {})
 }
 
 fn Copier.begin(edit self, job: Job, move: Move) -> UnpackStep {

@@ -92,6 +92,7 @@ fn run(options: Options) -> Report {
     fail Refusal { message: "the copy can't be inside the project" }
   }
 
+  plan.check_name(places.path_text(layout.new_folder))
   entries = plan.list(project, layout.project)
   around = surroundings.survey(layout.project, entries)
   for name in around.neighbors { renamer.learn(name, :longer_name) }
@@ -116,6 +117,7 @@ fn run_and_print(options: Options) -> u8 {
       Refusal(refusal) => say(2, refusal.message)
       plan.Collision(both) =>
         say(1, "{both.first} and {both.second} would both become {both.new_path}")
+      plan.BadName(bad) => say(1, bad.message())
       io.Error(failure) => say(1, failure.unquoted())
       error.Error(failure) => say(1, "can't save the copy: {failure.operator_message()}")
     }

@@ -5,6 +5,10 @@ import system
 // The names from the root down to something, with no link and no `..` among them.
 pub type Place = List<Text>
 
+// Linux takes no path of this many bytes, and no name of more than this.
+pub const longest_path = 4096
+pub const longest_name = 255
+
 fn parse(real_path: Str) -> Place {
   real_path.split('/').filter(name => not name.is_empty()).map(name => Text(name))
 }

@@ -51,7 +51,31 @@ pub data Move { entry: Entry, new_path: Text }
 
 pub data Collision { first: Text, second: Text, new_path: Text }
 
-// Fails if two entries would get the same path.
+// Saving would refuse this too, but a dry run doesn't get that far.
+pub type BadName = too_long(Text) | target_too_long(Text) | reserved(Text)
+
+pub fn BadName.message(self) -> Text {
+  match self {
+    :too_long(path) => "the name {path} is too long"
+    :target_too_long(path) => "the target of the link {path} is too long"
+    :reserved(path) => "the name {path} is reserved for an unfinished copy"
+  }
+}
+
+// Fails unless something can be saved under the path's last name.
+pub fn check_name(path: Str) {
+  name = system.raw_name_bytes(split(path).1)
+  if name.size > places.longest_name { fail BadName.too_long(path) }
+  if name.starts_with_no_case_ascii(".partial-tree-of-") { fail BadName.reserved(path) }
+}
+
+pub fn check_target(link_path: Str, target: Str) {
+  if system.raw_name_bytes(target).size >= places.longest_path {
+    fail BadName.target_too_long(link_path)
+  }
+}
+
+// Fails if two entries would get the same path, or if one can't have its new name.
 pub fn moves(entries: [Entry], renamer: Renamer) -> List<Move> {
   claim if succeeds {
     result.size == entries.size and every i in 0..entries.size { result[i].entry == entries[i] }
@@ -70,6 +94,7 @@ pub fn moves(entries: [Entry], renamer: Renamer) -> List<Move> {
       fail Collision { first, second: entry.path, new_path: path }
     }
 
+    if entry.kind is not :omitted(_) { check_name(path) }
     old_paths[path] = entry.path
     planned.push(Move { entry, new_path: path })
   }

@@ -1,14 +1,11 @@
 // The ways to read the path around a match, since a text doesn't say how it's quoted or escaped.
 import system
+import ./places { longest_name, longest_path }
 import ./words { Span }
 
 // The path that a match is in, as far as the name that holds the match. `first_word` is what that
 // name starts with, if the match is in a later word. At most `tail_size` bytes follow the match.
 pub data Mention { folders: List<Text>, name: Text, first_word: Text?, tail_size: Size }
-
-// Linux takes no longer path, and no longer name in one.
-const longest_path = 4096
-const longest_name = 255
 
 pub const path_ends = ascii_set(" \t\r\n\"'`<>()[]\{};,:=|&*?!")
 const escapes_and_quotes = ascii_set("\\%&\"'")
