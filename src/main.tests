@@ -652,9 +652,17 @@ test "a bare space ends a path, unless the path fills quotes on one line" with s
   with_project(() => { expect last_reason(line) == "the name" })
 }
 
-test "a match that the digits of %20 bury is left, even in the project's own path" with scenarios {
+test "%20 ends a word, and a shared part still keeps its name" with scenarios {
+  rest = "![panel](../shared/my%20wavefolder.svg)\nx20wavefolder\n"
   with_project(() => {
-    expect last_reason("./my%20wavefolder.h") == "inside a longer word"
+    write_file("shared/my wavefolder.svg", "")
+    write_file("old/doc/my wavefolder.md", "")
+    write_file("old/index.md", "[manual](doc/my%20wavefolder.md)\n{rest}")
+    expect run_command(clone).stdout
+      == shared_line("index.md:2", "20wavefolder")
+        + "index.md:3: left \"x20wavefolder\": inside a longer word\n"
+    expect read_file("new/index.md") == "[manual](doc/my%20ringmod.md)\n{rest}"
+    expect read_file("new/doc/my ringmod.md") == ""
   })
 }
 
