@@ -150,6 +150,30 @@ test "a text is renamed as a model says" (row: List<(Token, Divider)>) {
     == List.filled(row.sum(((token, _)) => token.buried_count), Verdict.buried)
 }
 
+// A word of a file's name.
+table Part | text: Str {
+  plain    | "my"
+  number   | "2"
+  twenty   | "20"
+  flat     | "wavefolder"
+  capitals | "WAVEFOLDER"
+  pascal   | "WaveFolder"
+  plural   | "wavefolders"
+  first    | "wave"
+  last     | "folder"
+  initials | "WF"
+  lone     | "wf"
+  joined   | "wf_pin"
+  clipped  | "wvfldr"
+}
+
+test "a link with %20 for its spaces is renamed as its file is" (parts: List<Part>) {
+  finder = Renamer(pair("Wave Folder", "Ring Mod"), [pair("20", "30")])
+  file = parts.map(part => part.text).join(" ")
+  link = file.replace(" ", "%20")
+  expect finder.renamed(link) == finder.renamed(file).replace(" ", "%20")
+}
+
 test "bytes around the name stay as they are, whatever they are" (
   before: List<u8>,
   after: List<u8>,
