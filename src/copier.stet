@@ -84,11 +84,6 @@ fn Job.find_in_file(self, path: Str, text: [u8]) -> List<Match> {
     if one.verdict.is_replaced {
       one.verdict =
         mentions.judge(@layout, @renamed_top, @known_names, folder, text, one.span) else one.verdict
-    } else if one.verdict is :buried
-        and mentions.follows_encoded_space(text, one.span)
-        and mentions.judge(@layout, @renamed_top, @known_names, folder, text, one.span)
-          == :shared_part {
-      one.verdict = :shared_part
     }
   }
 

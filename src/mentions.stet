@@ -3,8 +3,8 @@ import unicode
 import ./links { Layout }
 import ./matches { Verdict }
 import ./places { Place }
-import ./words { Span }
 import ./readings { Mention }
+import ./words { Span }
 
 // The names of the project's entries, and the names that only shared parts have.
 pub data KnownNames { own: Set<Text>, shared: Set<Text> }
@@ -150,9 +150,4 @@ pub fn judge(
 
   if known.has_shared_file(mentions) { return :shared_part }
   if search.was_denied { :unreadable } else { verdict }
-}
-
-// The digits of %20 continue a word, so the match in my%20wavefolder looks buried.
-pub fn follows_encoded_space(text: [u8], span: Span) -> Bool {
-  text[..span.start].ends_with("%20") and words.is_boundary(text, span.end)
 }

@@ -192,6 +192,9 @@ test "any name finds itself" (typed: Text, noise: List<u8>) {
   _ = matches.apply(noise, finder.find(noise))
 }
 
+expect names.parse("%20") is none
+expect renamer("Wave%20Folder").renamed("Wave%20Folder wave_folder") == "Ring%20Mod ring_mod"
+
 // What a text may have between two words. Some of these only mean something together.
 table Filler | text: Str {
   space      | " "

@@ -30,9 +30,9 @@ pub fn kind_at(text: [u8], at: Int) -> Kind {
   kind_of(char)
 }
 
-// Returns the kind of the character that ends at `at`.
+// Returns the kind of the character that ends at `at`. %20 is a space.
 pub fn kind_before(text: [u8], at: Size) -> Kind {
-  if at == 0 { return :gap }
+  if at == 0 or text[..at].ends_with("%20") { return :gap }
   for size in 1..=4 {
     if text.decode_char(at - size) is some((char, found)) and found == size { return kind_of(char) }
   }
@@ -93,10 +93,9 @@ pub fn Span.is_whole(self, text: [u8]) -> Bool {
 pub fn split(text: [u8]) -> List<Span> {
   var spans = List<Span>(), start: Size = 0, at: Size = 0
   while at < text.size {
-    is_gap = kind_at(text, at) is :gap
     at = char_end(text, at)
     if is_boundary(text, at) {
-      if not is_gap { spans.push(Span { start, end: at }) }
+      if kind_before(text, at) is not :gap { spans.push(Span { start, end: at }) }
       start = at
     }
   }

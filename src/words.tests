@@ -16,6 +16,8 @@ test "digits and plurals continue a word" {
   expect divided("LFOs LFOscillator") == "LFOs|LF|Oscillator"
 }
 
+expect divided("my%20wave x20wave %2520wave") == "my|wave|x20wave|2520wave"
+
 test "letters outside ASCII are letters, and punctuation is not" {
   expect divided("größeÜber “wave”") == "größe|Über|wave"
   expect divided("cafe\u{301}s") == "cafe\u{301}s"
@@ -28,6 +30,7 @@ test "a byte of an older encoding continues a word" {
 }
 
 test "the words hold all of a text but its gaps" (text: Text) {
-  letters = text.char_list().filter(char => kind_of(char) is not :gap).map(char => "{char}")
+  spaced = text.replace("%20", " ")
+  letters = spaced.char_list().filter(char => kind_of(char) is not :gap).map(char => "{char}")
   expect divided(text).replace("|", "") == letters.join("")
 }
