@@ -775,6 +775,21 @@ test "a label on two lines is left and listed" with scenarios {
   })
 }
 
+test "a parted name is listed straight after an escape" with scenarios {
+  text = [
+    `puts("acme\nwave\nfolder");`,
+    `puts("acme\twavefolder");`,
+    `puts("unwave\nfolder");`,
+  ].join("\n")
+  with_project(() => {
+    (listed, copied) = clone_file("label.c", text)
+    expect listed
+      == parted_line("label.c:1", `nwave\nfolder`)
+        + "label.c:2: left \"twavefolder\": inside a longer word\n"
+    expect copied == text
+  })
+}
+
 test "a name that punctuation or markup parts is left and listed" with scenarios {
   text = """
     Wave<br>Folder.
