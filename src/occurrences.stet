@@ -34,9 +34,11 @@ pub spec fn spelling_end(text: [u8], at: Int, name: [Word], index: Int) -> Int? 
   spelling_end(text, try letters_end(text, start, word.letters, 0), name, index + 1)
 }
 
-// The name is at `at` as whole words, with only punctuation, escapes or tags between them.
+// The name is at `at` as whole words, with only punctuation, escapes or tags between them. It may
+// also begin straight after an escape.
 pub spec fn is_parted_at(text: [u8], at: Int, name: [Word]) -> Bool {
-  is_boundary(text, at) and words_start_at(text, at, name, 0)
+  is_after_escape = text.get(at - 2) == '\\' and text.get(at - 1) is some('n' | 'r' | 't')
+  (is_boundary(text, at) or is_after_escape) and words_start_at(text, at, name, 0)
 }
 
 // The word number `index` is right at `at`, and the rest follow it.

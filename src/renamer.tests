@@ -346,6 +346,21 @@ test "a kept name stays off the list when the old name in it is parted" {
   expect finder.verdicts("Dual Wave<br>Folder Pro, Wave<br>Folder Pro") == [:kept, :scattered]
 }
 
+test "an escape before a parted name is as a space, but no name after one is renamed" (
+  fillers: Fillers,
+  is_kept: Bool,
+) {
+  var finder = renamer()
+  if is_kept { finder.keep(name("Wave Folder Pro")) }
+  words = "wave{fillers.map(filler => filler.text).join("")}folder pro"
+  (spaced, escaped) = ("acme {words}", "acme{each(`\n`, `\r`, `\t`)}{words}")
+  is_parted = renamer().verdicts(spaced) != [:certain]
+  expect finder.verdicts(escaped) == if is_parted { finder.verdicts(spaced) } else { [:buried] }
+  expect finder.renamed(escaped) == escaped
+}
+
+expect renamer("Rack").renamed(`..\track`) == `..\track`
+
 // What may come between two words of a longer name, as it's typed or as a text has it.
 table Joint  | text: Str {
   space      | " "
