@@ -107,7 +107,7 @@ fn LongerNames.starting_at(
 const most_bytes_per_letter = 7
 
 // Returns a longer name, in whole words, that the span is part of. If `letters` are given, the span
-// stands for them, whatever else it has in it.
+// stands for them as whole words, whatever else it has in it.
 pub fn LongerNames.covering(
   self,
   text: [u8],
@@ -119,7 +119,7 @@ pub fn LongerNames.covering(
   claim if result?.verdict == :kept { @has_kept_name() }
 
   for start in reverse max(span.start - @most_letters * most_bytes_per_letter, 0)..span.start + 1 {
-    if words.is_boundary(text, start)
+    if (words.is_boundary(text, start) or (start == span.start and not letters.is_empty()))
         and @starting_at(text, start, span, letters, parting) is some(cover) {
       return cover
     }

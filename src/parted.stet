@@ -229,10 +229,12 @@ fn Search.ending_after_gap(edit self, start: Size, index: Size) -> Ending? {
   ending
 }
 
-// Returns the name's words that begin at `start`, if both their ends are word boundaries.
+// Returns the name's words that begin at `start`, if both their ends are word boundaries. They may
+// also begin straight after an escape.
 pub fn Search.span_at(edit self, start: Size) -> Span? {
   claim if occurrences.is_parted_at(@text, start, @name.words) { result is not none }
 
   end = try @end_from(start, 0)
-  if words.is_boundary(@text, start) { Span { start, end } } else { none }
+  is_after_escape = @text.get(start - 2) == '\\' and escape_end(@text, start - 1) == start
+  if words.is_boundary(@text, start) or is_after_escape { Span { start, end } } else { none }
 }

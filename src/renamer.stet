@@ -238,7 +238,11 @@ fn Renamer.parted_at(self, edit search: parted.Search, text: [u8], at: Size) -> 
 
   span = try search.span_at(at)
   if search.name.is_spelled_whole(text, at) { return none }
-  if @longer_names.covering(text, span, search.name.key()) is some(cover)
+
+  // After an escape, a usual spelling is buried, and stays on the list as any buried match does.
+  is_buried = search.name.spelling_at(text, at)?.fit is some(:exact | :likely)
+  if not is_buried
+      and @longer_names.covering(text, span, search.name.key()) is some(cover)
       and cover.verdict is :kept {
     return Match { span: Span { start: at, end: cover.end }, verdict: :kept, replacement: "" }
   }
