@@ -622,6 +622,24 @@ test "a path may have the escapes of JSON or XML" with scenarios {
   expect_shared(each(`"..\/Shared Parts\/wavefolder.h"`, `href="../R&amp;D/wavefolder/table.h"`))
 }
 
+test "a path with backslashes keeps a shared part's name" with scenarios {
+  shared =
+    `<FilePath>..\shared\wavefolder.h</FilePath>` + "\n" + `{"path": "..\\shared\\wavefolder.h"}`
+  scenarios.run(main, autostart: false, () => {
+    write_file("shared/wavefolder.h", "")
+    write_file("old/src/wavefolder.c", "")
+    write_file("old/uses.txt", "{shared}\nsrc\\wavefolder.c\n")
+    expect run_command("{clone} --all").stdout == """
+      src/ringmod.c:name: changed "wavefolder" to "ringmod": the name
+      uses.txt:1: left "wavefolder": it names a shared part
+      uses.txt:2: left "wavefolder": it names a shared part
+      uses.txt:3: changed "wavefolder" to "ringmod": the name
+
+      """
+    expect read_file("new/uses.txt") == "{shared}\nsrc\\ringmod.c\n"
+  })
+}
+
 test "a folder of the project's isn't taken for something joined to a path" with scenarios {
   with_project(() => {
     expect last_reason("build/../shared/wavefolder.h") == "the name"
