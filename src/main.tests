@@ -425,6 +425,12 @@ table Tail | text: Str {
   dash     | "—see"
 }
 
+table Slash | text: Str {
+  forward   | "/"
+  backward  | `\`
+  doubled   | `\\`
+}
+
 type PathWords = List<PathWord> where it.size <= 2
 type Quoting = double | single | escaped_double | each_name | only_folder | backslashes | percents
 
@@ -432,6 +438,7 @@ data DrawnPath {
   lead: Lead,
   tail: Tail,
   quoting: Quoting,
+  slash: Slash,
   folder_words: PathWords,
   words_before: PathWords,
   words_after: PathWords,
@@ -453,18 +460,30 @@ fn with_backslashes(path: Str) -> Text {
     .join("")
 }
 
-fn DrawnPath.line(self, path: Str) -> Text {
-  (lead, tail) = (@lead.text, @tail.text)
-  (outer, inner) = if lead.has('"') { (lead, "") } else { ("", lead) }
-  (folder, some(name)) = path.cut_last('/') else panic("a drawn path has a folder")
+// A path has backslashes for its slashes or for its escapes, but not for both.
+fn DrawnPath.slashed(self, path: Str) -> Text {
+  if @quoting is :only_folder | :backslashes { path } else { path.replace("/", @slash.text) }
+}
+
+fn DrawnPath.line(self, plain_path: Str) -> Text {
+  lead = if @lead is :quoted | :command | :comment {
+    Text(@lead.text)
+  } else {
+    @slashed(@lead.text)
+  }
+
+  (path, tail) = (@slashed(plain_path), @tail.text)
+  (outer, inner) = if lead.has('"') { (lead[..], "") } else { ("", lead[..]) }
+  (folder, some(name)) = plain_path.cut_last('/') else panic("a drawn path has a folder")
+  names = plain_path.split('/').list()
   written = match @quoting {
     :double => "{outer}\"{inner}{path}{tail}\""
     :single => "{outer}'{inner}{path}{tail}'"
     :escaped_double => "\"cc {outer.replace(`"`, `\"`)}\\\"{inner}{path}{tail}\\\"\""
-    :each_name => "{lead}{path.split('/').map(part => "'{part}'").join("/")}{tail}"
+    :each_name => "{lead}{@slashed(names.map(part => "'{part}'").join("/"))}{tail}"
     :only_folder => "{outer}\"{inner}{folder}\"/{with_backslashes(name)}{tail}"
     :backslashes => "{lead}{with_backslashes(path)}{tail}"
-    :percents => "{lead}{path.split('/').map(part => part.percent_encode()).join("/")}{tail}"
+    :percents => "{lead}{@slashed(names.map(part => part.percent_encode()).join("/"))}{tail}"
   }
 
   "it's \"a\" {written} 'b'\n"
@@ -615,6 +634,25 @@ test "a path through a link keeps its name where the project has a namesake" wit
     write_file("old/user", line)
     expect run_command(clone).stdout.ends_with(": it names a shared part\n")
     expect read_file("new/user") == line
+  })
+}
+
+test "a path with backslashes may have other slashes and escapes too" with scenarios {
+  expect_shared(
+    each(
+      `../shared\wavefolder.h`,
+      `..\shared/wavefolder.h`,
+      `..\\Shared\ Parts\\wavefolder.h`,
+      `%~dp0..\shared\wavefolder.h`,
+      `\here\shared\wavefolder.h`,
+    )
+  )
+}
+
+test "a backslash is part of a name if the path leads somewhere that way" with scenarios {
+  with_project(() => {
+    write_file(`old/..\shared\wavefolder.h`, "")
+    expect last_reason(`./..\shared\wavefolder.h`) == "the name"
   })
 }
 
