@@ -47,18 +47,25 @@ fn KnownNames.has_shared_file(self, mentions: [Mention]) -> Bool {
   false
 }
 
-// Whose a name is, and what that means for a match in it.
-table Owner   | verdict: Verdict? {
-  project     | none
-  old_project | :astray  // It's the project's, but the copy's path won't lead to the copy.
-  shared      | :shared_part
+// Whose a name is, and what that means for a match in it. If nothing has the name, it's the
+// folder's owner that counts. A name is the old project's if the copy's path won't lead to the
+// copy.
+table Owner   | verdict: Verdict? | verdict_if_missing: Verdict? {
+  project     | none              | none
+  old_project | :astray           | :astray
+  shared      | :shared_part      | :outside
 }
 
 // A folder that a path's last name may be in, and the way there.
 data Parent { start: Place, path: Text, place: Place }
 
 // The paths that were tried for one match.
-type Search { layout: read Layout, renamed_top: Str, was_denied: Bool = false }
+type Search {
+  layout: read Layout,
+  renamed_top: Str,
+  was_denied: Bool = false,
+  folder_owner: Owner = :project,  // of a folder that a path leads into, and finds nothing
+}
 
 fn Search.reach(edit self, start: [Text], path: Str) -> Place? {
   match places.reach(start, path) {
@@ -109,6 +116,39 @@ fn Search.parents(
   found
 }
 
+// Returns the owner of the first of these paths that leads to something.
+fn Search.first_owner(
+  edit self,
+  known: KnownNames,
+  file_folder: [Text],
+  mentions: [Mention],
+) -> Owner? {
+  var missed = List<(Size, Parent)>()
+  for index, mention in mentions {
+    for parent in @parents(known, file_folder, mention) {
+      if @owner(parent, mention.name) is some(owner) { return owner }
+
+      // In "../shared/notes describes the Wave Folder", the path ends before the match.
+      is_sentence = mention.first_word is some(word) and @reach(parent.place, word) is not none
+      missed.push((index, parent))
+      if is_sentence { continue }
+      if not @layout.is_own(parent.place) {
+        @folder_owner = :shared
+      } else if @goes_astray(parent, mention.name) {
+        @folder_owner = :old_project
+      }
+    }
+  }
+
+  for (index, parent) in missed {
+    for name in mentions[index].shorter_names() {
+      if @owner(parent, name) is some(owner) { return owner }
+    }
+  }
+
+  if known.has_shared_file(mentions) { :shared } else { none }
+}
+
 // Returns a verdict for a match that names a shared part, or may, or whose path won't reach the
 // copy. `file_folder` is where the text is.
 pub fn judge(
@@ -123,31 +163,12 @@ pub fn judge(
 
   mentions = readings.mentions_around(text, span)
   var search = Search { layout, renamed_top }
-  var verdict: Verdict? = none
-  var missed = List<(Size, Parent)>()
-  for index, mention in mentions {
-    for parent in search.parents(known, file_folder, mention) {
-      if search.owner(parent, mention.name) is some(owner) { return owner.verdict }
-
-      // In "../shared/notes describes the Wave Folder", the path ends before the match.
-      is_sentence =
-        mention.first_word is some(word) and search.reach(parent.place, word) is not none
-      missed.push((index, parent))
-      if is_sentence { continue }
-      if not layout.is_own(parent.place) {
-        verdict = :outside
-      } else if search.goes_astray(parent, mention.name) {
-        verdict = :astray
-      }
-    }
+  var owner = search.first_owner(known, file_folder, mentions)
+  if owner is none {
+    slashed = readings.slashed_mentions_around(text, span).filter(other => not mentions.has(other))
+    owner = search.first_owner(known, file_folder, slashed)
   }
 
-  for (index, parent) in missed {
-    for name in mentions[index].shorter_names() {
-      if search.owner(parent, name) is some(owner) { return owner.verdict }
-    }
-  }
-
-  if known.has_shared_file(mentions) { return :shared_part }
-  if search.was_denied { :unreadable } else { verdict }
+  if owner is some(found) { return found.verdict }
+  if search.was_denied { :unreadable } else { search.folder_owner.verdict_if_missing }
 }

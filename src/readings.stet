@@ -151,6 +151,20 @@ pub fn mentions_around(text: [u8], span: Span) -> List<Mention> {
   mentions
 }
 
+// Reads \ and \\ as /, but leaves the backslash that escapes a space.
+fn with_slashes(written: [u8]) -> List<u8> {
+  written.split_bytes(`\ `).map(part => part.replace(`\\`, "/").replace(`\`, "/")).join(`\ `.bytes)
+}
+
+// Returns the ways to read the path around a match, if its backslashes stand for slashes.
+pub fn slashed_mentions_around(text: [u8], span: Span) -> List<Mention> {
+  line = line_around(text, span)
+  if not text[line.start..span.start].has('\\') { return [] }
+  (before, matched) = (with_slashes(text[line.start..span.start]), span.of(text))
+  slashed = concat([before, matched, with_slashes(text[span.end..line.end])])
+  mentions_around(slashed, Span { start: before.size, end: before.size + matched.size })
+}
+
 fn add_decoded(edit mentions: List<Mention>, context: Context, path: [u8]) {
   mentions.push_unique(context.mention(path))
   if path.has('%') {
