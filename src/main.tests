@@ -726,6 +726,40 @@ test "a path from the home folder keeps a shared part's name" with scenarios {
   expect_shared("{each("~", "$HOME", "$\{HOME}", `-I"$HOME"`, "$(HOME)")}/shared/wavefolder.h")
 }
 
+const unfollowed = "a path that can't be followed"
+
+test "a match in a path that can't be followed is renamed and listed" with scenarios {
+  text = """
+    $PARTS/wavefolder.h
+    ../shared/$(ARCH)/wavefolder.h
+    ../shared/*/wavefolder.h
+    https://example.com/acme/wave-folder
+    out/wavefolder.hex
+    $(HERE)/src/wavefolder.c
+    echo $WAVE_FOLDER 2*wavefolder
+    ../shared/wavefolder.x
+    """
+
+  with_project(() => {
+    write_file("shared/arm/wavefolder.h", "")
+    write_file("old/src/wavefolder.c", "")
+    write_file("old/uses.txt", text)
+    expect run_command(clone).stdout == """
+      uses.txt:1: changed "PARTS/wavefolder" to "PARTS/ringmod": {unfollowed}
+      uses.txt:2: changed "/wavefolder" to "/ringmod": {unfollowed}
+      uses.txt:3: changed "/wavefolder" to "/ringmod": {unfollowed}
+      uses.txt:4: changed "com/acme/wave-folder" to "com/acme/ring-mod": {unfollowed}
+      uses.txt:8: changed "/shared/wavefolder" to "/shared/ringmod": a path outside the project, where nothing has that name
+
+      """
+    expect read_file("new/uses.txt")
+      == text
+        .replace("wavefolder", "ringmod")
+        .replace("wave-folder", "ring-mod")
+        .replace("WAVE_FOLDER", "RING_MOD")
+  })
+}
+
 // Makes a shared folder with the given mode, for a project that has this text.
 fn with_locked_folder(mode: Int, text: Str, scene: fn()) {
   with_project(() => {
