@@ -760,6 +760,83 @@ test "a match in a path that can't be followed is renamed and listed" with scena
   })
 }
 
+// A way to a folder that only a script or a server knows.
+table UnknownWay | text: Str {
+  variable       | "$PARTS"
+  brackets       | "$(PARTS)"
+  braces         | "$\{PARTS}/lib"
+  template       | "@PARTS@"
+  batch          | "%CD%"
+  inner          | "../shared/$(ARCH)"
+  in_a_name      | "../shared/lib-$\{ARCH}-eabi"
+  wildcard       | "../shared/*"
+  any_depth      | "**"
+  url            | "https://example.com:8080"
+}
+
+test "however a path that can't be followed is written, it's renamed and listed" (
+  drawn: DrawnPath,
+  way: UnknownWay,
+) with scenarios {
+  set_time_limit(120s)
+  line = drawn.line("\u{1}/{drawn.file("dsp", "wavefolder")}")
+    .replace("%01", "\u{1}")
+    .replace("\u{1}", drawn.slashed(way.text))
+  with_project(() => {
+    write_file("shared/arm/notes", "")
+    write_file("old/user", line)
+    listed = run_command(clone).stdout
+    expect read_file("new/user") == line.replace("wavefolder", "ringmod")
+    expect listed.lines().size == 1 and listed.ends_with(": {unfollowed}\n")
+  })
+}
+
+test "a path can't be followed if anything before its match is unknown" with scenarios {
+  line = each(
+    "https://wavefolder.example.com",
+    "https://example.com/find_(all)?kind=module&name=wavefolder",
+    `"https:\/\/example.com\/wavefolder"`,
+    `"$(dirname "$0")/my out/wavefolder.hex"`,
+    `$PARTS/"My Parts"/wavefolder.h`,
+    "../shared/$(ARCH)/my%20wavefolder.h",  // It isn't the project's file of that name.
+  )
+
+  with_project(() => { expect last_reason(line) == unfollowed })
+}
+
+test "what's unknown elsewhere on a line doesn't put a match on the list" with scenarios {
+  line = each(
+    "out/$(ARCH)-wavefolder.hex",
+    "out/*wavefolder.hex",
+    "out/wavefolder/$(ARCH)/*.hex",
+    "Pi%C3%A8ces%20A/wavefolder.hex",
+    "$PARTS/a.h out/wavefolder.hex",
+    "$PARTS/a:out/wavefolder.hex",
+    "//$(HERE)/shared/wavefolder.h",
+    `"$CC out/wavefolder.hex"`,
+    `"$HERE/shared builds the Wave Folder"`,
+    `"see https://example.com for the Wave Folder"`,
+    `"**New**\nWave Folder"`,
+    `cp "$PARTS/" "/gone/wavefolder.h"`,
+    `<a href="https://example.com/">Wave Folder</a> <a href="b">`,
+    "[https://example.com](wavefolder.md)",
+    "[home](https://example.com)-wavefolder",
+  )
+
+  with_project(() => { expect last_reason(line) == "the name" })
+}
+
+test "a match that's listed anyway keeps its reason in a path that can't be followed"
+    with scenarios {
+  (name, reason) = each(
+    ("WF_PINS", "taken for the name's initials"),
+    ("wave.folder", "its separator is unusual"),
+    ("wavefolders", "inside a longer word"),
+  )
+
+  with_project(() => { expect last_reason("$PARTS/{name}.h") == reason })
+}
+
 // Makes a shared folder with the given mode, for a project that has this text.
 fn with_locked_folder(mode: Int, text: Str, scene: fn()) {
   with_project(() => {
