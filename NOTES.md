@@ -73,7 +73,9 @@ Longer names and shared parts
   It's listed if it then won't lead to the copy, as far as its folder exists.
 - Where a path leads nowhere in those ways, `\` and `\\` are also read as `/`.
 - Where a path leads to nothing, and before the match it has `://` or a folder with a variable or
-  `*` in it, the match is renamed and listed, unless it's listed for another reason.
+  `*` in it, the match is renamed and listed, unless it's listed for another reason. In quotes,
+  only the folders before the first space count, and those after the last. A variable that comes
+  after a plain folder never stands for the project's.
 - A path that begins with `../`, `/` or `~/` is checked, with or without the old name, if it leads to
   something or into a folder that exists. It's listed if it won't reach the same shared part, or the
   copy's version of the project's own entry, unless one of its matches is listed as changed.

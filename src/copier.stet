@@ -83,7 +83,7 @@ fn Job.find_in_file(self, path: Str, text: [u8]) -> List<Match> {
   for edit one in found {
     if one.verdict.is_replaced {
       one.verdict =
-        mentions.judge(@layout, @renamed_top, @known_names, folder, text, one.span) else one.verdict
+        mentions.judge(@layout, @renamed_top, @known_names, folder, text, one) else one.verdict
     }
   }
 

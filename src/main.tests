@@ -781,7 +781,7 @@ test "however a path that can't be followed is written, it's renamed and listed"
   set_time_limit(120s)
   line = drawn.line("\u{1}/{drawn.file("dsp", "wavefolder")}")
     .replace("%01", "\u{1}")
-    .replace("\u{1}", drawn.slashed(way.text))
+    .replace("\u{1}", if way is :url { way.text } else { drawn.slashed(way.text) })
   with_project(() => {
     write_file("shared/arm/notes", "")
     write_file("old/user", line)
@@ -816,6 +816,7 @@ test "what's unknown elsewhere on a line doesn't put a match on the list" with s
     `"$CC out/wavefolder.hex"`,
     `"$HERE/shared builds the Wave Folder"`,
     `"see https://example.com for the Wave Folder"`,
+    `"https://example.com\nWave Folder"`,
     `"**New**\nWave Folder"`,
     `cp "$PARTS/" "/gone/wavefolder.h"`,
     `<a href="https://example.com/">Wave Folder</a> <a href="b">`,

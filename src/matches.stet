@@ -16,6 +16,7 @@ pub table Verdict | is_replaced: Bool | is_uncertain: Bool | reason: Str {
   kept            | false             | false              | "given to --keep"
   outside         | true              | true               | "a path outside the project, where nothing has that name"
   astray          | true              | true               | "a path through the old module's folder, which won't reach the copy"
+  unfollowed      | true              | true               | "a path that can't be followed"
   shared_part     | false             | true               | "it names a shared part"
   unreadable      | false             | true               | "a path into a folder that can't be read"
 }

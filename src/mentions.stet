@@ -1,10 +1,10 @@
 // Paths that a text mentions. One that leads to a shared part has to keep that part's name.
 import unicode
 import ./links { Layout }
-import ./matches { Verdict }
+import ./matches { Match, Verdict }
 import ./places { Place }
 import ./readings { Mention }
-import ./words { Span }
+import ./unknown_ways
 
 // The names of the project's entries, and the names that only shared parts have.
 pub data KnownNames { own: Set<Text>, shared: Set<Text> }
@@ -64,6 +64,7 @@ type Search {
   layout: read Layout,
   renamed_top: Str,
   was_denied: Bool = false,
+  met_sentence: Bool = false,
   folder_owner: Owner = :project,  // of a folder that a path leads into, and finds nothing
 }
 
@@ -127,12 +128,12 @@ fn Search.first_owner(
   for index, mention in mentions {
     for parent in @parents(known, file_folder, mention) {
       if @owner(parent, mention.name) is some(owner) { return owner }
+      missed.push((index, parent))
 
       // In "../shared/notes describes the Wave Folder", the path ends before the match.
-      is_sentence = mention.first_word is some(word) and @reach(parent.place, word) is not none
-      missed.push((index, parent))
-      if is_sentence { continue }
-      if not @layout.is_own(parent.place) {
+      if mention.first_word is some(word) and @reach(parent.place, word) is not none {
+        if not word.is_empty() { @met_sentence = true }
+      } else if not @layout.is_own(parent.place) {
         @folder_owner = :shared
       } else if @goes_astray(parent, mention.name) {
         @folder_owner = :old_project
@@ -150,17 +151,18 @@ fn Search.first_owner(
 }
 
 // Returns a verdict for a match that names a shared part, or may, or whose path won't reach the
-// copy. `file_folder` is where the text is.
+// copy or can't be followed. `file_folder` is where the text is.
 pub fn judge(
   layout: Layout,
   renamed_top: Str,
   known: KnownNames,
   file_folder: [Text],
   text: [u8],
-  span: Span,
+  found: Match,
 ) -> Verdict? {
   claim if succeeds and result is some(verdict) { verdict.is_uncertain }
 
+  span = found.span
   mentions = readings.mentions_around(text, span)
   var search = Search { layout, renamed_top }
   var owner = search.first_owner(known, file_folder, mentions)
@@ -169,6 +171,18 @@ pub fn judge(
     owner = search.first_owner(known, file_folder, slashed)
   }
 
-  if owner is some(found) { return found.verdict }
-  if search.was_denied { :unreadable } else { search.folder_owner.verdict_if_missing }
+  verdict = match owner {
+    some(found_owner) => found_owner.verdict
+    none if search.was_denied => :unreadable
+    none => search.folder_owner.verdict_if_missing
+  }
+
+  if verdict is not none or found.verdict.is_uncertain { return verdict }
+  is_unfollowed = if owner is none {
+    unknown_ways.come_before(text, span, may_have_spaces: not search.met_sentence)
+  } else {
+    unknown_ways.interrupt_path(text, span)
+  }
+
+  if is_unfollowed { :unfollowed } else { none }
 }

@@ -12,7 +12,7 @@ const escapes_and_quotes = ascii_set("\\%&\"'")
 const name_joiners = ascii_set(" .-_%")
 
 // Returns the part of a match's line that a path could take up.
-fn line_around(text: [u8], span: Span) -> Span {
+pub fn line_around(text: [u8], span: Span) -> Span {
   before = text[..span.start].last_items(longest_path)
   after = text[span.end..].first_items(longest_path)
   Span {
