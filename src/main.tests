@@ -921,6 +921,62 @@ test "nothing is copied if a part of the project can't be read" with scenarios {
   })
 }
 
+fn broken_line(place: Str, path: Str) -> Text {
+  "{place}: left \"{path}\": this path won't reach the right place from the copy\n"
+}
+
+test "a path to the old module's files is listed, though it doesn't have the name" with scenarios {
+  script = """
+    rm -r ../old/build
+    cp out.hex ../old/out.hex
+    cc -I../shared main.c
+    cat ../shared/knobs.h ../gone/x.h
+    del ..\\old\\doc
+    """
+
+  scenarios.run(main, autostart: false, () => {
+    for path in ["shared/knobs.h", "old/build/a.o"] { write_file(path, "") }
+    write_file("old/doc/notes.txt", "See ../build/a.o\n")
+    write_file("old/build.sh", script)
+    expect run_command(clone) == CommandResult {
+      stdout: broken_line("build.sh:1", "../old/build")
+        + broken_line("build.sh:2", "../old/out.hex")
+        + broken_line("build.sh:5", `..\old\doc`),
+      stderr: "reclone: made new: 0 replacements, 3 to check\n",
+    }
+
+    expect read_file("new/build.sh") == script
+  })
+}
+
+test "a path to a shared part is listed if the copy is at another depth" with scenarios {
+  text = """
+    #include "../shared/knobs.h"
+    #include "../Shared Parts/jack.h"
+    #include "../shared/wavefolder.h"
+    // cc -I../shared $(HERE)/../shared/knobs.h ../gone/x.h
+    int wavefolders;
+    """
+
+  with_project(() => {
+    for path in ["shared/knobs.h", "shared/wavefolder.h", "Shared Parts/jack.h"] {
+      write_file(path, "")
+    }
+
+    for path in ["mods/readme", "old/build/a.o"] { write_file(path, "") }
+    write_file("old/doc/notes.txt", "See ../build/a.o\n")
+    write_file("old/main.c", text)
+    expect run_command("old mods/new --from wave-folder --to ring-mod {each("-n", "")}").stdout
+      == broken_line("main.c:1", "../shared/knobs.h")
+        + broken_line("main.c:2", "../Shared Parts/jack.h")
+        + broken_line("main.c:3", "../shared/wavefolder.h")
+        + shared_line("main.c:3", "/shared/wavefolder")
+        + broken_line("main.c:4", "../shared")
+        + broken_line("main.c:4", "../shared/knobs.h")
+        + "main.c:5: left \"wavefolders\": inside a longer word\n"
+  })
+}
+
 fn parted_line(place: Str, spelling: Str) -> Text {
   "{place}: left \"{spelling}\": its words may only meet by chance\n"
 }
