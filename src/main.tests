@@ -489,6 +489,17 @@ fn DrawnPath.line(self, plain_path: Str) -> Text {
   "it's \"a\" {written} 'b'\n"
 }
 
+// Returns the path as `line` has it, less its quotes.
+fn DrawnPath.shown(self, path: Str) -> Text {
+  (folder, some(name)) = path.cut_last('/') else panic("a drawn path has a folder")
+  match @quoting {
+    :double | :single | :escaped_double | :each_name => @slashed(path)
+    :only_folder => "{folder}/{with_backslashes(name)}"
+    :backslashes => with_backslashes(path)
+    :percents => @slashed(path.split('/').map(part => part.percent_encode()).join("/"))
+  }
+}
+
 test "however a path to a shared part is written, it stays and is listed" (
   drawn: DrawnPath,
   is_small: Bool,
@@ -974,6 +985,106 @@ test "a path to a shared part is listed if the copy is at another depth" with sc
         + broken_line("main.c:4", "../shared")
         + broken_line("main.c:4", "../shared/knobs.h")
         + "main.c:5: left \"wavefolders\": inside a longer word\n"
+  })
+}
+
+test "however a path is written, it's listed just if the copy breaks it" (
+  drawn: DrawnPath,
+  has_old_name: Bool,
+  is_deeper: Bool,
+) with scenarios {
+  set_time_limit(120s)
+  file = drawn.file("shared", if has_old_name { "Wave Folder" } else { "knobs" })
+  (line, top) = (drawn.line("../{file}"), if is_deeper { "mods/new" } else { "new" })
+  with_project(() => {
+    for path in [file[..], "mods/readme"] { write_file(path, "") }
+    write_file("old/src/user", line)
+    listed = run_command("old {top} --from wave-folder --to ring-mod").stdout
+    expect read_file("{top}/src/user") == line
+    expect listed.lines().size == Int(is_deeper) + Int(has_old_name)
+    expect listed.starts_with(broken_line("src/user:1", drawn.shown("../{file}"))) == is_deeper
+    expect listed.ends_with(": it names a shared part\n") == has_old_name
+  })
+}
+
+// Returns the paths of a line that are listed as broken, for a copy at another depth.
+fn broken_paths_in(line: Str, options: Str = "") -> List<Text> {
+  for path in ["shared/knobs.h", "old parts/a.h", "mods/a", "old/build/a.o", "old/.git/HEAD"] {
+    write_file(path, "")
+  }
+
+  write_file("old/user", line)
+  listed = run_command("HOME=/here old mods/new --from wave-folder --to ring-mod {options}").stdout
+  listed.lines().filter_map(entry => {
+    rest = try entry.strip_suffix(`": this path won't reach the right place from the copy`)
+    Text(try rest.strip_prefix(`user:1: left "`))
+  })
+}
+
+test "a broken path is shown as it's written, less its flag, variable and quotes" with scenarios {
+  (line, shown) = each(
+    ("#!/here/old/build/python -u", "/here/old/build/python"),
+    (`cc -T/here/old/build -I"/here/shared"`, "/here/old/build"),
+    ("file:///here/old/build", "/here/old/build"),
+    (`{"dir": "\\here\\old"}`, `\\here\\old`),
+    ("PATH=/usr/bin:~/old/build:~/shared", "~/old/build"),
+    ("cd $\{HOME}/old/build", "old/build"),
+    ("$(HERE)/build/../../shared", "build/../../shared"),
+    ("$(HERE)/.git/HEAD", ".git/HEAD"),
+    (`"${A}/${B}/../old parts/a.h"`, "../old parts/a.h"),
+    ("`pwd`/../shared", "../shared"),
+    (`.\..\shared`, `.\..\shared`),
+    (`<inc path="../shared/knobs.h"/>`, "../shared/knobs.h"),
+    (`"see\n../shared/knobs.h\nand more"`, "../shared/knobs.h"),
+    (`"../shared/knobs.h is needed"`, "../shared/knobs.h"),
+    ("See ../shared/knobs.h.", "../shared/knobs.h"),
+    ("See ../shared/out.hex.", "../shared/out.hex"),
+    (`echo "see ../old/out.hex for more"`, "../old/out.hex"),
+    (`cp a "../old parts/my out.hex" "b"`, "../old parts/my out.hex"),
+    (`"..\\old\\build\n"`, `..\\old\\build`),
+    ("mkdir ../old/out/", "../old/out/"),
+    ("rm ../old/build/*.o", "../old/build/*.o"),
+    ("../shared/$(ARCH)/knobs.h", "../shared/$(ARCH)/knobs.h"),
+    ("../old/wave_folder/../build ../shared", "../shared"),
+    ("$(WF_TOP)/../shared", "../shared"),
+  )
+
+  with_project(() => { expect broken_paths_in(line) == [shown] })
+}
+
+test "each broken path of a list is shown" with scenarios {
+  gap = each(" ", ";", ":", `" "`, `\n`)
+  line = "\"../old/a.hex{gap}../old/b.hex\""
+  with_project(() => {
+    expect broken_paths_in(line) == ["../old/a.hex", "../old/b.hex"]
+  })
+}
+
+test "a path isn't listed if it leads nowhere, still works, or has a line already" with scenarios {
+  line = each(
+    `../gone/x.h "../Gone Parts/x.h" ..\gone\x.h ../shared/knobs.h/x`,
+    "/here/shared/knobs.h ~/shared $HOME/shared/new.h $(HERE)/build $(HERE)/out.hex",
+    "gone/../shared s/../x/ .../shared https://example.com/here/old a/here/old",
+    `puts("wait..\n"); x = a / b; </here>`,
+    "../shared/*/wavefolder.h ../shared/wavefolder.hex ../old/wave_folder",
+  )
+
+  with_project(() => { expect broken_paths_in(line) == [] })
+}
+
+test "a certain match doesn't take its broken path off the list" with scenarios {
+  path = "wave_folder/../../shared/knobs.h"
+  with_project(() => {
+    expect broken_paths_in("$HERE/{path}", each("", "--all")) == [path]
+  })
+}
+
+test "a path into a folder that can't be read is listed if it misses that folder" with scenarios {
+  with_locked_folder(0o000, "../shared/dsp/knobs.h", () => {
+    write_file("mods/readme", "")
+    expect run_command("{clone} -n").stdout == ""
+    expect run_command("old mods/new --from wave-folder --to ring-mod").stdout
+      == broken_line("user:1", "../shared/dsp/knobs.h")
   })
 }
 
