@@ -3,6 +3,8 @@ import file_details
 import file_trees
 import io
 import system { EntryMetadata, TreeOptions, UnpackStep }
+import ./atlas { Atlas }
+import ./broken_paths
 import ./contents
 import ./encodings
 import ./links { Layout }
@@ -56,13 +58,18 @@ type Stream {
   at: Size = 0,
 }
 
-type Copier { report: Report, moves_done: Size = 0, pending: Pending = :nothing }
+type Copier { report: Report, atlas: Atlas, moves_done: Size = 0, pending: Pending = :nothing }
+
+fn Copier.new(job: Job, take report: Report) -> Copier {
+  Copier { report, atlas: Atlas(job.layout, job.renamer, job.moves) }
+}
 
 fn fail_if_changed(file: io.File, opened: io.Stat) {
   if file.stat() != opened { fail file.error(:changed) }
 }
 
-fn Job.find_in_file(self, path: Str, text: [u8]) -> List<Match> {
+// `folder` is where the text is.
+fn Job.find_in_file(self, folder: Place, text: [u8]) -> List<Match> {
   claim if succeeds {
     every one in result { matches.spares_longer_words(text, one) }
   }
@@ -78,7 +85,6 @@ fn Job.find_in_file(self, path: Str, text: [u8]) -> List<Match> {
     }
   }
 
-  folder = places.below(@layout.project, plan.split(path).0)
   var found = @renamer.find(text)
   for edit one in found {
     if one.verdict.is_replaced {
@@ -93,7 +99,13 @@ fn Job.find_in_file(self, path: Str, text: [u8]) -> List<Match> {
 // Only a file whose bytes stay the same keeps its time, so that make rebuilds what has changed.
 fn Copier.begin_file(edit self, job: Job, move: Move) -> UnpackStep {
   claim before matches.apply(text, found) {
-    Report.add_text(_, move.new_path, text, found) returned _
+    Report.add_text(_, move.new_path, text, found, _) returned _
+  }
+
+  // The matches that are replaced are the ones that were found before any path was checked.
+  claim before matches.apply(text, found) { Job.find_in_file(_, _, text) returned found }
+  claim before Report.add_text(_, _, text, found, broken) {
+    broken_paths.find(_, _, text, found) returned broken
   }
 
   file = job.project.open(move.entry.path)
@@ -101,8 +113,14 @@ fn Copier.begin_file(edit self, job: Job, move: Move) -> UnpackStep {
   var modified: Int? = opened.modified.seconds
   if contents.read_if_text(file) is some(text) {
     fail_if_changed(file, opened)
-    found = job.find_in_file(move.entry.path, text)
-    @report.add_text(move.new_path, text, found)
+    folder = places.below(job.layout.project, plan.split(move.entry.path).0)
+    found = job.find_in_file(folder, text)
+    @report.add_text(
+      move.new_path,
+      text,
+      found,
+      broken_paths.find(edit @atlas, folder, text, found),
+    )
     if text.utf8() is none and encodings.has_name(job.renamer.old_name(), text) {
       @report.note(
         move.new_path,
@@ -206,13 +224,13 @@ fn tree_options(project_mode: Int) -> TreeOptions {
 
 // Reads all that `save` would, and returns the same report.
 pub fn rehearse(job: Job, take report: Report) -> Report {
-  var copier = Copier { report }, discarded = List<u8>()
+  var copier = Copier(job, report), discarded = List<u8>()
   while copier.next(job, edit discarded) is not :done { discarded.clear() }
   copier.report
 }
 
 pub fn save(job: Job, to: Path, take report: Report) -> Report {
-  var copier = Copier { report }
+  var copier = Copier(job, report)
   options = tree_options(file_details.metadata_of(job.project).mode)
   keep = file_trees.Preserve { times: true, modes: true }
 

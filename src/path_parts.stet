@@ -6,6 +6,8 @@ import ./words
 // A name may have each of its bytes written as %XX.
 pub const longest_written_name = 3 * longest_name
 
+pub const slashes = ascii_set("/\\")
+
 // Returns true for a slash, and for a backslash that doesn't escape a space or a closing quote.
 pub fn is_slash(text: [u8], at: Int) -> Bool {
   if text.get(at) != '\\' { return text.get(at) == '/' }

@@ -89,6 +89,18 @@ pub fn folders_in(folder: [Text], edit unreadable: List<Text>) -> List<Text> {
   entries.filter(entry => entry.stat.kind is :folder | :link).map(entry => entry.name)
 }
 
+// Returns none for a file, and for a folder that may not be read.
+pub fn names_in(place: [Text]) -> List<Text>? {
+  io.list_names(system.any_path(path_text(place))) catch e {
+    if e.reason is :denied | :not_folder | :missing | :invalid { return none }
+    fail e
+  }
+}
+
+pub fn is_folder(place: [Text]) -> Bool {
+  io.stat(system.any_path(path_text(place)))?.kind == :folder
+}
+
 fn last_name(path: Str) -> Str { path.cut_last('/').1 else path }
 
 // Returns the names of all that's below a place, apart from what's in hidden folders.

@@ -8,7 +8,7 @@ import ./words { Span }
 pub data Mention { folders: List<Text>, name: Text, first_word: Text?, tail_size: Size }
 
 pub const path_ends = ascii_set(" \t\r\n\"'`<>()[]\{};,:=|&*?!")
-const escapes_and_quotes = ascii_set("\\%&\"'")
+pub const escapes_and_quotes = ascii_set("\\%&\"'")
 const name_joiners = ascii_set(" .-_%")
 
 // Returns the part of a match's line that a path could take up.
@@ -85,8 +85,9 @@ fn is_joined_quote(text: [u8], at: Int) -> Bool {
   text.get(at) is some('"' | '\'') and (text.get(at - 1) == '/' or text.get(at + 1) == '/')
 }
 
-fn without_quotes(written: [u8]) -> List<u8> {
-  var path = List<u8>(), open: u8? = none
+// `quote` is already open where `written` starts.
+pub fn without_quotes(written: [u8], quote: u8? = none) -> List<u8> {
+  var path = List<u8>(), open = quote
   for byte in written {
     if open == byte {
       open = none
@@ -101,15 +102,15 @@ fn without_quotes(written: [u8]) -> List<u8> {
 }
 
 // Removes the backslashes with which a shell line keeps spaces and punctuation in a path, and those
-// that JSON may put before a slash.
-fn without_backslashes(written: [u8]) -> List<u8> {
+// that JSON may put before a slash. It also reads XML's &amp;.
+pub fn without_escapes(written: [u8]) -> List<u8> {
   var path = List<u8>()
   for byte in written {
     if (path_ends.has(byte) or byte == '/') and path.last() == '\\' { _ = path.pop() }
     path.push(byte)
   }
 
-  path
+  path.replace("&amp;", "&")
 }
 
 // A text doesn't say whether its quotes hold a path or a sentence, or whether %20 is a space. So
@@ -134,7 +135,7 @@ pub fn mentions_around(text: [u8], span: Span) -> List<Mention> {
     mentions.push_unique(context.mention(written))
     if written.find_in(escapes_and_quotes) is none { continue }
 
-    unescaped = without_backslashes(written).replace("&amp;", "&")
+    unescaped = without_escapes(written)
     add_decoded(edit mentions, context, unescaped)
     unquoted = without_quotes(unescaped)
     if unquoted != unescaped {
@@ -250,6 +251,6 @@ fn without_mark(folder: Str) -> Str? {
   if first.starts_with("-") { folder[first.size..] } else { none }
 }
 
-pub fn may_be_plain_name(name: Str) -> Bool {
+pub fn may_be_plain_name(name: [u8]) -> Bool {
   name.starts_with(".") or name.starts_with("_") or words.kind_at(name, 0) is not :gap
 }

@@ -1,5 +1,6 @@
 // The list of uncertain matches. Each line starts with a place in the copy, as a compiler's does.
 import printf
+import ./broken_paths { BrokenPath }
 import ./matches { Match }
 import ./words { Span }
 
@@ -79,33 +80,69 @@ pub fn Report.add_part(edit self, path: Str, part: Str, text: [u8], found: [Matc
   for each_match in found { @add_match(path, part, text, each_match) }
 }
 
-// Only claims call this, since it reads the text from its start.
-fn line_number(text: [u8], found: Match) -> Text {
-  "{1 + text[..found.span.start].count(byte => byte == '\n')}"
+fn line_for_path(path: Str, part: Str, broken: BrokenPath) -> Text {
+  reason = "this path won't reach the right place from the copy"
+  printable("{path}:{part}: left \"{broken.written.utf8_lossy()}\": {reason}")
 }
 
-// Adds the matches in a file. No replacement has a line break, so its lines keep their numbers.
-pub fn Report.add_text(edit self, path: Str, text: [u8], found: [Match]) {
-  proved require matches.are_in_order(text, found)
+// Only claims call this, since it reads the text from its start.
+fn line_number(text: [u8], at: Size) -> Text { "{1 + text[..at].count(byte => byte == '\n')}" }
+
+// Numbers the lines of places that come in order, without reading the text again for each.
+type LineCounter { text: [u8], at: Size = 0, line: Int = 1 }
+  claim @at <= @text.size and @line == 1 + @text[..@at].count(byte => byte == '\n')
+
+fn LineCounter.number_at(edit self, at: Size) -> Text {
+  require @at <= at <= @text.size
+  claim @text == old @text and result == line_number(@text, at)
+
+  @line += @text[@at..at].count(byte => byte == '\n')
+  @at = at
+  "{@line}"
+}
+
+// Adds the matches and the broken paths in a file, in the order of its text. No replacement has a
+// line break, so its lines keep their numbers.
+pub fn Report.add_text(
+  edit self,
+  path: Str,
+  text: [u8],
+  found: [Match],
+  broken: [BrokenPath] = [],
+) {
   claim every one in found {
     if one.verdict.is_uncertain {
-      @lines.has(line_for(path, line_number(text, one), text, one))
+      @lines.has(line_for(path, line_number(text, one.span.start), text, one))
     }
   }
 
-  var line = 1, counted: Size = 0
-  for done, each_match in found {
-    invariant counted <= text.size and line == 1 + text[..counted].count(byte => byte == '\n')
-    invariant every one in found[..done] {
+  claim every one in broken {
+    @lines.has(line_for_path(path, line_number(text, one.start), one))
+  }
+
+  var counter = LineCounter { text }, matches_done: Size = 0, paths_done: Size = 0
+  while matches_done < found.size or paths_done < broken.size {
+    invariant counter.text == text and matches_done <= found.size and paths_done <= broken.size
+    invariant every one in found[..matches_done] {
       if one.verdict.is_uncertain {
-        @lines.has(line_for(path, line_number(text, one), text, one))
+        @lines.has(line_for(path, line_number(text, one.span.start), text, one))
       }
     }
 
-    start = each_match.span.start
-    line += text[counted..start].count(byte => byte == '\n')
-    counted = start
-    @add_match(path, "{line}", text, each_match)
+    invariant every one in broken[..paths_done] {
+      @lines.has(line_for_path(path, line_number(text, one.start), one))
+    }
+
+    if broken.get(paths_done) is some(next)
+        and next.start <= (found.get(matches_done)?.span.start else text.size) {
+      @uncertain_count += 1
+      @lines.push(line_for_path(path, counter.number_at(next.start), next))
+      paths_done += 1
+    } else {
+      one = found[matches_done]
+      @add_match(path, counter.number_at(one.span.start), text, one)
+      matches_done += 1
+    }
   }
 }
 

@@ -1,0 +1,133 @@
+// Where a path's names lead from the project, and where they will from the copy. A project may
+// have a million paths in its texts, so each name is only looked up once.
+import system
+import ./links { Layout }
+import ./places { Place }
+import ./plan { Move }
+import ./renamer { Renamer }
+
+// A file or a folder, which may be the copy's.
+pub type Spot = index of Atlas.spots
+
+// A folder that can't be searched doesn't show what's in it.
+pub type Lookup = found(Spot) | missing | denied
+
+type Details {
+  place: Place,
+  names: Set<List<u8>>?,  // all that's in it, if it was listed
+  lookups: Map<List<u8>, Lookup> = Map(),
+  lookups_after_copying: Map<List<u8>, Spot?> = Map(),
+  counterpart: Spot? = none,
+  is_folder: Bool? = none,
+}
+
+// It knows the copy from its plan and never looks at it, so a dry run gets the same answers.
+pub type Atlas {
+  layout: Layout,
+  renamer: Renamer,
+  copied: Set<Text> = Set(),            // by their paths in the copy
+  link_ends: Map<Text, Place> = Map(),  // where the copy's links lead
+  spots: List<Details> = [],
+  spots_by_place: Map<Place, Spot> = Map(),
+}
+
+pub fn Atlas.new(layout: Layout, renamer: Renamer, moves: [Move]) -> Atlas {
+  var atlas = Atlas { layout, renamer }
+  for move in moves {
+    match move.entry.kind {
+      :file | :folder => atlas.copied.add(move.new_path)
+      :link(trail) if trail.arrives =>
+        atlas.link_ends[move.new_path] = layout.counterpart(renamer, trail.end)
+      else => {}
+    }
+  }
+
+  atlas
+}
+
+pub fn Atlas.spot_at(edit self, place: Place) -> Spot {
+  if @spots_by_place.get(place) is some(known) { return known }
+
+  // Most of what only looks like a path is tried at the root or in the project, and isn't there.
+  listed = if place.is_empty() or @layout.is_own(place) { places.names_in(place) } else { none }
+  @spots.push(Details {
+    place,
+    names: listed.map(names => Set.of(names.map(system.raw_name_bytes))),
+  })
+
+  spot = Spot.at(@spots, @spots.size - 1)
+  @spots_by_place[place] = spot
+  spot
+}
+
+pub fn Atlas.project_top(edit self) -> Spot { @spot_at(copy @layout.project) }
+
+pub fn Atlas.home(edit self) -> Spot? {
+  path = try Env.get("HOME")
+  if @look_up(@spot_at([]), path) is :found(spot) { spot } else { none }
+}
+
+pub fn Atlas.is_folder(edit self, spot: Spot) -> Bool {
+  answer = @spots[spot].is_folder else places.is_folder(@spots[spot].place)
+  @spots[spot].is_folder = answer
+  answer
+}
+
+// Returns the copy's version of the project's own entry, or else the same shared part.
+pub fn Atlas.counterpart(edit self, spot: Spot) -> Spot {
+  other = @spots[spot].counterpart else @spot_at(@layout.counterpart(@renamer, @spots[spot].place))
+  @spots[spot].counterpart = other
+  other
+}
+
+// Returns where a name leads before the copy is made.
+pub fn Atlas.look_up(edit self, folder: Spot, name: [u8]) -> Lookup {
+  if name.is_empty() or name == ".".bytes { return :found(folder) }
+  if @spots[folder].lookups.get(name) is some(known) { return known }
+  is_entry = name != "..".bytes and not name.has('/')
+  if is_entry and @spots[folder].names?.has(name) == false { return :missing }
+
+  place = copy @spots[folder].place
+  lookup: Lookup = if name == "..".bytes {
+    :found(@spot_at(place[..max(place.size - 1, 0)]))
+  } else {
+    match places.reach(place, system.decode_file_name(name)) {
+      :place(real) => :found(@spot_at(real))
+      :nowhere => :missing
+      :denied => :denied
+    }
+  }
+
+  @spots[folder].lookups[name] = lookup
+  lookup
+}
+
+// Returns the path of a place in the copy, or none if it's elsewhere.
+fn Atlas.path_in_copy(self, place: [Text]) -> Text? {
+  top = @layout.new_folder
+  if places.is_within(place, top) { place[top.size..].join("/") } else { none }
+}
+
+fn Atlas.follow_in_copy(edit self, place: Place, path: Str) -> Spot? {
+  end = @link_ends.get(path) else place
+  is_there = @path_in_copy(end).map(own => own.is_empty() or @copied.has(own)) else true
+  if is_there { @spot_at(end) } else { none }
+}
+
+// Returns where a name will lead once the copy is made.
+pub fn Atlas.look_up_after_copying(edit self, folder: Spot, name: [u8]) -> Spot? {
+  if @spots[folder].lookups_after_copying.get(name) is some(known) { return known }
+
+  word = system.decode_file_name(name)
+  place = @spots[folder].place + [word]
+  spot: Spot? = if word is not "" | "." | ".." and @path_in_copy(place) is some(path) {
+    @follow_in_copy(place, path)
+  } else if @look_up(folder, name) is :found(found) {
+    found
+  } else {
+    none
+  }
+
+  @spots[folder].lookups_after_copying[name] = spot
+  spot
+}
