@@ -14,9 +14,12 @@ pub data BrokenPath { start: Size, written: List<u8> }
 // A name that leads to something, and how it was read.
 data Step { span: Span, quote: u8?, decoding: Decoding }
 
+// A folder that a path is followed from, and the one that takes its place for the copy's path.
+data Base { spot: Spot, after_copying: Spot }
+
 // The way that a path takes from the project. Its text ends at `end`, which is past its steps if it
-// only leads into the folder `reached`.
-data Route { from: Spot, steps: List<Step>, reached: Spot, end: Size }
+// only leads into the folder `reached`. If it `is_whole`, no other reading can go further.
+data Route { from: Base, steps: List<Step>, reached: Spot, end: Size, is_whole: Bool = false }
 
 // Returns how much of the text the disk bears out.
 fn Route.known_end(self) -> Size {
@@ -71,13 +74,14 @@ fn end_from_missing(reader: Reader, missing: Name, may_exist: Bool) -> Size? {
 }
 
 // Returns none unless the path leads to something, or into a folder that exists.
-fn follow(edit atlas: Atlas, reader: Reader, start: Start, from: Spot) -> Route? {
+fn follow(edit atlas: Atlas, reader: Reader, start: Start, from: Base) -> Route? {
   text = reader.text
-  var route = Route { from, steps: [], reached: from, end: start.first }
+  var route = Route { from, steps: [], reached: from.spot, end: start.first }
+  route.steps.reserve(8)
   var name = reader.name_at(start.first, start.quote)
   var lookup = route.take_step(edit atlas, text, name.span, name.quote)
   while lookup is :found(_) {
-    if name.is_last { return route }
+    if name.is_last { return Route { ..route, is_whole: true } }
     if name.span.end - start.at >= longest_path { return none }
     name = reader.name_at(name.span.end + 1, name.next_quote)
     lookup = route.take_step(edit atlas, text, name.span, name.quote)
@@ -101,8 +105,8 @@ fn follow(edit atlas: Atlas, reader: Reader, start: Start, from: Spot) -> Route?
 }
 
 // The copy's path is the one that its text has, with its matches replaced.
-fn Route.is_broken(self, edit atlas: Atlas, reader: Reader, starts_in_copy: Bool) -> Bool {
-  var at = if starts_in_copy { atlas.counterpart(@from) } else { @from }
+fn Route.is_broken(self, edit atlas: Atlas, reader: Reader) -> Bool {
+  var at = @from.after_copying
   for step in @steps {
     name = step.decoding.apply(reader.renamed(step.span), step.quote)
     at = atlas.look_up_after_copying(at, name) else return true
@@ -111,26 +115,33 @@ fn Route.is_broken(self, edit atlas: Atlas, reader: Reader, starts_in_copy: Bool
   at != atlas.counterpart(@reached)
 }
 
-// The folders that one text's paths are tried from.
-data Bases { project: List<Spot>, root: Spot, home: Spot? }
-
-fn Bases.of(self, origin: Origin) -> List<Spot> {
-  home: List<Spot> = if @home is some(spot) { [spot] } else { [] }
-  match origin {
-    :project => @project
-    :root => [@root]
-    :home => home
-    :home_or_project => home + @project
+// Returns the folders that a path is tried from, with the likeliest first.
+fn bases(edit atlas: Atlas, origin: Origin, text_folder: Place) -> List<Base> {
+  fixed: Spot? = match origin {
+    :root => atlas.spot_at([])
+    :home | :home_or_project => atlas.home()
+    :project => none
   }
+
+  var found = List<Base>()
+  if fixed is some(spot) { found.push(Base { spot, after_copying: spot }) }
+  if origin is :root | :home { return found }
+  for spot in [atlas.spot_at(text_folder), atlas.project_top()] {
+    found.push_unique(Base { spot, after_copying: atlas.counterpart(spot) })
+  }
+
+  found
 }
 
 // Of the ways to read a path, returns the first of those that the disk bears out the furthest.
-fn likeliest_route(edit atlas: Atlas, readers: [Reader], start: Start, bases: [Spot]) -> Route? {
+fn likeliest_route(edit atlas: Atlas, readers: [Reader], start: Start, tried: [Base]) -> Route? {
   var best: Route? = none
   for reader in readers {
-    for from in bases {
+    for from in tried {
       route = follow(edit atlas, reader, start, from) else continue
-      if route.known_end() > (best?.known_end() else -1) { best = route }
+      if route.known_end() <= (best?.known_end() else -1) { continue }
+      if route.is_whole { return route }
+      best = route
     }
   }
 
@@ -140,13 +151,6 @@ fn likeliest_route(edit atlas: Atlas, readers: [Reader], start: Start, bases: [S
 // Returns the broken paths in order, apart from those with a match that's listed as changed.
 // `folder` is where the text is.
 pub fn find(edit atlas: Atlas, folder: Place, text: [u8], found: [Match]) -> List<BrokenPath> {
-  var bases = Bases {
-    project: [atlas.spot_at(folder)],
-    root: atlas.spot_at([]),
-    home: atlas.home(),
-  }
-
-  bases.project.push_unique(atlas.project_top())
   reader = Reader { text, found, reads_backslashes: false }
   readers = [reader, Reader { ..reader, reads_backslashes: true }]
 
@@ -156,13 +160,20 @@ pub fn find(edit atlas: Atlas, folder: Place, text: [u8], found: [Match]) -> Lis
     at = slash + 1
     start = path_starts.at_slash(text, slash) else continue
     has_backslash = text[slash..].first_items(longest_path).cut('\n').0.has('\\')
-    tried = readers[Int(text[slash] != '/')..1 + Int(has_backslash)]
-    route = likeliest_route(edit atlas, tried, start, bases.of(start.origin)) else continue
+    ways = if text[slash] != '/' {
+      readers[1..]
+    } else if has_backslash {
+      readers[..]
+    } else {
+      readers[..1]
+    }
+
+    tried = bases(edit atlas, start.origin, folder)
+    route = likeliest_route(edit atlas, ways, start, tried) else continue
     at = max(at, route.end)
 
     span = Span { start: start.at, end: route.end }
-    is_own = start.origin is not :root | :home and bases.project.has(route.from)
-    if route.is_broken(edit atlas, reader, is_own)
+    if route.is_broken(edit atlas, reader)
         and not reader.matches_in(span).any(is_listed_as_changed) {
       written = readings.without_quotes(span.of(text).replace(`\"`, `"`), start.quote)
       broken.push(BrokenPath { start: start.at, written })

@@ -1038,6 +1038,7 @@ test "a broken path is shown as it's written, less its flag, variable and quotes
     (`"see\n../shared/knobs.h\nand more"`, "../shared/knobs.h"),
     (`"../shared/knobs.h is needed"`, "../shared/knobs.h"),
     ("See ../shared/knobs.h.", "../shared/knobs.h"),
+    ("HEADERS = ../shared/knobs.h\\\n", "../shared/knobs.h"),
     ("See ../shared/out.hex.", "../shared/out.hex"),
     (`echo "see ../old/out.hex for more"`, "../old/out.hex"),
     (`cp a "../old parts/my out.hex" "b"`, "../old parts/my out.hex"),

@@ -37,10 +37,15 @@ fn is_escaping(text: [u8], at: Size) -> Bool {
     and next is not '"' | '\r' | '\n'
 }
 
+const plain_bytes =
+  ascii_set_where(byte => byte.is_letter() or byte.is_digit() or byte is '.' | '-' | '_')
+
 pub fn Reader.name_at(self, start: Size, quote: u8?) -> Name {
   var at = start, open = quote, quoted_end: Size? = none
   limit = min(start + longest_written_name, @text.size)
-  while at < limit and @text[at] != '\n' and not @is_separator(at) {
+  while at < limit {
+    at = @text[..limit].skip(at, plain_bytes)
+    if at == limit or @text[at] == '\n' or @is_separator(at) { break }
     byte = @text[at]
     if path_parts.variable_end(@text, at) is some(end) {
       at = end
