@@ -73,3 +73,13 @@ def check(seed):
 
 for seed in range(100):
     check(seed)
+
+# These lead to the files of whichever program opens them, and reclone has the project's open.
+os.makedirs("own/old")
+with open("own/old/script", "w") as file:
+    file.writelines(f"cat /dev/fd/{n} /proc/self/fd/{n} /proc/self/cwd/script\n" for n in range(40))
+    file.write("cat /dev/stdin\n")
+for flags in [["-n"], []]:
+    command = [os.environ["PROGRAM"], ".", "../new", "--from", "a1", "--to", "b2", *flags]
+    listed = subprocess.check_output(command, cwd="own/old", stdin=open("own/old/script"))
+    assert listed == b"", listed
