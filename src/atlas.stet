@@ -87,11 +87,13 @@ pub fn Atlas.look_up(edit self, folder: Spot, name: [u8]) -> Lookup {
   is_entry = name != "..".bytes and not name.has('/')
   if is_entry and @spots[folder].names?.has(name) == false { return :missing }
 
-  place = copy @spots[folder].place
-  lookup: Lookup = if name == "..".bytes {
+  (place, word) = (copy @spots[folder].place, system.decode_file_name(name))
+  lookup: Lookup = if word == ".." {
     :found(@spot_at(place[..max(place.size - 1, 0)]))
+  } else if places.differs_by_program(place, word) {
+    :missing
   } else {
-    match places.reach(place, system.decode_file_name(name)) {
+    match places.reach(place, word) {
       :place(real) => :found(@spot_at(real))
       :nowhere => :missing
       :denied => :denied

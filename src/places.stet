@@ -89,6 +89,12 @@ pub fn folders_in(folder: [Text], edit unreadable: List<Text>) -> List<Text> {
   entries.filter(entry => entry.stat.kind is :folder | :link).map(entry => entry.name)
 }
 
+// Returns true for a name that leads to the files of whichever program follows it.
+pub fn differs_by_program(folder: [Text], name: Str) -> Bool {
+  [top] = folder else return false
+  top == "proc" or (top == "dev" and name is "fd" | "stdin" | "stdout" | "stderr")
+}
+
 // Returns none for a file, and for a folder that may not be read.
 pub fn names_in(place: [Text]) -> List<Text>? {
   io.list_names(system.any_path(path_text(place))) catch e {
