@@ -175,12 +175,21 @@ pub fn find(edit atlas: Atlas, folder: Place, text: [u8], found: [Match]) -> Lis
     span = Span { start: start.at, end: route.end }
     if route.is_broken(edit atlas, reader)
         and not reader.matches_in(span).any(is_listed_as_changed) {
-      written = readings.without_quotes(span.of(text).replace(`\"`, `"`), start.quote)
-      broken.push(BrokenPath { start: start.at, written })
+      broken.push(BrokenPath { start: start.at, written: shown(text, span, start.quote) })
     }
   }
 
   broken
+}
+
+// Returns a path's text less its quotes, and less the backslashes that escape those.
+fn shown(text: [u8], span: Span, quote: u8?) -> List<u8> {
+  var written = List<u8>()
+  for at in span.start..span.end {
+    if path_parts.is_slash(text, at) or not text[at..].starts_with(`\"`) { written.push(text[at]) }
+  }
+
+  readings.without_quotes(written, quote)
 }
 
 fn is_listed_as_changed(one: Match) -> Bool { one.verdict.is_replaced and one.verdict.is_uncertain }

@@ -1043,6 +1043,8 @@ test "a broken path is shown as it's written, less its flag, variable and quotes
     (`echo "see ../old/out.hex for more"`, "../old/out.hex"),
     (`cp a "../old parts/my out.hex" "b"`, "../old parts/my out.hex"),
     (`"..\\old\\build\n"`, `..\\old\\build`),
+    (`["..\\shared\\", "b"]`, `..\\shared\\`),
+    (`"..\/shared\/knobs.h"`, `..\/shared\/knobs.h`),
     ("mkdir ../old/out/", "../old/out/"),
     ("rm ../old/build/*.o", "../old/build/*.o"),
     ("../shared/$(ARCH)/knobs.h", "../shared/$(ARCH)/knobs.h"),

@@ -12,7 +12,8 @@ pub const slashes = ascii_set("/\\")
 pub fn is_slash(text: [u8], at: Int) -> Bool {
   if text.get(at) != '\\' { return text.get(at) == '/' }
   next = text.get(at + 1)
-  next != ' ' and (next != '"' or words.kind_at(text, at + 2) is not :gap)
+  is_doubled = text.get(at - 1) == '\\' and text.get(at - 2) != '\\'
+  next != ' ' and (next != '"' or is_doubled or words.kind_at(text, at + 2) is not :gap)
 }
 
 // Returns true for a \n, \r or \t that doesn't look like the start of a name, as \temp does.
