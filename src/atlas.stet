@@ -4,7 +4,6 @@ import system
 import ./links { Layout }
 import ./places { Place }
 import ./plan { Move }
-import ./renamer { Renamer }
 
 // A file or a folder, which may be the copy's.
 pub type Spot = index of Atlas.spots
@@ -24,25 +23,30 @@ type Details {
 // It knows the copy from its plan and never looks at it, so a dry run gets the same answers.
 pub type Atlas {
   layout: Layout,
-  renamer: Renamer,
-  copied: Set<Text> = Set(),            // by their paths in the copy
-  link_ends: Map<Text, Place> = Map(),  // where the copy's links lead
+  new_paths: Map<Text, Text> = Map(),   // of the files and folders, by their paths in the project
+  copied: Set<Text> = Set(),            // the same new paths
+  link_ends: Map<Text, Place> = Map(),  // where each link leads in the project, by its new path
   spots: List<Details> = [],
   spots_by_place: Map<Place, Spot> = Map(),
 }
 
-pub fn Atlas.new(layout: Layout, renamer: Renamer, moves: [Move]) -> Atlas {
-  var atlas = Atlas { layout, renamer }
+pub fn Atlas.new(layout: Layout, moves: [Move]) -> Atlas {
+  var atlas = Atlas { layout }
+  atlas.add_copied("", "")
   for move in moves {
     match move.entry.kind {
-      :file | :folder => atlas.copied.add(move.new_path)
-      :link(trail) if trail.arrives =>
-        atlas.link_ends[move.new_path] = layout.counterpart(renamer, trail.end)
+      :file | :folder => atlas.add_copied(move.entry.path, move.new_path)
+      :link(trail) if trail.arrives => atlas.link_ends[move.new_path] = trail.end
       else => {}
     }
   }
 
   atlas
+}
+
+fn Atlas.add_copied(edit self, path: Str, new_path: Str) {
+  @new_paths[path] = new_path
+  @copied.add(new_path)
 }
 
 pub fn Atlas.spot_at(edit self, place: Place) -> Spot {
@@ -73,9 +77,21 @@ pub fn Atlas.is_folder(edit self, spot: Spot) -> Bool {
   answer
 }
 
-// Returns the copy's version of the project's own entry, or else the same shared part.
-pub fn Atlas.counterpart(edit self, spot: Spot) -> Spot {
-  other = @spots[spot].counterpart else @spot_at(@layout.counterpart(@renamer, @spots[spot].place))
+// Returns the path from a folder down to a place, or none if that's elsewhere.
+fn path_below(folder: [Text], place: [Text]) -> Text? {
+  if places.is_within(place, folder) { place[folder.size..].join("/") } else { none }
+}
+
+// Returns the copy's version of the project's own entry, if it has one, or else the same shared
+// part.
+pub fn Atlas.counterpart(edit self, spot: Spot) -> Spot? {
+  if @spots[spot].counterpart is some(known) { return known }
+  other = if path_below(@layout.project, @spots[spot].place) is some(path) {
+    @spot_at(places.below(@layout.new_folder, try @new_paths.get(path)))
+  } else {
+    spot
+  }
+
   @spots[spot].counterpart = other
   other
 }
@@ -104,26 +120,19 @@ pub fn Atlas.look_up(edit self, folder: Spot, name: [u8]) -> Lookup {
   lookup
 }
 
-// Returns the path of a place in the copy, or none if it's elsewhere.
-fn Atlas.path_in_copy(self, place: [Text]) -> Text? {
-  top = @layout.new_folder
-  if places.is_within(place, top) { place[top.size..].join("/") } else { none }
-}
-
-fn Atlas.follow_in_copy(edit self, place: Place, path: Str) -> Spot? {
-  end = @link_ends.get(path) else place
-  is_there = @path_in_copy(end).map(own => own.is_empty() or @copied.has(own)) else true
-  if is_there { @spot_at(end) } else { none }
-}
-
 // Returns where a name will lead once the copy is made.
 pub fn Atlas.look_up_after_copying(edit self, folder: Spot, name: [u8]) -> Spot? {
   if @spots[folder].lookups_after_copying.get(name) is some(known) { return known }
 
   word = system.decode_file_name(name)
   place = @spots[folder].place + [word]
-  spot: Spot? = if word is not "" | "." | ".." and @path_in_copy(place) is some(path) {
-    @follow_in_copy(place, path)
+  spot: Spot? = if word is not "" | "." | ".."
+      and path_below(@layout.new_folder, place) is some(path) {
+    if @copied.has(path) {
+      @spot_at(place)
+    } else {
+      @counterpart(@spot_at(try @link_ends.get(path)))
+    }
   } else if @look_up(folder, name) is :found(found) {
     found
   } else {

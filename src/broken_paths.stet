@@ -127,7 +127,8 @@ fn bases(edit atlas: Atlas, origin: Origin, text_folder: Place) -> List<Base> {
   if fixed is some(spot) { found.push(Base { spot, after_copying: spot }) }
   if origin is :root | :home { return found }
   for spot in [atlas.spot_at(text_folder), atlas.project_top()] {
-    found.push_unique(Base { spot, after_copying: atlas.counterpart(spot) })
+    after_copying = atlas.counterpart(spot) else panic("a text's folder is copied, as is the top")
+    found.push_unique(Base { spot, after_copying })
   }
 
   found

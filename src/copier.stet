@@ -61,7 +61,7 @@ type Stream {
 type Copier { report: Report, atlas: Atlas, moves_done: Size = 0, pending: Pending = :nothing }
 
 fn Copier.new(job: Job, take report: Report) -> Copier {
-  Copier { report, atlas: Atlas(job.layout, job.renamer, job.moves) }
+  Copier { report, atlas: Atlas(job.layout, job.moves) }
 }
 
 fn fail_if_changed(file: io.File, opened: io.Stat) {

@@ -7,7 +7,7 @@ pub data Layout { project: Place, new_folder: Place }
 pub fn Layout.is_own(self, place: [Text]) -> Bool { places.is_within(place, @project) }
 
 // Returns what stands for a place in the copy: its own version of it, or the same shared part.
-pub fn Layout.counterpart(self, renamer: Renamer, place: [Text]) -> Place {
+fn Layout.counterpart(self, renamer: Renamer, place: [Text]) -> Place {
   claim if not @is_own(place) { result == place }
   claim if @is_own(place) { places.is_within(result, @new_folder) }
 

@@ -115,10 +115,12 @@ pub fn Renamer.learn(edit self, other: Str, verdict: ReasonToLeave) {
 
 // Returns none if the letters are no match at all, as "ring s" in "during summer" isn't for Rings.
 fn judge(text: [u8], spelling: Spelling) -> Verdict? {
-  is_encoded_space = text[..spelling.span.end].ends_with("%20")  // and not a name's number 20
-  if is_encoded_space or not spelling.span.is_whole(text) {
+  if not spelling.span.is_whole(text) {
     return if spelling.fit is :doubtful { none } else { :buried }
   }
+
+  // These digits are a space's, though a name may end in the number 20.
+  if text[..spelling.span.end].ends_with("%20") { return :buried }
 
   match spelling.fit {
     :exact => :certain
