@@ -1075,6 +1075,60 @@ test "a path isn't listed if it leads nowhere, still works, or has a line alread
   with_project(() => { expect broken_paths_in(line) == [] })
 }
 
+const scraps: List<Text> = [
+  "../",
+  `..\`,
+  "/",
+  `\`,
+  `"`,
+  "'",
+  `\"`,
+  " ",
+  "\n",
+  `\n`,
+  "old",
+  "shared",
+  "/here/",
+  "wavefolder",
+  "Wave Folder",
+  "WF",
+  "$A",
+  "$(",
+  ")",
+  "*",
+  "~",
+  "-I",
+  "://",
+  "<",
+  ">",
+  ".",
+  "%20",
+  "é",
+]
+
+type Scrap = Int where 0 <= it < scraps.size
+
+test "whatever a text has, its paths change no byte and hide no match, and a dry run agrees" (
+  drawn: List<Scrap>,
+) with scenarios {
+  set_time_limit(120s)
+  text = drawn.map(scrap => scraps[scrap]).join("")
+  with_project(() => {
+    for path in ["shared/wavefolder", "mods/readme"] { write_file(path, "") }
+    write_file("old/user", text)
+    deeper = "old mods/new --from wave-folder --to ring-mod --all"
+    rehearsal = run_command("{deeper} -n")
+    (near, far) = (run_command("{clone} --all"), run_command(deeper))
+    expect far.exit_code == 0 and far.stdout == rehearsal.stdout
+    expect read_file("mods/new/user") == read_file("new/user")
+    expect match_count(far.stdout) == match_count(near.stdout)
+  })
+}
+
+fn match_count(listed: Str) -> Size {
+  listed.lines().count(line => not line.ends_with("the right place from the copy"))
+}
+
 test "a certain match doesn't take its broken path off the list" with scenarios {
   path = "wave_folder/../../shared/knobs.h"
   with_project(() => {
