@@ -79,6 +79,12 @@ Longer names and shared parts
 - A path that begins with `../`, `/` or `~/` is checked, with or without the old name, if it leads to
   something or into a folder that exists. It's listed if it won't reach the same shared part, or the
   copy's version of the project's own entry, unless one of its matches is listed as changed.
+- So is one that begins with `./../`. A match that's certain doesn't keep its path off the list, even
+  with `--all`. A path to something that isn't copied, such as `.git`, is listed.
+- Such a path is read in the way that the disk bears out the furthest. With a variable or `*` in a
+  later name, or a folder that can't be searched, it's judged by the folders before that.
+- The slash after a variable isn't shown, so `$HOME/old` is listed as `old`.
+- A path into `/proc`, `/dev/fd` or a standard stream isn't checked, and `</name>` is no path.
 - The `..` of a path in a text isn't adjusted for a copy at another depth. That of a link is.
 - An absolute link stays absolute. A link that leads nowhere is copied and listed.
 

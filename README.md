@@ -30,23 +30,38 @@ uncertain match by its place in the copy:
 | `--all` | Lists the certain and the kept matches too. |
 
 The copy mustn't exist yet, and appears whole or not at all. Binary files are copied byte for byte.
-Links to shared parts still reach them, wherever you put the copy. NOTES.md has the finer rules.
+Links to shared parts still reach them, wherever you put the copy. If a new name would be too long,
+nothing is copied, and a dry run says so too. NOTES.md has the finer rules.
 
-A path in a text that leads to a shared part keeps its name, and is listed. So does one into a
-folder that can't be read. It may have spaces if it fills a pair of double or single quotes on one
-line, if a name is quoted as in `../'Shared Parts'/x`, or if each is written as `\ ` or `%20`. Any
-other space ends a path, unless it's within the old name itself, since nothing shows where the path
-stops. So an unquoted `../Shared Parts/wavefolder.h` is renamed, and isn't listed. The same goes for
-a path that's only worked out when a script runs, such as `$PARTS/wavefolder.h`.
+## Paths in a text
+Nothing but the name changes in a text, so the list tells you which paths to mend.
 
-Nothing but the name changes in a text. A path through the old module's own folder, such as
-`/work/m12/wavefolder.c`, is listed if it won't reach the copy. A path without the old name in it
-isn't looked at, so check those yourself if the copy isn't beside the project, or they're absolute.
+A path that leads to a shared part keeps its name, and is listed. So does one into a folder that
+can't be read. A match in a path that can't be followed, such as `$PARTS/wavefolder.h`,
+`../shared/*/wavefolder.h` or a URL, is renamed and listed.
 
+Each path that begins with `../`, `/` or `~/`, after any flag or variable, is checked whether or not
+it has the old name. It's skipped unless it leads to something, or into a folder that exists. It's
+listed if from the copy it won't reach the same shared part, or the copy's version of your own file:
+
+    build.sh:1: left "../old/build": this path won't reach the right place from the copy
+
+A path may have `\` or `\\` for its slashes. It may have spaces if it fills a pair of double or
+single quotes on one line, if a name is quoted as in `../'Shared Parts'/x`, or if each is written as
+`\ ` or `%20`. Any other space ends a path, unless it's within the old name itself.
+
+These are out of reach, so check them yourself:
+- A path that's joined from several strings.
+- An unquoted path with spaces. `../Shared Parts/wavefolder.h` is renamed, and its match isn't listed.
+- A name whose own letters are escaped, as in `%C3%89cho`, or in an old encoding other than Latin-1.
+- Whether a path that begins with a plain name, such as `src/../../shared`, works from the copy.
+
+## The list
 An old name of two or more words is left and listed where they're parted by characters that are
 neither letters nor digits, by `\n`, `\r` or `\t`, by references such as `&nbsp;`, or by tags, as in
-`Wave<br>Folder`. It has to begin and end at word boundaries, and any other word between its words
-means no match. So `microwave, folder` and `wave and folder` aren't listed.
+`Wave<br>Folder`. It has to begin at a word boundary or straight after one of those three escapes,
+and end at a word boundary. Any other word between its words means no match. So `microwave, folder`
+and `wave and folder` aren't listed.
 
 The exit code is 0 if the copy was made, whatever is listed, 1 if it failed, 2 for a wrong command
 line, and 3 if the copy was made but the list couldn't be printed.
@@ -60,7 +75,8 @@ Finding the name (src/occurrences.stet says what counts as the name)
   inside a longer word. A match covers it, unless it starts inside an earlier match that's chosen
   for replacing.
 - In the same way, a match starts wherever such a name is in whole words that are parted by
-  punctuation, escapes, references or tags. Where that match ends is only tested.
+  punctuation, escapes, references or tags, even straight after `\n`, `\r` or `\t`. Where that match
+  ends is only tested.
 - Listing a parted name changes no byte. Of the matches that the search for spellings offers, only
   one that's chosen for replacing can hide another.
 - Each match is replaced or marked for the list, unless `--keep` was given. Which matches `--keep`
@@ -74,6 +90,8 @@ The list
 - A text's matches go to the list before it's renamed. Each marked one gets a line, with the number
   of the line where it starts, and no line is taken off. The wording and the printing are only
   tested, as is that the matches in names and link targets are handed to the list.
+- Each path that's found to be broken gets a line too. The matches that are listed and replaced are
+  the same, whichever paths those are. Finding them, and the order of the lines, are only tested.
 
 Style
 - A replacement is made from its own match, and is the new name's words in order. Each is in small
@@ -102,9 +120,13 @@ whole, buried and parted. That nothing else is taken for the name is tested agai
 Kept and longer names are tested with drawn punctuation. Initials, clipped names, base64, and the
 name in binary files and other encodings are tested on examples.
 
-Nothing is proved about which paths in a text reach a shared part, or miss the copy. That's tested
-on examples, on drawn ways of writing a path, and by having a shell run a copied script. Folders
+Nothing is proved about which paths in a text reach a shared part, miss the copy or can't be
+followed. That's tested on examples, on drawn ways of writing a path, by having a shell run a copied
+script, and by having the kernel follow random paths from the project and from the copy. Folders
 that can't be read are tested on a simulated disk.
+
+That a dry run lists and refuses what the real run does is tested on drawn texts, and on names at
+the kernel's limits.
 
 That binary files come out the same is tested up to 50 MB. Links are tested by having the kernel
 follow random tangles of them. That the copy is whole or absent is tested with simulated kills,
