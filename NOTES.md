@@ -22,8 +22,8 @@ Matching
 - Words end at anything but a letter or a digit, at `%20`, and at a capital that starts a word. A
   digit continues a word, so `WaveFolder2` is left and listed, as are `libwavefolder` and
   `-DWAVE_FOLDER`.
-- `\n`, `\r` and `\t` don't end a word, so `\twavefolder` is left and listed as buried. A parted name
-  may begin straight after one.
+- `\n`, `\r` and `\t` don't end a word, so `\twavefolder` is left and listed as buried. A parted
+  name may begin straight after one.
 - Between a name's words may come nothing, a space, a hyphen, `_`, `__`, `%20`, `\ ` or `\_`. With a
   dot, it's replaced and listed. With any other run of what README.md gives, or of `%20`, it's left
   and listed once, at the line where it starts. So is an `--also` abbreviation of several words.
@@ -76,11 +76,11 @@ Longer names and shared parts
   `*` in it, the match is renamed and listed, unless it's listed for another reason. In quotes,
   only the folders before the first space count, and those after the last. A variable that comes
   after a plain folder never stands for the project's.
-- A path that begins with `../`, `/` or `~/` is checked, with or without the old name, if it leads to
-  something or into a folder that exists. It's listed if it won't reach the same shared part, or the
-  copy's version of the project's own entry, unless one of its matches is listed as changed.
-- So is one that begins with `./../`. A match that's certain doesn't keep its path off the list, even
-  with `--all`. A path to something that isn't copied, such as `.git`, is listed.
+- A path that begins with `../`, `/` or `~/` is checked, with or without the old name, if it leads
+  to something or into a folder that exists. It's listed if it won't reach the same shared part, or
+  the copy's version of the project's own entry, unless one of its matches is listed as changed.
+- So is one that begins with `./../`. A match that's certain doesn't keep its path off the list,
+  even with `--all`. A path to something that isn't copied, such as `.git`, is listed.
 - Such a path is read in the way that the disk bears out the furthest. With a variable or `*` in a
   later name, or a folder that can't be searched, it's judged by the folders before that.
 - The slash after a variable isn't shown, so `$HOME/old` is listed as `old`.

@@ -52,7 +52,7 @@ single quotes on one line, if a name is quoted as in `../'Shared Parts'/x`, or i
 
 These are out of reach, so check them yourself:
 - A path that's joined from several strings.
-- An unquoted path with spaces. `../Shared Parts/wavefolder.h` is renamed, and its match isn't listed.
+- An unquoted path with spaces. The match in `../Shared Parts/wavefolder.h` is renamed, unlisted.
 - A name whose own letters are escaped, as in `%C3%89cho`, or in an old encoding other than Latin-1.
 - Whether a path that begins with a plain name, such as `src/../../shared`, works from the copy.
 

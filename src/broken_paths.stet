@@ -160,6 +160,8 @@ pub fn find(edit atlas: Atlas, folder: Place, text: [u8], found: [Match]) -> Lis
     slash = at + offset
     at = slash + 1
     start = path_starts.at_slash(text, slash) else continue
+
+    // Backslashes are read as slashes last, and alone if the path's first slash is one.
     has_backslash = text[slash..].first_items(longest_path).cut('\n').0.has('\\')
     ways = if text[slash] != '/' {
       readers[1..]

@@ -178,6 +178,8 @@ pub fn judge(
   }
 
   if verdict is not none or found.verdict.is_uncertain { return verdict }
+
+  // A file of the project's may only be a namesake, if the path to it was cut at a variable.
   is_unfollowed = if owner is none {
     unknown_ways.come_before(text, span, may_have_spaces: not search.met_sentence)
   } else {

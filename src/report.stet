@@ -110,6 +110,7 @@ pub fn Report.add_text(
   found: [Match],
   broken: [BrokenPath] = [],
 ) {
+  proved require matches.are_in_order(text, found)
   claim every one in found {
     if one.verdict.is_uncertain {
       @lines.has(line_for(path, line_number(text, one.span.start), text, one))

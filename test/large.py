@@ -25,7 +25,7 @@ def fill(top, flat, pascal):
     write(f"{top}/bundle.js", (f"var a={pascal}.x(1,2)/3;" * 100 + "'x';").encode() * 200)
     write(f"{top}/table.js", (f"'a/b',[{pascal}{',[1]' * 80}]," * 20 + "'x'\n").encode() * 500)
     write(f"{top}/all.d", b" /usr/include/stdio.h $(OUT)/a.o ../shared/knobs.h \\\n" * 300_000)
-    write(f"{top}/slashes", b"../" * 500_000 + b' "/a' * 500_000 + b"$(a)/" * 200_000 + b"\\" * 999_999)
+    write(f"{top}/slashes", b"".join(run * 300_000 for run in [b"../", b' "/a', b"$(a)/", b"\\"]))
     write(f"{top}/{'/'.join([flat] * 150)}/deep", flat.encode())
 
 

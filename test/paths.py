@@ -14,8 +14,8 @@ BROKEN = "this path won't reach the right place from the copy"
 
 def wander(rng, start, top):
     """Returns a path that leads somewhere, by a random walk that stays below top."""
-    names, at = rng.choice([(["..", "."], os.path.dirname(start))] * 3 + [([top], top), (["~"], top)])
-    names = list(names)
+    first = rng.choice(["..", "..", "..", top, "~"])
+    names, at = [first], os.path.dirname(start) if first == ".." else top
     for _ in range(rng.randint(1, 6)):
         if os.path.isdir(at):
             names.append(rng.choice(sorted(os.listdir(at)) + [".."] * (3 if at != top else 0)))
@@ -33,7 +33,7 @@ def check(seed):
     rng = random.Random(seed)
     top = os.path.realpath(str(seed))
     project = f"{top}/modules/{rng.choice(['wave_folder', 'm12'])}"
-    copy = f"{top}/{rng.choice(['modules/ring_mod', 'modules/m13', 'far/ring_mod', 'far/away/m12'])}"
+    copy = top + rng.choice(["/modules/ring_mod", "/modules/m13", "/far/ring_mod", "/far/away/m12"])
     folders = [project] + [f"{project}/{f}" for f in OWN] + [f"{top}/{f}" for f in SHARED]
     for folder in folders:
         os.makedirs(folder)
@@ -41,7 +41,7 @@ def check(seed):
     for number in range(6):
         os.symlink(rng.choice(folders), f"{rng.choice(folders)}/link{number}")
 
-    texts = {f"{folder}/uses": [wander(rng, folder, top) for _ in range(20)] for folder in folders[:4]}
+    texts = {f"{at}/uses": [wander(rng, at, top) for _ in range(20)] for at in folders[:4]}
     for text, paths in texts.items():
         slashes = [rng.choice(["/", "/", "\\", "\\\\"]) for _ in paths]
         with open(text, "w") as file:
