@@ -277,6 +277,7 @@ pub fn Renamer.find(self, text: [u8]) -> List<Match> {
   var searches = @phrases.map(name => parted.Search(name, text))
   var found = List<Match>(), at: Size = 0
   while at < text.size {
+    // The claims hold of the text up to `at`. Without these, the proof needs the longer search.
     invariant matches.are_in_order(text, found)
     invariant at <= text.size and @misses_no_spelling(text, found, at)
     invariant every one in found {

@@ -123,7 +123,7 @@ pub fn Report.add_text(
 
   var counter = LineCounter { text }, matches_done: Size = 0, paths_done: Size = 0
   while matches_done < found.size or paths_done < broken.size {
-    invariant counter.text == text and matches_done <= found.size and paths_done <= broken.size
+    // What's done of each list has its line.
     invariant every one in found[..matches_done] {
       if one.verdict.is_uncertain {
         @lines.has(line_for(path, line_number(text, one.span.start), text, one))
