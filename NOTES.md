@@ -1,21 +1,32 @@
 # Notes
 
+## Open questions
+- What should `change` do to a match that shares letters with another, as in `atom tom tom` for Tom
+  Tom? It can't both settle the one and spare the other. For now the other is spared if it's
+  replaced, kept, a shared part or decided to be left, and the first stays on the list.
+- Should a decision about the project folder's own name change the reasons of the other matches in
+  a path through that folder? For now it doesn't, so that the sheet's other lines still fit. Such a
+  match may be listed as not reaching the copy when, as decided, it does.
+
 ## Rules that must always hold
 1. My old module, my shared parts and anything else that I already have are never changed.
 2. I get the whole copy or none of it, and no file is lost because two get the same name.
 3. Only the name changes. Every other byte of text stays, and binary files stay byte for byte.
-4. A match buried inside a longer word is left alone, and I'm told about it.
+4. A match buried inside a longer word is left alone, and I'm told about it, until I decide it.
 5. Each replacement has the capitalization and separators of the text that it replaces.
 6. Links to shared parts still reach them, and links to the module's own files reach the copy's.
-7. A path in my text that reached a shared part keeps that part's name in the copy, and I'm told,
-   if it's written in one of the ways that README.md and the lines below give.
+7. A path in my text that reached a shared part keeps that part's name in the copy, if it's written
+   in one of the ways that README.md and the lines below give. I'm told, until I settle that.
 8. Where the whole old name stays in the copy's text, with only punctuation, escapes or markup
-   between its words, it's on the list, unless I asked to keep it.
+   between its words, it's on the list, unless I asked to keep it or decided to leave it.
 9. Listing such a match changes no byte, and hides no other match.
 10. If a path in my text, written in a way that README.md gives, worked in the project and won't in
     the copy, I'm told.
 11. Listing a path changes no byte, and hides no match.
 12. A dry run lists what the real run would, and refuses the names that it would.
+13. An unedited sheet gives the same copy as no sheet, and leaves no match on the list.
+14. A decision changes only the matches that it names, and never a kept one.
+15. No decision breaks a link, or renames a shared part in a path.
 
 ## Other rules
 Matching
@@ -35,7 +46,7 @@ Matching
   three letters are on each side or a number starts or ends there, and otherwise left and listed.
 - Initials are replaced if they're in capitals or part of an identifier, and listed either way.
   Those that could be a hex number need an underscore beside them. Inside a longer word they're no
-  match, and aren't listed.
+  match, and aren't listed, unless only a `-D` keeps them from being replaced, as in `-DWF_REV`.
 - A word of four letters or more that is the name with vowels or endings dropped is left and listed,
   until the maker says what it becomes.
 - Every name is found whether or not its accents are stored apart from their letters.
@@ -78,7 +89,8 @@ Longer names and shared parts
   after a plain folder never stands for the project's.
 - A path that begins with `../`, `/` or `~/` is checked, with or without the old name, if it leads
   to something or into a folder that exists. It's listed if it won't reach the same shared part, or
-  the copy's version of the project's own entry, unless one of its matches is listed as changed.
+  the copy's version of the project's own entry, unless one of its matches is still uncertain and
+  listed as changed. It's checked against the copy as decided.
 - So is one that begins with `./../`. A match that's certain doesn't keep its path off the list,
   even with `--all`. A path to something that isn't copied, such as `.git`, is listed.
 - Such a path is read in the way that the disk bears out the furthest. With a variable or `*` in a
@@ -87,6 +99,24 @@ Longer names and shared parts
 - A path into `/proc`, `/dev/fd` or a standard stream isn't checked, and `</name>` is no path.
 - The `..` of a path in a text isn't adjusted for a copy at another depth. That of a link is.
 - An absolute link stays absolute. A link that leads nowhere is copied and listed.
+
+Decisions
+- A line's reason is the first one after a `": ` that ends the line or comes before a `#`. If a term
+  itself has such a part, the sheet puts a backslash before that colon.
+- Space around a line, CR LF and a byte-order mark are ignored.
+- A place has the project's names, and may be written `./doc` or `doc/`. `.` is all of the project's
+  text. A place that the project doesn't have fits no match.
+- A line fits a match even where a narrower line wins, or where the match can't be changed. The
+  sheet doesn't show the lines that fit none, but the count of those to check has them.
+- `given to --keep` is a reason that fits no match. `as decided` is an unknown one, as is the
+  wording of a line that isn't a match.
+- `change` for a longer name, or for the new name, replaces just the old name in it.
+- A changed match in a path into a folder that can't be read is left and listed for that reason.
+  Either verb settles it.
+- Any match whose words may only meet by chance counts as a parted name. A parted `--also`
+  abbreviation has to have as many words as what it becomes.
+- Matches that share letters are both changed if they agree on those letters, or if one is wholly
+  inside the other's change.
 
 Files
 - A file is binary if it's a PDF or has a control character that text doesn't use, so UTF-16 is
