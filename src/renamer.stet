@@ -168,6 +168,18 @@ spec fn Pair.is_covered(self, text: [u8], at: Int, found: Match?) -> Bool {
   }
 }
 
+// A compiler's -D runs into the initials that it defines, as in -DWF_REV. They're buried if they
+// would be replaced without it.
+fn Renamer.defined_initials_at(self, initials: Pair, text: [u8], at: Size) -> Match? {
+  if not text[..at].ends_with("-D") { return none }
+  alone = try initials.match_at(text[at..], 0, abbreviations.judge_initials)
+  if not alone.verdict.is_replaced or @longer_names.covering(text[at..], alone.span) is not none {
+    return none
+  }
+
+  initials.match_at(text, at, (_, _) => :buried)
+}
+
 fn Renamer.longest_at(self, text: [u8], at: Size) -> Match? {
   claim if result is some(one) {
     matches.spares_longer_words(text, one) and starts_at(text, at, one)
@@ -194,7 +206,8 @@ fn Renamer.longest_at(self, text: [u8], at: Size) -> Match? {
   }
 
   if @initials is some(pair) {
-    best = longer(best, pair.match_at(text, at, abbreviations.judge_initials))
+    initials = pair.match_at(text, at, abbreviations.judge_initials)
+    best = longer(best, initials else @defined_initials_at(pair, text, at))
   }
 
   clipping = abbreviations.clipping_at(@full.old_name, text, at)

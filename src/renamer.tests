@@ -59,6 +59,16 @@ test "initials that turn up by chance are left alone" {
   expect renamer("Envelope Follower").renamed("EF_GAIN = 0xEF; EF BB") == "RM_GAIN = 0xEF; EF BB"
 }
 
+test "initials are buried after -D just if they would be replaced without it" {
+  var finder = renamer(each("Wave Folder", "Envelope Follower"))
+  if each(false, true) { finder.keep(name("WF_REV")) }
+  word = each("WF_REV=2", "WF", "wf_rev", "wf", "WFI", "WF2", "EF", "EF_GAIN", "W F")
+  is_replaced = finder.renamed("cc {word}") != "cc {word}"
+  expect finder.verdicts("cc -D{word}") == if is_replaced { [Verdict.buried][..] } else { [] }
+}
+
+expect renamer().verdicts("-DWF_REV -DWfState DWF_REV -IWF_REV") == [:buried, :initials]
+
 test "a clipped name is listed" {
   expect renamer().verdicts(each("wavfold", "WFolder", "wave_fold", "wvfldr")) == [:clipped]
   expect renamer().verdicts("wave, wafer, waffle, folder") == []
