@@ -1,4 +1,5 @@
 import ./matches { Verdict }
+import ./words { Span }
 
 type Repeats = Int where 0 <= it <= 2000
 
