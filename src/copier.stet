@@ -98,9 +98,7 @@ fn Job.find_in_file(self, folder: Place, text: [u8]) -> List<Match> {
 
 // Only a file whose bytes stay the same keeps its time, so that make rebuilds what has changed.
 fn Copier.begin_file(edit self, job: Job, move: Move) -> UnpackStep {
-  claim before matches.apply(text, found) {
-    Report.add_text(_, move.new_path, text, found, _) returned _
-  }
+  claim before matches.apply(text, found) { Report.add_text(_, move, text, found, _) returned _ }
 
   // The matches that are replaced are the ones that were found before any path was checked.
   claim before matches.apply(text, found) { Job.find_in_file(_, _, text) returned found }
@@ -115,12 +113,7 @@ fn Copier.begin_file(edit self, job: Job, move: Move) -> UnpackStep {
     fail_if_changed(file, opened)
     folder = places.below(job.layout.project, plan.split(move.entry.path).0)
     found = job.find_in_file(folder, text)
-    @report.add_text(
-      move.new_path,
-      text,
-      found,
-      broken_paths.find(edit @atlas, folder, text, found),
-    )
+    @report.add_text(move, text, found, broken_paths.find(edit @atlas, folder, text, found))
     if text.utf8() is none and encodings.has_name(job.renamer.old_name(), text) {
       @report.note(
         move.new_path,
@@ -150,7 +143,7 @@ fn Copier.begin_link(edit self, job: Job, move: Move, trail: Trail) -> UnpackSte
       for edit one in found { one.verdict = :shared_part }
     }
 
-    @report.add_part(move.new_path, "target", name, found)
+    @report.add_part(move, "target", name, found)
   }
 
   if not trail.arrives {
@@ -166,7 +159,7 @@ fn Copier.begin_link(edit self, job: Job, move: Move, trail: Trail) -> UnpackSte
 
 fn Copier.begin(edit self, job: Job, move: Move) -> UnpackStep {
   name = system.raw_name_bytes(plan.split(move.entry.path).1)
-  @report.add_part(move.new_path, "name", name, job.renamer.find(name))
+  @report.add_part(move, "name", name, job.renamer.find(name))
   match move.entry.kind {
     :folder => :folder(move.new_path, EntryMetadata { mode: move.entry.mode })
     :file => @begin_file(job, move)

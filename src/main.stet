@@ -24,6 +24,7 @@ data Options {
   keep: List<Text>,          // a name to leave alone, such as "Wave Folder Pro"
   dry_run: Bool,             // print the list, and copy nothing
   all: Bool,                 // list the certain matches too
+  sheet: Bool,               // print a line to edit for each term and reason, and copy nothing
 }
 
 Options is cli.Cli {
@@ -35,6 +36,8 @@ Options is cli.Cli {
   keep as "--keep NAME",
   dry_run as "-n --dry-run"
 }
+
+fn Options.copies_nothing(self) -> Bool { @dry_run or @sheet }
 
 // The command line asks for something that can't be done.
 type Refusal { message: Text }
@@ -80,7 +83,7 @@ fn read_renamer(options: Options) -> Renamer {
 }
 
 fn run(options: Options) -> Report {
-  claim if options.dry_run { copier.save never called }
+  claim if options.dry_run or options.sheet { copier.save never called }
   claim never uses files except [files.read, copier.save]
 
   var renamer = read_renamer(options)
@@ -98,13 +101,13 @@ fn run(options: Options) -> Report {
   for name in around.neighbors { renamer.learn(name, :longer_name) }
   for name in around.shared_stems { renamer.learn(name, :shared_part) }
 
-  var report = Report(lists_all: options.all)
+  var report = Report(lists_all: options.all, has_sheet: options.sheet)
   for path in around.unreadable {
     report.note(path, "can't be read, so its names weren't learned")
   }
 
   job = copier.Job(project, layout, renamer, entries, around.known_names)
-  if options.dry_run { copier.rehearse(job, report) } else { copier.save(job, to, report) }
+  if options.copies_nothing() { copier.rehearse(job, report) } else { copier.save(job, to, report) }
 }
 
 fn say(exit_code: u8, message: Str) -> u8 {
@@ -123,9 +126,10 @@ fn run_and_print(options: Options) -> u8 {
     }
   }
 
-  outcome = if options.dry_run { "would make" } else { "made" }
+  outcome = if options.copies_nothing() { "would make" } else { "made" }
   summary = "{outcome} {options.new_folder.text()}: {report.summary()}"
-  io.write_stdout(report.lines.map(line => "{line}\n").join("")) catch e {
+  lines = report.sheet?.lines() else report.lines
+  io.write_stdout(lines.map(line => "{line}\n").join("")) catch e {
     return say(3, "{summary}, but the list was lost: {e.unquoted()}")
   }
 

@@ -1236,6 +1236,70 @@ test "a name's own punctuation is listed where it's written as a reference" with
   })
 }
 
+fn with_files(files: [(Str, Str)], scene: fn()) {
+  scenarios.run(main, autostart: false, () => {
+    for (path, text) in files { write_file(path, text) }
+    scene()
+  })
+}
+
+fn with_firmware(scene: fn()) {
+  makefile = """
+    FLAGS = -DWAVE_FOLDER -DWF_REV=2
+    libwavefolder.a: wavefolder.o
+    \tar rc libwavefolder.a wavefolder.o
+    """
+
+  with_files(
+    [
+      ("old/Makefile", makefile),
+      ("old/panel.svg", "<text>WAVE<br>FOLDER</text>\n"),
+      (
+        "old/src/wavefolder.h",
+        "#define WF_PIN 3\nWaveFolderCore core(WF_PIN, WF_PIN-1, WF_REV);\n",
+      ),
+      ("old/wavefolder2.txt", "no name here\n"),
+    ],
+    scene,
+  )
+}
+
+test "the sheet has a line for each term and reason, and nothing is copied" with scenarios {
+  with_firmware(() => {
+    expect run_command("{clone} --sheet") == CommandResult {
+      stdout: """
+        leave "DWAVE_FOLDER": inside a longer word # 1, first at Makefile:1
+        leave "DWF_REV": inside a longer word # 1, first at Makefile:1
+        leave "libwavefolder": inside a longer word # 2, first at Makefile:2
+        leave "WAVE<br>FOLDER": its words may only meet by chance # 1, first at panel.svg:1
+        change "WF_PIN": taken for the name's initials # 3, first at src/wavefolder.h:1
+        change "WF_REV": taken for the name's initials # 1, first at src/wavefolder.h:2
+        leave "wavefolder2": inside a longer word # 1, first at wavefolder2.txt:name
+
+        """,
+      stderr: "reclone: would make new: 8 replacements, 10 to check\n",
+    }
+
+    expect files_below("new") == []
+  })
+}
+
+test "the sheet has only matches, and none that's kept" with scenarios {
+  padding = "x".repeat(24)
+  text = "Wave Folder Pro ../old/a\néy{padding}wavefolder{padding}y éwavefolder-é\nWave\nFolder"
+  with_files([("old/a", text), ("old/.git/HEAD", ""), ("old/b", "\u{0}wavefolder")], () => {
+    file_details.make_symlink("wavefolder", "old/wave_folder\n")
+    expect run_command("{clone} --sheet --all --keep wave-folder-pro").stdout == """
+      leave "{padding}wavefolder{padding}": inside a longer word # 1, first at a:2
+      leave "wavefolder": inside a longer word # 1, first at a:2
+      leave "Wave\\nFolder": its words may only meet by chance # 1, first at a:3
+      change "wave_folder": the name # 1, first at wave_folder\\n:name
+      change "wavefolder": the name # 1, first at wave_folder\\n:target
+
+      """
+  })
+}
+
 // The rest of this file is a model of rules 4, 5 and 8, for any pair of names. Each word of an old
 // name starts with a letter that's nowhere else, so that a text has only the matches put in it.
 table Letter | small: Str | capital: Str {

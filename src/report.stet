@@ -2,17 +2,22 @@
 import ./broken_paths { BrokenPath }
 import ./excerpts { LineCounter, excerpt, line_number, printable }
 import ./matches { Match }
+import ./plan { Move }
+import ./sheet { Sheet }
 
 pub type Report {
   lists_all: Bool,
   pub readonly lines: List<Text> = [],
+  pub readonly sheet: Sheet?,  // of the listed matches, if the maker asked for it
   replaced_count: Int = 0,
   uncertain_count: Int = 0,
 }
   // Nothing is ever taken off the list.
   claim every method { (old @lines).is_prefix_of(@lines) }
 
-pub fn Report.new(lists_all: Bool) -> Report { Report { lists_all } }
+pub fn Report.new(lists_all: Bool, has_sheet: Bool = false) -> Report {
+  Report { lists_all, sheet: if has_sheet { Sheet() } else { none } }
+}
 
 // Lists something about a whole entry.
 pub fn Report.note(edit self, path: Str, message: Str) {
@@ -36,21 +41,25 @@ fn line_for(path: Str, part: Str, text: [u8], found: Match) -> Text {
   printable("{path}:{part}: {describe(text, found)}")
 }
 
-fn Report.add_match(edit self, path: Str, part: Str, text: [u8], found: Match) {
-  claim if found.verdict.is_uncertain { @lines == old @lines + [line_for(path, part, text, found)] }
+fn Report.add_match(edit self, move: Move, part: Str, text: [u8], found: Match) {
+  claim if found.verdict.is_uncertain {
+    @lines == old @lines + [line_for(move.new_path, part, text, found)]
+  }
 
   if found.verdict.is_replaced { @replaced_count += 1 }
   if found.verdict.is_uncertain { @uncertain_count += 1 }
-  if found.verdict.is_uncertain or @lists_all { @lines.push(line_for(path, part, text, found)) }
+  if not found.verdict.is_uncertain and not @lists_all { return }
+  @lines.push(line_for(move.new_path, part, text, found))
+  if edit @sheet is some(rows) { rows.add(move.entry.path, part, text, found) }
 }
 
 // Adds the matches in a short text, such as the entry's name.
-pub fn Report.add_part(edit self, path: Str, part: Str, text: [u8], found: [Match]) {
+pub fn Report.add_part(edit self, move: Move, part: Str, text: [u8], found: [Match]) {
   claim every one in found {
-    if one.verdict.is_uncertain { @lines.has(line_for(path, part, text, one)) }
+    if one.verdict.is_uncertain { @lines.has(line_for(move.new_path, part, text, one)) }
   }
 
-  for each_match in found { @add_match(path, part, text, each_match) }
+  for each_match in found { @add_match(move, part, text, each_match) }
 }
 
 fn line_for_path(path: Str, part: Str, broken: BrokenPath) -> Text {
@@ -62,7 +71,7 @@ fn line_for_path(path: Str, part: Str, broken: BrokenPath) -> Text {
 // line break, so its lines keep their numbers.
 pub fn Report.add_text(
   edit self,
-  path: Str,
+  move: Move,
   text: [u8],
   found: [Match],
   broken: [BrokenPath] = [],
@@ -70,12 +79,12 @@ pub fn Report.add_text(
   proved require matches.are_in_order(text, found)
   claim every one in found {
     if one.verdict.is_uncertain {
-      @lines.has(line_for(path, line_number(text, one.span.start), text, one))
+      @lines.has(line_for(move.new_path, line_number(text, one.span.start), text, one))
     }
   }
 
   claim every one in broken {
-    @lines.has(line_for_path(path, line_number(text, one.start), one))
+    @lines.has(line_for_path(move.new_path, line_number(text, one.start), one))
   }
 
   var counter = LineCounter(text), matches_done: Size = 0, paths_done: Size = 0
@@ -83,22 +92,22 @@ pub fn Report.add_text(
     // What's done of each list has its line.
     invariant every one in found[..matches_done] {
       if one.verdict.is_uncertain {
-        @lines.has(line_for(path, line_number(text, one.span.start), text, one))
+        @lines.has(line_for(move.new_path, line_number(text, one.span.start), text, one))
       }
     }
 
     invariant every one in broken[..paths_done] {
-      @lines.has(line_for_path(path, line_number(text, one.start), one))
+      @lines.has(line_for_path(move.new_path, line_number(text, one.start), one))
     }
 
     if broken.get(paths_done) is some(next)
         and next.start <= (found.get(matches_done)?.span.start else text.size) {
       @uncertain_count += 1
-      @lines.push(line_for_path(path, counter.number_at(next.start), next))
+      @lines.push(line_for_path(move.new_path, counter.number_at(next.start), next))
       paths_done += 1
     } else {
       one = found[matches_done]
-      @add_match(path, counter.number_at(one.span.start), text, one)
+      @add_match(move, counter.number_at(one.span.start), text, one)
       matches_done += 1
     }
   }

@@ -11,7 +11,8 @@ test "a match's line is short, however long the match is" (
   text = concat(["Wave", List.filled(repeats, piece).join([]), "Folder"])
   found = Match { span: Span { start: 0, end: text.size }, verdict, replacement: "RingMod" }
   var report = Report(lists_all: true)
-  report.add_text("panel.svg", text, [found])
+  entry = plan.Entry { path: "panel.svg", kind: :file, mode: 0o644 }
+  report.add_text(Move { entry, new_path: entry.path }, text, [found])
   expect report.lines[0].char_count() < 1000
   expect report.lines[0].contains(`"Wave`) and report.lines[0].contains(`Folder"`)
 }
