@@ -1,6 +1,6 @@
 // Finds the paths in a text that work from the project, and won't from the copy.
 import ./atlas { Atlas, Lookup, Spot }
-import ./matches { Match }
+import ./outcomes { Outcome }
 import ./path_names { Decoding, Name, Reader }
 import ./path_parts
 import ./path_starts { Origin, Start }
@@ -149,10 +149,13 @@ fn likeliest_route(edit atlas: Atlas, readers: [Reader], start: Start, tried: [B
   best
 }
 
-// Returns the broken paths in order, apart from those with a match that's listed as changed.
-// `folder` is where the text is.
-pub fn find(edit atlas: Atlas, folder: Place, text: [u8], found: [Match]) -> List<BrokenPath> {
-  reader = Reader { text, found, reads_backslashes: false }
+// Returns the broken paths in order, apart from those with an uncertain match that's listed as
+// changed. `folder` is where the text is.
+pub fn find(edit atlas: Atlas, folder: Place, text: [u8], found: [Outcome]) -> List<BrokenPath> {
+  proved require outcomes.are_in_order(text, found)
+
+  replacements = outcomes.replacements(text, found)
+  reader = Reader { text, found, replacements, reads_backslashes: false }
   readers = [reader, Reader { ..reader, reads_backslashes: true }]
 
   var broken = List<BrokenPath>(), at: Size = 0
@@ -195,4 +198,4 @@ fn shown(text: [u8], span: Span, quote: u8?) -> List<u8> {
   readings.without_quotes(written, quote)
 }
 
-fn is_listed_as_changed(one: Match) -> Bool { one.verdict.is_replaced and one.verdict.is_uncertain }
+fn is_listed_as_changed(one: Outcome) -> Bool { one.is_replaced() and one.is_uncertain() }

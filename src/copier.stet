@@ -6,20 +6,21 @@ import system { EntryMetadata, TreeOptions, UnpackStep }
 import ./atlas { Atlas }
 import ./broken_paths
 import ./contents
+import ./decider { Decider }
 import ./encodings
 import ./links { Layout }
 import ./matches { Match }
 import ./mentions { KnownNames }
+import ./outcomes
 import ./places { Place, Trail }
 import ./plan { Entry, Move }
-import ./renamer { Renamer }
 import ./report { Report }
 
 pub type Job {
   project: io.Folder,
   layout: Layout,
-  renamer: Renamer,
-  renamed_top: Text,  // what the name of the project's folder becomes in a text
+  decider: Decider,
+  renamed_top: Text,  // what the name of the project's folder becomes in a text, if it's undecided
   moves: List<Move>,
   omitted: List<Place>,
   known_names: KnownNames,
@@ -28,7 +29,7 @@ pub type Job {
 pub fn Job.new(
   take project: io.Folder,
   layout: Layout,
-  renamer: Renamer,
+  decider: Decider,
   entries: [Entry],
   known_names: KnownNames,
 ) -> Job {
@@ -39,9 +40,9 @@ pub fn Job.new(
   Job {
     project,
     layout,
-    renamer,
-    renamed_top: renamer.rename_file(top),
-    moves: plan.moves(entries, renamer),
+    decider,
+    renamed_top: decider.renamer.rename_file(top),
+    moves: plan.moves(entries, decider),
     omitted,
     known_names,
   }
@@ -77,7 +78,7 @@ fn Job.find_in_file(self, folder: Place, text: [u8]) -> List<Match> {
   claim if succeeds { matches.are_in_order(text, result) }
 
   // Following paths loses no match, and the maker is told of each verdict that it changes.
-  spec found_by_name = @renamer.find(text)
+  spec found_by_name = @decider.renamer.find(text)
   claim if succeeds {
     result.size == found_by_name.size and every i, one in result {
       one == found_by_name[i]
@@ -85,7 +86,7 @@ fn Job.find_in_file(self, folder: Place, text: [u8]) -> List<Match> {
     }
   }
 
-  var found = @renamer.find(text)
+  var found = @decider.renamer.find(text)
   for edit one in found {
     if one.verdict.is_replaced {
       one.verdict =
@@ -98,10 +99,12 @@ fn Job.find_in_file(self, folder: Place, text: [u8]) -> List<Match> {
 
 // Only a file whose bytes stay the same keeps its time, so that make rebuilds what has changed.
 fn Copier.begin_file(edit self, job: Job, move: Move) -> UnpackStep {
-  claim before matches.apply(text, found) { Report.add_text(_, move, text, found, _) returned _ }
+  claim before outcomes.apply(text, found) { Report.add_text(_, move, text, found, _) returned _ }
 
-  // The matches that are replaced are the ones that were found before any path was checked.
-  claim before matches.apply(text, found) { Job.find_in_file(_, _, text) returned found }
+  // The matches that are replaced are the ones that were found and settled before any path was
+  // checked.
+  claim before Decider.settle(_, _, text, found) { Job.find_in_file(_, _, text) returned found }
+  claim before outcomes.apply(text, found) { Decider.settle(_, _, text) returned found }
   claim before Report.add_text(_, _, text, found, broken) {
     broken_paths.find(_, _, text, found) returned broken
   }
@@ -112,16 +115,17 @@ fn Copier.begin_file(edit self, job: Job, move: Move) -> UnpackStep {
   if contents.read_if_text(file) is some(text) {
     fail_if_changed(file, opened)
     folder = places.below(job.layout.project, plan.split(move.entry.path).0)
-    found = job.find_in_file(folder, text)
+    found =
+      job.decider.settle(move.entry.path, text, job.find_in_file(folder, text), edit @report.fitted)
     @report.add_text(move, text, found, broken_paths.find(edit @atlas, folder, text, found))
-    if text.utf8() is none and encodings.has_name(job.renamer.old_name(), text) {
+    if text.utf8() is none and encodings.has_name(job.decider.renamer.old_name(), text) {
       @report.note(
         move.new_path,
         "a text that still has the old name in it, in another encoding than UTF-8",
       )
     }
 
-    renamed = matches.apply(text, found)
+    renamed = outcomes.apply(text, found)
     if renamed != text { modified = none }
     @pending = :text(renamed)
   } else {
@@ -138,12 +142,13 @@ fn Job.leads_to_omission(self, trail: Trail) -> Bool {
 fn Copier.begin_link(edit self, job: Job, move: Move, trail: Trail) -> UnpackStep {
   for step in job.layout.kept_steps(trail) {
     name = system.raw_name_bytes(step.name)
-    var found = job.renamer.find(name)
+    var found = job.decider.renamer.find(name)
     if not job.layout.is_own(step.from) {
       for edit one in found { one.verdict = :shared_part }
     }
 
-    @report.add_part(move, "target", name, found)
+    settled = job.decider.settle(none, name, found, edit @report.fitted)
+    @report.add_part(move, "target", name, settled)
   }
 
   if not trail.arrives {
@@ -152,14 +157,15 @@ fn Copier.begin_link(edit self, job: Job, move: Move, trail: Trail) -> UnpackSte
     @report.note(move.new_path, "this link leads to something that isn't copied")
   }
 
-  target = job.layout.retarget(job.renamer, trail)
+  target = job.layout.retarget(job.decider, trail)
   plan.check_target(move.new_path, target)
   :link(move.new_path, target, EntryMetadata {})
 }
 
 fn Copier.begin(edit self, job: Job, move: Move) -> UnpackStep {
   name = system.raw_name_bytes(plan.split(move.entry.path).1)
-  @report.add_part(move, "name", name, job.renamer.find(name))
+  settled = job.decider.settle(none, name, job.decider.renamer.find(name), edit @report.fitted)
+  @report.add_part(move, "name", name, settled)
   match move.entry.kind {
     :folder => :folder(move.new_path, EntryMetadata { mode: move.entry.mode })
     :file => @begin_file(job, move)
@@ -174,7 +180,7 @@ fn Copier.begin(edit self, job: Job, move: Move) -> UnpackStep {
 fn Copier.continue_binary(edit self, job: Job, take stream: Stream, edit output: List<u8>) {
   if stream.file.next_at(edit stream.at) is some(chunk) {
     output.extend(chunk)
-    stream.search.add(job.renamer, chunk)
+    stream.search.add(job.decider.renamer, chunk)
     @pending = :binary(stream)
     return
   }

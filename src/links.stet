@@ -1,18 +1,18 @@
 // The target that a link gets in the copy.
+import ./decider { Decider }
 import ./places { Place, Step, Trail }
-import ./renamer { Renamer }
 
 pub data Layout { project: Place, new_folder: Place }
 
 pub fn Layout.is_own(self, place: [Text]) -> Bool { places.is_within(place, @project) }
 
 // Returns what stands for a place in the copy: its own version of it, or the same shared part.
-fn Layout.counterpart(self, renamer: Renamer, place: [Text]) -> Place {
+fn Layout.counterpart(self, decider: Decider, place: [Text]) -> Place {
   claim if not @is_own(place) { result == place }
   claim if @is_own(place) { places.is_within(result, @new_folder) }
 
   if not @is_own(place) { return place }
-  @new_folder + place[@project.size..].map(name => renamer.rename_file(name))
+  @new_folder + place[@project.size..].map(name => decider.rename_file(name))
 }
 
 data Route { levels_up: Size, down: List<Text> }
@@ -47,17 +47,17 @@ fn Layout.stale_count(self, steps: [Step]) -> Size {
 pub fn Layout.kept_steps(self, trail: Trail) -> [Step] { trail.steps[@stale_count(trail.steps)..] }
 
 // An absolute target stays absolute, and a relative one relative.
-pub fn Layout.retarget(self, renamer: Renamer, trail: Trail) -> Text {
+pub fn Layout.retarget(self, decider: Decider, trail: Trail) -> Text {
   stale = trail.steps[..@stale_count(trail.steps)]
   var parts = List<Text>()
   if stale.last() is some(last) {
-    start: Place = if trail.is_absolute { [] } else { @counterpart(renamer, stale[0].from) }
-    detour = route(start, @counterpart(renamer, last.to))
+    start: Place = if trail.is_absolute { [] } else { @counterpart(decider, stale[0].from) }
+    detour = route(start, @counterpart(decider, last.to))
     parts = List.filled(detour.levels_up, Text("..")) + detour.down
   }
 
   for step in @kept_steps(trail) {
-    parts.push(if @is_own(step.from) { renamer.rename_file(step.name) } else { step.name })
+    parts.push(if @is_own(step.from) { decider.rename_file(step.name) } else { step.name })
   }
 
   if trail.is_absolute {

@@ -6,6 +6,8 @@ import sockets
 import system
 import unicode
 import ./copier
+import ./decider { Decider }
+import ./decisions { Decisions }
 import ./links { Layout }
 import ./names { Name }
 import ./places
@@ -25,6 +27,7 @@ data Options {
   dry_run: Bool,             // print the list, and copy nothing
   all: Bool,                 // list the certain matches too
   sheet: Bool,               // print a line to edit for each term and reason, and copy nothing
+  decide: cli.File?,         // settle the matches as an edited sheet says
 }
 
 Options is cli.Cli {
@@ -34,10 +37,16 @@ Options is cli.Cli {
   to as "--to NEW",
   also as "--also OLD=NEW",
   keep as "--keep NAME",
-  dry_run as "-n --dry-run"
+  dry_run as "-n --dry-run",
+  decide as "--decide FILE"
 }
 
 fn Options.copies_nothing(self) -> Bool { @dry_run or @sheet }
+
+fn Options.decision_place(self, line_number: Int) -> Text {
+  file = @decide else panic("every decision comes from the file")
+  "{file.text()}:{line_number}"
+}
 
 // The command line asks for something that can't be done.
 type Refusal { message: Text }
@@ -82,11 +91,17 @@ fn read_renamer(options: Options) -> Renamer {
   renamer
 }
 
+fn read_decisions(options: Options, renamer: Renamer) -> Decisions {
+  file = options.decide else return Decisions()
+  decisions.parse(io.reader(file.path()).read_all(), renamer.can_change_word_for_word())
+}
+
 fn run(options: Options) -> Report {
   claim if options.dry_run or options.sheet { copier.save never called }
   claim never uses files except [files.read, copier.save]
 
   var renamer = read_renamer(options)
+  decided = read_decisions(options, renamer)
   (from, to) = (options.project.path(), options.new_folder.path())
   project = io.Folder.open_to_read(from)
   if io.exists(to) { fail io.error(to, :exists) }
@@ -106,8 +121,19 @@ fn run(options: Options) -> Report {
     report.note(path, "can't be read, so its names weren't learned")
   }
 
-  job = copier.Job(project, layout, renamer, entries, around.known_names)
-  if options.copies_nothing() { copier.rehearse(job, report) } else { copier.save(job, to, report) }
+  decider = Decider { renamer, decisions: decided }
+  job = copier.Job(project, layout, decider, entries, around.known_names)
+  report = if options.copies_nothing() {
+    copier.rehearse(job, report)
+  } else {
+    copier.save(job, to, report)
+  }
+
+  for number in decider.decisions.unused_lines(report.fitted) {
+    report.note(options.decision_place(number), "this decision fits no match")
+  }
+
+  report
 }
 
 fn say(exit_code: u8, message: Str) -> u8 {
@@ -118,6 +144,8 @@ fn run_and_print(options: Options) -> u8 {
   report = run(options) catch e {
     return match e {
       Refusal(refusal) => say(2, refusal.message)
+      decisions.BadLine(bad) =>
+        say(2, "{options.decision_place(bad.number)}: {bad.problem.message}")
       plan.Collision(both) =>
         say(1, "{both.first} and {both.second} would both become {both.new_path}")
       plan.BadName(bad) => say(1, bad.message())

@@ -1300,6 +1300,78 @@ test "the sheet has only matches, and none that's kept" with scenarios {
   })
 }
 
+const decide = "{clone} --decide d.txt"
+
+test "a settled match is off the sheet, and --all adds the certain ones" with scenarios {
+  text = """
+    Wave Folder Pro and other wavefolders
+    ../shared/wavefolder.h
+    $PARTS/wavefolder.h
+    wavefolder, WaveFolderCore and wavefolder
+    rm -r ../old/build
+    Wavefolders
+    """
+
+  decided = "leave \"wavefolders\": inside a longer word\nleave \"unused\": the name"
+  with_files([("shared/wavefolder.h", ""), ("old/a.txt", text), ("d.txt", decided)], () => {
+    expect run_command("{decide} --sheet --all --keep 'Wave Folder Pro'").stdout == """
+      leave "wavefolder": it names a shared part # 1, first at a.txt:2
+      change "wavefolder": a path that can't be followed # 1, first at a.txt:3
+      change "wavefolder": the name # 2, first at a.txt:4
+      change "WaveFolderCore": the name # 1, first at a.txt:4
+      leave "Wavefolders": inside a longer word # 1, first at a.txt:6
+
+      """
+  })
+}
+
+test "a certain match can be left in text, names and link targets" with scenarios {
+  decided = """
+    leave "wavefolder": the name
+    change "WF_PIN": taken for the name's initials
+    leave "WF_LED": taken for the name's initials
+    leave "Wave Folder Pro": given to --keep
+    """
+
+  text = "wavefolder WaveFolder WF_PIN Wave Folder Pro"
+  with_files([("old/wavefolder.h", text), ("d.txt", decided)], () => {
+    file_details.make_symlink("wavefolder.h", "old/WaveFolder.h")
+    expect run_command("{decide} --keep wave-folder-pro") == CommandResult {
+      stdout: "d.txt:3: this decision fits no match\nd.txt:4: this decision fits no match\n",
+      stderr: "reclone: made new: 3 replacements, 2 to check\n",
+    }
+
+    expect read_file("new/wavefolder.h") == "wavefolder RingMod RM_PIN Wave Folder Pro"
+    expect file_details.link_target("new/RingMod.h") == "wavefolder.h".bytes
+  })
+}
+
+test "nothing is listed or copied if a decision can't be followed" with scenarios {
+  initials = `"WF_PIN": taken for the name's initials`
+  (decided, number, problem) = each(
+    ("change {initials}\n# or else\nleave {initials}\n", 3, decisions.Problem.opposite),
+    ("\nchange \"wavefolder\": it names a shared part\n", 2, decisions.Problem.shared_part),
+    ("change \"wfold\": it may be short for the name", 1, decisions.Problem.clipped),
+    ("change \"Wave, Folder\": its words may only meet by chance", 1, decisions.Problem.word_count),
+    ("leave \"WF_PIN\": initials", 1, decisions.Problem.unknown_reason),
+    ("keep {initials}", 1, decisions.Problem.other_form),
+  )
+
+  with_files([("old/a.txt", "WF_PIN\n"), ("d.txt", decided)], () => {
+    expect run_command("old new --from wave-folder --to orb --decide d.txt")
+      == failure(2, "d.txt:{number}: {problem.message}")
+    expect files_below("new") == []
+  })
+}
+
+test "nothing is copied if the decisions can't be read" with scenarios {
+  with_project(() => {
+    expect run_command(decide) == failure(1, "d.txt: no such file or folder")
+    expect run_command("{clone} --decide old").exit_code == 1
+    expect files_below("new") == []
+  })
+}
+
 // The rest of this file is a model of rules 4, 5 and 8, for any pair of names. Each word of an old
 // name starts with a letter that's nowhere else, so that a text has only the matches put in it.
 table Letter | small: Str | capital: Str {

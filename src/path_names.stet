@@ -1,11 +1,12 @@
 // The names of a path in a text, read one after another from its start.
 import ./matches { Match }
+import ./outcomes { Outcome }
 import ./path_parts { is_slash, longest_written_name }
 import ./readings { path_ends }
 import ./words { Span }
 
 // A way to read a text's paths. `found` has its matches, since a space in one doesn't end a path.
-pub data Reader { text: [u8], found: [Match], reads_backslashes: Bool }
+pub data Reader { text: [u8], found: [Outcome], replacements: [Match], reads_backslashes: Bool }
 
 // A name as far as it may reach. `quote` is open at its start, and `next_quote` at its end.
 pub data Name { span: Span, quote: u8?, next_quote: u8?, quoted_end: Size?, is_last: Bool }
@@ -19,13 +20,13 @@ fn Reader.is_separator(self, at: Size) -> Bool {
 }
 
 // Returns the matches that start in a span.
-pub fn Reader.matches_in(self, span: Span) -> [Match] {
-  later = @found[@found.partition_point(one => one.span.start < span.start)..]
-  later[..later.partition_point(one => one.span.start < span.end)]
+pub fn Reader.matches_in(self, span: Span) -> [Outcome] {
+  later = @found[@found.partition_point(one => one.found.span.start < span.start)..]
+  later[..later.partition_point(one => one.found.span.start < span.end)]
 }
 
 fn Reader.is_in_match(self, at: Size) -> Bool {
-  last = @matches_in(Span { start: 0, end: at }).last() else return false
+  last = @matches_in(Span { start: 0, end: at }).last()?.found else return false
   last.verdict is not :scattered and at < last.span.end
 }
 
@@ -117,8 +118,10 @@ pub fn Decoding.apply(self, written: [u8], quote: u8?) -> List<u8> {
 // Returns what the copy's text has in place of a span.
 pub fn Reader.renamed(self, span: Span) -> List<u8> {
   var renamed = List<u8>(), done = span.start
-  for one in @matches_in(span) {
-    if not one.verdict.is_replaced { continue }
+  for one in @replacements[
+    @replacements.partition_point(earlier => earlier.span.start < span.start)..
+  ] {
+    if one.span.start >= span.end { break }
     renamed.extend(@text[done..one.span.start])
     renamed.extend(one.replacement)
     done = one.span.end

@@ -2,8 +2,8 @@
 import file_details
 import io
 import system
+import ./decider { Decider }
 import ./places { Place, Trail }
-import ./renamer { Renamer }
 
 pub table Omission | reason: Str {
   history          | "the old product's history"
@@ -76,7 +76,7 @@ pub fn check_target(link_path: Str, target: Str) {
 }
 
 // Fails if two entries would get the same path, or if one can't have its new name.
-pub fn moves(entries: [Entry], renamer: Renamer) -> List<Move> {
+pub fn moves(entries: [Entry], decider: Decider) -> List<Move> {
   claim if succeeds {
     result.size == entries.size and every i in 0..entries.size { result[i].entry == entries[i] }
   }
@@ -89,7 +89,7 @@ pub fn moves(entries: [Entry], renamer: Renamer) -> List<Move> {
 
   var planned = List<Move>(), old_paths = Map<Text, Text>()
   for entry in entries {
-    path = entry.path.split('/').map(name => renamer.rename_file(name)).join("/")
+    path = entry.path.split('/').map(name => decider.rename_file(name)).join("/")
     if old_paths.get(path) is some(first) {
       fail Collision { first, second: entry.path, new_path: path }
     }

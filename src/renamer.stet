@@ -346,10 +346,15 @@ pub fn Renamer.find(self, text: [u8]) -> List<Match> {
   found
 }
 
-// A file's name is renamed by itself, so that it comes out the same in every path and link.
+// Returns what a file's name becomes if nothing is decided about it.
 pub fn Renamer.rename_file(self, name: Str) -> Text {
   bytes = system.raw_name_bytes(name)
   system.decode_file_name(matches.apply(bytes, @find(bytes)))
+}
+
+// Returns true if the name or an abbreviation has as many words as what it becomes.
+pub fn Renamer.can_change_word_for_word(self) -> Bool {
+  ([@full] + @others).any(pair => pair.old_name.words.size == pair.new_name.words.size)
 }
 
 pub fn Renamer.old_name(self) -> read Name { @full.old_name }

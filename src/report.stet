@@ -1,14 +1,16 @@
 // The list of uncertain matches. Each line starts with a place in the copy, as a compiler's does.
 import ./broken_paths { BrokenPath }
+import ./decisions { Decision }
 import ./excerpts { LineCounter, excerpt, line_number, printable }
-import ./matches { Match }
+import ./outcomes { Outcome }
 import ./plan { Move }
 import ./sheet { Sheet }
 
 pub type Report {
   lists_all: Bool,
   pub readonly lines: List<Text> = [],
-  pub readonly sheet: Sheet?,  // of the listed matches, if the maker asked for it
+  pub readonly sheet: Sheet?,         // of the listed matches, if the maker asked for it
+  pub fitted: Set<Decision> = Set(),  // the decisions that have covered a match
   replaced_count: Int = 0,
   uncertain_count: Int = 0,
 }
@@ -19,7 +21,7 @@ pub fn Report.new(lists_all: Bool, has_sheet: Bool = false) -> Report {
   Report { lists_all, sheet: if has_sheet { Sheet() } else { none } }
 }
 
-// Lists something about a whole entry.
+// Lists something about a whole entry, or about a line of the decisions.
 pub fn Report.note(edit self, path: Str, message: Str) {
   @uncertain_count += 1
   @lines.push(printable("{path}: {message}"))
@@ -29,34 +31,37 @@ fn is_context(byte: u8) -> Bool {
   byte.is_letter() or byte.is_digit() or byte is '_' | '-' | '/' or byte >= 0x80
 }
 
-fn describe(text: [u8], found: Match) -> Text {
+fn describe(text: [u8], one: Outcome) -> Text {
+  found = one.found
   (before, after) = excerpts.context(text, found.span, is_context)
   was = "\"{before}{excerpt(found.span.of(text))}{after}\""
-  if not found.verdict.is_replaced { return "left {was}: {found.verdict.reason}" }
-  "changed {was} to \"{before}{found.replacement}{after}\": {found.verdict.reason}"
+  if not one.is_replaced() { return "left {was}: {one.reason()}" }
+  "changed {was} to \"{before}{found.replacement}{after}\": {one.reason()}"
 }
 
 // `part` says where in the entry the match is.
-fn line_for(path: Str, part: Str, text: [u8], found: Match) -> Text {
-  printable("{path}:{part}: {describe(text, found)}")
+fn line_for(path: Str, part: Str, text: [u8], one: Outcome) -> Text {
+  printable("{path}:{part}: {describe(text, one)}")
 }
 
-fn Report.add_match(edit self, move: Move, part: Str, text: [u8], found: Match) {
-  claim if found.verdict.is_uncertain {
-    @lines == old @lines + [line_for(move.new_path, part, text, found)]
+fn Report.add_match(edit self, move: Move, part: Str, text: [u8], one: Outcome) {
+  claim if one.is_uncertain() {
+    @lines == old @lines + [line_for(move.new_path, part, text, one)]
   }
 
-  if found.verdict.is_replaced { @replaced_count += 1 }
-  if found.verdict.is_uncertain { @uncertain_count += 1 }
-  if not found.verdict.is_uncertain and not @lists_all { return }
-  @lines.push(line_for(move.new_path, part, text, found))
-  if edit @sheet is some(rows) { rows.add(move.entry.path, part, text, found) }
+  if one.is_replaced() { @replaced_count += 1 }
+  if one.is_uncertain() { @uncertain_count += 1 }
+  if not one.is_uncertain() and not @lists_all { return }
+  @lines.push(line_for(move.new_path, part, text, one))
+  if one.verb is none and edit @sheet is some(rows) {
+    rows.add(move.entry.path, part, text, one.found)
+  }
 }
 
 // Adds the matches in a short text, such as the entry's name.
-pub fn Report.add_part(edit self, move: Move, part: Str, text: [u8], found: [Match]) {
+pub fn Report.add_part(edit self, move: Move, part: Str, text: [u8], found: [Outcome]) {
   claim every one in found {
-    if one.verdict.is_uncertain { @lines.has(line_for(move.new_path, part, text, one)) }
+    if one.is_uncertain() { @lines.has(line_for(move.new_path, part, text, one)) }
   }
 
   for each_match in found { @add_match(move, part, text, each_match) }
@@ -73,13 +78,13 @@ pub fn Report.add_text(
   edit self,
   move: Move,
   text: [u8],
-  found: [Match],
+  found: [Outcome],
   broken: [BrokenPath] = [],
 ) {
-  proved require matches.are_in_order(text, found)
+  proved require outcomes.are_in_order(text, found)
   claim every one in found {
-    if one.verdict.is_uncertain {
-      @lines.has(line_for(move.new_path, line_number(text, one.span.start), text, one))
+    if one.is_uncertain() {
+      @lines.has(line_for(move.new_path, line_number(text, one.found.span.start), text, one))
     }
   }
 
@@ -91,8 +96,8 @@ pub fn Report.add_text(
   while matches_done < found.size or paths_done < broken.size {
     // What's done of each list has its line.
     invariant every one in found[..matches_done] {
-      if one.verdict.is_uncertain {
-        @lines.has(line_for(move.new_path, line_number(text, one.span.start), text, one))
+      if one.is_uncertain() {
+        @lines.has(line_for(move.new_path, line_number(text, one.found.span.start), text, one))
       }
     }
 
@@ -101,13 +106,13 @@ pub fn Report.add_text(
     }
 
     if broken.get(paths_done) is some(next)
-        and next.start <= (found.get(matches_done)?.span.start else text.size) {
+        and next.start <= (found.get(matches_done)?.found.span.start else text.size) {
       @uncertain_count += 1
       @lines.push(line_for_path(move.new_path, counter.number_at(next.start), next))
       paths_done += 1
     } else {
       one = found[matches_done]
-      @add_match(move, counter.number_at(one.span.start), text, one)
+      @add_match(move, counter.number_at(one.found.span.start), text, one)
       matches_done += 1
     }
   }

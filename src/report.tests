@@ -1,4 +1,4 @@
-import ./matches { Verdict }
+import ./matches { Match, Verdict }
 import ./words { Span }
 
 type Repeats = Int where 0 <= it <= 2000
@@ -12,7 +12,7 @@ test "a match's line is short, however long the match is" (
   found = Match { span: Span { start: 0, end: text.size }, verdict, replacement: "RingMod" }
   var report = Report(lists_all: true)
   entry = plan.Entry { path: "panel.svg", kind: :file, mode: 0o644 }
-  report.add_text(Move { entry, new_path: entry.path }, text, [found])
+  report.add_text(Move { entry, new_path: entry.path }, text, [Outcome { found }])
   expect report.lines[0].char_count() < 1000
   expect report.lines[0].contains(`"Wave`) and report.lines[0].contains(`Folder"`)
 }
