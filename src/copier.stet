@@ -9,7 +9,7 @@ import ./contents
 import ./decider { Decider }
 import ./encodings
 import ./links { Layout }
-import ./matches { Match }
+import ./matches { Match, Verdict }
 import ./mentions { KnownNames }
 import ./outcomes
 import ./places { Place, Trail }
@@ -69,7 +69,11 @@ fn fail_if_changed(file: io.File, opened: io.Stat) {
   if file.stat() != opened { fail file.error(:changed) }
 }
 
-// `folder` is where the text is.
+// Follows the path that a match is in. `folder` is where the text is.
+fn Job.judge(self, folder: Place, text: [u8], one: Match) -> Verdict? {
+  mentions.judge(@layout, @renamed_top, @known_names, folder, text, one)
+}
+
 fn Job.find_in_file(self, folder: Place, text: [u8]) -> List<Match> {
   claim if succeeds {
     every one in result { matches.spares_longer_words(text, one) }
@@ -88,10 +92,7 @@ fn Job.find_in_file(self, folder: Place, text: [u8]) -> List<Match> {
 
   var found = @decider.renamer.find(text)
   for edit one in found {
-    if one.verdict.is_replaced {
-      one.verdict =
-        mentions.judge(@layout, @renamed_top, @known_names, folder, text, one) else one.verdict
-    }
+    if one.verdict.is_replaced { one.verdict = @judge(folder, text, one) else one.verdict }
   }
 
   found
@@ -115,8 +116,13 @@ fn Copier.begin_file(edit self, job: Job, move: Move) -> UnpackStep {
   if contents.read_if_text(file) is some(text) {
     fail_if_changed(file, opened)
     folder = places.below(job.layout.project, plan.split(move.entry.path).0)
-    found =
-      job.decider.settle(move.entry.path, text, job.find_in_file(folder, text), edit @report.fitted)
+    found = job.decider.settle(
+      move.entry.path,
+      text,
+      job.find_in_file(folder, text),
+      edit @report.fitted,
+      one => job.judge(folder, text, one),
+    )
     @report.add_text(move, text, found, broken_paths.find(edit @atlas, folder, text, found))
     if text.utf8() is none and encodings.has_name(job.decider.renamer.old_name(), text) {
       @report.note(
@@ -147,7 +153,7 @@ fn Copier.begin_link(edit self, job: Job, move: Move, trail: Trail) -> UnpackSte
       for edit one in found { one.verdict = :shared_part }
     }
 
-    settled = job.decider.settle(none, name, found, edit @report.fitted)
+    settled = job.decider.settle_name(name, found, edit @report.fitted)
     @report.add_part(move, "target", name, settled)
   }
 
@@ -164,7 +170,7 @@ fn Copier.begin_link(edit self, job: Job, move: Move, trail: Trail) -> UnpackSte
 
 fn Copier.begin(edit self, job: Job, move: Move) -> UnpackStep {
   name = system.raw_name_bytes(plan.split(move.entry.path).1)
-  settled = job.decider.settle(none, name, job.decider.renamer.find(name), edit @report.fitted)
+  settled = job.decider.settle_name(name, job.decider.renamer.find(name), edit @report.fitted)
   @report.add_part(move, "name", name, settled)
   match move.entry.kind {
     :folder => :folder(move.new_path, EntryMetadata { mode: move.entry.mode })

@@ -99,6 +99,19 @@ pub fn Decisions.covering(self, term: Str, verdict: Verdict, line: TextLine?) ->
   found
 }
 
+// Returns the decision that wins for a match, and adds all that cover it to `fitted`.
+pub fn Decisions.choose(
+  self,
+  term: Str,
+  verdict: Verdict,
+  line: TextLine?,
+  edit fitted: Set<Decision>,
+) -> Decision? {
+  found = @covering(term, verdict, line)
+  fitted.extend(found)
+  found.first()
+}
+
 // Returns the numbers of the lines whose decisions aren't among those that fitted a match.
 pub fn Decisions.unused_lines(self, fitted: Set<Decision>) -> List<Int> {
   @by_line.filter_map((number, decision) => if fitted.has(decision) { none } else { number })

@@ -28,6 +28,12 @@ pub fn excerpt(matched: [u8]) -> Text {
   "{start}…{end.last_bytes(shown_end_bytes)}"
 }
 
+// Returns as much of a text as an excerpt that takes it in could show.
+pub fn both_ends(part: [u8]) -> List<u8> {
+  kept = 2 * shown_end_bytes
+  if part.size <= 2 * kept { part } else { part.first_items(kept) + part.last_items(kept) }
+}
+
 // Only claims call this, since it reads the text from its start.
 pub fn line_number(text: [u8], at: Size) -> Text { "{1 + text[..at].count(byte => byte == '\n')}" }
 

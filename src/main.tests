@@ -1372,6 +1372,147 @@ test "nothing is copied if the decisions can't be read" with scenarios {
   })
 }
 
+test "the narrowest place wins, and a place covers only text" with scenarios {
+  decided = """
+    doc/wavefolder.md:2: change "wf": it may be the name's initials
+    change "wf": it may be the name's initials
+    doc: leave "wf": it may be the name's initials
+    doc: leave "wavefolder": the name
+    leave "WF_LED": taken for the name's initials
+    """
+
+  with_files([("d.txt", decided), ("old/a.c", "int wf;\n"), ("old/docs.txt", "wf four\n")], () => {
+    write_file("old/doc/wavefolder.md", "wf one\nwf two\n")
+    write_file("old/doc/z.md", "wf three\n")
+    expect run_command("{decide} --all").stdout == """
+      a.c:1: changed "wf" to "rm": as decided
+      doc/ringmod.md:name: changed "wavefolder" to "ringmod": the name
+      doc/ringmod.md:1: left "wf": as decided
+      doc/ringmod.md:2: changed "wf" to "rm": as decided
+      doc/z.md:1: left "wf": as decided
+      docs.txt:1: changed "wf" to "rm": as decided
+      d.txt:4: this decision fits no match
+      d.txt:5: this decision fits no match
+
+      """
+    expect read_file("new/doc/ringmod.md") == "wf one\nrm two\n"
+  })
+}
+
+const change_library = "change \"libwavefolder\": inside a longer word\n"
+
+test "paths are checked against the copy as decided" with scenarios {
+  text = """
+    ld libwavefolder.a
+    ld ../shared/libwavefolder.a
+    cc ../old/src/wavefolder.c
+    cc -DWF_REV -DWFI
+    """
+
+  is_settled = each(false, true)
+  decided = change_library
+    + "change \"wavefolder\": {astray}\ndoc/b.txt: leave \"wavefolder\": the name\n"
+    + if is_settled { `leave "libwavefolder": it names a shared part` } else { "" }
+  with_files([("d.txt", decided), ("old/a.txt", text), ("shared/libwavefolder.a", "")], () => {
+    for path in ["old/libwavefolder.a", "old/src/wavefolder.c"] { write_file(path, "") }
+    write_file("old/doc/b.txt", "see ../src/wavefolder.c\nsee ../libwavefolder.a\n")
+    expect run_command(decide).stdout
+      == (if is_settled { "" } else { shared_line("a.txt:2", "/shared/libwavefolder") })
+        + broken_line("a.txt:3", "../old/src/wavefolder.c")
+        + "a.txt:4: left \"-DWF_REV\": inside a longer word\n"
+        + broken_line("doc/b.txt:1", "../src/wavefolder.c")
+    expect read_file("new/a.txt")
+      == text.replace("ld libwavefolder", "ld libringmod").replace("/wavefolder", "/ringmod")
+    expect read_file("new/doc/b.txt") == "see ../src/wavefolder.c\nsee ../libringmod.a\n"
+  })
+}
+
+test "however a path to a shared part is written, no decision renames it" (drawn: DrawnPath)
+    with scenarios {
+  set_time_limit(120s)
+  file = drawn.file("shared", "libwavefolder")
+  line = drawn.line("../{file}")
+  with_files([(file, ""), ("old/src/user", line)], () => {
+    write_file("d.txt", run_command("{clone} --sheet").stdout.replace("leave ", "change "))
+    listed = run_command(decide).stdout
+    expect read_file("new/src/user") == line
+    expect listed.lines().size == 1 and listed.ends_with(": it names a shared part\n")
+  })
+}
+
+test "a changed match in a folder that can't be read takes another decision" with scenarios {
+  (reason, is_sure) = ("a path into a folder that can't be read", each(false, true))
+  with_locked_folder(0o000, "../shared/libwavefolder.a", () => {
+    write_file(
+      "d.txt",
+      change_library + if is_sure { "change \"libwavefolder\": {reason}" } else { "" },
+    )
+    expect run_command(decide).stdout
+      == if is_sure { "" } else { "user:1: left \"/shared/libwavefolder\": {reason}\n" }
+    expect read_file("new/user")
+      == "../shared/lib{if is_sure { "ringmod" } else { "wavefolder" }}.a"
+  })
+}
+
+test "a decided name is refused if it collides or gets too long" with scenarios {
+  (stem, flag) = ("x".repeat(244), each("", "-n"))
+  with_files(
+    [("d.txt", change_library), ("old/libringmod.a", ""), ("old/libwavefolder.a", "")],
+    () => {
+      expect run_command("{decide} {flag}")
+        == failure(1, "libringmod.a and libwavefolder.a would both become libringmod.a")
+      write_file("long/libwavefolder.{stem[3..]}", "")
+      expect run_command("long new --from wave-folder --to ring-modulator --decide d.txt {flag}")
+        == failure(1, "the name libringmodulator.{stem[3..]} is too long")
+      expect files_below("new") == []
+    },
+  )
+}
+
+// Returns the copy of a text and the list, once each `leave` on its sheet is turned to `change`.
+fn with_all_changed(text: Str, options: Str) -> (Text, Text) {
+  write_file("one/a", text)
+  write_file("d.txt", run_command("one two {options} --sheet").stdout.replace("leave ", "change "))
+  listed = run_command("one two {options} --decide d.txt").stdout
+  (read_file("two/a") else panic("the text is copied"), listed)
+}
+
+const wave_to_ring = "--from wave-folder --to ring-mod"
+
+test "a match that would be left is changed in its own style" with scenarios {
+  base64 = "aB".repeat(30)
+  (text, copied, options) = each(
+    ("-DWAVE_FOLDER -Dwf_rev Wavefolders WF2", "-DRING_MOD -Drm_rev Ringmods RM2", wave_to_ring),
+    ("Wave Folder Pro, WAVE_FOLDER_PRO_H", "Ring Mod Pro, RING_MOD_PRO_H", wave_to_ring),
+    ("WaveFolderII", "WaveFolderIiII", "--from wave-folder --to wave-folder-ii"),
+    ("{base64}+Orb+", "{base64}+Arc+", "--from orb --to arc"),
+    ("-DWAVE_FOLDER libwavefolder", "-DRING_MOD libringmod", "{wave_to_ring} --also folder=mod"),
+    ("libwavefolder", "libringmod", "{wave_to_ring} --also fold=rmod"),
+  )
+
+  with_files([("wave-folder-pro/a", "")], () => {
+    expect with_all_changed(text, options) == (Text(copied), Text(""))
+  })
+}
+
+test "a match stays on the list if changing it would alter another" with scenarios {
+  (text, copied, shown, options) = each(
+    ("atom tom tom", "atom ring mod", "atom tom", "--from tom-tom --to ring-mod"),
+    (
+      "atom tom tom pro",
+      "atom tom tom pro",
+      "atom tom",
+      "--from tom-tom --to ring-mod --keep tom-tom-pro",
+    ),
+    ("-DWAVE_FOLDER", "-DWAVE_FLD", "-DWAVE_FOLDER", "{wave_to_ring} --also folder=fld"),
+  )
+
+  with_files([], () => {
+    expect with_all_changed(text, options)
+      == (Text(copied), "a:1: left \"{shown}\": inside a longer word\n")
+  })
+}
+
 // The rest of this file is a model of rules 4, 5 and 8, for any pair of names. Each word of an old
 // name starts with a letter that's nowhere else, so that a text has only the matches put in it.
 table Letter | small: Str | capital: Str {

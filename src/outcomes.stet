@@ -1,9 +1,11 @@
 // What becomes of each match, once the maker's decisions are taken into account.
+import ./changes { Agreed }
 import ./matches { Match }
 import ./sheet { Verb }
 
-// `verb` is none unless a decision settles the match.
-pub data Outcome { found: Match, verb: Verb? = none }
+// `verb` is none unless a decision settles the match. If one changes a match that would have been
+// left, `changes` has the replacements that do it.
+pub data Outcome { found: Match, verb: Verb? = none, changes: List<Match> = [] }
 
 pub fn Outcome.is_replaced(self) -> Bool {
   if @verb is some(verb) { verb is :change } else { @found.verdict.is_replaced }
@@ -26,12 +28,67 @@ pub spec fn are_in_order(text: [u8], outcomes: [Outcome]) -> Bool {
   }
 }
 
-// Returns what's replaced in the text.
+fn Outcome.has_to_stay(self) -> Bool {
+  if @verb is some(verb) {
+    verb is :leave
+  } else {
+    @found.verdict is :kept | :shared_part | :unreadable
+  }
+}
+
+// A match that would have been left may share letters with another. It's unsettled again if
+// changing it would alter what becomes of that one.
+pub fn unsettle_clashes(edit outcomes: List<Outcome>) {
+  if outcomes.all(one => one.changes.is_empty()) { return }
+  var agreed = Agreed()
+  for one in outcomes {
+    if one.is_replaced_as_found() { agreed.add(one.found) }
+    if one.has_to_stay() { agreed.pin(one.found.span) }
+  }
+
+  for edit one in outcomes {
+    if one.changes.is_empty() { continue }
+    one.changes = agreed.fit_in(one.found.span, one.changes) else []
+    if one.changes.is_empty() { one.verb = none }
+  }
+}
+
+// Adds the changes that are in order and apart, and that overlap nothing in `standing`.
+fn merge(text: [u8], standing: [Match], changes: [Match]) -> List<Match> {
+  proved require matches.are_in_order(text, standing)
+  claim matches.are_in_order(text, result)
+
+  var merged = List<Match>(), end: Size = 0, changes_done: Size = 0
+  for index in 0..standing.size + 1 {
+    limit = standing.get(index)?.span.start else text.size
+    while changes.get(changes_done) is some(change) and change.span.start < limit {
+      if end <= change.span.start and change.span.end <= limit {
+        merged.push(change)
+        end = change.span.end
+      }
+
+      changes_done += 1
+    }
+
+    if standing.get(index) is some(one) {
+      merged.push(one)
+      end = one.span.end
+    }
+  }
+
+  merged
+}
+
+// Returns what's replaced in the text. Where matches that share letters agree on a change, it's
+// made once.
 pub fn replacements(text: [u8], outcomes: [Outcome]) -> List<Match> {
   proved require are_in_order(text, outcomes)
   claim matches.are_in_order(text, result)
 
-  outcomes.filter(one => one.is_replaced_as_found()).map(one => one.found)
+  standing = outcomes.filter(one => one.is_replaced_as_found()).map(one => one.found)
+  var changes = outcomes.flat_map(one => one.changes)
+  changes.sort_by_int(change => change.span.start)
+  merge(text, standing, changes)
 }
 
 pub fn apply(text: [u8], outcomes: [Outcome]) -> List<u8> {

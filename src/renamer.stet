@@ -180,7 +180,8 @@ fn Renamer.defined_initials_at(self, initials: Pair, text: [u8], at: Size) -> Ma
   initials.match_at(text, at, (_, _) => :buried)
 }
 
-fn Renamer.longest_at(self, text: [u8], at: Size) -> Match? {
+// Returns the match that starts at `at`, before any longer name is looked for around it.
+pub fn Renamer.longest_at(self, text: [u8], at: Size) -> Match? {
   claim if result is some(one) {
     matches.spares_longer_words(text, one) and starts_at(text, at, one)
   }

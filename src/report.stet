@@ -31,12 +31,26 @@ fn is_context(byte: u8) -> Bool {
   byte.is_letter() or byte.is_digit() or byte is '_' | '-' | '/' or byte >= 0x80
 }
 
+// Returns what a match becomes. Any other match between its words is shown as it was.
+fn replacement(text: [u8], one: Outcome) -> Text {
+  if one.changes.is_empty() { return one.found.replacement }
+  var changed = List<u8>(), done = one.found.span.start
+  for change in one.changes {
+    changed.append(excerpts.both_ends(text[done..change.span.start]))
+    changed.extend(change.replacement)
+    done = change.span.end
+  }
+
+  changed.extend(text[done..one.found.span.end])
+  excerpt(changed)
+}
+
 fn describe(text: [u8], one: Outcome) -> Text {
   found = one.found
   (before, after) = excerpts.context(text, found.span, is_context)
   was = "\"{before}{excerpt(found.span.of(text))}{after}\""
   if not one.is_replaced() { return "left {was}: {one.reason()}" }
-  "changed {was} to \"{before}{found.replacement}{after}\": {one.reason()}"
+  "changed {was} to \"{before}{replacement(text, one)}{after}\": {one.reason()}"
 }
 
 // `part` says where in the entry the match is.
