@@ -1,18 +1,68 @@
 // The replacements that change a match which would have been left.
 import ./matches { Match }
-import ./renamer { Renamer }
+import ./names { Piece }
+import ./parted
+import ./renamer { Pair, Renamer }
+import ./styles
 import ./words { Span }
 
-pub type Changer { renamer: read Renamer, pub readonly text: [u8] }
+fn is_word_for_word(pair: Pair) -> Bool { pair.old_name.words.size == pair.new_name.words.size }
 
-pub fn Changer.new(renamer: read Renamer, text: [u8]) -> Changer { Changer { renamer, text } }
+// Returns true if the name or an abbreviation has as many words as what it becomes.
+pub fn can_change_parted(renamer: Renamer) -> Bool {
+  is_word_for_word(renamer.full) or renamer.others.any(is_word_for_word)
+}
+
+// A parted name is to be changed to one with a different number of words.
+pub data UnequalWords {}
+
+data PairSearch { pair: read Pair, search: parted.Search }
+
+pub type Changer { renamer: read Renamer, pub readonly text: [u8], searches: List<PairSearch> }
+
+pub fn Changer.new(renamer: read Renamer, text: [u8]) -> Changer {
+  searches = [PairSearch { pair: renamer.full, search: parted.Search(renamer.full.old_name, text) }]
+    + renamer.others.map(pair => PairSearch { pair, search: parted.Search(pair.old_name, text) })
+  Changer { renamer, text, searches }
+}
+
+fn word_changes(pair: Pair, text: [u8], spans: [Span]) -> List<Match> {
+  if not is_word_for_word(pair) { fail UnequalWords {} }
+
+  // A word's style depends on whether anything comes before it, but not on what does.
+  pieces = List.filled_by(spans.size, index => Piece {
+    text: spans[index].of(text).utf8_lossy(),
+    separator: if index > 0 and spans[index - 1].end < spans[index].start { " " } else { "" },
+    is_acronym: pair.old_name.is_acronym(pair.old_name.words[index]),
+  })
+
+  new_words = styles.word_for_word(pieces, pair.new_name)
+  List.filled_by(spans.size, index => Match {
+    span: spans[index],
+    verdict: :certain,
+    replacement: new_words[index],
+  })
+}
+
+fn Changer.parted_changes(edit self, span: Span) -> List<Match> {
+  for edit one in @searches {
+    if one.search.words_in(span) is some(spans) { return word_changes(one.pair, @text, spans) }
+  }
+
+  []
+}
 
 // Returns the replacements in order. There are none if nothing says what the match becomes.
 pub fn Changer.changes_for(edit self, one: Match) -> List<Match> {
+  if one.verdict is :scattered { return @parted_changes(one.span) }
+
   // A longer name's match takes in its other words too.
   spelled = @renamer.longest_at(@text, one.span.start) else return []
-  if one.verdict is :scattered or spelled.verdict is :scattered | :clipped { return [] }
-  [Match { ..spelled, verdict: :certain }]
+  match spelled.verdict {
+    :scattered => @parted_changes(spelled.span)
+    :clipped => []
+    else => [Match { ..spelled, verdict: :certain }]
+  }
 }
 
 // The replacements that have been agreed so far, and the ends of the matches that have to stay.

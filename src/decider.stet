@@ -1,7 +1,7 @@
 // Settles the matches that the maker's decisions name.
 import system
 import ./changes { Changer }
-import ./decisions { Decision, Decisions, TextLine }
+import ./decisions { BadLine, Decision, Decisions, TextLine }
 import ./excerpts { LineCounter }
 import ./matches { Match, Verdict }
 import ./outcomes { Outcome }
@@ -47,7 +47,10 @@ fn Decider.settle_one<E>(
     return Outcome { found: one, verb: decision.verb }
   }
 
-  changes = changer.changes_for(one)
+  changes = changer.changes_for(one) catch _ {
+    fail BadLine { number: decision.line_number, problem: :word_count }
+  }
+
   if changes.is_empty() { return Outcome { found: one } }
   verdict = reason_to_spare(one, changes, judge)
     else return Outcome { found: one, verb: :change, changes }

@@ -8,8 +8,8 @@ pub fn Layout.is_own(self, place: [Text]) -> Bool { places.is_within(place, @pro
 
 // Returns what stands for a place in the copy: its own version of it, or the same shared part.
 fn Layout.counterpart(self, decider: Decider, place: [Text]) -> Place {
-  claim if not @is_own(place) { result == place }
-  claim if @is_own(place) { places.is_within(result, @new_folder) }
+  claim if not @is_own(place) { succeeds and result == place }
+  claim if succeeds and @is_own(place) { places.is_within(result, @new_folder) }
 
   if not @is_own(place) { return place }
   @new_folder + place[@project.size..].map(name => decider.rename_file(name))

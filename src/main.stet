@@ -5,6 +5,7 @@ import io
 import sockets
 import system
 import unicode
+import ./changes
 import ./copier
 import ./decider { Decider }
 import ./decisions { Decisions }
@@ -93,7 +94,7 @@ fn read_renamer(options: Options) -> Renamer {
 
 fn read_decisions(options: Options, renamer: Renamer) -> Decisions {
   file = options.decide else return Decisions()
-  decisions.parse(io.reader(file.path()).read_all(), renamer.can_change_word_for_word())
+  decisions.parse(io.reader(file.path()).read_all(), changes.can_change_parted(renamer))
 }
 
 fn run(options: Options) -> Report {

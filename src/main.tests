@@ -1513,6 +1513,108 @@ test "a match stays on the list if changing it would alter another" with scenari
   })
 }
 
+test "each term is decided once, in text and in names" with scenarios {
+  decided = """
+    # the firmware
+    change "DWAVE_FOLDER": inside a longer word # 1, first at Makefile:1
+    change "DWF_REV": inside a longer word
+    change "libwavefolder": inside a longer word
+
+    change "WAVE<br>FOLDER": its words may only meet by chance
+    leave "WF_PIN": taken for the name's initials
+    leave "WaveFolderCore": the name
+    change "wavefolder2": inside a longer word
+    """
+
+  with_firmware(() => {
+    write_file("d.txt", decided)
+    expect run_command("{decide} --all") == CommandResult {
+      stdout: """
+        Makefile:1: changed "-DWAVE_FOLDER" to "-DRING_MOD": as decided
+        Makefile:1: changed "-DWF_REV" to "-DRM_REV": as decided
+        Makefile:2: changed "libwavefolder" to "libringmod": as decided
+        Makefile:2: changed "wavefolder" to "ringmod": the name
+        Makefile:3: changed "libwavefolder" to "libringmod": as decided
+        Makefile:3: changed "wavefolder" to "ringmod": the name
+        panel.svg:1: changed "WAVE<br>FOLDER" to "RING<br>MOD": as decided
+        src/ringmod.h:name: changed "wavefolder" to "ringmod": the name
+        src/ringmod.h:1: left "WF_PIN": as decided
+        src/ringmod.h:2: left "WaveFolderCore": as decided
+        src/ringmod.h:2: left "WF_PIN": as decided
+        src/ringmod.h:2: left "WF_PIN-1": as decided
+        src/ringmod.h:2: changed "WF_REV" to "RM_REV": taken for the name's initials
+        ringmod2.txt:name: changed "wavefolder2" to "ringmod2": as decided
+
+        """,
+      stderr: "reclone: made new: 10 replacements, 1 to check\n",
+    }
+
+    expect read_file("new/panel.svg") == "<text>RING<br>MOD</text>\n"
+    expect read_file("new/src/ringmod.h")
+      == "#define WF_PIN 3\nWaveFolderCore core(WF_PIN, WF_PIN-1, RM_REV);\n"
+  })
+}
+
+test "a parted name changes word for word" with scenarios {
+  (text, copied, options) = each(
+    ("wave/Folder, WAVE\r\n// Fol-der", "ring/Mod, RING\r\n// Mod", wave_to_ring),
+    (`a\nwave\nfolder "Wave": "Folder"`, `a\nring\nmod "Ring": "Mod"`, wave_to_ring),
+    (`WAVE<g id="wave-folder">FOLDER`, `RING<g id="ring-mod">MOD`, wave_to_ring),
+    (`Wave<g id="wave"/>Folder`, `Ring<g id="ring"/>Mod`, wave_to_ring),
+    ("Wave\nFolder Pro", "Ring\nMod Pro", wave_to_ring),
+    (
+      "Wave, Folder; W<br>Fold",
+      "Ring, Mod; R<br>Mod",
+      "{wave_to_ring} --also wave=ring --also w-fold=r-mod",
+    ),
+    ("Filter &amp; Amp", "Ring &amp; Mod", "--from filter-amp --to ring-mod"),
+    ("JUNO<br>60 Juno<br>60", "RING<br>MOD Ring<br>Mod", "--from juno-60 --to ring-mod"),
+    (
+      "Big<Wave>folder BIGWAVE, FOLDER",
+      "My<Ring>mod MYRING, MOD",
+      "--from big-wave-folder --to my-ring-mod",
+    ),
+    ("a node", "orb", "--from anode --to orb"),
+  )
+
+  with_files([("wave-folder-pro/a", "")], () => {
+    expect with_all_changed(text, options) == (Text(copied), Text(""))
+  })
+}
+
+test "a long parted name is decided by its ends, and shown by them" with scenarios {
+  tags = `<path d="M 0,0 L 10,10"/>`.repeat(1000)
+  (text, copied) = ("Wave{tags}Folder", "Ring{tags}Mod")
+  with_files([], () => {
+    expect with_all_changed(text, wave_to_ring) == (copied, Text(""))
+    [was, now] = [text, copied].map(whole => "{whole.first_bytes(80)}…{whole.last_bytes(80)}")
+      else panic("there are two")
+    expect run_command("one three {wave_to_ring} --decide d.txt --all").stdout
+      == "a:1: changed \"{was}\" to \"{now}\": as decided\n"
+  })
+}
+
+test "a parted name isn't changed if any of it names a shared part" with scenarios {
+  text = each("../shared/wave/folder.h", "../shared/wave, folder", "../shared/wave\nfolder")
+  with_files([("shared/wave/folder.h", "")], () => {
+    (copied, listed) = with_all_changed(text, wave_to_ring)
+    expect copied == text
+    expect listed.lines().size == 1 and listed.ends_with(": it names a shared part\n")
+  })
+}
+
+test "a parted name is refused if only an abbreviation has the right number of words"
+    with scenarios {
+  path = each("old/a", "old/Wave, Folder")
+  decided = "\nchange \"Wave, Folder\": its words may only meet by chance"
+  with_files([(path, "Wave, Folder"), ("d.txt", decided)], () => {
+    expect run_command(
+      "old new --from wave-folder --to orb --also wf=ob --decide d.txt {each("", "-n")}"
+    ) == failure(2, "d.txt:2: {decisions.Problem.word_count.message}")
+    expect files_below("") == ["d.txt", path]
+  })
+}
+
 // The rest of this file is a model of rules 4, 5 and 8, for any pair of names. Each word of an old
 // name starts with a letter that's nowhere else, so that a text has only the matches put in it.
 table Letter | small: Str | capital: Str {

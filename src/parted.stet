@@ -117,8 +117,9 @@ pub type Search {
       and every i in known.start..known.end { @text[i] != '>' }
   }
 
-// Where a match ends. It's tentative if it takes a word of an escape or a tag for the name's.
-data Ending { end: Size, is_tentative: Bool }
+// Where a match's next word starts, and where the match ends. It's tentative if it takes a word of
+// an escape or a tag for the name's.
+data Ending { word_start: Size, end: Size, is_tentative: Bool }
 
 pub fn Search.new(name: read Name, text: [u8]) -> Search { Search { name, text } }
 
@@ -201,7 +202,8 @@ fn Search.ending_after_gap(edit self, start: Size, index: Size) -> Ending? {
 
     word = next_word(@text, from)
     next = @skip_markup(word) else {
-      ending = @end_from(word.at, index).map(end => Ending { end, is_tentative: false })
+      ending = @end_from(word.at, index)
+        .map(end => Ending { word_start: word.at, end, is_tentative: false })
       if not passed.is_empty() { @endings[(index, from)] = ending }
       break
     }
@@ -220,7 +222,7 @@ fn Search.ending_after_gap(edit self, start: Size, index: Size) -> Ending? {
     }
 
     if ending?.is_tentative != false and @end_from(word_start, index) is some(end) {
-      ending = Ending { end, is_tentative: true }
+      ending = Ending { word_start, end, is_tentative: true }
     }
 
     @endings[(index, cursor)] = ending
@@ -237,4 +239,16 @@ pub fn Search.span_at(edit self, start: Size) -> Span? {
   end = try @end_from(start, 0)
   is_after_escape = @text.get(start - 2) == '\\' and escape_end(@text, start - 1) == start
   if words.is_boundary(@text, start) or is_after_escape { Span { start, end } } else { none }
+}
+
+// Returns where each of the name's words is, if they're what fills the span.
+pub fn Search.words_in(edit self, span: Span) -> List<Span>? {
+  var spans = List<Span>(), at = span.start
+  for index in 0..@name.words.size {
+    start = if index == 0 { at } else { (try @ending_after_gap(at, index)).word_start }
+    at = try @name.words[index].end_at(@text, start)
+    spans.push(Span { start, end: at })
+  }
+
+  if at == span.end { spans } else { none }
 }

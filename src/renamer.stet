@@ -15,8 +15,8 @@ import ./words { Span }
 pub data Pair { old_name: Name, new_name: Name }
 
 pub type Renamer {
-  full: Pair,
-  others: List<Pair>,  // the abbreviations that the maker gave
+  pub readonly full: Pair,
+  pub readonly others: List<Pair>,  // the abbreviations that the maker gave
   initials: Pair?,
   phrases: List<Name>,  // the old names and abbreviations that have several words
   longer_names: LongerNames,
@@ -351,11 +351,6 @@ pub fn Renamer.find(self, text: [u8]) -> List<Match> {
 pub fn Renamer.rename_file(self, name: Str) -> Text {
   bytes = system.raw_name_bytes(name)
   system.decode_file_name(matches.apply(bytes, @find(bytes)))
-}
-
-// Returns true if the name or an abbreviation has as many words as what it becomes.
-pub fn Renamer.can_change_word_for_word(self) -> Bool {
-  ([@full] + @others).any(pair => pair.old_name.words.size == pair.new_name.words.size)
 }
 
 pub fn Renamer.old_name(self) -> read Name { @full.old_name }
