@@ -1615,6 +1615,148 @@ test "a parted name is refused if only an abbreviation has the right number of w
   })
 }
 
+const name_scraps: List<Text> = [
+  "Wave", "Folder", "wave", "folder", "lib", "-D", "_", ", ", " Pro", "2",
+]
+
+type AnyScrap = Int where 0 <= it < scraps.size + name_scraps.size
+
+// Makes a project with a jumble for its text, and for a name that a link leads to.
+fn with_jumble(drawn: [AnyScrap], scene: fn()) {
+  text = drawn.map(scrap => (scraps + name_scraps)[scrap]).join("")
+  name = "a {text.replace("/", "").first_bytes(60)}"
+  with_files([("shared/wavefolder", ""), ("wave-folder-pro/a", ""), ("old/user", text)], () => {
+    write_file("old/{name}", "reached")
+    file_details.make_symlink(system.any_path(name), "old/link")
+    scene()
+  })
+}
+
+test "an unedited sheet gives the same copy as no sheet, and leaves no match on the list" (
+  drawn: List<AnyScrap>,
+  has_all: Bool,
+) with scenarios {
+  set_time_limit(120s)
+  options = "{wave_to_ring} --keep lib-wave-folder"
+  with_jumble(drawn, () => {
+    write_file(
+      "d.txt",
+      run_command("old new {options} --sheet {if has_all { "--all" } else { "" }}").stdout,
+    )
+    expect run_command("old a {options}").exit_code == 0
+    settled = run_command("old b {options} --decide d.txt")
+    expect settled.exit_code == 0 and match_count(settled.stdout) == 0
+    expect read_file("b/user") == read_file("a/user")
+    expect files_below("b/").map(path => path[1..]) == files_below("a/").map(path => path[1..])
+    expect file_details.link_target("b/link") == file_details.link_target("a/link")
+  })
+}
+
+test "however a sheet's verbs are turned, each line fits, a link holds, and a dry run agrees" (
+  drawn: List<AnyScrap>,
+  turns: u16,
+) with scenarios {
+  set_time_limit(120s)
+  with_jumble(drawn, () => {
+    var decided = ""
+    for index, line in run_command("{clone} --sheet --all").stdout.lines() {
+      can_change = not line.contains("shared part #") and not line.contains("short for the name #")
+      verb = if can_change and ((turns >> (index % 16)) & 1) == 0 { "change" } else { "leave" }
+      decided.add("{verb} {line.cut(' ').1 else ""}\n")
+    }
+
+    write_file("d.txt", decided)
+    (rehearsal, real) = (run_command("{decide} -n"), run_command(decide))
+    expect real.exit_code == 0 and real.stdout == rehearsal.stdout
+    expect not real.stdout.contains("fits no match")
+    expect io.read_text("new/link") == "reached"
+  })
+}
+
+// A model of decisions. Each line of a text has one of these.
+table Term | text: Str        | changed: Str  | reason: Str                         | is_replaced: Bool {
+  certain  | "WaveFolder"     | "RingMod"     | "the name"                          | true
+  initials | "WF_PIN"         | "RM_PIN"      | "taken for the name's initials"     | true
+  buried   | "libwavefolder"  | "libringmod"  | "inside a longer word"              | false
+  parted   | "WAVE<br>FOLDER" | "RING<br>MOD" | "its words may only meet by chance" | false
+}
+
+table Scope   | written: Str | narrowness: Int {
+  anywhere    | ""           | 0
+  folder      | "doc: "      | 1
+  file        | "doc/a: "    | 2
+  first_line  | "doc/a:1: "  | 3
+  second_line | "doc/a:2: "  | 3
+  other_file  | "docs: "     | 2
+}
+
+fn Scope.covers(self, path: Str, line_number: Int) -> Bool {
+  match self {
+    :anywhere => true
+    :folder => path != "docs"
+    :file => path == "doc/a"
+    :first_line => path == "doc/a" and line_number == 1
+    :second_line => path == "doc/a" and line_number == 2
+    :other_file => path == "docs"
+  }
+}
+
+data DrawnDecision { scope: Scope, term: Term, is_change: Bool }
+
+test "a decision changes just the matches that it names, as a model says" (
+  terms: [Term; 3],
+  drawn: List<DrawnDecision>,
+) with scenarios {
+  set_time_limit(120s)
+
+  // A line that would contradict an earlier one repeats it.
+  lines = drawn.map(
+    line => drawn.first_where(first => (first.scope, first.term) == (line.scope, line.term))
+      else line
+  )
+  decided = lines.map(line => {
+    "{line.scope.written}{if line.is_change { "change" } else { "leave" }} \"{line.term.text}\": {line.term.reason}\n"
+  })
+
+  paths = ["doc/a", "doc/b", "docs"]
+  with_files([("d.txt", decided.join(""))], () => {
+    for path in paths {
+      write_file("old/{path}", terms.map(term => "{term.text}\n").join(""))
+    }
+
+    printed = run_command("{decide} --all").stdout
+    var listed = "", fitting = List<DrawnDecision>()
+    for path in paths {
+      var copied = ""
+      for index, term in terms {
+        covering = lines.filter(line => line.term == term and line.scope.covers(path, index + 1))
+        fitting.extend(covering)
+        is_changed = covering.max_by(line => line.scope.narrowness)?.is_change else term.is_replaced
+        copied.add("{if is_changed { term.changed } else { term.text }}\n")
+        what = if is_changed {
+          "changed \"{term.text}\" to \"{term.changed}\""
+        } else {
+          "left \"{term.text}\""
+        }
+
+        listed.add(
+          "{path}:{index + 1}: {what}: {if covering.is_empty() { term.reason } else { "as decided" }}\n"
+        )
+      }
+
+      expect read_file("new/{path}") == copied
+    }
+
+    for index, line in lines {
+      if not fitting.has(line) {
+        listed.add("d.txt:{index + 1}: this decision fits no match\n")
+      }
+    }
+
+    expect printed == listed
+  })
+}
+
 // The rest of this file is a model of rules 4, 5 and 8, for any pair of names. Each word of an old
 // name starts with a letter that's nowhere else, so that a text has only the matches put in it.
 table Letter | small: Str | capital: Str {
@@ -1729,5 +1871,28 @@ test "for any names, the copy and the printed list are as a model says" (
     run = run_command("old new --from '{typed.written(from, 0)}' --to '{typed.written(to, 3)}'")
     expect read_file("new/text") == copied
     expect run.stdout == listed
+  })
+}
+
+// Returns what an occurrence becomes if the maker changes it, or none if that's refused.
+fn Occurrence.changed(self, from: [DrawnWord], to: [DrawnWord]) -> Text? {
+  is_parted = @style.gaps[..from.size - 1].any(gap => gap.is_parting)
+  if is_parted and from.size != to.size { return none }
+  after = @style.carried_over(from.size, to.size).written(to, 3)
+  @outcome(from, to).before.replace(@style.written(from, 0), after)
+}
+
+test "for any names, a match that's decided is changed as a model says" (
+  from: DrawnWords,
+  to: DrawnWords,
+  occurrence: Occurrence,
+) with scenarios {
+  typed = Style { cases: [Case.small; 3], gaps: [Gap.space, :hyphen] }
+  command = "old new --from '{typed.written(from, 0)}' --to '{typed.written(to, 3)}'"
+  with_files([("old/text", occurrence.outcome(from, to).before)], () => {
+    write_file("d.txt", run_command("{command} --sheet").stdout.replace("leave ", "change "))
+    (run, copied) = (run_command("{command} --decide d.txt"), occurrence.changed(from, to))
+    expect read_file("new/text") == copied
+    expect (run.exit_code, run.stdout) == (if copied is none { 2 } else { 0 }, Text(""))
   })
 }
