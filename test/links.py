@@ -22,18 +22,21 @@ def wander(rng, start, top):
     return "/".join(names)
 
 
-def check(seed):
+def check(seed, lead="", decided=None, becomes="ring_mod"):
+    """Each name has `lead` before the old one, which `becomes` another in the copy."""
     rng = random.Random(seed)
     top = os.path.realpath(str(seed))
-    project = f"{top}/modules/wave_folder"
-    folders = [project] + [f"{project}/{f}" for f in OWN] + [f"{top}/{f}" for f in SHARED]
+    name = f"{lead}wave_folder"
+    own, shared = ([f.replace("wave_folder", name) for f in some] for some in (OWN, SHARED))
+    project = f"{top}/modules/{name}"
+    folders = [project] + [f"{project}/{f}" for f in own] + [f"{top}/{f}" for f in shared]
     for folder in folders:
         os.makedirs(folder)
-        open(f"{folder}/wave_folder.h", "w").close()
+        open(f"{folder}/{name}.h", "w").close()
     links = []
     for number in range(25):
         folder = rng.choice(folders)
-        link = f"{folder}/{rng.choice(['link', 'wave_folder.link'])}{number}"
+        link = f"{folder}/{rng.choice(['link', name + '.link'])}{number}"
         target = wander(rng, folder, top)
         os.symlink(target, link)
         if not os.path.exists(link):  # The kernel gives up after 40 links.
@@ -41,14 +44,18 @@ def check(seed):
         elif link.startswith(project):
             links.append(link)
 
-    copy = f"{top}/{rng.choice(['modules/ring_mod', 'ring_mod', 'shared/wave_folder/deep'])}"
+    copy = f"{top}/{rng.choice(['modules/ring_mod', 'ring_mod', shared[1] + '/deep'])}"
     names = ["--from", "wave_folder", "--to", "ring_mod"]
+    if decided:
+        with open(f"{top}/decided", "w") as file:
+            file.write(decided)
+        names += ["--decide", f"{top}/decided"]
     subprocess.run([os.environ["PROGRAM"], project, copy] + names, check=True, capture_output=True)
 
     def counterpart(path):
         if path != project and not path.startswith(project + "/"):
             return path
-        return copy + path[len(project):].replace("wave_folder", "ring_mod")
+        return copy + path[len(project):].replace("wave_folder", becomes)
 
     for link in links:
         new_link = counterpart(link)
@@ -61,3 +68,11 @@ def check(seed):
 
 for seed in range(150):
     check(seed)
+
+# Links follow the names that are decided, and a place in the project covers none of them.
+for seed in range(150, 200):
+    line = '"libwave_folder": inside a longer word\n'
+    check(seed, "lib", f"change {line}src: leave {line}")
+for seed in range(200, 250):
+    line = '"wave_folder": the name\n'
+    check(seed, "", f"leave {line}src: change {line}", becomes="wave_folder")
