@@ -6,6 +6,12 @@ import ./renamer { Pair, Renamer }
 import ./styles
 import ./words { Span }
 
+pub spec fn are_within(span: Span, changes: [Match]) -> Bool {
+  every change in changes {
+    span.start <= change.span.start and change.span.end <= span.end
+  }
+}
+
 fn is_word_for_word(pair: Pair) -> Bool { pair.old_name.words.size == pair.new_name.words.size }
 
 // Returns true if the name or an abbreviation has as many words as what it becomes.
@@ -27,6 +33,10 @@ pub fn Changer.new(renamer: read Renamer, text: [u8]) -> Changer {
 }
 
 fn word_changes(pair: Pair, text: [u8], spans: [Span]) -> List<Match> {
+  claim if succeeds {
+    every change in result { spans.has(change.span) }
+  }
+
   if not is_word_for_word(pair) { fail UnequalWords {} }
 
   // A word's style depends on whether anything comes before it, but not on what does.
@@ -45,6 +55,9 @@ fn word_changes(pair: Pair, text: [u8], spans: [Span]) -> List<Match> {
 }
 
 fn Changer.parted_changes(edit self, span: Span) -> List<Match> {
+  claim @text == old @text
+  claim if succeeds { are_within(span, result) }
+
   for edit one in @searches {
     if one.search.words_in(span) is some(spans) { return word_changes(one.pair, @text, spans) }
   }
@@ -54,10 +67,14 @@ fn Changer.parted_changes(edit self, span: Span) -> List<Match> {
 
 // Returns the replacements in order. There are none if nothing says what the match becomes.
 pub fn Changer.changes_for(edit self, one: Match) -> List<Match> {
+  claim @text == old @text
+  claim if succeeds { are_within(one.span, result) }
+
   if one.verdict is :scattered { return @parted_changes(one.span) }
 
   // A longer name's match takes in its other words too.
-  spelled = @renamer.longest_at(@text, one.span.start) else return []
+  spelled = @renamer.longest_at(@text, one.span.start) else panic("a match starts here")
+  if spelled.span.end > one.span.end { panic("a match takes in the spelling at its start") }
   match spelled.verdict {
     :scattered => @parted_changes(spelled.span)
     :clipped => []
@@ -89,6 +106,8 @@ fn Agreed.last_overlapping(self, span: Span) -> read Match? {
 // Returns the changes to the match at `span`, and agrees them. Returns none if they would alter
 // what becomes of another match.
 pub fn Agreed.fit_in(edit self, span: Span, changes: [Match]) -> List<Match>? {
+  claim if are_within(span, changes) and result is some(agreed) { are_within(span, agreed) }
+
   var fitted = List<Match>(), added = List<Match>()
   for change in changes {
     for at in change.span.start..change.span.end {

@@ -18,6 +18,8 @@ fn reason_to_spare<E>(
   changes: [Match],
   judge: fn(Match) -> Verdict? fails E,
 ) -> Verdict? {
+  claim if succeeds and result is some(verdict) { verdict is :shared_part | :unreadable }
+
   // A path may hold all of the match, or end with one of its words.
   var spans = changes.map(change => change.span)
   if one.span.end - one.span.start < places.longest_path { spans.push_unique(one.span) }
@@ -31,6 +33,25 @@ fn reason_to_spare<E>(
   reason
 }
 
+// What the decisions may make of a match, on the line where it's found.
+spec fn Decider.allows(self, text: [u8], one: Match, line: TextLine?, outcome: Outcome) -> Bool {
+  verb = @decisions.covering(sheet.term(text, one.span), one.verdict, line).first()?.verb
+  if verb is none or one.verdict is :kept { return outcome == Outcome { found: one } }
+
+  // The verb that an unedited sheet has, and any `leave`, settle the match and do nothing else.
+  if verb == :leave or one.verdict.is_replaced { return outcome == Outcome { found: one, verb } }
+  outcome.found.span == one.span
+    and not outcome.found.verdict.is_replaced
+    and (outcome.found.verdict == one.verdict or outcome.found.verdict.is_uncertain)
+    and outcome.changes_only_itself()
+    and (outcome.changes.is_empty()
+      or (one.verdict is not :shared_part and outcome.found.verdict is not :shared_part))
+}
+
+spec fn line_of(path: Str?, text: [u8], one: Match) -> TextLine? {
+  TextLine { path: try path, number: excerpts.line_number(text, one.span.start) }
+}
+
 fn Decider.settle_one<E>(
   self,
   edit changer: Changer,
@@ -39,6 +60,9 @@ fn Decider.settle_one<E>(
   edit fitted: Set<Decision>,
   judge: fn(Match) -> Verdict? fails E,
 ) -> Outcome {
+  claim changer.text == old changer.text
+  claim if succeeds { @allows(changer.text, one, line, result) }
+
   if one.verdict is :kept { return Outcome { found: one } }
   term = sheet.term(changer.text, one.span)
   decision = @decisions.choose(term, one.verdict, line, edit fitted)
@@ -73,10 +97,19 @@ pub fn Decider.settle<E>(
 ) -> List<Outcome> {
   proved require matches.are_in_order(text, found)
   claim if succeeds { outcomes.are_in_order(text, result) }
+  claim if succeeds {
+    result.size == found.size
+      and every i, one in found { @allows(text, one, line_of(path, text, one), result[i]) }
+  }
 
   if @decisions.is_empty() { return found.map(one => Outcome { found: one }) }
   var settled = List<Outcome>(), counter = LineCounter(text), changer = Changer(@renamer, text)
-  for one in found {
+  for done, one in found {
+    invariant counter.text == text and changer.text == text and settled.size == done
+    invariant every i, earlier in found[..done] {
+      @allows(text, earlier, line_of(path, text, earlier), settled[i])
+    }
+
     line: TextLine? = if path is some(file) {
       TextLine { path: file, number: counter.number_at(one.span.start) }
     } else {

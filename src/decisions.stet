@@ -25,6 +25,9 @@ pub type Decisions {
   by_term: Map<(Text, Verdict), Map<Text, Decision>> = Map(),  // and then by place
   by_line: Map<Int, Decision> = Map(),
 }
+  claim every key, by_place in @by_term {
+    every _, decision in by_place { key.1 is not :shared_part or decision.verb is :leave }
+  }
 
 pub fn Decisions.new() -> Decisions { Decisions {} }
 
@@ -44,6 +47,8 @@ table obstacle(verb: Verb, verdict: Verdict, can_change_parted: Bool) -> Problem
 }
 
 fn Decisions.add(edit self, line: Line, line_number: Int) {
+  proved require line.verdict is not :shared_part or line.verb is :leave
+
   place = if line.place is some(written) { plain_place(written) } else { anywhere }
   first: Decision = @by_term
     .get_or_insert((line.term, line.verdict), Map())
@@ -81,6 +86,11 @@ pub data TextLine { path: Str, number: Text }
 // Returns the decisions for a match, with the narrowest first. One in a name or a link's target is
 // on no line.
 pub fn Decisions.covering(self, term: Str, verdict: Verdict, line: TextLine?) -> List<Decision> {
+  claim if @is_empty() { result.is_empty() }
+  claim if verdict is :shared_part {
+    every decision in result { decision.verb is :leave }
+  }
+
   by_place = @by_term.get((term, verdict)) else return []
   var found = List<Decision>()
   if line is some(at) {
@@ -107,6 +117,8 @@ pub fn Decisions.choose(
   line: TextLine?,
   edit fitted: Set<Decision>,
 ) -> Decision? {
+  claim result == @covering(term, verdict, line).first()
+
   found = @covering(term, verdict, line)
   fitted.extend(found)
   found.first()

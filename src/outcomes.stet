@@ -28,6 +28,16 @@ pub spec fn are_in_order(text: [u8], outcomes: [Outcome]) -> Bool {
   }
 }
 
+pub spec fn Outcome.changes_only_itself(self) -> Bool {
+  (@changes.is_empty() or @verb == :change) and changes.are_within(@found.span, @changes)
+}
+
+pub spec fn Outcome.follows_from(self, earlier: Outcome) -> Bool {
+  @found == earlier.found
+    and (self == earlier or not earlier.changes.is_empty())
+    and (@changes_only_itself() or not earlier.changes_only_itself())
+}
+
 fn Outcome.has_to_stay(self) -> Bool {
   if @verb is some(verb) {
     verb is :leave
@@ -39,6 +49,9 @@ fn Outcome.has_to_stay(self) -> Bool {
 // A match that would have been left may share letters with another. It's unsettled again if
 // changing it would alter what becomes of that one.
 pub fn unsettle_clashes(edit outcomes: List<Outcome>) {
+  claim outcomes.size == (old outcomes).size
+  claim every i, one in outcomes { one.follows_from((old outcomes)[i]) }
+
   if outcomes.all(one => one.changes.is_empty()) { return }
   var agreed = Agreed()
   for one in outcomes {
@@ -54,20 +67,33 @@ pub fn unsettle_clashes(edit outcomes: List<Outcome>) {
 }
 
 // Adds the changes that are in order and apart, and that overlap nothing in `standing`.
-fn merge(text: [u8], standing: [Match], changes: [Match]) -> List<Match> {
+fn merge(text: [u8], standing: [Match], added: [Match]) -> List<Match> {
   proved require matches.are_in_order(text, standing)
+  proved require every one in standing { one.verdict.is_replaced }
   claim matches.are_in_order(text, result)
+  claim every one in standing { result.has(one) }
+  claim every one in result { standing.has(one) or added.has(one) }
 
-  var merged = List<Match>(), end: Size = 0, changes_done: Size = 0
+  var merged = List<Match>(), end: Size = 0, added_done: Size = 0
   for index in 0..standing.size + 1 {
+    invariant matches.are_in_order(text, merged) and every one in merged { one.span.end <= end }
+    invariant end <= (standing.get(index)?.span.start else text.size)
+    invariant every one in standing[..min(index, standing.size)] { merged.has(one) }
+    invariant every one in merged { standing.has(one) or added.has(one) }
+
     limit = standing.get(index)?.span.start else text.size
-    while changes.get(changes_done) is some(change) and change.span.start < limit {
+    while added.get(added_done) is some(change) and change.span.start < limit {
+      invariant matches.are_in_order(text, merged) and every one in merged { one.span.end <= end }
+      invariant end <= limit
+      invariant every one in standing[..index] { merged.has(one) }
+      invariant every one in merged { standing.has(one) or added.has(one) }
+
       if end <= change.span.start and change.span.end <= limit {
         merged.push(change)
         end = change.span.end
       }
 
-      changes_done += 1
+      added_done += 1
     }
 
     if standing.get(index) is some(one) {
@@ -85,14 +111,28 @@ pub fn replacements(text: [u8], outcomes: [Outcome]) -> List<Match> {
   proved require are_in_order(text, outcomes)
   claim matches.are_in_order(text, result)
 
+  // A decision takes no replacement from another match, and adds none but its own.
+  claim every one in outcomes {
+    if one.found.verdict.is_replaced and one.verb != :leave { result.has(one.found) }
+  }
+
+  claim every replaced in result {
+    any one in outcomes {
+      (replaced == one.found and one.found.verdict.is_replaced and one.verb != :leave)
+        or one.changes.has(replaced)
+    }
+  }
+
   standing = outcomes.filter(one => one.is_replaced_as_found()).map(one => one.found)
-  var changes = outcomes.flat_map(one => one.changes)
-  changes.sort_by_int(change => change.span.start)
-  merge(text, standing, changes)
+  var added = outcomes.flat_map(one => one.changes)
+  if added.is_empty() { return standing }
+  added.sort_by_int(change => change.span.start)
+  merge(text, standing, added)
 }
 
 pub fn apply(text: [u8], outcomes: [Outcome]) -> List<u8> {
   proved require are_in_order(text, outcomes)
+  claim result == matches.apply(text, replacements(text, outcomes))
 
   matches.apply(text, replacements(text, outcomes))
 }

@@ -103,7 +103,7 @@ pub type Search {
   before_close: Span? = none,                     // a stretch with no >, up to one or to the end
 }
   claim every key, ending in @endings {
-    if ending is some(found) { key.1.at < found.end <= @text.size }
+    if ending is some(found) { key.1.at <= found.word_start < found.end <= @text.size }
   }
 
   // It never remembers that there's no match where there is one.
@@ -175,7 +175,7 @@ spec fn cursor_at(passed: [(Cursor, Size)], last: Cursor, index: Int) -> Cursor 
 // first that only looked like markup, as in Wave<Folder> or wave&folder;.
 fn Search.ending_after_gap(edit self, start: Size, index: Size) -> Ending? {
   claim @text == old @text and identical(@name, old @name)
-  claim if result is some(found) { start < found.end <= @text.size }
+  claim if result is some(found) { start <= found.word_start < found.end <= @text.size }
   claim if words_follow(@text, start, @name.words, index) { result is not none }
 
   var passed = List<(Cursor, Size)>(), from = Cursor { at: start, is_in_tag: false }
@@ -218,7 +218,8 @@ fn Search.ending_after_gap(edit self, start: Size, index: Size) -> Ending? {
     }
 
     invariant if ending is some(found) {
-      start < found.end <= @text.size and every step in passed[..done] { step.0.at < found.end }
+      start <= found.word_start < found.end <= @text.size
+        and every step in passed[..done] { step.0.at <= found.word_start }
     }
 
     if ending?.is_tentative != false and @end_from(word_start, index) is some(end) {
@@ -243,8 +244,15 @@ pub fn Search.span_at(edit self, start: Size) -> Span? {
 
 // Returns where each of the name's words is, if they're what fills the span.
 pub fn Search.words_in(edit self, span: Span) -> List<Span>? {
+  claim if result is some(spans) {
+    every word in spans { span.start <= word.start and word.end <= span.end }
+  }
+
   var spans = List<Span>(), at = span.start
   for index in 0..@name.words.size {
+    invariant span.start <= at
+      and every word in spans { span.start <= word.start and word.end <= at }
+
     start = if index == 0 { at } else { (try @ending_after_gap(at, index)).word_start }
     at = try @name.words[index].end_at(@text, start)
     spans.push(Span { start, end: at })

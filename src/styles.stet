@@ -168,7 +168,6 @@ pub fn respell(pieces: [Piece], new_name: Name) -> Text {
 // Returns each word of the new name in the style of its own piece, with no separators.
 pub fn word_for_word(pieces: [Piece], new_name: Name) -> List<Text> {
   require pieces.size == new_name.words.size
-  claim result == new_words(pieces, new_name).map(word => word.text)
 
   new_words(pieces, new_name).map(word => word.text)
 }
