@@ -28,10 +28,46 @@ uncertain match by its place in the copy:
 | `--keep 'Wave Folder Pro'` | Leaves a name alone in every style, and off the list. |
 | `-n`, `--dry-run` | Prints the list, and copies nothing. |
 | `--all` | Lists the certain and the kept matches too. |
+| `--sheet` | Prints a line to edit for each term and reason on the list, and copies nothing. |
+| `--decide FILE` | Settles the matches as an edited sheet says. |
 
 The copy mustn't exist yet, and appears whole or not at all. Binary files are copied byte for byte.
 Links to shared parts still reach them, wherever you put the copy. If a new name would be too long,
 nothing is copied, and a dry run says so too. NOTES.md has the finer rules.
+
+## Settling the list
+To decide each match once, before you copy, save the sheet outside the project and edit its verbs:
+
+    reclone wave-folder ring-mod --from 'Wave Folder' --to 'Ring Mod' --sheet > sheet.txt
+
+    leave "wavefolder": it names a shared part # 1, first at WaveFolder.cpp:1
+    leave "wavefolders": inside a longer word # 1, first at WaveFolder.cpp:2
+    change "WF_PIN": taken for the name's initials # 1, first at WaveFolder.cpp:3
+
+The verb is what would happen. A term is the match with the ASCII letters, digits and `_` around it,
+up to 24 on each side. With `--all`, the sheet has the certain matches too, but no kept one.
+
+Then run the command with `--decide sheet.txt` in place of `--sheet`. A line settles every match with
+exactly its term and reason, in text, names and link targets, and takes it off the list and the
+sheet. With `--all` it's listed `as decided`. A comment begins with `#`, at a line's start or after
+the reason.
+
+- `leave` keeps the old spelling, even of a certain match.
+- `change` replaces the name in its own style, even inside a longer word. A parted name changes word
+  for word, so `WAVE<br>FOLDER` becomes `RING<br>MOD`.
+- A line may begin with a place in the project: `doc: `, `doc/a.md: ` or `doc/a.md:7: `. It then
+  covers only the text there, and no name or link target. The narrowest place wins.
+
+Links follow the names that you decide, and paths are checked against the copy as decided. A changed
+match in a path to a shared part is still left, and is listed as `it names a shared part`, which a
+`leave` settles. A match also stays on the list if it shares letters with another that changing it
+would alter. No decision touches a kept match. A line that fits no match is listed last.
+
+These lines are refused, with their place in the file, and nothing is listed or copied:
+- One of any other form, or with an unknown reason.
+- The later of two opposite verbs for one place, term and reason.
+- `change` for a shared part, for `it may be short for the name`, or for a parted name whose new
+  name has a different number of words.
 
 ## Paths in a text
 Nothing but the name changes in a text, so the list tells you which paths to mend.
@@ -55,6 +91,7 @@ These are out of reach, so check them yourself:
 - An unquoted path with spaces. The match in `../Shared Parts/wavefolder.h` is renamed, unlisted.
 - A name whose own letters are escaped, as in `%C3%89cho`, or in an old encoding other than Latin-1.
 - Whether a path that begins with a plain name, such as `src/../../shared`, works from the copy.
+  That includes `src/wavefolder.h`, if you decide one way for it and another for the file's name.
 
 ## The list
 An old name of two or more words is left and listed where they're parted by characters that are
@@ -64,7 +101,7 @@ and end at a word boundary. Any other word between its words means no match. So 
 and `wave and folder` aren't listed.
 
 The exit code is 0 if the copy was made, whatever is listed, 1 if it failed, 2 for a wrong command
-line, and 3 if the copy was made but the list couldn't be printed.
+line or decision, and 3 if the copy was made but the list couldn't be printed.
 
 ## What's proved
 The proofs are about calls that return. They don't rule out a crash.
@@ -81,17 +118,29 @@ Finding the name (src/occurrences.stet says what counts as the name)
   one that's chosen for replacing can hide another.
 - Each match is replaced or marked for the list, unless `--keep` was given. Which matches `--keep`
   covers is only tested, and so is the choice between replacing a whole word and leaving it.
-- A match is only replaced if both its ends are word boundaries.
+- Unless you decide it, a match is only replaced if both its ends are word boundaries.
 - These take for granted what a letter is, which letters differ only in case, where word boundaries
   are, and how the typed names are read and divided into words. Those are only tested.
 
 The list
 - Following a text's paths loses no match, and marks for the list each one whose fate it changes.
-- A text's matches go to the list before it's renamed. Each marked one gets a line, with the number
-  of the line where it starts, and no line is taken off. The wording and the printing are only
-  tested, as is that the matches in names and link targets are handed to the list.
+- A text's matches go to the list before it's renamed. Each marked one that you haven't settled
+  gets a line, with the number of the line where it starts, and no line is taken off. The wording
+  and the printing are only tested, as is that the matches in names and link targets are handed to
+  the list.
 - Each path that's found to be broken gets a line too. The matches that are listed and replaced are
   the same, whichever paths those are. Finding them, and the order of the lines, are only tested.
+
+Decisions
+- A match that's kept, or that no decision covers, keeps its reason and stays unsettled. If it would
+  have been replaced, it still is, by the same text.
+- A `leave`, or a `change` of what's replaced anyway, settles its match and adds no replacement.
+  Those are the only verbs that an unedited sheet has, though that is only tested.
+- Whatever else is replaced lies inside a match that a `change` covers, and that wasn't found to
+  name a shared part. Finding that out is only tested.
+- These take for granted what a match's term is, which lines cover it, and which of them wins. Those
+  are only tested. So is that a `change` is carried out, and that it spares a match that's left and
+  shares letters with its own.
 
 Style
 - A replacement is made from its own match, and is the new name's words in order. Each is in small
@@ -100,7 +149,7 @@ Style
 - With as many words as pieces, each separator is the old one. Otherwise none is made up, and if all
   the old pieces were apart, so are the new words.
 - Cutting a spelling into those pieces is only tested. So is the case that a number, a lone capital
-  or an acronym gives in a spelling of mixed case.
+  or an acronym gives in a spelling of mixed case, and the style of a match that you change.
 
 The copy
 - A text's matches are in order and inside it, and no two that are replaced overlap. Renaming it
@@ -108,7 +157,7 @@ The copy
   only tested.
 - If the plan for a copy is accepted, it has every entry that was found, each at a path of its own.
 - What's renamed as text has no zero byte. The rest of telling text from binary is only tested.
-- A dry run writes no file, and a real run writes only by saving the copy.
+- A dry run or a sheet writes no file, and a real run writes only by saving the copy.
 - The way up and down from one folder to another, with which a link is mended, ends at that folder.
   Choosing the two folders is only tested.
 
@@ -124,6 +173,11 @@ Nothing is proved about which paths in a text reach a shared part, miss the copy
 followed. That's tested on examples, on drawn ways of writing a path, by having a shell run a copied
 script, and by having the kernel follow random paths from the project and from the copy. Folders
 that can't be read are tested on a simulated disk.
+
+Decisions are compared with models, for drawn places and for drawn names in drawn styles. That an
+unedited sheet gives the same copy and leaves no match on the list is tested on drawn texts. That no
+decision renames a shared part is tested on drawn ways of writing a path, and that none breaks a
+link by having the kernel follow random tangles of them. A script makes 20,000 decisions at once.
 
 That a dry run lists and refuses what the real run does is tested on drawn texts, and on names at
 the kernel's limits.
