@@ -47,8 +47,8 @@ To decide each match once, before you copy, save the sheet outside the project a
 The verb is what would happen. A term is the match with the ASCII letters, digits and `_` around it,
 up to 24 on each side. With `--all`, the sheet has the certain matches too, but no kept one.
 
-Then run the command with `--decide sheet.txt` in place of `--sheet`. A line settles every match with
-exactly its term and reason, in text, names and link targets, and takes it off the list and the
+Then run the command with `--decide sheet.txt` in place of `--sheet`. A line settles every match
+with exactly its term and reason, in text, names and link targets, and takes it off the list and the
 sheet. With `--all` it's listed `as decided`. A comment begins with `#`, at a line's start or after
 the reason.
 

@@ -77,8 +77,6 @@ fn merge(text: [u8], standing: [Match], added: [Match]) -> List<Match> {
   var merged = List<Match>(), end: Size = 0, added_done: Size = 0
   for index in 0..standing.size + 1 {
     invariant matches.are_in_order(text, merged) and every one in merged { one.span.end <= end }
-    invariant end <= (standing.get(index)?.span.start else text.size)
-    invariant every one in standing[..min(index, standing.size)] { merged.has(one) }
     invariant every one in merged { standing.has(one) or added.has(one) }
 
     limit = standing.get(index)?.span.start else text.size
@@ -86,7 +84,6 @@ fn merge(text: [u8], standing: [Match], added: [Match]) -> List<Match> {
       invariant matches.are_in_order(text, merged) and every one in merged { one.span.end <= end }
       invariant end <= limit
       invariant every one in standing[..index] { merged.has(one) }
-      invariant every one in merged { standing.has(one) or added.has(one) }
 
       if end <= change.span.start and change.span.end <= limit {
         merged.push(change)

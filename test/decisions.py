@@ -11,7 +11,8 @@ def write(path, text):
 
 
 def run(*arguments, **options):
-    command = [os.environ["PROGRAM"], "old", *arguments, "--from", "Wave Folder", "--to", "Ring Mod"]
+    names = ["--from", "Wave Folder", "--to", "Ring Mod"]
+    command = [os.environ["PROGRAM"], "old", *arguments, *names]
     return subprocess.check_output(command, text=True, **options)
 
 
@@ -33,7 +34,8 @@ assert sheet.count("inside a longer word") == 10_001
 # The decisions may come from a pipe.
 assert run("new", "-n", "--decide", "/dev/stdin", input=sheet) == ""
 
-by_line = [f'pins.h:{2 * n + 2}: leave "WF_PIN": taken for the name\'s initials\n' for n in range(10_000)]
+leave = 'leave "WF_PIN": taken for the name\'s initials\n'
+by_line = [f"pins.h:{2 * number + 2}: {leave}" for number in range(10_000)]
 write("./decided", sheet.replace("leave ", "change ") + "".join(by_line))
 assert run("new", "--decide", "decided") == ""
 for path, text in texts("ringmod", "RM", "ring", "Mod"):
