@@ -120,7 +120,7 @@ pub fn replacements(text: [u8], outcomes: [Outcome]) -> List<Match> {
     }
   }
 
-  standing = outcomes.filter(one => one.is_replaced_as_found()).map(one => one.found)
+  standing = outcomes.filter_map(one => if one.is_replaced_as_found() { one.found } else { none })
   var added = outcomes.flat_map(one => one.changes)
   if added.is_empty() { return standing }
   added.sort_by_int(change => change.span.start)
