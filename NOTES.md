@@ -1,12 +1,9 @@
 # Notes
 
 ## Open questions
-- What should `change` do to a match that shares letters with another, as in `atom tom tom` for Tom
-  Tom? It can't both settle the one and spare the other. For now the other is spared if it's
-  replaced, kept, a shared part or decided to be left, and the first stays on the list.
-- Should a decision about the project folder's own name change the reasons of the other matches in
-  a path through that folder? For now it doesn't, so that the sheet's other lines still fit. Such a
-  match may be listed as not reaching the copy when, as decided, it does.
+- What should become of a link that leads to something skipped? It can't reach the copy's version,
+  as rule 6 asks, since rule 16 says that there's none. For now it's treated as a link to `.git` is:
+  it's copied with its target renamed, and listed. It works again if a build makes that file.
 
 ## Rules that must always hold
 1. My old module, my shared parts and anything else that I already have are never changed.
@@ -27,6 +24,8 @@
 13. An unedited sheet gives the same copy as no sheet, and leaves no match on the list.
 14. A decision changes only the matches that it names, and never a kept one.
 15. No decision breaks a link, or renames a shared part in a path.
+16. Nothing that fits a `--skip` pattern is copied, and no other entry is lost by it.
+17. Without `--skip`, every answer is as it was before there was such an option.
 
 ## Other rules
 Matching
@@ -116,7 +115,27 @@ Decisions
 - Any match whose words may only meet by chance counts as a parted name. A parted `--also`
   abbreviation has to have as many words as what it becomes.
 - Matches that share letters are both changed if they agree on those letters, or if one is wholly
-  inside the other's change.
+  inside the other's change. Otherwise, as in `atom tom tom` for Tom Tom, a `change` spares the
+  other match if that's replaced, kept, a shared part or decided to be left, and its own match stays
+  on the list.
+- A decision about the project folder's own name doesn't change the reasons of the other matches in
+  a path through that folder, so the sheet's other lines still fit. Such a match may be listed as
+  not reaching the copy when, as decided, it does.
+
+Skipping
+- Only one `/` at a pattern's end and one `./` at its start are dropped, so `build//`, `././build`,
+  `.` and `../old/build` fit nothing. `build/` fits a file too, and `**` is the same as `*`.
+- A pattern that begins with `-` is given as `--skip=-x`.
+- A pattern is compared with a link's own name or path, and never with where it leads.
+- `.git`, a pipe or a device that fits a pattern is skipped as any other entry is, so it's only
+  listed with `--all`.
+- What's skipped is still the project's. Its names count as the project's own, and its links still
+  show which shared parts are used, so skipping changes no byte of another file.
+- A skipped file isn't opened. A skipped folder that can't be read, or a skipped entry that goes
+  away meanwhile, doesn't stop the copy.
+- A link that only passes through something skipped, such as another link, gets a target that goes
+  around it. A path in a text that leads to or through something skipped is listed, if it's one of
+  those that are checked.
 
 Files
 - A file is binary if it's a PDF or has a control character that text doesn't use, so UTF-16 is
@@ -129,8 +148,8 @@ Files
   the top folder follows the umask too. Owners and attributes aren't kept, and hard links become
   separate files.
 - A file whose bytes are unchanged keeps its time, to the second. Everything else is new.
-- Nothing is copied if two entries would get one name, or if a file can't be read or changes while
-  it's read.
+- Nothing is copied if two entries would get one name, or if a file that isn't skipped can't be read
+  or changes while it's read.
 - Nothing is copied if a new name would pass 255 bytes or a link's target 4,095, or if a name begins
   with `.partial-tree-of-`.
 - A run that's killed leaves a hidden `.partial-tree-of-` folder, which the next run removes.
