@@ -3,7 +3,7 @@
 import system
 import ./links { Layout }
 import ./places { Place }
-import ./plan { Move }
+import ./plan { Turn }
 
 // A file or a folder, which may be the copy's.
 pub type Spot = index of Atlas.spots
@@ -30,10 +30,11 @@ pub type Atlas {
   spots_by_place: Map<Place, Spot> = Map(),
 }
 
-pub fn Atlas.new(layout: Layout, moves: [Move]) -> Atlas {
+pub fn Atlas.new(layout: Layout, turns: [Turn]) -> Atlas {
   var atlas = Atlas { layout }
   atlas.add_copied("", "")
-  for move in moves {
+  for turn in turns {
+    :move(move) = turn else continue
     match move.entry.kind {
       :file | :folder => atlas.add_copied(move.entry.path, move.new_path)
       :link(trail) if trail.arrives => atlas.link_ends[move.new_path] = trail.end

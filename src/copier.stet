@@ -13,7 +13,7 @@ import ./matches { Match, Verdict }
 import ./mentions { KnownNames }
 import ./outcomes
 import ./places { Place, Trail }
-import ./plan { Entry, Move }
+import ./plan { Entry, Move, Turn }
 import ./report { Report }
 
 pub type Job {
@@ -21,7 +21,7 @@ pub type Job {
   layout: Layout,
   decider: Decider,
   renamed_top: Text,  // what the name of the project's folder becomes in a text, if it's undecided
-  moves: List<Move>,
+  turns: List<Turn>,
   omitted: List<Place>,
   known_names: KnownNames,
 }
@@ -42,7 +42,7 @@ pub fn Job.new(
     layout,
     decider,
     renamed_top: decider.renamer.rename_file(top),
-    moves: plan.moves(entries, decider),
+    turns: plan.turns(entries, layout.patterns, decider),
     omitted,
     known_names,
   }
@@ -59,10 +59,10 @@ type Stream {
   at: Size = 0,
 }
 
-type Copier { report: Report, atlas: Atlas, moves_done: Size = 0, pending: Pending = :nothing }
+type Copier { report: Report, atlas: Atlas, turns_done: Size = 0, pending: Pending = :nothing }
 
 fn Copier.new(job: Job, take report: Report) -> Copier {
-  Copier { report, atlas: Atlas(job.layout, job.moves) }
+  Copier { report, atlas: Atlas(job.layout, job.turns) }
 }
 
 fn fail_if_changed(file: io.File, opened: io.Stat) {
@@ -183,6 +183,16 @@ fn Copier.begin(edit self, job: Job, move: Move) -> UnpackStep {
   }
 }
 
+fn Copier.take_turn(edit self, job: Job, turn: Turn) -> UnpackStep {
+  match turn {
+    :move(move) => return @begin(job, move)
+    :skipped(path) => @report.add_skipped(path)
+    :inside_skipped => {}
+  }
+
+  :ignored
+}
+
 fn Copier.continue_binary(edit self, job: Job, take stream: Stream, edit output: List<u8>) {
   if stream.file.next_at(edit stream.at) is some(chunk) {
     output.extend(chunk)
@@ -203,9 +213,9 @@ fn Copier.next(edit self, job: Job, edit output: List<u8>) -> UnpackStep {
     :text(text) => output.extend(text)
     :binary(stream) => @continue_binary(job, stream, edit output)
     :nothing => {
-      move = job.moves.get(@moves_done) else return :done
-      @moves_done += 1
-      return @begin(job, move)
+      turn = job.turns.get(@turns_done) else return :done
+      @turns_done += 1
+      return @take_turn(job, turn)
     }
   }
 

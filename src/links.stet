@@ -1,8 +1,10 @@
 // The target that a link gets in the copy.
 import ./decider { Decider }
 import ./places { Place, Step, Trail }
+import ./skips { Pattern }
 
-pub data Layout { project: Place, new_folder: Place }
+// `patterns` say what of the project is skipped.
+pub data Layout { project: Place, new_folder: Place, patterns: List<Pattern> }
 
 pub fn Layout.is_own(self, place: [Text]) -> Bool { places.is_within(place, @project) }
 

@@ -15,6 +15,7 @@ import ./places
 import ./plan
 import ./renamer { Pair, Renamer }
 import ./report { Report }
+import ./skips { Pattern }
 import ./surroundings
 
 // Copies a project folder under a new name.
@@ -25,8 +26,9 @@ data Options {
   to: Text,                  // the new name, such as "Ring Mod"
   also: List<(Text, Text)>,  // an abbreviation and what it becomes, such as wfold=rmod
   keep: List<Text>,          // a name to leave alone, such as "Wave Folder Pro"
+  skip: List<Text>,          // a name or a path not to copy, such as build or "*.o"
   dry_run: Bool,             // print the list, and copy nothing
-  all: Bool,                 // list the certain matches too
+  all: Bool,                 // list the certain matches too, and what's skipped
   sheet: Bool,               // print a line to edit for each term and reason, and copy nothing
   decide: cli.File?,         // settle the matches as an edited sheet says
 }
@@ -38,6 +40,7 @@ Options is cli.Cli {
   to as "--to NEW",
   also as "--also OLD=NEW",
   keep as "--keep NAME",
+  skip as "--skip PATTERN",
   dry_run as "-n --dry-run",
   decide as "--decide FILE"
 }
@@ -92,6 +95,11 @@ fn read_renamer(options: Options) -> Renamer {
   renamer
 }
 
+fn read_pattern(typed: Str) -> Pattern {
+  skips.parse(typed)
+    else fail Refusal { message: "the pattern \"{typed}\" can't be empty or begin with /" }
+}
+
 fn read_decisions(options: Options, renamer: Renamer) -> Decisions {
   file = options.decide else return Decisions()
   decisions.parse(io.reader(file.path()).read_all(), changes.can_change_parted(renamer))
@@ -102,11 +110,17 @@ fn run(options: Options) -> Report {
   claim never uses files except [files.read, copier.save]
 
   var renamer = read_renamer(options)
+  patterns = options.skip.map(typed => read_pattern(typed))
   decided = read_decisions(options, renamer)
   (from, to) = (options.project.path(), options.new_folder.path())
   project = io.Folder.open_to_read(from)
   if io.exists(to) { fail io.error(to, :exists) }
-  layout = Layout { project: places.of(from), new_folder: places.of_new(options.new_folder.text()) }
+  layout = Layout {
+    project: places.of(from),
+    new_folder: places.of_new(options.new_folder.text()),
+    patterns,
+  }
+
   if layout.is_own(layout.new_folder) {
     fail Refusal { message: "the copy can't be inside the project" }
   }

@@ -1757,6 +1757,119 @@ test "a decision changes just the matches that it names, as a model says" (
   })
 }
 
+fn skipped_line(path: Str) -> Text { "{path}: not copied: given to --skip\n" }
+
+test "what's skipped isn't copied, and its matches aren't listed or counted" with scenarios {
+  files = [
+    ("old/a.c", "WF_PIN\n"),
+    ("old/build/log.txt", "wavefolders\n"),
+    ("old/src/build/x.txt", "WF_LED\n"),
+    ("old/src/libwavefolder.o", "wavefolders\n"),
+    ("old/src/z.or", "wavefolders\n"),
+  ]
+
+  with_files(files, () => {
+    expect run_command("{clone} --skip build --skip '*.o'") == CommandResult {
+      stdout: """
+        a.c:1: changed "WF_PIN" to "RM_PIN": taken for the name's initials
+        src/z.or:1: left "wavefolders": inside a longer word
+
+        """,
+      stderr: "reclone: made new: 1 replacement, 2 to check\n",
+    }
+
+    expect files_below("new") == ["new/a.c", "new/src/z.or"]
+    expect not io.exists("new/build") and not io.exists("new/src/build")
+  })
+}
+
+test "--all lists a skipped entry in its turn, and an emptied folder is copied" with scenarios {
+  with_files(
+    [("old/a.txt", "Wave Folder\n"), ("old/wavefolder/wavefolder.o", "wavefolder\n")],
+    () => {
+      for path in [".o", "build/main.o", "rebuild", "z.O"] { write_file("old/{path}", "x\n") }
+      expect run_command("{clone} --skip build/ --skip '*.o' --all") == CommandResult {
+        stdout: """
+          .o: not copied: given to --skip
+          a.txt:1: changed "Wave Folder" to "Ring Mod": the name
+          build: not copied: given to --skip
+          ringmod:name: changed "wavefolder" to "ringmod": the name
+          wavefolder/wavefolder.o: not copied: given to --skip
+
+          """,
+        stderr: "reclone: made new: 2 replacements, 0 to check\n",
+      }
+
+      expect io.list_names("new") == ["a.txt", "rebuild", "ringmod", "z.O"]
+      expect io.list_names("new/ringmod") == []
+    },
+  )
+}
+
+test "a pattern with a slash is compared with the whole path" with scenarios {
+  paths = ["doc/a.pdf", "doc/sub/b.pdf", "out/a", "src/doc/c.pdf", "src/out", "v1.c", "v?.[ch]"]
+  with_files([], () => {
+    for path in paths { write_file("old/{path}", "x\n") }
+    expect run_command("{clone} --skip ./out --skip 'doc/*.pdf' --skip 'v?.[ch]' --all -n").stdout
+      == skipped_line("doc/a.pdf") + skipped_line("out") + skipped_line("v?.[ch]")
+  })
+}
+
+test "a pattern is compared with the old names, and what's skipped can't collide" with scenarios {
+  with_files([("old/ringmod.hex", "stale\n"), ("old/wavefolder.hex", "x\n")], () => {
+    expect run_command("{clone} --skip 'ringmod.*' --skip nothing --all").stdout == """
+      ringmod.hex: not copied: given to --skip
+      ringmod.hex:name: changed "wavefolder" to "ringmod": the name
+
+      """
+    expect read_file("new/ringmod.hex") == "x\n"
+    expect run_command("old other {wave_to_ring} --skip 'wavefolder.*'").exit_code == 0
+    expect read_file("other/ringmod.hex") == "stale\n"
+  })
+}
+
+test "a skipped name isn't refused" with scenarios {
+  name = each("{"x".repeat(242)}-Plaits", ".partial-tree-of-Plaits")
+  with_files([("old/{name}", ""), ("old/build/{name}", "")], () => {
+    options = "--from Plaits --to 'Ring Modulator' --skip build --skip '*Plaits' --all"
+    expect run_command("old new {options}").stdout.lines().size == 2
+    expect io.list_names("new") == []
+  })
+}
+
+test "what's skipped isn't on the sheet" with scenarios {
+  files = [("old/build/a.map", "WF_PIN libwavefolder\n"), ("old/src/a.c", "\nWF_PIN WF_PIN\n")]
+  with_files(files, () => {
+    expect run_command("{clone} --skip build --sheet {each("", "--all")}").stdout
+      == "change \"WF_PIN\": taken for the name's initials # 2, first at src/a.c:2\n"
+  })
+}
+
+test "a decision that fits only what's skipped fits no match" with scenarios {
+  decided = "change \"WF_PIN\": taken for the name's initials\n{change_library}"
+  with_files([("old/a.c", "WF_PIN\n"), ("d.txt", decided)], () => {
+    write_file(each("old/a.map", "old/libwavefolder.map"), "WF_PIN libwavefolder\n")
+    expect run_command("{decide} --skip '*.map'").stdout == "d.txt:2: this decision fits no match\n"
+  })
+}
+
+test "a pattern that's empty or begins with a slash is refused" with scenarios {
+  pattern = each("", "/", "/build")
+  with_files([("old/build/a", "x\n")], () => {
+    expect run_command("{clone} --skip a --skip '{pattern}'")
+      == failure(2, "the pattern \"{pattern}\" can't be empty or begin with /")
+    expect not io.exists("new")
+  })
+}
+
+test "history that's skipped is listed as anything else that is" with scenarios {
+  with_files([("old/.git/HEAD", ""), ("old/build/.git/HEAD", ""), ("old/.a\n", "")], () => {
+    expect run_command("{clone} --skip '.*' --skip build -n").stdout == ""
+    expect run_command("{clone} --skip '.*' --skip build --all").stdout
+      == skipped_line(`.a\n`) + skipped_line(".git") + skipped_line("build")
+  })
+}
+
 // The rest of this file is a model of rules 4, 5 and 8, for any pair of names. Each word of an old
 // name starts with a letter that's nowhere else, so that a text has only the matches put in it.
 table Letter | small: Str | capital: Str {

@@ -4,6 +4,7 @@ import io
 import system
 import ./decider { Decider }
 import ./places { Place, Trail }
+import ./skips { Pattern }
 
 pub table Omission | reason: Str {
   history          | "the old product's history"
@@ -75,28 +76,45 @@ pub fn check_target(link_path: Str, target: Str) {
   }
 }
 
+// What's done about an entry when its turn comes. A skipped one gets no new name.
+pub type Turn = move(Move) | skipped(path: Text) | inside_skipped
+
 // Fails if two entries would get the same path, or if one can't have its new name.
-pub fn moves(entries: [Entry], decider: Decider) -> List<Move> {
+pub fn turns(entries: [Entry], patterns: [Pattern], decider: Decider) -> List<Turn> {
   claim if succeeds {
-    result.size == entries.size and every i in 0..entries.size { result[i].entry == entries[i] }
+    result.size == entries.size and every i, entry in entries {
+      match skips.fate(patterns, entry.path) {
+        :taken => result[i] is :move(move) and move.entry == entry
+        :skipped => result[i] == :skipped(entry.path)
+        :inside_skipped => result[i] is :inside_skipped
+      }
+    }
   }
 
   claim if succeeds {
     every i in 0..result.size {
-      every j in 0..i { result[i].new_path != result[j].new_path }
+      every j in 0..i {
+        if result[i] is :move(one) and result[j] is :move(other) { one.new_path != other.new_path }
+      }
     }
   }
 
-  var planned = List<Move>(), old_paths = Map<Text, Text>()
+  var planned = List<Turn>(), old_paths = Map<Text, Text>()
   for entry in entries {
-    path = entry.path.split('/').map(name => decider.rename_file(name)).join("/")
-    if old_paths.get(path) is some(first) {
-      fail Collision { first, second: entry.path, new_path: path }
-    }
+    match skips.fate(patterns, entry.path) {
+      :skipped => planned.push(:skipped(entry.path))
+      :inside_skipped => planned.push(:inside_skipped)
+      :taken => {
+        path = entry.path.split('/').map(name => decider.rename_file(name)).join("/")
+        if old_paths.get(path) is some(first) {
+          fail Collision { first, second: entry.path, new_path: path }
+        }
 
-    if entry.kind is not :omitted(_) { check_name(path) }
-    old_paths[path] = entry.path
-    planned.push(Move { entry, new_path: path })
+        if entry.kind is not :omitted(_) { check_name(path) }
+        old_paths[path] = entry.path
+        planned.push(:move(Move { entry, new_path: path }))
+      }
+    }
   }
 
   planned

@@ -27,6 +27,13 @@ pub fn Report.note(edit self, path: Str, message: Str) {
   @lines.push(printable("{path}: {message}"))
 }
 
+// `path` is the entry's in the project. The maker asked for this, so there's nothing to check.
+pub fn Report.add_skipped(edit self, path: Str) {
+  if @lists_all {
+    @lines.push(printable("{path}: not copied: given to --skip"))
+  }
+}
+
 fn is_context(byte: u8) -> Bool {
   byte.is_letter() or byte.is_digit() or byte is '_' | '-' | '/' or byte >= 0x80
 }
