@@ -8,6 +8,14 @@ pub data Layout { project: Place, new_folder: Place, patterns: List<Pattern> }
 
 pub fn Layout.is_own(self, place: [Text]) -> Bool { places.is_within(place, @project) }
 
+// Returns true for an entry of the project that's skipped, or is inside one that is.
+pub fn Layout.is_skipped(self, place: [Text]) -> Bool {
+  not @patterns.is_empty()
+    and @is_own(place)
+    and place.size > @project.size
+    and skips.fate(@patterns, place[@project.size..].join("/")) is not :taken
+}
+
 // Returns what stands for a place in the copy: its own version of it, or the same shared part.
 fn Layout.counterpart(self, decider: Decider, place: [Text]) -> Place {
   claim if not @is_own(place) { succeeds and result == place }
@@ -35,22 +43,32 @@ fn Layout.crosses_edge(self, step: Step) -> Bool {
   @enters(step) or (@is_own(step.from) and step.name == ".." and not @is_own(step.to))
 }
 
+// The copy has no way out of a skipped folder, or through a skipped link.
+fn Layout.leaves_skipped(self, step: Step) -> Bool {
+  is_entry = step.name is not "" | "." | ".."
+  @is_skipped(if is_entry { step.from + [step.name] } else { step.from })
+    and not @is_skipped(step.to)
+}
+
 // Returns how many of the first steps can't be taken from the copy. The dots that come next count
 // too, so that the new target doesn't go down only to come back up.
-fn Layout.stale_count(self, steps: [Step]) -> Size {
-  claim result <= steps.size
+fn Layout.stale_count(self, trail: Trail) -> Size {
+  claim result <= trail.steps.size
 
-  var count = 1 + (steps.find_last_where(step => @crosses_edge(step)) else return 0)
+  steps = trail.steps
+  last =
+    steps.find_last_where(step => @crosses_edge(step) or (trail.arrives and @leaves_skipped(step)))
+  var count = 1 + (last else return 0)
   while count < steps.size and steps[count].name is "" | "." | ".." { count += 1 }
   count
 }
 
 // Returns the steps whose names the new target keeps, or renames if they're the project's own.
-pub fn Layout.kept_steps(self, trail: Trail) -> [Step] { trail.steps[@stale_count(trail.steps)..] }
+pub fn Layout.kept_steps(self, trail: Trail) -> [Step] { trail.steps[@stale_count(trail)..] }
 
 // An absolute target stays absolute, and a relative one relative.
 pub fn Layout.retarget(self, decider: Decider, trail: Trail) -> Text {
-  stale = trail.steps[..@stale_count(trail.steps)]
+  stale = trail.steps[..@stale_count(trail)]
   var parts = List<Text>()
   if stale.last() is some(last) {
     start: Place = if trail.is_absolute { [] } else { @counterpart(decider, stale[0].from) }

@@ -1870,6 +1870,43 @@ test "history that's skipped is listed as anything else that is" with scenarios 
   })
 }
 
+test "a link to what's skipped is copied and listed" with scenarios {
+  target = each("build", "build/a.hex", "src/a.o", "src/../build/.")
+  with_files([("old/build/a.hex", ""), ("old/src/a.o", "")], () => {
+    file_details.make_symlink(system.any_path(target), "old/firmware")
+    expect run_command("{clone} --skip build --skip '*.o'").stdout
+      == "firmware: this link leads to something that isn't copied\n"
+    expect file_details.link_target("new/firmware") == target.bytes
+  })
+}
+
+test "a link goes around what's skipped on its way" with scenarios {
+  (target, new_target) = each(
+    ("lib/wavefolder.h", "../shared/wavefolder.h"),
+    ("build/main.c", "ringmod.c"),
+    ("build/../wavefolder.c", "ringmod.c"),
+    ("/here/old/build/main.c", "/here/new/ringmod.c"),
+  )
+
+  with_files([("shared/wavefolder.h", ""), ("old/wavefolder.c", ""), ("old/build/a", "")], () => {
+    file_details.make_symlink("../shared", "old/lib")
+    file_details.make_symlink("../wavefolder.c", "old/build/main.c")
+    file_details.make_symlink(system.any_path(target), "old/link")
+    expect run_command("{clone} --skip build --skip lib").stdout
+      == if target.starts_with("lib") { shared_line("link:target", "wavefolder") } else { "" }
+    expect file_details.link_target("new/link") == new_target.bytes
+  })
+}
+
+test "a pattern that fits no entry changes no link" with scenarios {
+  with_files([("old/a", "")], () => {
+    file_details.make_symlink("gone/../a", "old/link")
+    expect run_command("{clone} --skip gone --skip old --skip . --skip ..").stdout
+      == "link: this link couldn't be followed in the project either\n"
+    expect file_details.link_target("new/link") == "gone/../a".bytes
+  })
+}
+
 // The rest of this file is a model of rules 4, 5 and 8, for any pair of names. Each word of an old
 // name starts with a letter that's nowhere else, so that a text has only the matches put in it.
 table Letter | small: Str | capital: Str {

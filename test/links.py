@@ -22,7 +22,7 @@ def wander(rng, start, top):
     return "/".join(names)
 
 
-def check(seed, lead="", decided=None, becomes="ring_mod"):
+def check(seed, lead="", decided=None, becomes="ring_mod", skips=0):
     """Each name has `lead` before the old one, which `becomes` another in the copy."""
     rng = random.Random(seed)
     top = os.path.realpath(str(seed))
@@ -50,7 +50,13 @@ def check(seed, lead="", decided=None, becomes="ring_mod"):
         with open(f"{top}/decided", "w") as file:
             file.write(decided)
         names += ["--decide", f"{top}/decided"]
-    subprocess.run([os.environ["PROGRAM"], project, copy] + names, check=True, capture_output=True)
+    skipped = rng.sample(folders[1:4] + links, min(skips, 3 + len(links)))
+    names += [f"--skip=.{path[len(project):]}" for path in skipped]
+    command = [os.environ["PROGRAM"], project, copy] + names
+    listed = subprocess.run(command, check=True, capture_output=True, text=True).stdout.splitlines()
+
+    def is_skipped(path):
+        return any(f"{path}/".startswith(f"{other}/") for other in skipped)
 
     def counterpart(path):
         if path != project and not path.startswith(project + "/"):
@@ -59,6 +65,13 @@ def check(seed, lead="", decided=None, becomes="ring_mod"):
 
     for link in links:
         new_link = counterpart(link)
+        assert os.path.lexists(new_link) != is_skipped(link), (seed, link)
+        if is_skipped(link):
+            continue
+        line = f"{new_link[len(copy) + 1:]}: this link leads to something that isn't copied"
+        assert (line in listed) == is_skipped(os.path.realpath(link)), (seed, link)
+        if line in listed:
+            continue
         old_target, new_target = os.readlink(link), os.readlink(new_link)
         problem = f"seed {seed}: {link} -> {old_target} became {new_link} -> {new_target}"
         assert os.path.exists(new_link), problem
@@ -76,3 +89,7 @@ for seed in range(150, 200):
 for seed in range(200, 250):
     line = '"wave_folder": the name\n'
     check(seed, "", f"leave {line}src: change {line}", becomes="wave_folder")
+
+# A link holds whatever is skipped on its way, and is listed if what it leads to is skipped.
+for seed in range(250, 400):
+    check(seed, skips=1 + seed % 4)
