@@ -126,7 +126,7 @@ fn run(options: Options) -> Report {
   }
 
   plan.check_name(places.path_text(layout.new_folder))
-  entries = plan.list(project, layout.project)
+  entries = plan.list(project, layout.project, layout.patterns)
   around = surroundings.survey(layout.project, entries)
   for name in around.neighbors { renamer.learn(name, :longer_name) }
   for name in around.shared_stems { renamer.learn(name, :shared_part) }

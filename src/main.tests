@@ -1907,6 +1907,36 @@ test "a pattern that fits no entry changes no link" with scenarios {
   })
 }
 
+test "what's skipped needn't be readable, though the rest has to be" with scenarios {
+  (path, mode) = (each("build", "build/deep", "build/deep/a", "a.o"), each(0o000, 0o111, 0o444))
+  with_files([("old/build/deep/a", ""), ("old/a.o", ""), ("old/src/a.c", "")], () => {
+    file_details.chmod(system.any_path("old/{path}"), mode)
+    expect run_command("{clone} --skip build --skip '*.o' --all") == CommandResult {
+      stdout: skipped_line("a.o") + skipped_line("build"),
+      stderr: "reclone: made new: 0 replacements, 0 to check\n",
+    }
+
+    expect files_below("new") == ["new/src/a.c"]
+    file_details.chmod("old/src", 0o000)
+    expect run_command("old other {wave_to_ring} --skip build --skip '*.o' --skip 'src/*'")
+      == failure(1, "old/src: access is denied")
+  })
+}
+
+test "a skipped link still shows which parts are shared" with scenarios {
+  text = "WaveFolder.conf wave_folder_table wave_folder_panel"
+  with_files([("old/user", text), ("old/build/wave_folder_panel.png", "")], () => {
+    for name in ["WaveFolder.conf", "wavefolder_table.h", "wave_folder_panel.svg"] {
+      write_file("shared/{name}", "")
+    }
+
+    file_details.make_symlink("/here/shared", system.any_path(each("old/lib", "old/build/parts")))
+    expect run_command("{clone} --skip build --skip lib").stdout
+      == shared_line("user:1", "WaveFolder") + shared_line("user:1", "wave_folder_table")
+    expect read_file("new/user") == "WaveFolder.conf wave_folder_table ring_mod_panel"
+  })
+}
+
 // The rest of this file is a model of rules 4, 5 and 8, for any pair of names. Each word of an old
 // name starts with a letter that's nowhere else, so that a text has only the matches put in it.
 table Letter | small: Str | capital: Str {

@@ -43,9 +43,31 @@ fn entry_at(project: io.Folder, top: Place, path: Str) -> Entry {
   Entry { path, kind, mode: metadata.mode & 0o1777 }
 }
 
-// Lists the whole project, with each folder before what's in it.
-pub fn list(project: io.Folder, top: Place) -> List<Entry> {
-  project.walk(enter: path => not is_history(path)).map(found => entry_at(project, top, found.name))
+// The copy can do without a skipped entry that's locked, or that a build has just removed.
+fn fail_unless_skipped(patterns: [Pattern], path: Str, failure: io.Error) {
+  is_out_of_reach = failure.reason is :denied | :missing | :not_folder | :changed | :invalid
+  if not is_out_of_reach or skips.fate(patterns, path) is :taken { fail failure }
+}
+
+// Lists the whole project, with each folder before what's in it. What's skipped is listed too,
+// since its names and links help to tell the project's own parts from shared ones.
+pub fn list(project: io.Folder, top: Place, patterns: [Pattern]) -> List<Entry> {
+  walked = project.walk(
+    enter: path => not is_history(path),
+    on_failure: (path, e) => fail_unless_skipped(patterns, path, e),
+  )
+
+  var entries = List<Entry>()
+  for found in walked {
+    entry = entry_at(project, top, found.name) catch e {
+      fail_unless_skipped(patterns, found.name, e)
+      continue
+    }
+
+    entries.push(entry)
+  }
+
+  entries
 }
 
 pub data Move { entry: Entry, new_path: Text }
