@@ -1937,6 +1937,102 @@ test "a skipped link still shows which parts are shared" with scenarios {
   })
 }
 
+test "a path to what's skipped, or through it, is listed" with scenarios {
+  path = each("../build/a.o", "../build/new.hex", "../lib/knobs.h", "../ringmod.hex")
+  with_files([("old/src/user", "{path} ../wavefolder.hex"), ("shared/knobs.h", "")], () => {
+    for name in ["build/a.o", "ringmod.hex", "wavefolder.hex"] { write_file("old/{name}", "") }
+    file_details.make_symlink("../shared", "old/lib")
+    expect run_command("{clone} --skip build --skip lib --skip ringmod.hex").stdout
+      == broken_line("src/user:1", path)
+  })
+}
+
+// A model of skipping, in the ticket's words.
+fn model_stands_for(pattern: Str, text: Str) -> Bool {
+  (literal, some(rest)) = pattern.cut('*') else return pattern == text
+  after = text.strip_prefix(literal) else return false
+  for size in 0..=after.cut('/').0.size {
+    if model_stands_for(rest, after[size..]) { return true }
+  }
+
+  false
+}
+
+fn model_fits(typed: Str, path: Str) -> Bool {
+  pattern = typed.strip_suffix("/") else typed
+  if not pattern.has('/') {
+    return model_stands_for(pattern, path.cut_last('/').1 else path)
+  }
+
+  model_stands_for(pattern, if pattern.starts_with("./") { "./{path}" } else { path })
+}
+
+table PatternPiece | text: Str {
+  star             | "*"
+  slash            | "/"
+  here             | "./"
+  letter           | "a"
+  extension        | ".o"
+  old_name         | "wavefolder"
+  new_name         | "ringmod"
+}
+
+type DrawnPattern = List<PatternPiece> where 1 <= it.size <= 4
+
+// In the order of the list, with a slash after each folder.
+const model_entries: List<Text> = [
+  ".o", "a/", "a/a/", "a/a/a.o", "a/wavefolder.o", "aa", "wavefolder/", "wavefolder/a",
+  "wavefolder/wavefolder/",
+]
+
+test "just what fits a pattern is left behind, and the rest is as ever, as a model says" (
+  drawn: List<DrawnPattern>,
+) with scenarios {
+  set_time_limit(120s)
+  patterns = drawn.first_items(3).map(pieces => pieces.map(piece => piece.text).join(""))
+  options = patterns.map(pattern => "--skip '{pattern}'").join(" ")
+  with_files([], () => {
+    for entry in model_entries {
+      if entry.strip_suffix("/") is some(folder) {
+        io.make_folders(system.any_path("old/{folder}"))
+      } else {
+        write_file("old/{entry}", "WaveFolder")
+      }
+    }
+
+    done = run_command("{clone} --all {options}")
+    if patterns.any(pattern => pattern.starts_with("/")) {
+      expect done.exit_code == 2 and not io.exists("new")
+      return
+    }
+
+    var listed = "", copied = List<Text>(), skipped = List<Text>()
+    for entry in model_entries {
+      path = entry.trim_suffix("/")
+      new_path = path.replace("wavefolder", "ringmod")
+      if skipped.any(folder => path.starts_with("{folder}/")) { continue }
+      if patterns.any(pattern => model_fits(pattern, path)) {
+        skipped.push(path)
+        listed.add(skipped_line(path))
+        continue
+      }
+
+      copied.push(new_path)
+      if (path.cut_last('/').1 else path).starts_with("wavefolder") {
+        listed.add("{new_path}:name: changed \"wavefolder\" to \"ringmod\": the name\n")
+      }
+
+      if path == entry {
+        listed.add("{new_path}:1: changed \"WaveFolder\" to \"RingMod\": the name\n")
+        expect read_file("new/{new_path}") == "RingMod"
+      }
+    }
+
+    expect done.stdout == listed and done.stderr.ends_with(", 0 to check\n")
+    expect io.walk("new", enter: _ => true).map(found => found.name) == copied
+  })
+}
+
 // The rest of this file is a model of rules 4, 5 and 8, for any pair of names. Each word of an old
 // name starts with a letter that's nowhere else, so that a text has only the matches put in it.
 table Letter | small: Str | capital: Str {

@@ -41,3 +41,10 @@ assert len(listed.splitlines()) == 100_000 and len(listed) < 30_000_000
 assert paths("new") == paths("expected")
 for path in paths("new"):
     assert filecmp.cmp(f"new/{path}", f"expected/{path}", shallow=False), path
+
+# Each entry is compared with many patterns, of which one has stars to slow that down.
+patterns = [f"*.{number}" for number in range(50)] + ["*r*/" * 100 + "x", "*_*", "*.*", "runs"]
+flags = [f"--skip={pattern}" for pattern in patterns + ["gaps", "open_tags", "slashes"]]
+listed = subprocess.check_output([os.environ["PROGRAM"], "old", "less", "--all"] + names + flags)
+assert listed.count(b"given to --skip") == 61
+assert paths("less") == ["ringmod/" * 150 + "deep"]

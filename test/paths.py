@@ -29,7 +29,7 @@ def follow(folder, path, top):
         return os.path.realpath(whole)
 
 
-def check(seed):
+def check(seed, skip=()):
     rng = random.Random(seed)
     top = os.path.realpath(str(seed))
     project = f"{top}/modules/{rng.choice(['wave_folder', 'm12'])}"
@@ -48,6 +48,7 @@ def check(seed):
             file.writelines(f'cat "{p.replace("/", slash)}"\n' for p, slash in zip(paths, slashes))
 
     command = [os.environ["PROGRAM"], project, copy, "--from", "wave_folder", "--to", "ring_mod"]
+    command += [f"--skip={pattern}" for pattern in skip]
     options = dict(check=True, capture_output=True, text=True, env={**os.environ, "HOME": top})
     rehearsed = subprocess.run(command + ["-n"], **options).stdout
     listed = subprocess.run(command, **options).stdout
@@ -59,6 +60,8 @@ def check(seed):
         return copy + path[len(project):].replace("wave_folder", "ring_mod")
 
     for text, paths in texts.items():
+        if os.path.basename(os.path.dirname(text)) in skip:
+            continue
         new_text = counterpart(text)
         for number, (path, line) in enumerate(zip(paths, open(new_text)), 1):
             new_path = re.sub(r"\\+", "/", line.split('"')[1])
@@ -73,6 +76,10 @@ def check(seed):
 
 for seed in range(100):
     check(seed)
+
+# A path that leads to something skipped, or through it, is broken too.
+for seed in range(100, 160):
+    check(seed, random.Random(seed).sample(["wave_folder", "my doc", "*.h", "link*", "link1"], 2))
 
 # These lead to the files of whichever program opens them, and reclone has the project's open.
 os.makedirs("own/old")
