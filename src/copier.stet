@@ -184,6 +184,10 @@ fn Copier.begin(edit self, job: Job, move: Move) -> UnpackStep {
 }
 
 fn Copier.take_turn(edit self, job: Job, turn: Turn) -> UnpackStep {
+  // Nothing is made for what's skipped, and it adds nothing to check.
+  claim if turn is not :move(_) { succeeds and result is :ignored }
+  claim if turn is not :move(_) { @report.summary() == (old @report).summary() }
+
   match turn {
     :move(move) => return @begin(job, move)
     :skipped(path) => @report.add_skipped(path)
