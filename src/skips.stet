@@ -33,14 +33,13 @@ fn stands_for(pattern: [u8], text: [u8]) -> Bool {
   var reached = List.filled(text.size + 1, false)
   reached[0] = true
   for done, symbol in pattern {
-    invariant reached.size == text.size + 1
+    // This says what `reached` holds. The loops below move it on by one symbol.
     invariant every size in 0..text.size + 1 {
       reached[size] == means(pattern[..done], text[..size])
     }
 
     if symbol == '*' {
       for at in 0..text.size {
-        invariant reached.size == text.size + 1
         invariant every size in 0..text.size + 1 {
           reached[size] == means(pattern[..if size <= at { done + 1 } else { done }], text[..size])
         }
@@ -49,7 +48,6 @@ fn stands_for(pattern: [u8], text: [u8]) -> Bool {
       }
     } else {
       for at in reverse 0..text.size {
-        invariant reached.size == text.size + 1
         invariant every size in 0..text.size + 1 {
           reached[size] == means(pattern[..if size > at { done + 1 } else { done }], text[..size])
         }
