@@ -29,6 +29,9 @@ spec fn means(pattern: [u8], text: [u8]) -> Bool {
 fn stands_for(pattern: [u8], text: [u8]) -> Bool {
   claim result == means(pattern, text)
 
+  // Most names are ruled out by their last byte.
+  if pattern.last() is some(last) and last != '*' and text.last() != last { return false }
+
   // For each size, whether the pattern so far stands for that much of the text.
   var reached = List.filled(text.size + 1, false)
   reached[0] = true
