@@ -1427,6 +1427,15 @@ test "paths are checked against the copy as decided" with scenarios {
   })
 }
 
+test "a decision about the project folder's name changes no other match's reason" with scenarios {
+  with_files([("d.txt", change_library), ("libwavefolder/wavefolder.c", "")], () => {
+    write_file("libwavefolder/user", "../libwavefolder/wavefolder.c")
+    expect run_command("libwavefolder libringmod {wave_to_ring} --decide d.txt").stdout
+      == "user:1: changed \"/libwavefolder/wavefolder\" to \"/libwavefolder/ringmod\": {astray}\n"
+    expect read_file("libringmod/user") == "../libringmod/ringmod.c"
+  })
+}
+
 test "however a path to a shared part is written, no decision renames it" (drawn: DrawnPath)
     with scenarios {
   set_time_limit(120s)
