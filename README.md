@@ -26,14 +26,38 @@ uncertain match by its place in the copy:
 |-|-|
 | `--also wfold=rmod` | Replaces an abbreviation too, in every style. It also settles initials. |
 | `--keep 'Wave Folder Pro'` | Leaves a name alone in every style, and off the list. |
+| `--skip '*.o'` | Leaves behind each entry that fits the pattern, and all that's inside it. |
 | `-n`, `--dry-run` | Prints the list, and copies nothing. |
-| `--all` | Lists the certain and the kept matches too. |
+| `--all` | Lists the certain and the kept matches too, and what's skipped. |
 | `--sheet` | Prints a line to edit for each term and reason on the list, and copies nothing. |
 | `--decide FILE` | Settles the matches as an edited sheet says. |
 
 The copy mustn't exist yet, and appears whole or not at all. Binary files are copied byte for byte.
 Links to shared parts still reach them, wherever you put the copy. If a new name would be too long,
 nothing is copied, and a dry run says so too. NOTES.md has the finer rules.
+
+## Leaving things behind
+Give `--skip` once for each pattern, and quote its stars so that the shell leaves them alone:
+
+    reclone wave-folder ring-mod --from 'Wave Folder' --to 'Ring Mod' --skip build --skip '*.o'
+
+- Patterns are compared with the project's names, before any renaming. Case counts.
+- `*` stands for any run of characters but `/`, even an empty one or one that begins with a dot.
+  Every other character stands for itself.
+- One `/` at the end is ignored. A pattern with no other is compared with each entry's own name, at
+  any depth. Any other, such as `doc/*.pdf` or `./out`, is compared with the whole path from the
+  project's top.
+- A pattern that's empty or begins with `/` is refused. One that fits nothing is fine.
+
+The matches in what's skipped aren't listed, counted or on the sheet, and no decision fits them. A
+skipped name can't collide with another, or be too long. A folder that loses all its entries is
+copied empty. With `--all`, a skipped entry is listed by its path in the project, but isn't among
+those to check:
+
+    build: not copied: given to --skip
+
+A link that leads to something skipped is copied and listed. One that only passes through it is
+mended. A path such as `../build/a.o` in a text is listed, but `build/a.o` isn't checked.
 
 ## Settling the list
 To decide each match once, before you copy, save the sheet outside the project and edit its verbs:
@@ -142,6 +166,13 @@ Decisions
   are only tested. So is that a `change` is carried out, and that it spares a match that's left and
   shares letters with its own.
 
+Skipping
+- A path is skipped if and only if a pattern fits it or a folder above it, with `*` standing for any
+  run of bytes but `/`. Reading a typed pattern, with its `./` and its last `/`, is only tested.
+- If the plan for a copy is accepted, a skipped entry has no path in it, and every other entry that
+  was found has one. In its turn, a skipped entry makes nothing in the copy and changes no count.
+- Finding the entries is only tested, as are the lines for skipped ones and the links around them.
+
 Style
 - A replacement is made from its own match, and is the new name's words in order. Each is in small
   letters, in capitals or capitalized if the piece of the old spelling that it follows plainly is.
@@ -155,7 +186,8 @@ The copy
 - A text's matches are in order and inside it, and no two that are replaced overlap. Renaming it
   swaps those for their replacements, and changes no other byte. Reading and writing the file is
   only tested.
-- If the plan for a copy is accepted, it has every entry that was found, each at a path of its own.
+- If the plan for a copy is accepted, it has every entry that was found and isn't skipped, each at
+  a path of its own.
 - What's renamed as text has no zero byte. The rest of telling text from binary is only tested.
 - A dry run or a sheet writes no file, and a real run writes only by saving the copy.
 - The way up and down from one folder to another, with which a link is mended, ends at that folder.
@@ -178,6 +210,10 @@ Decisions are compared with models, for drawn places and for drawn names in draw
 unedited sheet gives the same copy and leaves no match on the list is tested on drawn texts. That no
 decision renames a shared part is tested on drawn ways of writing a path, and that none breaks a
 link by having the kernel follow random tangles of them. A script makes 20,000 decisions at once.
+
+What's copied and listed under `--skip` is compared with a model, for drawn patterns. The kernel
+follows random links and paths with parts of the project skipped. Skipped entries that can't be read
+are tested on a simulated disk.
 
 That a dry run lists and refuses what the real run does is tested on drawn texts, and on names at
 the kernel's limits.
