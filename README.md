@@ -128,40 +128,43 @@ The exit code is 0 if the copy was made, whatever is listed, 1 if it failed, 2 f
 line or decision, and 3 if the copy was made but the list couldn't be printed.
 
 ## What's proved
-The proofs are about calls that return. They don't rule out a crash.
+The proofs don't rule out a crash. They follow a text from the search to its renaming and its lines
+on the list, and the project's entries as far as the plan, which gives each its path in the copy.
+What comes before and after is only tested: finding the entries, reading and writing files, renaming
+files and link targets, carrying out the plan, and wording and printing the list and the sheet.
 
-Finding the name (src/occurrences.stet says what counts as the name)
+Finding the name in a text (src/occurrences.stet says what counts as the name)
 - The search misses no place where the old name or an `--also` abbreviation is written in UTF-8,
   in any case, with nothing, a space, `-`, `_`, `__`, `%20`, `\ ` or `\_` between its words, even
-  inside a longer word. A match covers it, unless it starts inside an earlier match that's chosen
-  for replacing.
-- In the same way, a match starts wherever such a name is in whole words that are parted by
-  punctuation, escapes, references or tags, even straight after `\n`, `\r` or `\t`. Where that match
-  ends is only tested.
-- Listing a parted name changes no byte. Of the matches that the search for spellings offers, only
-  one that's chosen for replacing can hide another.
+  inside a longer word.
+- Nor does it miss one whose whole words are parted by punctuation, escapes, references or tags,
+  even straight after `\n`, `\r` or `\t`. Where that match ends is only tested. Listing it changes
+  no byte.
+- The one exception to both is a name that starts inside an earlier match that's chosen for
+  replacing. A match that's left hides no other.
 - Each match is replaced or marked for the list, unless `--keep` was given. Which matches `--keep`
   covers is only tested, and so is the choice between replacing a whole word and leaving it.
 - Unless you decide it, a match is only replaced if both its ends are word boundaries.
 - These take for granted what a letter is, which letters differ only in case, where word boundaries
-  are, and how the typed names are read and divided into words. Those are only tested.
+  are, and how the typed names are read and divided into words. Those are only tested. Case goes
+  letter by letter, so `GROSSE` isn't found for Große.
 
 The list
-- Following a text's paths loses no match, and marks for the list each one whose fate it changes.
-- A text's matches go to the list before it's renamed. Each marked one that you haven't settled
-  gets a line, with the number of the line where it starts, and no line is taken off. The wording
-  and the printing are only tested, as is that the matches in names and link targets are handed to
-  the list.
-- Each path that's found to be broken gets a line too. The matches that are listed and replaced are
-  the same, whichever paths those are. Finding them, and the order of the lines, are only tested.
+- If the path that a match is in changes what happens to it, the match is marked for the list. No
+  match is lost that way.
+- Each marked match in a text that you haven't settled gets a line, with the number of the line
+  where it starts, and no line is taken off. For names and link targets, that's only tested.
+- Each path that's found to be broken gets a line too, and changes no match. Finding those paths,
+  and the order of the lines, are only tested.
 
 Decisions
 - A match that's kept, or that no decision covers, keeps its reason and stays unsettled. If it would
-  have been replaced, it still is, by the same text.
-- A `leave`, or a `change` of what's replaced anyway, settles its match and adds no replacement.
-  Those are the only verbs that an unedited sheet has, though that is only tested.
-- Whatever else is replaced lies inside a match that a `change` covers, and that wasn't found to
-  name a shared part. Finding that out is only tested.
+  have been replaced, it still is, by the same text. That a name given to `--keep` counts as kept
+  isn't proved, and REVIEWS.md has cases where it doesn't.
+- A `leave` settles its match and adds no replacement. So does a `change` of what's replaced anyway.
+  That an unedited sheet has only such lines is only tested.
+- Anything more that's replaced lies inside a match that you said to `change`, and that wasn't found
+  to name a shared part. Finding that out is only tested.
 - These take for granted what a match's term is, which lines cover it, and which of them wins. Those
   are only tested. So is that a `change` is carried out, and that it spares a match that's left and
   shares letters with its own.
@@ -169,29 +172,30 @@ Decisions
 Skipping
 - A path is skipped if and only if a pattern fits it or a folder above it, with `*` standing for any
   run of bytes but `/`. Reading a typed pattern, with its `./` and its last `/`, is only tested.
-- If the plan for a copy is accepted, a skipped entry has no path in it, and every other entry that
-  was found has one. In its turn, a skipped entry makes nothing in the copy and changes no count.
-- Finding the entries is only tested, as are the lines for skipped ones and the links around them.
+- A skipped entry has no path in the plan, makes nothing in the copy and changes no count. Its line
+  on the list, and the links that go around it, are only tested.
 
 Style
-- A replacement is made from its own match, and is the new name's words in order. Each is in small
-  letters, in capitals or capitalized if the piece of the old spelling that it follows plainly is.
-  How a word is capitalized is only tested if it's an acronym or has letters outside ASCII.
-- With as many words as pieces, each separator is the old one. Otherwise none is made up, and if all
-  the old pieces were apart, so are the new words.
-- Cutting a spelling into those pieces is only tested. So is the case that a number, a lone capital
-  or an acronym gives in a spelling of mixed case, and the style of a match that you change.
+- A match is cut into pieces, each with the separator before it, as `wave_folder` is into `wave` and
+  `_folder`. The rules below start from those pieces. The cutting is only tested, and it drops the
+  old name's own punctuation, so `Attack/Decay` becomes `RingMod`.
+- A replacement is the new name's words in order, each in the style of a piece of its own match. If
+  the piece is plainly in small letters, in capitals or capitalized, so is the word.
+- With as many words as pieces, each word gets its piece's separator. Otherwise no separator is made
+  up, and if all the pieces were apart, so are the new words.
+- These are only tested: capitalizing an acronym or a word with letters outside ASCII; the case that
+  follows a number, a lone capital or an acronym in a match of mixed case; and the style of a match
+  that's only replaced because you said to `change` it.
 
 The copy
 - A text's matches are in order and inside it, and no two that are replaced overlap. Renaming it
-  swaps those for their replacements, and changes no other byte. Reading and writing the file is
-  only tested.
-- If the plan for a copy is accepted, it has every entry that was found and isn't skipped, each at
-  a path of its own.
+  swaps those for their replacements, and changes no other byte.
+- Unless the copy is refused, each entry that was found and isn't skipped has a path of its own in
+  the plan. Some, such as `.git` and pipes, are then listed and not copied.
 - What's renamed as text has no zero byte. The rest of telling text from binary is only tested.
 - A dry run or a sheet writes no file, and a real run writes only by saving the copy.
-- The way up and down from one folder to another, with which a link is mended, ends at that folder.
-  Choosing the two folders is only tested.
+- When a link is mended, the route that's worked out from one folder to another ends at that folder.
+  Choosing the two folders is only tested, so it isn't proved that a link still works.
 
 The runtime checks on every file operation that nothing is written but the copy.
 
