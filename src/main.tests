@@ -2042,6 +2042,47 @@ test "just what fits a pattern is left behind, and the rest is as ever, as a mod
   })
 }
 
+fn encoded_line(place: Str, spelling: Str) -> Text {
+  "{place}: left \"{spelling}\": inside what looks like base64\n"
+}
+
+test "a picture in ASCII85 is left and listed" with scenarios {
+  text = """
+    %!PS-Adobe-3.0 EPSF-3.0
+    %%Title: VCO panel
+    currentfile /ASCII85Decode filter
+    9jqo^BlbD-BleB1DJ+*+F(f,q0JhKF,XGVco_Y,<GL>Cj@.4Gp7d7F!,L7@<6@)0JDEF<G
+     9jqo^BlbD-BleB1DJ+*+F(f,q0JhKF<GL>Cj@.4Gp7d7F!,L7@<6@)0JDEF<GBl7Q+F(f,
+     Ec5e;VCO;Df~>
+    (VCO) show
+
+    """
+
+  with_files([("old/panel.eps", text)], () => {
+    expect run_command("old new --from VCO --to LFO") == CommandResult {
+      stdout: encoded_line("panel.eps:4", "XGVco_Y") + encoded_line("panel.eps:6", "VCO"),
+      stderr: "reclone: made new: 2 replacements, 2 to check\n",
+    }
+
+    expect read_file("new/panel.eps") == text.replace("VCO p", "LFO p").replace("(VCO)", "(LFO)")
+  })
+}
+
+test "a picture in URL-safe base64 is left and listed, and a long path isn't" with scenarios {
+  shown = "TUtDgsbZ7qLmn3TKvpus7qJ-VCO-rDpszGFtg1U0xaD3QIlpy_o"
+  picture = "\"picture\": \"SKrRk_gXUJs{shown}rasjXtlEk\"}\n"
+  path = "Drivers/Board_Support/Analog_Voices/Core_Sources/vco/Tuning_Tables/Octave_Map\n"
+  with_files([("old/a.json", "\{\"name\": \"VCO\",\n{picture}"), ("old/b.mk", path)], () => {
+    expect run_command("old new --from VCO --to LFO") == CommandResult {
+      stdout: encoded_line("a.json:2", shown),
+      stderr: "reclone: made new: 2 replacements, 1 to check\n",
+    }
+
+    expect read_file("new/a.json") == "\{\"name\": \"LFO\",\n{picture}"
+    expect read_file("new/b.mk") == path.replace("vco", "lfo")
+  })
+}
+
 // The rest of this file is a model of rules 4, 5 and 8, for any pair of names. Each word of an old
 // name starts with a letter that's nowhere else, so that a text has only the matches put in it.
 table Letter | small: Str | capital: Str {
