@@ -91,6 +91,53 @@ test "a picture in base64 isn't damaged" {
   expect finder.renamed(text) == text
 }
 
+type Encoding = base64 | url_safe | ascii85
+
+fn ascii85_group(four: [u8]) -> Text {
+  number = Int(four.load_be32(0))
+  if number == 0 { return "z" }
+  [4, 3, 2, 1, 0].map(power => "{Char(u8(33 + number / 85.pow(power) % 85))}").join("")
+}
+
+fn Encoding.encode(self, data: [u8]) -> Text {
+  match self {
+    :base64 => codec.base64(data)
+    :url_safe => codec.base64_url(data)
+    :ascii85 => data.chunks(4).map(ascii85_group).join("")
+  }
+}
+
+table LineBreak | text: Str {
+  nothing       | ""
+  unix          | "\n"
+  windows       | "\r\n"
+  old_mac       | "\r"
+  indented      | "\n \t"
+}
+
+type Width = Int where 60 <= it <= 255
+type GroupCount = Int where 15 <= it <= 3000
+
+test "however a picture is encoded and wrapped, it stays, and the names around it are replaced" (
+  encoding: Encoding,
+  line_break: LineBreak,
+  width: Width,
+  group_count: GroupCount,
+  seed: u32,
+) {
+  var rng = random.new(seed)
+  data = List
+    .filled_by(group_count, _ => if rng.below(50) == 0 { 0 } else { rng.below(1 << 32) })
+    .flat_map(number => u32(number).be_bytes())
+  lines = encoding.encode(data + data).bytes.chunks(width).map(line => line.utf8_lossy())
+  picture = lines.join(line_break.text) + if encoding is :ascii85 { "~>" } else { "" }
+
+  // Two letters come by chance in most pictures.
+  finder = renamer("Qa", "Orb")
+  expect finder.renamed("Qa: \"{picture}\" Qa") == "Orb: \"{picture}\" Orb"
+  expect finder.verdicts(picture).all(verdict => verdict.is_uncertain)
+}
+
 test "a checksum or a long path doesn't pass for base64" {
   checksum = "e3b0c442".repeat(8)
   expect renamer("Orb").renamed("{checksum}  orb.bin") == "{checksum}  ringmod.bin"
