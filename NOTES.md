@@ -25,7 +25,9 @@
 14. A decision changes only the matches that it names, and never a kept one.
 15. No decision breaks a link, or renames a shared part in a path.
 16. Nothing that fits a `--skip` pattern is copied, and no other entry is lost by it.
-17. Without `--skip`, every answer is as it was before there was such an option.
+17. Without `--skip`, every answer is as it was before there was such an option, but for what the
+    rules below change.
+18. A match in what README.md calls encoded data stays, and is listed, until I decide it.
 
 ## Other rules
 Matching
@@ -49,7 +51,8 @@ Matching
 - A word of four letters or more that is the name with vowels or endings dropped is left and listed,
   until the maker says what it becomes.
 - Every name is found whether or not its accents are stored apart from their letters.
-- A match of up to five bytes in what looks like base64 is left and listed.
+- Encoded data is looked for in names and link targets as in text. Only `\r` or `\n` may begin the
+  white space in a run of ASCII85, and that white space doesn't count toward its 60 characters.
 
 Style
 - If the names have different numbers of words, the first new word follows the first old one, and

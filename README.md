@@ -117,6 +117,20 @@ These are out of reach, so check them yourself:
 - Whether a path that begins with a plain name, such as `src/../../shared`, works from the copy.
   That includes `src/wavefolder.h`, if you decide one way for it and another for the file's name.
 
+## Pictures, boards and samples
+Data can only be told from the name by a guess, so these rules are simple, and each has its limit.
+
+**Encoded data.** A match of up to five bytes is left, and listed as `inside what looks like
+base64`, if it's in one of these:
+- Base64: a run of 60 or more letters, digits, `+` and `/` that has both small letters and capitals,
+  or a shorter run on the line after it. URL-safe base64 has `-` and `_` in place of `+` and `/`. A
+  run never mixes the two pairs.
+- ASCII85: a run of 60 or more of the characters `!` to `u` and `z` that ends at `~>`. It may
+  continue over line breaks and indentation.
+
+A longer match is still replaced, as is one in shorter runs or in any other encoding. And a real name
+is left and listed if it's in such a run, as in a file name of 60 letters and underscores.
+
 ## The list
 An old name of two or more words is left and listed where they're parted by characters that are
 neither letters nor digits, by `\n`, `\r` or `\t`, by references such as `&nbsp;`, or by tags, as in
@@ -202,8 +216,9 @@ The runtime checks on every file operation that nothing is written but the copy.
 ## What's only tested
 The copy's text and the printed list are compared with a model, for drawn names in drawn styles,
 whole, buried and parted. That nothing else is taken for the name is tested against small models.
-Kept and longer names are tested with drawn punctuation. Initials, clipped names, base64, and the
-name in binary files and other encodings are tested on examples.
+Kept and longer names are tested with drawn punctuation. Drawn pictures are encoded in base64 and
+ASCII85, and have to stay as they are. Initials, clipped names, and the name in binary files and
+other encodings are tested on examples.
 
 Nothing is proved about which paths in a text reach a shared part, miss the copy or can't be
 followed. That's tested on examples, on drawn ways of writing a path, by having a shell run a copied

@@ -146,8 +146,7 @@ fn Pair.match_at(self, text: [u8], at: Size, judge_by: fn([u8], Spelling) -> Ver
   claim if result is some(one) { @has_styled(text, one) }
 
   spelling = try @old_name.spelling_at(text, at)
-  var verdict = try judge_by(text, spelling)
-  if verdict.is_replaced and encoded.is_chance_match(text, spelling.span) { verdict = :encoded }
+  verdict = try judge_by(text, spelling)
   Match { span: spelling.span, verdict, replacement: styles.respell(spelling.pieces, @new_name) }
 }
 
@@ -180,7 +179,8 @@ fn Renamer.defined_initials_at(self, initials: Pair, text: [u8], at: Size) -> Ma
   initials.match_at(text, at, (_, _) => :buried)
 }
 
-// Returns the match that starts at `at`, before any longer name is looked for around it.
+// Returns the match that starts at `at`, before any longer name or encoded data is looked for
+// around it.
 pub fn Renamer.longest_at(self, text: [u8], at: Size) -> Match? {
   claim if result is some(one) {
     matches.spares_longer_words(text, one) and starts_at(text, at, one)
@@ -215,7 +215,8 @@ pub fn Renamer.longest_at(self, text: [u8], at: Size) -> Match? {
   longer(best, clipping.map(span => Match { span, verdict: :clipped, replacement: "" }))
 }
 
-fn Renamer.match_at(self, text: [u8], at: Size) -> Match? {
+// `ascii85` has the text's runs of that.
+fn Renamer.match_at(self, text: [u8], ascii85: [Span], at: Size) -> Match? {
   claim if result is some(one) {
     matches.spares_longer_words(text, one) and starts_at(text, at, one)
   }
@@ -226,7 +227,9 @@ fn Renamer.match_at(self, text: [u8], at: Size) -> Match? {
   }
 
   claim if result?.verdict == :kept { @keeps_a_name() }
-  claim if result is some(one) and one.verdict.is_replaced { @has_styled(text, one) }
+  claim if result is some(one) and one.verdict.is_replaced {
+    @has_styled(text, one) and not encoded.is_chance_match(text, ascii85, one.span)
+  }
 
   found = try @longest_at(text, at)
   if @longer_names.covering(text, found.span) is some(cover) {
@@ -235,6 +238,10 @@ fn Renamer.match_at(self, text: [u8], at: Size) -> Match? {
       verdict: cover.verdict,
       replacement: "",
     }
+  }
+
+  if found.verdict.is_replaced and encoded.is_chance_match(text, ascii85, found.span) {
+    return Match { ..found, verdict: :encoded }
   }
 
   is_in_doubt = found.verdict is :certain and @longer_names.may_cover(text, found.span)
@@ -278,16 +285,18 @@ pub fn Renamer.find(self, text: [u8]) -> List<Match> {
 
   // What's replaced is what `match_at` chose, and only a replacement hides another of its matches.
   // It knows nothing of parted names, so listing one changes no byte and hides nothing.
+  spec runs = encoded.ascii85_runs(text)
   claim every one in result {
-    if one.verdict.is_replaced { @match_at(text, one.span.start) == one }
+    if one.verdict.is_replaced { @match_at(text, runs, one.span.start) == one }
   }
 
   claim every start in 0..text.size {
-    if @can_start[text[start]] and @match_at(text, start) is some(one) {
+    if @can_start[text[start]] and @match_at(text, runs, start) is some(one) {
       any other in result { other == one or matches.replaces(other, start) }
     }
   }
 
+  ascii85 = encoded.ascii85_runs(text)
   var searches = @phrases.map(name => parted.Search(name, text))
   var found = List<Match>(), at: Size = 0
   while at < text.size {
@@ -295,11 +304,11 @@ pub fn Renamer.find(self, text: [u8]) -> List<Match> {
     invariant matches.are_in_order(text, found)
     invariant at <= text.size and @misses_no_spelling(text, found, at)
     invariant every one in found {
-      if one.verdict.is_replaced { @match_at(text, one.span.start) == one }
+      if one.verdict.is_replaced { @match_at(text, ascii85, one.span.start) == one }
     }
 
     invariant every start in 0..at {
-      if @can_start[text[start]] and @match_at(text, start) is some(one) {
+      if @can_start[text[start]] and @match_at(text, ascii85, start) is some(one) {
         any other in found { other == one or matches.replaces(other, start) }
       }
     }
@@ -316,7 +325,7 @@ pub fn Renamer.find(self, text: [u8]) -> List<Match> {
     }
 
     // A parted name doesn't compete with a shorter match at its start. Both are returned.
-    spelled = @match_at(text, at)
+    spelled = @match_at(text, ascii85, at)
     var reach = spelled?.span.end else at
     for done, edit search in searches {
       invariant @misses_no_parted_name(text, found, at)

@@ -138,6 +138,38 @@ test "however a picture is encoded and wrapped, it stays, and the names around i
   expect finder.verdicts(picture).all(verdict => verdict.is_uncertain)
 }
 
+test "a run of ASCII85 has 60 of its characters, and ends at ~>" {
+  fill = "!uz".repeat(18)  // Three more make 60 with the name.
+  (text, verdict) = each(
+    ("{fill}!!!VCO~>", Verdict.encoded),
+    ("a <~VCO!!\n\n\t {fill}!\r\n ~>", Verdict.encoded),
+    ("{fill}!!!~> {fill}!!!VCO~>", Verdict.encoded),
+    ("{fill}!!VCO~>", Verdict.certain),
+    ("{fill}\n   !!VCO~>", Verdict.certain),
+    ("{fill}!!!VCO~", Verdict.certain),
+    ("{fill}!!!~>VCO", Verdict.certain),
+    ("vco!!!!{fill}~>", Verdict.certain),
+    ("VCO{each(" ", "\t", " \n", "!v", "!y", "\{", "~", "!é")}!!!!!!{fill}~>", Verdict.certain),
+  )
+
+  expect renamer("VCO").verdicts(text) == [verdict]
+  expect renamer("Plaits").verdicts("{fill}!!!PLAITS~>") == [:certain]
+}
+
+test "a run of base64 has one pair of signs" {
+  (before, after) = (each("+", "/", "-", "_"), each("+", "/", "-", "_"))
+  is_one_pair = "+/".contains(before) == "+/".contains(after)
+  expect renamer("VCO").verdicts("{"aB".repeat(14)}{before}VCO{after}{"aB".repeat(14)}")
+    == [if is_one_pair { Verdict.encoded } else { :certain }]
+}
+
+test "a longer name is learned even if it looks like base64" {
+  var finder = renamer("VCO")
+  other = "Analog_Voice_Board_VCO_Tuning_Table_For_The_Low_Octaves_Second_Revision"
+  finder.learn(other, :shared_part)
+  expect finder.verdicts(each(other, other.upper_ascii())) == [:shared_part]
+}
+
 test "a checksum or a long path doesn't pass for base64" {
   checksum = "e3b0c442".repeat(8)
   expect renamer("Orb").renamed("{checksum}  orb.bin") == "{checksum}  ringmod.bin"

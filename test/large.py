@@ -26,6 +26,7 @@ def fill(top, flat, pascal):
     write(f"{top}/table.js", (f"'a/b',[{pascal}{',[1]' * 80}]," * 20 + "'x'\n").encode() * 500)
     write(f"{top}/all.d", b" /usr/include/stdio.h $(OUT)/a.o ../shared/knobs.h \\\n" * 300_000)
     write(f"{top}/slashes", b"".join(run * 300_000 for run in [b"../", b' "/a', b"$(a)/", b"\\"]))
+    write(f"{top}/panel.eps", b"\n ".join([b"9jqo^Blb,F(f" * 6] * 200_000) + b"~>" * 100_000)
     write(f"{top}/{'/'.join([flat] * 150)}/deep", flat.encode())
 
 
