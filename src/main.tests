@@ -2083,6 +2083,43 @@ test "a picture in URL-safe base64 is left and listed, and a long path isn't" wi
   })
 }
 
+const number_clone = "old new --from 808 --to 909"
+
+fn number_line(place: Str, spelling: Str = "808") -> Text {
+  "{place}: left \"{spelling}\": it may be just a number\n"
+}
+
+test "a number in a text is left and listed, unless it's joined to a word" with scenarios {
+  numbers = "(at 12.808 30.2)\n\{807, 808, 809}\nc.808 1\n"
+  text = "{numbers}TR-808 kick_808 808.wav\ntr808\n"
+  with_files([("old/808.wav", "x\n"), ("old/a.txt", text)], () => {
+    expect run_command(number_clone) == CommandResult {
+      stdout: number_line("a.txt:1")
+        + number_line("a.txt:2")
+        + number_line("a.txt:3")
+        + "a.txt:5: left \"tr808\": inside a longer word\n",
+      stderr: "reclone: made new: 4 replacements, 4 to check\n",
+    }
+
+    expect read_file("new/a.txt") == "{numbers}TR-909 kick_909 909.wav\ntr808\n"
+    expect files_below("new") == ["new/909.wav", "new/a.txt"]
+  })
+}
+
+test "either verb settles a number" with scenarios {
+  (verb, count, copied) = each(("change", "1 replacement", 909), ("leave", "0 replacements", 808))
+  with_files([("old/a.pcb", "(at 808.5 30.2)\n"), ("old/b.md", "The 808 kick\n")], () => {
+    write_file("d.txt", "b.md: {verb} \"808\": it may be just a number\n")
+    expect run_command("{number_clone} --decide d.txt") == CommandResult {
+      stdout: number_line("a.pcb:1"),
+      stderr: "reclone: made new: {count}, 1 to check\n",
+    }
+
+    expect read_file("new/a.pcb") == "(at 808.5 30.2)\n"
+    expect read_file("new/b.md") == "The {copied} kick\n"
+  })
+}
+
 // The rest of this file is a model of rules 4, 5 and 8, for any pair of names. Each word of an old
 // name starts with a letter that's nowhere else, so that a text has only the matches put in it.
 table Letter | small: Str | capital: Str {
