@@ -2120,6 +2120,57 @@ test "either verb settles a number" with scenarios {
   })
 }
 
+// What may be beside a number, and what comes between them.
+table Neighbor | text: Str   | is_word: Bool {
+  nothing      | ""          | false
+  digits       | "12"        | false
+  letter       | "x"         | false
+  letter_digit | "4k7"       | false
+  accented     | "é"         | false
+  accent_apart | "e\u{301}"  | false
+  letters      | "TR"        | true
+  with_accents | "e\u{301}é" | true
+  caseless     | "太鼓"      | true
+}
+
+table Joiner | text: Str | joins: Bool {
+  underscore | "_"       | true
+  hyphen     | "-"       | true
+  dot        | "."       | true
+  slash      | "/"       | true
+  doubled    | "__"      | false
+  space      | " "       | false
+  comma      | ","       | false
+  dash       | "–"       | false
+}
+
+data Side { neighbor: Neighbor, joiner: Joiner }
+
+fn Side.is_joined_word(self) -> Bool { @neighbor.is_word and @joiner.joins }
+
+fn between(before: Side, name: Str, after: Side) -> Text {
+  "({before.neighbor.text}{before.joiner.text}{name}{after.joiner.text}{after.neighbor.text})"
+}
+
+test "whatever is around a number, only a word makes it the name in a text, as a model says" (
+  before: Side,
+  after: Side,
+) with scenarios {
+  set_time_limit(120s)
+  (from, to) = each(("808", "909"), ("٨٠٨", "٩٠٩"), ("80-8", "90-9"), ("A-808", "A-909"))
+  (text, renamed) = (between(before, from, after), between(before, to, after))
+  is_name = from.has('A') or before.is_joined_word() or after.is_joined_word()
+  with_files([("old/text", text)], () => {
+    file_details.make_symlink(system.any_path(text), "old/link")
+    write_file("old/x {from}", "")
+    listed = run_command("old new --from {from} --to {to}").stdout.lines().map(line => Text(line))
+    expect read_file("new/text") == if is_name { renamed } else { text }
+    expect listed.count(line => line.ends_with(": it may be just a number")) == Int(not is_name)
+    expect file_details.link_target("new/link") == renamed.bytes
+    expect read_file("new/x {to}") == ""
+  })
+}
+
 // The rest of this file is a model of rules 4, 5 and 8, for any pair of names. Each word of an old
 // name starts with a letter that's nowhere else, so that a text has only the matches put in it.
 table Letter | small: Str | capital: Str {
