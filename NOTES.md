@@ -27,7 +27,8 @@
 16. Nothing that fits a `--skip` pattern is copied, and no other entry is lost by it.
 17. Without `--skip`, every answer is as it was before there was such an option, but for what the
     rules below change.
-18. A match in what README.md calls encoded data stays, and is listed, until I decide it.
+18. A match in what README.md calls encoded data, or one in a text that may be just a number, stays
+    and is listed until I decide it.
 
 ## Other rules
 Matching
@@ -53,6 +54,8 @@ Matching
 - Every name is found whether or not its accents are stored apart from their letters.
 - Encoded data is looked for in names and link targets as in text. Only `\r` or `\n` may begin the
   white space in a run of ASCII85, and that white space doesn't count toward its 60 characters.
+- The two letters that make a number a name may be of any script, and an accent isn't one of them.
+  A number that's left for another reason, such as naming a shared part, keeps that reason.
 
 Style
 - If the names have different numbers of words, the first new word follows the first old one, and

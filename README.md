@@ -131,6 +131,13 @@ base64`, if it's in one of these:
 A longer match is still replaced, as is one in shorter runs or in any other encoding. And a real name
 is left and listed if it's in such a run, as in a file name of 60 letters and underscores.
 
+**Numbers.** In a text, a match with no letter is left, and listed as `it may be just a number`,
+unless one `_`, `-`, `.` or `/` joins it to two or more letters, as in `TR-808` and `808.wav`. Either
+verb settles it. File names and link targets are renamed all the same.
+
+So `The 808 kick` and `808.h` are left for you to decide, while the number in `width-808` or `808/sec`
+is replaced, unlisted. A name with a letter, such as A-110, is never taken for a number.
+
 ## The list
 An old name of two or more words is left and listed where they're parted by characters that are
 neither letters nor digits, by `\n`, `\r` or `\t`, by references such as `&nbsp;`, or by tags, as in
@@ -217,7 +224,8 @@ The runtime checks on every file operation that nothing is written but the copy.
 The copy's text and the printed list are compared with a model, for drawn names in drawn styles,
 whole, buried and parted. That nothing else is taken for the name is tested against small models.
 Kept and longer names are tested with drawn punctuation. Drawn pictures are encoded in base64 and
-ASCII85, and have to stay as they are. Initials, clipped names, and the name in binary files and
+ASCII85, and have to stay as they are. Which matches may be just numbers is compared with a model.
+Initials, clipped names, and the name in binary files and
 other encodings are tested on examples.
 
 Nothing is proved about which paths in a text reach a shared part, miss the copy or can't be

@@ -11,6 +11,7 @@ import ./encodings
 import ./links { Layout }
 import ./matches { Match, Verdict }
 import ./mentions { KnownNames }
+import ./numbers
 import ./outcomes
 import ./places { Place, Trail }
 import ./plan { Entry, Move, Turn }
@@ -81,7 +82,13 @@ fn Job.find_in_file(self, folder: Place, text: [u8]) -> List<Match> {
 
   claim if succeeds { matches.are_in_order(text, result) }
 
-  // Following paths loses no match, and the maker is told of each verdict that it changes.
+  claim if succeeds {
+    every one in result {
+      not (one.verdict.is_replaced and numbers.may_be_number(text, one.span))
+    }
+  }
+
+  // Paths and numbers lose no match, and the maker is told of each verdict that they change.
   spec found_by_name = @decider.renamer.find(text)
   claim if succeeds {
     result.size == found_by_name.size and every i, one in result {
@@ -93,6 +100,7 @@ fn Job.find_in_file(self, folder: Place, text: [u8]) -> List<Match> {
   var found = @decider.renamer.find(text)
   for edit one in found {
     if one.verdict.is_replaced { one.verdict = @judge(folder, text, one) else one.verdict }
+    if one.verdict.is_replaced and numbers.may_be_number(text, one.span) { one.verdict = :number }
   }
 
   found

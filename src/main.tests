@@ -2120,6 +2120,19 @@ test "either verb settles a number" with scenarios {
   })
 }
 
+test "a number in a path keeps a shared part's reason, and is checked as decided" with scenarios {
+  with_files([("808/a.h", ""), ("old/808.h", ""), ("old/a", "../808/a.h")], () => {
+    write_file("old/src/user", "../808.h")
+    expect run_command("{number_clone} -n").stdout
+      == shared_line("a:1", "/808/a")
+        + broken_line("src/user:1", "../808.h")
+        + number_line("src/user:1", "/808")
+    write_file("d.txt", "change \"808\": it may be just a number")
+    expect run_command("{number_clone} --decide d.txt").stdout == shared_line("a:1", "/808/a")
+    expect read_file("new/src/user") == "../909.h"
+  })
+}
+
 // What may be beside a number, and what comes between them.
 table Neighbor | text: Str   | is_word: Bool {
   nothing      | ""          | false

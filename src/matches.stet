@@ -10,6 +10,7 @@ pub table Verdict | is_replaced: Bool | is_uncertain: Bool | reason: Str {
   lone_initials   | false             | true               | "it may be the name's initials"
   clipped         | false             | true               | "it may be short for the name"
   encoded         | false             | true               | "inside what looks like base64"
+  number          | false             | true               | "it may be just a number"
   longer_name     | false             | true               | "a longer name, which a folder beside the project has"
   maybe_longer    | true              | true               | "it may be part of a longer name"
   already_new     | false             | true               | "it's the new name already"
