@@ -49,6 +49,20 @@ test "a PDF is binary, and Latin-1 is text" with scenarios {
   })
 }
 
+test "a sample with the byte 127 is binary, as is a PDF with a late header" with scenarios {
+  (pdf, sample) = ("\r\n%PDF-1.4\n(Wave Folder)\n", "z}\u{7f}~\{Wf_x|\u{7f}}")
+  with_files([("old/a.pdf", pdf), ("old/b.raw", sample)], () => {
+    write_file("old/c.txt", "The Wave Folder manual begins with %PDF-1.4\n")
+    expect run_command(clone) == CommandResult {
+      stdout: "a.pdf: a binary file that still has the old name in it\n",
+      stderr: "reclone: made new: 1 replacement, 1 to check\n",
+    }
+
+    expect read_file("new/a.pdf") == pdf and read_file("new/b.raw") == sample
+    expect read_file("new/c.txt") == "The Ring Mod manual begins with %PDF-1.4\n"
+  })
+}
+
 test "history is left out" with scenarios {
   with_project(() => {
     write_file("old/.git/config", "url = wave-folder")
