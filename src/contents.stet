@@ -12,7 +12,15 @@ fn is_pdf(start: [u8]) -> Bool { start.starts_with("%PDF-") }
 // Returns the whole of a text file. For a binary file, it stops reading and returns none.
 pub fn read_if_text(file: io.File) -> List<u8>? {
   claim if succeeds and result is some(text) {
-    every byte in text { byte != 0 }
+    every byte in text { byte is 7..=13 | 26 | 27 | ' '..='~' | 128..=255 }
+  }
+
+  claim if succeeds and result is some(text) {
+    every at in 0..text.size {
+      if text[at..].starts_with("%PDF-") {
+        any byte in text[..at] { byte is not 9..=13 | ' ' }
+      }
+    }
   }
 
   var text = List<u8>(), at: Size = 0

@@ -63,6 +63,32 @@ test "a sample with the byte 127 is binary, as is a PDF with a late header" with
   })
 }
 
+test "each byte makes a file binary, or hides a PDF's header, just as README.md says"
+    with scenarios {
+  set_time_limit(120s)
+  (header, padding) = (each("", "%PDF-"), " ".repeat(each(0, 1)))
+  with_project(() => {
+    for byte in 0..256 {
+      write_file("old/{byte}", concat([padding, [u8(byte)], header, " wavefolder"]))
+    }
+
+    expect run_command(clone).exit_code == 0
+    for byte in 0..256 {
+      is_control = byte is 0..=6 | 14..=25 | 28..=31 | 127
+      is_binary = is_control or (header != "" and byte is 9..=13 | 32)
+      expect (read_file_bytes("new/{byte}") == read_file_bytes("old/{byte}")) == is_binary
+    }
+  })
+}
+
+test "a PDF is binary wherever a chunk ends before or in its header" with scenarios {
+  set_time_limit(120s)
+  data = "{"\n".repeat(each(1 << 14, 1 << 16, 1 << 18) - each(0, 2, 5))}%PDF- wavefolder"
+  with_files([("old/a", data)], () => {
+    expect run_command(clone).exit_code == 0 and read_file("new/a") == data
+  })
+}
+
 test "history is left out" with scenarios {
   with_project(() => {
     write_file("old/.git/config", "url = wave-folder")
