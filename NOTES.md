@@ -144,8 +144,7 @@ Skipping
   those that are checked.
 
 Files
-- A file is binary if it's a PDF or has a control character that text doesn't use, so UTF-16 is
-  binary. One that has the full old name in it is listed.
+- UTF-16 is binary. A binary file that has the full old name in it is listed.
 - Any other file is text, whatever its encoding. The new name is written in UTF-8. An old name with
   letters outside ASCII is only renamed in UTF-8. A file that has it in Latin-1 or UTF-16 is listed.
 - A text file is held in memory, one at a time.

@@ -138,6 +138,13 @@ verb settles it. File names and link targets are renamed all the same.
 So `The 808 kick` and `808.h` are left for you to decide, while the number in `width-808` or `808/sec`
 is replaced, unlisted. A name with a letter, such as A-110, is never taken for a number.
 
+**Binary files.** A file is copied byte for byte if it has a control character that text doesn't use
+(the bytes 0 to 6, 14 to 25, 28 to 31 and 127), or has `%PDF-` with only white space before it.
+
+Any other file is edited as text, even a raw sample that happens to have none of those bytes, or a
+PDF with something else before its header. And one stray control character makes a source file
+binary, which is then listed only if it has the full old name.
+
 ## The list
 An old name of two or more words is left and listed where they're parted by characters that are
 neither letters nor digits, by `\n`, `\r` or `\t`, by references such as `&nbsp;`, or by tags, as in
@@ -213,7 +220,8 @@ The copy
   swaps those for their replacements, and changes no other byte.
 - Unless the copy is refused, each entry that was found and isn't skipped has a path of its own in
   the plan. Some, such as `.git` and pipes, are then listed and not copied.
-- What's renamed as text has no zero byte. The rest of telling text from binary is only tested.
+- What's renamed as text has none of the bytes that make a file binary, and no `%PDF-` with only
+  white space before it. That every other file is taken for text is only tested.
 - A dry run or a sheet writes no file, and a real run writes only by saving the copy.
 - When a link is mended, the route that's worked out from one folder to another ends at that folder.
   Choosing the two folders is only tested, so it isn't proved that a link still works.

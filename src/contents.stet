@@ -4,7 +4,9 @@ import ./encodings
 import ./renamer { Renamer }
 
 // Text has no control characters but bell, backspace, white space, DOS's end mark and escape.
-fn is_binary_byte(byte: u8) -> Bool { byte is 0..=6 | 14..=25 | 28..=31 }
+fn is_binary_byte(byte: u8) -> Bool { byte is 0..=6 | 14..=25 | 28..=31 | 127 }
+
+const white_space = ascii_set(" \t\n\u{b}\u{c}\r")
 
 // A PDF may look like text, but it has a table of offsets that a longer name would spoil.
 fn is_pdf(start: [u8]) -> Bool { start.starts_with("%PDF-") }
@@ -23,11 +25,12 @@ pub fn read_if_text(file: io.File) -> List<u8>? {
     }
   }
 
-  var text = List<u8>(), at: Size = 0
+  var text = List<u8>(), at: Size = 0, blank_end: Size = 0
   while file.next_at(edit at) is some(chunk) {
     if chunk.any(is_binary_byte) { return none }
     text.extend(chunk)
-    if is_pdf(text) { return none }
+    blank_end = text.skip(blank_end, white_space)
+    if is_pdf(text[blank_end..]) { return none }
   }
 
   text
