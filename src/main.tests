@@ -2224,6 +2224,19 @@ test "whatever is around a number, only a word makes it the name in a text, as a
   })
 }
 
+test "an unquoted path with & or brackets keeps a shared part's name" with scenarios {
+  text = "../shared/R&D/wavefolder.h\n../shared/panel(wavefolder).svg\n"
+  with_files([("shared/R&D/wavefolder.h", ""), ("shared/panel(wavefolder).svg", "")], () => {
+    write_file("old/parts.txt", text)
+    expect run_command(clone) == CommandResult {
+      stdout: shared_line("parts.txt:1", "D/wavefolder") + shared_line("parts.txt:2", "wavefolder"),
+      stderr: "reclone: made new: 0 replacements, 2 to check\n",
+    }
+
+    expect read_file("new/parts.txt") == text
+  })
+}
+
 // The rest of this file is a model of rules 4, 5 and 8, for any pair of names. Each word of an old
 // name starts with a letter that's nowhere else, so that a text has only the matches put in it.
 table Letter | small: Str | capital: Str {
