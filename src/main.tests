@@ -2237,6 +2237,70 @@ test "an unquoted path with & or brackets keeps a shared part's name" with scena
   })
 }
 
+// What a text may have on each side of an unquoted path.
+table Frame | before: Str | after: Str {
+  nothing   | ""          | ""
+  call      | "f(g("      | "), 1)"
+  markdown  | "[a/b]("    | ")."
+  commands  | "cd a/b&&"  | "&"
+  sentence  | "\"see "    | " too\""
+}
+
+// The ways to the folder `shared`, in a project that has the links `lib` and `R&D` to it.
+table WayToShared | text: Str {
+  up              | "../shared"
+  link            | "lib"
+  punctuated_link | "R&D"
+  variable        | "$(HERE)/../shared"
+  quoted_variable | `"$HERE"/../shared`
+  flag            | "-I../shared"
+  absolute        | "/here/shared"
+  home            | "~/shared"
+}
+
+table NamePart | text: Str {
+  nothing      | ""
+  ampersand    | "R&D-"
+  bracketed    | "(A)"
+  opening      | "_a("
+  closing      | ")_"
+  spaced       | `\ &\ `
+}
+
+data PunctuatedPath {
+  way: WayToShared,
+  frame: Frame,
+  parts: [NamePart; 3],
+  is_in_folder_name: Bool,
+}
+
+fn PunctuatedPath.below(self, name: Str) -> Text {
+  ending = if @is_in_folder_name { "/table.h" } else { ".h" }
+  "dsp{@parts[0].text}/{@parts[1].text}{name}{@parts[2].text.replace("R", "-R")}{ending}"
+}
+
+test "wherever an unquoted path has & or brackets, a shared part keeps its name, even if it's decided" (
+  drawn: PunctuatedPath,
+  is_buried: Bool,
+) with scenarios {
+  set_time_limit(120s)
+  file = drawn.below(if is_buried { "libwavefolder" } else { "wavefolder" })
+  line = "{drawn.frame.before}{drawn.way.text}/{file}{drawn.frame.after}"
+  with_files([("old/user", line), ("d.txt", "")], () => {
+    // The project's namesake keeps the name from being learned as a shared one.
+    for top in ["shared", "old/doc"] { write_file("{top}/{file.replace(`\ `, " ")}", "") }
+    for link in ["old/lib", "old/R&D"] {
+      file_details.make_symlink("../shared", system.any_path(link))
+    }
+
+    sheet = run_command("HOME=/here {clone} --sheet --skip doc").stdout
+    if is_buried { write_file("d.txt", sheet.replace("leave ", "change ")) }
+    listed = run_command("HOME=/here {decide} --skip doc").stdout
+    expect read_file("new/user") == line
+    expect listed.lines().count(entry => entry.ends_with(": it names a shared part")) == 1
+  })
+}
+
 // The rest of this file is a model of rules 4, 5 and 8, for any pair of names. Each word of an old
 // name starts with a letter that's nowhere else, so that a text has only the matches put in it.
 table Letter | small: Str | capital: Str {
