@@ -78,6 +78,8 @@ Longer names and shared parts
 - A path is read in the widest way that leads to something: as all that's in its quotes, then with
   its backslashes, `%` escapes and `&amp;`, and then as far as the nearest space or punctuation.
   Last, its name is cut at punctuation after the match, as in `wavefolder.h#top`.
+- An unquoted path is also read past `&`, `(` and `)`, but that only counts if it leads to a shared
+  part or into a folder that can't be searched. `&&` and a variable's bracket always end it.
 - A path may begin with `-I`, `-L` or an option's `=`, and with a variable, which stands for those
   same folders. It's written with `$`, or as `@HERE@` or `%HERE%`, and `$(HERE)` may end in its own
   slash. `~` and `$HOME` are tried as the home folder. Any other flag, or a mark such as `@` or

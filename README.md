@@ -108,11 +108,13 @@ listed if from the copy it won't reach the same shared part, or the copy's versi
 
 A path may have `\` or `\\` for its slashes. It may have spaces if it fills a pair of double or
 single quotes on one line, if a name is quoted as in `../'Shared Parts'/x`, or if each is written as
-`\ ` or `%20`. Any other space ends a path, unless it's within the old name itself.
+`\ ` or `%20`. Any other space ends a path, unless it's within the old name itself. A path to a
+shared part that exists may have `&`, `(` and `)` with no quotes, as `../shared/R&D/wavefolder.h` has.
 
 These are out of reach, so check them yourself:
 - A path that's joined from several strings.
 - An unquoted path with spaces. The match in `../Shared Parts/wavefolder.h` is renamed, unlisted.
+  So is one in an unquoted path with other punctuation, as in `../shared/a,b/wavefolder.h`.
 - A name whose own letters are escaped, as in `%C3%89cho`, or in an old encoding other than Latin-1.
 - Whether a path that begins with a plain name, such as `src/../../shared`, works from the copy.
   That includes `src/wavefolder.h`, if you decide one way for it and another for the file's name.

@@ -2237,6 +2237,34 @@ test "an unquoted path with & or brackets keeps a shared part's name" with scena
   })
 }
 
+test "an unquoted path with & may have backslashes, and brackets aren't a variable's"
+    with scenarios {
+  line = each(`..\shared\R&D\wavefolder.h`, "../shared/(old)/wavefolder.h")
+  with_files([("shared/R&D/wavefolder.h", ""), ("shared/(old)/wavefolder.h", "")], () => {
+    write_file("old/wavefolder.h", "")
+    expect last_reason(line) == "it names a shared part"
+  })
+}
+
+test "& and brackets end a path that leads to no shared part with them" with scenarios {
+  line = each(
+    "f(WaveFolder)",
+    "../shared/f(WaveFolder)",
+    "../shared/notes&wavefolder.h",
+    "../shared/R&D/wavefolder.h",
+    "(../shared/notes)(shared/wavefolder.h)",
+  )
+
+  with_project(() => { expect last_reason(line) == "the name" })
+}
+
+test "an unquoted path with & into a folder that can't be read keeps its name" with scenarios {
+  with_locked_folder(0o000, "../shared/R&D/wavefolder.h", () => {
+    expect run_command(clone).stdout
+      == "user:1: left \"D/wavefolder\": a path into a folder that can't be read\n"
+  })
+}
+
 // What a text may have on each side of an unquoted path.
 table Frame | before: Str | after: Str {
   nothing   | ""          | ""

@@ -3,8 +3,9 @@ import unicode
 import ./links { Layout }
 import ./matches { Match, Verdict }
 import ./places { Place }
-import ./readings { Mention }
+import ./readings { Breadth, Mention }
 import ./unknown_ways
+import ./words { Span }
 
 // The names of the project's entries, and the names that only shared parts have.
 pub data KnownNames { own: Set<Text>, shared: Set<Text> }
@@ -150,6 +151,21 @@ fn Search.first_owner(
   if known.has_shared_file(mentions) { :shared } else { none }
 }
 
+// Backslashes are only read as slashes if the path leads nowhere otherwise.
+fn Search.owner_around(
+  edit self,
+  known: KnownNames,
+  file_folder: [Text],
+  text: [u8],
+  span: Span,
+  breadth: Breadth,
+) -> Owner? {
+  mentions = readings.mentions_around(text, span, breadth)
+  if @first_owner(known, file_folder, mentions) is some(owner) { return owner }
+  slashed = readings.slashed_mentions_around(text, span, breadth)
+  @first_owner(known, file_folder, slashed.filter(other => not mentions.has(other)))
+}
+
 // Returns a verdict for a match that names a shared part, or may, or whose path won't reach the
 // copy or can't be followed. `file_folder` is where the text is.
 pub fn judge(
@@ -163,17 +179,18 @@ pub fn judge(
   claim if succeeds and result is some(verdict) { verdict.is_uncertain }
 
   span = found.span
-  mentions = readings.mentions_around(text, span)
-  var search = Search { layout, renamed_top }
-  var owner = search.first_owner(known, file_folder, mentions)
-  if owner is none {
-    slashed = readings.slashed_mentions_around(text, span).filter(other => not mentions.has(other))
-    owner = search.first_owner(known, file_folder, slashed)
+  var search = Search { layout, renamed_top }, wider = Search { layout, renamed_top }
+  owner = search.owner_around(known, file_folder, text, span, :usual)
+
+  // Only a shared part shows that & or a bracket is in a name.
+  if owner != :shared
+      and wider.owner_around(known, file_folder, text, span, :punctuated) == :shared {
+    return :shared_part
   }
 
   verdict = match owner {
     some(found_owner) => found_owner.verdict
-    none if search.was_denied => :unreadable
+    none if search.was_denied or wider.was_denied => :unreadable
     none => search.folder_owner.verdict_if_missing
   }
 

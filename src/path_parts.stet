@@ -61,7 +61,7 @@ pub fn variable_end(text: [u8], start: Size) -> Size? {
 }
 
 // Returns where a variable in brackets starts, if one ends at `end`.
-fn variable_start(text: [u8], end: Size) -> Size? {
+pub fn variable_start(text: [u8], end: Size) -> Size? {
   var depth = 0
   for at in reverse max(end - longest_name, 1)..end {
     depth -= opened_count(text[at])

@@ -1,5 +1,6 @@
 // The ways to read the path around a match, since a text doesn't say how it's quoted or escaped.
 import system
+import ./path_parts
 import ./places { longest_name, longest_path }
 import ./words { Span }
 
@@ -113,16 +114,55 @@ pub fn without_escapes(written: [u8]) -> List<u8> {
   path.replace("&amp;", "&")
 }
 
-// A text doesn't say whether its quotes hold a path or a sentence, or whether %20 is a space. So
-// this returns each way to read the path around a match, with the widest first.
-pub fn mentions_around(text: [u8], span: Span) -> List<Mention> {
-  line = line_around(text, span)
+fn usual_extents(text: [u8], line: Span, span: Span) -> List<Span> {
   var extents = quoted_extents(text, line, span, '"') + quoted_extents(text, line, span, '\'')
   escaped = escaped_extent(text, line, span)
   extents.extend([with_earlier_pieces(text, line, escaped), escaped])
   extents.push(unquoted_extent(text, line, span, at => path_ends.has(text[at])))
-  extents.dedup()
+  extents
+}
 
+const name_punctuation = ascii_set("&()")
+
+// Returns false for the punctuation of && or a variable, and for what comes just before a path.
+fn may_punctuate_name(text: [u8], at: Size) -> Bool {
+  if text[at] == ')' { return path_parts.variable_start(text, at + 1) is none }
+  name_punctuation.has(text[at])
+    and not text[..at + 1].ends_with("&&")
+    and not text[at + 1..].starts_with("..")
+}
+
+// Returns where an unquoted path may lie if its names have & or brackets, as R&D/panel(old).svg
+// has.
+fn punctuated_extents(text: [u8], line: Span, span: Span) -> List<Span> {
+  if not text[line.start..span.start].has('/') { return [] }
+  widest = unquoted_extent(text, line, span, at => {
+    path_ends.has(text[at]) and text.get(at - 1) != '\\' and not may_punctuate_name(text, at)
+  })
+
+  // Any of the first name's punctuation may be what comes before the path, as in f(lib/R&D/x).
+  slash = widest.start + (text[widest.start..span.start].find('/') else return [])
+  var extents: List<Span> = [with_earlier_pieces(text, line, widest), widest]
+  for at in max(widest.start, slash - longest_name)..slash {
+    if name_punctuation.has(text[at]) { extents.push(Span { ..widest, start: at + 1 }) }
+  }
+
+  extents.filter(extent => extent.of(text).find_in(name_punctuation) is not none)
+}
+
+// Most & and brackets are code, so the readings that take them for part of a name are kept apart.
+pub type Breadth = usual | punctuated
+
+// A text doesn't say whether its quotes hold a path or a sentence, or whether %20 is a space. So
+// this returns each way to read the path around a match, with the widest first.
+pub fn mentions_around(text: [u8], span: Span, breadth: Breadth) -> List<Mention> {
+  line = line_around(text, span)
+  var extents = match breadth {
+    :usual => usual_extents(text, line, span)
+    :punctuated => punctuated_extents(text, line, span)
+  }
+
+  extents.dedup()
   var mentions = List<Mention>()
   for extent in extents {
     written = extent.of(text)
@@ -158,12 +198,12 @@ fn with_slashes(written: [u8]) -> List<u8> {
 }
 
 // Returns the ways to read the path around a match, if its backslashes stand for slashes.
-pub fn slashed_mentions_around(text: [u8], span: Span) -> List<Mention> {
+pub fn slashed_mentions_around(text: [u8], span: Span, breadth: Breadth) -> List<Mention> {
   line = line_around(text, span)
   if not text[line.start..span.start].has('\\') { return [] }
   (before, matched) = (with_slashes(text[line.start..span.start]), span.of(text))
   slashed = concat([before, matched, with_slashes(text[span.end..line.end])])
-  mentions_around(slashed, Span { start: before.size, end: before.size + matched.size })
+  mentions_around(slashed, Span { start: before.size, end: before.size + matched.size }, breadth)
 }
 
 fn add_decoded(edit mentions: List<Mention>, context: Context, path: [u8]) {
