@@ -2329,6 +2329,45 @@ test "wherever an unquoted path has & or brackets, a shared part keeps its name,
   })
 }
 
+fn with_shared_variants(scene: fn()) {
+  names = ["old_wavefolder.h", "stm_wavefolder.ld", "util.h", "wavefolder.h", "v1/wavefolder.h"]
+  with_files([], () => {
+    for name in names { write_file("shared/{name}", "") }
+    scene()
+  })
+}
+
+test "a match after a wildcard in a shared folder is renamed and listed" with scenarios {
+  text = [
+    `cp ../shared/*_wavefolder.h .`,
+    `ld ../shared/${MCU}_wavefolder.ld`,
+    `ld ../shared/$(MCU)_wavefolder.ld`,
+    `cp ../shared/{util,wavefolder}.h .`,
+    `cp ../shared/v?/wavefolder.h .`,
+    `cp ../shared/v[12]/wavefolder.h .`,
+    `f(WaveFolder)`,
+    `ld ../shared/util.h ${MCU}_wavefolder.ld`,
+  ].join("\n")
+  with_shared_variants(() => {
+    write_file("old/b.sh", text)
+    expect run_command(clone) == CommandResult {
+      stdout: """
+        b.sh:1: changed "_wavefolder" to "_ringmod": {unfollowed}
+        b.sh:2: changed "_wavefolder" to "_ringmod": {unfollowed}
+        b.sh:3: changed "_wavefolder" to "_ringmod": {unfollowed}
+        b.sh:4: changed "wavefolder" to "ringmod": {unfollowed}
+        b.sh:5: changed "/wavefolder" to "/ringmod": {unfollowed}
+        b.sh:6: changed "/wavefolder" to "/ringmod": {unfollowed}
+
+        """,
+      stderr: "reclone: made new: 8 replacements, 6 to check\n",
+    }
+
+    expect read_file("new/b.sh")
+      == text.replace("wavefolder", "ringmod").replace("WaveFolder", "RingMod")
+  })
+}
+
 // The rest of this file is a model of rules 4, 5 and 8, for any pair of names. Each word of an old
 // name starts with a letter that's nowhere else, so that a text has only the matches put in it.
 table Letter | small: Str | capital: Str {
