@@ -2368,6 +2368,49 @@ test "a match after a wildcard in a shared folder is renamed and listed" with sc
   })
 }
 
+// Each stands for a file that `with_shared_variants` makes.
+table Wildcard | text: Str {
+  star         | `*_wavefolder.h`
+  marks        | `???_wavefolder.*`
+  set          | `ol[!a-c]_wavefolder.h`
+  braces       | `${MCU}_wavefolder.ld`
+  brackets     | `$(MCU)_wavefolder.ld`
+  call         | `$(call chip,a b)_wavefolder.ld`
+  last_item    | `{util,wavefolder}.h`
+  first_item   | `{wavefolder,util}.h`
+  nested_item  | `{util,{old,stm}_wavefolder}.h`
+  list_before  | `{old,stm}_wavefolder.h`
+  folder_mark  | `v?/wavefolder.h`
+  folder_set   | `v[12]/wavefolder.h`
+  folder_list  | `{v1,v2}/wavefolder.h`
+}
+
+// Returns a drawn path to a folder, with a wildcard after it.
+fn DrawnPath.with_wildcard(self, folder: Str, wildcard: Wildcard) -> Text {
+  plain = DrawnPath { ..self, tail: :nothing }
+  plain.line("{folder}/xyz").replace("xyz", @slashed(wildcard.text))
+}
+
+test "however a path reaches a shared folder, a match after a wildcard is renamed and listed" (
+  drawn: DrawnPath,
+  wildcard: Wildcard,
+  is_linked: Bool,
+) with scenarios {
+  set_time_limit(120s)
+  folder = spaced([], "dsp", drawn.folder_words)
+  line = drawn.with_wildcard("{if is_linked { "lib" } else { "../shared" }}/{folder}", wildcard)
+  with_files([("old/user", line), ("old/wavefolder.h", "")], () => {
+    for name in ["old_wavefolder.h", "stm_wavefolder.ld", "wavefolder.h", "v1/wavefolder.h"] {
+      for top in ["shared/{folder}", "old/doc"] { write_file("{top}/{name}", "") }
+    }
+
+    file_details.make_symlink("../shared", "old/lib")
+    listed = run_command(clone).stdout
+    expect read_file("new/user") == line.replace("wavefolder", "ringmod")
+    expect listed.lines().size == 1 and listed.ends_with(": {unfollowed}\n")
+  })
+}
+
 // The rest of this file is a model of rules 4, 5 and 8, for any pair of names. Each word of an old
 // name starts with a letter that's nowhere else, so that a text has only the matches put in it.
 table Letter | small: Str | capital: Str {
