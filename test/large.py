@@ -47,5 +47,5 @@ for path in paths("new"):
 patterns = [f"*.{number}" for number in range(50)] + ["*r*/" * 100 + "x", "*_*", "*.*", "runs"]
 flags = [f"--skip={pattern}" for pattern in patterns + ["gaps", "open_tags", "slashes"]]
 listed = subprocess.check_output([os.environ["PROGRAM"], "old", "less", "--all"] + names + flags)
-assert listed.count(b"given to --skip") == 61
+assert listed.count(b"given to --skip") == 62
 assert paths("less") == ["ringmod/" * 150 + "deep"]
