@@ -4,6 +4,10 @@
 - What should become of a link that leads to something skipped? It can't reach the copy's version,
   as rule 6 asks, since rule 16 says that there's none. For now it's treated as a link to `.git` is:
   it's copied with its target renamed, and listed. It works again if a build makes that file.
+- Should `lib/v?/wavefolder.h` be renamed where `lib` links to a shared folder, and only that has a
+  `wavefolder.h`? The ticket about damaged copies asks for such paths to be renamed and listed, even
+  through a link. But this one works in the copy, and rule 7 keeps the name. So for now it's left, and
+  listed as a shared part, as `lib/*/wavefolder.h` is.
 
 ## Rules that must always hold
 1. My old module, my shared parts and anything else that I already have are never changed.
@@ -94,6 +98,12 @@ Longer names and shared parts
   `*` in it, the match is renamed and listed, unless it's listed for another reason. In quotes,
   only the folders before the first space count, and those after the last. A variable that comes
   after a plain folder never stands for the project's.
+- A path with a wildcard before its match is listed as one that can't be followed if the folder
+  before the wildcard is shared or can't be searched, or if it fits an entry of a shared folder. It's
+  also listed if it begins with a variable and fits nothing of the project's. A match that's left, or
+  is uncertain by its spelling, keeps its own reason.
+- To fit entries, every wildcard is taken as `*`, and so is what follows the match. With a space
+  that isn't escaped, as in `"../shared/*.c wavefolder.c"`, the path only counts if it fits.
 - A path that begins with `../`, `/` or `~/` is checked, with or without the old name, if it leads
   to something or into a folder that exists. It's listed if it won't reach the same shared part, or
   the copy's version of the project's own entry, unless one of its matches is still uncertain and

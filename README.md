@@ -100,6 +100,15 @@ A path that leads to a shared part keeps its name, and is listed. So does one in
 can't be read. A match in a path that can't be followed, such as `$PARTS/wavefolder.h`,
 `../shared/*/wavefolder.h` or a URL, is renamed and listed.
 
+So is a match that comes after `*`, `?`, `[12]` or a variable in brackets, or in or after a list in
+braces, if the path leads to a shared folder by any way, even through a link:
+
+    ../shared/*_wavefolder.h    lib/${MCU}_wavefolder.ld    ../shared/{util,wavefolder}.h
+
+Such a path to the project's own files isn't listed, since they're renamed too. Nor is a name with
+no folder, such as `${MCU}_wavefolder.ld`. And the whole name of a file that only a linked shared
+folder has is left and listed wherever it is, so `lib/v?/wavefolder.h` then still works.
+
 Each path that begins with `../`, `/` or `~/`, after any flag or variable, is checked whether or not
 it has the old name. It's skipped unless it leads to something, or into a folder that exists. It's
 listed if from the copy it won't reach the same shared part, or the copy's version of your own file:
@@ -240,7 +249,7 @@ other encodings are tested on examples.
 
 Nothing is proved about which paths in a text reach a shared part, miss the copy or can't be
 followed. That's tested on examples, on drawn ways of writing a path, by having a shell run a copied
-script, and by having the kernel follow random paths from the project and from the copy. Folders
+script and expand random wildcards, and by having the kernel follow random paths from the project and from the copy. Folders
 that can't be read are tested on a simulated disk.
 
 Decisions are compared with models, for drawn places and for drawn names in drawn styles. That an

@@ -1144,6 +1144,14 @@ const scraps: List<Text> = [
   ".",
   "%20",
   "é",
+  "?",
+  "[",
+  "]",
+  "\{",
+  ",",
+  "}",
+  "&",
+  "(",
 ]
 
 type Scrap = Int where 0 <= it < scraps.size
@@ -2365,6 +2373,78 @@ test "a match after a wildcard in a shared folder is renamed and listed" with sc
 
     expect read_file("new/b.sh")
       == text.replace("wavefolder", "ringmod").replace("WaveFolder", "RingMod")
+  })
+}
+
+// Returns what the list says of the last match in src/user, in a project with links and namesakes.
+fn reason_among_variants(line: Str) -> Text {
+  for name in ["my wavefolder.h", "my_wavefolder.c", "v1/wavefolder.h", "src/v1/wavefolder.h"] {
+    write_file("old/{name}", "")
+  }
+
+  for name in ["R&D/a", "locked/dsp/a", "v1/my wavefolder.h"] { write_file("shared/{name}", "") }
+  file_details.chmod("shared/locked", 0o000)
+  file_details.make_symlink("../shared", "old/lib")
+  file_details.make_symlink("../../shared/v1", "old/src/v2")
+  write_file("old/src/user", line)
+  listed = run_command("HOME=/here {clone} --all -n").stdout.lines()
+  entry = listed.last_where(one => one.starts_with("src/user:1: ")) else panic("it has a match")
+  entry.cut_last(':').1?.trim() else panic("a line of the list has a reason")
+}
+
+test "a wildcard is listed wherever it may lead to a shared part" with scenarios {
+  line = each(
+    "src/v?/wavefolder.h",
+    "l?b/wavefolder.h",
+    "\{src,lib}/*_wavefolder.h",
+    "\{../shared,../gone}/wavefolder.h",
+    "../sha[r]ed/wavefolder.h",
+    "~/shared/*_wavefolder.h",
+    "../shared/none_*_wavefolder.x",
+    "../shared/R&D/*_wavefolder.h",
+    "../shared/locked/dsp/*_wavefolder.h",
+    "../shared/$(ARCH)/v?/wavefolder.h",
+    "$PARTS/w?/wavefolder.h",
+    "$(PARTS)/\{util,gone_wavefolder}.ld",
+    "$(wildcard ../shared/*_wavefolder.h)",
+    `\input{../shared/*_wavefolder}`,
+    `../shared/"$MCU"_wavefolder.ld`,
+    `"../shared/"{util,wavefolder}.h`,
+    `"../shared/v?/my wavefolder.h"`,
+    "../shared/* Wave Folder ../shared/*_Wave Folder.svg",
+  )
+
+  with_shared_variants(() => { expect reason_among_variants(line) == unfollowed })
+}
+
+test "a wildcard that's no part of a path to a shared part changes nothing" with scenarios {
+  line = each(
+    "$\{MCU}_wavefolder.ld",
+    "./*_wavefolder.c",
+    "../*_wavefolder.c",
+    "v1/\{a,wavefolder}.h",
+    "v[1]/gone_wavefolder.h",
+    "$(HERE)/v1/\{a,wavefolder}.h",
+    "../gone/*_wavefolder.h",
+    "../shared/$\{WAVE_FOLDER_CHIP}.ld",
+    "../shared/*.h wavefolder.h",
+    `SOURCES="../shared/*.h wavefolder.h"`,
+    `"../shared/*.h $HERE/v1/wavefolder.h"`,
+    "[../shared/util.h](wavefolder.h)",
+    `\href{../shared/util.h}{Wave Folder}`,
+    "/*WaveFolder*/ a/b[i].WaveFolder",
+  )
+
+  with_shared_variants(() => { expect reason_among_variants(line) == "the name" })
+}
+
+test "the bare name of a file in a linked shared folder stays after a wildcard too" with scenarios {
+  line = "lib/{each("*", "v?", "v[12]")}/wavefolder.h"
+  with_shared_variants(() => {
+    write_file("old/user", line)
+    file_details.make_symlink("../shared", "old/lib")
+    expect run_command(clone).stdout == shared_line("user:1", "/wavefolder")
+    expect read_file("new/user") == line
   })
 }
 

@@ -5,6 +5,7 @@ import ./matches { Match, Verdict }
 import ./places { Place }
 import ./readings { Breadth, Mention }
 import ./unknown_ways
+import ./wildcards { Marked }
 import ./words { Span }
 
 // The names of the project's entries, and the names that only shared parts have.
@@ -102,10 +103,10 @@ fn Search.parents(
   edit self,
   known: KnownNames,
   file_folder: [Text],
-  mention: Mention,
+  folders: [Text],
 ) -> List<Parent> {
   var found = List<Parent>()
-  for folder in mention.folders.flat_map(written => known.with_unmarked(written)) {
+  for folder in folders.flat_map(written => known.with_unmarked(written)) {
     if not known.may_be_folder(folder) { continue }
     path = with_home(folder)
     for start in [file_folder, @layout.project[..]] {
@@ -127,7 +128,7 @@ fn Search.first_owner(
 ) -> Owner? {
   var missed = List<(Size, Parent)>()
   for index, mention in mentions {
-    for parent in @parents(known, file_folder, mention) {
+    for parent in @parents(known, file_folder, mention.folders) {
       if @owner(parent, mention.name) is some(owner) { return owner }
       missed.push((index, parent))
 
@@ -166,6 +167,44 @@ fn Search.owner_around(
   @first_owner(known, file_folder, slashed.filter(other => not mentions.has(other)))
 }
 
+// Returns true if a path with a wildcard may stand for a shared part. The project's own entries
+// that fit it are renamed as it is.
+fn Search.may_fit_shared(
+  edit self,
+  known: KnownNames,
+  file_folder: [Text],
+  marked: Marked,
+) -> Bool {
+  mentions = marked.mentions()
+  if mentions.is_empty() { return false }
+  if unknown_ways.interrupt_path(marked.line, marked.span) { return true }
+
+  is_way_unknown = unknown_ways.come_before(marked.line, marked.span, may_have_spaces: false)
+  var is_path = false, fits_own = false
+  for mention in mentions {
+    for folder in mention.folders.filter(written => known.may_be_folder(written)) {
+      pattern = marked.pattern(folder, mention) else continue
+      is_path = is_path or not pattern.has_spaces
+      parents = @parents(known, file_folder, [pattern.folder])
+
+      // A folder may be large, so it's only listed if that could change the answer.
+      stays_inside = pattern.names.size == 1 and parents.all(parent => @layout.is_own(parent.place))
+      if stays_inside and not is_way_unknown { continue }
+      for parent in parents {
+        if not pattern.has_spaces and not @layout.is_own(parent.place) { return true }
+        holders = pattern.holders(parent.place)
+        if holders.any(holder => not @layout.is_own(holder)) { return true }
+        if not holders.is_empty() {
+          fits_own = true
+          break
+        }
+      }
+    }
+  }
+
+  is_path and not fits_own and (is_way_unknown or @was_denied)
+}
+
 // Returns a verdict for a match that names a shared part, or may, or whose path won't reach the
 // copy or can't be followed. `file_folder` is where the text is.
 pub fn judge(
@@ -194,14 +233,17 @@ pub fn judge(
     none => search.folder_owner.verdict_if_missing
   }
 
-  if verdict is not none or found.verdict.is_uncertain { return verdict }
+  if found.verdict.is_uncertain or verdict is not none | some(:outside) { return verdict }
 
   // A file of the project's may only be a namesake, if the path to it was cut at a variable.
   is_unfollowed = if owner is none {
-    unknown_ways.come_before(text, span, may_have_spaces: not search.met_sentence)
+    verdict is none
+      and unknown_ways.come_before(text, span, may_have_spaces: not search.met_sentence)
   } else {
     unknown_ways.interrupt_path(text, span)
   }
 
-  if is_unfollowed { :unfollowed } else { none }
+  if is_unfollowed { return :unfollowed }
+  marked = wildcards.marked(text, span) else return verdict
+  if search.may_fit_shared(known, file_folder, marked) { :unfollowed } else { verdict }
 }

@@ -9,7 +9,7 @@ pub type Origin = project | root | home | home_or_project
 pub data Start { at: Size, first: Size, origin: Origin, quote: u8? }
 
 // Returns true if a name that starts at `at` comes after another of the same path.
-fn is_inside_path(text: [u8], at: Size) -> Bool {
+pub fn is_inside_path(text: [u8], at: Size) -> Bool {
   slash = if is_quote(text, at - 1) { at - 2 } else { at - 1 }
   if not is_slash(text, slash) { return false }
   is_comment = text[..slash + 1].ends_with("//")

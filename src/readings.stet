@@ -147,7 +147,10 @@ fn punctuated_extents(text: [u8], line: Span, span: Span) -> List<Span> {
     if name_punctuation.has(text[at]) { extents.push(Span { ..widest, start: at + 1 }) }
   }
 
-  extents.filter(extent => extent.of(text).find_in(name_punctuation) is not none)
+  // The usual readings have the rest, such as the path of a Markdown link.
+  extents.filter(
+    extent => extent.of(text).trim_end_chars(")").find_in(name_punctuation) is not none
+  )
 }
 
 // Most & and brackets are code, so the readings that take them for part of a name are kept apart.

@@ -26,7 +26,7 @@ spec fn means(pattern: [u8], text: [u8]) -> Bool {
 }
 
 // Takes time in proportion to the two sizes multiplied, however many stars there are.
-fn stands_for(pattern: [u8], text: [u8]) -> Bool {
+pub fn stands_for(pattern: [u8], text: [u8]) -> Bool {
   claim result == means(pattern, text)
 
   // Most names are ruled out by their last byte.

@@ -26,6 +26,7 @@ def fill(top, flat, pascal):
     write(f"{top}/table.js", (f"'a/b',[{pascal}{',[1]' * 80}]," * 20 + "'x'\n").encode() * 500)
     write(f"{top}/all.d", b" /usr/include/stdio.h $(OUT)/a.o ../shared/knobs.h \\\n" * 300_000)
     write(f"{top}/slashes", b"".join(run * 300_000 for run in [b"../", b' "/a', b"$(a)/", b"\\"]))
+    write(f"{top}/lists", f"v?/{{a,[1]({flat})}}/*_{flat}&".encode() * 5000)
     write(f"{top}/panel.eps", b"\n ".join([b"9jqo^Blb,F(f" * 6] * 200_000) + b"~>" * 100_000)
     write(f"{top}/{'/'.join([flat] * 150)}/deep", flat.encode())
 
@@ -45,7 +46,7 @@ for path in paths("new"):
 
 # Each entry is compared with many patterns, of which one has stars to slow that down.
 patterns = [f"*.{number}" for number in range(50)] + ["*r*/" * 100 + "x", "*_*", "*.*", "runs"]
-flags = [f"--skip={pattern}" for pattern in patterns + ["gaps", "open_tags", "slashes"]]
+flags = [f"--skip={pattern}" for pattern in patterns + ["gaps", "lists", "open_tags", "slashes"]]
 listed = subprocess.check_output([os.environ["PROGRAM"], "old", "less", "--all"] + names + flags)
-assert listed.count(b"given to --skip") == 62
+assert listed.count(b"given to --skip") == 63
 assert paths("less") == ["ringmod/" * 150 + "deep"]

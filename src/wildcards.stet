@@ -1,0 +1,132 @@
+// Paths in which something before the match stands for several names: `*`, `?`, `[12]`, `{a,b}`, or
+// a variable in the match's own name. That punctuation ends any other path, so each is swapped for
+// a mark, and the path is then read as any other is.
+import ./path_parts { is_slash }
+import ./path_starts
+import ./places { Place }
+import ./readings { Mention }
+import ./skips
+import ./words { Span }
+
+// No text has this byte, since it makes a file binary.
+const mark = "\u{1}"
+
+const signs = ascii_set("*?[\{$")
+
+// Returns where a variable ends, if one starts at `start` in brackets or in its own quotes.
+fn variable_end(line: [u8], start: Size) -> Size? {
+  name = line[start..].strip_prefix(`"$`) else return path_parts.variable_end(line, start)
+  start + 3 + try name.find('"')
+}
+
+// `lead` is a line as far as its match. A variable in a folder's name is left as it is.
+fn with_marks(lead: [u8]) -> List<u8> {
+  var name_start = lead.size
+  while name_start > 0 and not is_slash(lead, name_start - 1) { name_start -= 1 }
+
+  // For each bracket that's open, where it is in `lead` and in `marked`.
+  var marked = List<u8>(), open = List<(Size, Size)>(), at: Size = 0
+  while at < lead.size {
+    if at >= name_start and variable_end(lead, at) is some(end) {
+      marked.extend(mark)
+      at = end
+      continue
+    }
+
+    byte = lead[at]
+    end = path_parts.variable_end(lead, at) else at + 1
+    if byte is '*' | '?' {
+      marked.extend(mark)
+    } else if byte is ']' | '}' and open.pop() is some((start, marked_start)) {
+      marked.truncate(marked_start)
+
+      // A list of folders may lead out of its own, as in {../a,../b}/x.
+      if is_slash(lead, end) and lead[start..at].contains("../") { marked.extend("../") }
+      marked.extend(mark)
+    } else if byte == ',' and open.last() is some((start, marked_start)) and lead[start] == '{' {
+      marked.truncate(marked_start + 1)
+    } else {
+      if byte is '[' | '{' { open.push((at, marked.size)) }
+      if byte is ' ' | '\t' | '"' | '\'' { open.clear() }
+      marked.extend(lead[at..end])
+    }
+
+    at = end
+  }
+
+  // The match is an item of each list that's still open, unless that brace only begins the path.
+  for (start, marked_start) in open {
+    is_list = lead[start] == '{' and lead.get(start - 1) != '$'
+    if is_list and path_starts.is_inside_path(marked, path_parts.name_start(marked, marked_start)) {
+      marked[marked_start] = mark[0]
+    }
+  }
+
+  marked
+}
+
+// A match's line, with a mark for each wildcard before the match.
+pub data Marked { line: List<u8>, span: Span }
+
+// Returns none if there's no wildcard, or no path for it to be in.
+pub fn marked(text: [u8], span: Span) -> Marked? {
+  around = readings.line_around(text, span)
+  written = text[around.start..span.start]
+  if written.find_in(path_parts.slashes) is none or written.find_in(signs) is none { return none }
+  lead = with_marks(written)
+  if not lead.contains(mark) { return none }
+  Marked {
+    line: concat([lead, text[span.start..around.end]]),
+    span: Span { start: lead.size, end: lead.size + span.end - span.start },
+  }
+}
+
+// Returns the ways to read the path that have a wildcard.
+pub fn Marked.mentions(self) -> List<Mention> {
+  var found = List<Mention>()
+  for breadth in readings.Breadth.all {
+    found.append(readings.mentions_around(@line, @span, breadth))
+    found.append(readings.slashed_mentions_around(@line, @span, breadth))
+  }
+
+  found.filter(one => one.name.contains(mark) or one.folders.any(folder => folder.contains(mark)))
+}
+
+// A path, cut before its first name with a wildcard. From there on, `*` stands for each of those.
+// If it has spaces, it may be a list or a sentence, as "../shared/*.c wavefolder.c" is.
+pub data Pattern { folder: Text, names: List<Text>, has_spaces: Bool }
+
+// `folder` is one of the mention's. What follows the match isn't read, so a star stands for it too.
+pub fn Marked.pattern(self, folder: Str, mention: Mention) -> Pattern? {
+  path = "{folder}/{mention.shorter_names().last() else mention.name}"
+  (plain, some(_)) = path.cut(mark[0]) else return none
+  slash = plain.bytes.find_last('/')
+  rest = path[(slash else -1) + 1..]
+  Pattern {
+    folder: if slash is some(end) { path[..end] } else { "." },
+    names: "{rest}*".split('/').map(name => name.replace(mark, "*")),
+    has_spaces: rest.replace(`\ `, "").count(" ") > @span.of(@line).count(byte => byte == ' '),
+  }
+}
+
+fn fitting(folder: [Text], name: Str) -> List<Text> {
+  if not name.has('*') { return [name] }
+  (places.names_in(folder) else []).filter(other => skips.stands_for(name, other))
+}
+
+// Returns the folders that have an entry which fits. `start` is where the pattern's folder is.
+pub fn Pattern.holders(self, start: Place) -> List<Place> {
+  var folders = Set.of([start])
+  for name in @names[..@names.size - 1] {
+    var next = Set<Place>()
+    for folder in folders {
+      for other in fitting(folder, name) {
+        if places.reach(folder, other) is :place(place) { next.add(place) }
+      }
+    }
+
+    folders = next
+  }
+
+  folders.keys().filter(folder => not fitting(folder, @names[@names.size - 1]).is_empty())
+}
