@@ -2491,6 +2491,27 @@ test "however a path reaches a shared folder, a match after a wildcard is rename
   })
 }
 
+test "a link goes around the history on its way" with scenarios {
+  history = each(".git", ".hg", ".svn")
+  with_files([("shared/libwavefolder.a", ""), ("old/s.sh", "")], () => {
+    write_file("old/{history}/hooks/other", "")
+    for (link, target) in [
+      ("{history}/hooks/pre", "../../s.sh"),
+      ("{history}/s", "../../shared"),
+      ("h", "{history}/hooks/pre"),
+      ("x", "{history}/s/libwavefolder.a"),
+    ] {
+      file_details.make_symlink(system.any_path(target), system.any_path("old/{link}"))
+    }
+
+    expect run_command(clone).stdout
+      == "{history}: not copied: the old product's history\n"
+        + shared_line("x:target", "libwavefolder")
+    expect file_details.link_target("new/h") == "s.sh".bytes
+    expect file_details.link_target("new/x") == "../shared/libwavefolder.a".bytes
+  })
+}
+
 // The rest of this file is a model of rules 4, 5 and 8, for any pair of names. Each word of an old
 // name starts with a letter that's nowhere else, so that a text has only the matches put in it.
 table Letter | small: Str | capital: Str {
