@@ -22,7 +22,7 @@ def wander(rng, start, top):
     return "/".join(names)
 
 
-def check(seed, lead="", decided=None, becomes="ring_mod", skips=0):
+def check(seed, lead="", decided=None, becomes="ring_mod", skips=0, history=None):
     """Each name has `lead` before the old one, which `becomes` another in the copy."""
     rng = random.Random(seed)
     top = os.path.realpath(str(seed))
@@ -30,9 +30,13 @@ def check(seed, lead="", decided=None, becomes="ring_mod", skips=0):
     own, shared = ([f.replace("wave_folder", name) for f in some] for some in (OWN, SHARED))
     project = f"{top}/modules/{name}"
     folders = [project] + [f"{project}/{f}" for f in own] + [f"{top}/{f}" for f in shared]
+    left_out = [f"{folder}/{history}" for folder in folders[:3]] if history else []
+    folders += left_out[:2] + [f"{folder}/hooks" for folder in left_out[:1]]
     for folder in folders:
         os.makedirs(folder)
         open(f"{folder}/{name}.h", "w").close()
+    if history:  # It may be a link to where the history is kept.
+        os.symlink(rng.choice(folders), left_out[2])
     links = []
     for number in range(25):
         folder = rng.choice(folders)
@@ -56,7 +60,7 @@ def check(seed, lead="", decided=None, becomes="ring_mod", skips=0):
     listed = subprocess.run(command, check=True, capture_output=True, text=True).stdout.splitlines()
 
     def is_skipped(path):
-        return any(f"{path}/".startswith(f"{other}/") for other in skipped)
+        return any(f"{path}/".startswith(f"{other}/") for other in skipped + left_out)
 
     def counterpart(path):
         if path != project and not path.startswith(project + "/"):
@@ -93,3 +97,7 @@ for seed in range(200, 250):
 # A link holds whatever is skipped on its way, and is listed if what it leads to is skipped.
 for seed in range(250, 400):
     check(seed, skips=1 + seed % 4)
+
+# So it does through the history, which is left behind without being asked.
+for seed in range(400, 520):
+    check(seed, skips=seed % 2, history=[".git", ".hg", ".svn"][seed % 3])
