@@ -33,6 +33,9 @@
     rules below change.
 18. A match in what README.md calls encoded data, or one in a text that may be just a number, stays
     and is listed until I decide it.
+19. What README.md calls binary stays byte for byte.
+20. A link that only passes through something that isn't copied, be it skipped or `.git`, `.hg` or
+    `.svn`, still reaches the shared part or the copy's own file.
 
 ## Other rules
 Matching
@@ -116,6 +119,7 @@ Longer names and shared parts
 - A path into `/proc`, `/dev/fd` or a standard stream isn't checked, and `</name>` is no path.
 - The `..` of a path in a text isn't adjusted for a copy at another depth. That of a link is.
 - An absolute link stays absolute. A link that leads nowhere is copied and listed.
+- A link that only passes through something that isn't copied gets a target that goes around it.
 
 Decisions
 - A line's reason is the first one after a `": ` that ends the line or comes before a `#`. If a term
@@ -151,9 +155,8 @@ Skipping
   show which shared parts are used, so skipping changes no byte of another file.
 - A skipped file isn't opened. A skipped folder that can't be read, or a skipped entry that goes
   away meanwhile, doesn't stop the copy.
-- A link that only passes through something skipped, such as another link, gets a target that goes
-  around it. A path in a text that leads to or through something skipped is listed, if it's one of
-  those that are checked.
+- A path in a text that leads to or through something skipped is listed, if it's one of those that
+  are checked.
 
 Files
 - UTF-16 is binary. A binary file that has the full old name in it is listed.

@@ -33,8 +33,9 @@ uncertain match by its place in the copy:
 | `--decide FILE` | Settles the matches as an edited sheet says. |
 
 The copy mustn't exist yet, and appears whole or not at all. Binary files are copied byte for byte.
-Links to shared parts still reach them, wherever you put the copy. If a new name would be too long,
-nothing is copied, and a dry run says so too. NOTES.md has the finer rules.
+Links to shared parts still reach them, wherever you put the copy. `.git`, `.hg` and `.svn` aren't
+copied, and a link that only passes through one is mended. If a new name would be too long, nothing
+is copied, and a dry run says so too. NOTES.md has the finer rules.
 
 ## Leaving things behind
 Give `--skip` once for each pattern, and quote its stars so that the shell leaves them alone:
@@ -265,5 +266,5 @@ That a dry run lists and refuses what the real run does is tested on drawn texts
 the kernel's limits.
 
 That binary files come out the same is tested up to 50 MB. Links are tested by having the kernel
-follow random tangles of them. That the copy is whole or absent is tested with simulated kills,
+follow random tangles of them, some through `.git`. That the copy is whole or absent is tested with simulated kills,
 power cuts, failing disks and two runs at once. A script cuts a binary file short as it's read.

@@ -150,7 +150,7 @@ fn Copier.begin_file(edit self, job: Job, move: Move) -> UnpackStep {
 }
 
 fn Job.leads_to_omission(self, trail: Trail) -> Bool {
-  @layout.is_skipped(trail.end) or @omitted.any(place => places.is_within(trail.end, place))
+  @layout.is_left_behind(trail.end) or @omitted.any(place => places.is_within(trail.end, place))
 }
 
 fn Copier.begin_link(edit self, job: Job, move: Move, trail: Trail) -> UnpackStep {

@@ -1,6 +1,7 @@
 // The target that a link gets in the copy.
 import ./decider { Decider }
 import ./places { Place, Step, Trail }
+import ./plan
 import ./skips { Pattern }
 
 // `patterns` say what of the project is skipped.
@@ -8,12 +9,11 @@ pub data Layout { project: Place, new_folder: Place, patterns: List<Pattern> }
 
 pub fn Layout.is_own(self, place: [Text]) -> Bool { places.is_within(place, @project) }
 
-// Returns true for an entry of the project that's skipped, or is inside one that is.
-pub fn Layout.is_skipped(self, place: [Text]) -> Bool {
-  not @patterns.is_empty()
-    and @is_own(place)
-    and place.size > @project.size
-    and skips.fate(@patterns, place[@project.size..].join("/")) is not :taken
+// Returns true for an entry of the project that's skipped or is history, or is inside one that is.
+pub fn Layout.is_left_behind(self, place: [Text]) -> Bool {
+  if not @is_own(place) or place.size == @project.size { return false }
+  names = place[@project.size..]
+  names.any(name => plan.is_history(name)) or skips.fate(@patterns, names.join("/")) is not :taken
 }
 
 // Returns what stands for a place in the copy: its own version of it, or the same shared part.
@@ -43,11 +43,11 @@ fn Layout.crosses_edge(self, step: Step) -> Bool {
   @enters(step) or (@is_own(step.from) and step.name == ".." and not @is_own(step.to))
 }
 
-// The copy has no way out of a skipped folder, or through a skipped link.
-fn Layout.leaves_skipped(self, step: Step) -> Bool {
+// The copy has no way out of a folder that's left behind, or through such a link.
+fn Layout.leaves_uncopied(self, step: Step) -> Bool {
   is_entry = step.name is not "" | "." | ".."
-  @is_skipped(if is_entry { step.from + [step.name] } else { step.from })
-    and not @is_skipped(step.to)
+  @is_left_behind(if is_entry { step.from + [step.name] } else { step.from })
+    and not @is_left_behind(step.to)
 }
 
 // Returns how many of the first steps can't be taken from the copy. The dots that come next count
@@ -57,7 +57,7 @@ fn Layout.stale_count(self, trail: Trail) -> Size {
 
   steps = trail.steps
   last =
-    steps.find_last_where(step => @crosses_edge(step) or (trail.arrives and @leaves_skipped(step)))
+    steps.find_last_where(step => @crosses_edge(step) or (trail.arrives and @leaves_uncopied(step)))
   var count = 1 + (last else return 0)
   while count < steps.size and steps[count].name is "" | "." | ".." { count += 1 }
   count

@@ -24,7 +24,7 @@ pub fn split(path: Str) -> (Str, Str) {
   if after is some(name) { (before, name) } else { ("", before) }
 }
 
-fn is_history(path: Str) -> Bool { history_names.has(split(path).1) }
+pub fn is_history(path: Str) -> Bool { history_names.has(split(path).1) }
 
 fn entry_at(project: io.Folder, top: Place, path: Str) -> Entry {
   metadata = file_details.metadata_in(project, path) else fail project.error(path, :changed)
