@@ -1,4 +1,7 @@
 # Reviews
+Since these were written, bugs 1 and 6 of the first review and bugs 1 and 2 of the second have been
+fixed, and a name with no letter is no longer replaced where it may be just a number. The other
+findings still stand.
 
 ## 2027-01-08, after `--skip`
 Tried with the built program: ways of writing a path to a shared part; names with punctuation,

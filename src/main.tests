@@ -1937,6 +1937,15 @@ test "a link to what's skipped is copied and listed" with scenarios {
   })
 }
 
+test "a link to what's skipped has its target renamed" with scenarios {
+  with_files([("old/build/wavefolder.hex", "")], () => {
+    file_details.make_symlink("build/wavefolder.hex", "old/firmware")
+    expect run_command("{clone} --skip build").stdout
+      == "firmware: this link leads to something that isn't copied\n"
+    expect file_details.link_target("new/firmware") == "build/ringmod.hex".bytes
+  })
+}
+
 test "a link goes around what's skipped on its way" with scenarios {
   (target, new_target) = each(
     ("lib/wavefolder.h", "../shared/wavefolder.h"),
