@@ -2418,6 +2418,7 @@ test "a wildcard is listed wherever it may lead to a shared part" with scenarios
     "$(wildcard ../shared/*_wavefolder.h)",
     `\input{../shared/*_wavefolder}`,
     `../shared/"$MCU"_wavefolder.ld`,
+    `../shared/${MCU##*/}_wavefolder.ld`,
     `"../shared/"{util,wavefolder}.h`,
     `"../shared/v?/my wavefolder.h"`,
     "../shared/* Wave Folder ../shared/*_Wave Folder.svg",

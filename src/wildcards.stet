@@ -13,10 +13,15 @@ const mark = "\u{1}"
 
 const signs = ascii_set("*?[\{$")
 
-// Returns where a variable ends, if one starts at `start` in brackets or in its own quotes.
-fn variable_end(line: [u8], start: Size) -> Size? {
-  name = line[start..].strip_prefix(`"$`) else return path_parts.variable_end(line, start)
-  start + 3 + try name.find('"')
+// Returns where a variable ends, if it starts at `start` and is in the name that starts at
+// `name_start`. It's in brackets, which may hold a slash as ${MCU##*/} does, or in its own quotes.
+fn end_in_name(lead: [u8], start: Size, name_start: Size) -> Size? {
+  if start >= name_start and lead[start..].strip_prefix(`"$`) is some(rest) {
+    return start + 3 + try rest.find('"')
+  }
+
+  end = try path_parts.variable_end(lead, start)
+  if end > name_start { end } else { none }
 }
 
 // `lead` is a line as far as its match. A variable in a folder's name is left as it is.
@@ -27,7 +32,7 @@ fn with_marks(lead: [u8]) -> List<u8> {
   // For each bracket that's open, where it is in `lead` and in `marked`.
   var marked = List<u8>(), open = List<(Size, Size)>(), at: Size = 0
   while at < lead.size {
-    if at >= name_start and variable_end(lead, at) is some(end) {
+    if end_in_name(lead, at, name_start) is some(end) {
       marked.extend(mark)
       at = end
       continue
