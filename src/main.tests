@@ -2140,6 +2140,17 @@ test "a picture in URL-safe base64 is left and listed, and a long path isn't" wi
   })
 }
 
+test "a match in encoded data is changed if it's decided" with scenarios {
+  text = "{"aB".repeat(30)}{each("-VCO_", ",VCO~>")}"
+  with_files([("old/a", text)], () => {
+    sheet = run_command("old new --from VCO --to LFO --sheet").stdout
+    expect sheet.starts_with("leave ") and sheet.contains("inside what looks like base64")
+    write_file("d.txt", sheet.replace("leave ", "change "))
+    expect run_command("old new --from VCO --to LFO --decide d.txt").stdout == ""
+    expect read_file("new/a") == text.replace("VCO", "LFO")
+  })
+}
+
 const number_clone = "old new --from 808 --to 909"
 
 fn number_line(place: Str, spelling: Str = "808") -> Text {
@@ -2279,6 +2290,14 @@ test "an unquoted path with & into a folder that can't be read keeps its name" w
   with_locked_folder(0o000, "../shared/R&D/wavefolder.h", () => {
     expect run_command(clone).stdout
       == "user:1: left \"D/wavefolder\": a path into a folder that can't be read\n"
+  })
+}
+
+test "an unquoted path with & is listed as broken if the copy is at another depth" with scenarios {
+  with_files([("shared/R&D/wavefolder.h", ""), ("mods/readme", "")], () => {
+    write_file("old/user", "../shared/R&D/wavefolder.h")
+    expect run_command("old mods/new {wave_to_ring}").stdout
+      == broken_line("user:1", "../shared/R") + shared_line("user:1", "D/wavefolder")
   })
 }
 
