@@ -3,8 +3,8 @@
 ## Open questions
 - Should `lib/v?/wavefolder.h` be renamed where `lib` links to a shared folder, and only that has a
   `wavefolder.h`? The ticket about damaged copies asks for such paths to be renamed and listed, even
-  through a link. But this one works in the copy, and rule 7 keeps the name. So for now it's left, and
-  listed as a shared part, as `lib/*/wavefolder.h` is.
+  through a link. But this one works in the copy, and rule 7 keeps the name. So for now it's left,
+  and listed as a shared part, as `lib/*/wavefolder.h` is.
 
 ## Rules that must always hold
 1. My old module, my shared parts and anything else that I already have are never changed.
@@ -12,8 +12,8 @@
 3. Only the name changes. Every other byte of text stays, and binary files stay byte for byte.
 4. A match buried inside a longer word is left alone, and I'm told about it, until I decide it.
 5. Each replacement has the capitalization and separators of the text that it replaces.
-6. Links to shared parts still reach them, and links to the module's own files reach the copy's. A link
-   to something skipped is copied with its target renamed, and listed.
+6. Links to shared parts still reach them, and links to the module's own files reach the copy's. A
+   link to something skipped is copied with its target renamed, and listed.
 7. A path in my text that reached a shared part keeps that part's name in the copy, if it's written
    in one of the ways that README.md and the lines below give. I'm told, until I settle that.
 8. Where the whole old name stays in the copy's text, with only punctuation, escapes or markup
@@ -27,8 +27,9 @@
 14. A decision changes only the matches that it names, and never a kept one.
 15. No decision breaks a link, or renames a shared part in a path.
 16. Nothing that fits a `--skip` pattern is copied, and no other entry is lost by it.
-17. Without `--skip`, every answer is as it was before there was such an option, but for encoded data,
-    numbers, binary files, paths with wildcards, `&` or brackets, and links through the history.
+17. Without `--skip`, every answer is as it was before there was such an option, but for encoded
+    data, numbers, binary files, paths with wildcards, `&` or brackets, and links through the
+    history.
 18. A match in what README.md calls encoded data, or one in a text that may be just a number, stays
     and is listed until I decide it.
 19. What README.md calls binary stays byte for byte.
@@ -100,9 +101,9 @@ Longer names and shared parts
   only the folders before the first space count, and those after the last. A variable that comes
   after a plain folder never stands for the project's.
 - A path with a wildcard before its match is listed as one that can't be followed if the folder
-  before the wildcard is shared or can't be searched, or if it fits an entry of a shared folder. It's
-  also listed if it begins with a variable and fits nothing of the project's. A match that's left, or
-  is uncertain by its spelling, keeps its own reason.
+  before the wildcard is shared or can't be searched, or if it fits an entry of a shared folder.
+  It's also listed if it begins with a variable and fits nothing of the project's. A match that's
+  left, or is uncertain by its spelling, keeps its own reason.
 - To fit entries, every wildcard is taken as `*`, and so is what follows the match. With a space
   that isn't escaped, as in `"../shared/*.c wavefolder.c"`, the path only counts if it fits.
 - A path that begins with `../`, `/` or `~/` is checked, with or without the old name, if it leads

@@ -106,9 +106,10 @@ braces, if the path leads to a shared folder by any way, even through a link:
 
     ../shared/*_wavefolder.h    lib/${MCU}_wavefolder.ld    ../shared/{util,wavefolder}.h
 
-Such a path to the project's own files isn't listed, since they're renamed too. Nor is a name with
-no folder, such as `${MCU}_wavefolder.ld`. And the whole name of a file that only a linked shared
-folder has is left and listed wherever it is, so `lib/v?/wavefolder.h` then still works.
+Such a path to the project's own files isn't listed, since they're renamed too, unless a folder in
+it has `*` or a variable. Nor is a name with no folder, such as `${MCU}_wavefolder.ld`. And the
+whole name of a file that only a linked shared folder has is left and listed wherever it is, so
+`lib/v?/wavefolder.h` then still works.
 
 Each path that begins with `../`, `/` or `~/`, after any flag or variable, is checked whether or not
 it has the old name. It's skipped unless it leads to something, or into a folder that exists. It's
@@ -119,7 +120,8 @@ listed if from the copy it won't reach the same shared part, or the copy's versi
 A path may have `\` or `\\` for its slashes. It may have spaces if it fills a pair of double or
 single quotes on one line, if a name is quoted as in `../'Shared Parts'/x`, or if each is written as
 `\ ` or `%20`. Any other space ends a path, unless it's within the old name itself. A path to a
-shared part that exists may have `&`, `(` and `)` with no quotes, as `../shared/R&D/wavefolder.h` has.
+shared part that exists may have `&`, `(` and `)` with no quotes, as `../shared/R&D/wavefolder.h`
+has.
 
 These are out of reach, so check them yourself:
 - A path that's joined from several strings.
@@ -128,6 +130,7 @@ These are out of reach, so check them yourself:
 - A name whose own letters are escaped, as in `%C3%89cho`, or in an old encoding other than Latin-1.
 - Whether a path that begins with a plain name, such as `src/../../shared`, works from the copy.
   That includes `src/wavefolder.h`, if you decide one way for it and another for the file's name.
+- A path that can't be followed, if you decide to `change` a match in it that would have been left.
 
 ## Pictures, boards and samples
 Data can only be told from the name by a guess, so these rules are simple, and each has its limit.
@@ -140,15 +143,15 @@ base64`, if it's in one of these:
 - ASCII85: a run of 60 or more of the characters `!` to `u` and `z` that ends at `~>`. It may
   continue over line breaks and indentation.
 
-A longer match is still replaced, as is one in shorter runs or in any other encoding. And a real name
-is left and listed if it's in such a run, as in a file name of 60 letters and underscores.
+A longer match is still replaced, as is one in shorter runs or in any other encoding. And a real
+name is left and listed if it's in such a run, as in a file name of 60 letters and underscores.
 
 **Numbers.** In a text, a match with no letter is left, and listed as `it may be just a number`,
-unless one `_`, `-`, `.` or `/` joins it to two or more letters, as in `TR-808` and `808.wav`. Either
-verb settles it. File names and link targets are renamed all the same.
+unless one `_`, `-`, `.` or `/` joins it to two or more letters, as in `TR-808` and `808.wav`.
+Either verb settles it. File names and link targets are renamed all the same.
 
-So `The 808 kick` and `808.h` are left for you to decide, while the number in `width-808` or `808/sec`
-is replaced, unlisted. A name with a letter, such as A-110, is never taken for a number.
+So `The 808 kick` and `808.h` are left for you to decide, while the number in `width-808` or
+`808/sec` is replaced, unlisted. A name with a letter, such as A-110, is never taken for a number.
 
 **Binary files.** A file is copied byte for byte if it has a control character that text doesn't use
 (the bytes 0 to 6, 14 to 25, 28 to 31 and 127), or has `%PDF-` with only white space before it.
@@ -181,17 +184,18 @@ Finding the name in a text (src/occurrences.stet says what counts as the name)
   even straight after `\n`, `\r` or `\t`. Where that match ends is only tested. Listing it changes
   no byte.
 - The one exception to both is a name that starts inside an earlier match that's chosen for
-  replacing. A match that's left hides no other.
+  replacing, even if that's then left for its path or as a number. Any other that's left hides none.
 - Each match is replaced or marked for the list, unless `--keep` was given. Which matches `--keep`
   covers is only tested, and so is the choice between replacing a whole word and leaving it.
-- Unless you decide it, a match is only replaced if both its ends are word boundaries.
+- Unless you decide it, a match is only replaced if both its ends are word boundaries, and if it's
+  taken neither for encoded data nor for just a number. Which those are is only tested.
 - These take for granted what a letter is, which letters differ only in case, where word boundaries
   are, and how the typed names are read and divided into words. Those are only tested. Case goes
   letter by letter, so `GROSSE` isn't found for Große.
 
 The list
-- If the path that a match is in changes what happens to it, the match is marked for the list. No
-  match is lost that way.
+- If the path that a match is in, or its being a number, changes what happens to it, the match is
+  marked for the list. No match is lost that way.
 - Each marked match in a text that you haven't settled gets a line, with the number of the line
   where it starts, and no line is taken off. For names and link targets, that's only tested.
 - Each path that's found to be broken gets a line too, and changes no match. Finding those paths,
@@ -245,13 +249,12 @@ The copy's text and the printed list are compared with a model, for drawn names 
 whole, buried and parted. That nothing else is taken for the name is tested against small models.
 Kept and longer names are tested with drawn punctuation. Drawn pictures are encoded in base64 and
 ASCII85, and have to stay as they are. Which matches may be just numbers is compared with a model.
-Initials, clipped names, and the name in binary files and
-other encodings are tested on examples.
+Initials, clipped names, and the name in binary files and other encodings are tested on examples.
 
 Nothing is proved about which paths in a text reach a shared part, miss the copy or can't be
 followed. That's tested on examples, on drawn ways of writing a path, by having a shell run a copied
-script and expand random wildcards, and by having the kernel follow random paths from the project and from the copy. Folders
-that can't be read are tested on a simulated disk.
+script and expand random wildcards, and by having the kernel follow random paths from the project
+and from the copy. Folders that can't be read are tested on a simulated disk.
 
 Decisions are compared with models, for drawn places and for drawn names in drawn styles. That an
 unedited sheet gives the same copy and leaves no match on the list is tested on drawn texts. That no
@@ -266,5 +269,6 @@ That a dry run lists and refuses what the real run does is tested on drawn texts
 the kernel's limits.
 
 That binary files come out the same is tested up to 50 MB. Links are tested by having the kernel
-follow random tangles of them, some through `.git`. That the copy is whole or absent is tested with simulated kills,
-power cuts, failing disks and two runs at once. A script cuts a binary file short as it's read.
+follow random tangles of them, some through `.git`. That the copy is whole or absent is tested with
+simulated kills, power cuts, failing disks and two runs at once. A script cuts a binary file short
+as it's read.

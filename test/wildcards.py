@@ -48,7 +48,8 @@ def check(seed):
         names, end = wander(rng, project, top)
         if end in folders:
             names = [blurred(rng, n) if n[0].isalpha() and rng.random() < 0.3 else n for n in names]
-            last = rng.choice(["*_wavefolder.h", "${MCU}_wavefolder.h", blurred(rng, "stm_wavefolder.h")])
+            endings = ["*_wavefolder.h", "${MCU}_wavefolder.h", blurred(rng, "stm_wavefolder.h")]
+            last = rng.choice(endings)
             lines.append(("/".join(names + [last]), ".." not in names and top not in names))
     with open(f"{project}/uses", "w") as file:
         file.writelines(f"{line}\n" for line, _ in lines)
