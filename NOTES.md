@@ -1,55 +1,43 @@
 # Notes
 
-## Open questions
-- Should `lib/v?/wavefolder.h` be renamed where `lib` links to a shared folder, and only that has a
-  `wavefolder.h`? The ticket about damaged copies asks for such paths to be renamed and listed, even
-  through a link. But this one works in the copy, and rule 7 keeps the name. So for now it's left,
-  and listed as a shared part, as `lib/*/wavefolder.h` is.
-
 ## Rules that must always hold
+README.md's known faults break some of these. They're faults of the program, and the rules stand.
+
 1. My old module, my shared parts and anything else that I already have are never changed.
 2. I get the whole copy or none of it, and no file is lost because two get the same name.
-3. Only the name changes. Every other byte of text stays, and binary files stay byte for byte.
-4. A match buried inside a longer word is left alone, and I'm told about it, until I decide it.
+3. Only the name changes. Every other byte of text stays, and what README.md calls binary stays byte
+   for byte.
+4. A match is left alone, and I'm told about it until I decide it, if it's buried inside a longer
+   word, is in what README.md calls encoded data, or is in a text and may be just a number.
 5. Each replacement has the capitalization and separators of the text that it replaces.
-6. Links to shared parts still reach them, and links to the module's own files reach the copy's. A
-   link to something skipped is copied with its target renamed, and listed.
+6. Links to shared parts still reach them, and links to the module's own files reach the copy's,
+   even if they pass through something that's skipped, or through `.git`, `.hg` or `.svn`. A link to
+   something skipped is copied with its target renamed, and listed.
 7. A path in my text that reached a shared part keeps that part's name in the copy, if it's written
    in one of the ways that README.md and the lines below give. I'm told, until I settle that.
 8. Where the whole old name stays in the copy's text, with only punctuation, escapes or markup
    between its words, it's on the list, unless I asked to keep it or decided to leave it.
-9. Listing such a match changes no byte, and hides no other match.
-10. If a path in my text, written in a way that README.md gives, worked in the project and won't in
-    the copy, I'm told.
-11. Listing a path changes no byte, and hides no match.
-12. A dry run lists what the real run would, and refuses the names that it would.
-13. An unedited sheet gives the same copy as no sheet, and leaves no match on the list.
-14. A decision changes only the matches that it names, and never a kept one.
-15. No decision breaks a link, or renames a shared part in a path.
-16. Nothing that fits a `--skip` pattern is copied, and no other entry is lost by it.
-17. Without `--skip`, every answer is as it was before there was such an option, but for encoded
-    data, numbers, binary files, paths with wildcards, `&` or brackets, and links through the
-    history.
-18. A match in what README.md calls encoded data, or one in a text that may be just a number, stays
-    and is listed until I decide it.
-19. What README.md calls binary stays byte for byte.
-20. A link that only passes through something that isn't copied, be it skipped or `.git`, `.hg` or
-    `.svn`, still reaches the shared part or the copy's own file.
+9. If a path in my text, written in a way that README.md gives, worked in the project and won't in
+   the copy, I'm told.
+10. Listing a match by rule 8, or a path, changes no byte and hides no other match.
+11. A dry run lists what the real run would, and refuses the names that it would.
+12. An unedited sheet gives the same copy as no sheet, and leaves no match on the list.
+13. A decision changes only the matches that it names, and never a kept one. It breaks no link, and
+    renames no shared part in a path.
+14. Nothing that fits a `--skip` pattern is copied, and no other entry is lost by it.
 
 ## Other rules
 Matching
 - Words end at anything but a letter or a digit, at `%20`, and at a capital that starts a word. A
   digit continues a word, so `WaveFolder2` is left and listed, as are `libwavefolder` and
   `-DWAVE_FOLDER`.
-- `\n`, `\r` and `\t` don't end a word, so `\twavefolder` is left and listed as buried. A parted
-  name may begin straight after one.
-- Between a name's words may come nothing, a space, a hyphen, `_`, `__`, `%20`, `\ ` or `\_`. With a
-  dot, it's replaced and listed. With any other run of what README.md gives, or of `%20`, it's left
-  and listed once, at the line where it starts. So is an `--also` abbreviation of several words.
-- In such a run, `<` and `&` may also be mere punctuation, so `Wave<Folder>` is listed. A byte that
-  isn't UTF-8 is punctuation there if it's below 0xC0. A match inside one of its tags is judged by
-  itself.
-- `--keep` takes such a match off the list. The list shows only the ends of one over 160 bytes.
+- `\n`, `\r` and `\t` don't end a word, so `\twavefolder` is left and listed as buried.
+- `%20` may be among what parts a name. A parted name is listed once, at the line where it starts. So
+  is a parted `--also` abbreviation of several words.
+- In a parted name, `<` and `&` may also be mere punctuation, so `Wave<Folder>` is listed. A byte
+  that isn't UTF-8 is punctuation there if it's below 0xC0. A match inside one of its tags is judged
+  by itself.
+- `--keep` takes a parted name off the list. The list shows only the ends of one over 160 bytes.
 - A name given as one word is also found with a separator in it. That's replaced and listed if
   three letters are on each side or a number starts or ends there, and otherwise left and listed.
 - Initials are replaced if they're in capitals or part of an identifier, and listed either way.
@@ -68,10 +56,8 @@ Style
   the rest follow the last. One word shows no separator, so `Plaits` becomes `RingMod`.
 - A word typed in capitals in a name that isn't, as in `Dual VCO`, is an acronym. It stays in
   capitals where another word would be capitalized.
-- The old name may have any punctuation. The new one may have only spaces, `-`, `_` and `.`.
 
 Longer names and shared parts
-- A shared part is whatever is outside the project. Only links and paths in text show which it uses.
 - A name that is the old one with more words is left and listed if it's the new name, a folder or
   link beside the project, or, less its extension, something in a linked shared folder that the
   project has no file of its own for. Hidden folders and those above the project aren't searched.
@@ -79,8 +65,7 @@ Longer names and shared parts
   given with. If a line break, other punctuation or a short run of markup comes before or after the
   old name in it, the match is renamed and listed.
 - Any other compound is renamed, be it `WaveFolderWidget` or `WaveFolderPro`, unless it's kept.
-- A path in a text is tried from the file's folder and then from the project's top. If it leads to a
-  shared part, its name is left and listed, as is the bare name of a file in a linked shared folder.
+- A path in a text is tried from the file's folder and then from the project's top.
 - A path is read in the widest way that leads to something: as all that's in its quotes, then with
   its backslashes, `%` escapes and `&amp;`, and then as far as the nearest space or punctuation.
   Last, its name is cut at punctuation after the match, as in `wavefolder.h#top`.
@@ -91,8 +76,8 @@ Longer names and shared parts
   slash. `~` and `$HOME` are tried as the home folder. Any other flag, or a mark such as `@` or
   `//`, may come before `..` or a name that the project has, and a flag before `/` too.
 - A quote beside a slash may be in the middle of a path, as in `"$HERE"/../'Shared Parts'/x`.
-- A path that leads nowhere else, and into a folder that can't be searched, is left and listed. A
-  linked shared folder that can't be read is listed, as is the folder around the project.
+- A folder that can't be searched only keeps a match if the path leads nowhere else. A linked shared
+  folder that can't be read is listed, as is the folder around the project.
 - A path that comes into the project from outside, as `/work/m12/wavefolder.c` does, is renamed.
   It's listed if it then won't lead to the copy, as far as its folder exists.
 - Where a path leads nowhere in those ways, `\` and `\\` are also read as `/`.
@@ -106,19 +91,15 @@ Longer names and shared parts
   left, or is uncertain by its spelling, keeps its own reason.
 - To fit entries, every wildcard is taken as `*`, and so is what follows the match. With a space
   that isn't escaped, as in `"../shared/*.c wavefolder.c"`, the path only counts if it fits.
-- A path that begins with `../`, `/` or `~/` is checked, with or without the old name, if it leads
-  to something or into a folder that exists. It's listed if it won't reach the same shared part, or
-  the copy's version of the project's own entry, unless one of its matches is still uncertain and
-  listed as changed. It's checked against the copy as decided.
-- So is one that begins with `./../`. A match that's certain doesn't keep its path off the list,
-  even with `--all`. A path to something that isn't copied, such as `.git`, is listed.
-- Such a path is read in the way that the disk bears out the furthest. With a variable or `*` in a
-  later name, or a folder that can't be searched, it's judged by the folders before that.
+- A path that begins with `./../` is checked as one that begins with `../` is.
+- A checked path is listed if it leads to or through something that isn't copied, such as `.git`.
+- A broken path isn't listed if one of its matches is still uncertain and listed as changed. A match
+  that's certain doesn't keep its path off the list, even with `--all`.
+- A checked path is read in the way that the disk bears out the furthest. With a variable or `*` in
+  a later name, or a folder that can't be searched, it's judged by the folders before that.
 - The slash after a variable isn't shown, so `$HOME/old` is listed as `old`.
 - A path into `/proc`, `/dev/fd` or a standard stream isn't checked, and `</name>` is no path.
-- The `..` of a path in a text isn't adjusted for a copy at another depth. That of a link is.
 - An absolute link stays absolute. A link that leads nowhere is copied and listed.
-- A link that only passes through something that isn't copied gets a target that goes around it.
 
 Decisions
 - A line's reason is the first one after a `": ` that ends the line or comes before a `#`. If a term
@@ -154,15 +135,12 @@ Skipping
   show which shared parts are used, so skipping changes no byte of another file.
 - A skipped file isn't opened. A skipped folder that can't be read, or a skipped entry that goes
   away meanwhile, doesn't stop the copy.
-- A path in a text that leads to or through something skipped is listed, if it's one of those that
-  are checked.
 
 Files
-- UTF-16 is binary. A binary file that has the full old name in it is listed.
-- Any other file is text, whatever its encoding. The new name is written in UTF-8. An old name with
-  letters outside ASCII is only renamed in UTF-8. A file that has it in Latin-1 or UTF-16 is listed.
+- UTF-16 is binary, and any other encoding is text. The new name is written in UTF-8. An old name
+  with letters outside ASCII is only renamed in UTF-8. A file that has it in Latin-1 or UTF-16 is
+  listed.
 - A text file is held in memory, one at a time.
-- `.git`, `.hg`, `.svn`, pipes, sockets and devices are left out and listed.
 - Modes are kept, but for set-user-ID and set-group-ID. A folder's owner can always write to it, and
   the top folder follows the umask too. Owners and attributes aren't kept, and hard links become
   separate files.
