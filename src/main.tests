@@ -2541,6 +2541,123 @@ test "a link goes around the history on its way" with scenarios {
   })
 }
 
+test "--also covers every style, and --all lists each match with its reason" with scenarios {
+  with_files([("old/wfold.c", "wfold_init(WFOLD_PIN);\nwvfldr wave.folder\nwf\n")], () => {
+    expect run_command("{clone} --also wfold=rmod --all") == CommandResult {
+      stdout: """
+        rmod.c:name: changed "wfold" to "rmod": the name
+        rmod.c:1: changed "wfold_init" to "rmod_init": the name
+        rmod.c:1: changed "WFOLD_PIN" to "RMOD_PIN": the name
+        rmod.c:2: left "wvfldr": it may be short for the name
+        rmod.c:2: changed "wave.folder" to "ring.mod": its separator is unusual
+        rmod.c:3: left "wf": it may be the name's initials
+
+        """,
+      stderr: "reclone: made new: 4 replacements, 3 to check\n",
+    }
+
+    expect read_file("new/rmod.c") == "rmod_init(RMOD_PIN);\nwvfldr ring.mod\nwf\n"
+  })
+}
+
+test "a compound is renamed unless it's kept or a neighbor's name" with scenarios {
+  longer = "Wave Folder Pro\nWave Folder Lite\n"
+  text = "{longer}Wave Folder, Pro tip\nWaveFolderWidget\n"
+  with_files([("wave-folder-pro/a", "x\n"), ("old/a.md", text)], () => {
+    expect run_command("{clone} --keep 'Wave Folder Lite' --all") == CommandResult {
+      stdout: """
+        a.md:1: left "Wave Folder Pro": a longer name, which a folder beside the project has
+        a.md:2: left "Wave Folder Lite": given to --keep
+        a.md:3: changed "Wave Folder" to "Ring Mod": it may be part of a longer name
+        a.md:4: changed "WaveFolderWidget" to "RingModWidget": the name
+
+        """,
+      stderr: "reclone: made new: 2 replacements, 2 to check\n",
+    }
+
+    expect read_file("new/a.md") == "{longer}Ring Mod, Pro tip\nRingModWidget\n"
+  })
+}
+
+test "a new name with more words follows each match's style" with scenarios {
+  with_files([("old/a.txt", "waveFolder\nWAVE_FOLDER_H\nwave-folder\nWave folder\n")], () => {
+    expect run_command("old new --from 'Wave Folder' --to 'Dual Ring Mod' --all") == CommandResult {
+      stdout: """
+        a.txt:1: changed "waveFolder" to "dualRingMod": the name
+        a.txt:2: changed "WAVE_FOLDER_H" to "DUAL_RING_MOD_H": the name
+        a.txt:3: changed "wave-folder" to "dual-ring-mod": the name
+        a.txt:4: changed "Wave folder" to "Dual ring mod": the name
+
+        """,
+      stderr: "reclone: made new: 4 replacements, 0 to check\n",
+    }
+
+    expect read_file("new/a.txt") == "dualRingMod\nDUAL_RING_MOD_H\ndual-ring-mod\nDual ring mod\n"
+  })
+}
+
+test "history is listed at any depth, and its matches aren't" with scenarios {
+  with_files([("old/.git/HEAD", "wavefolder\n"), ("old/sub/.hg/a", "wavefolders\n")], () => {
+    write_file("old/.gitignore", "wavefolder.hex\n")
+    expect run_command(clone) == CommandResult {
+      stdout: """
+        .git: not copied: the old product's history
+        sub/.hg: not copied: the old product's history
+
+        """,
+      stderr: "reclone: made new: 1 replacement, 2 to check\n",
+    }
+
+    expect files_below("new") == ["new/.gitignore"]
+    expect read_file("new/.gitignore") == "ringmod.hex\n"
+  })
+}
+
+test "a path is read alike from its match and from its start" with scenarios {
+  text = """
+    @srcdir@/../shared/wavefolder.h
+    [h](../shared/wavefolder.h#top)
+    See ../shared/wavefolder.h.
+    "$HERE"/../'Shared Parts'/wavefolder.h
+
+    """
+
+  with_files([("mods/readme", "x\n"), ("old/a.txt", text)], () => {
+    for folder in ["shared", "Shared Parts"] { write_file("{folder}/wavefolder.h", "x\n") }
+    expect run_command("old mods/new {wave_to_ring}") == CommandResult {
+      stdout: broken_line("a.txt:1", "../shared/wavefolder.h")
+        + shared_line("a.txt:1", "/shared/wavefolder")
+        + broken_line("a.txt:2", "../shared/wavefolder.h")
+        + shared_line("a.txt:2", "/shared/wavefolder")
+        + broken_line("a.txt:3", "../shared/wavefolder.h")
+        + shared_line("a.txt:3", "/shared/wavefolder")
+        + broken_line("a.txt:4", "../Shared Parts/wavefolder.h")
+        + shared_line("a.txt:4", "/wavefolder"),
+      stderr: "reclone: made mods/new: 0 replacements, 8 to check\n",
+    }
+
+    expect read_file("mods/new/a.txt") == text
+  })
+}
+
+test "a wildcard that reaches no shared part is only listed for a star or a variable in a folder"
+    with scenarios {
+  text = "src/v?/wavefolder.h\nsrc/*/wavefolder.h\n$PARTS/w?/wavefolder.h\n../gone/*_wavefolder.h\n"
+  with_files([("old/src/v1/wavefolder.h", "x\n"), ("old/b.sh", text)], () => {
+    expect run_command(clone) == CommandResult {
+      stdout: """
+        b.sh:2: changed "/wavefolder" to "/ringmod": {unfollowed}
+        b.sh:3: changed "/wavefolder" to "/ringmod": {unfollowed}
+
+        """,
+      stderr: "reclone: made new: 5 replacements, 2 to check\n",
+    }
+
+    expect read_file("new/b.sh") == text.replace("wavefolder", "ringmod")
+    expect files_below("new") == ["new/b.sh", "new/src/v1/ringmod.h"]
+  })
+}
+
 // The rest of this file is a model of rules 4, 5 and 8, for any pair of names. Each word of an old
 // name starts with a letter that's nowhere else, so that a text has only the matches put in it.
 table Letter | small: Str | capital: Str {
