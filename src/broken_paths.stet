@@ -5,7 +5,6 @@ import ./path_names { Decoding, Name, Reader }
 import ./path_parts
 import ./path_starts { Origin, Start }
 import ./places { Place, longest_path }
-import ./readings
 import ./words { Span }
 
 // `written` has no flag, variable or quotes.
@@ -28,7 +27,7 @@ fn Route.known_end(self) -> Size {
 
 fn Route.take_step(edit self, edit atlas: Atlas, text: [u8], span: Span, quote: u8?) -> Lookup {
   written = span.of(text)
-  is_plain = written.find_in(readings.escapes_and_quotes) is none
+  is_plain = written.find_in(path_parts.escapes_and_quotes) is none
   var lookup = Lookup.missing
   for decoding in Decoding.all {
     lookup = if is_plain {
@@ -57,8 +56,8 @@ fn end_from_missing(reader: Reader, missing: Name, may_exist: Bool) -> Size? {
   if missing.is_last { return end }
   if end < missing.span.end {
     // The name may be a folder's, as in "../Old Parts/a", or end early, as in "../a.hex src/b".
-    is_folder =
-      not missing.span.of(text).has('.') and not readings.path_ends.has(text[missing.span.end - 1])
+    is_folder = not missing.span.of(text).has('.')
+      and not path_parts.path_ends.has(text[missing.span.end - 1])
     if not is_folder { return end }
   }
 
@@ -195,7 +194,7 @@ fn shown(text: [u8], span: Span, quote: u8?) -> List<u8> {
     if path_parts.is_slash(text, at) or not text[at..].starts_with(`\"`) { written.push(text[at]) }
   }
 
-  readings.without_quotes(written, quote)
+  path_parts.without_quotes(written, quote)
 }
 
 fn is_listed_as_changed(one: Outcome) -> Bool { one.is_replaced() and one.is_uncertain() }

@@ -2,6 +2,7 @@
 import unicode
 import ./links { Layout }
 import ./matches { Match, Verdict }
+import ./path_parts
 import ./places { Place }
 import ./readings { Breadth, Mention }
 import ./unknown_ways
@@ -18,7 +19,7 @@ fn KnownNames.may_be_folder(self, folder: Str) -> Bool {
 
   // Most of what's between two quotes is prose or code.
   first = folder.cut('/').0
-  first.find_in(readings.path_ends) is none or @own.has(first)
+  first.find_in(path_parts.path_ends) is none or @own.has(first)
 }
 
 // Returns the folder, and the project's own folders that it may be with a flag or a mark joined to
@@ -26,7 +27,7 @@ fn KnownNames.may_be_folder(self, folder: Str) -> Bool {
 fn KnownNames.with_unmarked(self, folder: Str) -> List<Str> {
   var folders: List<Str> = [folder]
   first = folder.cut('/').0
-  if readings.may_be_plain_name(first) or first.find_in(readings.path_ends) is not none {
+  if path_parts.may_be_plain_name(first) or first.find_in(path_parts.path_ends) is not none {
     return folders
   }
 

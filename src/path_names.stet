@@ -1,8 +1,9 @@
-// The names of a path in a text, read one after another from its start.
+// The names of a path in a text, read forward from its start. `path_parts` says why paths are also
+// read outward from a match.
 import ./matches { Match }
 import ./outcomes { Outcome }
-import ./path_parts { is_slash, longest_written_name }
-import ./readings { path_ends }
+import ./path_parts { is_slash, longest_written_name, path_ends }
+import ./variables { variable_end }
 import ./words { Span }
 
 // A way to read a text's paths. `found` has its matches, since a space in one doesn't end a path.
@@ -48,7 +49,7 @@ pub fn Reader.name_at(self, start: Size, quote: u8?) -> Name {
     at = @text[..limit].skip(at, plain_bytes)
     if at == limit or @text[at] == '\n' or @is_separator(at) { break }
     byte = @text[at]
-    if path_parts.variable_end(@text, at) is some(end) {
+    if variable_end(@text, at) is some(end) {
       at = end
       continue
     }
@@ -110,8 +111,8 @@ pub fn Reader.likely_end(self, name: Name) -> Size {
 pub type Decoding = plain | unescaped | percent_decoded
 
 pub fn Decoding.apply(self, written: [u8], quote: u8?) -> List<u8> {
-  if self is :plain { return readings.without_quotes(written, quote) }
-  name = readings.without_quotes(readings.without_escapes(written), quote)
+  if self is :plain { return path_parts.without_quotes(written, quote) }
+  name = path_parts.without_quotes(path_parts.without_escapes(written), quote)
   if self is :percent_decoded { name.percent_decode_lenient() } else { name }
 }
 

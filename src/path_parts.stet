@@ -1,12 +1,23 @@
-// The parts that a path has in a text: its slashes, quotes, variables and wildcards.
-import ./places { longest_name }
-import ./readings { path_ends }
-import ./words
+// What a path looks like in a text: its slashes, quotes, escapes and ends.
+//
+// Paths are read in two directions, since two questions are asked of them:
+// - Outward from a match, in `readings`, to learn whose name the match is. The path may begin with
+//   anything, so its start has to be guessed, and it's only read as far as the match's own name.
+// - Forward from a slash, in `path_starts` and `path_names`, to learn whether the copy breaks it.
+//   There may be no match at all. Its start is one of a few that can be recognized, and it's read a
+//   name at a time, for as long as the disk has those names.
+//
+// What the two have in common is here and in `variables`.
+import ./places { longest_name, longest_path }
+import ./variables { has_variable, variable_start }
+import ./words { Span }
 
 // A name may have each of its bytes written as %XX.
 pub const longest_written_name = 3 * longest_name
 
 pub const slashes = ascii_set("/\\")
+pub const path_ends = ascii_set(" \t\r\n\"'`<>()[]\{};,:=|&*?!")
+pub const escapes_and_quotes = ascii_set("\\%&\"'")
 
 // Returns true for a slash, and for a backslash that doesn't escape a space or a closing quote.
 pub fn is_slash(text: [u8], at: Int) -> Bool {
@@ -39,41 +50,6 @@ pub fn may_close(text: [u8], at: Int) -> Bool {
     and (last is ')' | '}' | '*' or not path_ends.has(last))
 }
 
-pub fn opened_count(byte: u8) -> Int {
-  match byte {
-    '(' | '{' => 1
-    ')' | '}' => -1
-    else => 0
-  }
-}
-
-// Returns where a variable in brackets ends, if one starts at `start`, as $(dir $(ME)) does.
-pub fn variable_end(text: [u8], start: Size) -> Size? {
-  if text.get(start) != '$' { return none }
-  var depth = 0
-  for index, byte in text[start + 1..].first_items(longest_name) {
-    depth += opened_count(byte)
-    if byte == '\n' or (index == 0 and depth != 1) { break }
-    if depth == 0 { return start + index + 2 }
-  }
-
-  none
-}
-
-// Returns where a variable in brackets starts, if one ends at `end`.
-pub fn variable_start(text: [u8], end: Size) -> Size? {
-  var depth = 0
-  for at in reverse max(end - longest_name, 1)..end {
-    depth -= opened_count(text[at])
-    if text[at] == '\n' or (at == end - 1 and depth != 1) { break }
-    if depth == 0 {
-      return if text[at - 1] == '$' { at - 1 } else { none }
-    }
-  }
-
-  none
-}
-
 // Returns where the name that reaches to `end` starts, taking in its variables and wildcards.
 pub fn name_start(text: [u8], end: Size) -> Size {
   var at = end
@@ -91,22 +67,57 @@ pub fn name_start(text: [u8], end: Size) -> Size {
   at
 }
 
-// The second % of %C3%A8 starts an escape, and doesn't end a variable.
-fn has_template(name: [u8], mark: u8) -> Bool {
-  if not name.has(mark) { return false }
-  parts = name.split(mark).list()
-  for index in 2..parts.size {
-    is_escape_next = mark == '%' and parts[index].first_items(2).parse_digits(16) is not none
-    if not parts[index - 1].is_empty() and not is_escape_next { return true }
-  }
-
-  false
-}
-
-// A variable is written with $, or as @HERE@ or %HERE%.
-pub fn has_variable(name: [u8]) -> Bool {
-  name.has('$') or has_template(name, '@') or has_template(name, '%')
-}
-
 // Returns true if a name stands for others, which only show when a script runs.
 pub fn is_unknown(name: [u8]) -> Bool { name.has('*') or has_variable(name) }
+
+// Returns the part of a match's line that a path could take up.
+pub fn line_around(text: [u8], span: Span) -> Span {
+  before = text[..span.start].last_items(longest_path)
+  after = text[span.end..].first_items(longest_path)
+  Span {
+    start: span.start - before.size + (before.find_last('\n') else -1) + 1,
+    end: span.end + after.find_or_end('\n'),
+  }
+}
+
+// `quote` is already open where `written` starts.
+pub fn without_quotes(written: [u8], quote: u8? = none) -> List<u8> {
+  var path = List<u8>(), open = quote
+  for byte in written {
+    if open == byte {
+      open = none
+    } else if open is none and byte is '"' | '\'' {
+      open = byte
+    } else {
+      path.push(byte)
+    }
+  }
+
+  path
+}
+
+// Removes the backslashes with which a shell line keeps spaces and punctuation in a path, and those
+// that JSON may put before a slash. It also reads XML's &amp;.
+pub fn without_escapes(written: [u8]) -> List<u8> {
+  var path = List<u8>()
+  for byte in written {
+    if (path_ends.has(byte) or byte == '/') and path.last() == '\\' { _ = path.pop() }
+    path.push(byte)
+  }
+
+  path.replace("&amp;", "&")
+}
+
+pub fn may_be_plain_name(name: [u8]) -> Bool {
+  name.starts_with(".") or name.starts_with("_") or words.kind_at(name, 0) is not :gap
+}
+
+// Returns true if a name that starts at `at` comes after another of the same path.
+pub fn is_inside_path(text: [u8], at: Size) -> Bool {
+  slash = if is_quote(text, at - 1) { at - 2 } else { at - 1 }
+  if not is_slash(text, slash) { return false }
+  is_comment = text[..slash + 1].ends_with("//")
+    and name_start(text, slash - 1) == slash - 1
+    and not is_slash(text, slash - 2)
+  not is_comment
+}

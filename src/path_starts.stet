@@ -1,22 +1,12 @@
 // Where a text has a path that begins with ../, / or ~/, after any flag or variable.
 import ./path_parts { is_escape, is_quote, is_slash, longest_written_name, name_start }
-import ./readings
+import ./variables { has_variable, variable_end }
 
 // What a path is followed from. `project` is the text's own folder, and then the project's top.
 pub type Origin = project | root | home | home_or_project
 
 // The path is shown from `at`, and its names are read from `first`. `quote` is open there.
 pub data Start { at: Size, first: Size, origin: Origin, quote: u8? }
-
-// Returns true if a name that starts at `at` comes after another of the same path.
-pub fn is_inside_path(text: [u8], at: Size) -> Bool {
-  slash = if is_quote(text, at - 1) { at - 2 } else { at - 1 }
-  if not is_slash(text, slash) { return false }
-  is_comment = text[..slash + 1].ends_with("//")
-    and name_start(text, slash - 1) == slash - 1
-    and not is_slash(text, slash - 2)
-  not is_comment
-}
 
 // Returns the quote that a path fills, with its flag or variable, which starts at `at`.
 fn open_quote(text: [u8], at: Size) -> u8? {
@@ -31,7 +21,7 @@ fn after_variables(text: [u8], slash: Size) -> Size {
   var at = slash
   loop {
     while is_slash(text, at) { at += 1 }
-    end = path_parts.variable_end(text, at) else return at
+    end = variable_end(text, at) else return at
     if not is_slash(text, end) { return at }
     at = end
   }
@@ -42,11 +32,11 @@ fn may_be_absolute(text: [u8], slash: Size) -> Bool {
   first = if is_slash(text, slash + 1) { slash + 2 } else { slash + 1 }
   if text.get(slash - 1) == ':' and text[slash..].starts_with("//") { return false }
   if text.get(slash - 1) == '<' {
-    (name, rest) = text[first..].first_items(longest_written_name).cut_in(readings.path_ends)
+    (name, rest) = text[first..].first_items(longest_written_name).cut_in(path_parts.path_ends)
     if rest is not none and not name.has('/') { return false }
   }
 
-  readings.may_be_plain_name(text[if is_quote(text, first) { first + 1 } else { first }..])
+  path_parts.may_be_plain_name(text[if is_quote(text, first) { first + 1 } else { first }..])
 }
 
 const home_variables: List<Text> = ["$HOME", "$\{HOME}", "$(HOME)"]
@@ -62,7 +52,11 @@ pub fn at_slash(text: [u8], slash: Size) -> Start? {
   }
 
   var start = name_start(text, end)
-  if is_escape(text, start - 1) { start += 1 } else if is_inside_path(text, start) { return none }
+  if is_escape(text, start - 1) {
+    start += 1
+  } else if path_parts.is_inside_path(text, start) {
+    return none
+  }
 
   lead = text[start..end]
   is_before_dots =
@@ -75,7 +69,7 @@ pub fn at_slash(text: [u8], slash: Size) -> Start? {
     return Start { at: start, first: start, origin: :project, quote: open_quote(text, start) }
   }
 
-  if path_parts.has_variable(lead) {
+  if has_variable(lead) {
     first = after_variables(text, slash)
     is_home = home_variables.any(variable => lead.ends_with(variable))
     quote = if end < slash { none } else { open_quote(text, start) }
@@ -87,7 +81,7 @@ pub fn at_slash(text: [u8], slash: Size) -> Start? {
     }
   }
 
-  if end == slash and readings.may_be_plain_name(lead) { return none }
+  if end == slash and path_parts.may_be_plain_name(lead) { return none }
   if lead.ends_with("~") {
     return Start { at: end - 1, first: end, origin: :home, quote: open_quote(text, start) }
   }

@@ -1,26 +1,16 @@
-// The ways to read the path around a match, since a text doesn't say how it's quoted or escaped.
+// The ways to read a path outward from a match, since a text doesn't say how it's quoted or
+// escaped. `path_parts` says why paths are also read forward.
 import system
-import ./path_parts
+import ./path_parts { line_around, path_ends }
 import ./places { longest_name, longest_path }
+import ./variables { variable_start }
 import ./words { Span }
 
 // The path that a match is in, as far as the name that holds the match. `first_word` is what that
 // name starts with, if the match is in a later word. At most `tail_size` bytes follow the match.
 pub data Mention { folders: List<Text>, name: Text, first_word: Text?, tail_size: Size }
 
-pub const path_ends = ascii_set(" \t\r\n\"'`<>()[]\{};,:=|&*?!")
-pub const escapes_and_quotes = ascii_set("\\%&\"'")
 const name_joiners = ascii_set(" .-_%")
-
-// Returns the part of a match's line that a path could take up.
-pub fn line_around(text: [u8], span: Span) -> Span {
-  before = text[..span.start].last_items(longest_path)
-  after = text[span.end..].first_items(longest_path)
-  Span {
-    start: span.start - before.size + (before.find_last('\n') else -1) + 1,
-    end: span.end + after.find_or_end('\n'),
-  }
-}
 
 // Returns where an unquoted path lies, if `ends_path` says which places it can't include.
 fn unquoted_extent(text: [u8], line: Span, span: Span, ends_path: fn(Size) -> Bool) -> Span {
@@ -86,34 +76,6 @@ fn is_joined_quote(text: [u8], at: Int) -> Bool {
   text.get(at) is some('"' | '\'') and (text.get(at - 1) == '/' or text.get(at + 1) == '/')
 }
 
-// `quote` is already open where `written` starts.
-pub fn without_quotes(written: [u8], quote: u8? = none) -> List<u8> {
-  var path = List<u8>(), open = quote
-  for byte in written {
-    if open == byte {
-      open = none
-    } else if open is none and byte is '"' | '\'' {
-      open = byte
-    } else {
-      path.push(byte)
-    }
-  }
-
-  path
-}
-
-// Removes the backslashes with which a shell line keeps spaces and punctuation in a path, and those
-// that JSON may put before a slash. It also reads XML's &amp;.
-pub fn without_escapes(written: [u8]) -> List<u8> {
-  var path = List<u8>()
-  for byte in written {
-    if (path_ends.has(byte) or byte == '/') and path.last() == '\\' { _ = path.pop() }
-    path.push(byte)
-  }
-
-  path.replace("&amp;", "&")
-}
-
 fn usual_extents(text: [u8], line: Span, span: Span) -> List<Span> {
   var extents = quoted_extents(text, line, span, '"') + quoted_extents(text, line, span, '\'')
   escaped = escaped_extent(text, line, span)
@@ -126,7 +88,7 @@ const name_punctuation = ascii_set("&()")
 
 // Returns false for the punctuation of && or a variable, and for what comes just before a path.
 fn may_punctuate_name(text: [u8], at: Size) -> Bool {
-  if text[at] == ')' { return path_parts.variable_start(text, at + 1) is none }
+  if text[at] == ')' { return variable_start(text, at + 1) is none }
   name_punctuation.has(text[at])
     and not text[..at + 1].ends_with("&&")
     and not text[at + 1..].starts_with("..")
@@ -176,11 +138,11 @@ pub fn mentions_around(text: [u8], span: Span, breadth: Breadth) -> List<Mention
     }
 
     mentions.push_unique(context.mention(written))
-    if written.find_in(escapes_and_quotes) is none { continue }
+    if written.find_in(path_parts.escapes_and_quotes) is none { continue }
 
-    unescaped = without_escapes(written)
+    unescaped = path_parts.without_escapes(written)
     add_decoded(edit mentions, context, unescaped)
-    unquoted = without_quotes(unescaped)
+    unquoted = path_parts.without_quotes(unescaped)
     if unquoted != unescaped {
       lead_size = punctuation_end(unquoted.cut('/').0)
       add_decoded(edit mentions, context, unquoted)
@@ -290,10 +252,6 @@ fn without_mark(folder: Str) -> Str? {
   if first.find_in(path_ends) is not none or first == ".." { return none }
   if first.ends_with("..") and not first.ends_with("...") { return folder[first.size - 2..] }
   next = try rest
-  if next.starts_with("..") and not may_be_plain_name(first) { return next }
+  if next.starts_with("..") and not path_parts.may_be_plain_name(first) { return next }
   if first.starts_with("-") { folder[first.size..] } else { none }
-}
-
-pub fn may_be_plain_name(name: [u8]) -> Bool {
-  name.starts_with(".") or name.starts_with("_") or words.kind_at(name, 0) is not :gap
 }

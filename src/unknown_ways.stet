@@ -1,6 +1,6 @@
 // Tells whether the way to a match is one that can't be followed: a URL, a variable or a wildcard.
 import ./path_parts { is_escape, is_slash, name_start }
-import ./readings
+import ./variables { has_variable, variable_end }
 import ./words { Span }
 
 // Returns where a name starts, with any quote that opens it, as in $PARTS/"x".
@@ -43,7 +43,7 @@ fn Way.is_in_url(self, line: [u8]) -> Bool {
     }
 
     if url_ends.has(line[at]) or is_escape(line, at) { break }
-    unopened_count -= path_parts.opened_count(line[at])
+    unopened_count -= variables.opened_count(line[at])
   }
 
   false
@@ -68,7 +68,7 @@ fn is_unknown_in_quotes(line: [u8], end: Size, quote: u8) -> Bool {
   var at = opening + 1, folders_end = at
   while at < end and line[at] != ' ' and not is_escape(line, at) {
     if is_slash(line, at) { folders_end = at + 1 }
-    at = path_parts.variable_end(line, at) else at + 1
+    at = variable_end(line, at) else at + 1
   }
 
   if is_escape(line, at) { return false }
@@ -79,7 +79,7 @@ const signs = ascii_set("$*@%:")
 
 // Returns true if the path has :// before the match, or a folder with a variable or * in it.
 pub fn come_before(text: [u8], span: Span, may_have_spaces: Bool) -> Bool {
-  around = readings.line_around(text, span)
+  around = path_parts.line_around(text, span)
   (line, at) = (around.of(text), span.start - around.start)
   if line[..at].find_in(signs) is none { return false }
   if is_unknown_at(line, at) { return true }
@@ -89,10 +89,10 @@ pub fn come_before(text: [u8], span: Span, may_have_spaces: Bool) -> Bool {
 // A path is read from its last variable in brackets, which stands for the project's folder. That's
 // wrong where plain folders come first, as in ../shared/$(ARCH)/x, and then this returns true.
 pub fn interrupt_path(text: [u8], span: Span) -> Bool {
-  around = readings.line_around(text, span)
+  around = path_parts.line_around(text, span)
   (line, at) = (around.of(text), span.start - around.start)
   if not line[..at].has('$') { return false }
   folders = way_to(line, at).folders
   last = folders.find_where(name => name.contains("$(") or name.contains("$\{")) else return false
-  folders[last..].any(name => not name.is_empty() and not path_parts.has_variable(name))
+  folders[last..].any(name => not name.is_empty() and not has_variable(name))
 }

@@ -2,10 +2,10 @@
 // a variable in the match's own name. That punctuation ends any other path, so each is swapped for
 // a mark, and the path is then read as any other is.
 import ./path_parts { is_slash }
-import ./path_starts
 import ./places { Place }
 import ./readings { Mention }
 import ./skips
+import ./variables { variable_end }
 import ./words { Span }
 
 // No text has this byte, since it makes a file binary.
@@ -20,7 +20,7 @@ fn end_in_name(lead: [u8], start: Size, name_start: Size) -> Size? {
     return start + 3 + try rest.find('"')
   }
 
-  end = try path_parts.variable_end(lead, start)
+  end = try variable_end(lead, start)
   if end > name_start { end } else { none }
 }
 
@@ -39,7 +39,7 @@ fn with_marks(lead: [u8]) -> List<u8> {
     }
 
     byte = lead[at]
-    end = path_parts.variable_end(lead, at) else at + 1
+    end = variable_end(lead, at) else at + 1
     if byte is '*' | '?' {
       marked.extend(mark)
     } else if byte is ']' | '}' and open.pop() is some((start, marked_start)) {
@@ -62,7 +62,7 @@ fn with_marks(lead: [u8]) -> List<u8> {
   // The match is an item of each list that's still open, unless that brace only begins the path.
   for (start, marked_start) in open {
     is_list = lead[start] == '{' and lead.get(start - 1) != '$'
-    if is_list and path_starts.is_inside_path(marked, path_parts.name_start(marked, marked_start)) {
+    if is_list and path_parts.is_inside_path(marked, path_parts.name_start(marked, marked_start)) {
       marked[marked_start] = mark[0]
     }
   }
@@ -75,7 +75,7 @@ pub data Marked { line: List<u8>, span: Span }
 
 // Returns none if there's no wildcard, or no path for it to be in.
 pub fn marked(text: [u8], span: Span) -> Marked? {
-  around = readings.line_around(text, span)
+  around = path_parts.line_around(text, span)
   written = text[around.start..span.start]
   if written.find_in(path_parts.slashes) is none or written.find_in(signs) is none { return none }
   lead = with_marks(written)
