@@ -77,13 +77,7 @@ pub fn Reader.name_at(self, start: Size, quote: u8?) -> Name {
 pub fn Reader.shorter_ends(self, name: Name) -> List<Size> {
   var ends = List<Size>()
   for at in reverse name.span.start + 1..name.span.end {
-    is_tail = if @text[at] == '.' {
-      words.kind_at(@text, at + 1) is :gap
-    } else {
-      words.kind_at(@text, at) is :gap and @text[at] is not '-' | '_' | '%'
-    }
-
-    if is_tail { ends.push(at) }
+    if path_parts.may_start_tail(@text, at, :forward) { ends.push(at) }
   }
 
   ends
@@ -104,7 +98,7 @@ pub fn Reader.likely_end(self, name: Name) -> Size {
     if @text[at] == '\\' and not is_escaping(@text, at) and at > start { end = at }
   }
 
-  if end > start and @text[end - 1] == '.' { end - 1 } else { end }
+  if end > start { path_parts.without_full_stop(@text, end) } else { end }
 }
 
 // A text doesn't say whether \ and %20 are escapes, or part of a name.

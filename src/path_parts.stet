@@ -121,3 +121,25 @@ pub fn is_inside_path(text: [u8], at: Size) -> Bool {
     and not is_slash(text, slash - 2)
   not is_comment
 }
+
+// Returns true for a name that ends in `..`, as -I.. does. More dots than that are an ellipsis.
+pub fn ends_with_parent(name: [u8]) -> Bool { name.ends_with("..") and not name.ends_with("...") }
+
+// A full stop is more likely to end the sentence than the name.
+pub fn without_full_stop(text: [u8], end: Size) -> Size {
+  if text[end - 1] == '.' { end - 1 } else { end }
+}
+
+pub type Direction = outward | forward
+
+// A name's tail is what only follows it: a link's #top, the backslash of \" or \n, or a sentence's
+// punctuation. The two directions differ on spaces and dots. Read outward, a name is cut at a space
+// by a narrower reading, and its full stop is dropped afterward, so only an ellipsis counts here.
+pub fn may_start_tail(text: [u8], at: Size, direction: Direction) -> Bool {
+  match (text[at], direction) {
+    ('-' | '_' | '%', _) | (' ', :outward) => false
+    ('.', :outward) => text.get(at + 1) == '.'
+    ('.', :forward) => words.kind_at(text, at + 1) is :gap
+    else => words.kind_at(text, at) is :gap
+  }
+}

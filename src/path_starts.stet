@@ -39,8 +39,6 @@ fn may_be_absolute(text: [u8], slash: Size) -> Bool {
   path_parts.may_be_plain_name(text[if is_quote(text, first) { first + 1 } else { first }..])
 }
 
-const home_variables: List<Text> = ["$HOME", "$\{HOME}", "$(HOME)"]
-
 // Returns where a path starts, if its first slash is at `slash`.
 pub fn at_slash(text: [u8], slash: Size) -> Start? {
   if not is_slash(text, slash) { return none }
@@ -61,7 +59,7 @@ pub fn at_slash(text: [u8], slash: Size) -> Start? {
   lead = text[start..end]
   is_before_dots =
     text[slash..].first_items(4).trim_start_chars(path_parts.slashes).starts_with("..")
-  if lead.ends_with("..") and not lead.ends_with("...") {
+  if path_parts.ends_with_parent(lead) {
     return Start { at: end - 2, first: end - 2, origin: :project, quote: open_quote(text, start) }
   }
 
@@ -71,7 +69,7 @@ pub fn at_slash(text: [u8], slash: Size) -> Start? {
 
   if has_variable(lead) {
     first = after_variables(text, slash)
-    is_home = home_variables.any(variable => lead.ends_with(variable))
+    is_home = variables.home_at_end(lead) is not none
     quote = if end < slash { none } else { open_quote(text, start) }
     return Start {
       at: first,

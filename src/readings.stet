@@ -1,7 +1,7 @@
 // The ways to read a path outward from a match, since a text doesn't say how it's quoted or
 // escaped. `path_parts` says why paths are also read forward.
 import system
-import ./path_parts { line_around, path_ends }
+import ./path_parts { line_around, path_ends, without_full_stop }
 import ./places { longest_name, longest_path }
 import ./variables { variable_start }
 import ./words { Span }
@@ -10,19 +10,12 @@ import ./words { Span }
 // name starts with, if the match is in a later word. At most `tail_size` bytes follow the match.
 pub data Mention { folders: List<Text>, name: Text, first_word: Text?, tail_size: Size }
 
-const name_joiners = ascii_set(" .-_%")
-
 // Returns where an unquoted path lies, if `ends_path` says which places it can't include.
 fn unquoted_extent(text: [u8], line: Span, span: Span, ends_path: fn(Size) -> Bool) -> Span {
   var start = span.start, end = span.end
   while start > line.start and not ends_path(start - 1) { start -= 1 }
   while end < line.end and not ends_path(end) and text[end] != '/' { end += 1 }
   Span { start, end: without_full_stop(text, end) }
-}
-
-// A full stop is more likely to end the sentence than the name.
-fn without_full_stop(text: [u8], end: Size) -> Size {
-  if text[end - 1] == '.' { end - 1 } else { end }
 }
 
 fn escaped_extent(text: [u8], line: Span, span: Span) -> Span {
@@ -195,14 +188,14 @@ fn Context.mention(self, bytes: [u8]) -> Mention {
   }
 }
 
-// Returns the name without what may only follow it: a link's #top, the backslash of \" or \n, or a
-// sentence's punctuation. A name may have punctuation too, so each place is tried, from the last.
+// Returns the name without its tail. A name may have punctuation too, so each place where that may
+// start is tried, from the last.
 pub fn Mention.shorter_names(self) -> List<Str> {
   var shorter = List<Str>()
   for at in reverse max(@name.size - @tail_size, 1)..min(@name.size, longest_name + 1) {
-    is_tail = @name.bytes[at..].starts_with("..")
-      or (words.kind_at(@name, at) is :gap and not name_joiners.has(@name[at]))
-    if is_tail { shorter.push(@name[..without_full_stop(@name, at)]) }
+    if path_parts.may_start_tail(@name, at, :outward) {
+      shorter.push(@name[..without_full_stop(@name, at)])
+    }
   }
 
   shorter.filter(name => name is not "" | "." | "..")
@@ -226,11 +219,12 @@ fn joined_to_variable(folder: Str, is_after_variable: Bool) -> Str? {
   if is_after_variable and not first.is_empty() { folder } else { none }
 }
 
-// Returns a path that starts with $HOME as one that starts with ~.
+// Returns a path that starts with $HOME as one that starts with ~. Read forward, the variable is
+// all of a piece with its flag. Read outward, a bracket ends the path, so ${HOME} is in `lead`.
 fn from_home(lead: [u8], folder: Str) -> Text? {
   (first, rest) = folder.cut('/')
-  is_home = first.ends_with("$HOME")
-    or (first.is_empty() and (lead.ends_with("$\{HOME}") or lead.ends_with("$(HOME)")))
+  is_home = variables.home_at_end(first) == :bare
+    or (first.is_empty() and variables.home_at_end(lead) == :bracketed)
   if is_home { "~/{rest else ""}" } else { none }
 }
 
@@ -239,9 +233,8 @@ fn from_home(lead: [u8], folder: Str) -> Text? {
 fn without_lead(folder: Str, is_after_variable: Bool) -> Str {
   path = folder.strip_prefix("-I") else folder.strip_prefix("-L") else folder
   (first, rest) = path.cut('/')
-  is_template = first.size > 2 and first[0] is '@' | '%' and first[first.size - 1] == first[0]
-  is_variable = (is_after_variable or first.starts_with("$") or is_template)
-    and first.find_in(path_ends) is none
+  is_variable =
+    (is_after_variable or variables.is_variable(first)) and first.find_in(path_ends) is none
   if is_variable { rest else "." } else { path }
 }
 
@@ -250,7 +243,7 @@ fn without_mark(folder: Str) -> Str? {
   if folder.strip_prefix("//") is some(commented) { return commented }
   (first, rest) = folder.cut('/')
   if first.find_in(path_ends) is not none or first == ".." { return none }
-  if first.ends_with("..") and not first.ends_with("...") { return folder[first.size - 2..] }
+  if path_parts.ends_with_parent(first) { return folder[first.size - 2..] }
   next = try rest
   if next.starts_with("..") and not path_parts.may_be_plain_name(first) { return next }
   if first.starts_with("-") { folder[first.size..] } else { none }

@@ -36,7 +36,21 @@ pub fn variable_start(text: [u8], end: Size) -> Size? {
   none
 }
 
-// The second % of %C3%A8 starts an escape, and doesn't end a variable.
+// A template is a variable with one of these on each side, as in @HERE@ and %HERE%.
+const template_marks: [u8] = "@%"
+
+// Returns true if all of a name is a variable, so that it can stand for a folder.
+pub fn is_variable(name: [u8]) -> Bool {
+  name.starts_with("$")
+    or (name.size > 2 and template_marks.has(name[0]) and name[name.size - 1] == name[0])
+}
+
+// Returns true if a variable is anywhere in a name. That takes more care than `is_variable` does,
+// since a % with more of the name after it may start an escape, as the second of %C3%A8 does.
+pub fn has_variable(name: [u8]) -> Bool {
+  name.has('$') or template_marks.any(mark => has_template(name, mark))
+}
+
 fn has_template(name: [u8], mark: u8) -> Bool {
   if not name.has(mark) { return false }
   parts = name.split(mark).list()
@@ -48,7 +62,10 @@ fn has_template(name: [u8], mark: u8) -> Bool {
   false
 }
 
-// A variable is written with $, or as @HERE@ or %HERE%.
-pub fn has_variable(name: [u8]) -> Bool {
-  name.has('$') or has_template(name, '@') or has_template(name, '%')
+pub type Form = bare | bracketed
+
+// Returns how the home folder's variable is written, if a text ends with it.
+pub fn home_at_end(text: [u8]) -> Form? {
+  if text.ends_with("$HOME") { return :bare }
+  if text.ends_with("$\{HOME}") or text.ends_with("$(HOME)") { :bracketed } else { none }
 }
