@@ -1,7 +1,7 @@
 // Where a path's names lead from the project, and where they will from the copy. A project may
 // have a million paths in its texts, so each name is only looked up once.
 import system
-import ./links { Layout }
+import ./layout { Layout }
 import ./places { Place }
 import ./plan { Turn }
 

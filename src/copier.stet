@@ -8,7 +8,8 @@ import ./broken_paths
 import ./contents
 import ./decider { Decider }
 import ./encodings
-import ./links { Layout }
+import ./layout { Layout }
+import ./links
 import ./matches { Match, Verdict }
 import ./mentions { KnownNames }
 import ./numbers
@@ -154,7 +155,7 @@ fn Job.leads_to_omission(self, trail: Trail) -> Bool {
 }
 
 fn Copier.begin_link(edit self, job: Job, move: Move, trail: Trail) -> UnpackStep {
-  for step in job.layout.kept_steps(trail) {
+  for step in links.kept_steps(job.layout, trail) {
     name = system.raw_name_bytes(step.name)
     var found = job.decider.renamer.find(name)
     if not job.layout.is_own(step.from) {
@@ -171,7 +172,7 @@ fn Copier.begin_link(edit self, job: Job, move: Move, trail: Trail) -> UnpackSte
     @report.note(move.new_path, "this link leads to something that isn't copied")
   }
 
-  target = job.layout.retarget(job.decider, trail)
+  target = links.retarget(job.layout, job.decider, trail)
   plan.check_target(move.new_path, target)
   :link(move.new_path, target, EntryMetadata {})
 }

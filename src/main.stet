@@ -9,7 +9,7 @@ import ./changes
 import ./copier
 import ./decider { Decider }
 import ./decisions { Decisions }
-import ./links { Layout }
+import ./layout { Layout }
 import ./names { Name }
 import ./places
 import ./plan

@@ -1,6 +1,6 @@
 // Paths that a text mentions. One that leads to a shared part has to keep that part's name.
 import unicode
-import ./links { Layout }
+import ./layout { Layout }
 import ./matches { Match, Verdict }
 import ./path_parts
 import ./places { Place }
@@ -81,8 +81,30 @@ fn Search.reach(edit self, start: [Text], path: Str) -> Place? {
   none
 }
 
+// Returns where a place would be for the copy, if nothing in the project were renamed.
+fn Search.moved(self, place: [Text]) -> Place {
+  if @layout.is_own(place) { @layout.new_folder + place[@layout.project.size..] } else { place }
+}
+
+// A path in a text isn't mended as a link is, so the project's folder just becomes `renamed_top` in
+// it. Returns true if one that comes into the project from outside then misses the copy.
 fn Search.goes_astray(self, parent: Parent, name: Str) -> Bool {
-  @layout.goes_astray(@renamed_top, places.follow(parent.start, "{parent.path}/{name}"))
+  trail = places.follow(parent.start, "{parent.path}/{name}")
+  if not trail.steps.any(step => @layout.enters(step)) { return false }
+  var at: Place = if trail.is_absolute { [] } else { @moved(trail.steps[0].from) }
+  for step in trail.steps {
+    if not @layout.crosses_edge(step) and at == @moved(step.from) {
+      at = @moved(step.to)
+    } else if step.name == ".." {
+      _ = at.pop()
+    } else if step.from + [step.name] == @layout.project {
+      at.push(@renamed_top)
+    } else if step.name is not "" | "." {
+      at.push(step.name)
+    }
+  }
+
+  at != @moved(trail.end)
 }
 
 fn Search.owner(edit self, parent: Parent, name: Str) -> Owner? {
