@@ -7,11 +7,13 @@ import ./atlas { Atlas }
 import ./broken_paths
 import ./contents
 import ./decider { Decider }
+import ./destinations { Viewpoint }
 import ./encodings
+import ./known_names { KnownNames }
 import ./layout { Layout }
 import ./links
-import ./matches { Match, Verdict }
-import ./mentions { KnownNames }
+import ./matches { Match }
+import ./mentions
 import ./numbers
 import ./outcomes
 import ./places { Place, Trail }
@@ -22,7 +24,7 @@ pub type Job {
   project: io.Folder,
   layout: Layout,
   decider: Decider,
-  renamed_top: Text,  // what the name of the project's folder becomes in a text, if it's undecided
+  renamed_top: Text,
   turns: List<Turn>,
   omitted: List<Place>,
   known_names: KnownNames,
@@ -71,12 +73,13 @@ fn fail_if_changed(file: io.File, opened: io.Stat) {
   if file.stat() != opened { fail file.error(:changed) }
 }
 
-// Follows the path that a match is in. `folder` is where the text is.
-fn Job.judge(self, folder: Place, text: [u8], one: Match) -> Verdict? {
-  mentions.judge(@layout, @renamed_top, @known_names, folder, text, one)
+// `path` is a text's, in the project.
+fn Job.viewpoint(self, path: Str) -> Viewpoint {
+  folder = places.below(@layout.project, plan.split(path).0)
+  Viewpoint { folder, layout: @layout, known: @known_names, renamed_top: @renamed_top }
 }
 
-fn Job.find_in_file(self, folder: Place, text: [u8]) -> List<Match> {
+fn Job.find_in_file(self, viewpoint: Viewpoint, text: [u8]) -> List<Match> {
   claim if succeeds {
     every one in result { matches.spares_longer_words(text, one) }
   }
@@ -100,7 +103,10 @@ fn Job.find_in_file(self, folder: Place, text: [u8]) -> List<Match> {
 
   var found = @decider.renamer.find(text)
   for edit one in found {
-    if one.verdict.is_replaced { one.verdict = @judge(folder, text, one) else one.verdict }
+    if one.verdict.is_replaced {
+      one.verdict = mentions.judge(viewpoint, text, one) else one.verdict
+    }
+
     if one.verdict.is_replaced and numbers.may_be_number(text, one.span) { one.verdict = :number }
   }
 
@@ -124,15 +130,20 @@ fn Copier.begin_file(edit self, job: Job, move: Move) -> UnpackStep {
   var modified: Int? = opened.modified.seconds
   if contents.read_if_text(file) is some(text) {
     fail_if_changed(file, opened)
-    folder = places.below(job.layout.project, plan.split(move.entry.path).0)
+    viewpoint = job.viewpoint(move.entry.path)
     found = job.decider.settle(
       move.entry.path,
       text,
-      job.find_in_file(folder, text),
+      job.find_in_file(viewpoint, text),
       edit @report.fitted,
-      one => job.judge(folder, text, one),
+      one => mentions.judge(viewpoint, text, one),
     )
-    @report.add_text(move, text, found, broken_paths.find(edit @atlas, folder, text, found))
+    @report.add_text(
+      move,
+      text,
+      found,
+      broken_paths.find(edit @atlas, viewpoint.folder, text, found),
+    )
     if text.utf8() is none and encodings.has_name(job.decider.renamer.old_name(), text) {
       @report.note(
         move.new_path,

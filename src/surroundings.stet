@@ -1,6 +1,6 @@
 // Learns the names of the things around the project: the folders beside it, and the shared parts
 // that its links reach.
-import ./mentions { KnownNames }
+import ./known_names { KnownNames }
 import ./places
 import ./plan { Entry }
 

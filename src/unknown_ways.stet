@@ -1,4 +1,4 @@
-// Tells whether the way to a match is one that can't be followed: a URL, a variable or a wildcard.
+// Recognizes a URL, a variable or a star in the folders before a match, by the text alone.
 import ./path_parts { is_escape, is_slash, name_start }
 import ./variables { has_variable, variable_end }
 import ./words { Span }
@@ -78,7 +78,7 @@ fn is_unknown_in_quotes(line: [u8], end: Size, quote: u8) -> Bool {
 const signs = ascii_set("$*@%:")
 
 // Returns true if the path has :// before the match, or a folder with a variable or * in it.
-pub fn come_before(text: [u8], span: Span, may_have_spaces: Bool) -> Bool {
+pub fn has_unknown_folder(text: [u8], span: Span, may_have_spaces: Bool) -> Bool {
   around = path_parts.line_around(text, span)
   (line, at) = (around.of(text), span.start - around.start)
   if line[..at].find_in(signs) is none { return false }
@@ -88,7 +88,7 @@ pub fn come_before(text: [u8], span: Span, may_have_spaces: Bool) -> Bool {
 
 // A path is read from its last variable in brackets, which stands for the project's folder. That's
 // wrong where plain folders come first, as in ../shared/$(ARCH)/x, and then this returns true.
-pub fn interrupt_path(text: [u8], span: Span) -> Bool {
+pub fn is_cut_at_variable(text: [u8], span: Span) -> Bool {
   around = path_parts.line_around(text, span)
   (line, at) = (around.of(text), span.start - around.start)
   if not line[..at].has('$') { return false }

@@ -1,6 +1,7 @@
 // Paths in which something before the match stands for several names: `*`, `?`, `[12]`, `{a,b}`, or
 // a variable in the match's own name. That punctuation ends any other path, so each is swapped for
 // a mark, and the path is then read as any other is.
+import ./destinations { Viewpoint }
 import ./path_parts { is_slash }
 import ./places { Place }
 import ./readings { Mention }
@@ -99,10 +100,10 @@ pub fn Marked.mentions(self) -> List<Mention> {
 
 // A path, cut before its first name with a wildcard. From there on, `*` stands for each of those.
 // If it has spaces, it may be a list or a sentence, as "../shared/*.c wavefolder.c" is.
-pub data Pattern { folder: Text, names: List<Text>, has_spaces: Bool }
+data Pattern { folder: Text, names: List<Text>, has_spaces: Bool }
 
 // `folder` is one of the mention's. What follows the match isn't read, so a star stands for it too.
-pub fn Marked.pattern(self, folder: Str, mention: Mention) -> Pattern? {
+fn Marked.pattern(self, folder: Str, mention: Mention) -> Pattern? {
   path = "{folder}/{mention.shorter_names().last() else mention.name}"
   (plain, some(_)) = path.cut(mark[0]) else return none
   slash = plain.bytes.find_last('/')
@@ -120,7 +121,7 @@ fn fitting(folder: [Text], name: Str) -> List<Text> {
 }
 
 // Returns the folders that have an entry which fits. `start` is where the pattern's folder is.
-pub fn Pattern.holders(self, start: Place) -> List<Place> {
+fn Pattern.holders(self, start: Place) -> List<Place> {
   var folders = Set.of([start])
   for name in @names[..@names.size - 1] {
     var next = Set<Place>()
@@ -134,4 +135,38 @@ pub fn Pattern.holders(self, start: Place) -> List<Place> {
   }
 
   folders.keys().filter(folder => not fitting(folder, @names[@names.size - 1]).is_empty())
+}
+
+// What a path with a wildcard may stand for. It's `no_path` if no reading of it is a path, or if
+// each has spaces and fits nothing.
+pub type Fit = shared | own | nothing(may_be_locked: Bool) | no_path
+
+// `mentions` are the marked line's. A folder may be large, so one that can only have the project's
+// own entries isn't listed unless the caller `looks_for_own`.
+pub fn Marked.fit(self, viewpoint: Viewpoint, mentions: [Mention], looks_for_own: Bool) -> Fit {
+  layout = viewpoint.layout
+  var is_path = false, fits_own = false, may_be_locked = false
+  for mention in mentions {
+    for folder in mention.folders.filter(written => viewpoint.known.may_be_folder(written)) {
+      pattern = @pattern(folder, mention) else continue
+      parents = viewpoint.parents([pattern.folder])
+      is_path = is_path or not pattern.has_spaces
+      may_be_locked = may_be_locked or parents.may_be_locked
+
+      stays_inside =
+        pattern.names.size == 1 and parents.found.all(parent => layout.is_own(parent.place))
+      if stays_inside and not looks_for_own { continue }
+      for parent in parents.found {
+        if not pattern.has_spaces and not layout.is_own(parent.place) { return :shared }
+        holders = pattern.holders(parent.place)
+        if holders.any(holder => not layout.is_own(holder)) { return :shared }
+        if not holders.is_empty() {
+          fits_own = true
+          break
+        }
+      }
+    }
+  }
+
+  if fits_own { :own } else if is_path { :nothing(may_be_locked) } else { :no_path }
 }
