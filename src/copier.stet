@@ -8,17 +8,14 @@ import ./broken_paths
 import ./contents
 import ./decider { Decider }
 import ./destinations { Viewpoint }
-import ./encodings
 import ./known_names { KnownNames }
 import ./layout { Layout }
 import ./links
-import ./matches { Match }
-import ./mentions
-import ./numbers
 import ./outcomes
 import ./places { Place, Trail }
 import ./plan { Entry, Move, Turn }
 import ./report { Report }
+import ./texts
 
 pub type Job {
   project: io.Folder,
@@ -79,47 +76,29 @@ fn Job.viewpoint(self, path: Str) -> Viewpoint {
   Viewpoint { folder, layout: @layout, known: @known_names, renamed_top: @renamed_top }
 }
 
-fn Job.find_in_file(self, viewpoint: Viewpoint, text: [u8]) -> List<Match> {
-  claim if succeeds {
-    every one in result { matches.spares_longer_words(text, one) }
+fn Copier.list_and_rename(edit self, job: Job, move: Move, text: [u8]) -> List<u8> {
+  path = move.entry.path
+  revision =
+    texts.revise(job.decider, job.viewpoint(path), edit @atlas, path, text, edit @report.fitted)
+  @report.add_text(move, text, revision.found, revision.broken)
+  if revision.has_name_in_other_encoding {
+    @report.note(
+      move.new_path,
+      "a text that still has the old name in it, in another encoding than UTF-8",
+    )
   }
 
-  claim if succeeds { matches.are_in_order(text, result) }
-
-  claim if succeeds {
-    every one in result {
-      not (one.verdict.is_replaced and numbers.may_be_number(text, one.span))
-    }
-  }
-
-  // Paths and numbers lose no match, and the maker is told of each verdict that they change.
-  spec found_by_name = @decider.renamer.find(text)
-  claim if succeeds {
-    result.size == found_by_name.size and every i, one in result {
-      one == found_by_name[i]
-        or (one.verdict.is_uncertain and one == Match { ..found_by_name[i], verdict: one.verdict })
-    }
-  }
-
-  var found = @decider.renamer.find(text)
-  for edit one in found {
-    if one.verdict.is_replaced {
-      one.verdict = mentions.judge(viewpoint, text, one) else one.verdict
-    }
-
-    if one.verdict.is_replaced and numbers.may_be_number(text, one.span) { one.verdict = :number }
-  }
-
-  found
+  outcomes.apply(text, revision.found)
 }
 
 // Only a file whose bytes stay the same keeps its time, so that make rebuilds what has changed.
 fn Copier.begin_file(edit self, job: Job, move: Move) -> UnpackStep {
+  // No text is renamed until its matches are listed.
   claim before outcomes.apply(text, found) { Report.add_text(_, move, text, found, _) returned _ }
 
   // The matches that are replaced are the ones that were found and settled before any path was
   // checked.
-  claim before Decider.settle(_, _, text, found) { Job.find_in_file(_, _, text) returned found }
+  claim before Decider.settle(_, _, text, found) { texts.find_matches(_, _, text) returned found }
   claim before outcomes.apply(text, found) { Decider.settle(_, _, text) returned found }
   claim before Report.add_text(_, _, text, found, broken) {
     broken_paths.find(_, _, text, found) returned broken
@@ -130,28 +109,7 @@ fn Copier.begin_file(edit self, job: Job, move: Move) -> UnpackStep {
   var modified: Int? = opened.modified.seconds
   if contents.read_if_text(file) is some(text) {
     fail_if_changed(file, opened)
-    viewpoint = job.viewpoint(move.entry.path)
-    found = job.decider.settle(
-      move.entry.path,
-      text,
-      job.find_in_file(viewpoint, text),
-      edit @report.fitted,
-      one => mentions.judge(viewpoint, text, one),
-    )
-    @report.add_text(
-      move,
-      text,
-      found,
-      broken_paths.find(edit @atlas, viewpoint.folder, text, found),
-    )
-    if text.utf8() is none and encodings.has_name(job.decider.renamer.old_name(), text) {
-      @report.note(
-        move.new_path,
-        "a text that still has the old name in it, in another encoding than UTF-8",
-      )
-    }
-
-    renamed = outcomes.apply(text, found)
+    renamed = @list_and_rename(job, move, text)
     if renamed != text { modified = none }
     @pending = :text(renamed)
   } else {
