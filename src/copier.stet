@@ -12,7 +12,7 @@ import ./known_names { KnownNames }
 import ./layout { Layout }
 import ./links
 import ./outcomes
-import ./places { Place, Trail }
+import ./places { Trail }
 import ./plan { Entry, Move, Turn }
 import ./report { Report }
 import ./texts
@@ -23,7 +23,6 @@ pub type Job {
   decider: Decider,
   renamed_top: Text,
   turns: List<Turn>,
-  omitted: List<Place>,
   known_names: KnownNames,
 }
 
@@ -34,9 +33,6 @@ pub fn Job.new(
   entries: [Entry],
   known_names: KnownNames,
 ) -> Job {
-  omitted = entries
-    .filter(entry => entry.kind is :omitted(_))
-    .map(entry => places.below(layout.project, entry.path))
   top = layout.project.last() else panic("the copy is outside the project, so that isn't the root")
   Job {
     project,
@@ -44,7 +40,6 @@ pub fn Job.new(
     decider,
     renamed_top: decider.renamer.rename_file(top),
     turns: plan.turns(entries, layout.patterns, decider),
-    omitted,
     known_names,
   }
 }
@@ -119,10 +114,6 @@ fn Copier.begin_file(edit self, job: Job, move: Move) -> UnpackStep {
   :file(move.new_path, EntryMetadata { mode: move.entry.mode, modified })
 }
 
-fn Job.leads_to_omission(self, trail: Trail) -> Bool {
-  @layout.is_left_behind(trail.end) or @omitted.any(place => places.is_within(trail.end, place))
-}
-
 fn Copier.begin_link(edit self, job: Job, move: Move, trail: Trail) -> UnpackStep {
   for step in links.kept_steps(job.layout, trail) {
     name = system.raw_name_bytes(step.name)
@@ -137,7 +128,7 @@ fn Copier.begin_link(edit self, job: Job, move: Move, trail: Trail) -> UnpackSte
 
   if not trail.arrives {
     @report.note(move.new_path, "this link couldn't be followed in the project either")
-  } else if job.leads_to_omission(trail) {
+  } else if job.layout.omission(trail.end) is not none {
     @report.note(move.new_path, "this link leads to something that isn't copied")
   }
 

@@ -1,18 +1,36 @@
-// Where the project and its copy are, and what's on each side of the project's edge.
+// Where the project and its copy are, and what of the project the copy lacks.
 import ./places { Place, Step }
-import ./plan
+import ./plan { Entry, Omission }
 import ./skips { Pattern }
 
-// `patterns` say what of the project is skipped.
-pub data Layout { project: Place, new_folder: Place, patterns: List<Pattern> }
+pub type Layout {
+  pub readonly project: Place,
+  pub readonly new_folder: Place,
+  pub readonly patterns: List<Pattern>,  // of what's skipped
+  special_paths: Set<Text>,              // of the project's pipes, sockets and devices
+}
+
+pub fn Layout.new(
+  project: Place,
+  new_folder: Place,
+  patterns: List<Pattern>,
+  entries: [Entry],
+) -> Layout {
+  special = entries.filter(entry => entry.kind is :omitted(:special))
+  Layout { project, new_folder, patterns, special_paths: Set.of(special.map(entry => entry.path)) }
+}
 
 pub fn Layout.is_own(self, place: [Text]) -> Bool { places.is_within(place, @project) }
 
-// Returns true for an entry of the project that's skipped or is history, or is inside one that is.
-pub fn Layout.is_left_behind(self, place: [Text]) -> Bool {
-  if not @is_own(place) or place.size == @project.size { return false }
+// Returns why the copy lacks a place, if it's an entry of the project's that isn't copied, or is
+// inside one.
+pub fn Layout.omission(self, place: [Text]) -> Omission? {
+  if not @is_own(place) or place.size == @project.size { return none }
   names = place[@project.size..]
-  names.any(name => plan.is_history(name)) or skips.fate(@patterns, names.join("/")) is not :taken
+  if names.any(name => plan.is_history(name)) { return :history }
+  path = names.join("/")
+  if skips.fate(@patterns, path) is not :taken { return :skipped }
+  if @special_paths.has(path) { :special } else { none }
 }
 
 pub fn Layout.enters(self, step: Step) -> Bool { not @is_own(step.from) and @is_own(step.to) }

@@ -22,11 +22,16 @@ fn route(from: [Text], to: [Text]) -> Route {
   Route { levels_up: from.size - common, down: to[common..] }
 }
 
+// A pipe or a device isn't copied either, but no link can pass through one.
+fn is_left_behind(layout: Layout, place: [Text]) -> Bool {
+  layout.omission(place) is some(:skipped | :history)
+}
+
 // The copy has no way out of a folder that's left behind, or through such a link.
 fn leaves_uncopied(layout: Layout, step: Step) -> Bool {
   is_entry = step.name is not "" | "." | ".."
-  layout.is_left_behind(if is_entry { step.from + [step.name] } else { step.from })
-    and not layout.is_left_behind(step.to)
+  is_left_behind(layout, if is_entry { step.from + [step.name] } else { step.from })
+    and not is_left_behind(layout, step.to)
 }
 
 // Returns how many of the first steps can't be taken from the copy. The dots that come next count

@@ -115,19 +115,14 @@ fn run(options: Options) -> Report {
   (from, to) = (options.project.path(), options.new_folder.path())
   project = io.Folder.open_to_read(from)
   if io.exists(to) { fail io.error(to, :exists) }
-  layout = Layout {
-    project: places.of(from),
-    new_folder: places.of_new(options.new_folder.text()),
-    patterns,
-  }
-
-  if layout.is_own(layout.new_folder) {
+  (top, new_top) = (places.of(from), places.of_new(options.new_folder.text()))
+  if places.is_within(new_top, top) {
     fail Refusal { message: "the copy can't be inside the project" }
   }
 
-  plan.check_name(places.path_text(layout.new_folder))
-  entries = plan.list(project, layout.project, layout.patterns)
-  around = surroundings.survey(layout.project, entries)
+  plan.check_name(places.path_text(new_top))
+  entries = plan.list(project, top, patterns)
+  around = surroundings.survey(top, entries)
   for name in around.neighbors { renamer.learn(name, :longer_name) }
   for name in around.shared_stems { renamer.learn(name, :shared_part) }
 
@@ -137,6 +132,7 @@ fn run(options: Options) -> Report {
   }
 
   decider = Decider { renamer, decisions: decided }
+  layout = Layout(top, new_top, patterns, entries)
   job = copier.Job(project, layout, decider, entries, around.known_names)
   report = if options.copies_nothing() {
     copier.rehearse(job, report)

@@ -6,11 +6,14 @@ import ./decider { Decider }
 import ./places { Place, Trail }
 import ./skips { Pattern }
 
+// Why an entry isn't copied.
 pub table Omission | reason: Str {
+  skipped          | "given to --skip"
   history          | "the old product's history"
   special          | "not a file, a folder or a link"
 }
 
+// A skipped entry keeps its own kind, since it still tells what the project has.
 pub type Kind = folder | file | link(Trail) | omitted(Omission)
 
 // `path` is relative to the project's top.

@@ -3,7 +3,7 @@ import ./broken_paths { BrokenPath }
 import ./decisions { Decision }
 import ./excerpts { LineCounter, excerpt, line_number, printable }
 import ./outcomes { Outcome }
-import ./plan { Move }
+import ./plan { Move, Omission }
 import ./sheet { Sheet }
 
 pub type Report {
@@ -30,7 +30,7 @@ pub fn Report.note(edit self, path: Str, message: Str) {
 // `path` is the entry's in the project. The maker asked for this, so there's nothing to check.
 pub fn Report.add_skipped(edit self, path: Str) {
   if @lists_all {
-    @lines.push(printable("{path}: not copied: given to --skip"))
+    @lines.push(printable("{path}: not copied: {Omission.skipped.reason}"))
   }
 }
 

@@ -10,6 +10,7 @@ echo 'make wavefolder' > old/build.sh
 echo 'nothing to rename' > "old/$odd"
 printf 'wavefolder\000' > old/wavefolder.bin
 mkfifo old/pipe
+ln -s pipe old/input
 chmod 4755 old/build.sh
 chmod 444 old/wavefolder.bin
 chmod 700 old/private
@@ -26,6 +27,7 @@ same "$(stat -c %Y new/ringmod.bin)" 1000000000
 [ -d new/empty ]
 [ ! -e new/pipe ]
 grep -qx 'pipe: not copied: not a file, a folder or a link' list
+grep -qx "input: this link leads to something that isn't copied" list
 
 # The exit code tells a lost list from a lost copy.
 code=0
