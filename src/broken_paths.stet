@@ -1,7 +1,7 @@
 // Finds the paths in a text that work from the project, and won't from the copy.
 import ./atlas { Atlas, Lookup, Spot }
 import ./outcomes { Outcome }
-import ./path_names { Decoding, Name, Reader }
+import ./path_names { Decoding, WrittenName, Reader }
 import ./path_parts
 import ./path_starts { Origin, Start }
 import ./places { Place, longest_path }
@@ -50,7 +50,7 @@ fn Route.take_step(edit self, edit atlas: Atlas, text: [u8], span: Span, quote: 
 
 // Returns where a path ends, given its first name that isn't on the disk. That's none if the name
 // is a folder's, unless it `may_exist` all the same.
-fn end_from_missing(reader: Reader, missing: Name, may_exist: Bool) -> Size? {
+fn end_from_missing(reader: Reader, missing: WrittenName, may_exist: Bool) -> Size? {
   text = reader.text
   end = reader.likely_end(missing)
   if missing.is_last { return end }

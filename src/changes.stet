@@ -70,13 +70,13 @@ pub fn Changer.changes_for(edit self, one: Match) -> List<Match> {
   claim @text == old @text
   claim if succeeds { are_within(one.span, result) }
 
-  if one.verdict is :scattered { return @parted_changes(one.span) }
+  if one.verdict is :parted { return @parted_changes(one.span) }
 
   // A longer name's match takes in its other words too.
   spelled = @renamer.longest_at(@text, one.span.start) else panic("a match starts here")
   if spelled.span.end > one.span.end { panic("a match takes in the spelling at its start") }
   match spelled.verdict {
-    :scattered => @parted_changes(spelled.span)
+    :parted => @parted_changes(spelled.span)
     :clipped => []
     else => [Match { ..spelled, verdict: :certain }]
   }

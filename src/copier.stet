@@ -38,7 +38,7 @@ pub fn Job.new(
     project,
     layout,
     decider,
-    renamed_top: decider.renamer.rename_file(top),
+    renamed_top: decider.renamer.undecided_name(top),
     turns: plan.turns(entries, layout.patterns, decider),
     known_names,
   }

@@ -136,8 +136,9 @@ pub fn Decider.settle_name(
   @settle(none, name, found, edit fitted, _ => none)
 }
 
-// No decision about a name depends on where it is, so it comes out the same in every path and link.
-pub fn Decider.rename_file(self, name: Str) -> Text {
+// Returns what a file's name becomes in the copy. No decision about a name depends on where it is,
+// so it comes out the same in every path and link.
+pub fn Decider.decided_name(self, name: Str) -> Text {
   bytes = system.raw_name_bytes(name)
   var fitted = Set<Decision>()
   settled = @settle_name(bytes, @renamer.find(bytes), edit fitted)

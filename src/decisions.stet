@@ -42,7 +42,7 @@ fn plain_place(written: Str) -> Text {
 table obstacle(verb: Verb, verdict: Verdict, can_change_parted: Bool) -> Problem? {
   :change | :shared_part | _     => :shared_part
   :change | :clipped     | _     => :clipped
-  :change | :scattered   | false => :word_count
+  :change | :parted      | false => :word_count
   _       | _            | _     => none
 }
 

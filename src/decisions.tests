@@ -36,7 +36,7 @@ test "some matches can be left but not changed" {
   (verdict, problem) = each(
     (Verdict.shared_part, Problem.shared_part),
     (Verdict.clipped, Problem.clipped),
-    (Verdict.scattered, Problem.word_count),
+    (Verdict.parted, Problem.word_count),
   )
 
   expect not parse("leave \"a\": {verdict.reason}", false).is_empty()

@@ -63,7 +63,8 @@ pub fn ascii85_runs(text: [u8]) -> List<Span> {
   text.find_all_bytes("~>").filter_map(end => ascii85_before(text, end))
 }
 
-// `ascii85` has the text's runs of that.
+// Returns true if a match is short enough to turn up by chance, and is inside base64 or ASCII85.
+// `ascii85` has where the text is in ASCII85, from `ascii85_runs`.
 pub fn is_chance_match(text: [u8], ascii85: [Span], span: Span) -> Bool {
   if span.end - span.start > longest_chance_match { return false }
   next_run = ascii85.get(ascii85.partition_point(run => run.end < span.end))

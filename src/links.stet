@@ -9,7 +9,7 @@ fn counterpart(layout: Layout, decider: Decider, place: [Text]) -> Place {
   claim if succeeds and layout.is_own(place) { places.is_within(result, layout.new_folder) }
 
   if not layout.is_own(place) { return place }
-  layout.new_folder + place[layout.project.size..].map(name => decider.rename_file(name))
+  layout.new_folder + place[layout.project.size..].map(name => decider.decided_name(name))
 }
 
 data Route { levels_up: Size, down: List<Text> }
@@ -64,7 +64,7 @@ pub fn retarget(layout: Layout, decider: Decider, trail: Trail) -> Text {
   }
 
   for step in kept_steps(layout, trail) {
-    parts.push(if layout.is_own(step.from) { decider.rename_file(step.name) } else { step.name })
+    parts.push(if layout.is_own(step.from) { decider.decided_name(step.name) } else { step.name })
   }
 
   if trail.is_absolute {

@@ -5,7 +5,7 @@ pub table Verdict | is_replaced: Bool | is_uncertain: Bool | reason: Str {
   certain         | true              | false              | "the name"
   odd_separator   | true              | true               | "its separator is unusual"
   buried          | false             | true               | "inside a longer word"
-  scattered       | false             | true               | "its words may only meet by chance"
+  parted          | false             | true               | "its words may only meet by chance"
   initials        | true              | true               | "taken for the name's initials"
   lone_initials   | false             | true               | "it may be the name's initials"
   clipped         | false             | true               | "it may be short for the name"

@@ -10,7 +10,7 @@ import ./words { Span }
 pub data Reader { text: [u8], found: [Outcome], replacements: [Match], reads_backslashes: Bool }
 
 // A name as far as it may reach. `quote` is open at its start, and `next_quote` at its end.
-pub data Name { span: Span, quote: u8?, next_quote: u8?, quoted_end: Size?, is_last: Bool }
+pub data WrittenName { span: Span, quote: u8?, next_quote: u8?, quoted_end: Size?, is_last: Bool }
 
 fn Reader.is_separator(self, at: Size) -> Bool {
   if @text.get(at) == '/' {
@@ -28,7 +28,7 @@ pub fn Reader.matches_in(self, span: Span) -> [Outcome] {
 
 fn Reader.is_in_match(self, at: Size) -> Bool {
   last = @matches_in(Span { start: 0, end: at }).last()?.found else return false
-  last.verdict is not :scattered and at < last.span.end
+  last.verdict is not :parted and at < last.span.end
 }
 
 // Returns true for a backslash that keeps a space or punctuation in a name.
@@ -42,7 +42,7 @@ fn is_escaping(text: [u8], at: Size) -> Bool {
 const plain_bytes =
   ascii_set_where(byte => byte.is_letter() or byte.is_digit() or byte is '.' | '-' | '_')
 
-pub fn Reader.name_at(self, start: Size, quote: u8?) -> Name {
+pub fn Reader.name_at(self, start: Size, quote: u8?) -> WrittenName {
   var at = start, open = quote, quoted_end: Size? = none
   limit = min(start + longest_written_name, @text.size)
   while at < limit {
@@ -70,11 +70,11 @@ pub fn Reader.name_at(self, start: Size, quote: u8?) -> Name {
   }
 
   span = Span { start, end: at }
-  Name { span, quote, next_quote: open, quoted_end, is_last: not @is_separator(at) }
+  WrittenName { span, quote, next_quote: open, quoted_end, is_last: not @is_separator(at) }
 }
 
 // Returns where a name may end short of its full extent, from the last place to the first.
-pub fn Reader.shorter_ends(self, name: Name) -> List<Size> {
+pub fn Reader.shorter_ends(self, name: WrittenName) -> List<Size> {
   var ends = List<Size>()
   for at in reverse name.span.start + 1..name.span.end {
     if path_parts.may_start_tail(@text, at, :forward) { ends.push(at) }
@@ -85,7 +85,7 @@ pub fn Reader.shorter_ends(self, name: Name) -> List<Size> {
 
 // Returns where a name ends if nothing on the disk shows that: at its closing quote, or else at the
 // first space or punctuation.
-pub fn Reader.likely_end(self, name: Name) -> Size {
+pub fn Reader.likely_end(self, name: WrittenName) -> Size {
   start = name.span.start
   is_quoted = name.is_last and (name.quote is none or not path_ends.has(@text.get(start) else ' '))
   var end = if is_quoted and name.quoted_end is some(quoted_end) {

@@ -130,7 +130,7 @@ pub fn turns(entries: [Entry], patterns: [Pattern], decider: Decider) -> List<Tu
       :skipped => planned.push(:skipped(entry.path))
       :inside_skipped => planned.push(:inside_skipped)
       :taken => {
-        path = entry.path.split('/').map(name => decider.rename_file(name)).join("/")
+        path = entry.path.split('/').map(name => decider.decided_name(name)).join("/")
         if old_paths.get(path) is some(first) {
           fail Collision { first, second: entry.path, new_path: path }
         }

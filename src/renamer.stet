@@ -125,7 +125,7 @@ fn judge(text: [u8], spelling: Spelling) -> Verdict? {
   match spelling.fit {
     :exact => :certain
     :likely => :odd_separator
-    :doubtful => :scattered
+    :doubtful => :parted
   }
 }
 
@@ -215,7 +215,8 @@ pub fn Renamer.longest_at(self, text: [u8], at: Size) -> Match? {
   longer(best, clipping.map(span => Match { span, verdict: :clipped, replacement: "" }))
 }
 
-// `ascii85` has the text's runs of that.
+// Returns the match that starts at `at`, once the longer names and the encoded data around it are
+// taken into account. `ascii85` has where the text is in ASCII85, from `encoded.ascii85_runs`.
 fn Renamer.match_at(self, text: [u8], ascii85: [Span], at: Size) -> Match? {
   claim if result is some(one) {
     matches.spares_longer_words(text, one) and starts_at(text, at, one)
@@ -270,7 +271,7 @@ fn Renamer.parted_at(self, edit search: parted.Search, text: [u8], at: Size) -> 
     return Match { span: Span { start: at, end: cover.end }, verdict: :kept, replacement: "" }
   }
 
-  Match { span, verdict: :scattered, replacement: "" }
+  Match { span, verdict: :parted, replacement: "" }
 }
 
 // Returns the matches in order. One that's left alone may overlap the next, so it can't hide it.
@@ -357,7 +358,7 @@ pub fn Renamer.find(self, text: [u8]) -> List<Match> {
 }
 
 // Returns what a file's name becomes if nothing is decided about it.
-pub fn Renamer.rename_file(self, name: Str) -> Text {
+pub fn Renamer.undecided_name(self, name: Str) -> Text {
   bytes = system.raw_name_bytes(name)
   system.decode_file_name(matches.apply(bytes, @find(bytes)))
 }

@@ -26,7 +26,7 @@ test "a match inside a longer word is left alone and listed" {
 
 test "an unusual separator makes a match uncertain" {
   expect renamer().renamed("wave.folder wave/folder") == "ring.mod wave/folder"
-  expect renamer().verdicts("wave.folder wave/folder") == [:odd_separator, :scattered]
+  expect renamer().verdicts("wave.folder wave/folder") == [:odd_separator, :parted]
   expect renamer("Rings").verdicts("during summer") == []
 }
 
@@ -376,13 +376,13 @@ test "wherever only fillers part the name's words, it's replaced or else listed 
     spelling = one.span.of(text).replace(`\ `, " ")
     is_usual =
       spelling.replace(" ", "") == name_words.join("").bytes and not spelling.contains("  ")
-    expect one.verdict == if is_usual { Verdict.certain } else { :scattered }
+    expect one.verdict == if is_usual { Verdict.certain } else { :parted }
   }
 }
 
 // Returns the text of each match that's listed because its words are parted.
-fn Renamer.scattered(self, text: [u8]) -> List<Text> {
-  @find(text).filter(one => one.verdict is :scattered).map(one => one.span.of(text).utf8_lossy())
+fn Renamer.parted_names(self, text: [u8]) -> List<Text> {
+  @find(text).filter(one => one.verdict is :parted).map(one => one.span.of(text).utf8_lossy())
 }
 
 expect renamer().verdicts(`Wave\ Folder`) == [:certain]
@@ -390,8 +390,8 @@ expect renamer().verdicts(`Wave\ Folder`) == [:certain]
 test "a parted name is found in any case, and with a usual separator elsewhere" {
   text =
     each("big%20wave<br>folder", `BIGWAVE\rFOLDER`, "Big、Wave・Fol-der", "Big%20-%20Wave_Folder")
-  expect renamer("Big Wave Folder").scattered(text) == [text]
-  expect renamer().scattered(concat(["Wave", [0xa0], "Folder"])).size == 1
+  expect renamer("Big Wave Folder").parted_names(text) == [text]
+  expect renamer().parted_names(concat(["Wave", [0xa0], "Folder"])).size == 1
 }
 
 test "another word, or a longer one, means that there's no parted name" {
@@ -408,31 +408,31 @@ test "another word, or a longer one, means that there's no parted name" {
     `wave\xfolder`,
   )
   expect renamer().verdicts(text) == []
-  expect renamer().scattered(concat(["wave ", [0xe0], " folder"])) == []
+  expect renamer().parted_names(concat(["wave ", [0xe0], " folder"])) == []
 }
 
 test "initials and a name of one word aren't looked for in parts" {
-  expect renamer("wavefolder").scattered("wave, folder<br>wave<br>folder") == []
+  expect renamer("wavefolder").parted_names("wave, folder<br>wave<br>folder") == []
   expect renamer().verdicts("W, F") == []
 }
 
 test "a word of the name may look like markup" {
-  expect renamer("Filter Amp").scattered("Filter &amp; Amp") == ["Filter &amp; Amp"]
-  expect renamer("Wave Table").scattered(`Wave</table>Table, wave,\table`)
+  expect renamer("Filter Amp").parted_names("Filter &amp; Amp") == ["Filter &amp; Amp"]
+  expect renamer("Wave Table").parted_names(`Wave</table>Table, wave,\table`)
     == ["Wave</table>Table", `wave,\table`]
-  expect renamer().scattered("Wave<Folder> x = wave&folder;") == ["Wave<Folder", "wave&folder"]
+  expect renamer().parted_names("Wave<Folder> x = wave&folder;") == ["Wave<Folder", "wave&folder"]
 }
 
 test "a parted name doesn't hide an abbreviation, and may be one" {
   told = Renamer(pair("Wave Folder", "Ring Mod"), [pair("wave", "ring"), pair("w-fold", "r-mod")])
   expect told.renamed("Wave, Folder; W<br>Fold") == "Ring, Folder; W<br>Fold"
-  expect told.verdicts("Wave, Folder; W<br>Fold") == [:scattered, :certain, :scattered]
+  expect told.verdicts("Wave, Folder; W<br>Fold") == [:parted, :certain, :parted]
 }
 
 test "a kept name stays off the list when the old name in it is parted" {
   var finder = renamer()
   finder.keep(name("Dual Wave Folder Pro"))
-  expect finder.verdicts("Dual Wave<br>Folder Pro, Wave<br>Folder Pro") == [:kept, :scattered]
+  expect finder.verdicts("Dual Wave<br>Folder Pro, Wave<br>Folder Pro") == [:kept, :parted]
 }
 
 test "an escape before a parted name is as a space, but no name after one is renamed" (

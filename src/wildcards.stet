@@ -5,7 +5,7 @@ import ./destinations { Viewpoint }
 import ./path_parts { is_slash }
 import ./places { Place }
 import ./readings { Mention }
-import ./skips
+import ./stars
 import ./variables { variable_end }
 import ./words { Span }
 
@@ -100,15 +100,15 @@ pub fn Marked.mentions(self) -> List<Mention> {
 
 // A path, cut before its first name with a wildcard. From there on, `*` stands for each of those.
 // If it has spaces, it may be a list or a sentence, as "../shared/*.c wavefolder.c" is.
-data Pattern { folder: Text, names: List<Text>, has_spaces: Bool }
+data WildPath { folder: Text, names: List<Text>, has_spaces: Bool }
 
 // `folder` is one of the mention's. What follows the match isn't read, so a star stands for it too.
-fn Marked.pattern(self, folder: Str, mention: Mention) -> Pattern? {
+fn Marked.wild_path(self, folder: Str, mention: Mention) -> WildPath? {
   path = "{folder}/{mention.shorter_names().last() else mention.name}"
   (plain, some(_)) = path.cut(mark[0]) else return none
   slash = plain.bytes.find_last('/')
   rest = path[(slash else -1) + 1..]
-  Pattern {
+  WildPath {
     folder: if slash is some(end) { path[..end] } else { "." },
     names: "{rest}*".split('/').map(name => name.replace(mark, "*")),
     has_spaces: rest.replace(`\ `, "").count(" ") > @span.of(@line).count(byte => byte == ' '),
@@ -117,11 +117,11 @@ fn Marked.pattern(self, folder: Str, mention: Mention) -> Pattern? {
 
 fn fitting(folder: [Text], name: Str) -> List<Text> {
   if not name.has('*') { return [name] }
-  (places.names_in(folder) else []).filter(other => skips.stands_for(name, other))
+  (places.names_in(folder) else []).filter(other => stars.stands_for(name, other))
 }
 
-// Returns the folders that have an entry which fits. `start` is where the pattern's folder is.
-fn Pattern.holders(self, start: Place) -> List<Place> {
+// Returns the folders that have an entry which fits. `start` is where the path's folder is.
+fn WildPath.holders(self, start: Place) -> List<Place> {
   var folders = Set.of([start])
   for name in @names[..@names.size - 1] {
     var next = Set<Place>()
@@ -148,17 +148,17 @@ pub fn Marked.fit(self, viewpoint: Viewpoint, mentions: [Mention], looks_for_own
   var is_path = false, fits_own = false, may_be_locked = false
   for mention in mentions {
     for folder in mention.folders.filter(written => viewpoint.known.may_be_folder(written)) {
-      pattern = @pattern(folder, mention) else continue
-      parents = viewpoint.parents([pattern.folder])
-      is_path = is_path or not pattern.has_spaces
+      path = @wild_path(folder, mention) else continue
+      parents = viewpoint.parents([path.folder])
+      is_path = is_path or not path.has_spaces
       may_be_locked = may_be_locked or parents.may_be_locked
 
       stays_inside =
-        pattern.names.size == 1 and parents.found.all(parent => layout.is_own(parent.place))
+        path.names.size == 1 and parents.found.all(parent => layout.is_own(parent.place))
       if stays_inside and not looks_for_own { continue }
       for parent in parents.found {
-        if not pattern.has_spaces and not layout.is_own(parent.place) { return :shared }
-        holders = pattern.holders(parent.place)
+        if not path.has_spaces and not layout.is_own(parent.place) { return :shared }
+        holders = path.holders(parent.place)
         if holders.any(holder => not layout.is_own(holder)) { return :shared }
         if not holders.is_empty() {
           fits_own = true
