@@ -6,19 +6,92 @@ import server/scenarios {
   run_command, write_file,
 }
 
-const clone = "old new --from wave-folder --to ring-mod"
+const wave_to_ring = "--from wave-folder --to ring-mod"
+const clone = "old new {wave_to_ring}"
+const decide = "{clone} --decide d.txt"
 
+// Runs a scene on a machine that has these files. Its commands run in /here.
+fn with_files(files: [(Str, Str)], scene: fn()) {
+  scenarios.run(main, autostart: false, () => {
+    for (path, text) in files { write_file(path, text) }
+    scene()
+  })
+}
+
+// The project has one file, with three certain matches.
 fn with_project(scene: fn()) {
-  scenarios.run(
-    main,
-    autostart: false,
-    files: [("old/wave_folder/WaveFolder.h", "#define WAVE_FOLDER_H\n")],
-    scene,
-  )
+  with_files([("old/wave_folder/WaveFolder.h", "#define WAVE_FOLDER_H\n")], scene)
+}
+
+// The project has files that are named as shared ones are.
+fn with_namesakes(scene: fn()) {
+  with_project(() => {
+    for path in [
+      "shared/wavefolder.h",
+      "shared/my%20Wave%20Folder.svg",
+      "shared/notes",
+      "old parts/wavefolder.h",
+      "old/shared/wavefolder.h",
+      "old/my wavefolder.h",
+    ] {
+      write_file(path, "")
+    }
+
+    scene()
+  })
+}
+
+// Makes a shared folder with the given mode, for a project that has this text.
+fn with_locked_folder(mode: Int, text: Str, scene: fn()) {
+  with_project(() => {
+    write_file("shared/dsp/wavefolder.h", "")
+    write_file("old/user", text)
+    file_details.chmod("shared", mode)
+    scene()
+  })
 }
 
 fn files_below(folder: Str) -> List<Text> {
   main_host().edit_disk(disk => disk.files.keys().filter(path => path.starts_with(folder)).sorted())
+}
+
+fn failure(exit_code: Int, message: Str) -> CommandResult {
+  CommandResult { exit_code, stderr: "reclone: {message}\n" }
+}
+
+// Saves a command's sheet as d.txt, with each `leave` turned to `change`.
+fn change_all_on_sheet(command: Str) {
+  write_file("d.txt", run_command("{command} --sheet").stdout.replace("leave ", "change "))
+}
+
+const shared_part = "it names a shared part"
+const unfollowed = "a path that can't be followed"
+const astray = "a path through the old module's folder, which won't reach the copy"
+
+fn left_line(place: Str, spelling: Str, reason: Str) -> Text {
+  "{place}: left \"{spelling}\": {reason}\n"
+}
+
+fn shared_line(place: Str, spelling: Str) -> Text { left_line(place, spelling, shared_part) }
+
+fn broken_line(place: Str, path: Str) -> Text {
+  left_line(place, path, "this path won't reach the right place from the copy")
+}
+
+fn expect_one_line(listed: Str, reason: Str) {
+  expect listed.lines().size == 1 and listed.ends_with(": {reason}\n")
+}
+
+fn match_count(listed: Str) -> Size {
+  listed.lines().count(line => not line.ends_with("the right place from the copy"))
+}
+
+// Puts a line at `path` in the project, and returns what the list says of its last match.
+fn last_reason(line: Str, path: Str = "user") -> Text {
+  write_file("old/{path}", line)
+  listed = run_command("HOME=/here {clone} --all -n").stdout.lines()
+  entry = listed.last_where(one => one.starts_with("{path}:1: ")) else panic("it has a match")
+  entry.cut_last(':').1?.trim() else panic("a line of the list has a reason")
 }
 
 test "paths and text are renamed, and the project stays as it was" with scenarios {
@@ -96,10 +169,6 @@ test "history is left out" with scenarios {
     expect run_command(clone).exit_code == 0
     expect files_below("new") == ["new/.gitignore", "new/ring_mod/RingMod.h"]
   })
-}
-
-fn failure(exit_code: Int, message: Str) -> CommandResult {
-  CommandResult { exit_code, stderr: "reclone: {message}\n" }
 }
 
 test "nothing is copied if two files would get one name" with scenarios {
@@ -257,7 +326,7 @@ test "a path in a text keeps the name of the shared part that it leads to" with 
   with_project(() => {
     write_file("shared/wavefolder/table.h", "")
     write_file("old/src/user", line)
-    expect run_command(clone).stdout.ends_with(": it names a shared part\n")
+    expect_one_line(run_command(clone).stdout, shared_part)
     expect read_file("new/src/user") == line
   })
 }
@@ -277,8 +346,6 @@ test "any other path in a text is renamed" with scenarios {
   })
 }
 
-const astray = "a path through the old module's folder, which won't reach the copy"
-
 test "a path through the project's own folder is listed if it won't reach the copy" with scenarios {
   with_project(() => {
     write_file("old/build.sh", "cc {each("/here", "..")}/old/wave_folder")
@@ -291,7 +358,7 @@ test "a path to the project's own file is listed just if it won't reach the copy
   set_time_limit(120s)
   (top, new_top) = (each("wave-folder", "m12"), each("ring-mod", "RingMod", "far/ring-mod"))
   way = each("src/..", "../{top}", "/here/{top}", "../../here/{top}", "../current", "lib/../{top}")
-  scenarios.run(main, autostart: false, () => {
+  with_files([], () => {
     for path in ["{top}/src/a", "{top}/wavefolder.c", "shared/a", "far/a"] { write_file(path, "") }
     write_file("{top}/user", "{way}/wavefolder.c")
     file_details.make_symlink(system.any_path(top), "current")
@@ -364,10 +431,6 @@ test "every name is found in either form of its accents, whichever it was given 
   })
 }
 
-fn shared_line(place: Str, spelling: Str) -> Text {
-  "{place}: left \"{spelling}\": it names a shared part\n"
-}
-
 test "a quoted path with spaces keeps a shared part's name" with scenarios {
   text = """
     #include "../Shared Parts/wavefolder.h"
@@ -407,7 +470,7 @@ test "a path with escaped spaces keeps a shared part's name" with scenarios {
 }
 
 test "quotes hide neither the project's own file nor a path in a sentence" with scenarios {
-  scenarios.run(main, autostart: false, () => {
+  with_files([], () => {
     write_file("shared/wavefolder.h", "")
     write_file("old/doc/Wave Folder manual.txt", "")
     write_file(
@@ -549,9 +612,8 @@ test "however a path to a shared part is written, it stays and is listed" (
   with_project(() => {
     write_file(file, "")
     write_file("old/src/user", drawn.line("../{file}"))
-    listed = run_command(clone).stdout
+    expect_one_line(run_command(clone).stdout, shared_part)
     expect read_file("new/src/user") == drawn.line("../{file}")
-    expect listed.lines().size == 1 and listed.ends_with(": it names a shared part\n")
   })
 }
 
@@ -566,9 +628,8 @@ test "however a path through a link is written, a namesake doesn't hide the shar
     write_file("old/doc/{file}", "")
     file_details.make_symlink("../shared", "old/lib")
     write_file("old/user", line)
-    listed = run_command(clone).stdout
+    expect_one_line(run_command(clone).stdout, shared_part)
     expect read_file("new/user") == line
-    expect listed.lines().size == 1 and listed.ends_with(": it names a shared part\n")
   })
 }
 
@@ -585,24 +646,6 @@ test "however a path to the project's own file is written, it reaches the copy's
   })
 }
 
-// Returns what the list says of the last match in a line, in a project that has namesakes.
-fn last_reason(line: Str) -> Text {
-  for path in [
-    "shared/wavefolder.h",
-    "shared/my%20Wave%20Folder.svg",
-    "shared/notes",
-    "old parts/wavefolder.h",
-    "old/shared/wavefolder.h",
-    "old/my wavefolder.h",
-  ] {
-    write_file(path, "")
-  }
-
-  write_file("old/z", line)
-  listed = run_command("{clone} --all -n").stdout.trim_end()
-  listed.cut_last(':').1?.trim() else panic("a line of the list has a reason")
-}
-
 test "a path is read in the widest way that leads somewhere" with scenarios {
   line = each(
     `"$CC ../shared/wavefolder.h"`,
@@ -616,7 +659,7 @@ test "a path is read in the widest way that leads somewhere" with scenarios {
     `../shared/my%20Wave%20Folder.svg`,
   )
 
-  with_project(() => { expect last_reason(line) == "it names a shared part" })
+  with_namesakes(() => { expect last_reason(line) == shared_part })
 }
 
 // Expects a line that names one of these shared files to stay as it is, and to be listed for that.
@@ -627,9 +670,8 @@ fn expect_shared(line: Str) {
     }
 
     write_file("old/user", line)
-    listed = run_command("HOME=/here {clone}").stdout
+    expect_one_line(run_command("HOME=/here {clone}").stdout, shared_part)
     expect read_file("new/user") == line
-    expect listed.lines().size == 1 and listed.ends_with(": it names a shared part\n")
   })
 }
 
@@ -683,7 +725,7 @@ test "a path through a link keeps its name where the project has a namesake" wit
     write_file("shared/WaveFolder.h", "")
     file_details.make_symlink("../shared", "old/lib")
     write_file("old/user", line)
-    expect run_command(clone).stdout.ends_with(": it names a shared part\n")
+    expect_one_line(run_command(clone).stdout, shared_part)
     expect read_file("new/user") == line
   })
 }
@@ -701,7 +743,7 @@ test "a path with backslashes may have other slashes and escapes too" with scena
 }
 
 test "a backslash is part of a name if the path leads somewhere that way" with scenarios {
-  with_project(() => {
+  with_namesakes(() => {
     write_file(`old/..\shared\wavefolder.h`, "")
     expect last_reason(`./..\shared\wavefolder.h`) == "the name"
   })
@@ -714,7 +756,7 @@ test "a path may have the escapes of JSON or XML" with scenarios {
 test "a path with backslashes keeps a shared part's name" with scenarios {
   shared =
     `<FilePath>..\shared\wavefolder.h</FilePath>` + "\n" + `{"path": "..\\shared\\wavefolder.h"}`
-  scenarios.run(main, autostart: false, () => {
+  with_files([], () => {
     write_file("shared/wavefolder.h", "")
     write_file("old/src/wavefolder.c", "")
     write_file("old/uses.txt", "{shared}\nsrc\\wavefolder.c\n")
@@ -730,20 +772,20 @@ test "a path with backslashes keeps a shared part's name" with scenarios {
 }
 
 test "a folder of the project's isn't taken for something joined to a path" with scenarios {
-  with_project(() => {
+  with_namesakes(() => {
     expect last_reason("build/../shared/wavefolder.h") == "the name"
   })
 }
 
 test "the quoted word before a path is no part of it" with scenarios {
   line = each(`cp "../shared/" "wavefolder.h"`, `["../shared/x","wavefolder.h"]`)
-  with_project(() => { expect last_reason(line) == "the name" })
+  with_namesakes(() => { expect last_reason(line) == "the name" })
 }
 
 test "a path with spaces that leads nowhere is listed as any other is" with scenarios {
   line =
     each(`"../old parts/wavefolder.hex"`, `'../shared/a wavefolder'`, `../shared/%00_wavefolder`)
-  with_project(() => {
+  with_namesakes(() => {
     expect last_reason(line) == "a path outside the project, where nothing has that name"
   })
 }
@@ -756,7 +798,7 @@ test "a bare space ends a path, unless the path fills quotes on one line" with s
     `"../shared/notes describes the Wave Folder"`,
   )
 
-  with_project(() => { expect last_reason(line) == "the name" })
+  with_namesakes(() => { expect last_reason(line) == "the name" })
 }
 
 test "%20 ends a word, and a shared part still keeps its name" with scenarios {
@@ -776,8 +818,6 @@ test "%20 ends a word, and a shared part still keeps its name" with scenarios {
 test "a path from the home folder keeps a shared part's name" with scenarios {
   expect_shared("{each("~", "$HOME", "$\{HOME}", `-I"$HOME"`, "$(HOME)")}/shared/wavefolder.h")
 }
-
-const unfollowed = "a path that can't be followed"
 
 test "a match in a path that can't be followed is renamed and listed" with scenarios {
   text = """
@@ -836,9 +876,8 @@ test "however a path that can't be followed is written, it's renamed and listed"
   with_project(() => {
     write_file("shared/arm/notes", "")
     write_file("old/user", line)
-    listed = run_command(clone).stdout
+    expect_one_line(run_command(clone).stdout, unfollowed)
     expect read_file("new/user") == line.replace("wavefolder", "ringmod")
-    expect listed.lines().size == 1 and listed.ends_with(": {unfollowed}\n")
   })
 }
 
@@ -852,7 +891,7 @@ test "a path can't be followed if anything before its match is unknown" with sce
     "../shared/$(ARCH)/my%20wavefolder.h",  // It isn't the project's file of that name.
   )
 
-  with_project(() => { expect last_reason(line) == unfollowed })
+  with_namesakes(() => { expect last_reason(line) == unfollowed })
 }
 
 test "what's unknown elsewhere on a line doesn't put a match on the list" with scenarios {
@@ -875,7 +914,7 @@ test "what's unknown elsewhere on a line doesn't put a match on the list" with s
     "[home](https://example.com)-wavefolder",
   )
 
-  with_project(() => { expect last_reason(line) == "the name" })
+  with_namesakes(() => { expect last_reason(line) == "the name" })
 }
 
 test "a match that's listed anyway keeps its reason in a path that can't be followed"
@@ -886,17 +925,7 @@ test "a match that's listed anyway keeps its reason in a path that can't be foll
     ("wavefolders", "inside a longer word"),
   )
 
-  with_project(() => { expect last_reason("$PARTS/{name}.h") == reason })
-}
-
-// Makes a shared folder with the given mode, for a project that has this text.
-fn with_locked_folder(mode: Int, text: Str, scene: fn()) {
-  with_project(() => {
-    write_file("shared/dsp/wavefolder.h", "")
-    write_file("old/user", text)
-    file_details.chmod("shared", mode)
-    scene()
-  })
+  with_namesakes(() => { expect last_reason("$PARTS/{name}.h") == reason })
 }
 
 test "a path into a folder that can't be read keeps its name, and is listed" with scenarios {
@@ -972,10 +1001,6 @@ test "nothing is copied if a part of the project can't be read" with scenarios {
   })
 }
 
-fn broken_line(place: Str, path: Str) -> Text {
-  "{place}: left \"{path}\": this path won't reach the right place from the copy\n"
-}
-
 test "a path to the old module's files is listed, though it doesn't have the name" with scenarios {
   script = """
     rm -r ../old/build
@@ -985,7 +1010,7 @@ test "a path to the old module's files is listed, though it doesn't have the nam
     del ..\\old\\doc
     """
 
-  scenarios.run(main, autostart: false, () => {
+  with_files([], () => {
     for path in ["shared/knobs.h", "old/build/a.o"] { write_file(path, "") }
     write_file("old/doc/notes.txt", "See ../build/a.o\n")
     write_file("old/build.sh", script)
@@ -1017,7 +1042,7 @@ test "a path to a shared part is listed if the copy is at another depth" with sc
     for path in ["mods/readme", "old/build/a.o"] { write_file(path, "") }
     write_file("old/doc/notes.txt", "See ../build/a.o\n")
     write_file("old/main.c", text)
-    expect run_command("old mods/new --from wave-folder --to ring-mod {each("-n", "")}").stdout
+    expect run_command("old mods/new {wave_to_ring} {each("-n", "")}").stdout
       == broken_line("main.c:1", "../shared/knobs.h")
         + broken_line("main.c:2", "../Shared Parts/jack.h")
         + broken_line("main.c:3", "../shared/wavefolder.h")
@@ -1043,7 +1068,7 @@ test "however a path is written, it's listed just if the copy breaks it" (
     expect read_file("{top}/src/user") == line
     expect listed.lines().size == Int(is_deeper) + Int(has_old_name)
     expect listed.starts_with(broken_line("src/user:1", drawn.shown("../{file}"))) == is_deeper
-    expect listed.ends_with(": it names a shared part\n") == has_old_name
+    expect listed.ends_with(": {shared_part}\n") == has_old_name
   })
 }
 
@@ -1054,7 +1079,7 @@ fn broken_paths_in(line: Str, options: Str = "") -> List<Text> {
   }
 
   write_file("old/user", line)
-  listed = run_command("HOME=/here old mods/new --from wave-folder --to ring-mod {options}").stdout
+  listed = run_command("HOME=/here old mods/new {wave_to_ring} {options}").stdout
   listed.lines().filter_map(entry => {
     rest = try entry.strip_suffix(`": this path won't reach the right place from the copy`)
     Text(try rest.strip_prefix(`user:1: left "`))
@@ -1164,17 +1189,13 @@ test "whatever a text has, its paths change no byte and hide no match, and a dry
   with_project(() => {
     for path in ["shared/wavefolder", "mods/readme"] { write_file(path, "") }
     write_file("old/user", text)
-    deeper = "old mods/new --from wave-folder --to ring-mod --all"
+    deeper = "old mods/new {wave_to_ring} --all"
     rehearsal = run_command("{deeper} -n")
     (near, far) = (run_command("{clone} --all"), run_command(deeper))
     expect far.exit_code == 0 and far.stdout == rehearsal.stdout
     expect read_file("mods/new/user") == read_file("new/user")
     expect match_count(far.stdout) == match_count(near.stdout)
   })
-}
-
-fn match_count(listed: Str) -> Size {
-  listed.lines().count(line => not line.ends_with("the right place from the copy"))
 }
 
 test "a certain match doesn't take its broken path off the list" with scenarios {
@@ -1188,13 +1209,13 @@ test "a path into a folder that can't be read is listed if it misses that folder
   with_locked_folder(0o000, "../shared/dsp/knobs.h", () => {
     write_file("mods/readme", "")
     expect run_command("{clone} -n").stdout == ""
-    expect run_command("old mods/new --from wave-folder --to ring-mod").stdout
+    expect run_command("old mods/new {wave_to_ring}").stdout
       == broken_line("user:1", "../shared/dsp/knobs.h")
   })
 }
 
 fn parted_line(place: Str, spelling: Str) -> Text {
-  "{place}: left \"{spelling}\": its words may only meet by chance\n"
+  left_line(place, spelling, "its words may only meet by chance")
 }
 
 // Clones a project of one file, and returns the whole list and the copy's text.
@@ -1284,13 +1305,6 @@ test "a name's own punctuation is listed where it's written as a reference" with
   })
 }
 
-fn with_files(files: [(Str, Str)], scene: fn()) {
-  scenarios.run(main, autostart: false, () => {
-    for (path, text) in files { write_file(path, text) }
-    scene()
-  })
-}
-
 fn with_firmware(scene: fn()) {
   makefile = """
     FLAGS = -DWAVE_FOLDER -DWF_REV=2
@@ -1347,8 +1361,6 @@ test "the sheet has only matches, and none that's kept" with scenarios {
       """
   })
 }
-
-const decide = "{clone} --decide d.txt"
 
 test "a settled match is off the sheet, and --all adds the certain ones" with scenarios {
   text = """
@@ -1490,10 +1502,9 @@ test "however a path to a shared part is written, no decision renames it" (drawn
   file = drawn.file("shared", "libwavefolder")
   line = drawn.line("../{file}")
   with_files([(file, ""), ("old/src/user", line)], () => {
-    write_file("d.txt", run_command("{clone} --sheet").stdout.replace("leave ", "change "))
-    listed = run_command(decide).stdout
+    change_all_on_sheet(clone)
+    expect_one_line(run_command(decide).stdout, shared_part)
     expect read_file("new/src/user") == line
-    expect listed.lines().size == 1 and listed.ends_with(": it names a shared part\n")
   })
 }
 
@@ -1529,12 +1540,10 @@ test "a decided name is refused if it collides or gets too long" with scenarios 
 // Returns the copy of a text and the list, once each `leave` on its sheet is turned to `change`.
 fn with_all_changed(text: Str, options: Str) -> (Text, Text) {
   write_file("one/a", text)
-  write_file("d.txt", run_command("one two {options} --sheet").stdout.replace("leave ", "change "))
+  change_all_on_sheet("one two {options}")
   listed = run_command("one two {options} --decide d.txt").stdout
   (read_file("two/a") else panic("the text is copied"), listed)
 }
-
-const wave_to_ring = "--from wave-folder --to ring-mod"
 
 test "a match that would be left is changed in its own style" with scenarios {
   base64 = "aB".repeat(30)
@@ -1656,7 +1665,7 @@ test "a parted name isn't changed if any of it names a shared part" with scenari
   with_files([("shared/wave/folder.h", "")], () => {
     (copied, listed) = with_all_changed(text, wave_to_ring)
     expect copied == text
-    expect listed.lines().size == 1 and listed.ends_with(": it names a shared part\n")
+    expect_one_line(listed, shared_part)
   })
 }
 
@@ -2013,7 +2022,7 @@ test "a path to what's skipped, or through it, is listed" with scenarios {
   })
 }
 
-// A model of skipping, in the ticket's words.
+// A model of the patterns, as README.md describes them.
 fn model_stands_for(pattern: Str, text: Str) -> Bool {
   (literal, some(rest)) = pattern.cut('*') else return pattern == text
   after = text.strip_prefix(literal) else return false
@@ -2100,7 +2109,7 @@ test "just what fits a pattern is left behind, and the rest is as ever, as a mod
 }
 
 fn encoded_line(place: Str, spelling: Str) -> Text {
-  "{place}: left \"{spelling}\": inside what looks like base64\n"
+  left_line(place, spelling, "inside what looks like base64")
 }
 
 test "a picture in ASCII85 is left and listed" with scenarios {
@@ -2145,7 +2154,7 @@ test "a match in encoded data is changed if it's decided" with scenarios {
   with_files([("old/a", text)], () => {
     sheet = run_command("old new --from VCO --to LFO --sheet").stdout
     expect sheet.starts_with("leave ") and sheet.contains("inside what looks like base64")
-    write_file("d.txt", sheet.replace("leave ", "change "))
+    change_all_on_sheet("old new --from VCO --to LFO")
     expect run_command("old new --from VCO --to LFO --decide d.txt").stdout == ""
     expect read_file("new/a") == text.replace("VCO", "LFO")
   })
@@ -2154,7 +2163,7 @@ test "a match in encoded data is changed if it's decided" with scenarios {
 const number_clone = "old new --from 808 --to 909"
 
 fn number_line(place: Str, spelling: Str = "808") -> Text {
-  "{place}: left \"{spelling}\": it may be just a number\n"
+  left_line(place, spelling, "it may be just a number")
 }
 
 test "a number in a text is left and listed, unless it's joined to a word" with scenarios {
@@ -2268,9 +2277,9 @@ test "an unquoted path with & or brackets keeps a shared part's name" with scena
 test "an unquoted path with & may have backslashes, and brackets aren't a variable's"
     with scenarios {
   line = each(`..\shared\R&D\wavefolder.h`, "../shared/(old)/wavefolder.h")
-  with_files([("shared/R&D/wavefolder.h", ""), ("shared/(old)/wavefolder.h", "")], () => {
-    write_file("old/wavefolder.h", "")
-    expect last_reason(line) == "it names a shared part"
+  with_namesakes(() => {
+    for folder in ["shared/R&D", "shared/(old)", "old"] { write_file("{folder}/wavefolder.h", "") }
+    expect last_reason(line) == shared_part
   })
 }
 
@@ -2283,7 +2292,7 @@ test "& and brackets end a path that leads to no shared part with them" with sce
     "(../shared/notes)(shared/wavefolder.h)",
   )
 
-  with_project(() => { expect last_reason(line) == "the name" })
+  with_namesakes(() => { expect last_reason(line) == "the name" })
 }
 
 test "an unquoted path with & into a folder that can't be read keeps its name" with scenarios {
@@ -2357,11 +2366,10 @@ test "wherever an unquoted path has & or brackets, a shared part keeps its name,
       file_details.make_symlink("../shared", system.any_path(link))
     }
 
-    sheet = run_command("HOME=/here {clone} --sheet --skip doc").stdout
-    if is_buried { write_file("d.txt", sheet.replace("leave ", "change ")) }
+    if is_buried { change_all_on_sheet("HOME=/here {clone} --skip doc") }
     listed = run_command("HOME=/here {decide} --skip doc").stdout
     expect read_file("new/user") == line
-    expect listed.lines().count(entry => entry.ends_with(": it names a shared part")) == 1
+    expect listed.lines().count(entry => entry.ends_with(": {shared_part}")) == 1
   })
 }
 
@@ -2404,20 +2412,19 @@ test "a match after a wildcard in a shared folder is renamed and listed" with sc
   })
 }
 
-// Returns what the list says of the last match in src/user, in a project with links and namesakes.
-fn reason_among_variants(line: Str) -> Text {
-  for name in ["my wavefolder.h", "my_wavefolder.c", "v1/wavefolder.h", "src/v1/wavefolder.h"] {
-    write_file("old/{name}", "")
-  }
+// The project also has links to the shared variants, and namesakes of them.
+fn with_linked_variants(scene: fn()) {
+  with_shared_variants(() => {
+    for name in ["my wavefolder.h", "my_wavefolder.c", "v1/wavefolder.h", "src/v1/wavefolder.h"] {
+      write_file("old/{name}", "")
+    }
 
-  for name in ["R&D/a", "locked/dsp/a", "v1/my wavefolder.h"] { write_file("shared/{name}", "") }
-  file_details.chmod("shared/locked", 0o000)
-  file_details.make_symlink("../shared", "old/lib")
-  file_details.make_symlink("../../shared/v1", "old/src/v2")
-  write_file("old/src/user", line)
-  listed = run_command("HOME=/here {clone} --all -n").stdout.lines()
-  entry = listed.last_where(one => one.starts_with("src/user:1: ")) else panic("it has a match")
-  entry.cut_last(':').1?.trim() else panic("a line of the list has a reason")
+    for name in ["R&D/a", "locked/dsp/a", "v1/my wavefolder.h"] { write_file("shared/{name}", "") }
+    file_details.chmod("shared/locked", 0o000)
+    file_details.make_symlink("../shared", "old/lib")
+    file_details.make_symlink("../../shared/v1", "old/src/v2")
+    scene()
+  })
 }
 
 test "a wildcard is listed wherever it may lead to a shared part" with scenarios {
@@ -2443,7 +2450,7 @@ test "a wildcard is listed wherever it may lead to a shared part" with scenarios
     "../shared/* Wave Folder ../shared/*_Wave Folder.svg",
   )
 
-  with_shared_variants(() => { expect reason_among_variants(line) == unfollowed })
+  with_linked_variants(() => { expect last_reason(line, "src/user") == unfollowed })
 }
 
 test "a wildcard that's no part of a path to a shared part changes nothing" with scenarios {
@@ -2464,7 +2471,7 @@ test "a wildcard that's no part of a path to a shared part changes nothing" with
     "/*WaveFolder*/ a/b[i].WaveFolder",
   )
 
-  with_shared_variants(() => { expect reason_among_variants(line) == "the name" })
+  with_linked_variants(() => { expect last_reason(line, "src/user") == "the name" })
 }
 
 test "the bare name of a file in a linked shared folder stays after a wildcard too" with scenarios {
@@ -2514,9 +2521,8 @@ test "however a path reaches a shared folder, a match after a wildcard is rename
     }
 
     file_details.make_symlink("../shared", "old/lib")
-    listed = run_command(clone).stdout
+    expect_one_line(run_command(clone).stdout, unfollowed)
     expect read_file("new/user") == line.replace("wavefolder", "ringmod")
-    expect listed.lines().size == 1 and listed.ends_with(": {unfollowed}\n")
   })
 }
 
@@ -2767,7 +2773,7 @@ test "for any names, the copy and the printed list are as a model says" (
   }
 
   typed = Style { cases: [typed_case; 3], gaps: [Gap.space, :hyphen] }
-  scenarios.run(main, autostart: false, () => {
+  with_files([], () => {
     write_file("old/text", text)
     run = run_command("old new --from '{typed.written(from, 0)}' --to '{typed.written(to, 3)}'")
     expect read_file("new/text") == copied
@@ -2791,7 +2797,7 @@ test "for any names, a match that's decided is changed as a model says" (
   typed = Style { cases: [Case.small; 3], gaps: [Gap.space, :hyphen] }
   command = "old new --from '{typed.written(from, 0)}' --to '{typed.written(to, 3)}'"
   with_files([("old/text", occurrence.outcome(from, to).before)], () => {
-    write_file("d.txt", run_command("{command} --sheet").stdout.replace("leave ", "change "))
+    change_all_on_sheet(command)
     (run, copied) = (run_command("{command} --decide d.txt"), occurrence.changed(from, to))
     expect read_file("new/text") == copied
     expect (run.exit_code, run.stdout) == (if copied is none { 2 } else { 0 }, Text(""))
