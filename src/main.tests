@@ -1,17 +1,13 @@
 // These tests run the real main on a simulated machine.
 import file_details
-import unicode
-import server/scenarios {
-  CommandResult, check_all_or_nothing, check_concurrent, main_host, read_file, read_file_bytes,
-  run_command, write_file,
-}
+import server/scenarios { CommandResult, main_host, read_file, run_command, write_file }
 
 const wave_to_ring = "--from wave-folder --to ring-mod"
-const clone = "old new {wave_to_ring}"
+pub const clone = "old new {wave_to_ring}"
 const decide = "{clone} --decide d.txt"
 
 // Runs a scene on a machine that has these files. Its commands run in /here.
-fn with_files(files: [(Str, Str)], scene: fn()) {
+pub fn with_files(files: [(Str, Str)], scene: fn()) {
   scenarios.run(main, autostart: false, () => {
     for (path, text) in files { write_file(path, text) }
     scene()
@@ -19,7 +15,7 @@ fn with_files(files: [(Str, Str)], scene: fn()) {
 }
 
 // The project has one file, with three certain matches.
-fn with_project(scene: fn()) {
+pub fn with_project(scene: fn()) {
   with_files([("old/wave_folder/WaveFolder.h", "#define WAVE_FOLDER_H\n")], scene)
 }
 
@@ -51,11 +47,11 @@ fn with_locked_folder(mode: Int, text: Str, scene: fn()) {
   })
 }
 
-fn files_below(folder: Str) -> List<Text> {
+pub fn files_below(folder: Str) -> List<Text> {
   main_host().edit_disk(disk => disk.files.keys().filter(path => path.starts_with(folder)).sorted())
 }
 
-fn failure(exit_code: Int, message: Str) -> CommandResult {
+pub fn failure(exit_code: Int, message: Str) -> CommandResult {
   CommandResult { exit_code, stderr: "reclone: {message}\n" }
 }
 
@@ -92,183 +88,6 @@ fn last_reason(line: Str, path: Str = "user") -> Text {
   listed = run_command("HOME=/here {clone} --all -n").stdout.lines()
   entry = listed.last_where(one => one.starts_with("{path}:1: ")) else panic("it has a match")
   entry.cut_last(':').1?.trim() else panic("a line of the list has a reason")
-}
-
-test "paths and text are renamed, and the project stays as it was" with scenarios {
-  with_project(() => {
-    expect run_command(clone).exit_code == 0
-    expect files_below("") == ["new/ring_mod/RingMod.h", "old/wave_folder/WaveFolder.h"]
-    expect read_file("new/ring_mod/RingMod.h") == "#define RING_MOD_H\n"
-    expect read_file("old/wave_folder/WaveFolder.h") == "#define WAVE_FOLDER_H\n"
-  })
-}
-
-test "a binary file is copied byte for byte, however late it shows" with scenarios {
-  data = concat([each("", "%PDF-", "x".repeat(20_000)), " wavefolder ", each("\u{0}", "\u{2}")])
-  with_project(() => {
-    write_file("old/wavefolder.bin", data)
-    expect run_command(clone).exit_code == 0
-    expect read_file_bytes("new/ringmod.bin") == data
-  })
-}
-
-test "a PDF is binary, and Latin-1 is text" with scenarios {
-  with_project(() => {
-    write_file("old/panel.pdf", "%PDF-1.4 (Wave Folder)")
-    write_file("old/notes", concat([[0xa9], " Wave Folder\r\n"]))
-    expect run_command(clone).exit_code == 0
-    expect read_file("new/panel.pdf") == "%PDF-1.4 (Wave Folder)"
-    expect read_file_bytes("new/notes") == concat([[0xa9], " Ring Mod\r\n"])
-  })
-}
-
-test "a sample with the byte 127 is binary, as is a PDF with a late header" with scenarios {
-  (pdf, sample) = ("\r\n%PDF-1.4\n(Wave Folder)\n", "z}\u{7f}~\{Wf_x|\u{7f}}")
-  with_files([("old/a.pdf", pdf), ("old/b.raw", sample)], () => {
-    write_file("old/c.txt", "The Wave Folder manual begins with %PDF-1.4\n")
-    expect run_command(clone) == CommandResult {
-      stdout: "a.pdf: a binary file that still has the old name in it\n",
-      stderr: "reclone: made new: 1 replacement, 1 to check\n",
-    }
-
-    expect read_file("new/a.pdf") == pdf and read_file("new/b.raw") == sample
-    expect read_file("new/c.txt") == "The Ring Mod manual begins with %PDF-1.4\n"
-  })
-}
-
-test "each byte makes a file binary, or hides a PDF's header, just as README.md says"
-    with scenarios {
-  set_time_limit(120s)
-  (header, padding) = (each("", "%PDF-"), " ".repeat(each(0, 1)))
-  with_project(() => {
-    for byte in 0..256 {
-      write_file("old/{byte}", concat([padding, [u8(byte)], header, " wavefolder"]))
-    }
-
-    expect run_command(clone).exit_code == 0
-    for byte in 0..256 {
-      is_control = byte is 0..=6 | 14..=25 | 28..=31 | 127
-      is_binary = is_control or (header != "" and byte is 9..=13 | 32)
-      expect (read_file_bytes("new/{byte}") == read_file_bytes("old/{byte}")) == is_binary
-    }
-  })
-}
-
-test "a PDF is binary wherever a chunk ends before or in its header" with scenarios {
-  set_time_limit(120s)
-  data = "{"\n".repeat(each(1 << 14, 1 << 16, 1 << 18) - each(0, 2, 5))}%PDF- wavefolder"
-  with_files([("old/a", data)], () => {
-    expect run_command(clone).exit_code == 0 and read_file("new/a") == data
-  })
-}
-
-test "history is left out" with scenarios {
-  with_project(() => {
-    write_file("old/.git/config", "url = wave-folder")
-    write_file("old/.gitignore", "")
-    expect run_command(clone).exit_code == 0
-    expect files_below("new") == ["new/.gitignore", "new/ring_mod/RingMod.h"]
-  })
-}
-
-test "nothing is copied if two files would get one name" with scenarios {
-  with_project(() => {
-    write_file("old/wave_folder/RingMod.h", "")
-    expect run_command(clone) == failure(
-      1,
-      "wave_folder/RingMod.h and wave_folder/WaveFolder.h would both become ring_mod/RingMod.h",
-    )
-    expect files_below("new") == []
-  })
-}
-
-test "nothing is copied if a new name would be too long" with scenarios {
-  stem = "x".repeat(242)
-  with_project(() => {
-    write_file("old/{stem}-Plaits", "plaitsy")
-    expect run_command("old new --from Plaits --to 'Ring Modulator' {each("-n", "")}")
-      == failure(1, "the name {stem}-RingModulator is too long")
-    expect files_below("new") == []
-  })
-}
-
-test "a name of 255 bytes is copied" with scenarios {
-  stem = "x".repeat(241)
-  with_project(() => {
-    write_file("old/{stem}-Plaits", "plaitsy")
-    expect run_command("old new --from Plaits --to 'Ring Modulator'").stdout
-      == "{stem}-RingModulator:1: left \"plaitsy\": inside a longer word\n"
-  })
-}
-
-test "a command that can't be done changes nothing" with scenarios {
-  with_project(() => {
-    expect run_command("none new --from a --to b") == failure(1, "none: no such file or folder")
-    expect run_command("old old --from a --to b") == failure(1, "old: it already exists")
-    expect run_command("old a/b --from a --to b") == failure(1, "a/: no such file or folder")
-    expect run_command("old old/new --from a --to b")
-      == failure(2, "the copy can't be inside the project")
-    expect run_command("old new --from _ --to b")
-      == failure(2, `the name "_" has no letter or digit`)
-    expect run_command("old new --from a --to S&H")
-      == failure(2, `the new name "S&H" may only have letters, digits, spaces, - _ and .`)
-    expect run_command("old new").exit_code == 2
-    expect files_below("") == ["old/wave_folder/WaveFolder.h"]
-  })
-}
-
-test "uncertain matches are listed by their place in the copy" with scenarios {
-  with_project(() => {
-    write_file("old/.git/config", "")
-    write_file(
-      "old/wavefolders/wavefolder.md",
-      "# Wave Folder\n\nLink libwavefolder.a to\nwave.folder, the Wave\nFolder.",
-    )
-    expect run_command(clone) == CommandResult {
-      stdout: """
-        .git: not copied: the old product's history
-        wavefolders:name: left "wavefolders": inside a longer word
-        wavefolders/ringmod.md:3: left "libwavefolder": inside a longer word
-        wavefolders/ringmod.md:4: changed "wave.folder" to "ring.mod": its separator is unusual
-        wavefolders/ringmod.md:4: left "Wave\\nFolder": its words may only meet by chance
-
-        """,
-      stderr: "reclone: made new: 6 replacements, 5 to check\n",
-    }
-  })
-}
-
-test "a dry run prints the same list, and writes nothing" with scenarios {
-  with_project(() => {
-    rehearsal = run_command("{clone} --all --dry-run")
-    expect rehearsal.stderr == "reclone: would make new: 3 replacements, 0 to check\n"
-    expect rehearsal.stdout.contains(
-      `ring_mod/RingMod.h:1: changed "WAVE_FOLDER_H" to "RING_MOD_H"`
-    )
-    expect files_below("") == ["old/wave_folder/WaveFolder.h"]
-    expect run_command("{clone} --all").stdout == rehearsal.stdout
-  })
-}
-
-test "a file's name can't forge a line of the list" with scenarios {
-  with_project(() => {
-    write_file("old/a\n\u{1b}[2J", "wavefolders")
-    listed = run_command(clone).stdout
-    expect listed.lines().size == 1 and not listed.contains("\u{1b}")
-  })
-}
-
-test "whatever fails, there's a whole copy or none" with scenarios {
-  set_time_limit(120s)
-  with_project(() => {
-    write_file("old/wavefolder.bin", "\u{0}data")
-    check_all_or_nothing(clone)
-  })
-}
-
-test "two runs at once act as if one ran after the other" with scenarios {
-  other = each("old new --from wave-folder --to orb", "old other --from wave-folder --to orb")
-  with_project(() => check_concurrent(clone, other, busy: ["busy"]))
 }
 
 test "--also settles an abbreviation" with scenarios {
@@ -367,33 +186,6 @@ test "a path to the project's own file is listed just if it won't reach the copy
     path = read_file("{new_top}/user") else panic("the text is copied")
     reached = places.reach(places.below(["here"], new_top), path)
     expect listed.is_empty() == (reached == :place(places.below(["here"], "{new_top}/ringmod.c")))
-  })
-}
-
-test "a binary file that has the old name in it is listed" with scenarios {
-  with_project(() => {
-    write_file("old/firmware", "\u{0}WAVE FOLDER\u{0}wavefolder")
-    write_file("old/sample", "\u{0}WF_PIN wave")
-    write_file("old/utf16", "Wave Folder".bytes.flat_map(byte => [byte, 0]))
-    expect run_command(clone).stdout == """
-      firmware: a binary file that still has the old name in it
-      utf16: a binary file that still has the old name in it
-
-      """
-  })
-}
-
-test "a file is listed if it has an accented name in UTF-16 or Latin-1" with scenarios {
-  latin_1 = concat([[0xc9], "cho\n"])
-  with_project(() => {
-    write_file("old/latin1", latin_1)
-    write_file("old/utf16", latin_1.flat_map(byte => [byte, 0]))
-    expect run_command("old new --from écho --to orb").stdout == """
-      latin1: a text that still has the old name in it, in another encoding than UTF-8
-      utf16: a binary file that still has the old name in it
-
-      """
-    expect read_file_bytes("new/latin1") == latin_1
   })
 }
 
@@ -989,15 +781,6 @@ test "the folder around the project is listed if it can't be read" with scenario
     file_details.chmod("modules", 0o311)
     expect run_command("modules/{clone}").stdout
       == "/here/modules: can't be read, so its names weren't learned\n"
-  })
-}
-
-test "nothing is copied if a part of the project can't be read" with scenarios {
-  path = each("wave_folder", "wave_folder/WaveFolder.h")
-  with_project(() => {
-    file_details.chmod(system.any_path("old/{path}"), 0o000)
-    expect run_command(clone) == failure(1, "old/{path}: access is denied")
-    expect files_below("") == ["old/wave_folder/WaveFolder.h"]
   })
 }
 
@@ -2599,23 +2382,6 @@ test "a new name with more words follows each match's style" with scenarios {
     }
 
     expect read_file("new/a.txt") == "dualRingMod\nDUAL_RING_MOD_H\ndual-ring-mod\nDual ring mod\n"
-  })
-}
-
-test "history is listed at any depth, and its matches aren't" with scenarios {
-  with_files([("old/.git/HEAD", "wavefolder\n"), ("old/sub/.hg/a", "wavefolders\n")], () => {
-    write_file("old/.gitignore", "wavefolder.hex\n")
-    expect run_command(clone) == CommandResult {
-      stdout: """
-        .git: not copied: the old product's history
-        sub/.hg: not copied: the old product's history
-
-        """,
-      stderr: "reclone: made new: 1 replacement, 2 to check\n",
-    }
-
-    expect files_below("new") == ["new/.gitignore"]
-    expect read_file("new/.gitignore") == "ringmod.hex\n"
   })
 }
 
