@@ -56,7 +56,7 @@ pub fn failure(exit_code: Int, message: Str) -> CommandResult {
 }
 
 // Saves a command's sheet as d.txt, with each `leave` turned to `change`.
-fn change_all_on_sheet(command: Str) {
+pub fn change_all_on_sheet(command: Str) {
   write_file("d.txt", run_command("{command} --sheet").stdout.replace("leave ", "change "))
 }
 
@@ -64,7 +64,7 @@ const shared_part = "it names a shared part"
 const unfollowed = "a path that can't be followed"
 const astray = "a path through the old module's folder, which won't reach the copy"
 
-fn left_line(place: Str, spelling: Str, reason: Str) -> Text {
+pub fn left_line(place: Str, spelling: Str, reason: Str) -> Text {
   "{place}: left \"{spelling}\": {reason}\n"
 }
 
@@ -88,49 +88,6 @@ fn last_reason(line: Str, path: Str = "user") -> Text {
   listed = run_command("HOME=/here {clone} --all -n").stdout.lines()
   entry = listed.last_where(one => one.starts_with("{path}:1: ")) else panic("it has a match")
   entry.cut_last(':').1?.trim() else panic("a line of the list has a reason")
-}
-
-test "--also settles an abbreviation" with scenarios {
-  with_project(() => {
-    write_file("old/wfold.c", "wf")
-    expect run_command("{clone} -n").stdout == """
-      wfold.c:name: left "wfold": it may be short for the name
-      wfold.c:1: left "wf": it may be the name's initials
-
-      """
-    expect run_command("{clone} --also wfold=rmod --also WF=RG").stdout == ""
-    expect read_file("new/rmod.c") == "rg"
-  })
-}
-
-test "the name of a folder beside the project is left alone, as is a kept one" with scenarios {
-  with_project(() => {
-    write_file("wave-folder-pro/notes", "")
-    write_file("wave-folder-manual.txt", "")
-    write_file("old/notes", "Wave Folder manual\nWave Folder Pro\nWave Folder Lite")
-    expect run_command("{clone} --keep wave-folder-lite").stdout
-      == "notes:2: left \"Wave Folder Pro\": a longer name, which a folder beside the project has\n"
-    expect read_file("new/notes") == "Ring Mod manual\nWave Folder Pro\nWave Folder Lite"
-  })
-}
-
-test "a longer name is left alone if it has punctuation in it" with scenarios {
-  with_project(() => {
-    write_file("Sample & Hold - Lite/notes", "")
-    write_file("old/notes", "Sample & Hold Pro\nSample & Hold (v2)\nSample & Hold - Lite")
-    kept = "--keep 'Sample & Hold Pro' --keep 'Sample & Hold (v2)'"
-    expect run_command("old new --from 'Sample & Hold' --to orb {kept}").stdout
-      == "notes:3: left \"Sample & Hold - Lite\": a longer name, which a folder beside the project has\n"
-    expect read_file("new/notes") == read_file("old/notes")
-  })
-}
-
-test "a kept name that wraps to the next line isn't changed in silence" with scenarios {
-  with_project(() => {
-    write_file("old/notes", "// See the Wave Folder\n// Pro manual.")
-    expect run_command("{clone} --keep 'Wave Folder Pro'").stdout
-      == "notes:1: changed \"Wave Folder\" to \"Ring Mod\": it may be part of a longer name\n"
-  })
 }
 
 test "a path in a text keeps the name of the shared part that it leads to" with scenarios {
@@ -186,40 +143,6 @@ test "a path to the project's own file is listed just if it won't reach the copy
     path = read_file("{new_top}/user") else panic("the text is copied")
     reached = places.reach(places.below(["here"], new_top), path)
     expect listed.is_empty() == (reached == :place(places.below(["here"], "{new_top}/ringmod.c")))
-  })
-}
-
-test "an accent is found whether or not it's stored apart from its letter" with scenarios {
-  with_project(() => {
-    write_file("old/E\u{301}cho", "\u{e9}cho")
-    expect run_command("old new --from \u{e9}cho --to \u{fc}ber").stdout == ""
-    expect read_file("new/U\u{308}ber") == "\u{fc}ber"
-  })
-}
-
-test "a kept name is left alone if its accent is stored apart from its letter" with scenarios {
-  with_project(() => {
-    write_file("old/notes", "E\u{301}cho Pro")
-    expect run_command("old new --from \u{e9}cho --to orb --keep '\u{e9}cho pro'").stdout == ""
-    expect read_file("new/notes") == "E\u{301}cho Pro"
-  })
-}
-
-fn in_form(text: Str, is_apart: Bool) -> Text {
-  if is_apart { unicode.nfd(text) } else { unicode.nfc(text) }
-}
-
-test "every name is found in either form of its accents, whichever it was given in" with scenarios {
-  (is_given_apart, is_written_apart) = (each(false, true), each(false, true))
-  options = "--from écho --to écho-été --keep écho-pro --also ék=orb"
-  with_project(() => {
-    write_file(in_form("écho-lite/notes", is_given_apart), "")
-    write_file(in_form("shared/écho_table.h", is_given_apart), "")
-    file_details.make_symlink("../shared", "old/lib")
-    unchanged = "écho pro, écho lite, écho table, écho été"
-    write_file("old/notes", in_form("{unchanged}, ék, écho", is_written_apart))
-    expect run_command(in_form("old new {options}", is_given_apart)).stdout.lines().size == 3
-    expect read_file("new/notes") == in_form("{unchanged}, orb, échoété", is_written_apart)
   })
 }
 
@@ -775,15 +698,6 @@ test "the rest of a linked folder is learned if a part of it can't be read" with
   })
 }
 
-test "the folder around the project is listed if it can't be read" with scenarios {
-  with_project(() => {
-    write_file("modules/old/notes", "")
-    file_details.chmod("modules", 0o311)
-    expect run_command("modules/{clone}").stdout
-      == "/here/modules: can't be read, so its names weren't learned\n"
-  })
-}
-
 test "a path to the old module's files is listed, though it doesn't have the name" with scenarios {
   script = """
     rm -r ../old/build
@@ -994,97 +908,6 @@ test "a path into a folder that can't be read is listed if it misses that folder
     expect run_command("{clone} -n").stdout == ""
     expect run_command("old mods/new {wave_to_ring}").stdout
       == broken_line("user:1", "../shared/dsp/knobs.h")
-  })
-}
-
-fn parted_line(place: Str, spelling: Str) -> Text {
-  left_line(place, spelling, "its words may only meet by chance")
-}
-
-// Clones a project of one file, and returns the whole list and the copy's text.
-fn clone_file(name: Str, text: Str, from: Str = "Wave Folder") -> (Text, Text?) {
-  write_file("one/{name}", text)
-  listed = run_command("one two --from '{from}' --to 'Ring Mod' --all").stdout
-  (listed, read_file("two/{name}"))
-}
-
-test "a label on two lines is left and listed" with scenarios {
-  text = `(gr_text "WAVE\nFOLDER" (at 1 2))` + "\n" + `(gr_text "Wave\r\nFolder" (at 1 9))`
-  with_project(() => {
-    (listed, copied) = clone_file("panel.kicad_pcb", text)
-    expect listed
-      == parted_line("panel.kicad_pcb:1", `WAVE\nFOLDER`)
-        + parted_line("panel.kicad_pcb:2", `Wave\r\nFolder`)
-    expect copied == text
-  })
-}
-
-test "a parted name is listed straight after an escape" with scenarios {
-  text = [
-    `puts("acme\nwave\nfolder");`,
-    `puts("acme\twavefolder");`,
-    `puts("unwave\nfolder");`,
-  ].join("\n")
-  with_project(() => {
-    (listed, copied) = clone_file("label.c", text)
-    expect listed
-      == parted_line("label.c:1", `nwave\nfolder`)
-        + "label.c:2: left \"twavefolder\": inside a longer word\n"
-    expect copied == text
-  })
-}
-
-test "a name that punctuation or markup parts is left and listed" with scenarios {
-  text = """
-    Wave<br>Folder.
-    Wave&nbsp;Folder.
-    Wave~Folder.
-    Wave, Folder.
-    Wave—Folder.
-    The end of a microwave, folder, wave and folder.
-    """
-
-  with_project(() => {
-    (listed, copied) = clone_file("manual.txt", text)
-    expect listed
-      == parted_line("manual.txt:1", "Wave<br>Folder")
-        + parted_line("manual.txt:2", "Wave&nbsp;Folder")
-        + parted_line("manual.txt:3", "Wave~Folder")
-        + parted_line("manual.txt:4", "Wave, Folder")
-        + parted_line("manual.txt:5", "Wave—Folder")
-    expect copied == text
-  })
-}
-
-test "a match in a tag between the name's words is still replaced" with scenarios {
-  with_project(() => {
-    (listed, copied) = clone_file(
-      "panel.svg",
-      "<text><tspan>WAVE</tspan><tspan\n id=\"wave-folder\">FOLDER</tspan></text>\n",
-    )
-    expect listed
-      == parted_line("panel.svg:1", `WAVE</tspan><tspan\n id="wave-folder">FOLDER`)
-        + "panel.svg:2: changed \"wave-folder\" to \"ring-mod\": the name\n"
-    expect copied == "<text><tspan>WAVE</tspan><tspan\n id=\"ring-mod\">FOLDER</tspan></text>\n"
-  })
-}
-
-test "the list shows only the ends of a long run of tags" with scenarios {
-  text = "Wave{`<path d="M 0,0 L 10,10"/>`.repeat(1000)}Folder"
-  with_project(() => {
-    (listed, _) = clone_file("panel.svg", text)
-    expect listed == parted_line("panel.svg:1", "{text.first_bytes(80)}…{text.last_bytes(80)}")
-  })
-}
-
-test "a name's own punctuation is listed where it's written as a reference" with scenarios {
-  with_project(() => {
-    (listed, copied) =
-      clone_file("page.html", "<h1>Sample &amp; Hold</h1>\nSample & Hold\n", from: "Sample & Hold")
-    expect listed
-      == parted_line("page.html:1", "Sample &amp; Hold")
-        + "page.html:2: changed \"Sample & Hold\" to \"Ring Mod\": the name\n"
-    expect copied == "<h1>Sample &amp; Hold</h1>\nRing Mod\n"
   })
 }
 
@@ -2330,61 +2153,6 @@ test "a link goes around the history on its way" with scenarios {
   })
 }
 
-test "--also covers every style, and --all lists each match with its reason" with scenarios {
-  with_files([("old/wfold.c", "wfold_init(WFOLD_PIN);\nwvfldr wave.folder\nwf\n")], () => {
-    expect run_command("{clone} --also wfold=rmod --all") == CommandResult {
-      stdout: """
-        rmod.c:name: changed "wfold" to "rmod": the name
-        rmod.c:1: changed "wfold_init" to "rmod_init": the name
-        rmod.c:1: changed "WFOLD_PIN" to "RMOD_PIN": the name
-        rmod.c:2: left "wvfldr": it may be short for the name
-        rmod.c:2: changed "wave.folder" to "ring.mod": its separator is unusual
-        rmod.c:3: left "wf": it may be the name's initials
-
-        """,
-      stderr: "reclone: made new: 4 replacements, 3 to check\n",
-    }
-
-    expect read_file("new/rmod.c") == "rmod_init(RMOD_PIN);\nwvfldr ring.mod\nwf\n"
-  })
-}
-
-test "a compound is renamed unless it's kept or a neighbor's name" with scenarios {
-  longer = "Wave Folder Pro\nWave Folder Lite\n"
-  text = "{longer}Wave Folder, Pro tip\nWaveFolderWidget\n"
-  with_files([("wave-folder-pro/a", "x\n"), ("old/a.md", text)], () => {
-    expect run_command("{clone} --keep 'Wave Folder Lite' --all") == CommandResult {
-      stdout: """
-        a.md:1: left "Wave Folder Pro": a longer name, which a folder beside the project has
-        a.md:2: left "Wave Folder Lite": given to --keep
-        a.md:3: changed "Wave Folder" to "Ring Mod": it may be part of a longer name
-        a.md:4: changed "WaveFolderWidget" to "RingModWidget": the name
-
-        """,
-      stderr: "reclone: made new: 2 replacements, 2 to check\n",
-    }
-
-    expect read_file("new/a.md") == "{longer}Ring Mod, Pro tip\nRingModWidget\n"
-  })
-}
-
-test "a new name with more words follows each match's style" with scenarios {
-  with_files([("old/a.txt", "waveFolder\nWAVE_FOLDER_H\nwave-folder\nWave folder\n")], () => {
-    expect run_command("old new --from 'Wave Folder' --to 'Dual Ring Mod' --all") == CommandResult {
-      stdout: """
-        a.txt:1: changed "waveFolder" to "dualRingMod": the name
-        a.txt:2: changed "WAVE_FOLDER_H" to "DUAL_RING_MOD_H": the name
-        a.txt:3: changed "wave-folder" to "dual-ring-mod": the name
-        a.txt:4: changed "Wave folder" to "Dual ring mod": the name
-
-        """,
-      stderr: "reclone: made new: 4 replacements, 0 to check\n",
-    }
-
-    expect read_file("new/a.txt") == "dualRingMod\nDUAL_RING_MOD_H\ndual-ring-mod\nDual ring mod\n"
-  })
-}
-
 test "a path is read alike from its match and from its start" with scenarios {
   text = """
     @srcdir@/../shared/wavefolder.h
@@ -2427,145 +2195,5 @@ test "a wildcard that reaches no shared part is only listed for a star or a vari
 
     expect read_file("new/b.sh") == text.replace("wavefolder", "ringmod")
     expect files_below("new") == ["new/b.sh", "new/src/v1/ringmod.h"]
-  })
-}
-
-// The rest of this file is a model of rules 4, 5 and 8, for any pair of names. Each word of an old
-// name starts with a letter that's nowhere else, so that a text has only the matches put in it.
-table Letter | small: Str | capital: Str {
-  a          | "a"        | "A"
-  s          | "s"        | "S"
-  t          | "t"        | "T"
-  accented   | "ü"        | "Ü"
-  cyrillic   | "д"        | "Д"
-}
-
-table Alphabet | initials: Str | capitals: Str {
-  latin        | "kcfgjm"      | "KCFGJM"
-  accented     | "éçñøåî"      | "ÉÇÑØÅÎ"
-  greek        | "βγδλπω"      | "ΒΓΔΛΠΩ"
-}
-
-type Case = small | capitals | capitalized
-type Letters = List<Letter> where 2 <= it.size <= 4
-data DrawnWord { alphabet: Alphabet, rest: Letters }
-type DrawnWords = List<DrawnWord> where 1 <= it.size <= 3
-
-// `number` picks the word's first letter.
-fn DrawnWord.written(self, number: Size, case: Case) -> Text {
-  initials = if case is :small { @alphabet.initials } else { @alphabet.capitals }
-  rest = @rest.map(letter => if case is :capitals { letter.capital } else { letter.small })
-  "{initials.char_list()[number]}{rest.join("")}"
-}
-
-table Gap     | text: Str | is_parting: Bool {
-  nothing     | ""        | false
-  space       | " "       | false
-  hyphen      | "-"       | false
-  underscore  | "_"       | false
-  underscores | "__"      | false
-  url         | "%20"     | false
-  shell       | `\ `      | false
-  markdown    | `\_`      | false
-  en_dash     | "–"       | false
-  dot         | "."       | false
-  comma       | ", "      | true
-  comment     | "\n// "   | true
-  escape      | `\n`      | true
-  reference   | "&#10;"   | true
-  tag         | "<br>"    | true
-}
-
-// How each word is written, and what comes before each but the first.
-data Style { cases: [Case; 3], gaps: [Gap; 2] }
-
-fn Style.written(self, name: [DrawnWord], first_number: Size) -> Text {
-  var text = ""
-  for index, word in name {
-    if index > 0 { text.add(@gaps[index - 1].text) }
-    text.add(word.written(first_number + index, @cases[index]))
-  }
-
-  text
-}
-
-// Returns the style that a name of `count` words shows, for one of `new_count`.
-fn Style.carried_over(self, count: Size, new_count: Size) -> Style {
-  if count == new_count { return self }
-  gap = @gaps[..count - 1].first_where(each_gap => each_gap is not :nothing) else Gap.nothing
-  Style { cases: [@cases[0], @cases[count - 1], @cases[count - 1]], gaps: [gap, gap] }
-}
-
-type Burial = whole | after_letter | before_digit
-data Occurrence { style: Style, burial: Burial }
-type Occurrences = List<Occurrence> where 1 <= it.size <= 8
-
-// What an occurrence is in the project and in the copy, and what the list says of it.
-data Outcome { before: Text, after: Text, message: Text? }
-
-fn Occurrence.outcome(self, from: [DrawnWord], to: [DrawnWord]) -> Outcome {
-  (spelling, gaps) = (@style.written(from, 0), @style.gaps[..from.size - 1])
-  if gaps.any(gap => gap.is_parting) {
-    message = "left \"{spelling.replace("\n", `\n`)}\": its words may only meet by chance"
-    return Outcome { before: spelling, after: spelling, message }
-  }
-
-  buried = match (@burial, @style.cases[0]) {
-    (:before_digit, _) => "{spelling}2"
-    (:after_letter, :small) => "z{spelling}"
-    (:after_letter, :capitals) => "Z{spelling}"
-    else => {
-      after = @style.carried_over(from.size, to.size).written(to, 3)
-      odd = "changed \"{spelling}\" to \"{after}\": its separator is unusual"
-      return Outcome { before: spelling, after, message: if gaps.has(:dot) { odd } else { none } }
-    }
-  }
-
-  Outcome { before: buried, after: buried, message: "left \"{buried}\": inside a longer word" }
-}
-
-test "for any names, the copy and the printed list are as a model says" (
-  from: DrawnWords,
-  to: DrawnWords,
-  typed_case: Case,
-  occurrences: Occurrences,
-) with scenarios {
-  var text = "", copied = "", listed = ""
-  for occurrence in occurrences {
-    outcome = occurrence.outcome(from, to)
-    if outcome.message is some(message) { listed.add("text:{text.count("\n") + 1}: {message}\n") }
-    text.add("({outcome.before}) zz\n")
-    copied.add("({outcome.after}) zz\n")
-  }
-
-  typed = Style { cases: [typed_case; 3], gaps: [Gap.space, :hyphen] }
-  with_files([], () => {
-    write_file("old/text", text)
-    run = run_command("old new --from '{typed.written(from, 0)}' --to '{typed.written(to, 3)}'")
-    expect read_file("new/text") == copied
-    expect run.stdout == listed
-  })
-}
-
-// Returns what an occurrence becomes if the maker changes it, or none if that's refused.
-fn Occurrence.changed(self, from: [DrawnWord], to: [DrawnWord]) -> Text? {
-  is_parted = @style.gaps[..from.size - 1].any(gap => gap.is_parting)
-  if is_parted and from.size != to.size { return none }
-  after = @style.carried_over(from.size, to.size).written(to, 3)
-  @outcome(from, to).before.replace(@style.written(from, 0), after)
-}
-
-test "for any names, a match that's decided is changed as a model says" (
-  from: DrawnWords,
-  to: DrawnWords,
-  occurrence: Occurrence,
-) with scenarios {
-  typed = Style { cases: [Case.small; 3], gaps: [Gap.space, :hyphen] }
-  command = "old new --from '{typed.written(from, 0)}' --to '{typed.written(to, 3)}'"
-  with_files([("old/text", occurrence.outcome(from, to).before)], () => {
-    change_all_on_sheet(command)
-    (run, copied) = (run_command("{command} --decide d.txt"), occurrence.changed(from, to))
-    expect read_file("new/text") == copied
-    expect (run.exit_code, run.stdout) == (if copied is none { 2 } else { 0 }, Text(""))
   })
 }
