@@ -38,7 +38,7 @@ fn with_namesakes(scene: fn()) {
 }
 
 // Makes a shared folder with the given mode, for a project that has this text.
-fn with_locked_folder(mode: Int, text: Str, scene: fn()) {
+pub fn with_locked_folder(mode: Int, text: Str, scene: fn()) {
   with_project(() => {
     write_file("shared/dsp/wavefolder.h", "")
     write_file("old/user", text)
@@ -68,9 +68,9 @@ pub fn left_line(place: Str, spelling: Str, reason: Str) -> Text {
   "{place}: left \"{spelling}\": {reason}\n"
 }
 
-fn shared_line(place: Str, spelling: Str) -> Text { left_line(place, spelling, shared_part) }
+pub fn shared_line(place: Str, spelling: Str) -> Text { left_line(place, spelling, shared_part) }
 
-fn broken_line(place: Str, path: Str) -> Text {
+pub fn broken_line(place: Str, path: Str) -> Text {
   left_line(place, path, "this path won't reach the right place from the copy")
 }
 
@@ -662,39 +662,6 @@ test "a path into a folder that can't be read keeps its name, and is listed" wit
 test "a path is followed through a folder that only can't be listed" with scenarios {
   with_locked_folder(0o111, "../shared/dsp/wavefolder.h", () => {
     expect run_command(clone).stdout == shared_line("user:1", "/shared/dsp/wavefolder")
-  })
-}
-
-test "a linked folder that can't be read is listed, and its link still reaches it" with scenarios {
-  with_locked_folder(each(0o000, 0o111, 0o444), "", () => {
-    file_details.make_symlink("../shared", "old/lib")
-    expect run_command(clone).stdout
-      == "/here/shared: can't be read, so its names weren't learned\n"
-    expect file_details.link_target("new/lib") == "../shared".bytes
-  })
-}
-
-test "a link into a folder that can't be read keeps its target" with scenarios {
-  with_locked_folder(each(0o000, 0o444), "", () => {
-    file_details.make_symlink("../shared/dsp/wavefolder.h", "old/common.h")
-    expect run_command(clone).stdout
-      == shared_line("common.h:target", "wavefolder")
-        + "common.h: this link couldn't be followed in the project either\n"
-    expect file_details.link_target("new/common.h") == "../shared/dsp/wavefolder.h".bytes
-  })
-}
-
-test "the rest of a linked folder is learned if a part of it can't be read" with scenarios {
-  with_locked_folder(0o755, "WaveFolder.conf#top wave_folder_table WaveFolder", () => {
-    write_file("shared/WaveFolder.conf", "")
-    write_file("shared/more/wavefolder_table.h", "")
-    file_details.chmod("shared/dsp", 0o000)
-    file_details.make_symlink("../shared", "old/lib")
-    expect run_command(clone).stdout
-      == "/here/shared/dsp: can't be read, so its names weren't learned\n"
-        + shared_line("user:1", "WaveFolder")
-        + shared_line("user:1", "wave_folder_table")
-    expect read_file("new/user") == "WaveFolder.conf#top wave_folder_table RingMod"
   })
 }
 
@@ -1542,52 +1509,6 @@ test "history that's skipped is listed as anything else that is" with scenarios 
   })
 }
 
-test "a link to what's skipped is copied and listed" with scenarios {
-  target = each("build", "build/a.hex", "src/a.o", "src/../build/.")
-  with_files([("old/build/a.hex", ""), ("old/src/a.o", "")], () => {
-    file_details.make_symlink(system.any_path(target), "old/firmware")
-    expect run_command("{clone} --skip build --skip '*.o'").stdout
-      == "firmware: this link leads to something that isn't copied\n"
-    expect file_details.link_target("new/firmware") == target.bytes
-  })
-}
-
-test "a link to what's skipped has its target renamed" with scenarios {
-  with_files([("old/build/wavefolder.hex", "")], () => {
-    file_details.make_symlink("build/wavefolder.hex", "old/firmware")
-    expect run_command("{clone} --skip build").stdout
-      == "firmware: this link leads to something that isn't copied\n"
-    expect file_details.link_target("new/firmware") == "build/ringmod.hex".bytes
-  })
-}
-
-test "a link goes around what's skipped on its way" with scenarios {
-  (target, new_target) = each(
-    ("lib/wavefolder.h", "../shared/wavefolder.h"),
-    ("build/main.c", "ringmod.c"),
-    ("build/../wavefolder.c", "ringmod.c"),
-    ("/here/old/build/main.c", "/here/new/ringmod.c"),
-  )
-
-  with_files([("shared/wavefolder.h", ""), ("old/wavefolder.c", ""), ("old/build/a", "")], () => {
-    file_details.make_symlink("../shared", "old/lib")
-    file_details.make_symlink("../wavefolder.c", "old/build/main.c")
-    file_details.make_symlink(system.any_path(target), "old/link")
-    expect run_command("{clone} --skip build --skip lib").stdout
-      == if target.starts_with("lib") { shared_line("link:target", "wavefolder") } else { "" }
-    expect file_details.link_target("new/link") == new_target.bytes
-  })
-}
-
-test "a pattern that fits no entry changes no link" with scenarios {
-  with_files([("old/a", "")], () => {
-    file_details.make_symlink("gone/../a", "old/link")
-    expect run_command("{clone} --skip gone --skip old --skip . --skip ..").stdout
-      == "link: this link couldn't be followed in the project either\n"
-    expect file_details.link_target("new/link") == "gone/../a".bytes
-  })
-}
-
 test "what's skipped needn't be readable, though the rest has to be" with scenarios {
   (path, mode) = (each("build", "build/deep", "build/deep/a", "a.o"), each(0o000, 0o111, 0o444))
   with_files([("old/build/deep/a", ""), ("old/a.o", ""), ("old/src/a.c", "")], () => {
@@ -1601,20 +1522,6 @@ test "what's skipped needn't be readable, though the rest has to be" with scenar
     file_details.chmod("old/src", 0o000)
     expect run_command("old other {wave_to_ring} --skip build --skip '*.o' --skip 'src/*'")
       == failure(1, "old/src: access is denied")
-  })
-}
-
-test "a skipped link still shows which parts are shared" with scenarios {
-  text = "WaveFolder.conf wave_folder_table wave_folder_panel"
-  with_files([("old/user", text), ("old/build/wave_folder_panel.png", "")], () => {
-    for name in ["WaveFolder.conf", "wavefolder_table.h", "wave_folder_panel.svg"] {
-      write_file("shared/{name}", "")
-    }
-
-    file_details.make_symlink("/here/shared", system.any_path(each("old/lib", "old/build/parts")))
-    expect run_command("{clone} --skip build --skip lib").stdout
-      == shared_line("user:1", "WaveFolder") + shared_line("user:1", "wave_folder_table")
-    expect read_file("new/user") == "WaveFolder.conf wave_folder_table ring_mod_panel"
   })
 }
 
@@ -1711,159 +1618,6 @@ test "just what fits a pattern is left behind, and the rest is as ever, as a mod
 
     expect done.stdout == listed and done.stderr.ends_with(", 0 to check\n")
     expect io.walk("new", enter: _ => true).map(found => found.name) == copied
-  })
-}
-
-fn encoded_line(place: Str, spelling: Str) -> Text {
-  left_line(place, spelling, "inside what looks like base64")
-}
-
-test "a picture in ASCII85 is left and listed" with scenarios {
-  text = """
-    %!PS-Adobe-3.0 EPSF-3.0
-    %%Title: VCO panel
-    currentfile /ASCII85Decode filter
-    9jqo^BlbD-BleB1DJ+*+F(f,q0JhKF,XGVco_Y,<GL>Cj@.4Gp7d7F!,L7@<6@)0JDEF<G
-     9jqo^BlbD-BleB1DJ+*+F(f,q0JhKF<GL>Cj@.4Gp7d7F!,L7@<6@)0JDEF<GBl7Q+F(f,
-     Ec5e;VCO;Df~>
-    (VCO) show
-
-    """
-
-  with_files([("old/panel.eps", text)], () => {
-    expect run_command("old new --from VCO --to LFO") == CommandResult {
-      stdout: encoded_line("panel.eps:4", "XGVco_Y") + encoded_line("panel.eps:6", "VCO"),
-      stderr: "reclone: made new: 2 replacements, 2 to check\n",
-    }
-
-    expect read_file("new/panel.eps") == text.replace("VCO p", "LFO p").replace("(VCO)", "(LFO)")
-  })
-}
-
-test "a picture in URL-safe base64 is left and listed, and a long path isn't" with scenarios {
-  shown = "TUtDgsbZ7qLmn3TKvpus7qJ-VCO-rDpszGFtg1U0xaD3QIlpy_o"
-  picture = "\"picture\": \"SKrRk_gXUJs{shown}rasjXtlEk\"}\n"
-  path = "Drivers/Board_Support/Analog_Voices/Core_Sources/vco/Tuning_Tables/Octave_Map\n"
-  with_files([("old/a.json", "\{\"name\": \"VCO\",\n{picture}"), ("old/b.mk", path)], () => {
-    expect run_command("old new --from VCO --to LFO") == CommandResult {
-      stdout: encoded_line("a.json:2", shown),
-      stderr: "reclone: made new: 2 replacements, 1 to check\n",
-    }
-
-    expect read_file("new/a.json") == "\{\"name\": \"LFO\",\n{picture}"
-    expect read_file("new/b.mk") == path.replace("vco", "lfo")
-  })
-}
-
-test "a match in encoded data is changed if it's decided" with scenarios {
-  text = "{"aB".repeat(30)}{each("-VCO_", ",VCO~>")}"
-  with_files([("old/a", text)], () => {
-    sheet = run_command("old new --from VCO --to LFO --sheet").stdout
-    expect sheet.starts_with("leave ") and sheet.contains("inside what looks like base64")
-    change_all_on_sheet("old new --from VCO --to LFO")
-    expect run_command("old new --from VCO --to LFO --decide d.txt").stdout == ""
-    expect read_file("new/a") == text.replace("VCO", "LFO")
-  })
-}
-
-const number_clone = "old new --from 808 --to 909"
-
-fn number_line(place: Str, spelling: Str = "808") -> Text {
-  left_line(place, spelling, "it may be just a number")
-}
-
-test "a number in a text is left and listed, unless it's joined to a word" with scenarios {
-  numbers = "(at 12.808 30.2)\n\{807, 808, 809}\nc.808 1\n"
-  text = "{numbers}TR-808 kick_808 808.wav\ntr808\n"
-  with_files([("old/808.wav", "x\n"), ("old/a.txt", text)], () => {
-    expect run_command(number_clone) == CommandResult {
-      stdout: number_line("a.txt:1")
-        + number_line("a.txt:2")
-        + number_line("a.txt:3")
-        + "a.txt:5: left \"tr808\": inside a longer word\n",
-      stderr: "reclone: made new: 4 replacements, 4 to check\n",
-    }
-
-    expect read_file("new/a.txt") == "{numbers}TR-909 kick_909 909.wav\ntr808\n"
-    expect files_below("new") == ["new/909.wav", "new/a.txt"]
-  })
-}
-
-test "either verb settles a number" with scenarios {
-  (verb, count, copied) = each(("change", "1 replacement", 909), ("leave", "0 replacements", 808))
-  with_files([("old/a.pcb", "(at 808.5 30.2)\n"), ("old/b.md", "The 808 kick\n")], () => {
-    write_file("d.txt", "b.md: {verb} \"808\": it may be just a number\n")
-    expect run_command("{number_clone} --decide d.txt") == CommandResult {
-      stdout: number_line("a.pcb:1"),
-      stderr: "reclone: made new: {count}, 1 to check\n",
-    }
-
-    expect read_file("new/a.pcb") == "(at 808.5 30.2)\n"
-    expect read_file("new/b.md") == "The {copied} kick\n"
-  })
-}
-
-test "a number in a path keeps a shared part's reason, and is checked as decided" with scenarios {
-  with_files([("808/a.h", ""), ("old/808.h", ""), ("old/a", "../808/a.h")], () => {
-    write_file("old/src/user", "../808.h")
-    expect run_command("{number_clone} -n").stdout
-      == shared_line("a:1", "/808/a")
-        + broken_line("src/user:1", "../808.h")
-        + number_line("src/user:1", "/808")
-    write_file("d.txt", "change \"808\": it may be just a number")
-    expect run_command("{number_clone} --decide d.txt").stdout == shared_line("a:1", "/808/a")
-    expect read_file("new/src/user") == "../909.h"
-  })
-}
-
-// What may be beside a number, and what comes between them.
-table Neighbor | text: Str   | is_word: Bool {
-  nothing      | ""          | false
-  digits       | "12"        | false
-  letter       | "x"         | false
-  letter_digit | "4k7"       | false
-  accented     | "é"         | false
-  accent_apart | "e\u{301}"  | false
-  letters      | "TR"        | true
-  with_accents | "e\u{301}é" | true
-  caseless     | "太鼓"      | true
-}
-
-table Joiner | text: Str | joins: Bool {
-  underscore | "_"       | true
-  hyphen     | "-"       | true
-  dot        | "."       | true
-  slash      | "/"       | true
-  doubled    | "__"      | false
-  space      | " "       | false
-  comma      | ","       | false
-  dash       | "–"       | false
-}
-
-data Side { neighbor: Neighbor, joiner: Joiner }
-
-fn Side.is_joined_word(self) -> Bool { @neighbor.is_word and @joiner.joins }
-
-fn between(before: Side, name: Str, after: Side) -> Text {
-  "({before.neighbor.text}{before.joiner.text}{name}{after.joiner.text}{after.neighbor.text})"
-}
-
-test "whatever is around a number, only a word makes it the name in a text, as a model says" (
-  before: Side,
-  after: Side,
-) with scenarios {
-  set_time_limit(120s)
-  (from, to) = each(("808", "909"), ("٨٠٨", "٩٠٩"), ("80-8", "90-9"), ("A-808", "A-909"))
-  (text, renamed) = (between(before, from, after), between(before, to, after))
-  is_name = from.has('A') or before.is_joined_word() or after.is_joined_word()
-  with_files([("old/text", text)], () => {
-    file_details.make_symlink(system.any_path(text), "old/link")
-    write_file("old/x {from}", "")
-    listed = run_command("old new --from {from} --to {to}").stdout.lines().map(line => Text(line))
-    expect read_file("new/text") == if is_name { renamed } else { text }
-    expect listed.count(line => line.ends_with(": it may be just a number")) == Int(not is_name)
-    expect file_details.link_target("new/link") == renamed.bytes
-    expect read_file("new/x {to}") == ""
   })
 }
 
@@ -2129,27 +1883,6 @@ test "however a path reaches a shared folder, a match after a wildcard is rename
     file_details.make_symlink("../shared", "old/lib")
     expect_one_line(run_command(clone).stdout, unfollowed)
     expect read_file("new/user") == line.replace("wavefolder", "ringmod")
-  })
-}
-
-test "a link goes around the history on its way" with scenarios {
-  history = each(".git", ".hg", ".svn")
-  with_files([("shared/libwavefolder.a", ""), ("old/s.sh", "")], () => {
-    write_file("old/{history}/hooks/other", "")
-    for (link, target) in [
-      ("{history}/hooks/pre", "../../s.sh"),
-      ("{history}/s", "../../shared"),
-      ("h", "{history}/hooks/pre"),
-      ("x", "{history}/s/libwavefolder.a"),
-    ] {
-      file_details.make_symlink(system.any_path(target), system.any_path("old/{link}"))
-    }
-
-    expect run_command(clone).stdout
-      == "{history}: not copied: the old product's history\n"
-        + shared_line("x:target", "libwavefolder")
-    expect file_details.link_target("new/h") == "s.sh".bytes
-    expect file_details.link_target("new/x") == "../shared/libwavefolder.a".bytes
   })
 }
 
