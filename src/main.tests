@@ -1,6 +1,7 @@
 // These tests run the real main on a simulated machine.
 import file_details
 import server/scenarios { CommandResult, main_host, read_file, run_command, write_file }
+import ./end_to_end/drawn_paths { DrawnPath, Scrap, scraps, spaced }
 
 const wave_to_ring = "--from wave-folder --to ring-mod"
 pub const clone = "old new {wave_to_ring}"
@@ -60,9 +61,9 @@ pub fn change_all_on_sheet(command: Str) {
   write_file("d.txt", run_command("{command} --sheet").stdout.replace("leave ", "change "))
 }
 
-const shared_part = "it names a shared part"
+pub const shared_part = "it names a shared part"
 const unfollowed = "a path that can't be followed"
-const astray = "a path through the old module's folder, which won't reach the copy"
+pub const astray = "a path through the old module's folder, which won't reach the copy"
 
 pub fn left_line(place: Str, spelling: Str, reason: Str) -> Text {
   "{place}: left \"{spelling}\": {reason}\n"
@@ -74,7 +75,7 @@ pub fn broken_line(place: Str, path: Str) -> Text {
   left_line(place, path, "this path won't reach the right place from the copy")
 }
 
-fn expect_one_line(listed: Str, reason: Str) {
+pub fn expect_one_line(listed: Str, reason: Str) {
   expect listed.lines().size == 1 and listed.ends_with(": {reason}\n")
 }
 
@@ -88,62 +89,6 @@ fn last_reason(line: Str, path: Str = "user") -> Text {
   listed = run_command("HOME=/here {clone} --all -n").stdout.lines()
   entry = listed.last_where(one => one.starts_with("{path}:1: ")) else panic("it has a match")
   entry.cut_last(':').1?.trim() else panic("a line of the list has a reason")
-}
-
-test "a path in a text keeps the name of the shared part that it leads to" with scenarios {
-  line = each(
-    `#include "../../shared/wavefolder/table.h"`,
-    "CFLAGS = -I../shared/wavefolder",
-    `(uri "${KIPRJMOD}/../shared/wavefolder")`,
-    "See $HERE/../shared/wavefolder.",
-    "/here/shared/wavefolder/table.h",
-  )
-
-  with_project(() => {
-    write_file("shared/wavefolder/table.h", "")
-    write_file("old/src/user", line)
-    expect_one_line(run_command(clone).stdout, shared_part)
-    expect read_file("new/src/user") == line
-  })
-}
-
-test "any other path in a text is renamed" with scenarios {
-  with_project(() => {
-    write_file("/wavefolder/notes", "")
-    write_file("wavefolder/wavefolder.h", "")
-    write_file(
-      "wavefolder/paths",
-      "../wavefolder/wavefolder.h </wavefolder> out/wavefolder.hex\n../wavefolder.hex",
-    )
-    expect run_command("wavefolder ringmod --from wave-folder --to ring-mod").stdout
-      == "paths:2: changed \"/wavefolder\" to \"/ringmod\": a path outside the project, where nothing has that name\n"
-    expect read_file("ringmod/paths")
-      == "../ringmod/ringmod.h </ringmod> out/ringmod.hex\n../ringmod.hex"
-  })
-}
-
-test "a path through the project's own folder is listed if it won't reach the copy" with scenarios {
-  with_project(() => {
-    write_file("old/build.sh", "cc {each("/here", "..")}/old/wave_folder")
-    expect run_command(clone).stdout.ends_with("/old/ring_mod\": {astray}\n")
-  })
-}
-
-// The disk says whether the path in the copy's text leads to the copy's file.
-test "a path to the project's own file is listed just if it won't reach the copy's" with scenarios {
-  set_time_limit(120s)
-  (top, new_top) = (each("wave-folder", "m12"), each("ring-mod", "RingMod", "far/ring-mod"))
-  way = each("src/..", "../{top}", "/here/{top}", "../../here/{top}", "../current", "lib/../{top}")
-  with_files([], () => {
-    for path in ["{top}/src/a", "{top}/wavefolder.c", "shared/a", "far/a"] { write_file(path, "") }
-    write_file("{top}/user", "{way}/wavefolder.c")
-    file_details.make_symlink(system.any_path(top), "current")
-    file_details.make_symlink("../shared", "./{top}/lib")
-    listed = run_command("{top} {new_top} --from wave-folder --to ring-mod").stdout
-    path = read_file("{new_top}/user") else panic("the text is copied")
-    reached = places.reach(places.below(["here"], new_top), path)
-    expect listed.is_empty() == (reached == :place(places.below(["here"], "{new_top}/ringmod.c")))
-  })
 }
 
 test "a quoted path with spaces keeps a shared part's name" with scenarios {
@@ -202,162 +147,6 @@ test "quotes hide neither the project's own file nor a path in a sentence" with 
       uses.txt:2: left "/shared/wavefolder": it names a shared part
 
       """
-  })
-}
-
-// The parts of a path that a maker might write, for the test below.
-table PathWord | text: Str {
-  plain        | "Parts"
-  small        | "old"
-  version      | "v1.2"
-  bracketed    | "(A)"
-  joined       | "R&D"
-  accented     | "Pièces"
-}
-
-table Lead | text: Str {
-  nothing  | ""
-  flag     | "-I"
-  option   | "--include="
-  variable | "$HERE/"
-  braces   | "$\{KIPRJMOD}/"
-  brackets | "$(ROOT)/"
-  both     | "-L$\{ROOT}/"
-  script   | "-T"
-  response | "@"
-  template | "@srcdir@/"
-  quoted   | `"$HERE"/`
-  command  | `-I"$(dirname "$0")"/`
-  make_dir | "$(HERE)"
-  prefix   | "-I$\{HERE}"
-  batch    | "%HERE%/"
-  comment  | "//"
-}
-
-table Tail | text: Str {
-  nothing  | ""
-  fragment | "#top"
-  query    | "?raw=1"
-  line     | `\n`
-  place    | ":12"
-  dash     | "—see"
-}
-
-table Slash | text: Str {
-  forward   | "/"
-  backward  | `\`
-  doubled   | `\\`
-}
-
-type PathWords = List<PathWord> where it.size <= 2
-type Quoting = double | single | escaped_double | each_name | only_folder | backslashes | percents
-
-data DrawnPath {
-  lead: Lead,
-  tail: Tail,
-  quoting: Quoting,
-  slash: Slash,
-  folder_words: PathWords,
-  words_before: PathWords,
-  words_after: PathWords,
-  is_in_folder_name: Bool,
-}
-
-fn spaced(before: [PathWord], middle: Str, after: [PathWord]) -> Text {
-  (before.map(word => word.text) + [middle] + after.map(word => word.text)).join(" ")
-}
-
-fn DrawnPath.file(self, top: Str, name: Str) -> Text {
-  ending = if @is_in_folder_name { "/table.h" } else { ".h" }
-  "{spaced([], top, @folder_words)}/{spaced(@words_before, name, @words_after)}{ending}"
-}
-
-fn with_backslashes(path: Str) -> Text {
-  path.char_list()
-    .map(char => if char is ' ' | '(' | ')' | '&' { "\\{char}" } else { "{char}" })
-    .join("")
-}
-
-// A path has backslashes for its slashes or for its escapes, but not for both.
-fn DrawnPath.slashed(self, path: Str) -> Text {
-  if @quoting is :only_folder | :backslashes { path } else { path.replace("/", @slash.text) }
-}
-
-fn DrawnPath.line(self, plain_path: Str) -> Text {
-  lead = if @lead is :quoted | :command | :comment {
-    Text(@lead.text)
-  } else {
-    @slashed(@lead.text)
-  }
-
-  (path, tail) = (@slashed(plain_path), @tail.text)
-  (outer, inner) = if lead.has('"') { (lead[..], "") } else { ("", lead[..]) }
-  (folder, some(name)) = plain_path.cut_last('/') else panic("a drawn path has a folder")
-  names = plain_path.split('/').list()
-  written = match @quoting {
-    :double => "{outer}\"{inner}{path}{tail}\""
-    :single => "{outer}'{inner}{path}{tail}'"
-    :escaped_double => "\"cc {outer.replace(`"`, `\"`)}\\\"{inner}{path}{tail}\\\"\""
-    :each_name => "{lead}{@slashed(names.map(part => "'{part}'").join("/"))}{tail}"
-    :only_folder => "{outer}\"{inner}{folder}\"/{with_backslashes(name)}{tail}"
-    :backslashes => "{lead}{with_backslashes(path)}{tail}"
-    :percents => "{lead}{@slashed(names.map(part => part.percent_encode()).join("/"))}{tail}"
-  }
-
-  "it's \"a\" {written} 'b'\n"
-}
-
-// Returns the path as `line` has it, less its quotes.
-fn DrawnPath.shown(self, path: Str) -> Text {
-  (folder, some(name)) = path.cut_last('/') else panic("a drawn path has a folder")
-  match @quoting {
-    :double | :single | :escaped_double | :each_name => @slashed(path)
-    :only_folder => "{folder}/{with_backslashes(name)}"
-    :backslashes => with_backslashes(path)
-    :percents => @slashed(path.split('/').map(part => part.percent_encode()).join("/"))
-  }
-}
-
-test "however a path to a shared part is written, it stays and is listed" (
-  drawn: DrawnPath,
-  is_small: Bool,
-) with scenarios {
-  set_time_limit(120s)
-  file = drawn.file("shared", if is_small { "wavefolder" } else { "Wave Folder" })
-  with_project(() => {
-    write_file(file, "")
-    write_file("old/src/user", drawn.line("../{file}"))
-    expect_one_line(run_command(clone).stdout, shared_part)
-    expect read_file("new/src/user") == drawn.line("../{file}")
-  })
-}
-
-test "however a path through a link is written, a namesake doesn't hide the shared part" (
-  drawn: DrawnPath,
-) with scenarios {
-  set_time_limit(120s)
-  file = drawn.file("dsp", "wavefolder")
-  line = drawn.line("lib/{file}")
-  with_project(() => {
-    write_file("shared/{file}", "")
-    write_file("old/doc/{file}", "")
-    file_details.make_symlink("../shared", "old/lib")
-    write_file("old/user", line)
-    expect_one_line(run_command(clone).stdout, shared_part)
-    expect read_file("new/user") == line
-  })
-}
-
-test "however a path to the project's own file is written, it reaches the copy's" (drawn: DrawnPath)
-    with scenarios {
-  set_time_limit(120s)
-  (file, new_file) = (drawn.file("doc", "Wave Folder"), drawn.file("doc", "Ring Mod"))
-  with_project(() => {
-    write_file("old/{file}", "")
-    write_file("old/src/user", drawn.line("../{file}"))
-    expect run_command(clone).stdout == ""
-    expect read_file("new/src/user") == drawn.line("../{new_file}")
-    expect read_file("new/{new_file}") == ""
   })
 }
 
@@ -432,17 +221,6 @@ test "what's joined to the front of a path doesn't hide it" with scenarios {
 
 test "a variable may end in its own slash, as make's $(dir) does" with scenarios {
   expect_shared("{each("$(HERE)", "$\{HERE}", "$HERE", "$(dir $(ME))")}../shared/wavefolder.h")
-}
-
-test "a path through a link keeps its name where the project has a namesake" with scenarios {
-  line = "{each("$(HERE)", "@PROJECT_SOURCE_DIR@/", "-isystem", "“")}lib/WaveFolder.h"
-  with_project(() => {
-    write_file("shared/WaveFolder.h", "")
-    file_details.make_symlink("../shared", "old/lib")
-    write_file("old/user", line)
-    expect_one_line(run_command(clone).stdout, shared_part)
-    expect read_file("new/user") == line
-  })
 }
 
 test "a path with backslashes may have other slashes and escapes too" with scenarios {
@@ -643,28 +421,6 @@ test "a match that's listed anyway keeps its reason in a path that can't be foll
   with_namesakes(() => { expect last_reason("$PARTS/{name}.h") == reason })
 }
 
-test "a path into a folder that can't be read keeps its name, and is listed" with scenarios {
-  text = "../shared/dsp/wavefolder.h\n../shared/wavefolder.h#top\nWave Folder"
-  with_locked_folder(each(0o000, 0o444), text, () => {
-    expect run_command(clone) == CommandResult {
-      stdout: """
-        user:1: left "/shared/dsp/wavefolder": a path into a folder that can't be read
-        user:2: left "/shared/wavefolder": a path into a folder that can't be read
-
-        """,
-      stderr: "reclone: made new: 4 replacements, 2 to check\n",
-    }
-
-    expect read_file("new/user") == text.replace("Wave Folder", "Ring Mod")
-  })
-}
-
-test "a path is followed through a folder that only can't be listed" with scenarios {
-  with_locked_folder(0o111, "../shared/dsp/wavefolder.h", () => {
-    expect run_command(clone).stdout == shared_line("user:1", "/shared/dsp/wavefolder")
-  })
-}
-
 test "a path to the old module's files is listed, though it doesn't have the name" with scenarios {
   script = """
     rm -r ../old/build
@@ -803,47 +559,6 @@ test "a path isn't listed if it leads nowhere, still works, or has a line alread
 
   with_project(() => { expect broken_paths_in(line) == [] })
 }
-
-const scraps: List<Text> = [
-  "../",
-  `..\`,
-  "/",
-  `\`,
-  `"`,
-  "'",
-  `\"`,
-  " ",
-  "\n",
-  `\n`,
-  "old",
-  "shared",
-  "/here/",
-  "wavefolder",
-  "Wave Folder",
-  "WF",
-  "$A",
-  "$(",
-  ")",
-  "*",
-  "~",
-  "-I",
-  "://",
-  "<",
-  ">",
-  ".",
-  "%20",
-  "é",
-  "?",
-  "[",
-  "]",
-  "\{",
-  ",",
-  "}",
-  "&",
-  "(",
-]
-
-type Scrap = Int where 0 <= it < scraps.size
 
 test "whatever a text has, its paths change no byte and hide no match, and a dry run agrees" (
   drawn: List<Scrap>,
