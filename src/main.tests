@@ -1,9 +1,9 @@
 // These tests run the real main on a simulated machine.
 import file_details
 import server/scenarios { CommandResult, main_host, read_file, run_command, write_file }
-import ./end_to_end/drawn_paths { DrawnPath, Scrap, scraps, spaced }
+import ./end_to_end/drawn_paths { DrawnPath, scraps }
 
-const wave_to_ring = "--from wave-folder --to ring-mod"
+pub const wave_to_ring = "--from wave-folder --to ring-mod"
 pub const clone = "old new {wave_to_ring}"
 pub const decide = "{clone} --decide d.txt"
 
@@ -62,7 +62,7 @@ pub fn change_all_on_sheet(command: Str) {
 }
 
 pub const shared_part = "it names a shared part"
-const unfollowed = "a path that can't be followed"
+pub const unfollowed = "a path that can't be followed"
 pub const astray = "a path through the old module's folder, which won't reach the copy"
 
 pub fn left_line(place: Str, spelling: Str, reason: Str) -> Text {
@@ -79,7 +79,7 @@ pub fn expect_one_line(listed: Str, reason: Str) {
   expect listed.lines().size == 1 and listed.ends_with(": {reason}\n")
 }
 
-fn match_count(listed: Str) -> Size {
+pub fn match_count(listed: Str) -> Size {
   listed.lines().count(line => not line.ends_with("the right place from the copy"))
 }
 
@@ -89,287 +89,6 @@ pub fn last_reason(line: Str, path: Str = "user") -> Text {
   listed = run_command("HOME=/here {clone} --all -n").stdout.lines()
   entry = listed.last_where(one => one.starts_with("{path}:1: ")) else panic("it has a match")
   entry.cut_last(':').1?.trim() else panic("a line of the list has a reason")
-}
-
-test "a match in a path that can't be followed is renamed and listed" with scenarios {
-  text = """
-    $PARTS/wavefolder.h
-    ../shared/$(ARCH)/wavefolder.h
-    ../shared/*/wavefolder.h
-    https://example.com/acme/wave-folder
-    out/wavefolder.hex
-    $(HERE)/src/wavefolder.c
-    echo $WAVE_FOLDER 2*wavefolder
-    ../shared/wavefolder.x
-    """
-
-  with_project(() => {
-    write_file("shared/arm/wavefolder.h", "")
-    write_file("old/src/wavefolder.c", "")
-    write_file("old/uses.txt", text)
-    expect run_command(clone).stdout == """
-      uses.txt:1: changed "PARTS/wavefolder" to "PARTS/ringmod": {unfollowed}
-      uses.txt:2: changed "/wavefolder" to "/ringmod": {unfollowed}
-      uses.txt:3: changed "/wavefolder" to "/ringmod": {unfollowed}
-      uses.txt:4: changed "com/acme/wave-folder" to "com/acme/ring-mod": {unfollowed}
-      uses.txt:8: changed "/shared/wavefolder" to "/shared/ringmod": a path outside the project, where nothing has that name
-
-      """
-    expect read_file("new/uses.txt")
-      == text
-        .replace("wavefolder", "ringmod")
-        .replace("wave-folder", "ring-mod")
-        .replace("WAVE_FOLDER", "RING_MOD")
-  })
-}
-
-// A way to a folder that only a script or a server knows.
-table UnknownWay | text: Str {
-  variable       | "$PARTS"
-  brackets       | "$(PARTS)"
-  braces         | "$\{PARTS}/lib"
-  template       | "@PARTS@"
-  batch          | "%CD%"
-  inner          | "../shared/$(ARCH)"
-  in_a_name      | "../shared/lib-$\{ARCH}-eabi"
-  wildcard       | "../shared/*"
-  any_depth      | "**"
-  url            | "https://example.com:8080"
-}
-
-test "however a path that can't be followed is written, it's renamed and listed" (
-  drawn: DrawnPath,
-  way: UnknownWay,
-) with scenarios {
-  set_time_limit(120s)
-  line = drawn.line("\u{1}/{drawn.file("dsp", "wavefolder")}")
-    .replace("%01", "\u{1}")
-    .replace("\u{1}", if way is :url { way.text } else { drawn.slashed(way.text) })
-  with_project(() => {
-    write_file("shared/arm/notes", "")
-    write_file("old/user", line)
-    expect_one_line(run_command(clone).stdout, unfollowed)
-    expect read_file("new/user") == line.replace("wavefolder", "ringmod")
-  })
-}
-
-test "a path can't be followed if anything before its match is unknown" with scenarios {
-  line = each(
-    "https://wavefolder.example.com",
-    "https://example.com/find_(all)?kind=module&name=wavefolder",
-    `"https:\/\/example.com\/wavefolder"`,
-    `"$(dirname "$0")/my out/wavefolder.hex"`,
-    `$PARTS/"My Parts"/wavefolder.h`,
-    "../shared/$(ARCH)/my%20wavefolder.h",  // It isn't the project's file of that name.
-  )
-
-  with_namesakes(() => { expect last_reason(line) == unfollowed })
-}
-
-test "what's unknown elsewhere on a line doesn't put a match on the list" with scenarios {
-  line = each(
-    "out/$(ARCH)-wavefolder.hex",
-    "out/*wavefolder.hex",
-    "out/wavefolder/$(ARCH)/*.hex",
-    "Pi%C3%A8ces%20A/wavefolder.hex",
-    "$PARTS/a.h out/wavefolder.hex",
-    "$PARTS/a:out/wavefolder.hex",
-    "//$(HERE)/shared/wavefolder.h",
-    `"$CC out/wavefolder.hex"`,
-    `"$HERE/shared builds the Wave Folder"`,
-    `"see https://example.com for the Wave Folder"`,
-    `"https://example.com\nWave Folder"`,
-    `"**New**\nWave Folder"`,
-    `cp "$PARTS/" "/gone/wavefolder.h"`,
-    `<a href="https://example.com/">Wave Folder</a> <a href="b">`,
-    "[https://example.com](wavefolder.md)",
-    "[home](https://example.com)-wavefolder",
-  )
-
-  with_namesakes(() => { expect last_reason(line) == "the name" })
-}
-
-test "a match that's listed anyway keeps its reason in a path that can't be followed"
-    with scenarios {
-  (name, reason) = each(
-    ("WF_PINS", "taken for the name's initials"),
-    ("wave.folder", "its separator is unusual"),
-    ("wavefolders", "inside a longer word"),
-  )
-
-  with_namesakes(() => { expect last_reason("$PARTS/{name}.h") == reason })
-}
-
-test "a path to the old module's files is listed, though it doesn't have the name" with scenarios {
-  script = """
-    rm -r ../old/build
-    cp out.hex ../old/out.hex
-    cc -I../shared main.c
-    cat ../shared/knobs.h ../gone/x.h
-    del ..\\old\\doc
-    """
-
-  with_files([], () => {
-    for path in ["shared/knobs.h", "old/build/a.o"] { write_file(path, "") }
-    write_file("old/doc/notes.txt", "See ../build/a.o\n")
-    write_file("old/build.sh", script)
-    expect run_command(clone) == CommandResult {
-      stdout: broken_line("build.sh:1", "../old/build")
-        + broken_line("build.sh:2", "../old/out.hex")
-        + broken_line("build.sh:5", `..\old\doc`),
-      stderr: "reclone: made new: 0 replacements, 3 to check\n",
-    }
-
-    expect read_file("new/build.sh") == script
-  })
-}
-
-test "a path to a shared part is listed if the copy is at another depth" with scenarios {
-  text = """
-    #include "../shared/knobs.h"
-    #include "../Shared Parts/jack.h"
-    #include "../shared/wavefolder.h"
-    // cc -I../shared $(HERE)/../shared/knobs.h ../gone/x.h
-    int wavefolders;
-    """
-
-  with_project(() => {
-    for path in ["shared/knobs.h", "shared/wavefolder.h", "Shared Parts/jack.h"] {
-      write_file(path, "")
-    }
-
-    for path in ["mods/readme", "old/build/a.o"] { write_file(path, "") }
-    write_file("old/doc/notes.txt", "See ../build/a.o\n")
-    write_file("old/main.c", text)
-    expect run_command("old mods/new {wave_to_ring} {each("-n", "")}").stdout
-      == broken_line("main.c:1", "../shared/knobs.h")
-        + broken_line("main.c:2", "../Shared Parts/jack.h")
-        + broken_line("main.c:3", "../shared/wavefolder.h")
-        + shared_line("main.c:3", "/shared/wavefolder")
-        + broken_line("main.c:4", "../shared")
-        + broken_line("main.c:4", "../shared/knobs.h")
-        + "main.c:5: left \"wavefolders\": inside a longer word\n"
-  })
-}
-
-test "however a path is written, it's listed just if the copy breaks it" (
-  drawn: DrawnPath,
-  has_old_name: Bool,
-  is_deeper: Bool,
-) with scenarios {
-  set_time_limit(120s)
-  file = drawn.file("shared", if has_old_name { "Wave Folder" } else { "knobs" })
-  (line, top) = (drawn.line("../{file}"), if is_deeper { "mods/new" } else { "new" })
-  with_project(() => {
-    for path in [file[..], "mods/readme"] { write_file(path, "") }
-    write_file("old/src/user", line)
-    listed = run_command("old {top} --from wave-folder --to ring-mod").stdout
-    expect read_file("{top}/src/user") == line
-    expect listed.lines().size == Int(is_deeper) + Int(has_old_name)
-    expect listed.starts_with(broken_line("src/user:1", drawn.shown("../{file}"))) == is_deeper
-    expect listed.ends_with(": {shared_part}\n") == has_old_name
-  })
-}
-
-// Returns the paths of a line that are listed as broken, for a copy at another depth.
-fn broken_paths_in(line: Str, options: Str = "") -> List<Text> {
-  for path in ["shared/knobs.h", "old parts/a.h", "mods/a", "old/build/a.o", "old/.git/HEAD"] {
-    write_file(path, "")
-  }
-
-  write_file("old/user", line)
-  listed = run_command("HOME=/here old mods/new {wave_to_ring} {options}").stdout
-  listed.lines().filter_map(entry => {
-    rest = try entry.strip_suffix(`": this path won't reach the right place from the copy`)
-    Text(try rest.strip_prefix(`user:1: left "`))
-  })
-}
-
-test "a broken path is shown as it's written, less its flag, variable and quotes" with scenarios {
-  (line, shown) = each(
-    ("#!/here/old/build/python -u", "/here/old/build/python"),
-    (`cc -T/here/old/build -I"/here/shared"`, "/here/old/build"),
-    ("file:///here/old/build", "/here/old/build"),
-    (`{"dir": "\\here\\old"}`, `\\here\\old`),
-    ("PATH=/usr/bin:~/old/build:~/shared", "~/old/build"),
-    ("cd $\{HOME}/old/build", "old/build"),
-    ("$(HERE)/build/../../shared", "build/../../shared"),
-    ("$(HERE)/.git/HEAD", ".git/HEAD"),
-    (`"${A}/${B}/../old parts/a.h"`, "../old parts/a.h"),
-    ("`pwd`/../shared", "../shared"),
-    (`.\..\shared`, `.\..\shared`),
-    (`<inc path="../shared/knobs.h"/>`, "../shared/knobs.h"),
-    (`"see\n../shared/knobs.h\nand more"`, "../shared/knobs.h"),
-    (`"../shared/knobs.h is needed"`, "../shared/knobs.h"),
-    ("See ../shared/knobs.h.", "../shared/knobs.h"),
-    ("HEADERS = ../shared/knobs.h\\\n", "../shared/knobs.h"),
-    ("See ../shared/out.hex.", "../shared/out.hex"),
-    (`echo "see ../old/out.hex for more"`, "../old/out.hex"),
-    (`cp a "../old parts/my out.hex" "b"`, "../old parts/my out.hex"),
-    (`"..\\old\\build\n"`, `..\\old\\build`),
-    (`["..\\shared\\", "b"]`, `..\\shared\\`),
-    (`"..\/shared\/knobs.h"`, `..\/shared\/knobs.h`),
-    ("mkdir ../old/out/", "../old/out/"),
-    ("rm ../old/build/*.o", "../old/build/*.o"),
-    ("../shared/$(ARCH)/knobs.h", "../shared/$(ARCH)/knobs.h"),
-    ("../old/wave_folder/../build ../shared", "../shared"),
-    ("$(WF_TOP)/../shared", "../shared"),
-  )
-
-  with_project(() => { expect broken_paths_in(line) == [shown] })
-}
-
-test "each broken path of a list is shown" with scenarios {
-  gap = each(" ", ";", ":", `" "`, `\n`)
-  line = "\"../old/a.hex{gap}../old/b.hex\""
-  with_project(() => {
-    expect broken_paths_in(line) == ["../old/a.hex", "../old/b.hex"]
-  })
-}
-
-test "a path isn't listed if it leads nowhere, still works, or has a line already" with scenarios {
-  line = each(
-    `../gone/x.h "../Gone Parts/x.h" ..\gone\x.h ../shared/knobs.h/x`,
-    "/here/shared/knobs.h ~/shared $HOME/shared/new.h $(HERE)/build $(HERE)/out.hex",
-    "gone/../shared s/../x/ .../shared https://example.com/here/old a/here/old",
-    `puts("wait..\n"); x = a / b; </here>`,
-    "../shared/*/wavefolder.h ../shared/wavefolder.hex ../old/wave_folder",
-  )
-
-  with_project(() => { expect broken_paths_in(line) == [] })
-}
-
-test "whatever a text has, its paths change no byte and hide no match, and a dry run agrees" (
-  drawn: List<Scrap>,
-) with scenarios {
-  set_time_limit(120s)
-  text = drawn.map(scrap => scraps[scrap]).join("")
-  with_project(() => {
-    for path in ["shared/wavefolder", "mods/readme"] { write_file(path, "") }
-    write_file("old/user", text)
-    deeper = "old mods/new {wave_to_ring} --all"
-    rehearsal = run_command("{deeper} -n")
-    (near, far) = (run_command("{clone} --all"), run_command(deeper))
-    expect far.exit_code == 0 and far.stdout == rehearsal.stdout
-    expect read_file("mods/new/user") == read_file("new/user")
-    expect match_count(far.stdout) == match_count(near.stdout)
-  })
-}
-
-test "a certain match doesn't take its broken path off the list" with scenarios {
-  path = "wave_folder/../../shared/knobs.h"
-  with_project(() => {
-    expect broken_paths_in("$HERE/{path}", each("", "--all")) == [path]
-  })
-}
-
-test "a path into a folder that can't be read is listed if it misses that folder" with scenarios {
-  with_locked_folder(0o000, "../shared/dsp/knobs.h", () => {
-    write_file("mods/readme", "")
-    expect run_command("{clone} -n").stdout == ""
-    expect run_command("old mods/new {wave_to_ring}").stdout
-      == broken_line("user:1", "../shared/dsp/knobs.h")
-  })
 }
 
 fn with_firmware(scene: fn()) {
@@ -1019,16 +738,6 @@ test "what's skipped needn't be readable, though the rest has to be" with scenar
   })
 }
 
-test "a path to what's skipped, or through it, is listed" with scenarios {
-  path = each("../build/a.o", "../build/new.hex", "../lib/knobs.h", "../ringmod.hex")
-  with_files([("old/src/user", "{path} ../wavefolder.hex"), ("shared/knobs.h", "")], () => {
-    for name in ["build/a.o", "ringmod.hex", "wavefolder.hex"] { write_file("old/{name}", "") }
-    file_details.make_symlink("../shared", "old/lib")
-    expect run_command("{clone} --skip build --skip lib --skip ringmod.hex").stdout
-      == broken_line("src/user:1", path)
-  })
-}
-
 // A model of the patterns, as README.md describes them.
 fn model_stands_for(pattern: Str, text: Str) -> Bool {
   (literal, some(rest)) = pattern.cut('*') else return pattern == text
@@ -1112,211 +821,5 @@ test "just what fits a pattern is left behind, and the rest is as ever, as a mod
 
     expect done.stdout == listed and done.stderr.ends_with(", 0 to check\n")
     expect io.walk("new", enter: _ => true).map(found => found.name) == copied
-  })
-}
-
-test "an unquoted path with & is listed as broken if the copy is at another depth" with scenarios {
-  with_files([("shared/R&D/wavefolder.h", ""), ("mods/readme", "")], () => {
-    write_file("old/user", "../shared/R&D/wavefolder.h")
-    expect run_command("old mods/new {wave_to_ring}").stdout
-      == broken_line("user:1", "../shared/R") + shared_line("user:1", "D/wavefolder")
-  })
-}
-
-fn with_shared_variants(scene: fn()) {
-  names = ["old_wavefolder.h", "stm_wavefolder.ld", "util.h", "wavefolder.h", "v1/wavefolder.h"]
-  with_files([], () => {
-    for name in names { write_file("shared/{name}", "") }
-    scene()
-  })
-}
-
-test "a match after a wildcard in a shared folder is renamed and listed" with scenarios {
-  text = [
-    `cp ../shared/*_wavefolder.h .`,
-    `ld ../shared/${MCU}_wavefolder.ld`,
-    `ld ../shared/$(MCU)_wavefolder.ld`,
-    `cp ../shared/{util,wavefolder}.h .`,
-    `cp ../shared/v?/wavefolder.h .`,
-    `cp ../shared/v[12]/wavefolder.h .`,
-    `f(WaveFolder)`,
-    `ld ../shared/util.h ${MCU}_wavefolder.ld`,
-  ].join("\n")
-  with_shared_variants(() => {
-    write_file("old/b.sh", text)
-    expect run_command(clone) == CommandResult {
-      stdout: """
-        b.sh:1: changed "_wavefolder" to "_ringmod": {unfollowed}
-        b.sh:2: changed "_wavefolder" to "_ringmod": {unfollowed}
-        b.sh:3: changed "_wavefolder" to "_ringmod": {unfollowed}
-        b.sh:4: changed "wavefolder" to "ringmod": {unfollowed}
-        b.sh:5: changed "/wavefolder" to "/ringmod": {unfollowed}
-        b.sh:6: changed "/wavefolder" to "/ringmod": {unfollowed}
-
-        """,
-      stderr: "reclone: made new: 8 replacements, 6 to check\n",
-    }
-
-    expect read_file("new/b.sh")
-      == text.replace("wavefolder", "ringmod").replace("WaveFolder", "RingMod")
-  })
-}
-
-// The project also has links to the shared variants, and namesakes of them.
-fn with_linked_variants(scene: fn()) {
-  with_shared_variants(() => {
-    for name in ["my wavefolder.h", "my_wavefolder.c", "v1/wavefolder.h", "src/v1/wavefolder.h"] {
-      write_file("old/{name}", "")
-    }
-
-    for name in ["R&D/a", "locked/dsp/a", "v1/my wavefolder.h"] { write_file("shared/{name}", "") }
-    file_details.chmod("shared/locked", 0o000)
-    file_details.make_symlink("../shared", "old/lib")
-    file_details.make_symlink("../../shared/v1", "old/src/v2")
-    scene()
-  })
-}
-
-test "a wildcard is listed wherever it may lead to a shared part" with scenarios {
-  line = each(
-    "src/v?/wavefolder.h",
-    "l?b/wavefolder.h",
-    "\{src,lib}/*_wavefolder.h",
-    "\{../shared,../gone}/wavefolder.h",
-    "../sha[r]ed/wavefolder.h",
-    "~/shared/*_wavefolder.h",
-    "../shared/none_*_wavefolder.x",
-    "../shared/R&D/*_wavefolder.h",
-    "../shared/locked/dsp/*_wavefolder.h",
-    "../shared/$(ARCH)/v?/wavefolder.h",
-    "$PARTS/w?/wavefolder.h",
-    "$(PARTS)/\{util,gone_wavefolder}.ld",
-    "$(wildcard ../shared/*_wavefolder.h)",
-    `\input{../shared/*_wavefolder}`,
-    `../shared/"$MCU"_wavefolder.ld`,
-    `../shared/${MCU##*/}_wavefolder.ld`,
-    `"../shared/"{util,wavefolder}.h`,
-    `"../shared/v?/my wavefolder.h"`,
-    "../shared/* Wave Folder ../shared/*_Wave Folder.svg",
-  )
-
-  with_linked_variants(() => { expect last_reason(line, "src/user") == unfollowed })
-}
-
-test "a wildcard that's no part of a path to a shared part changes nothing" with scenarios {
-  line = each(
-    "$\{MCU}_wavefolder.ld",
-    "./*_wavefolder.c",
-    "../*_wavefolder.c",
-    "v1/\{a,wavefolder}.h",
-    "v[1]/gone_wavefolder.h",
-    "$(HERE)/v1/\{a,wavefolder}.h",
-    "../gone/*_wavefolder.h",
-    "../shared/$\{WAVE_FOLDER_CHIP}.ld",
-    "../shared/*.h wavefolder.h",
-    `SOURCES="../shared/*.h wavefolder.h"`,
-    `"../shared/*.h $HERE/v1/wavefolder.h"`,
-    "[../shared/util.h](wavefolder.h)",
-    `\href{../shared/util.h}{Wave Folder}`,
-    "/*WaveFolder*/ a/b[i].WaveFolder",
-  )
-
-  with_linked_variants(() => { expect last_reason(line, "src/user") == "the name" })
-}
-
-test "the bare name of a file in a linked shared folder stays after a wildcard too" with scenarios {
-  line = "lib/{each("*", "v?", "v[12]")}/wavefolder.h"
-  with_shared_variants(() => {
-    write_file("old/user", line)
-    file_details.make_symlink("../shared", "old/lib")
-    expect run_command(clone).stdout == shared_line("user:1", "/wavefolder")
-    expect read_file("new/user") == line
-  })
-}
-
-// Each stands for a file that `with_shared_variants` makes.
-table Wildcard | text: Str {
-  star         | `*_wavefolder.h`
-  marks        | `???_wavefolder.*`
-  set          | `ol[!a-c]_wavefolder.h`
-  braces       | `${MCU}_wavefolder.ld`
-  brackets     | `$(MCU)_wavefolder.ld`
-  call         | `$(call chip,a b)_wavefolder.ld`
-  last_item    | `{util,wavefolder}.h`
-  first_item   | `{wavefolder,util}.h`
-  nested_item  | `{util,{old,stm}_wavefolder}.h`
-  list_before  | `{old,stm}_wavefolder.h`
-  folder_mark  | `v?/wavefolder.h`
-  folder_set   | `v[12]/wavefolder.h`
-  folder_list  | `{v1,v2}/wavefolder.h`
-}
-
-// Returns a drawn path to a folder, with a wildcard after it.
-fn DrawnPath.with_wildcard(self, folder: Str, wildcard: Wildcard) -> Text {
-  plain = DrawnPath { ..self, tail: :nothing }
-  plain.line("{folder}/xyz").replace("xyz", @slashed(wildcard.text))
-}
-
-test "however a path reaches a shared folder, a match after a wildcard is renamed and listed" (
-  drawn: DrawnPath,
-  wildcard: Wildcard,
-  is_linked: Bool,
-) with scenarios {
-  set_time_limit(120s)
-  folder = spaced([], "dsp", drawn.folder_words)
-  line = drawn.with_wildcard("{if is_linked { "lib" } else { "../shared" }}/{folder}", wildcard)
-  with_files([("old/user", line), ("old/wavefolder.h", "")], () => {
-    for name in ["old_wavefolder.h", "stm_wavefolder.ld", "wavefolder.h", "v1/wavefolder.h"] {
-      for top in ["shared/{folder}", "old/doc"] { write_file("{top}/{name}", "") }
-    }
-
-    file_details.make_symlink("../shared", "old/lib")
-    expect_one_line(run_command(clone).stdout, unfollowed)
-    expect read_file("new/user") == line.replace("wavefolder", "ringmod")
-  })
-}
-
-test "a path is read alike from its match and from its start" with scenarios {
-  text = """
-    @srcdir@/../shared/wavefolder.h
-    [h](../shared/wavefolder.h#top)
-    See ../shared/wavefolder.h.
-    "$HERE"/../'Shared Parts'/wavefolder.h
-
-    """
-
-  with_files([("mods/readme", "x\n"), ("old/a.txt", text)], () => {
-    for folder in ["shared", "Shared Parts"] { write_file("{folder}/wavefolder.h", "x\n") }
-    expect run_command("old mods/new {wave_to_ring}") == CommandResult {
-      stdout: broken_line("a.txt:1", "../shared/wavefolder.h")
-        + shared_line("a.txt:1", "/shared/wavefolder")
-        + broken_line("a.txt:2", "../shared/wavefolder.h")
-        + shared_line("a.txt:2", "/shared/wavefolder")
-        + broken_line("a.txt:3", "../shared/wavefolder.h")
-        + shared_line("a.txt:3", "/shared/wavefolder")
-        + broken_line("a.txt:4", "../Shared Parts/wavefolder.h")
-        + shared_line("a.txt:4", "/wavefolder"),
-      stderr: "reclone: made mods/new: 0 replacements, 8 to check\n",
-    }
-
-    expect read_file("mods/new/a.txt") == text
-  })
-}
-
-test "a wildcard that reaches no shared part is only listed for a star or a variable in a folder"
-    with scenarios {
-  text = "src/v?/wavefolder.h\nsrc/*/wavefolder.h\n$PARTS/w?/wavefolder.h\n../gone/*_wavefolder.h\n"
-  with_files([("old/src/v1/wavefolder.h", "x\n"), ("old/b.sh", text)], () => {
-    expect run_command(clone) == CommandResult {
-      stdout: """
-        b.sh:2: changed "/wavefolder" to "/ringmod": {unfollowed}
-        b.sh:3: changed "/wavefolder" to "/ringmod": {unfollowed}
-
-        """,
-      stderr: "reclone: made new: 5 replacements, 2 to check\n",
-    }
-
-    expect read_file("new/b.sh") == text.replace("wavefolder", "ringmod")
-    expect files_below("new") == ["new/b.sh", "new/src/v1/ringmod.h"]
   })
 }
