@@ -1,7 +1,7 @@
 // These tests run the real main on a simulated machine.
 import file_details
 import server/scenarios { CommandResult, main_host, read_file, run_command, write_file }
-import ./end_to_end/drawn_paths { DrawnPath, scraps }
+import ./end_to_end/drawn_paths { DrawnPath }
 
 pub const wave_to_ring = "--from wave-folder --to ring-mod"
 pub const clone = "old new {wave_to_ring}"
@@ -91,7 +91,7 @@ pub fn last_reason(line: Str, path: Str = "user") -> Text {
   entry.cut_last(':').1?.trim() else panic("a line of the list has a reason")
 }
 
-fn with_firmware(scene: fn()) {
+pub fn with_firmware(scene: fn()) {
   makefile = """
     FLAGS = -DWAVE_FOLDER -DWF_REV=2
     libwavefolder.a: wavefolder.o
@@ -110,65 +110,6 @@ fn with_firmware(scene: fn()) {
     ],
     scene,
   )
-}
-
-test "the sheet has a line for each term and reason, and nothing is copied" with scenarios {
-  with_firmware(() => {
-    expect run_command("{clone} --sheet") == CommandResult {
-      stdout: """
-        leave "DWAVE_FOLDER": inside a longer word # 1, first at Makefile:1
-        leave "DWF_REV": inside a longer word # 1, first at Makefile:1
-        leave "libwavefolder": inside a longer word # 2, first at Makefile:2
-        leave "WAVE<br>FOLDER": its words may only meet by chance # 1, first at panel.svg:1
-        change "WF_PIN": taken for the name's initials # 3, first at src/wavefolder.h:1
-        change "WF_REV": taken for the name's initials # 1, first at src/wavefolder.h:2
-        leave "wavefolder2": inside a longer word # 1, first at wavefolder2.txt:name
-
-        """,
-      stderr: "reclone: would make new: 8 replacements, 10 to check\n",
-    }
-
-    expect files_below("new") == []
-  })
-}
-
-test "the sheet has only matches, and none that's kept" with scenarios {
-  padding = "x".repeat(24)
-  text = "Wave Folder Pro ../old/a\néy{padding}wavefolder{padding}y éwavefolder-é\nWave\nFolder"
-  with_files([("old/a", text), ("old/.git/HEAD", ""), ("old/b", "\u{0}wavefolder")], () => {
-    file_details.make_symlink("wavefolder", "old/wave_folder\n")
-    expect run_command("{clone} --sheet --all --keep wave-folder-pro").stdout == """
-      leave "{padding}wavefolder{padding}": inside a longer word # 1, first at a:2
-      leave "wavefolder": inside a longer word # 1, first at a:2
-      leave "Wave\\nFolder": its words may only meet by chance # 1, first at a:3
-      change "wave_folder": the name # 1, first at wave_folder\\n:name
-      change "wavefolder": the name # 1, first at wave_folder\\n:target
-
-      """
-  })
-}
-
-test "a settled match is off the sheet, and --all adds the certain ones" with scenarios {
-  text = """
-    Wave Folder Pro and other wavefolders
-    ../shared/wavefolder.h
-    $PARTS/wavefolder.h
-    wavefolder, WaveFolderCore and wavefolder
-    rm -r ../old/build
-    Wavefolders
-    """
-
-  decided = "leave \"wavefolders\": inside a longer word\nleave \"unused\": the name"
-  with_files([("shared/wavefolder.h", ""), ("old/a.txt", text), ("d.txt", decided)], () => {
-    expect run_command("{decide} --sheet --all --keep 'Wave Folder Pro'").stdout == """
-      leave "wavefolder": it names a shared part # 1, first at a.txt:2
-      change "wavefolder": a path that can't be followed # 1, first at a.txt:3
-      change "wavefolder": the name # 2, first at a.txt:4
-      change "WaveFolderCore": the name # 1, first at a.txt:4
-      leave "Wavefolders": inside a longer word # 1, first at a.txt:6
-
-      """
-  })
 }
 
 test "a certain match can be left in text, names and link targets" with scenarios {
@@ -245,7 +186,7 @@ test "the narrowest place wins, and a place covers only text" with scenarios {
   })
 }
 
-const change_library = "change \"libwavefolder\": inside a longer word\n"
+pub const change_library = "change \"libwavefolder\": inside a longer word\n"
 
 test "paths are checked against the copy as decided" with scenarios {
   text = """
@@ -467,64 +408,6 @@ test "a parted name is refused if only an abbreviation has the right number of w
   })
 }
 
-const name_scraps: List<Text> = [
-  "Wave", "Folder", "wave", "folder", "lib", "-D", "_", ", ", " Pro", "2",
-]
-
-type AnyScrap = Int where 0 <= it < scraps.size + name_scraps.size
-
-// Makes a project with a jumble for its text, and for a name that a link leads to.
-fn with_jumble(drawn: [AnyScrap], scene: fn()) {
-  text = drawn.map(scrap => (scraps + name_scraps)[scrap]).join("")
-  name = "a {text.replace("/", "").first_bytes(60)}"
-  with_files([("shared/wavefolder", ""), ("wave-folder-pro/a", ""), ("old/user", text)], () => {
-    write_file("old/{name}", "reached")
-    file_details.make_symlink(system.any_path(name), "old/link")
-    scene()
-  })
-}
-
-test "an unedited sheet gives the same copy as no sheet, and leaves no match on the list" (
-  drawn: List<AnyScrap>,
-  has_all: Bool,
-) with scenarios {
-  set_time_limit(120s)
-  options = "{wave_to_ring} --keep lib-wave-folder"
-  with_jumble(drawn, () => {
-    write_file(
-      "d.txt",
-      run_command("old new {options} --sheet {if has_all { "--all" } else { "" }}").stdout,
-    )
-    expect run_command("old a {options}").exit_code == 0
-    settled = run_command("old b {options} --decide d.txt")
-    expect settled.exit_code == 0 and match_count(settled.stdout) == 0
-    expect read_file("b/user") == read_file("a/user")
-    expect files_below("b/").map(path => path[1..]) == files_below("a/").map(path => path[1..])
-    expect file_details.link_target("b/link") == file_details.link_target("a/link")
-  })
-}
-
-test "however a sheet's verbs are turned, each line fits, a link holds, and a dry run agrees" (
-  drawn: List<AnyScrap>,
-  turns: u16,
-) with scenarios {
-  set_time_limit(120s)
-  with_jumble(drawn, () => {
-    var decided = ""
-    for index, line in run_command("{clone} --sheet --all").stdout.lines() {
-      can_change = not line.contains("shared part #") and not line.contains("short for the name #")
-      verb = if can_change and ((turns >> (index % 16)) & 1) == 0 { "change" } else { "leave" }
-      decided.add("{verb} {line.cut(' ').1 else ""}\n")
-    }
-
-    write_file("d.txt", decided)
-    (rehearsal, real) = (run_command("{decide} -n"), run_command(decide))
-    expect real.exit_code == 0 and real.stdout == rehearsal.stdout
-    expect not real.stdout.contains("fits no match")
-    expect io.read_text("new/link") == "reached"
-  })
-}
-
 // A model of decisions. Each line of a text has one of these.
 table Term | text: Str        | changed: Str  | reason: Str                         | is_replaced: Bool {
   certain  | "WaveFolder"     | "RingMod"     | "the name"                          | true
@@ -606,220 +489,5 @@ test "a decision changes just the matches that it names, as a model says" (
     }
 
     expect printed == listed
-  })
-}
-
-fn skipped_line(path: Str) -> Text { "{path}: not copied: given to --skip\n" }
-
-test "what's skipped isn't copied, and its matches aren't listed or counted" with scenarios {
-  files = [
-    ("old/a.c", "WF_PIN\n"),
-    ("old/build/log.txt", "wavefolders\n"),
-    ("old/src/build/x.txt", "WF_LED\n"),
-    ("old/src/libwavefolder.o", "wavefolders\n"),
-    ("old/src/z.or", "wavefolders\n"),
-  ]
-
-  with_files(files, () => {
-    expect run_command("{clone} --skip build --skip '*.o'") == CommandResult {
-      stdout: """
-        a.c:1: changed "WF_PIN" to "RM_PIN": taken for the name's initials
-        src/z.or:1: left "wavefolders": inside a longer word
-
-        """,
-      stderr: "reclone: made new: 1 replacement, 2 to check\n",
-    }
-
-    expect files_below("new") == ["new/a.c", "new/src/z.or"]
-    expect not io.exists("new/build") and not io.exists("new/src/build")
-  })
-}
-
-test "--all lists a skipped entry in its turn, and an emptied folder is copied" with scenarios {
-  with_files(
-    [("old/a.txt", "Wave Folder\n"), ("old/wavefolder/wavefolder.o", "wavefolder\n")],
-    () => {
-      for path in [".o", "build/main.o", "rebuild", "z.O"] { write_file("old/{path}", "x\n") }
-      expect run_command("{clone} --skip build/ --skip '*.o' --all") == CommandResult {
-        stdout: """
-          .o: not copied: given to --skip
-          a.txt:1: changed "Wave Folder" to "Ring Mod": the name
-          build: not copied: given to --skip
-          ringmod:name: changed "wavefolder" to "ringmod": the name
-          wavefolder/wavefolder.o: not copied: given to --skip
-
-          """,
-        stderr: "reclone: made new: 2 replacements, 0 to check\n",
-      }
-
-      expect io.list_names("new") == ["a.txt", "rebuild", "ringmod", "z.O"]
-      expect io.list_names("new/ringmod") == []
-    },
-  )
-}
-
-test "a pattern with a slash is compared with the whole path" with scenarios {
-  paths = ["doc/a.pdf", "doc/sub/b.pdf", "out/a", "src/doc/c.pdf", "src/out", "v1.c", "v?.[ch]"]
-  with_files([], () => {
-    for path in paths { write_file("old/{path}", "x\n") }
-    expect run_command("{clone} --skip ./out --skip 'doc/*.pdf' --skip 'v?.[ch]' --all -n").stdout
-      == skipped_line("doc/a.pdf") + skipped_line("out") + skipped_line("v?.[ch]")
-  })
-}
-
-test "a pattern is compared with the old names, and what's skipped can't collide" with scenarios {
-  with_files([("old/ringmod.hex", "stale\n"), ("old/wavefolder.hex", "x\n")], () => {
-    expect run_command("{clone} --skip 'ringmod.*' --skip nothing --all").stdout == """
-      ringmod.hex: not copied: given to --skip
-      ringmod.hex:name: changed "wavefolder" to "ringmod": the name
-
-      """
-    expect read_file("new/ringmod.hex") == "x\n"
-    expect run_command("old other {wave_to_ring} --skip 'wavefolder.*'").exit_code == 0
-    expect read_file("other/ringmod.hex") == "stale\n"
-  })
-}
-
-test "a skipped name isn't refused" with scenarios {
-  name = each("{"x".repeat(242)}-Plaits", ".partial-tree-of-Plaits")
-  with_files([("old/{name}", ""), ("old/build/{name}", "")], () => {
-    options = "--from Plaits --to 'Ring Modulator' --skip build --skip '*Plaits' --all"
-    expect run_command("old new {options}").stdout.lines().size == 2
-    expect io.list_names("new") == []
-  })
-}
-
-test "what's skipped isn't on the sheet" with scenarios {
-  files = [("old/build/a.map", "WF_PIN libwavefolder\n"), ("old/src/a.c", "\nWF_PIN WF_PIN\n")]
-  with_files(files, () => {
-    expect run_command("{clone} --skip build --sheet {each("", "--all")}").stdout
-      == "change \"WF_PIN\": taken for the name's initials # 2, first at src/a.c:2\n"
-  })
-}
-
-test "a decision that fits only what's skipped fits no match" with scenarios {
-  decided = "change \"WF_PIN\": taken for the name's initials\n{change_library}"
-  with_files([("old/a.c", "WF_PIN\n"), ("d.txt", decided)], () => {
-    write_file(each("old/a.map", "old/libwavefolder.map"), "WF_PIN libwavefolder\n")
-    expect run_command("{decide} --skip '*.map'").stdout == "d.txt:2: this decision fits no match\n"
-  })
-}
-
-test "a pattern that's empty or begins with a slash is refused" with scenarios {
-  pattern = each("", "/", "/build")
-  with_files([("old/build/a", "x\n")], () => {
-    expect run_command("{clone} --skip a --skip '{pattern}'")
-      == failure(2, "the pattern \"{pattern}\" can't be empty or begin with /")
-    expect not io.exists("new")
-  })
-}
-
-test "history that's skipped is listed as anything else that is" with scenarios {
-  with_files([("old/.git/HEAD", ""), ("old/build/.git/HEAD", ""), ("old/.a\n", "")], () => {
-    expect run_command("{clone} --skip '.*' --skip build -n").stdout == ""
-    expect run_command("{clone} --skip '.*' --skip build --all").stdout
-      == skipped_line(`.a\n`) + skipped_line(".git") + skipped_line("build")
-  })
-}
-
-test "what's skipped needn't be readable, though the rest has to be" with scenarios {
-  (path, mode) = (each("build", "build/deep", "build/deep/a", "a.o"), each(0o000, 0o111, 0o444))
-  with_files([("old/build/deep/a", ""), ("old/a.o", ""), ("old/src/a.c", "")], () => {
-    file_details.chmod(system.any_path("old/{path}"), mode)
-    expect run_command("{clone} --skip build --skip '*.o' --all") == CommandResult {
-      stdout: skipped_line("a.o") + skipped_line("build"),
-      stderr: "reclone: made new: 0 replacements, 0 to check\n",
-    }
-
-    expect files_below("new") == ["new/src/a.c"]
-    file_details.chmod("old/src", 0o000)
-    expect run_command("old other {wave_to_ring} --skip build --skip '*.o' --skip 'src/*'")
-      == failure(1, "old/src: access is denied")
-  })
-}
-
-// A model of the patterns, as README.md describes them.
-fn model_stands_for(pattern: Str, text: Str) -> Bool {
-  (literal, some(rest)) = pattern.cut('*') else return pattern == text
-  after = text.strip_prefix(literal) else return false
-  for size in 0..=after.cut('/').0.size {
-    if model_stands_for(rest, after[size..]) { return true }
-  }
-
-  false
-}
-
-fn model_fits(typed: Str, path: Str) -> Bool {
-  pattern = typed.strip_suffix("/") else typed
-  if not pattern.has('/') {
-    return model_stands_for(pattern, path.cut_last('/').1 else path)
-  }
-
-  model_stands_for(pattern, if pattern.starts_with("./") { "./{path}" } else { path })
-}
-
-table PatternPiece | text: Str {
-  star             | "*"
-  slash            | "/"
-  here             | "./"
-  letter           | "a"
-  extension        | ".o"
-  old_name         | "wavefolder"
-  new_name         | "ringmod"
-}
-
-type DrawnPattern = List<PatternPiece> where 1 <= it.size <= 4
-
-// In the order of the list, with a slash after each folder.
-const model_entries: List<Text> = [
-  ".o", "a/", "a/a/", "a/a/a.o", "a/wavefolder.o", "aa", "wavefolder/", "wavefolder/a",
-  "wavefolder/wavefolder/",
-]
-
-test "just what fits a pattern is left behind, and the rest is as ever, as a model says" (
-  drawn: List<DrawnPattern>,
-) with scenarios {
-  set_time_limit(120s)
-  patterns = drawn.first_items(3).map(pieces => pieces.map(piece => piece.text).join(""))
-  options = patterns.map(pattern => "--skip '{pattern}'").join(" ")
-  with_files([], () => {
-    for entry in model_entries {
-      if entry.strip_suffix("/") is some(folder) {
-        io.make_folders(system.any_path("old/{folder}"))
-      } else {
-        write_file("old/{entry}", "WaveFolder")
-      }
-    }
-
-    done = run_command("{clone} --all {options}")
-    if patterns.any(pattern => pattern.starts_with("/")) {
-      expect done.exit_code == 2 and not io.exists("new")
-      return
-    }
-
-    var listed = "", copied = List<Text>(), skipped = List<Text>()
-    for entry in model_entries {
-      path = entry.trim_suffix("/")
-      new_path = path.replace("wavefolder", "ringmod")
-      if skipped.any(folder => path.starts_with("{folder}/")) { continue }
-      if patterns.any(pattern => model_fits(pattern, path)) {
-        skipped.push(path)
-        listed.add(skipped_line(path))
-        continue
-      }
-
-      copied.push(new_path)
-      if (path.cut_last('/').1 else path).starts_with("wavefolder") {
-        listed.add("{new_path}:name: changed \"wavefolder\" to \"ringmod\": the name\n")
-      }
-
-      if path == entry {
-        listed.add("{new_path}:1: changed \"WaveFolder\" to \"RingMod\": the name\n")
-        expect read_file("new/{new_path}") == "RingMod"
-      }
-    }
-
-    expect done.stdout == listed and done.stderr.ends_with(", 0 to check\n")
-    expect io.walk("new", enter: _ => true).map(found => found.name) == copied
   })
 }
