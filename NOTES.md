@@ -32,8 +32,8 @@ Matching
   digit continues a word, so `WaveFolder2` is left and listed, as are `libwavefolder` and
   `-DWAVE_FOLDER`.
 - `\n`, `\r` and `\t` don't end a word, so `\twavefolder` is left and listed as buried.
-- `%20` may be among what parts a name. A parted name is listed once, at the line where it starts. So
-  is a parted `--also` abbreviation of several words.
+- `%20` may be among what parts a name. A parted name is listed once, at the line where it starts.
+  So is a parted `--also` abbreviation of several words.
 - In a parted name, `<` and `&` may also be mere punctuation, so `Wave<Folder>` is listed. A byte
   that isn't UTF-8 is punctuation there if it's below 0xC0. A match inside one of its tags is judged
   by itself.

@@ -1,6 +1,5 @@
 // The ways in which a maker might write a path, for the tests that draw one.
 
-// The parts of a path that a maker might write.
 pub table PathWord | text: Str {
   plain            | "Parts"
   small            | "old"
@@ -121,6 +120,7 @@ pub fn DrawnPath.shown(self, path: Str) -> Text {
   }
 }
 
+// Any run of these makes a jumble of paths, quotes and matches.
 pub const scraps: List<Text> = [
   "../",
   `..\`,
