@@ -117,9 +117,10 @@ grep best ring-mod-3/RingMod.cpp
 ```
 
 ## What's proved and what's only tested
-`stet prove` proves the statements under the next six headings for every input. They follow a text
-from the search to its renaming and its lines on the list, and the project's entries as far as the
-plan, which gives each its path in the copy. They don't rule out a crash.
+`stet prove` proves what's under the next six headings for every input, except where it says
+otherwise. The proofs follow a text from the search to its renaming and its lines on the list, and
+the project's entries as far as the plan, which gives each its path in the copy. They don't rule out
+a crash.
 
 What comes before and after is only tested: finding the entries, reading and writing files, renaming
 files and link targets, carrying out the plan, and wording and printing the list and the sheet.

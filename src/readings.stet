@@ -219,8 +219,8 @@ fn joined_to_variable(folder: Str, is_after_variable: Bool) -> Str? {
   if is_after_variable and not first.is_empty() { folder } else { none }
 }
 
-// Returns a path that starts with $HOME as one that starts with ~. Read forward, the variable is
-// all of a piece with its flag. Read outward, a bracket ends the path, so ${HOME} is in `lead`.
+// Returns a path that starts with $HOME as one that starts with ~. Reading forward takes every form
+// alike. Here a bracket ends the path, so ${HOME} is looked for in the text before it.
 fn from_home(lead: [u8], folder: Str) -> Text? {
   (first, rest) = folder.cut('/')
   is_home = variables.home_at_end(first) == :bare
